@@ -1,0 +1,3 @@
+# ripple
+
+Finds every page that a change to a template affects. SPEC.md describes it.

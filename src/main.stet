@@ -1,0 +1,2 @@
+// Finds every page that a change to a template affects.
+fn main() {}

@@ -1,0 +1,53 @@
+// Two page numbers in one word, and the loops over sorted slices of them.
+//
+// Everything that this program sorts is a pair, whose high half is the key:
+//
+//   a link    the included page, and then the page that includes it
+//   a visit   the page that was reached, and then the page that it was reached through
+//
+// So sorting plain numbers groups the pairs by key, and puts the lowest value first in each group.
+
+pub type Page = u32
+pub type Pair = u64
+
+pub fn pair(key: Page, value: Page) -> Pair {
+  claim key_of(result) == key and value_of(result) == value by bits
+
+  (u64(key) << 32) | u64(value)
+}
+
+pub fn key_of(item: Pair) -> Page { u32(item >> 32) }
+pub fn value_of(item: Pair) -> Page { u32.wrap(item) }
+
+pub proof fn pairs_sort_by_key_and_then_value(a: Pair, b: Pair) {
+  claim (a < b)
+    == (key_of(a) < key_of(b) or (key_of(a) == key_of(b) and value_of(a) < value_of(b))) by bits
+}
+
+// What two pairs have to share to count as duplicates.
+pub type Duplicates = same_pair | same_key
+
+// Returns the part of a pair that its duplicates share.
+pub fn Duplicates.identity(self, item: Pair) -> u64 {
+  match self {
+    :same_pair => item
+    :same_key => item >> 32
+  }
+}
+
+// Moves the lowest of each group of duplicates to the front of a sorted slice, and returns how many
+// there are.
+pub fn keep_lowest(edit items: [Pair], duplicates: Duplicates) -> Size {
+  var previous = duplicates.identity(items.first() else return 0), kept: Size = 1
+  for at in 1..items.size {
+    // Every pair is stored, and a duplicate is then overwritten, so there's no branch to
+    // mispredict.
+    item = items[at]
+    items[kept] = item
+    identity = duplicates.identity(item)
+    kept += Int(identity != previous)
+    previous = identity
+  }
+
+  kept
+}

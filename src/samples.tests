@@ -1,0 +1,22 @@
+// Inputs and plain versions that several modules' tests share.
+import ./pairs { Duplicates, Page, Pair, key_of, pair }
+
+// With so few page numbers, generated pairs often share one.
+pub type Few = Int where 0 <= it < 12
+
+// Spreads the numbers over the whole range of pages, from 0 to the largest, in the same order.
+pub fn page(number: Few) -> Page {
+  if number < 6 { u32(number) } else { u32((1 << 32) - 12 + number) }
+}
+
+pub fn as_pairs(numbers: [(Few, Few)]) -> List<Pair> {
+  numbers.map(((key, value)) => pair(page(key), page(value)))
+}
+
+pub fn sorted_pairs(numbers: [(Few, Few)]) -> List<Pair> { as_pairs(numbers).sorted() }
+
+pub fn lowest_of_each(items: [Pair], duplicates: Duplicates) -> List<Pair> {
+  distinct = Set.of(items).keys().sorted()
+  if duplicates is :same_pair { return distinct }
+  distinct.filter(item => not items.any(other => key_of(other) == key_of(item) and other < item))
+}
