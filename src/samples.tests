@@ -1,5 +1,6 @@
 // Inputs and plain versions that several modules' tests share.
 import ./pairs { Duplicates, Page, Pair, key_of, pair }
+import ./runs { BlockSize, Run }
 
 // With so few page numbers, generated pairs often share one.
 pub type Few = Int where 0 <= it < 12
@@ -19,4 +20,17 @@ pub fn lowest_of_each(items: [Pair], duplicates: Duplicates) -> List<Pair> {
   distinct = Set.of(items).keys().sorted()
   if duplicates is :same_pair { return distinct }
   distinct.filter(item => not items.any(other => key_of(other) == key_of(item) and other < item))
+}
+
+// With blocks this small, a short list is on disk and a key's pairs span several blocks.
+pub type SmallBlock = Int where 1 <= it <= 5
+
+pub fn run_of(items: [Pair], block_size: BlockSize) -> Run {
+  runs.temporary("/tmp", block_size, add => add(items))
+}
+
+pub fn read_all(run: Run) -> List<Pair> {
+  var items = List<Pair>()
+  run.each_block(block => items.extend(block))
+  items
 }
