@@ -24,6 +24,7 @@ pub fn lowest_of_each(items: [Pair], duplicates: Duplicates) -> List<Pair> {
 
 // With blocks this small, a short list is on disk and a key's pairs span several blocks.
 pub type SmallBlock = Int where 1 <= it <= 5
+pub type SmallFanIn = Int where 2 <= it <= 4
 
 pub fn run_of(items: [Pair], block_size: BlockSize) -> Run {
   runs.temporary("/tmp", block_size, add => add(items))

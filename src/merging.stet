@@ -1,0 +1,76 @@
+// Merges sorted runs into one, without duplicates.
+import sorted/numbers
+import ./pairs { Duplicates, Pair, keep_lowest }
+import ./runs { BlockSize, Cursor, Run }
+
+// Passes `emit` the pairs of all the runs in order, with only the lowest of any duplicates. No run
+// may have duplicates within itself.
+//
+// A heap would mispredict a branch or more for every pair. Instead, each round gathers all that's
+// certain to come before the blocks that haven't been read, and gives it to a vector sort.
+pub fn merge<E>(sources: [Run], duplicates: Duplicates, emit: fn([Pair]) fails E) {
+  var cursors = sources.map(run => run.cursor()), round = List<Pair>()
+  while gather_round(edit cursors, duplicates, edit round) {
+    numbers.sort_u64s(edit round)
+    kept = keep_lowest(edit round, duplicates)
+    emit(round[..kept])
+    round.clear()
+  }
+}
+
+// Moves pairs to `out` as far as the end of whichever current block ends first. Duplicates always
+// go in the same round. Returns false if there were none left.
+fn gather_round(edit cursors: [Cursor], duplicates: Duplicates, edit out: List<Pair>) -> Bool {
+  var first_end: u64? = none
+  for edit cursor in cursors {
+    if cursor.has_more() and cursor.rest().last() is some(last) {
+      end = duplicates.identity(last)
+      first_end = min(first_end else end, end)
+    }
+  }
+
+  bound = first_end else return false
+  for edit cursor in cursors {
+    count = cursor.rest().partition_point(item => duplicates.identity(item) <= bound)
+    out.extend(cursor.rest()[..count])
+    cursor.advance(count)
+  }
+
+  true
+}
+
+// How many runs are merged at a time.
+pub type FanIn = Int where it >= 2
+
+// Where temporary runs go, and the size of their blocks.
+pub data Scratch { folder: Path, block_size: BlockSize }
+
+// Runs that are merged as they're added, as digits are carried in counting. After n have been
+// added, it holds fewer than `fan_in` for each digit of n in that base, and no pair has been
+// rewritten more than once for each.
+pub type Pile {
+  scratch: Scratch,
+  fan_in: FanIn,
+  duplicates: Duplicates,
+  added: Size = 0,
+  pub readonly runs: List<Run> = [],
+}
+
+pub fn Pile.new(scratch: Scratch, fan_in: FanIn, duplicates: Duplicates) -> Pile {
+  Pile { scratch, fan_in, duplicates }
+}
+
+pub fn Pile.add(edit self, take run: Run) {
+  @runs.push(run)
+  @added += 1
+  var carry = @added
+  while carry % @fan_in == 0 {
+    newest = @runs.split_off(@runs.size - @fan_in)
+    merged = runs.temporary(@scratch.folder, @scratch.block_size, add => {
+      merge(newest, @duplicates, add)
+    })
+
+    @runs.push(merged)
+    carry /= @fan_in
+  }
+}
