@@ -1,4 +1,5 @@
 // Merges sorted runs into one, without duplicates.
+import io
 import sorted/numbers
 import ./pairs { Duplicates, Pair, keep_lowest }
 import ./runs { BlockSize, Cursor, Run }
@@ -45,6 +46,10 @@ pub type FanIn = Int where it >= 2
 // Where temporary runs go, and the size of their blocks.
 pub data Scratch { folder: Path, block_size: BlockSize }
 
+pub fn Scratch.write_run<E>(self, fill: fn(fn([Pair]) fails io.Error) fails E | io.Error) -> Run {
+  runs.temporary(@folder, @block_size, fill)
+}
+
 // Runs that are merged as they're added, as digits are carried in counting. After n have been
 // added, it holds fewer than `fan_in` for each digit of n in that base, and no pair has been
 // rewritten more than once for each.
@@ -66,11 +71,14 @@ pub fn Pile.add(edit self, take run: Run) {
   var carry = @added
   while carry % @fan_in == 0 {
     newest = @runs.split_off(@runs.size - @fan_in)
-    merged = runs.temporary(@scratch.folder, @scratch.block_size, add => {
-      merge(newest, @duplicates, add)
-    })
+    merged = @scratch.write_run(add => merge(newest, @duplicates, add))
 
     @runs.push(merged)
     carry /= @fan_in
   }
+}
+
+pub fn Pile.clear(edit self) {
+  @runs.clear()
+  @added = 0
 }

@@ -1,6 +1,8 @@
 // Inputs and plain versions that several modules' tests share.
 import ./pairs { Duplicates, Page, Pair, key_of, pair }
 import ./runs { BlockSize, Run }
+import ./merging { Scratch }
+import ./sorting { Space }
 
 // With so few page numbers, generated pairs often share one.
 pub type Few = Int where 0 <= it < 12
@@ -34,4 +36,16 @@ pub fn read_all(run: Run) -> List<Pair> {
   var items = List<Pair>()
   run.each_block(block => items.extend(block))
   items
+}
+
+// Makes a sort of a few dozen pairs spill, and merge in several passes.
+pub data SmallSpace {
+  block_size: SmallBlock,
+  pairs_in_memory: Int where 1 <= it <= 12,
+  fan_in: SmallFanIn,
+}
+
+pub fn SmallSpace.space(self) -> Space {
+  scratch = Scratch { folder: "/tmp", block_size: @block_size }
+  Space { scratch, pairs_in_memory: @pairs_in_memory, fan_in: @fan_in }
 }
