@@ -1,2 +1,84 @@
+// The command line: ripple index LINKS INDEX
+import cli
+import io
+import settings
+import system
+import ./index
+import ./link_list { BadLine }
+import ./merging { Scratch }
+import ./runs { Damaged }
+import ./sorting { Sorter, Space }
+
+// 16 KB of pairs. Smaller blocks would skip more, but their outline would take more memory.
+const block_size = 2048
+
 // Finds every page that a change to a template affects.
-fn main() {}
+data Ripple {
+  // sort in this much memory, and beyond it in $TMPDIR
+  memory: Memory = Memory { bytes: 256 << 20 },
+  command: Command,
+}
+
+type Command =
+  | index(links: cli.FileOrDash, index: cli.File)  // sort lines of "PAGE TEMPLATE" into an index
+
+Ripple is cli.Cli { memory as "-m --memory SIZE", command as "COMMAND" }
+
+type Memory { bytes: Size where it >= 1024 }
+
+Memory is Shown {
+  fn text(self) -> Text {
+    if @bytes % (1 << 20) == 0 { "{@bytes >> 20}M" } else { "{@bytes}" }
+  }
+}
+
+Memory is FromText {
+  misfit = "must be a size of at least 1K, such as 512M or 2G"
+
+  fn read(text: Str) -> Memory? {
+    bytes = try Size.of(try settings.SizeBase.binary.parse_size(text))
+    if bytes >= 1024 { Memory { bytes } } else { none }
+  }
+}
+
+// A file that would be both read and replaced.
+data Overwrite { name: Text }
+
+fn refuse_overwrite(input: Path?, output: Path) {
+  if input is some(path) and io.is_same_file(path, output) { fail Overwrite { name: "{output}" } }
+}
+
+fn build_index(links: Path?, output: Path, space: Space) {
+  refuse_overwrite(links, output)
+
+  // The links are read inside the save, so that a path that can't be written fails at once.
+  count = index.save(output, space.scratch.block_size, add => {
+    var sorter = Sorter.new(space, :same_pair)
+    link_list.read(io.reader_or_stdin(links), batch => sorter.add(batch))
+    sorter.drain(add)
+  })
+
+  Console.print("indexed {count.with_noun("link", "links")}")
+}
+
+fn run(options: Ripple) {
+  scratch = Scratch { folder: io.temp_folder(), block_size }
+  space = Space { scratch, pairs_in_memory: options.memory.bytes / 8 }
+  match options.command {
+    :index(links, output) => build_index(links.path(), output.path(), space)
+  }
+}
+
+fn main() -> u8 {
+  options = cli.read<Ripple>("ripple") catch e { return cli.report(e) }
+  run(options) catch failure {
+    return match failure {
+      BadLine(line) => io.report(1, "ripple: line {line.number}: {line.problem.message}")
+      Damaged(file) => io.report(1, "ripple: {file.name} is damaged")
+      Overwrite(file) => io.report(2, "ripple: {file.name} is both the input and the output")
+      io.Error(e) => io.report(3, "ripple: {e}")
+    }
+  }
+
+  0
+}
