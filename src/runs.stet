@@ -28,6 +28,10 @@ pub fn block_bytes(block_size: BlockSize) -> Size { block_size * 8 + 4 }
 // The file is none only if there are no full blocks.
 pub data Run { outline: Outline, file: io.File? }
 
+pub fn Run.empty(block_size: BlockSize) -> Run {
+  Run { outline: Outline { block_size }, file: none }
+}
+
 pub fn Run.size(self) -> Size { @outline.size() }
 
 // A file doesn't hold what was written to it.

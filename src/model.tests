@@ -1,0 +1,29 @@
+// The spec, in the slow and obvious way. It shares no code with the program.
+
+pub data Link { page: u32, template: u32 }
+pub data Affected { page: u32, depth: Int, via: u32 }
+
+// Returns the pages that include the template, by depth and then by number.
+pub fn affected(links: [Link], template: u32) -> List<Affected> {
+  // Shorten distances until no link can shorten any.
+  var distances = Map.of_pairs([(template, 0)]), has_changed = true
+  while has_changed {
+    has_changed = false
+    for link in links {
+      nearer = distances.get(link.template) else continue
+      if distances.get(link.page) is some(known) and known <= nearer + 1 { continue }
+      distances[link.page] = nearer + 1
+      has_changed = true
+    }
+  }
+
+  var pages = List<Affected>()
+  for page, depth in distances {
+    if page == template { continue }
+    ways = links.filter(link => link.page == page and distances.get(link.template) == depth - 1)
+    via = ways.map(link => link.template).min() else panic("a page was reached by some link")
+    pages.push(Affected { page, depth, via })
+  }
+
+  pages.sorted_by(each_page => (each_page.depth, each_page.page))
+}

@@ -1,0 +1,85 @@
+// A breadth-first search whose links, frontier and earlier visits are all sorted runs on disk.
+import ./joins
+import ./merging { Pile }
+import ./pairs { Page, Pair, pair }
+import ./runs { Cursor, Run }
+import ./sorting { Sorter, Space }
+
+// Each level is subtracted from every run of earlier visits, so those are merged sooner than a
+// sort's runs are. Merging them at every level would make a deep search take quadratic time.
+const max_visits_fan_in = 8
+
+pub type Search {
+  links: read Run,
+  space: Space,
+  pub readonly depth: Size = 0,
+  // A visit for each page at this depth, with the lowest page of the level before that it includes.
+  pub readonly frontier: Run,
+  earlier: Pile,    // The visits of all the levels before the frontier.
+  reached: Sorter,  // This is empty between levels, and is kept for its buffer.
+}
+
+// Starts at depth 0, where the only page is the template.
+pub fn Search.new(links: read Run, template: Page, space: Space) -> Search {
+  Search {
+    links,
+    space,
+    frontier: space.scratch.write_run(add => add([pair(template, template)])),
+    earlier: Pile.new(space.scratch, min(space.fan_in, max_visits_fan_in), :same_key),
+    reached: Sorter.new(space, :same_key),
+  }
+}
+
+// Moves to the next level. Returns false if it's empty, which ends the search.
+pub fn Search.advance(edit self) -> Bool {
+  var links = @links.cursor()
+  follow_links(@frontier, edit links, edit @reached)
+  @earlier.add(replace(edit @frontier, Run.empty(@space.scratch.block_size)))
+  @frontier = first_visits(edit @reached, @earlier.runs, @space)
+  @depth += 1
+  @frontier.size() > 0
+}
+
+// Gives `reached` a visit for each link to a page of the frontier.
+fn follow_links(frontier: Run, edit links: Cursor, edit reached: Sorter) {
+  var found = List<Pair>()
+  frontier.each_block(block => {
+    var pages = block
+    while not pages.is_empty() and links.has_more() {
+      (pages_used, links_used) = joins.follow(pages, links.rest(), edit found)
+      pages = pages[pages_used..]
+      links.advance(links_used)
+      reached.add(found)
+      found.clear()
+    }
+  })
+}
+
+// Makes a run of the visits in `reached` whose pages aren't in any earlier run. The sort keeps only
+// a page's lowest visit, which is what gives a tie to the lowest page number.
+fn first_visits(edit reached: Sorter, earlier: [Run], space: Space) -> Run {
+  var cursors = earlier.map(run => run.cursor()), visits = List<Pair>(), fresh = List<Pair>()
+  space.scratch.write_run(add => reached.drain(batch => {
+    visits.extend(batch)
+    for edit seen in cursors {
+      subtract_seen(visits, edit seen, edit fresh)
+      swap(edit visits, edit fresh)
+      fresh.clear()
+    }
+
+    add(visits)
+    visits.clear()
+  }))
+}
+
+// Adds to `fresh` the visits whose pages aren't in the cursor's run.
+fn subtract_seen(visits: [Pair], edit seen: Cursor, edit fresh: List<Pair>) {
+  var rest = visits
+  while not rest.is_empty() and seen.has_more() {
+    (visits_used, seen_used) = joins.subtract(rest, seen.rest(), edit fresh)
+    rest = rest[visits_used..]
+    seen.advance(seen_used)
+  }
+
+  fresh.extend(rest)
+}

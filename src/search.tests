@@ -1,0 +1,92 @@
+import random
+import system { FakeDisk }
+import ./model { Affected, Link }
+import ./pairs { key_of, value_of }
+import ./samples { Few, SmallSpace, page, read_all, run_of }
+
+with Fs, Disk, FileInfo, FileControl = FakeDisk.new()
+
+const tiny = SmallSpace { block_size: 2, pairs_in_memory: 3, fan_in: 2 }
+
+fn index_of(links: [Link], small: SmallSpace) -> Run {
+  run_of(
+    Set.of(links.map(link => pair(link.template, link.page))).keys().sorted(),
+    small.block_size,
+  )
+}
+
+// Takes each link as a page, and then the template that it includes.
+fn as_links(numbers: [(Few, Few)]) -> List<Link> {
+  numbers.map(((from, to)) => Link { page: page(from), template: page(to) })
+}
+
+fn Search.finish(edit self) -> List<Affected> {
+  var pages = List<Affected>()
+  while @advance() {
+    for visit in read_all(@frontier) {
+      pages.push(Affected { page: key_of(visit), depth: @depth, via: value_of(visit) })
+    }
+  }
+
+  pages
+}
+
+fn affected(links: [Link], template: Page, small: SmallSpace = tiny) -> List<Affected> {
+  index = index_of(links, small)
+  var search = Search.new(index, template, small.space())
+  search.finish()
+}
+
+test "a template that nothing includes affects no page" {
+  expect affected([], 1) == []
+  expect affected(as_links([(1, 2), (1, 1)]), 1) == []
+}
+
+test "templates that include each other are listed once, and the changed one isn't" {
+  expect affected(as_links([(2, 1), (1, 2), (3, 2), (2, 3), (3, 3)]), 1)
+    == [Affected { page: 2, depth: 1, via: 1 }, Affected { page: 3, depth: 2, via: 2 }]
+}
+
+test "a shorter way beats a lower page number" {
+  expect affected(as_links([(1, 5), (0, 1), (0, 5)]), 5)
+    == [Affected { page: 0, depth: 1, via: 5 }, Affected { page: 1, depth: 1, via: 5 }]
+}
+
+test "a tie goes to the lowest page that's included directly" {
+  // 5 reaches 0 through 4 and 1, or through 3 and 2.
+  pages = affected(as_links([(1, 0), (2, 0), (4, 1), (3, 2), (5, 4), (5, 3)]), 0)
+  expect pages.last() == Affected { page: 5, depth: 3, via: 3 }
+}
+
+test "the search agrees with the model" (numbers: List<(Few, Few)>, start: Few, small: SmallSpace) {
+  links = as_links(numbers)
+  expect affected(links, page(start), small) == model.affected(links, page(start))
+}
+
+// Generated lists seldom make a search that's wide or deep. Here each page includes some that are
+// near it in a shuffled order, so a small `reach` makes it deep and a large one makes it wide.
+fn tangled_links(seed: u8, reach: Int) -> List<Link> {
+  var rng = random.new(seed), order = List.filled_by(60, i => u32(i)), links = List<Link>()
+  rng.shuffle(edit order)
+  for at, number in order {
+    for _ in 0..3 {
+      near = (at - reach + rng.below(reach + 3)).floor_mod(order.size)
+      links.push(Link { page: number, template: order[near] })
+    }
+  }
+
+  links
+}
+
+test "wide and deep searches agree with the model" (seed: u8, is_deep: Bool, small: SmallSpace) {
+  links = tangled_links(seed, if is_deep { 3 } else { 50 })
+  expect affected(links, 0, small) == model.affected(links, 0)
+}
+
+test "every wiki of three pages agrees with the model" {
+  for chosen in 0..1 << 9 {
+    bits = List.filled_by(9, i => i).filter(i => (chosen >> i) & 1 == 1)
+    links = bits.map(i => Link { page: u32(i / 3), template: u32(i % 3) })
+    expect affected(links, 1) == model.affected(links, 1)
+  }
+}
