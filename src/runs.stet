@@ -23,6 +23,9 @@ pub data Outline { block_size: BlockSize, last_keys: List<Page> = [], tail: List
 
 pub fn Outline.size(self) -> Size { @last_keys.size * @block_size + @tail.size }
 
+// Counts the tail as a block, unless it's empty.
+pub fn Outline.block_count(self) -> Size { @size().ceil_div(@block_size) }
+
 pub fn block_bytes(block_size: BlockSize) -> Size { block_size * 8 + 4 }
 
 // The file is none only if there are no full blocks.
@@ -96,6 +99,7 @@ pub type Cursor {
   loaded: List<Pair> = [],
   at: Size = 0,
   bytes: List<u8> = [],
+  pub readonly blocks_read: Size = 0,
 }
 
 pub fn Run.cursor(self) -> Cursor { Cursor { run: self } }
@@ -111,12 +115,33 @@ pub fn Cursor.advance(edit self, count: Size) {
 
 // Moves to the next block if this one is used up. Returns false at the end of the run.
 pub fn Cursor.has_more(edit self) -> Bool {
-  while @at == @loaded.size {
-    if @next_block > @run.outline.last_keys.size { return false }
-    @load_next_block()
+  if @at < @loaded.size { return true }
+  if @next_block >= @run.outline.block_count() { return false }
+  @load_next_block()
+  true
+}
+
+// Moves past all the pairs whose keys are below `key`, without reading the blocks that have only
+// those. Returns false at the end of the run.
+pub fn Cursor.seek(edit self, key: Page) -> Bool {
+  if not (@rest().last() is some(last) and key_of(last) >= key) {
+    @at = @loaded.size
+    @next_block = max(@next_block, blocks_before(@run.outline.last_keys, key))
+    if not @has_more() { return false }
   }
 
-  true
+  @at += @rest().partition_point(item => key_of(item) < key)
+  @has_more()
+}
+
+// Returns how many full blocks end before `key`, and so can be skipped.
+fn blocks_before(last_keys: [Page], key: Page) -> Size {
+  last_keys.partition_point(last => last < key)
+}
+
+// Reads and checks the rest of the run.
+pub fn Cursor.read_to_end(edit self) {
+  while @has_more() { @at = @loaded.size }
 }
 
 fn Cursor.load_next_block(edit self) {
@@ -139,6 +164,7 @@ fn Cursor.load_next_block(edit self) {
   }
 
   @next_block += 1
+  @blocks_read += 1
 }
 
 // Passes the whole run to `visit`, a block at a time.

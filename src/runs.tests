@@ -40,3 +40,20 @@ test "a file that's cut short is noticed" {
   (try run.file).resize(each(0..40))
   expect read_all(run) fails Damaged { .. }
 }
+
+test "a seek stops at the first pair of a key, and never goes back" (
+  numbers: List<(Few, Few)>,
+  keys: List<Few>,
+  block_size: SmallBlock,
+) {
+  var left = sorted_pairs(numbers)
+  run = run_of(left, block_size)
+  var cursor = run.cursor()
+  for key in keys.map(number => samples.page(number)) {
+    blocks_read = cursor.blocks_read
+    left.retain(item => key_of(item) >= key)
+    expect cursor.seek(key) == not left.is_empty()
+    expect cursor.rest().first() == left.first() and left.starts_with(cursor.rest())
+    expect cursor.blocks_read <= blocks_read + 1
+  }
+}

@@ -31,10 +31,14 @@ fn Search.finish(edit self) -> List<Affected> {
   pages
 }
 
+// Searches with both scans, which have to agree.
 fn affected(links: [Link], template: Page, small: SmallSpace = tiny) -> List<Affected> {
   index = index_of(links, small)
-  var search = Search.new(index, template, small.space())
-  search.finish()
+  var skipping = Search.new(index, template, small.space(), :skip_blocks)
+  var scanning = Search.new(index, template, small.space(), :everything)
+  pages = skipping.finish()
+  expect scanning.finish() == pages
+  pages
 }
 
 test "a template that nothing includes affects no page" {
@@ -89,4 +93,17 @@ test "every wiki of three pages agrees with the model" {
     links = bits.map(i => Link { page: u32(i / 3), template: u32(i % 3) })
     expect affected(links, 1) == model.affected(links, 1)
   }
+}
+
+test "a small frontier reads only its own blocks, and a scan reads them all" {
+  // Each of 100 templates has two blocks of links, from pages that nothing includes.
+  links = List.filled_by(400, i => Link { page: u32(1000 + i), template: u32(i / 4) })
+  index = index_of(links, tiny)
+  var skipping = Search.new(index, 50, tiny.space(), :skip_blocks)
+  var scanning = Search.new(index, 50, tiny.space(), :everything)
+  expect skipping.finish().size == 4 and scanning.finish().size == 4
+
+  // The outline can't say that the block after the template's has no more of its links.
+  expect skipping.link_blocks_read == 3
+  expect scanning.link_blocks_read == 2 * 200
 }
