@@ -1,12 +1,16 @@
-// The command line: ripple index LINKS INDEX
+// ripple index LINKS INDEX
+// ripple search INDEX TEMPLATE
 import cli
 import io
 import settings
 import system
-import ./index
+import ./index { NotAnIndex }
 import ./link_list { BadLine }
 import ./merging { Scratch }
+import ./pairs { Page }
+import ./report
 import ./runs { Damaged }
+import ./search { Search }
 import ./sorting { Sorter, Space }
 
 // 16 KB of pairs. Smaller blocks would skip more, but their outline would take more memory.
@@ -21,8 +25,15 @@ data Ripple {
 
 type Command =
   | index(links: cli.FileOrDash, index: cli.File)  // sort lines of "PAGE TEMPLATE" into an index
+  | search(index: cli.File, template: Page, SearchOptions)  // count the affected pages by depth
+
+data SearchOptions {
+  scan_all: Bool,  // read every block at every level, for the same answer
+  stats: Bool,     // say on standard error how many link blocks were read
+}
 
 Ripple is cli.Cli { memory as "-m --memory SIZE", command as "COMMAND" }
+SearchOptions is cli.Cli
 
 type Memory { bytes: Size where it >= 1024 }
 
@@ -61,11 +72,27 @@ fn build_index(links: Path?, output: Path, space: Space) {
   Console.print("indexed {count.with_noun("link", "links")}")
 }
 
+fn search_index(path: Path, template: Page, options: SearchOptions, space: Space) {
+  links = index.open(path)
+  var search =
+    Search.new(links, template, space, if options.scan_all { :everything } else { :skip_blocks })
+  var counts = List<Size>()
+  while search.advance() { counts.push(search.frontier.size()) }
+
+  // Nothing is printed until the search has ended, so a failure can't leave part of a table.
+  io.with_stdout(add => add(report.counts_by_depth(counts)))
+  if options.stats {
+    full_scan = search.depth * links.outline.block_count()
+    io.print_error("link blocks read: {search.link_blocks_read} of {full_scan}")
+  }
+}
+
 fn run(options: Ripple) {
   scratch = Scratch { folder: io.temp_folder(), block_size }
   space = Space { scratch, pairs_in_memory: options.memory.bytes / 8 }
   match options.command {
     :index(links, output) => build_index(links.path(), output.path(), space)
+    :search(file, template, wanted) => search_index(file.path(), template, wanted, space)
   }
 }
 
@@ -74,6 +101,7 @@ fn main() -> u8 {
   run(options) catch failure {
     return match failure {
       BadLine(line) => io.report(1, "ripple: line {line.number}: {line.problem.message}")
+      NotAnIndex(file) => io.report(1, "ripple: {file.name} isn't an index, or is cut short")
       Damaged(file) => io.report(1, "ripple: {file.name} is damaged")
       Overwrite(file) => io.report(2, "ripple: {file.name} is both the input and the output")
       io.Error(e) => io.report(3, "ripple: {e}")

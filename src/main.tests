@@ -1,6 +1,7 @@
 // These tests run the real main on a simulated machine.
 import server/scenarios {
-  CommandResult, check_all_or_nothing, read_file, read_file_bytes, run_command,
+  CommandResult, check_all_or_nothing, check_concurrent, read_file, read_file_bytes, run_command,
+  write_file,
 }
 
 // Pages 2 and 3 include template 1, and 4 includes them both. 1 includes 4 in turn.
@@ -8,6 +9,14 @@ const small_wiki = "4 3\n2 1\n3 1\n4 2\n1 4\n5 4\n2 1\n9 8\n"
 
 fn with_tool(scene: fn()) {
   scenarios.run(main, autostart: false, files: [("links", small_wiki)], scene)
+}
+
+// Runs a test's commands with the small wiki's index in the file "wiki".
+fn with_index(scene: fn()) {
+  with_tool(() => {
+    expect run_command("index links wiki").exit_code == 0
+    scene()
+  })
 }
 
 fn refused(exit_code: u8, message: Str) -> CommandResult {
@@ -53,5 +62,57 @@ test "whatever fails, an index is the old one or the new one" with scenarios {
   with_tool(() => {
     _ = run_command("index - wiki", input: "2 1\n")
     check_all_or_nothing("index links wiki")
+  })
+}
+
+const small_wiki_counts = "depth\tpages\n1\t2\n2\t1\n3\t1\ntotal\t4\n"
+
+test "a search counts pages by depth" with scenarios {
+  with_index(() => {
+    expect run_command("search wiki 1") == CommandResult { stdout: small_wiki_counts }
+    expect run_command("search wiki 1 --scan-all") == CommandResult { stdout: small_wiki_counts }
+    expect run_command("search wiki 77") == CommandResult { stdout: "depth\tpages\ntotal\t0\n" }
+    expect run_command("search wiki {each("-1", "4294967296", "Infobox")}").exit_code == 2
+  })
+}
+
+// Three full blocks and a tail. Templates 0 to 6 are each included by 1,000 pages.
+fn wide_wiki() -> Text { List.filled_by(7000, i => "{i + 10} {i / 1000}\n").join("") }
+
+test "--stats shows that blocks are skipped" with scenarios {
+  with_tool(() => {
+    expect run_command("index - wiki", input: wide_wiki()).exit_code == 0
+    stdout = "depth\tpages\n1\t1000\ntotal\t1000\n"
+    expect run_command("search wiki 3 --stats")
+      == CommandResult { stdout, stderr: "link blocks read: 1 of 8\n" }
+    expect run_command("search wiki 3 --stats --scan-all")
+      == CommandResult { stdout, stderr: "link blocks read: 8 of 8\n" }
+  })
+}
+
+test "a damaged index gives no answer" with scenarios {
+  with_tool(() => {
+    expect run_command("search links 1") == refused(1, "links isn't an index, or is cut short")
+    expect run_command("index - wiki", input: wide_wiki()).exit_code == 0
+    var bytes = read_file_bytes("wiki") else panic("the index was just saved")
+    bytes[100] ^= 1
+    write_file("wiki", bytes)
+    expect run_command("search wiki 0") == refused(1, "wiki is damaged")
+    expect run_command("search wiki 6 --scan-all") == refused(1, "wiki is damaged")
+  })
+}
+
+table Concurrent | arguments: Str {
+  reindex        | "index other-links wiki"
+  search         | "search wiki 1"
+}
+
+test "two commands at once act as if one ran after the other" (
+  first: Concurrent,
+  second: Concurrent,
+) with scenarios {
+  with_index(() => {
+    write_file("other-links", "7 1\n")
+    check_concurrent(first.arguments, second.arguments)
   })
 }

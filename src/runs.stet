@@ -26,6 +26,12 @@ pub fn Outline.size(self) -> Size { @last_keys.size * @block_size + @tail.size }
 // Counts the tail as a block, unless it's empty.
 pub fn Outline.block_count(self) -> Size { @size().ceil_div(@block_size) }
 
+// Returns how many blocks end before `key`, and so can be skipped.
+fn Outline.blocks_before(self, key: Page) -> Size {
+  if @tail.last() is some(last) and key_of(last) < key { return @block_count() }
+  @last_keys.partition_point(last_key => last_key < key)
+}
+
 pub fn block_bytes(block_size: BlockSize) -> Size { block_size * 8 + 4 }
 
 // The file is none only if there are no full blocks.
@@ -126,17 +132,12 @@ pub fn Cursor.has_more(edit self) -> Bool {
 pub fn Cursor.seek(edit self, key: Page) -> Bool {
   if not (@rest().last() is some(last) and key_of(last) >= key) {
     @at = @loaded.size
-    @next_block = max(@next_block, blocks_before(@run.outline.last_keys, key))
+    @next_block = max(@next_block, @run.outline.blocks_before(key))
     if not @has_more() { return false }
   }
 
   @at += @rest().partition_point(item => key_of(item) < key)
   @has_more()
-}
-
-// Returns how many full blocks end before `key`, and so can be skipped.
-fn blocks_before(last_keys: [Page], key: Page) -> Size {
-  last_keys.partition_point(last => last < key)
 }
 
 // Reads and checks the rest of the run.
