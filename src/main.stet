@@ -28,12 +28,13 @@ type Command =
   | search(index: cli.File, template: Page, SearchOptions)  // count the affected pages by depth
 
 data SearchOptions {
-  scan_all: Bool,  // read every block at every level, for the same answer
-  stats: Bool,     // say on standard error how many link blocks were read
+  list: cli.File?,  // write every affected page to this file
+  scan_all: Bool,   // read every block at every level, for the same answer
+  stats: Bool,      // say on standard error how many link blocks were read
 }
 
 Ripple is cli.Cli { memory as "-m --memory SIZE", command as "COMMAND" }
-SearchOptions is cli.Cli
+SearchOptions is cli.Cli { list as "-l --list FILE" }
 
 type Memory { bytes: Size where it >= 1024 }
 
@@ -77,7 +78,15 @@ fn search_index(path: Path, template: Page, options: SearchOptions, space: Space
   var search =
     Search.new(links, template, space, if options.scan_all { :everything } else { :skip_blocks })
   var counts = List<Size>()
-  while search.advance() { counts.push(search.frontier.size()) }
+  if options.list is some(file) {
+    refuse_overwrite(path, file.path())
+    io.save_or_print(file.path(), write => {
+      write(report.list_heading)
+      counts = search.finish((level, depth) => report.list_level(level, depth, write))
+    })
+  } else {
+    counts = search.finish((_, _) => {})
+  }
 
   // Nothing is printed until the search has ended, so a failure can't leave part of a table.
   io.with_stdout(add => add(report.counts_by_depth(counts)))

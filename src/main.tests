@@ -105,6 +105,7 @@ test "a damaged index gives no answer" with scenarios {
 table Concurrent | arguments: Str {
   reindex        | "index other-links wiki"
   search         | "search wiki 1"
+  list           | "search wiki 1 --list out"
 }
 
 test "two commands at once act as if one ran after the other" (
@@ -114,5 +115,30 @@ test "two commands at once act as if one ran after the other" (
   with_index(() => {
     write_file("other-links", "7 1\n")
     check_concurrent(first.arguments, second.arguments)
+  })
+}
+
+test "--list has each page once, by depth and then by number" with scenarios {
+  with_index(() => {
+    expect run_command("search wiki 1 --list out") == CommandResult { stdout: small_wiki_counts }
+    expect read_file("out") == "page\tdepth\tvia\n2\t1\t1\n3\t1\t1\n4\t2\t2\n5\t3\t4\n"
+  })
+}
+
+test "a list doesn't replace the index" with scenarios {
+  with_index(() => {
+    expect run_command("search wiki 1 --list wiki")
+      == refused(2, "wiki is both the input and the output")
+    expect run_command("search wiki 1") == CommandResult { stdout: small_wiki_counts }
+  })
+}
+
+test "whatever fails, a list is the old one or the new one" with scenarios {
+  with_tool(() => {
+    // With so little memory, the search spills runs, and its level has a block on disk.
+    links = List.filled_by(2100, i => "{i + 10} 1\n").join("")
+    expect run_command("index - wiki", input: links).exit_code == 0
+    write_file("out", "an old list")
+    check_all_or_nothing("search wiki 1 --list out --memory 16K")
   })
 }

@@ -1,4 +1,6 @@
 // The text of a search's answers. Tables have tabs between their columns.
+import ./pairs { key_of, value_of }
+import ./runs { Run }
 
 // `counts` has the number of pages at depth 1, then at depth 2, and so on.
 pub fn counts_by_depth(counts: [Size]) -> Text {
@@ -6,4 +8,23 @@ pub fn counts_by_depth(counts: [Size]) -> Text {
   for at, count in counts { text.add("{at + 1}\t{count}\n") }
   text.add("total\t{counts.sum()}\n")
   text
+}
+
+pub const list_heading = "page\tdepth\tvia\n"
+
+// Passes `write` a line for each page of a level, with the page that it was reached through.
+pub fn list_level<E>(level: Run, depth: Size, write: fn([u8]) fails E) {
+  middle = "\t{depth}\t"
+  var lines = List<u8>()
+  level.each_block(visits => {
+    for visit in visits {
+      lines.extend_number(key_of(visit), 10)
+      lines.extend(middle)
+      lines.extend_number(value_of(visit), 10)
+      lines.push('\n')
+    }
+
+    write(lines)
+    lines.clear()
+  })
 }

@@ -28,7 +28,7 @@ pub type Search {
   pub readonly link_blocks_read: Size = 0,
   pub readonly depth: Size = 0,
   // A visit for each page at this depth, with the lowest page of the level before that it includes.
-  pub readonly frontier: Run,
+  frontier: Run,
   earlier: Pile,    // The visits of all the levels before the frontier.
   reached: Sorter,  // This is empty between levels, and is kept for its buffer.
 }
@@ -45,8 +45,19 @@ pub fn Search.new(links: read Run, template: Page, space: Space, scan: Scan) -> 
   }
 }
 
+// Passes `visit` each level after the template's, with its depth, and returns the levels' sizes.
+pub fn Search.finish<E>(edit self, visit: fn(Run, Size) fails E) -> List<Size> {
+  var counts = List<Size>()
+  while @advance() {
+    visit(@frontier, @depth)
+    counts.push(@frontier.size())
+  }
+
+  counts
+}
+
 // Moves to the next level. Returns false if it's empty, which ends the search.
-pub fn Search.advance(edit self) -> Bool {
+fn Search.advance(edit self) -> Bool {
   var links = @links.cursor()
   follow_links(@frontier, edit links, @scan, edit @reached)
   if @scan is :everything { links.read_to_end() }

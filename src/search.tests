@@ -20,14 +20,15 @@ fn as_links(numbers: [(Few, Few)]) -> List<Link> {
   numbers.map(((from, to)) => Link { page: page(from), template: page(to) })
 }
 
-fn Search.finish(edit self) -> List<Affected> {
+fn Search.listed(edit self) -> List<Affected> {
   var pages = List<Affected>()
-  while @advance() {
-    for visit in read_all(@frontier) {
-      pages.push(Affected { page: key_of(visit), depth: @depth, via: value_of(visit) })
+  counts = @finish((level, depth) => {
+    for visit in read_all(level) {
+      pages.push(Affected { page: key_of(visit), depth, via: value_of(visit) })
     }
-  }
+  })
 
+  expect counts == pages.chunks_by(listed => listed.depth).map(level => level.size)
   pages
 }
 
@@ -36,8 +37,8 @@ fn affected(links: [Link], template: Page, small: SmallSpace = tiny) -> List<Aff
   index = index_of(links, small)
   var skipping = Search.new(index, template, small.space(), :skip_blocks)
   var scanning = Search.new(index, template, small.space(), :everything)
-  pages = skipping.finish()
-  expect scanning.finish() == pages
+  pages = skipping.listed()
+  expect scanning.listed() == pages
   pages
 }
 
@@ -101,7 +102,7 @@ test "a small frontier reads only its own blocks, and a scan reads them all" {
   index = index_of(links, tiny)
   var skipping = Search.new(index, 50, tiny.space(), :skip_blocks)
   var scanning = Search.new(index, 50, tiny.space(), :everything)
-  expect skipping.finish().size == 4 and scanning.finish().size == 4
+  expect skipping.listed().size == 4 and scanning.listed().size == 4
 
   // The outline can't say that the block after the template's has no more of its links.
   expect skipping.link_blocks_read == 3
