@@ -28,13 +28,14 @@ type Command =
   | search(index: cli.File, template: Page, SearchOptions)  // count the affected pages by depth
 
 data SearchOptions {
-  list: cli.File?,  // write every affected page to this file
-  scan_all: Bool,   // read every block at every level, for the same answer
-  stats: Bool,      // say on standard error how many link blocks were read
+  chain: List<Page>,  // show how this page includes the template
+  list: cli.File?,    // write every affected page to this file
+  scan_all: Bool,     // read every block at every level, for the same answer
+  stats: Bool,        // say on standard error how many link blocks were read
 }
 
 Ripple is cli.Cli { memory as "-m --memory SIZE", command as "COMMAND" }
-SearchOptions is cli.Cli { list as "-l --list FILE" }
+SearchOptions is cli.Cli { chain as "-c --chain PAGE", list as "-l --list FILE" }
 
 type Memory { bytes: Size where it >= 1024 }
 
@@ -88,8 +89,10 @@ fn search_index(path: Path, template: Page, options: SearchOptions, space: Space
     counts = search.finish((_, _) => {})
   }
 
-  // Nothing is printed until the search has ended, so a failure can't leave part of a table.
-  io.with_stdout(add => add(report.counts_by_depth(counts)))
+  // The answer is printed only when it's whole, so a failure can't leave part of one.
+  var answer = report.counts_by_depth(counts)
+  for page in options.chain { answer.add(report.chain_line(page, search.chain(page))) }
+  io.with_stdout(add => add(answer))
   if options.stats {
     full_scan = search.depth * links.outline.block_count()
     io.print_error("link blocks read: {search.link_blocks_read} of {full_scan}")

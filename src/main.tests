@@ -142,3 +142,11 @@ test "whatever fails, a list is the old one or the new one" with scenarios {
     check_all_or_nothing("search wiki 1 --list out --memory 16K")
   })
 }
+
+test "--chain shows how a page includes the template" with scenarios {
+  with_index(() => {
+    chains = "5 -> 4 -> 2 -> 1\n3 -> 1\n9 isn't affected\n1 is the template\n"
+    expect run_command("search wiki 1 --chain 5 --chain 3 -c 9 -c 1")
+      == CommandResult { stdout: small_wiki_counts + chains }
+  })
+}

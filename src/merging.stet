@@ -58,7 +58,7 @@ pub type Pile {
   fan_in: FanIn,
   duplicates: Duplicates,
   added: Size = 0,
-  pub readonly runs: List<Run> = [],
+  pub readonly runs: List<Run> = [],  // The oldest is first.
 }
 
 pub fn Pile.new(scratch: Scratch, fan_in: FanIn, duplicates: Duplicates) -> Pile {

@@ -1,5 +1,5 @@
 // The text of a search's answers. Tables have tabs between their columns.
-import ./pairs { key_of, value_of }
+import ./pairs { Page, key_of, value_of }
 import ./runs { Run }
 
 // `counts` has the number of pages at depth 1, then at depth 2, and so on.
@@ -27,4 +27,17 @@ pub fn list_level<E>(level: Run, depth: Size, write: fn([u8]) fails E) {
     write(lines)
     lines.clear()
   })
+}
+
+// Takes the pages from the one that was asked about to the template, or none if there's no chain.
+pub fn chain_line(page: Page, chain: List<Page>?) -> Text {
+  match chain {
+    none => "{page} isn't affected\n"
+    some([_]) => "{page} is the template\n"
+    some(pages) => {
+      var line = "{page}"
+      for included in pages[1..] { line.add(" -> {included}") }
+      line + "\n"
+    }
+  }
 }

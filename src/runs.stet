@@ -10,7 +10,7 @@
 import crc
 import file_changes
 import io
-import ./pairs { Page, Pair, key_of }
+import ./pairs { Page, Pair, key_of, value_of }
 
 // The number of pairs in a full block.
 pub type BlockSize = Int where 1 <= it <= 1 << 16
@@ -175,4 +175,12 @@ pub fn Run.each_block<E>(self, visit: fn([Pair]) fails E) {
     visit(cursor.rest())
     cursor.advance(cursor.rest().size)
   }
+}
+
+// Returns the lowest value that the key has. It reads one block at most.
+pub fn Run.find(self, key: Page) -> Page? {
+  var cursor = @cursor()
+  if not cursor.seek(key) { return none }
+  first = cursor.rest()[0]
+  if key_of(first) == key { value_of(first) } else { none }
 }

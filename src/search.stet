@@ -23,6 +23,7 @@ fn Scan.approach(self, edit cursor: Cursor, page: Page) -> Bool {
 
 pub type Search {
   links: read Run,
+  template: Page,
   space: Space,
   scan: Scan,
   pub readonly link_blocks_read: Size = 0,
@@ -37,6 +38,7 @@ pub type Search {
 pub fn Search.new(links: read Run, template: Page, space: Space, scan: Scan) -> Search {
   Search {
     links,
+    template,
     space,
     scan,
     frontier: space.scratch.write_run(add => add([pair(template, template)])),
@@ -67,6 +69,25 @@ fn Search.advance(edit self) -> Bool {
   @frontier = first_visits(edit @reached, @earlier.runs, @scan, @space)
   @depth += 1
   @frontier.size() > 0
+}
+
+// Returns a shortest chain from the page to the template, in which each page includes the next, or
+// none if there isn't one. The search has to have finished.
+pub fn Search.chain(self, page: Page) -> List<Page>? {
+  require @frontier.size() == 0
+
+  // Later runs hold deeper levels, so a chain never goes back to a run that it has left.
+  var pages: List<Page> = [page], current = page
+  for run in reverse @earlier.runs {
+    while run.find(current) is some(via) {
+      if current == @template { return pages }
+      pages.push(via)
+      current = via
+    }
+  }
+
+  if current != page { panic("a page was reached through one that wasn't visited") }
+  none
 }
 
 // Gives `reached` a visit for each link to a page of the frontier.

@@ -39,7 +39,29 @@ fn affected(links: [Link], template: Page, small: SmallSpace = tiny) -> List<Aff
   var scanning = Search.new(index, template, small.space(), :everything)
   pages = skipping.listed()
   expect scanning.listed() == pages
+  check_chains(skipping, links, template, pages)
+  check_chains(scanning, links, template, pages)
   pages
+}
+
+// Checks the chain of every page that a link names. They have to be real, and to match the list.
+fn check_chains(search: Search, links: [Link], template: Page, pages: [Affected]) {
+  expect search.chain(template) == [template]
+  for number in Set.of(links.flat_map(link => [link.page, link.template])) {
+    if number == template { continue }
+    listed = pages.first_where(each_page => each_page.page == number) else {
+      expect search.chain(number) is none
+      continue
+    }
+
+    chain = search.chain(number) else panic("{number} is affected, but has no chain")
+    expect chain.size == listed.depth + 1
+    expect chain[0] == number and chain.last() == template
+    for at in 1..chain.size {
+      expect links.has(Link { page: chain[at - 1], template: chain[at] })
+      expect pages.has(Affected { page: chain[at - 1], depth: chain.size - at, via: chain[at] })
+    }
+  }
 }
 
 test "a template that nothing includes affects no page" {
