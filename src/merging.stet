@@ -1,8 +1,12 @@
 // Merges sorted runs into one, without duplicates.
 import io
+import parallel
 import sorted/numbers
 import ./pairs { Duplicates, Pair, keep_lowest }
 import ./runs { BlockSize, Cursor, Run }
+
+// A round averages a block of pairs. This many are sorted side by side, on all cores.
+const rounds_at_once = 64
 
 // Passes `emit` the pairs of all the runs in order, with only the lowest of any duplicates. No run
 // may have duplicates within itself.
@@ -10,12 +14,21 @@ import ./runs { BlockSize, Cursor, Run }
 // A heap would mispredict a branch or more for every pair. Instead, each round gathers all that's
 // certain to come before the blocks that haven't been read, and gives it to a vector sort.
 pub fn merge<E>(sources: [Run], duplicates: Duplicates, emit: fn([Pair]) fails E) {
-  var cursors = sources.map(run => run.cursor()), round = List<Pair>()
-  while gather_round(edit cursors, duplicates, edit round) {
-    numbers.sort_u64s(edit round)
-    kept = keep_lowest(edit round, duplicates)
-    emit(round[..kept])
-    round.clear()
+  var cursors = sources.map(run => run.cursor()), gathered = List<Pair>()
+  loop {
+    var bounds: List<Int> = [0]
+    while bounds.size <= rounds_at_once and gather_round(edit cursors, duplicates, edit gathered) {
+      bounds.push(gathered.size)
+    }
+
+    if gathered.is_empty() { return }
+    sizes = parallel.map_parts(edit gathered, bounds, (_, edit round) => {
+      numbers.sort_u64s(edit round)
+      keep_lowest(edit round, duplicates)
+    })
+
+    for number, size in sizes { emit(gathered[bounds[number]..][..size]) }
+    gathered.clear()
   }
 }
 

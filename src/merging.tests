@@ -35,3 +35,9 @@ test "a pile holds few runs, however many were added" {
   for item in 0..234 { pile.add(run_of([u64(item)], 16)) }
   expect pile.runs.map(run => run.size()) == [100, 100, 10, 10, 10, 1, 1, 1, 1]
 }
+
+test "a merge of more rounds than are sorted at once" {
+  multiples = [2, 3].map(step => List.filled_by(600 / step, i => u64(i * step)))
+  sources = multiples.map(items => run_of(items, 2))
+  expect merged(sources, :same_pair) == lowest_of_each(multiples.flatten(), :same_pair)
+}
