@@ -2,7 +2,7 @@
 //
 // Each stops as soon as either slice runs out, and returns how much of each it has used, so that
 // the caller can carry on with the next block.
-import ./pairs { Pair, key_of, pair, value_of }
+import ./pairs { Page, Pair, key_of, pair, value_of }
 
 // Adds a visit to `found` for each link to a page of the frontier.
 pub fn follow(frontier: [Pair], links: [Pair], edit found: List<Pair>) -> (Size, Size) {
@@ -10,30 +10,47 @@ pub fn follow(frontier: [Pair], links: [Pair], edit found: List<Pair>) -> (Size,
   while pages_used < frontier.size and links_used < links.size {
     page = key_of(frontier[pages_used])
     link = links[links_used]
-    if page < key_of(link) {
-      pages_used += 1
-    } else {
-      if page == key_of(link) { found.push(pair(value_of(link), page)) }
+    if page == key_of(link) {
+      found.push(pair(value_of(link), page))
       links_used += 1
+    } else if page < key_of(link) {
+      pages_used = gallop(frontier, pages_used, key_of(link))
+    } else {
+      links_used = gallop(links, links_used, page)
     }
   }
 
   (pages_used, links_used)
 }
 
-// Adds to `fresh` each of the visits whose page hasn't been seen.
+// Adds to `fresh` each of the visits whose page hasn't been seen. No two visits may share a page.
 pub fn subtract(visits: [Pair], seen: [Pair], edit fresh: List<Pair>) -> (Size, Size) {
-  var visits_used: Size = 0, seen_used: Size = 0
+  var visits_used: Size = 0, seen_used: Size = 0, kept = fresh.size
+  fresh.grow_by(visits.size, 0)
   while visits_used < visits.size and seen_used < seen.size {
+    // The two lists interleave at random, so a branch here would often be mispredicted.
     visit = visits[visits_used]
     seen_page = key_of(seen[seen_used])
-    if seen_page < key_of(visit) {
-      seen_used += 1
-    } else {
-      if seen_page != key_of(visit) { fresh.push(visit) }
-      visits_used += 1
-    }
+    fresh[kept] = visit
+    kept += Int(key_of(visit) < seen_page)
+    visits_used += Int(key_of(visit) <= seen_page)
+    seen_used += Int(key_of(visit) >= seen_page)
   }
 
+  fresh.truncate(kept)
   (visits_used, seen_used)
+}
+
+// Returns the first position after `from` whose key isn't below `key`, or the slice's size. The
+// steps double, so the cost grows only with the logarithm of the distance.
+inline fn gallop(items: [Pair], from: Size, key: Page) -> Size {
+  var below = from, step = 1
+  while below + step < items.size and key_of(items[below + step]) < key {
+    below += step
+    step *= 2
+  }
+
+  below
+    + 1
+    + items[below + 1..min(below + step, items.size)].partition_point(item => key_of(item) < key)
 }

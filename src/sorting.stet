@@ -41,16 +41,21 @@ fn Sorter.spill(edit self) {
   @buffer.clear()
 }
 
-// Passes `emit` all that was added, in order, with only the lowest of any duplicates. The batches
-// are small, so `emit` may copy them.
+// Passes `emit` all that was added, in order, with only the lowest of any duplicates. No batch is
+// larger than a block.
 pub fn Sorter.drain<E>(edit self, emit: fn([Pair]) fails E) {
+  batch_size = @space.scratch.block_size
   if @spilled.runs.is_empty() {
     @sort_buffer()
-    for batch in @buffer.chunks(@space.scratch.block_size) { emit(batch) }
+    for batch in @buffer.chunks(batch_size) { emit(batch) }
     @buffer.clear()
   } else {
     @spill()
-    merge(@spilled.runs, @duplicates, emit)
+    merge(
+      @spilled.runs,
+      @duplicates,
+      round => for batch in round.chunks(batch_size) { emit(batch) },
+    )
     @spilled.clear()
   }
 }
