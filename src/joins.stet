@@ -4,8 +4,38 @@
 // the caller can carry on with the next block.
 import ./pairs { Page, Pair, key_of, pair, value_of }
 
+spec fn has_key(items: [Pair], key: Page) -> Bool {
+  any item in items { key_of(item) == key }
+}
+
+spec fn keys_never_fall(items: [Pair]) -> Bool {
+  every i in 0..items.size {
+    every j in i..items.size { key_of(items[i]) <= key_of(items[j]) }
+  }
+}
+
+spec fn keys_rise(items: [Pair]) -> Bool {
+  every i in 0..items.size {
+    every j in i + 1..items.size { key_of(items[i]) < key_of(items[j]) }
+  }
+}
+
 // Adds a visit to `found` for each link to a page of the frontier.
 pub fn follow(frontier: [Pair], links: [Pair], edit found: List<Pair>) -> (Size, Size) {
+  claim result.0 == frontier.size or result.1 == links.size
+
+  // It makes up no link.
+  claim every visit in found[old found.size..] {
+    links.has(pair(value_of(visit), key_of(visit))) and has_key(frontier, value_of(visit))
+  }
+
+  // It misses no link.
+  claim if keys_never_fall(frontier) and keys_never_fall(links) {
+    every link in links {
+      if has_key(frontier, key_of(link)) { found.has(pair(value_of(link), key_of(link))) }
+    }
+  }
+
   var pages_used: Size = 0, links_used: Size = 0
   while pages_used < frontier.size and links_used < links.size {
     page = key_of(frontier[pages_used])
@@ -25,9 +55,26 @@ pub fn follow(frontier: [Pair], links: [Pair], edit found: List<Pair>) -> (Size,
 
 // Adds to `fresh` each of the visits whose page hasn't been seen. No two visits may share a page.
 pub fn subtract(visits: [Pair], seen: [Pair], edit fresh: List<Pair>) -> (Size, Size) {
+  claim result.0 == visits.size or result.1 == seen.size
+  claim if keys_rise(visits) and keys_never_fall(seen) {
+    fresh == old fresh + visits[..result.0].filter(visit => not has_key(seen, key_of(visit)))
+  }
+
   var visits_used: Size = 0, seen_used: Size = 0, kept = fresh.size
   fresh.grow_by(visits.size, 0)
   while visits_used < visits.size and seen_used < seen.size {
+    invariant old fresh.size <= kept <= old fresh.size + visits_used
+    invariant if keys_rise(visits) and keys_never_fall(seen) {
+      every i in visits_used..visits.size {
+        every j in 0..seen_used { key_of(seen[j]) < key_of(visits[i]) }
+      }
+    }
+
+    invariant if keys_rise(visits) and keys_never_fall(seen) {
+      fresh[..kept]
+        == old fresh + visits[..visits_used].filter(visit => not has_key(seen, key_of(visit)))
+    }
+
     // The two lists interleave at random, so a branch here would often be mispredicted.
     visit = visits[visits_used]
     seen_page = key_of(seen[seen_used])
@@ -44,6 +91,9 @@ pub fn subtract(visits: [Pair], seen: [Pair], edit fresh: List<Pair>) -> (Size, 
 // Returns the first position after `from` whose key isn't below `key`, or the slice's size. The
 // steps double, so the cost grows only with the logarithm of the distance.
 inline fn gallop(items: [Pair], from: Size, key: Page) -> Size {
+  require from < items.size, key_of(items[from]) < key
+  claim from < result <= items.size and key_of(items[result - 1]) < key
+
   var below = from, step = 1
   while below + step < items.size and key_of(items[below + step]) < key {
     below += step

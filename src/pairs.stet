@@ -29,6 +29,8 @@ pub type Duplicates = same_pair | same_key
 
 // Returns the part of a pair that its duplicates share.
 pub fn Duplicates.identity(self, item: Pair) -> u64 {
+  claim result == if self is :same_key { u64(key_of(item)) } else { item }
+
   match self {
     :same_pair => item
     :same_key => item >> 32
@@ -38,8 +40,35 @@ pub fn Duplicates.identity(self, item: Pair) -> u64 {
 // Moves the lowest of each group of duplicates to the front of a sorted slice, and returns how many
 // there are.
 pub fn keep_lowest(edit items: [Pair], duplicates: Duplicates) -> Size {
+  claim result <= items.size
+  claim every item in items[..result] { (old items).has(item) }
+
+  // No duplicate is left, and each pair that's dropped has one that's kept and no higher.
+  claim if (old items).is_sorted() {
+    every i in 1..result {
+      duplicates.identity(items[i - 1]) < duplicates.identity(items[i])
+    }
+  }
+
+  claim if (old items).is_sorted() {
+    every item in old items {
+      any lowest in items[..result] {
+        duplicates.identity(lowest) == duplicates.identity(item) and lowest <= item
+      }
+    }
+  }
+
   var previous = duplicates.identity(items.first() else return 0), kept: Size = 1
   for at in 1..items.size {
+    invariant 1 <= kept <= at and previous == duplicates.identity(items[kept - 1])
+    invariant previous == duplicates.identity((old items)[at - 1])
+    invariant every i in at..items.size { items[i] == (old items)[i] }
+    invariant if (old items).is_sorted() {
+      every i in 1..kept {
+        duplicates.identity(items[i - 1]) < duplicates.identity(items[i])
+      }
+    }
+
     // Every pair is stored, and a duplicate is then overwritten, so there's no branch to
     // mispredict.
     item = items[at]

@@ -26,8 +26,23 @@ pub fn Outline.size(self) -> Size { @last_keys.size * @block_size + @tail.size }
 // Counts the tail as a block, unless it's empty.
 pub fn Outline.block_count(self) -> Size { @size().ceil_div(@block_size) }
 
+spec fn Outline.is_in_order(self) -> Bool {
+  @last_keys.is_sorted() and @tail.is_sorted() and every last_key in @last_keys {
+    every item in @tail { last_key <= key_of(item) }
+  }
+}
+
 // Returns how many blocks end before `key`, and so can be skipped.
 fn Outline.blocks_before(self, key: Page) -> Size {
+  // It never skips a block that could hold the key, and it skips every full block that couldn't.
+  claim if @is_in_order() {
+    every block in 0..@last_keys.size { (block < result) == (@last_keys[block] < key) }
+  }
+
+  claim if @is_in_order() and result > @last_keys.size {
+    every item in @tail { key_of(item) < key }
+  }
+
   if @tail.last() is some(last) and key_of(last) < key { return @block_count() }
   @last_keys.partition_point(last_key => last_key < key)
 }
