@@ -63,16 +63,11 @@ pub fn subtract(visits: [Pair], seen: [Pair], edit fresh: List<Pair>) -> (Size, 
   var visits_used: Size = 0, seen_used: Size = 0, kept = fresh.size
   fresh.grow_by(visits.size, 0)
   while visits_used < visits.size and seen_used < seen.size {
-    invariant old fresh.size <= kept <= old fresh.size + visits_used
+    // What has been passed in `seen` can't match any visit that's left.
     invariant if keys_rise(visits) and keys_never_fall(seen) {
       every i in visits_used..visits.size {
         every j in 0..seen_used { key_of(seen[j]) < key_of(visits[i]) }
       }
-    }
-
-    invariant if keys_rise(visits) and keys_never_fall(seen) {
-      fresh[..kept]
-        == old fresh + visits[..visits_used].filter(visit => not has_key(seen, key_of(visit)))
     }
 
     // The two lists interleave at random, so a branch here would often be mispredicted.

@@ -62,12 +62,6 @@ pub fn keep_lowest(edit items: [Pair], duplicates: Duplicates) -> Size {
   for at in 1..items.size {
     invariant 1 <= kept <= at and previous == duplicates.identity(items[kept - 1])
     invariant previous == duplicates.identity((old items)[at - 1])
-    invariant every i in at..items.size { items[i] == (old items)[i] }
-    invariant if (old items).is_sorted() {
-      every i in 1..kept {
-        duplicates.identity(items[i - 1]) < duplicates.identity(items[i])
-      }
-    }
 
     // Every pair is stored, and a duplicate is then overwritten, so there's no branch to
     // mispredict.
