@@ -3,7 +3,7 @@
 import cli
 import io
 import settings
-import system
+import sockets
 import ./index { NotAnIndex }
 import ./link_list { BadLine }
 import ./merging { Scratch }
@@ -108,17 +108,27 @@ fn run(options: Ripple) {
   }
 }
 
-fn main() -> u8 {
-  options = cli.read<Ripple>("ripple") catch e { return cli.report(e) }
+fn run_and_report(options: Ripple) -> u8 {
   run(options) catch failure {
     return match failure {
       BadLine(line) => io.report(1, "ripple: line {line.number}: {line.problem.message}")
       NotAnIndex(file) => io.report(1, "ripple: {file.name} isn't an index, or is cut short")
       Damaged(file) => io.report(1, "ripple: {file.name} is damaged")
       Overwrite(file) => io.report(2, "ripple: {file.name} is both the input and the output")
+      io.Error { reason: :canceled | :closed, .. } => 3  // The signal says what happened.
       io.Error(e) => io.report(3, "ripple: {e}")
     }
   }
 
   0
+}
+
+fn main() -> u8 {
+  options = cli.read<Ripple>("ripple") catch e { return cli.report(e) }
+
+  // A signal cancels the work, so that a save can remove its unfinished file, which may be huge.
+  (exit_code, received) =
+    sockets.until_signal([:int, :term, :hup], 10s, () => run_and_report(options))
+  if received is some(signal) { Signals.exit_with_signal(signal) }
+  exit_code
 }
