@@ -1,7 +1,7 @@
 // These tests run the real main on a simulated machine.
 import server/scenarios {
   CommandResult, check_all_or_nothing, check_concurrent, read_file, read_file_bytes, run_command,
-  write_file,
+  start_command, write_file,
 }
 
 // Pages 2 and 3 include template 1, and 4 includes them both. 1 includes 4 in turn.
@@ -148,5 +148,28 @@ test "--chain shows how a page includes the template" with scenarios {
     chains = "5 -> 4 -> 2 -> 1\n3 -> 1\n9 isn't affected\n1 is the template\n"
     expect run_command("search wiki 1 --chain 5 --chain 3 -c 9 -c 1")
       == CommandResult { stdout: small_wiki_counts + chains }
+  })
+}
+
+test "no links make an index, but an empty file isn't one" with scenarios {
+  with_tool(() => {
+    write_file("empty", "")
+    expect run_command("search empty 1") == refused(1, "empty isn't an index, or is cut short")
+    expect run_command("index empty wiki") == CommandResult { stdout: "indexed 0 links\n" }
+    expect run_command("search wiki 1") == CommandResult { stdout: "depth\tpages\ntotal\t0\n" }
+  })
+}
+
+test "a reader that goes away ends the search with 141" with scenarios {
+  with_index(() => {
+    process = start_command("search wiki 1")
+    process.close_output()
+    expect process.wait_for_exit(1m) == 141
+  })
+}
+
+test "the help gives the default memory" with scenarios {
+  with_tool(() => {
+    expect run_command("--help").stdout.contains("(256M by default)")
   })
 }
