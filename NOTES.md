@@ -12,3 +12,14 @@
 4. Skipping blocks and scanning everything give the same answer, with any amount of memory.
 5. The links, the frontier and the earlier visits never have to fit in memory.
 6. A bad line, a damaged index or a failing disk is reported. It never gives a wrong answer or a half-written file.
+
+## Other rules
+- The two numbers of a link are decimal, with spaces or tabs between them. A `#` begins a comment, blank lines are ignored, and a line may end with CR LF.
+- The first bad line stops indexing, and is reported with its number. A line of more than 4 MiB is a bad one.
+- A link that's repeated counts once, and a page may include itself.
+- A template that no link names affects no pages, which isn't an error. Nor is asking for the chain of a page that isn't affected.
+- The chain of the template itself is printed as "10 is the template".
+- `--memory` is at least 1K, and its units are powers of 1,024.
+- An output file is refused if it's the file that was named as the input.
+- Counts and chains are printed only once the search has succeeded. A `--list` that goes to a pipe or to /dev/stdout is written as the search goes, so check the exit code.
+- Ctrl-C, SIGTERM or SIGHUP leaves the old output and no other file. A kill or a power cut may leave a hidden, unfinished file beside the output.
