@@ -12,7 +12,8 @@
 import crc
 import io
 import ./pairs { Pair }
-import ./runs { BlockSize, Damaged, Outline, Run, block_bytes }
+import ./runs { BlockSize, Outline, Run, block_bytes }
+import ./scratch { Damaged }
 
 const magic = "ripple/1"
 const trailer_bytes = 24

@@ -9,7 +9,7 @@ import ./link_list { BadLine }
 import ./merging { Scratch }
 import ./pairs { Page }
 import ./report
-import ./runs { Damaged }
+import ./scratch { Damaged }
 import ./search { Search }
 import ./sorting { Sorter, Space }
 
@@ -100,8 +100,11 @@ fn search_index(path: Path, template: Page, options: SearchOptions, space: Space
 }
 
 fn run(options: Ripple) {
-  scratch = Scratch { folder: io.temp_folder(), block_size }
-  space = Space { scratch, pairs_in_memory: options.memory.bytes / 8 }
+  space = Space {
+    scratch: Scratch { folder: io.temp_folder(), block_size },
+    pairs_in_memory: options.memory.bytes / 8,
+  }
+
   match options.command {
     :index(links, output) => build_index(links.path(), output.path(), space)
     :search(file, template, wanted) => search_index(file.path(), template, wanted, space)

@@ -11,6 +11,7 @@ import crc
 import file_changes
 import io
 import ./pairs { Page, Pair, key_of, value_of }
+import ./scratch { Damaged }
 
 // The number of pairs in a full block.
 pub type BlockSize = Int where 1 <= it <= 1 << 16
@@ -57,9 +58,6 @@ pub fn Run.empty(block_size: BlockSize) -> Run {
 }
 
 pub fn Run.size(self) -> Size { @outline.size() }
-
-// A file doesn't hold what was written to it.
-pub data Damaged { name: Text }
 
 // Passes the full blocks of the pairs that `fill` adds to `write`, and returns their outline.
 pub fn encode<E>(
