@@ -1,0 +1,199 @@
+// Sorts the pages that a level has reached and subtracts earlier visits, a window at a time.
+//
+// A window is a range of page numbers that's small enough for the processor's cache. Few visits in
+// one are sorted by comparing them, and many by giving each page its own place in a table.
+import ./pairs { Page, Pair, key_of, pair }
+
+const window_bits = 18
+pub const window_pages = 1 << window_bits
+pub const window_count = 1 << (32 - window_bits)
+pub type Window = Int where 0 <= it < window_count
+
+pub fn window_of(page: Page) -> Window { Int(page >> window_bits) }
+
+type Offset = Int where 0 <= it < window_pages
+
+fn offset_of(page: Page) -> Offset { Int(page) % window_pages }
+
+// A bitmap has a bit for each page of a window.
+const bitmap_bytes = window_pages / 8
+
+inline fn mark(edit bitmap: [u8], offset: Offset) {
+  require bitmap.size == bitmap_bytes
+
+  bitmap[offset / 8] |= u8(1) << (offset % 8)
+}
+
+inline fn is_marked(bitmap: [u8], offset: Offset) -> Bool {
+  require bitmap.size == bitmap_bytes
+
+  (bitmap[offset / 8] >> (offset % 8)) & 1 == 1
+}
+
+// The pages of a window that earlier levels visited, in order.
+pub type Seen = few(List<Page>) | many(bitmap: List<u8>)
+
+// A list is always shorter than a bitmap, which is how their bytes are told apart.
+const max_few = bitmap_bytes / 8
+
+pub fn Seen.from_bytes(take bytes: List<u8>) -> Seen {
+  if bytes.size == bitmap_bytes { :many(bytes) } else { :few(bytes.load_le32s(page => page)) }
+}
+
+pub fn Seen.into_bytes(take self) -> List<u8> {
+  if self is :few(pages) and pages.size <= max_few {
+    var bytes = List<u8>()
+    bytes.put_le32s(pages, page => page)
+    return bytes
+  }
+
+  @into_bitmap()
+}
+
+fn Seen.into_bitmap(take self) -> List<u8> {
+  match take self {
+    :many(bitmap) => bitmap
+    :few(pages) => {
+      var bitmap = List.filled(bitmap_bytes, u8(0))
+      for page in pages { mark(edit bitmap, offset_of(page)) }
+      bitmap
+    }
+  }
+}
+
+// Takes sorted visits to different pages of its window. Those that it hasn't seen are added to
+// `fresh`, and it has seen them from then on.
+pub fn Seen.merge(edit self, visits: [Pair], edit fresh: List<Pair>) {
+  match edit self {
+    :few(pages) => { pages = merge_sorted(visits, pages, edit fresh) }
+    :many(bitmap) => for visit in visits {
+      offset = offset_of(key_of(visit))
+      if not is_marked(bitmap, offset) { fresh.push(visit) }
+      mark(edit bitmap, offset)
+    }
+  }
+}
+
+spec fn keys_rise(items: [Pair]) -> Bool {
+  every i in 0..items.size {
+    every j in i + 1..items.size { key_of(items[i]) < key_of(items[j]) }
+  }
+}
+
+// Adds to `fresh` each of the visits whose page hasn't been seen, and returns the pages of both.
+fn merge_sorted(visits: [Pair], seen: [Page], edit fresh: List<Pair>) -> List<Page> {
+  tested claim if keys_rise(visits) and seen.is_sorted() {
+    fresh == old fresh + visits.filter(visit => not seen.has(key_of(visit)))
+  }
+
+  var both = List<Page>(), passed: Size = 0
+  both.reserve_exact(seen.size + visits.size)
+  for visit in visits {
+    page = key_of(visit)
+    while passed < seen.size and seen[passed] < page {
+      both.push(seen[passed])
+      passed += 1
+    }
+
+    if passed == seen.size or seen[passed] != page {
+      both.push(page)
+      fresh.push(visit)
+    }
+  }
+
+  both.extend(seen[passed..])
+  both
+}
+
+// Visits to the pages of one window, which are in order as soon as they've been added.
+pub type Table {
+  first_page: Int,
+  reached: List<u8>,  // A bitmap.
+  vias: List<Page>,   // The lowest page that each was reached through, or empty if that's not kept.
+}
+
+pub fn Table.new(window: Window, keeps_vias: Bool) -> Table {
+  Table {
+    first_page: window * window_pages,
+    reached: List.filled(bitmap_bytes, 0),
+    vias: List.filled(if keeps_vias { window_pages } else { 0 }, u32.max_value()),
+  }
+}
+
+// Adds `visit(0)` to `visit(count - 1)`, whose pages have to be in its window.
+pub inline fn Table.add(edit self, count: Size, visit: fn(Size) -> (Page, Page)) {
+  edit reached = @reached[..bitmap_bytes]
+  if @vias.is_empty() {
+    for i in 0..count { mark(edit reached, offset_of(visit(i).0)) }
+    return
+  }
+
+  edit vias = @vias[..window_pages]
+  for i in 0..count {
+    (page, via) = visit(i)
+    offset = offset_of(page)
+    mark(edit reached, offset)
+    vias[offset] = min(vias[offset], via)
+  }
+}
+
+// Drops the pages that have been seen, and returns those and its own together.
+pub fn Table.subtract(edit self, take seen: Seen) -> Seen {
+  var bitmap = seen.into_bitmap()
+  subtract_bitmap(edit @reached, edit bitmap)
+  :many(bitmap)
+}
+
+simd fn subtract_bitmap(edit reached: [u8], edit seen: [u8]) {
+  require reached.size == seen.size
+
+  for i in 0..reached.size {
+    (reached[i], seen[i]) = (reached[i] & ~seen[i], reached[i] | seen[i])
+  }
+}
+
+pub simd fn Table.size(self) -> Size {
+  reached = @reached[..bitmap_bytes]
+  var size: Size = 0
+  for word in 0..bitmap_bytes / 8 { size += reached.load_le64(8 * word).count_ones() }
+  size
+}
+
+pub inline fn Table.has(self, page: Page) -> Bool {
+  offset = Offset.of(Int(page) - @first_page) else return false
+  is_marked(@reached, offset)
+}
+
+// Returns its lowest page that isn't below `page`.
+pub fn Table.first_from(self, page: Page) -> Page? {
+  var offset = max(Int(page) - @first_page, 0)
+  while offset < window_pages {
+    bits = @reached.load_le64(offset / 64 * 8) >> (offset % 64)
+    if bits != 0 { return u32(@first_page + offset + bits.trailing_zeros()) }
+    offset = offset / 64 * 64 + 64
+  }
+
+  none
+}
+
+// Returns the visit to one of its pages. It has to keep vias.
+pub fn Table.visit_to(self, page: Page) -> Pair { pair(page, @vias[offset_of(page)]) }
+
+// Passes `use` all its visits in order, a few thousand at a time. It has to keep vias.
+pub inline fn Table.each_batch(self, use: fn([Pair])) {
+  var visits = List<Pair>()
+  for word in 0..bitmap_bytes / 8 {
+    var bits = @reached.load_le64(8 * word)
+    while bits != 0 {
+      visits.push(@visit_to(u32(@first_page + 64 * word + bits.trailing_zeros())))
+      bits &= bits - 1
+    }
+
+    if visits.size >= 2048 {
+      use(visits)
+      visits.clear()
+    }
+  }
+
+  use(visits)
+}
