@@ -1,19 +1,20 @@
 // Runs a list of jobs on all cores, and adds up their results in order.
 import cores
-import io
 import tasks
 
-// Fails if a signal, or a failure in another task, has stopped the command.
+// A signal, or a failure in another task, has stopped the command.
+pub data Canceled {}
+
 pub fn check_canceled() {
-  if tasks.is_canceled() { fail io.error(".", :canceled) }
+  if tasks.is_canceled() { fail Canceled {} }
 }
 
 // `work` also gets the job's number. At most four jobs for each core are begun and not yet added.
 pub inline fn fold<J: Owned, T: Owned, R: Copy + Owned, E: Copy>(
   take jobs: List<J>,
   take total: T,
-  work: concurrent fn(Size, take J) -> R fails E | io.Error,
-  add: concurrent fn(edit T, take R) fails E | io.Error,
+  work: concurrent fn(Size, take J) -> R fails E | Canceled,
+  add: concurrent fn(edit T, take R) fails E | Canceled,
 ) -> T {
   // Waking the cores would take far longer than a level of a deep, narrow search.
   if jobs.size <= 1 {

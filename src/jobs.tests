@@ -18,6 +18,6 @@ test "a canceled command begins no job" {
       0,
       (_, take job) => job,
       (edit count, take _) => { count += 1 },
-    ) fails io.Error { reason: :canceled, .. }
+    ) fails Canceled {}
   })
 }

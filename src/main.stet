@@ -5,8 +5,10 @@ import io
 import settings
 import sockets
 import ./index { NotAnIndex }
+import ./jobs { Canceled }
 import ./link_list { BadLine }
 import ./merging { Scratch }
+import ./output { Outbox }
 import ./pairs { Page }
 import ./report
 import ./scratch { Damaged }
@@ -57,15 +59,15 @@ Memory is FromText {
 // A file that would be both read and replaced.
 data Overwrite { name: Text }
 
-fn refuse_overwrite(input: Path?, output: Path) {
-  if input is some(path) and io.is_same_file(path, output) { fail Overwrite { name: "{output}" } }
+fn refuse_overwrite(input: Path?, to: Path) {
+  if input is some(path) and io.is_same_file(path, to) { fail Overwrite { name: "{to}" } }
 }
 
-fn build_index(links: Path?, output: Path, space: Space) {
-  refuse_overwrite(links, output)
+fn build_index(links: Path?, to: Path, space: Space) {
+  refuse_overwrite(links, to)
 
   // The links are read inside the save, so that a path that can't be written fails at once.
-  count = index.save(output, space.scratch.block_size, add => {
+  count = index.save(to, space.scratch.block_size, add => {
     var sorter = Sorter.new(space, :same_pair)
     link_list.read(io.reader_or_stdin(links), batch => sorter.add(batch))
     sorter.drain(add)
@@ -81,10 +83,15 @@ fn search_index(path: Path, template: Page, options: SearchOptions, space: Space
   var counts = List<Size>()
   if options.list is some(file) {
     refuse_overwrite(path, file.path())
-    io.save_or_print(file.path(), write => {
-      write(report.list_heading)
-      counts = search.finish((level, depth) => report.list_level(level, depth, write))
-    })
+    counts = output.connect(
+      () => {
+        output.send(copy report.list_heading.bytes)
+        search.finish(
+          (level, depth) => report.list_level(level, depth, text => output.send(copy text))
+        )
+      },
+      () => io.save_or_print(file.path(), write => output.receive(write)),
+    )
   } else {
     counts = search.finish((_, _) => {})
   }
@@ -105,9 +112,11 @@ fn run(options: Ripple) {
     pairs_in_memory: options.memory.bytes / 8,
   }
 
-  match options.command {
-    :index(links, output) => build_index(links.path(), output.path(), space)
-    :search(file, template, wanted) => search_index(file.path(), template, wanted, space)
+  with Outbox = output.outbox() {
+    match options.command {
+      :index(links, file) => build_index(links.path(), file.path(), space)
+      :search(file, template, wanted) => search_index(file.path(), template, wanted, space)
+    }
   }
 }
 
@@ -118,7 +127,8 @@ fn run_and_report(options: Ripple) -> u8 {
       NotAnIndex(file) => io.report(1, "ripple: {file.name} isn't an index, or is cut short")
       Damaged(file) => io.report(1, "ripple: {file.name} is damaged")
       Overwrite(file) => io.report(2, "ripple: {file.name} is both the input and the output")
-      io.Error { reason: :canceled | :closed, .. } => 3  // The signal says what happened.
+      // The signal says what happened.
+      Canceled(_) | io.Error { reason: :canceled | :closed, .. } => 3
       io.Error(e) => io.report(3, "ripple: {e}")
     }
   }

@@ -1,0 +1,87 @@
+// An open index, and the merge of a sorted frontier with its sorted links.
+//
+// An index is divided into sections, each of which lists some blocks. Memory holds only the last
+// template of each section, so finding a template's blocks reads no other section.
+import io
+import ./blocks { Block }
+import ./index { NotAnIndex }
+import ./pair_index { PairIndex }
+import ./pairs { Page }
+import ./scratch { Damaged }
+
+pub type Links { file: io.File, pairs: PairIndex }
+
+pub fn open(path: Path) -> Links {
+  file = io.open(path)
+  size = file.size()
+  if size < pair_index.trailer_bytes { fail NotAnIndex { name: file.name } }
+  trailer = file.read_exact(size - pair_index.trailer_bytes, pair_index.trailer_bytes)
+    else fail Damaged { name: file.name }
+
+  if not trailer.ends_with(pair_index.magic) { fail NotAnIndex { name: file.name } }
+  pairs = pair_index.open(file, size, trailer)
+  Links { file, pairs }
+}
+
+// The number of blocks that a scan reads, as `select` counts them.
+pub fn Links.block_count(self) -> Size { @pairs.last_keys.size }
+
+// Skipping needs no threshold. As the frontier grows it leaves out fewer blocks, and it reads the
+// others in the same order that a scan does.
+pub type Scan = skip_blocks | everything
+
+pub data Range { first: Page, last: Page }
+
+// Passes `use` the blocks to be read among those whose templates are in the range, in order, and
+// says whether the frontier has each one's template. Returns their number.
+//
+// `first_from` gives the frontier's lowest page that isn't below its argument, and `has` tests for
+// a page. Neither is asked about a page that's lower than the last.
+pub inline fn Links.select<E>(
+  self,
+  range: Range,
+  scan: Scan,
+  first_from: fn(Page) -> Page?,
+  has: fn(Page) -> Bool,
+  use: fn(Block, Bool) fails E,
+) -> Size {
+  last_keys = @pairs.last_keys
+  var section: Size = 0, lowest = range.first, count: Size = 0
+  while lowest <= range.last {
+    if scan is :skip_blocks { lowest = first_from(lowest) else break }
+    section += sections_before(last_keys[section..], lowest)
+    if section == last_keys.size { break }
+    @pairs.each_block(@file, section, block => {
+      if lowest <= block.template <= range.last {
+        is_wanted = has(block.template)
+        if is_wanted or scan is :everything { use(block, is_wanted) }
+      }
+    })
+
+    // A scan leaves a section that goes on past the range to be counted with the next range.
+    count += Int(scan is :skip_blocks or last_keys[section] <= range.last)
+
+    // The next section may have more links to this one's last template.
+    lowest = last_keys[section]
+    section += 1
+  }
+
+  count
+}
+
+// Returns how many sections end before `template`, and so can be skipped.
+fn sections_before(last_keys: [Page], template: Page) -> Size {
+  // It never skips a section that could hold the template, and it skips every one that couldn't.
+  claim result <= last_keys.size
+  claim if last_keys.is_sorted() {
+    every section in 0..last_keys.size { (section < result) == (last_keys[section] < template) }
+  }
+
+  last_keys.partition_point(last_key => last_key < template)
+}
+
+// Checks blocks that are in the index's order, and passes `use` each one's position in `blocks` and
+// the pages that include its template.
+pub inline fn Links.read(self, blocks: [Block], use: fn(Size, [Page])) {
+  @pairs.read(@file, blocks, use)
+}

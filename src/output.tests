@@ -1,0 +1,47 @@
+import cores
+
+with Outbox = outbox()
+
+type Broken {}
+
+test "all that's sent from any core is received in order" (count: u8) {
+  numbers = List.filled_by(count, i => u8(i))
+  sent = connect(
+    () => {
+      cores.fold(
+        numbers,
+        :in_order,
+        0,
+        number => number,
+        (edit sent, take number) => {
+          send([number])
+          sent += 1
+        },
+      )
+    },
+    () => {
+      var received = List<u8>()
+      receive(bytes => received.extend(bytes))
+      expect received == numbers
+    },
+  )
+
+  expect sent == count
+}
+
+test "the receiver doesn't succeed if the sender fails" {
+  expect connect(
+    () => {
+      send([1])
+      fail Broken {}
+    },
+    () => {
+      receive(_ => {})
+      panic("part of the output was taken for all of it")
+    },
+  ) fails Broken {}
+}
+
+test "the sender stops if the receiver fails" {
+  expect connect(() => loop { send([1]) }, () => receive(_ => fail Broken {})) fails Broken {}
+}
