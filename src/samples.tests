@@ -1,6 +1,7 @@
 // Inputs and plain versions that several modules' tests share.
 import ./pairs { Duplicates, Page, Pair, key_of, pair }
 import ./runs { BlockSize, Run }
+import ./following { Sizes }
 import ./merging { Scratch }
 import ./sorting { Space }
 
@@ -48,4 +49,16 @@ pub data SmallSpace {
 pub fn SmallSpace.space(self) -> Space {
   scratch = Scratch { folder: "/tmp", block_size: @block_size }
   Space { scratch, pairs_in_memory: @pairs_in_memory, fan_in: @fan_in }
+}
+
+// Makes a search of a few dozen links take several jobs, tables and files.
+pub data SmallSizes {
+  block_size: SmallBlock,
+  job: Int where 1 <= it <= 1000,
+  few_visits: Int where 1 <= it <= 8,
+  memory: Int where 0 <= it <= 500,
+}
+
+pub fn SmallSizes.sizes(self) -> Sizes {
+  Sizes { least_job: 1, usual_job: @job, largest_job: @job, few_visits: @few_visits }
 }

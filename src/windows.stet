@@ -11,6 +11,9 @@ pub type Window = Int where 0 <= it < window_count
 
 pub fn window_of(page: Page) -> Window { Int(page >> window_bits) }
 
+pub fn first_page_of(window: Window) -> Page { u32(window * window_pages) }
+pub fn last_page_of(window: Window) -> Page { u32(window * window_pages + window_pages - 1) }
+
 type Offset = Int where 0 <= it < window_pages
 
 fn offset_of(page: Page) -> Offset { Int(page) % window_pages }
