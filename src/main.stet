@@ -4,15 +4,17 @@ import cli
 import io
 import settings
 import sockets
+import ./following { Sizes }
 import ./index { NotAnIndex }
 import ./jobs { Canceled }
 import ./link_list { BadLine }
-import ./merging { Scratch }
+import ./links
+import ./merging
 import ./output { Outbox }
 import ./pairs { Page }
 import ./report
-import ./scratch { Damaged }
-import ./search { Search }
+import ./scratch { Damaged, Scratch }
+import ./search { Query, search }
 import ./sorting { Sorter, Space }
 
 // 16 KB of pairs. Smaller blocks would skip more, but their outline would take more memory.
@@ -63,59 +65,63 @@ fn refuse_overwrite(input: Path?, to: Path) {
   if input is some(path) and io.is_same_file(path, to) { fail Overwrite { name: "{to}" } }
 }
 
-fn build_index(links: Path?, to: Path, space: Space) {
-  refuse_overwrite(links, to)
+fn build_index(from: Path?, to: Path, space: Space) {
+  refuse_overwrite(from, to)
 
   // The links are read inside the save, so that a path that can't be written fails at once.
   count = index.save(to, space.scratch.block_size, add => {
     var sorter = Sorter.new(space, :same_pair)
-    link_list.read(io.reader_or_stdin(links), batch => sorter.add(batch))
+    link_list.read(io.reader_or_stdin(from), batch => sorter.add(batch))
     sorter.drain(add)
   })
 
   Console.print("indexed {count.with_noun("link", "links")}")
 }
 
-fn search_index(path: Path, template: Page, options: SearchOptions, space: Space) {
-  links = index.open(path)
-  var search =
-    Search.new(links, template, space, if options.scan_all { :everything } else { :skip_blocks })
-  var counts = List<Size>()
-  if options.list is some(file) {
+fn search_index(path: Path, template: Page, options: SearchOptions, memory: Size) {
+  opened = links.open(path)
+  query = Query {
+    template,
+    chains: options.chain,
+    sends_list: options.list is not none,
+    scan: if options.scan_all { :everything } else { :skip_blocks },
+  }
+
+  sizes = Sizes { largest_job: max(memory / 128, 1 << 17) }
+  answer = if options.list is some(file) {
     refuse_overwrite(path, file.path())
-    counts = output.connect(
+    output.connect(
       () => {
         output.send(copy report.list_heading.bytes)
-        search.finish(
-          (level, depth) => report.list_level(level, depth, text => output.send(copy text))
-        )
+        search(opened, query, sizes)
       },
       () => io.save_or_print(file.path(), write => output.receive(write)),
     )
   } else {
-    counts = search.finish((_, _) => {})
+    search(opened, query, sizes)
   }
 
   // The answer is printed only when it's whole, so a failure can't leave part of one.
-  var answer = report.counts_by_depth(counts)
-  for page in options.chain { answer.add(report.chain_line(page, search.chain(page))) }
-  io.with_stdout(add => add(answer))
+  var text = report.counts_by_depth(answer.counts)
+  for at, page in query.chains { text.add(report.chain_line(page, answer.chains[at])) }
+  io.with_stdout(add => add(text))
   if options.stats {
-    full_scan = search.depth * links.outline.block_count()
-    io.print_error("link blocks read: {search.link_blocks_read} of {full_scan}")
+    full_scan = (answer.counts.size + 1) * opened.block_count()
+    io.print_error("link blocks read: {answer.link_blocks_read} of {full_scan}")
   }
 }
 
 fn run(options: Ripple) {
   space = Space {
-    scratch: Scratch { folder: io.temp_folder(), block_size },
+    scratch: merging.Scratch { folder: io.temp_folder(), block_size },
     pairs_in_memory: options.memory.bytes / 8,
   }
 
-  with Outbox = output.outbox() {
+  with Outbox = output.outbox(), Scratch = scratch.shelves(io.temp_folder(), options.memory.bytes) {
     match options.command {
-      :index(links, file) => build_index(links.path(), file.path(), space)
-      :search(file, template, wanted) => search_index(file.path(), template, wanted, space)
+      :index(list, file) => build_index(list.path(), file.path(), space)
+      :search(file, template, wanted) =>
+        search_index(file.path(), template, wanted, options.memory.bytes)
     }
   }
 }

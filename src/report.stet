@@ -1,6 +1,5 @@
 // The text of a search's answers. Tables have tabs between their columns.
-import ./pairs { Page, key_of, value_of }
-import ./runs { Run }
+import ./pairs { Page, Pair, key_of, value_of }
 
 // `counts` has the number of pages at depth 1, then at depth 2, and so on.
 pub fn counts_by_depth(counts: [Size]) -> Text {
@@ -12,21 +11,15 @@ pub fn counts_by_depth(counts: [Size]) -> Text {
 
 pub const list_heading = "page\tdepth\tvia\n"
 
-// Passes `write` a line for each page of a level, with the page that it was reached through.
-pub fn list_level<E>(level: Run, depth: Size, write: fn([u8]) fails E) {
+// Adds a line for each visit, with the page that it was reached through.
+pub fn list_pages(visits: [Pair], depth: Size, edit lines: List<u8>) {
   middle = "\t{depth}\t"
-  var lines = List<u8>()
-  level.each_block(visits => {
-    for visit in visits {
-      lines.extend_number(key_of(visit), 10)
-      lines.extend(middle)
-      lines.extend_number(value_of(visit), 10)
-      lines.push('\n')
-    }
-
-    write(lines)
-    lines.clear()
-  })
+  for visit in visits {
+    lines.extend_number(key_of(visit), 10)
+    lines.extend(middle)
+    lines.extend_number(value_of(visit), 10)
+    lines.push('\n')
+  }
 }
 
 // Takes the pages from the one that was asked about to the template, or none if there's no chain.

@@ -1,135 +1,220 @@
-// A breadth-first search whose links, frontier and earlier visits are all sorted runs on disk.
-import ./joins
-import ./merging { Pile }
-import ./pairs { Page, Pair, key_of, pair }
-import ./runs { Cursor, Run }
-import ./sorting { Sorter, Space }
+// A breadth-first search whose links, frontier and earlier visits are all sorted, and can all be on
+// disk.
+//
+// following.stet sorts what a level reaches as far as its windows. Here each job takes a range of
+// windows, finishes their sort, subtracts their earlier visits, and merges what's left with the
+// index to select the next level's blocks.
+import sorted/numbers
+import ./following { Batch, Plan, Reached, Sizes }
+import ./frontier { Frontier }
+import ./jobs
+import ./links { Links, Range, Scan }
+import ./output
+import ./pairs { Page, Pair, keep_lowest, key_of, pair, value_of }
+import ./report
+import ./scratch { Kept }
+import ./segments { Layout }
+import ./trail { Trail }
+import ./windows { Seen, Table, Window, first_page_of, last_page_of, window_of }
 
-// Each level is subtracted from every run of earlier visits, so those are merged sooner than a
-// sort's runs are. Merging them at every level would make a deep search take quadratic time.
-const max_visits_fan_in = 8
-
-// Skipping needs no threshold. As the frontier grows it leaves out fewer blocks, and it reads the
-// others in the same order that a scan does.
-pub type Scan = skip_blocks | everything
-
-// Moves a cursor toward the pairs of `page`. Returns false at the end of its run.
-fn Scan.approach(self, edit cursor: Cursor, page: Page) -> Bool {
-  match self {
-    :skip_blocks => cursor.seek(page)
-    :everything => cursor.has_more()
-  }
-}
-
-pub type Search {
-  links: read Run,
+pub data Query {
   template: Page,
-  space: Space,
-  scan: Scan,
-  pub readonly link_blocks_read: Size = 0,
-  pub readonly depth: Size = 0,
-  // A visit for each page at this depth, with the lowest page of the level before that it includes.
-  frontier: Run,
-  earlier: Pile,    // The visits of all the levels before the frontier.
-  reached: Sorter,  // This is empty between levels, and is kept for its buffer.
+  chains: List<Page> = [],
+  sends_list: Bool = false,  // To the output, a line for each affected page.
+  scan: Scan = :skip_blocks,
 }
 
-// Starts at depth 0, where the only page is the template.
-pub fn Search.new(links: read Run, template: Page, space: Space, scan: Scan) -> Search {
-  Search {
-    links,
-    template,
-    space,
-    scan,
-    frontier: space.scratch.write_run(add => add([pair(template, template)])),
-    earlier: Pile.new(space.scratch, min(space.fan_in, max_visits_fan_in), :same_key),
-    reached: Sorter.new(space, :same_key),
+// Counts don't depend on which page each was reached through.
+fn Query.layout(self) -> Layout {
+  if @sends_list or not @chains.is_empty() { :pairs } else { :keys }
+}
+
+pub data Answer {
+  counts: List<Size> = [],  // At depth 1, then at depth 2, and so on.
+  chains: List<List<Page>?> = [],
+  link_blocks_read: Size = 0,
+}
+
+pub fn search(links: Links, query: Query, sizes: Sizes) -> Answer {
+  var answer = Answer {}, depth: Size = 0
+  var reached = following.start(query.template, query.layout())
+  var history = History { trail: Trail.new(sizes.least_job) }
+  asked = query.chains.sorted()
+  loop {
+    level = Level { links, query, asked, reached, depth }
+    work = divide(reached, edit history.seen, sizes)
+    var found = jobs.fold(
+      work,
+      Found { history },
+      (number, take job) => level.sift(number, job, sizes),
+      Found.add,
+    )
+    for segment in take reached.segments { segment.discard() }
+    history = take found.history
+    if found.pages == 0 { break }
+
+    if depth > 0 { answer.counts.push(found.pages) }
+    answer.link_blocks_read += found.blocks
+    reached = following.follow(links, take found.batches, query.layout(), sizes)
+    depth += 1
   }
+
+  answer.chains = history.trail.chains(query.chains, query.template)
+  answer
 }
 
-// Passes `visit` each level after the template's, with its depth, and returns the levels' sizes.
-pub fn Search.finish<E>(edit self, visit: fn(Run, Size) fails E) -> List<Size> {
-  var counts = List<Size>()
-  while @advance() {
-    visit(@frontier, @depth)
-    counts.push(@frontier.size())
-  }
+type History { seen: Map<Window, Kept> = Map(), trail: Trail }
 
-  counts
-}
+// A job either has one window, which it sorts in a table, or some that have few visits.
+type Job { range: Range, uses_table: Bool, seen: List<(Window, Kept?)> = [], visits: Size = 0 }
 
-// Moves to the next level. Returns false if it's empty, which ends the search.
-fn Search.advance(edit self) -> Bool {
-  var links = @links.cursor()
-  follow_links(@frontier, edit links, @scan, edit @reached)
-  if @scan is :everything { links.read_to_end() }
-  @link_blocks_read += links.blocks_read
-
-  @earlier.add(replace(edit @frontier, Run.empty(@space.scratch.block_size)))
-  @frontier = first_visits(edit @reached, @earlier.runs, @scan, @space)
-  @depth += 1
-  @frontier.size() > 0
-}
-
-// Returns a shortest chain from the page to the template, in which each page includes the next, or
-// none if there isn't one. The search has to have finished.
-pub fn Search.chain(self, page: Page) -> List<Page>? {
-  require @frontier.size() == 0
-
-  // Later runs hold deeper levels, so a chain never goes back to a run that it has left.
-  var pages: List<Page> = [page], current = page
-  for run in reverse @earlier.runs {
-    while run.find(current) is some(via) {
-      if current == @template { return pages }
-      pages.push(via)
-      current = via
+// Gives each window that was reached to a job, along with its earlier visits. The jobs' ranges
+// cover every page between them, so that a scan leaves out no block.
+fn divide(reached: Reached, edit seen: Map<Window, Kept>, sizes: Sizes) -> List<Job> {
+  // Each job reads a piece of every segment, which shouldn't be too small.
+  table_visits = min(sizes.few_visits * max(reached.segments.size / 16, 1), sizes.largest_job)
+  total = reached.visits_by_window.values().sum()
+  job_visits = min(max(total / 16, 64), min(4 * table_visits, sizes.largest_job))
+  var work = List<Job>()
+  for window in reached.visits_by_window.keys().sorted() {
+    visits = reached.visits_by_window.get(window) else panic("it's one of the keys")
+    uses_table = visits >= table_visits
+    if uses_table
+        or not (work.last() is some(last) and not last.uses_table and last.visits < job_visits) {
+      first = if work.is_empty() { 0 } else { first_page_of(window) }
+      if edit work.last() is some(previous) { previous.range.last = first - 1 }
+      work.push(Job { range: Range { first, last: u32.max_value() }, uses_table })
     }
+
+    edit job = work[work.size - 1]
+    job.seen.push((window, seen.swap_remove(window)))
+    job.visits += visits
   }
 
-  if current != page { panic("a page was reached through one that wasn't visited") }
-  none
+  work
 }
 
-// Gives `reached` a visit for each link to a page of the frontier.
-fn follow_links(frontier: Run, edit links: Cursor, scan: Scan, edit reached: Sorter) {
-  var found = List<Pair>()
-  frontier.each_block(block => {
-    var pages = block
-    while not pages.is_empty() and scan.approach(edit links, key_of(pages[0])) {
-      (pages_used, links_used) = joins.follow(pages, links.rest(), edit found)
-      pages = pages[pages_used..]
-      links.advance(links_used)
-      reached.add(found)
-      found.clear()
+// What a job has found.
+data Sifted {
+  pages: Size,
+  seen: List<(Window, Kept)>,
+  batches: List<Batch>,
+  blocks: Size,
+  trail: List<Pair>,
+  lines: List<u8>,
+}
+
+// What a level's jobs have found between them.
+type Found { history: History, pages: Size = 0, batches: List<Batch> = [], blocks: Size = 0 }
+
+fn Found.add(edit self, take sifted: Sifted) {
+  Sifted { pages, seen, batches, blocks, trail, lines } = take sifted
+  @pages += pages
+  for (window, kept) in take seen { @history.seen[window] = kept }
+  @batches.append(batches)
+  @blocks += blocks
+  @history.trail.add(trail)
+  output.send(lines)
+}
+
+// What a level's jobs share.
+type Level {
+  links: read Links,
+  query: read Query,
+  asked: [Page],  // The pages whose chains are wanted, in order.
+  reached: read Reached,
+  depth: Size,
+}
+
+fn Level.sift(self, number: Size, take job: Job, sizes: Sizes) -> Sifted {
+  range = job.range
+  var seen = List<(Window, Kept)>()
+  frontier: Frontier = if job.uses_table {
+    (window, earlier) = job.seen.pop() else panic("a job has a window")
+    var table = @sort_in_table(window)
+    seen.push((window, scratch.keep(window, table.subtract(load_seen(earlier)).into_bytes())))
+    :table(table)
+  } else {
+    visits = @sort_by_comparing(range, job.visits)
+    var fresh = List<Pair>(), rest = visits[..]
+    for (window, earlier) in take job.seen {
+      own = rest.partition_point(visit => window_of(key_of(visit)) == window)
+      var pages = load_seen(earlier)
+      pages.merge(rest[..own], edit fresh)
+      seen.push((window, scratch.keep(window, pages.into_bytes())))
+      rest = rest[own..]
     }
+
+    :sorted(fresh)
+  }
+
+  var plan = Plan.new(number, sizes), trail = List<Pair>(), passed: Size = 0
+  blocks = @links.select(
+    range,
+    @query.scan,
+    page => frontier.first_from(page),
+    page => frontier.has(page, edit passed),
+    (block, is_wanted) => {
+      plan.add(block, is_wanted)
+      if is_wanted and not @asked.is_empty() {
+        visit = frontier.visit_to(block.template)
+        if trail.last() != visit { trail.push(visit) }
+      }
+    },
+  )
+
+  for page in @asked[@asked.partition_point(page => page < range.first)..] {
+    if page > range.last { break }
+    if frontier.first_from(page) == page { trail.push(frontier.visit_to(page)) }
+  }
+
+  pages = frontier.size()
+  var lines = List<u8>()
+  if @query.sends_list and @depth > 0 {
+    frontier.each_batch(visits => report.list_pages(visits, @depth, edit lines))
+  }
+
+  Sifted { pages, seen, batches: plan.finish(), blocks, trail, lines }
+}
+
+fn load_seen(take earlier: Kept?) -> Seen {
+  match take earlier {
+    some(kept) => Seen.from_bytes(kept.into_bytes())
+    none => :few([])
+  }
+}
+
+inline fn Level.each_piece(self, first: Page, last: Page, use: fn([u8])) {
+  for segment in @reached.segments {
+    segment.read(pair(first, 0), pair(last, u32.max_value()), use)
+  }
+}
+
+// Both sorts keep only a page's lowest visit, which is what gives a tie to the lowest page number.
+fn Level.sort_in_table(self, window: Window) -> Table {
+  layout = @query.layout()
+  var table = Table.new(window, layout is :pairs)
+  @each_piece(first_page_of(window), last_page_of(window), entries => match layout {
+    :keys => table.add(entries.size / 4, i => (entries.load_le32(4 * i), 0))
+    :pairs => table.add(entries.size / 8, i => {
+      visit = entries.load_le64(8 * i)
+      (key_of(visit), value_of(visit))
+    })
   })
+
+  table
 }
 
-// Makes a run of the visits in `reached` whose pages aren't in any earlier run. The sort keeps only
-// a page's lowest visit, which is what gives a tie to the lowest page number.
-fn first_visits(edit reached: Sorter, earlier: [Run], scan: Scan, space: Space) -> Run {
-  var cursors = earlier.map(run => run.cursor()), visits = List<Pair>(), fresh = List<Pair>()
-  space.scratch.write_run(add => reached.drain(batch => {
-    visits.extend(batch)
-    for edit seen in cursors {
-      subtract_seen(visits, edit seen, scan, edit fresh)
-      swap(edit visits, edit fresh)
-      fresh.clear()
-    }
+fn Level.sort_by_comparing(self, range: Range, count: Size) -> List<Pair> {
+  layout = @query.layout()
+  var visits = List<Pair>()
+  visits.reserve_exact(count)
+  @each_piece(range.first, range.last, entries => {
+    for number in 0..entries.size / layout.bytes { visits.push(layout.load(entries, number)) }
+  })
 
-    add(visits)
-    visits.clear()
-  }))
-}
-
-// Adds to `fresh` the visits whose pages aren't in the cursor's run.
-fn subtract_seen(visits: [Pair], edit seen: Cursor, scan: Scan, edit fresh: List<Pair>) {
-  var rest = visits
-  while not rest.is_empty() and scan.approach(edit seen, key_of(rest[0])) {
-    (visits_used, seen_used) = joins.subtract(rest, seen.rest(), edit fresh)
-    rest = rest[visits_used..]
-    seen.advance(seen_used)
-  }
-
-  fresh.extend(rest)
+  numbers.sort_u64s(edit visits)
+  kept = keep_lowest(edit visits, :same_key)
+  visits.truncate(kept)
+  visits
 }

@@ -1,18 +1,20 @@
+import queue
 import random
 import system { FakeDisk }
+import ./index
 import ./model { Affected, Link }
-import ./pairs { key_of, value_of }
-import ./samples { Few, SmallSpace, page, read_all, run_of }
+import ./output { Outbox }
+import ./samples { Few, SmallSizes, page }
+import ./scratch { Scratch }
 
 with Fs, Disk, FileInfo, FileControl = FakeDisk.new()
 
-const tiny = SmallSpace { block_size: 2, pairs_in_memory: 3, fan_in: 2 }
+const tiny = SmallSizes { block_size: 2, job: 3, few_visits: 3, memory: 100 }
 
-fn index_of(links: [Link], small: SmallSpace) -> Run {
-  run_of(
-    Set.of(links.map(link => pair(link.template, link.page))).keys().sorted(),
-    small.block_size,
-  )
+fn index_of(wiki: [Link], small: SmallSizes) -> Links {
+  sorted = Set.of(wiki.map(link => pair(link.template, link.page))).keys().sorted()
+  _ = index.save("index", small.block_size, add => add(sorted))
+  links.open("index")
 }
 
 // Takes each link as a page, and then the template that it includes.
@@ -20,47 +22,70 @@ fn as_links(numbers: [(Few, Few)]) -> List<Link> {
   numbers.map(((from, to)) => Link { page: page(from), template: page(to) })
 }
 
-fn Search.listed(edit self) -> List<Affected> {
-  var pages = List<Affected>()
-  counts = @finish((level, depth) => {
-    for visit in read_all(level) {
-      pages.push(Affected { page: key_of(visit), depth, via: value_of(visit) })
-    }
-  })
+fn number_in(field: Str) -> u32 { u32(field.to_int() else panic("{field} isn't a number")) }
 
-  expect counts == pages.chunks_by(listed => listed.depth).map(level => level.size)
+// Returns the answer, and the list that was sent.
+fn run(opened: Links, query: Query, small: SmallSizes) -> (Answer, List<Affected>) {
+  with Scratch = scratch.shelves("/tmp", small.memory), Outbox = queue.Queue<List<u8>>.new(1000) {
+    answer = output.connect(() => search(opened, query, small.sizes()), () => {})
+    var text = List<u8>()
+    output.receive(lines => text.extend(lines))
+    listed = text.utf8_lossy().lines().map(line => {
+      [first, second, third] = line.split('\t').list() else panic("{line} isn't three fields")
+      Affected { page: number_in(first), depth: number_in(second), via: number_in(third) }
+    })
+
+    (answer, listed)
+  }
+}
+
+// Searches with both scans, and with and without a list, which all have to agree.
+fn affected(wiki: [Link], template: Page, small: SmallSizes = tiny) -> List<Affected> {
+  opened = index_of(wiki, small)
+  named = Set.of([template] + wiki.flat_map(link => [link.page, link.template])).keys()
+  query = Query { template, chains: named, sends_list: true }
+  (answer, pages) = run(opened, query, small)
+  expect answer.counts == pages.chunks_by(listed => listed.depth).map(level => level.size)
+  for at, number in named {
+    check_chain(answer.chains[at], number, wiki, template, pages)
+  }
+
+  (scanned, scanned_pages) = run(opened, Query { ..query, scan: :everything }, small)
+  expect scanned_pages == pages
+  expect scanned.counts == answer.counts and scanned.chains == answer.chains
+  expect scanned.link_blocks_read == (answer.counts.size + 1) * opened.block_count()
+  for scan in Scan.all {
+    expect run(opened, Query { template, scan }, small).0.counts == answer.counts
+  }
+
+  // A chain doesn't depend on which others were asked for.
+  if pages.last() is some(deepest) {
+    (alone, no_pages) = run(opened, Query { template, chains: [deepest.page] }, small)
+    check_chain(alone.chains[0], deepest.page, wiki, template, pages)
+    expect no_pages == []
+  }
+
   pages
 }
 
-// Searches with both scans, which have to agree.
-fn affected(links: [Link], template: Page, small: SmallSpace = tiny) -> List<Affected> {
-  index = index_of(links, small)
-  var skipping = Search.new(index, template, small.space(), :skip_blocks)
-  var scanning = Search.new(index, template, small.space(), :everything)
-  pages = skipping.listed()
-  expect scanning.listed() == pages
-  check_chains(skipping, links, template, pages)
-  check_chains(scanning, links, template, pages)
-  pages
-}
+// A chain has to be real, and to match the list.
+fn check_chain(found: List<Page>?, number: Page, wiki: [Link], template: Page, pages: [Affected]) {
+  if number == template {
+    expect found == [template]
+    return
+  }
 
-// Checks the chain of every page that a link names. They have to be real, and to match the list.
-fn check_chains(search: Search, links: [Link], template: Page, pages: [Affected]) {
-  expect search.chain(template) == [template]
-  for number in Set.of(links.flat_map(link => [link.page, link.template])) {
-    if number == template { continue }
-    listed = pages.first_where(each_page => each_page.page == number) else {
-      expect search.chain(number) is none
-      continue
-    }
+  listed = pages.first_where(each_page => each_page.page == number) else {
+    expect found is none
+    return
+  }
 
-    chain = search.chain(number) else panic("{number} is affected, but has no chain")
-    expect chain.size == listed.depth + 1
-    expect chain[0] == number and chain.last() == template
-    for at in 1..chain.size {
-      expect links.has(Link { page: chain[at - 1], template: chain[at] })
-      expect pages.has(Affected { page: chain[at - 1], depth: chain.size - at, via: chain[at] })
-    }
+  chain = found else panic("{number} is affected, but has no chain")
+  expect chain.size == listed.depth + 1
+  expect chain[0] == number and chain.last() == template
+  for at in 1..chain.size {
+    expect wiki.has(Link { page: chain[at - 1], template: chain[at] })
+    expect pages.has(Affected { page: chain[at - 1], depth: chain.size - at, via: chain[at] })
   }
 }
 
@@ -85,46 +110,46 @@ test "a tie goes to the lowest page that's included directly" {
   expect pages.last() == Affected { page: 5, depth: 3, via: 3 }
 }
 
-test "the search agrees with the model" (numbers: List<(Few, Few)>, start: Few, small: SmallSpace) {
-  links = as_links(numbers)
-  expect affected(links, page(start), small) == model.affected(links, page(start))
+test "the search agrees with the model" (numbers: List<(Few, Few)>, start: Few, small: SmallSizes) {
+  wiki = as_links(numbers)
+  expect affected(wiki, page(start), small) == model.affected(wiki, page(start))
 }
 
 // Generated lists seldom make a search that's wide or deep. Here each page includes some that are
 // near it in a shuffled order, so a small `reach` makes it deep and a large one makes it wide.
 fn tangled_links(seed: u8, reach: Int) -> List<Link> {
-  var rng = random.new(seed), order = List.filled_by(60, i => u32(i)), links = List<Link>()
+  var rng = random.new(seed), order = List.filled_by(60, i => u32(i)), wiki = List<Link>()
   rng.shuffle(edit order)
   for at, number in order {
     for _ in 0..3 {
       near = (at - reach + rng.below(reach + 3)).floor_mod(order.size)
-      links.push(Link { page: number, template: order[near] })
+      wiki.push(Link { page: number, template: order[near] })
     }
   }
 
-  links
+  wiki
 }
 
-test "wide and deep searches agree with the model" (seed: u8, is_deep: Bool, small: SmallSpace) {
-  links = tangled_links(seed, if is_deep { 3 } else { 50 })
-  expect affected(links, 0, small) == model.affected(links, 0)
+test "wide and deep searches agree with the model" (seed: u8, is_deep: Bool, small: SmallSizes) {
+  wiki = tangled_links(seed, if is_deep { 3 } else { 50 })
+  expect affected(wiki, 0, small) == model.affected(wiki, 0)
 }
 
 test "every wiki of three pages agrees with the model" {
   for chosen in 0..1 << 9 {
     bits = List.filled_by(9, i => i).filter(i => (chosen >> i) & 1 == 1)
-    links = bits.map(i => Link { page: u32(i / 3), template: u32(i % 3) })
-    expect affected(links, 1) == model.affected(links, 1)
+    wiki = bits.map(i => Link { page: u32(i / 3), template: u32(i % 3) })
+    expect affected(wiki, 1) == model.affected(wiki, 1)
   }
 }
 
 test "a small frontier reads only its own blocks, and a scan reads them all" {
   // Each of 100 templates has two blocks of links, from pages that nothing includes.
-  links = List.filled_by(400, i => Link { page: u32(1000 + i), template: u32(i / 4) })
-  index = index_of(links, tiny)
-  var skipping = Search.new(index, 50, tiny.space(), :skip_blocks)
-  var scanning = Search.new(index, 50, tiny.space(), :everything)
-  expect skipping.listed().size == 4 and scanning.listed().size == 4
+  wiki = List.filled_by(400, i => Link { page: u32(1000 + i), template: u32(i / 4) })
+  opened = index_of(wiki, tiny)
+  (skipping, _) = run(opened, Query { template: 50 }, tiny)
+  (scanning, _) = run(opened, Query { template: 50, scan: :everything }, tiny)
+  expect skipping.counts == [4] and scanning.counts == [4]
 
   // The outline can't say that the block after the template's has no more of its links.
   expect skipping.link_blocks_read == 3

@@ -33,6 +33,26 @@ inline fn is_marked(bitmap: [u8], offset: Offset) -> Bool {
   (bitmap[offset / 8] >> (offset % 8)) & 1 == 1
 }
 
+simd fn count_marks(bitmap: [u8]) -> Size {
+  require bitmap.size == bitmap_bytes
+
+  var count: Size = 0
+  for word in 0..bitmap_bytes / 8 { count += bitmap.load_le64(8 * word).count_ones() }
+  count
+}
+
+inline fn each_mark(bitmap: [u8], use: fn(Offset)) {
+  require bitmap.size == bitmap_bytes
+
+  for word in 0..bitmap_bytes / 8 {
+    var bits = bitmap.load_le64(8 * word)
+    while bits != 0 {
+      use(64 * word + bits.trailing_zeros())
+      bits &= bits - 1
+    }
+  }
+}
+
 // The pages of a window that earlier levels visited, in order.
 pub type Seen = few(List<Page>) | many(bitmap: List<u8>)
 
@@ -44,13 +64,13 @@ pub fn Seen.from_bytes(take bytes: List<u8>) -> Seen {
 }
 
 pub fn Seen.into_bytes(take self) -> List<u8> {
-  if self is :few(pages) and pages.size <= max_few {
-    var bytes = List<u8>()
-    bytes.put_le32s(pages, page => page)
-    return bytes
+  var bytes = List<u8>()
+  match self {
+    :few(pages) if pages.size <= max_few => bytes.put_le32s(pages, page => page)
+    else => bytes = @into_bitmap()
   }
 
-  @into_bitmap()
+  bytes
 }
 
 fn Seen.into_bitmap(take self) -> List<u8> {
@@ -144,7 +164,10 @@ pub inline fn Table.add(edit self, count: Size, visit: fn(Size) -> (Page, Page))
 pub fn Table.subtract(edit self, take seen: Seen) -> Seen {
   var bitmap = seen.into_bitmap()
   subtract_bitmap(edit @reached, edit bitmap)
-  :many(bitmap)
+  if count_marks(bitmap) > max_few { return :many(bitmap) }
+  var pages = List<Page>()
+  each_mark(bitmap, offset => pages.push(u32(@first_page + offset)))
+  :few(pages)
 }
 
 simd fn subtract_bitmap(edit reached: [u8], edit seen: [u8]) {
@@ -155,12 +178,7 @@ simd fn subtract_bitmap(edit reached: [u8], edit seen: [u8]) {
   }
 }
 
-pub simd fn Table.size(self) -> Size {
-  reached = @reached[..bitmap_bytes]
-  var size: Size = 0
-  for word in 0..bitmap_bytes / 8 { size += reached.load_le64(8 * word).count_ones() }
-  size
-}
+pub fn Table.size(self) -> Size { count_marks(@reached) }
 
 pub inline fn Table.has(self, page: Page) -> Bool {
   offset = Offset.of(Int(page) - @first_page) else return false
@@ -185,18 +203,13 @@ pub fn Table.visit_to(self, page: Page) -> Pair { pair(page, @vias[offset_of(pag
 // Passes `use` all its visits in order, a few thousand at a time. It has to keep vias.
 pub inline fn Table.each_batch(self, use: fn([Pair])) {
   var visits = List<Pair>()
-  for word in 0..bitmap_bytes / 8 {
-    var bits = @reached.load_le64(8 * word)
-    while bits != 0 {
-      visits.push(@visit_to(u32(@first_page + 64 * word + bits.trailing_zeros())))
-      bits &= bits - 1
-    }
-
-    if visits.size >= 2048 {
+  each_mark(@reached, offset => {
+    visits.push(pair(u32(@first_page + offset), @vias[offset]))
+    if visits.size == 2048 {
       use(visits)
       visits.clear()
     }
-  }
+  })
 
   use(visits)
 }

@@ -72,8 +72,13 @@ test "a list of pages becomes a bitmap before it's as long as one" {
   count = each(max_few, max_few + 1, bitmap_bytes / 4)
   visits = List.filled_by(count, i => pair(page(0) + u32(3 * i), 5))
   var seen = Seen.few([]), fresh = List<Pair>()
-  seen.merge(visits, edit fresh)
-  expect table_of(visits, true).visits() == visits
+  if each(false, true) {
+    seen.merge(visits, edit fresh)
+  } else {
+    var table = table_of(visits, true)
+    seen = table.subtract(seen)
+    fresh = table.visits()
+  }
 
   var again = Seen.from_bytes(seen.into_bytes())
   expect (again is :many(_)) == (count > max_few)
