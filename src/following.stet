@@ -1,6 +1,5 @@
 // The first half of a level: reads the links to the frontier, and sorts the pages that they come
 // from as far as their windows.
-import bytes
 import sorted/numbers
 import ./blocks { Block }
 import ./jobs
@@ -23,32 +22,46 @@ const block_cost = 128
 
 data Step { block: Block, is_wanted: Bool }
 
-Step is bytes.Bytes
+const step_bytes = 16
+
+fn Step.encode(self, edit bytes: List<u8>) {
+  bytes.put_le64(@block.entry)
+  bytes.put_le64(u64(2 * @block.at + Int(@is_wanted)))
+}
+
+fn Step.decode(bytes: [u8]) -> Step {
+  rest = bytes.load_le64(8)
+  Step { block: Block { entry: bytes.load_le64(0), at: Int(rest / 2) }, is_wanted: rest % 2 == 1 }
+}
 
 // Some blocks that are to be read. Its cost is in links.
 pub type Batch { steps: Kept, links: Size, cost: Size }
+
+fn Batch.into_steps(take self) -> List<Step> {
+  (take @steps).into_bytes().chunks(step_bytes).map(bytes => Step.decode(bytes))
+}
 
 // Collects the blocks that a job has selected.
 pub type Plan {
   job: Int,
   batch_cost: Size,
   batches: List<Batch> = [],
-  steps: List<Step> = [],
+  steps: List<u8> = [],
   links: Size = 0,
 }
 
 pub fn Plan.new(job: Int, sizes: Sizes) -> Plan { Plan { job, batch_cost: sizes.usual_job / 4 } }
 
 pub fn Plan.add(edit self, block: Block, is_wanted: Bool) {
-  @steps.push(Step { block, is_wanted })
-  if is_wanted { @links += block.links }
+  Step { block, is_wanted }.encode(edit @steps)
+  if is_wanted { @links += block.links() }
   if @cost() >= @batch_cost { @close_batch() }
 }
 
-fn Plan.cost(self) -> Size { @links + block_cost * @steps.size }
+fn Plan.cost(self) -> Size { @links + block_cost * @steps.size / step_bytes }
 
 fn Plan.close_batch(edit self) {
-  steps = scratch.keep(@job, bytes.encode(@steps))
+  steps = scratch.keep(@job, copy @steps)
   @batches.push(Batch { steps, links: @links, cost: @cost() })
   @steps.clear()
   @links = 0
@@ -117,11 +130,7 @@ fn follow_batches(
 ) -> Followed {
   var steps = List<Step>(), pages = List<Page>()
   pages.reserve_exact(batches.sum(batch => batch.links))
-  for batch in take batches {
-    encoded = (take batch.steps).into_bytes()
-    steps.append(bytes.try_decode<List<Step>>(encoded) else panic("a plan encoded these steps"))
-  }
-
+  for batch in take batches { steps.append(batch.into_steps()) }
   links.read(steps.map(step => step.block), (position, found) => {
     if steps[position].is_wanted { pages.extend(found) }
   })
@@ -130,7 +139,7 @@ fn follow_batches(
   if pages.size >= sizes.few_visits { return distribute(job, wanted, pages, layout) }
   var visits = List<Pair>()
   for block in wanted {
-    for page in pages[visits.size..][..block.links] { visits.push(pair(page, block.template)) }
+    for page in pages[visits.size..][..block.links()] { visits.push(pair(page, block.template())) }
   }
 
   sort_few(job, visits, layout)
@@ -168,13 +177,13 @@ fn distribute(job: Int, blocks: [Block], pages: [Page], layout: Layout) -> Follo
       place += 4
     }
     :pairs => for block in blocks {
-      for page in rest[..block.links] {
+      for page in rest[..block.links()] {
         edit place = places[window_of(page)]
-        entries.store_le64(place, pair(page, block.template))
+        entries.store_le64(place, pair(page, block.template()))
         place += 8
       }
 
-      rest = rest[block.links..]
+      rest = rest[block.links()..]
     }
   }
 

@@ -52,8 +52,8 @@ pub inline fn Links.select<E>(
     section += sections_before(last_keys[section..], lowest)
     if section == last_keys.size { break }
     @pairs.each_block(@file, section, block => {
-      if lowest <= block.template <= range.last {
-        is_wanted = has(block.template)
+      if lowest <= block.template() <= range.last {
+        is_wanted = has(block.template())
         if is_wanted or scan is :everything { use(block, is_wanted) }
       }
     })

@@ -14,7 +14,7 @@ fn Links.merged(self, range: Range, scan: Scan, frontier: [Page]) -> (List<Pair>
     template => frontier.has(template),
     (block, is_wanted) => @read([block], (_, pages) => {
       edit found = if is_wanted { wanted } else { others }
-      found.extend(pages.map(each_page => pair(block.template, each_page)))
+      found.extend(pages.map(each_page => pair(block.template(), each_page)))
     }),
   )
 

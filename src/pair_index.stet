@@ -11,7 +11,7 @@
 // Numbers are little-endian. A block is the pairs of a section that share a key.
 import crc
 import io
-import ./blocks { Block }
+import ./blocks { Block, entry, link_limit }
 import ./pairs { Page, key_of }
 import ./scratch { Damaged }
 
@@ -68,8 +68,13 @@ pub inline fn PairIndex.each_block<E>(self, file: io.File, section: Size, use: f
   while from < pairs.size {
     template = key_of(pairs.load_le64(from))
     var to = from + 8
-    while to < pairs.size and key_of(pairs.load_le64(to)) == template { to += 8 }
-    use(Block { template, at: section * @section_bytes() + from, links: (to - from) / 8 })
+    end = min(from + 8 * link_limit, pairs.size)
+    while to < end and key_of(pairs.load_le64(to)) == template { to += 8 }
+    use(Block {
+      entry: entry(template, (to - from) / 8, 4, none),
+      at: section * @section_bytes() + from,
+    })
+
     from = to
   }
 }
@@ -80,7 +85,7 @@ pub inline fn PairIndex.read(self, file: io.File, blocks: [Block], use: fn(Size,
   for neighbors in blocks.chunks_by(block => block.at / @section_bytes()) {
     pairs = @read_section(file, neighbors[0].at / @section_bytes())
     for block in neighbors {
-      own = pairs[block.at % @section_bytes()..][..8 * block.links]
+      own = pairs[block.at % @section_bytes()..][..8 * block.links()]
       use(position, own.load_le64s(link => u32.wrap(link)))
       position += 1
     }

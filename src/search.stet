@@ -157,7 +157,7 @@ fn Level.sift(self, number: Size, take job: Job, sizes: Sizes) -> Sifted {
     (block, is_wanted) => {
       plan.add(block, is_wanted)
       if is_wanted and not @asked.is_empty() {
-        visit = frontier.visit_to(block.template)
+        visit = frontier.visit_to(block.template())
         if trail.last() != visit { trail.push(visit) }
       }
     },
