@@ -1,5 +1,4 @@
 import system { FakeDisk }
-import ./index
 import ./links { Range }
 import ./pairs { value_of }
 import ./samples { Few, SmallSizes, sorted_pairs }
@@ -26,8 +25,7 @@ test "each link of a wanted block becomes a visit in its page's window" (
   small: SmallSizes,
 ) {
   all_links = Set.of(sorted_pairs(numbers)).keys()
-  _ = index.save("index", small.block_size, add => add(all_links))
-  opened = links.open("index")
+  opened = small.format.index_of(all_links)
   expected = all_links
     .filter(link => key_of(link) % 2 == 1)
     .map(link => pair(value_of(link), if layout is :pairs { key_of(link) } else { 0 }))

@@ -1,73 +1,187 @@
-// An index is a run of links, sorted by the included page, and saved with its outline:
+// An index has the links in order of their templates, as blocks (blocks.stet), in sections:
 //
-//   the full blocks, as runs.stet describes them
-//   4 bytes each   the last key of each block
-//   8 bytes each   the links that don't fill a block
-//   8 bytes        the number of links
-//   4 bytes        the number of links in a full block
-//   4 bytes        the CRC-32C of all the above, apart from the blocks
-//   8 bytes        "ripple/1"
+//   each section    its blocks, 8 bytes for each one's entry, and the CRC-32C of the entries,
+//                   seeded with the section's number
+//   12 bytes each   where each section ends, and its last template
+//   8 bytes         the number of blocks
+//   4 bytes         the number of blocks in a full section
+//   4 bytes         the CRC-32C of all the above, apart from the sections
+//   8 bytes         "ripple/2"
 //
 // Numbers are little-endian. The outline comes last so that an index is written in one pass.
 import crc
 import io
-import ./pairs { Pair }
-import ./runs { BlockSize, Outline, Run, block_bytes }
+import ./blocks { Block, Encoded, Shape }
+import ./pairs { Page }
 import ./scratch { Damaged }
 
-const magic = "ripple/1"
-const trailer_bytes = 24
+pub const magic = "ripple/2"
+pub const trailer_bytes = 24
+const outline_item_bytes = 12
 
-pub data NotAnIndex { name: Text }
+pub type SectionSize = Int where 1 <= it <= 1 << 16
 
-// Saves the sorted links that `fill` adds, all or nothing, and returns how many there were.
-pub fn save<E>(
-  path: Path,
-  block_size: BlockSize,
-  fill: fn(fn([Pair]) fails io.Error) fails E | io.Error,
-) -> Size {
-  var links: Size = 0
-  io.save_with(path, write => {
-    outline = runs.encode(block_size, write, fill)
-    write(encode_outline(outline))
-    links = outline.size()
-  })
-
-  links
+// Turns links into an index's bytes. They have to come in order, with no duplicates.
+pub type Writer {
+  shape: Shape,
+  section_size: SectionSize,
+  template: Page = 0,
+  pending: List<Page> = [],  // The template's pages that aren't in a block yet.
+  entries: List<u64> = [],   // Of the section that's being filled.
+  outline: List<u8> = [],
+  ready: List<u8> = [],
+  file_size: Size = 0,
+  blocks: Size = 0,
+  pub readonly links: Size = 0,
 }
 
-fn encode_outline(outline: Outline) -> List<u8> {
+pub fn Writer.new(shape: Shape = Shape {}, section_size: SectionSize = 512) -> Writer {
+  Writer { shape, section_size }
+}
+
+pub fn Writer.add_pages(edit self, template: Page, pages: [Page]) {
+  if template != @template { @encode_pending(false) }
+  @template = template
+  @pending.extend(pages)
+  @encode_pending(true)
+}
+
+// The blocks have to hold all the links of their templates.
+pub fn Writer.add_blocks(edit self, encoded: Encoded) {
+  if encoded.entries.is_empty() { return }
+  @encode_pending(false)
+  @place(encoded)
+}
+
+fn Writer.encode_pending(edit self, has_more: Bool) {
+  var encoded = Encoded {}
+  @pending.remove_range(0, encoded.add(@template, @pending, has_more, @shape))
+  @place(encoded)
+}
+
+fn Writer.place(edit self, encoded: Encoded) {
+  var rest = encoded.bytes[..]
+  for entry in encoded.entries {
+    block = Block { entry, at: @file_size }
+    @write(rest[..block.size()])
+    block.stamp(edit @ready[@ready.size - block.size()..])
+    rest = rest[block.size()..]
+    @entries.push(entry)
+    @links += block.links()
+    if @entries.size == @section_size { @close_section() }
+  }
+}
+
+fn Writer.write(edit self, bytes: [u8]) {
+  @ready.extend(bytes)
+  @file_size += bytes.size
+}
+
+fn Writer.close_section(edit self) {
+  last = Block { entry: @entries.last() else return, at: 0 }
   var bytes = List<u8>()
-  bytes.put_le32s(outline.last_keys, key => key)
-  bytes.put_le64s(outline.tail, link => link)
-  bytes.put_le64(u64(outline.size()))
-  bytes.put_le32(u32(outline.block_size))
+  bytes.put_le64s(@entries, entry => entry)
+  bytes.put_le32(crc.crc32c(u32.wrap(@blocks / @section_size), bytes))
+  @write(bytes)
+  @outline.put_le64(u64(@file_size))
+  @outline.put_le32(last.template())
+  @blocks += @entries.size
+  @entries.clear()
+}
+
+// Returns the bytes that have been made since the last call.
+pub fn Writer.take_bytes(edit self) -> List<u8> { @ready.take() }
+
+// Makes the last of the bytes.
+pub fn Writer.finish(edit self) {
+  @encode_pending(false)
+  @close_section()
+  var bytes = @outline.take()
+  bytes.put_le64(u64(@blocks))
+  bytes.put_le32(u32(@section_size))
   bytes.put_le32(crc.crc32c(0, bytes))
   bytes.extend(magic)
-  bytes
+  @write(bytes)
 }
 
-// Reads and checks just the outline. Each block is checked when it's read.
-pub fn open(path: Path) -> Run {
-  file = io.open(path)
-  file_size = file.size()
-  if file_size < trailer_bytes { fail NotAnIndex { name: file.name } }
+pub type Index {
+  section_size: SectionSize,
+  ends: List<Size>,
+  pub readonly last_keys: List<Page>,
+  pub readonly blocks: Size,
+}
+
+// Reads and checks just the outline. Each section's entries, and each block, are checked when
+// they're read.
+pub fn open(file: io.File, file_size: Size, trailer: [u8]) -> Index {
+  require trailer.size == trailer_bytes
+
+  // The counts have to fit the file's size before they're used to allocate anything.
   damaged = Damaged { name: file.name }
-  trailer = file.read_exact(file_size - trailer_bytes, trailer_bytes) else fail damaged
-  if not trailer.ends_with(magic) { fail NotAnIndex { name: file.name } }
-
-  // The counts have to account for the file's whole size before they're used to allocate anything.
-  links = Size.of(trailer.load_le64(0)) else fail damaged
-  block_size = BlockSize.of(trailer.load_le32(8)) else fail damaged
-  blocks = links / block_size
-  keys_end = 4 * blocks
-  tail_end = keys_end + 8 * (links % block_size)
-  start = blocks * block_bytes(block_size)
-  if start + tail_end + trailer_bytes != file_size { fail damaged }
-
-  bytes = file.read_exact(start, tail_end) else fail damaged
+  blocks = Size.of(trailer.load_le64(0)) else fail damaged
+  section_size = SectionSize.of(trailer.load_le32(8)) else fail damaged
+  outline_bytes = outline_item_bytes * blocks.ceil_div(section_size)
+  start = Size.of(file_size - trailer_bytes - outline_bytes) else fail damaged
+  bytes = file.read_exact(start, outline_bytes) else fail damaged
   if crc.crc32c(crc.crc32c(0, bytes), trailer[..12]) != trailer.load_le32(12) { fail damaged }
-  last_keys = bytes[..keys_end].load_le32s(key => key)
-  tail = bytes[keys_end..].load_le64s(link => link)
-  Run { outline: Outline { block_size, last_keys, tail }, file }
+
+  items = bytes.chunks(outline_item_bytes).list()
+  ends = items.map(item => Size.of(item.load_le64(0)) else fail damaged)
+  if (ends.last() else 0) != start { fail damaged }
+  Index { section_size, ends, last_keys: items.map(item => item.load_le32(8)), blocks }
+}
+
+pub inline fn Index.each_block<E>(self, file: io.File, section: Size, use: fn(Block) fails E) {
+  count = min(@section_size, @blocks - section * @section_size)
+  start = Size.of(@ends[section] - 8 * count - 4) else fail Damaged { name: file.name }
+  bytes = file.read_exact(start, 8 * count + 4) else fail Damaged { name: file.name }
+  if bytes.load_le32(8 * count) != crc.crc32c(u32.wrap(section), bytes[..8 * count]) {
+    fail Damaged { name: file.name }
+  }
+
+  var at = if section == 0 { 0 } else { @ends[section - 1] }
+  for number in 0..count {
+    block = Block { entry: bytes.load_le64(8 * number), at }
+    use(block)
+    at += block.size()
+  }
+}
+
+// Copying this many bytes that aren't needed takes about as long as starting another read.
+const max_gap_bytes = 4096
+const max_read_bytes = 64 * 1024
+
+// Passes `use` each block's position in `blocks`, and the pages that include its template.
+pub inline fn read(file: io.File, blocks: [Block], use: fn(Size, [Page])) {
+  var bytes = List<u8>(), pages = List<Page>(), first: Size = 0
+  while first < blocks.size {
+    (count, size) = one_read(blocks[first..])
+    start = blocks[first].at
+    bytes.grow_to(size, 0)
+    if file.read_at(start, edit bytes[..size]) != size { fail Damaged { name: file.name } }
+    for position in first..first + count {
+      block = blocks[position]
+      pages.grow_to(block.links(), 0)
+      if not block.decode(bytes[block.at - start..][..block.size()], edit pages[..block.links()]) {
+        fail Damaged { name: file.name }
+      }
+
+      use(position, pages[..block.links()])
+    }
+
+    first += count
+  }
+}
+
+// Returns how many of the blocks are near enough to be read at once, and how many bytes that takes.
+fn one_read(blocks: [Block]) -> (Size, Size) {
+  start = blocks[0].at
+  var count: Size = 0, end = start
+  for block in blocks {
+    if not (end <= block.at <= end + max_gap_bytes) or end - start >= max_read_bytes { break }
+    end = block.at + block.size()
+    count += 1
+  }
+
+  (count, end - start)
 }

@@ -1,53 +1,51 @@
 import system { FakeDisk }
 import ./pairs { pair }
-import ./samples { Few, SmallBlock, read_all, sorted_pairs }
+import ./samples { SmallFormat, links_in, read_links }
 
 with Fs, Disk, FileInfo, FileControl = FakeDisk.new()
 
-fn links_in(path: Path) -> List<Pair> { read_all(open(path)) }
-
-test "an index reads back as it was saved" (numbers: List<(Few, Few)>, block_size: SmallBlock) {
-  links = sorted_pairs(numbers)
-  expect save("index", block_size, add => add(links)) == links.size
-  expect links_in("index") == links
-}
-
-fn sample_index() -> List<u8> {
-  _ = save("index", 2, add => add([pair(1, 2), pair(3, 4), pair(5, 6)]))
-  io.read("index")
-}
-
 test "the format, worked by hand" {
-  block: List<u8> = [2, 0, 0, 0, 1, 0, 0, 0, 4, 0, 0, 0, 3, 0, 0, 0]
-  outline: List<u8> = [3, 0, 0, 0, 6, 0, 0, 0, 5, 0, 0, 0, 3, 0, 0, 0, 0, 0, 0, 0, 2, 0, 0, 0]
-  expect sample_index() == concat([
-    block,
-    crc.crc32c(0, block).le_bytes(),
+  first: List<u8> = [2, 0, 0, 0, 1, 1]
+  second: List<u8> = [4, 0, 0, 0]
+  entries: List<u8> = [1, 0x80, 2, 0, 1, 0, 0, 0, 0, 0, 0, 0, 3, 0, 0, 0]
+  outline: List<u8> = [38, 0, 0, 0, 0, 0, 0, 0, 3, 0, 0, 0, 2, 0, 0, 0, 0, 0, 0, 0, 3, 0, 0, 0]
+  expect SmallFormat.blocks(2, 2, 3).bytes([pair(1, 2), pair(1, 259), pair(3, 4)]) == concat([
+    first,
+    crc.crc32c(0, first).le_bytes(),
+    second,
+    (crc.crc32c(0, second) ^ 10).le_bytes(),
+    entries,
+    crc.crc32c(0, entries).le_bytes(),
     outline,
     crc.crc32c(0, outline).le_bytes(),
-    "ripple/1",
+    "ripple/2",
   ])
 }
 
-test "a change to any bit is noticed" {
-  sample = sample_index()
-  for bit in 0..sample.size * 8 {
-    var bytes = copy sample
-    bytes[bit / 8] ^= u8(1) << (bit % 8)
-    Fs.files["changed"] = bytes
-    if bit / 8 < sample.size - magic.size {
-      expect links_in("changed") fails Damaged { name: "changed" }
-    } else {
-      expect open("changed") fails NotAnIndex { name: "changed" }
-    }
-  }
+test "a block or a section in the wrong place is noticed" {
+  // The first link's block, entries or section is copied over the second's.
+  (format, from, to, size) = each(
+    (SmallFormat.blocks(1, 2, 1), 0, 20, 8),
+    (SmallFormat.blocks(1, 2, 1), 8, 28, 12),
+    (SmallFormat.pairs(1), 0, 12, 12),
+  )
+
+  var bytes = format.bytes([pair(1, 2), pair(1, 3)])
+  bytes.copy_items(from, to, size)
+  io.save("index", bytes)
+  expect links_in("index") fails Damaged { .. }
 }
 
-test "an index that has lost its start or its end is refused" {
-  sample = sample_index()
-  lost = each(1..=32)
-  io.save("no-start", sample[lost..])
-  io.save("no-end", sample[..sample.size - lost])
-  expect open("no-start") fails Damaged { .. }
-  expect open("no-end") fails NotAnIndex { .. }
+test "an index that's cut short after it's opened is noticed" {
+  opened = each(SmallFormat.blocks(1, 2, 1), :pairs(1)).index_of([pair(1, 2), pair(1, 3)])
+  io.open_to_write("index").resize(each(0..24))
+  expect read_links(opened) fails Damaged { .. }
+}
+
+test "blocks are read together while they're near, in order and not too many" {
+  block = blocks.entry(1, 1001, 4, none)
+  starts = [0, 4008, 2 * 4008 + max_gap_bytes, 3 * 4008 + 2 * max_gap_bytes + 1]
+  expect one_read(starts.map(at => Block { entry: block, at })) == (3, 3 * 4008 + max_gap_bytes)
+  expect one_read([4008, 0].map(at => Block { entry: block, at })) == (1, 4008)
+  expect one_read(List.filled_by(20, i => Block { entry: block, at: i * 4008 })) == (17, 17 * 4008)
 }

@@ -4,27 +4,54 @@
 // template of each section, so finding a template's blocks reads no other section.
 import io
 import ./blocks { Block }
-import ./index { NotAnIndex }
+import ./index { Index, trailer_bytes }
 import ./pair_index { PairIndex }
 import ./pairs { Page }
 import ./scratch { Damaged }
 
-pub type Links { file: io.File, pairs: PairIndex }
+pub type Links { file: io.File, format: Format }
+type Format = blocks(Index) | pairs(PairIndex)
+
+pub data NotAnIndex { name: Text }
 
 pub fn open(path: Path) -> Links {
   file = io.open(path)
   size = file.size()
-  if size < pair_index.trailer_bytes { fail NotAnIndex { name: file.name } }
-  trailer = file.read_exact(size - pair_index.trailer_bytes, pair_index.trailer_bytes)
+  if size < trailer_bytes { fail NotAnIndex { name: file.name } }
+  trailer = file.read_exact(size - trailer_bytes, trailer_bytes)
     else fail Damaged { name: file.name }
+  format: Format = if trailer.ends_with(index.magic) {
+    :blocks(index.open(file, size, trailer))
+  } else if trailer.ends_with(pair_index.magic) {
+    :pairs(pair_index.open(file, size, trailer))
+  } else {
+    fail NotAnIndex { name: file.name }
+  }
 
-  if not trailer.ends_with(pair_index.magic) { fail NotAnIndex { name: file.name } }
-  pairs = pair_index.open(file, size, trailer)
-  Links { file, pairs }
+  Links { file, format }
 }
 
-// The number of blocks that a scan reads, as `select` counts them.
-pub fn Links.block_count(self) -> Size { @pairs.last_keys.size }
+fn Links.last_keys(self) -> [Page] {
+  match @format {
+    :blocks(opened) => opened.last_keys
+    :pairs(opened) => opened.last_keys
+  }
+}
+
+// The number of blocks that a scan reads. An index of pairs is read and counted by whole sections.
+pub fn Links.block_count(self) -> Size {
+  match @format {
+    :blocks(opened) => opened.blocks
+    :pairs(opened) => opened.last_keys.size
+  }
+}
+
+inline fn Links.each_block<E>(self, section: Size, use: fn(Block) fails E) {
+  match @format {
+    :blocks(opened) => opened.each_block(@file, section, use)
+    :pairs(opened) => opened.each_block(@file, section, use)
+  }
+}
 
 // Skipping needs no threshold. As the frontier grows it leaves out fewer blocks, and it reads the
 // others in the same order that a scan does.
@@ -33,7 +60,8 @@ pub type Scan = skip_blocks | everything
 pub data Range { first: Page, last: Page }
 
 // Passes `use` the blocks to be read among those whose templates are in the range, in order, and
-// says whether the frontier has each one's template. Returns their number.
+// says whether the frontier has each one's template. Returns how many, as `block_count` counts
+// them.
 //
 // `first_from` gives the frontier's lowest page that isn't below its argument, and `has` tests for
 // a page. Neither is asked about a page that's lower than the last.
@@ -45,28 +73,31 @@ pub inline fn Links.select<E>(
   has: fn(Page) -> Bool,
   use: fn(Block, Bool) fails E,
 ) -> Size {
-  last_keys = @pairs.last_keys
-  var section: Size = 0, lowest = range.first, count: Size = 0
+  last_keys = @last_keys()
+  var section: Size = 0, lowest = range.first, blocks: Size = 0, sections: Size = 0
   while lowest <= range.last {
     if scan is :skip_blocks { lowest = first_from(lowest) else break }
     section += sections_before(last_keys[section..], lowest)
     if section == last_keys.size { break }
-    @pairs.each_block(@file, section, block => {
+    @each_block(section, block => {
       if lowest <= block.template() <= range.last {
         is_wanted = has(block.template())
-        if is_wanted or scan is :everything { use(block, is_wanted) }
+        if is_wanted or scan is :everything {
+          use(block, is_wanted)
+          blocks += 1
+        }
       }
     })
 
     // A scan leaves a section that goes on past the range to be counted with the next range.
-    count += Int(scan is :skip_blocks or last_keys[section] <= range.last)
+    sections += Int(scan is :skip_blocks or last_keys[section] <= range.last)
 
     // The next section may have more links to this one's last template.
     lowest = last_keys[section]
     section += 1
   }
 
-  count
+  if @format is :pairs(_) { sections } else { blocks }
 }
 
 // Returns how many sections end before `template`, and so can be skipped.
@@ -80,8 +111,11 @@ fn sections_before(last_keys: [Page], template: Page) -> Size {
   last_keys.partition_point(last_key => last_key < template)
 }
 
-// Checks blocks that are in the index's order, and passes `use` each one's position in `blocks` and
+// Reads and checks the blocks, and passes `use` each one's position in `blocks` and
 // the pages that include its template.
 pub inline fn Links.read(self, blocks: [Block], use: fn(Size, [Page])) {
-  @pairs.read(@file, blocks, use)
+  match @format {
+    :blocks(_) => index.read(@file, blocks, use)
+    :pairs(opened) => opened.read(@file, blocks, use)
+  }
 }

@@ -1,6 +1,6 @@
 import system { FakeDisk }
 import ./pairs { Pair, key_of, pair }
-import ./samples { Few, SmallBlock, page, sorted_pairs }
+import ./samples { Few, SmallFormat, links_in, page, read_links, sorted_pairs }
 
 with Fs, Disk, FileInfo, FileControl = FakeDisk.new()
 
@@ -25,16 +25,48 @@ test "the merge finds what a nested loop does, and only a scan reads other block
   numbers: List<(Few, Few)>,
   pages: List<Few>,
   ends: (Few, Few),
-  block_size: SmallBlock,
+  format: SmallFormat,
 ) {
   all_links = Set.of(sorted_pairs(numbers)).keys()
-  _ = index.save("index", block_size, add => add(all_links))
   range = Range { first: page(min(ends.0, ends.1)), last: page(max(ends.0, ends.1)) }
   frontier = pages.map(number => page(number)).filter(key => range.first <= key <= range.last)
   in_range = all_links.filter(link => range.first <= key_of(link) <= range.last)
   wanted = in_range.filter(link => frontier.has(key_of(link)))
-  links = open("index")
+  links = format.index_of(all_links)
   expect links.merged(range, :skip_blocks, frontier) == (wanted, [])
   expect links.merged(range, :everything, frontier)
     == (wanted, in_range.filter(link => not wanted.has(link)))
+}
+
+test "an index reads back as it was saved" (numbers: List<(Few, Few)>, format: SmallFormat) {
+  links = Set.of(sorted_pairs(numbers)).keys()
+  expect read_links(format.index_of(links)) == links
+}
+
+fn sample_index() -> List<u8> {
+  each(SmallFormat.blocks(2, 2, 2), :pairs(2))
+    .bytes([pair(1, 2), pair(1, 3), pair(3, 4), pair(5, 6), pair(5, 1 << 20)])
+}
+
+test "a change to any bit is noticed" {
+  sample = sample_index()
+  for bit in 0..sample.size * 8 {
+    var bytes = copy sample
+    bytes[bit / 8] ^= u8(1) << (bit % 8)
+    Fs.files["changed"] = bytes
+    if bit / 8 < sample.size - index.magic.size {
+      expect links_in("changed") fails Damaged { name: "changed" }
+    } else {
+      expect open("changed") fails NotAnIndex { name: "changed" }
+    }
+  }
+}
+
+test "an index that has lost its start or its end is refused" {
+  sample = sample_index()
+  lost = each(1..=32)
+  io.save("no-start", sample[lost..])
+  io.save("no-end", sample[..sample.size - lost])
+  expect open("no-start") fails Damaged { .. }
+  expect open("no-end") fails NotAnIndex { .. }
 }

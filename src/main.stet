@@ -5,13 +5,13 @@ import io
 import settings
 import sockets
 import ./following { Sizes }
-import ./index { NotAnIndex }
+import ./index
 import ./jobs { Canceled }
 import ./link_list { BadLine }
-import ./links
+import ./links { NotAnIndex }
 import ./merging
 import ./output { Outbox }
-import ./pairs { Page }
+import ./pairs { Page, key_of, value_of }
 import ./report
 import ./scratch { Damaged, Scratch }
 import ./search { Query, search }
@@ -69,13 +69,23 @@ fn build_index(from: Path?, to: Path, space: Space) {
   refuse_overwrite(from, to)
 
   // The links are read inside the save, so that a path that can't be written fails at once.
-  count = index.save(to, space.scratch.block_size, add => {
+  var writer = index.Writer.new()
+  io.save_with(to, write => {
     var sorter = Sorter.new(space, :same_pair)
     link_list.read(io.reader_or_stdin(from), batch => sorter.add(batch))
-    sorter.drain(add)
+    sorter.drain(batch => {
+      for own in batch.chunks_by(link => key_of(link)) {
+        writer.add_pages(key_of(own[0]), own.map(link => value_of(link)))
+      }
+
+      write(writer.take_bytes())
+    })
+
+    writer.finish()
+    write(writer.take_bytes())
   })
 
-  Console.print("indexed {count.with_noun("link", "links")}")
+  Console.print("indexed {writer.links.with_noun("link", "links")}")
 }
 
 fn search_index(path: Path, template: Page, options: SearchOptions, memory: Size) {

@@ -76,7 +76,7 @@ test "a search counts pages by depth" with scenarios {
   })
 }
 
-// Three full blocks and a tail. Templates 0 to 6 are each included by 1,000 pages.
+// Templates 0 to 6 are each included by 1,000 pages, which make a block.
 fn wide_wiki() -> Text { List.filled_by(7000, i => "{i + 10} {i / 1000}\n").join("") }
 
 test "--stats shows that blocks are skipped" with scenarios {
@@ -84,9 +84,9 @@ test "--stats shows that blocks are skipped" with scenarios {
     expect run_command("index - wiki", input: wide_wiki()).exit_code == 0
     stdout = "depth\tpages\n1\t1000\ntotal\t1000\n"
     expect run_command("search wiki 3 --stats")
-      == CommandResult { stdout, stderr: "link blocks read: 1 of 8\n" }
+      == CommandResult { stdout, stderr: "link blocks read: 1 of 14\n" }
     expect run_command("search wiki 3 --stats --scan-all")
-      == CommandResult { stdout, stderr: "link blocks read: 8 of 8\n" }
+      == CommandResult { stdout, stderr: "link blocks read: 14 of 14\n" }
   })
 }
 

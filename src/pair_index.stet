@@ -1,4 +1,5 @@
-// Reads an index in the format "ripple/1", which has every link as a pair, in order:
+// Reads an index in the format "ripple/1", which earlier versions wrote. It has every link as a
+// pair, in order:
 //
 //   each full section   its pairs, and their CRC-32C, seeded with the section's number
 //   4 bytes each        the last key of each full section
@@ -12,13 +13,11 @@
 import crc
 import io
 import ./blocks { Block, entry, link_limit }
+import ./index { SectionSize, trailer_bytes }
 import ./pairs { Page, key_of }
 import ./scratch { Damaged }
 
 pub const magic = "ripple/1"
-pub const trailer_bytes = 24
-
-type SectionSize = Int where 1 <= it <= 1 << 16
 
 pub type PairIndex {
   section_size: SectionSize,

@@ -1,6 +1,11 @@
 // Inputs and plain versions that several modules' tests share.
-import ./pairs { Duplicates, Page, Pair, key_of, pair }
+import crc
+import io
+import ./pairs { Duplicates, Page, Pair, key_of, pair, value_of }
 import ./runs { BlockSize, Run }
+import ./blocks { Shape }
+import ./index
+import ./links { Links, Range }
 import ./following { Sizes }
 import ./merging { Scratch }
 import ./sorting { Space }
@@ -53,7 +58,7 @@ pub fn SmallSpace.space(self) -> Space {
 
 // Makes a search of a few dozen links take several jobs, tables and files.
 pub data SmallSizes {
-  block_size: SmallBlock,
+  format: SmallFormat,
   job: Int where 1 <= it <= 1000,
   few_visits: Int where 1 <= it <= 8,
   memory: Int where 0 <= it <= 500,
@@ -61,4 +66,67 @@ pub data SmallSizes {
 
 pub fn SmallSizes.sizes(self) -> Sizes {
   Sizes { least_job: 1, usual_job: @job, largest_job: @job, few_visits: @few_visits }
+}
+
+pub type SmallFormat =
+  | blocks(max_links: SmallBlock, dense_links: SmallBlock, section_size: SmallBlock)
+  | pairs(section_size: SmallBlock)
+
+// Takes links that are in order, with no duplicates.
+pub fn SmallFormat.bytes(self, sorted: [Pair]) -> List<u8> {
+  match self {
+    :pairs(section_size) => pair_index_bytes(sorted, section_size)
+    :blocks(max_links, dense_links, section_size) => {
+      var writer = index.Writer.new(Shape { max_links, dense_links }, section_size)
+      for link in sorted { writer.add_pages(key_of(link), [value_of(link)]) }
+      writer.finish()
+      writer.take_bytes()
+    }
+  }
+}
+
+// What earlier versions wrote.
+fn pair_index_bytes(sorted: [Pair], section_size: Size) -> List<u8> {
+  var bytes = List<u8>(), outline = List<u8>()
+  for number, section in sorted.chunks(section_size).list() {
+    if section.size < section_size {
+      outline.put_le64s(section, link => link)
+    } else {
+      start = bytes.size
+      bytes.put_le64s(section, link => link)
+      bytes.put_le32(crc.crc32c(u32(number), bytes[start..]))
+      outline.put_le32(key_of(section[section_size - 1]))
+    }
+  }
+
+  outline.put_le64(u64(sorted.size))
+  outline.put_le32(u32(section_size))
+  concat([bytes, outline, crc.crc32c(0, outline).le_bytes(), "ripple/1"])
+}
+
+pub fn SmallFormat.index_of(self, sorted: [Pair]) -> Links {
+  io.save("index", @bytes(sorted))
+  links.open("index")
+}
+
+// Reads and checks a whole index.
+pub fn links_in(path: Path) -> List<Pair> { read_links(links.open(path)) }
+
+pub fn read_links(opened: Links) -> List<Pair> {
+  var found = List<Pair>()
+  whole = Range { first: 0, last: u32.max_value() }
+  _ = opened.select(
+    whole,
+    :everything,
+    lowest => lowest,
+    _ => true,
+    (block, _) => {
+      opened.read(
+        [block],
+        (_, pages) => found.extend(pages.map(user => pair(block.template(), user))),
+      )
+    },
+  )
+
+  found
 }

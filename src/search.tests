@@ -1,20 +1,18 @@
 import queue
 import random
 import system { FakeDisk }
-import ./index
 import ./model { Affected, Link }
 import ./output { Outbox }
-import ./samples { Few, SmallSizes, page }
+import ./samples { Few, SmallFormat, SmallSizes, page }
 import ./scratch { Scratch }
 
 with Fs, Disk, FileInfo, FileControl = FakeDisk.new()
 
-const tiny = SmallSizes { block_size: 2, job: 3, few_visits: 3, memory: 100 }
+const tiny = SmallSizes { format: :blocks(2, 2, 2), job: 3, few_visits: 3, memory: 100 }
 
 fn index_of(wiki: [Link], small: SmallSizes) -> Links {
   sorted = Set.of(wiki.map(link => pair(link.template, link.page))).keys().sorted()
-  _ = index.save("index", small.block_size, add => add(sorted))
-  links.open("index")
+  small.format.index_of(sorted)
 }
 
 // Takes each link as a page, and then the template that it includes.
@@ -146,12 +144,13 @@ test "every wiki of three pages agrees with the model" {
 test "a small frontier reads only its own blocks, and a scan reads them all" {
   // Each of 100 templates has two blocks of links, from pages that nothing includes.
   wiki = List.filled_by(400, i => Link { page: u32(1000 + i), template: u32(i / 4) })
-  opened = index_of(wiki, tiny)
+  (format, blocks_read) = each((tiny.format, 2), (SmallFormat.pairs(2), 3))
+  opened = index_of(wiki, SmallSizes { ..tiny, format })
   (skipping, _) = run(opened, Query { template: 50 }, tiny)
   (scanning, _) = run(opened, Query { template: 50, scan: :everything }, tiny)
   expect skipping.counts == [4] and scanning.counts == [4]
 
-  // The outline can't say that the block after the template's has no more of its links.
-  expect skipping.link_blocks_read == 3
+  // An index of pairs can't say that the section after the template's has no more of its links.
+  expect skipping.link_blocks_read == blocks_read
   expect scanning.link_blocks_read == 2 * 200
 }
