@@ -34,8 +34,14 @@ fn Step.decode(bytes: [u8]) -> Step {
   Step { block: Block { entry: bytes.load_le64(0), at: Int(rest / 2) }, is_wanted: rest % 2 == 1 }
 }
 
-// Some blocks that are to be read. Its cost is in links.
-pub type Batch { steps: Kept, links: Size, cost: Size }
+// Some blocks that are to be read. In a dense batch, each of them is wanted and has a window.
+pub type Batch { steps: Kept, links: Size, is_dense: Bool }
+
+fn cost(links: Size, step_list_bytes: Size) -> Size {
+  links + block_cost * step_list_bytes / step_bytes
+}
+
+fn Batch.cost(self) -> Size { cost(@links, @steps.size) }
 
 fn Batch.into_steps(take self) -> List<Step> {
   (take @steps).into_bytes().chunks(step_bytes).map(bytes => Step.decode(bytes))
@@ -46,43 +52,58 @@ pub type Plan {
   job: Int,
   batch_cost: Size,
   batches: List<Batch> = [],
-  steps: List<u8> = [],
-  links: Size = 0,
+  dense: OpenBatch = OpenBatch { is_dense: true },
+  others: OpenBatch = OpenBatch { is_dense: false },
 }
+
+type OpenBatch { is_dense: Bool, steps: List<u8> = [], links: Size = 0 }
 
 pub fn Plan.new(job: Int, sizes: Sizes) -> Plan { Plan { job, batch_cost: sizes.usual_job / 4 } }
 
 pub fn Plan.add(edit self, block: Block, is_wanted: Bool) {
-  Step { block, is_wanted }.encode(edit @steps)
-  if is_wanted { @links += block.links() }
-  if @cost() >= @batch_cost { @close_batch() }
+  edit open = if is_wanted and block.window() is not none { @dense } else { @others }
+  Step { block, is_wanted }.encode(edit open.steps)
+  if is_wanted { open.links += block.links() }
+  if cost(open.links, open.steps.size) >= @batch_cost { open.close(@job, edit @batches) }
 }
 
-fn Plan.cost(self) -> Size { @links + block_cost * @steps.size / step_bytes }
+pub fn Plan.finish(take self) -> List<Batch> {
+  @dense.close(@job, edit @batches)
+  @others.close(@job, edit @batches)
+  take @batches
+}
 
-fn Plan.close_batch(edit self) {
-  steps = scratch.keep(@job, copy @steps)
-  @batches.push(Batch { steps, links: @links, cost: @cost() })
+fn OpenBatch.close(edit self, job: Int, edit batches: List<Batch>) {
+  if @steps.is_empty() { return }
+  batches.push(Batch { steps: scratch.keep(job, copy @steps), links: @links, is_dense: @is_dense })
   @steps.clear()
   @links = 0
 }
 
-pub fn Plan.finish(take self) -> List<Batch> {
-  if not @steps.is_empty() { @close_batch() }
-  take @batches
-}
+// A visit for each link to the frontier. Each segment is in order of its windows.
+pub data Reached { segments: List<Segment> = [], windows: Map<Window, Share> = Map() }
 
-// A visit for each link that was followed. Each segment is in order of its windows.
-pub data Reached { segments: List<Segment> = [], visits_by_window: Map<Window, Size> = Map() }
+// A window's visits are in the segments, or in blocks that have been left for its own job to read.
+pub data Share { visits: Size = 0, blocks: List<Block> = [] }
+
+pub fn Reached.share_of(self, window: Window) -> read Share {
+  @windows.get(window) else panic("only a window that was reached has a job")
+}
 
 data Followed { segment: Segment, visits_by_window: List<(Window, Size)> }
 
 fn Reached.add(edit self, take followed: Followed) {
   for (window, visits) in followed.visits_by_window {
-    @visits_by_window.get_or_insert(window, 0) += visits
+    @windows.get_or_insert(window, Share {}).visits += visits
   }
 
   @segments.push(take followed.segment)
+}
+
+fn Reached.leave(edit self, block: Block) {
+  edit share = @windows.get_or_insert(block.window() else panic("its batch is dense"), Share {})
+  share.visits += block.links()
+  share.blocks.push(block)
 }
 
 // What depth 0 has reached, which is the template alone.
@@ -93,9 +114,22 @@ pub fn start(template: Page, layout: Layout) -> Reached {
 }
 
 pub fn follow(links: Links, take batches: List<Batch>, layout: Layout, sizes: Sizes) -> Reached {
+  // The blocks that are left for later are listed in memory, so there's a limit to their number.
+  var reached = Reached {}, to_read = List<Batch>(), room: Int = sizes.largest_job
+  for batch in take batches {
+    if batch.is_dense and room > 0 {
+      for step in batch.into_steps() {
+        reached.leave(step.block)
+        room -= 1
+      }
+    } else {
+      to_read.push(batch)
+    }
+  }
+
   jobs.fold(
-    group(batches, sizes),
-    Reached {},
+    group(to_read, sizes),
+    reached,
     (job, take own) => follow_batches(job, links, own, layout, sizes),
     Reached.add,
   )
@@ -104,7 +138,7 @@ pub fn follow(links: Links, take batches: List<Batch>, layout: Layout, sizes: Si
 // A small level is still shared among the cores. A huge one has larger jobs, since each window has
 // to read a piece of every job's segment.
 fn group(take batches: List<Batch>, sizes: Sizes) -> List<List<Batch>> {
-  total = batches.sum(batch => batch.cost)
+  total = batches.sum(batch => batch.cost())
   shared = min(max(total / 16, sizes.least_job), sizes.usual_job)
   target = min(max(shared, total / 256), sizes.largest_job)
   var groups = List<List<Batch>>(), room = 0
@@ -114,7 +148,7 @@ fn group(take batches: List<Batch>, sizes: Sizes) -> List<List<Batch>> {
       room = target
     }
 
-    room -= batch.cost
+    room -= batch.cost()
     groups[groups.size - 1].push(batch)
   }
 

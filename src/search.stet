@@ -73,11 +73,11 @@ type Job { range: Range, uses_table: Bool, seen: List<(Window, Kept?)> = [], vis
 fn divide(reached: Reached, edit seen: Map<Window, Kept>, sizes: Sizes) -> List<Job> {
   // Each job reads a piece of every segment, which shouldn't be too small.
   table_visits = min(sizes.few_visits * max(reached.segments.size / 16, 1), sizes.largest_job)
-  total = reached.visits_by_window.values().sum()
+  total = reached.windows.map((_, share) => share.visits).sum()
   job_visits = min(max(total / 16, 64), min(4 * table_visits, sizes.largest_job))
   var work = List<Job>()
-  for window in reached.visits_by_window.keys().sorted() {
-    visits = reached.visits_by_window.get(window) else panic("it's one of the keys")
+  for window in reached.windows.keys().sorted() {
+    visits = reached.share_of(window).visits
     uses_table = visits >= table_visits
     if uses_table
         or not (work.last() is some(last) and not last.uses_table and last.visits < job_visits) {
@@ -135,7 +135,7 @@ fn Level.sift(self, number: Size, take job: Job, sizes: Sizes) -> Sifted {
     seen.push((window, scratch.keep(window, table.subtract(load_seen(earlier)).into_bytes())))
     :table(table)
   } else {
-    visits = @sort_by_comparing(range, job.visits)
+    visits = @sort_by_comparing(job)
     var fresh = List<Pair>(), rest = visits[..]
     for (window, earlier) in take job.seen {
       own = rest.partition_point(visit => window_of(key_of(visit)) == window)
@@ -202,16 +202,29 @@ fn Level.sort_in_table(self, window: Window) -> Table {
     })
   })
 
+  blocks = @reached.share_of(window).blocks
+  @links.read(blocks, (position, pages) => {
+    via = blocks[position].template()
+    table.add(pages.size, i => (pages[i], via))
+  })
+
   table
 }
 
-fn Level.sort_by_comparing(self, range: Range, count: Size) -> List<Pair> {
+fn Level.sort_by_comparing(self, job: Job) -> List<Pair> {
   layout = @query.layout()
   var visits = List<Pair>()
-  visits.reserve_exact(count)
-  @each_piece(range.first, range.last, entries => {
+  visits.reserve_exact(job.visits)
+  @each_piece(job.range.first, job.range.last, entries => {
     for number in 0..entries.size / layout.bytes { visits.push(layout.load(entries, number)) }
   })
+
+  for (window, _) in job.seen {
+    blocks = @reached.share_of(window).blocks
+    @links.read(blocks, (position, pages) => {
+      for page in pages { visits.push(pair(page, blocks[position].template())) }
+    })
+  }
 
   numbers.sort_u64s(edit visits)
   kept = keep_lowest(edit visits, :same_key)
