@@ -6,19 +6,22 @@ import ./jobs
 import ./links { Links }
 import ./pairs { Page, Pair, key_of, pair }
 import ./scratch { Kept }
-import ./segments { Layout, Segment }
-import ./windows { Window, window_count, window_of }
+import ./segments { Fence, Layout, Segment }
+import ./windows { Window, first_page_of, window_count, window_of }
 
 // How the work is divided. The defaults suit real indexes, and tests make them tiny.
 pub data Sizes {
   least_job: Size where it >= 1 = 1 << 13,  // In links, as all of these are.
   usual_job: Size where it >= 1 = 1 << 17,
-  largest_job: Size where it >= 1,
+  largest_job: Size where 1 <= it <= 1 << 22,
   few_visits: Size where it >= 1 = 1 << 11,  // Fewer than this are sorted by comparing them.
 }
 
 // Reading a block takes about as long as sorting this many links.
 const block_cost = 128
+
+// Fences stay in memory, so small windows share them.
+const least_fenced_bytes = 2048
 
 data Step { block: Block, is_wanted: Bool }
 
@@ -92,6 +95,24 @@ pub fn Reached.share_of(self, window: Window) -> read Share {
 
 data Followed { segment: Segment, visits_by_window: List<(Window, Size)> }
 
+fn Followed.new(
+  job: Int,
+  layout: Layout,
+  take entries: List<u8>,
+  take visits_by_window: List<(Window, Size)>,
+) -> Followed {
+  var fences = List<Fence>(), start: Size = 0
+  for (window, visits) in visits_by_window {
+    if start - (fences.last()?.start else 0) >= least_fenced_bytes {
+      fences.push(Fence { lowest: pair(first_page_of(window), 0), start })
+    }
+
+    start += visits * layout.bytes
+  }
+
+  Followed { segment: Segment.new(job, layout, entries, fences), visits_by_window }
+}
+
 fn Reached.add(edit self, take followed: Followed) {
   for (window, visits) in followed.visits_by_window {
     @windows.get_or_insert(window, Share {}).visits += visits
@@ -162,21 +183,26 @@ fn follow_batches(
   layout: Layout,
   sizes: Sizes,
 ) -> Followed {
-  var steps = List<Step>(), pages = List<Page>()
-  pages.reserve_exact(batches.sum(batch => batch.links))
+  var steps = List<Step>(), pages = List<Page>(), vias = List<Page>()
+  count = batches.sum(batch => batch.links)
+  is_few = count < sizes.few_visits
+  keeps_vias = is_few or layout is :pairs
+  pages.reserve_exact(count)
+  if keeps_vias { vias.reserve_exact(count) }
   for batch in take batches { steps.append(batch.into_steps()) }
   links.read(steps.map(step => step.block), (position, found) => {
-    if steps[position].is_wanted { pages.extend(found) }
+    step = steps[position]
+    if step.is_wanted {
+      pages.extend(found)
+      if keeps_vias { vias.grow_by(found.size, step.block.template()) }
+    }
   })
 
-  wanted = steps.filter_map(step => if step.is_wanted { step.block } else { none })
-  if pages.size >= sizes.few_visits { return distribute(job, wanted, pages, layout) }
-  var visits = List<Pair>()
-  for block in wanted {
-    for page in pages[visits.size..][..block.links()] { visits.push(pair(page, block.template())) }
+  if is_few {
+    return sort_few(job, List.filled_by(count, i => pair(pages[i], vias[i])), layout)
   }
 
-  sort_few(job, visits, layout)
+  distribute(job, pages, vias, layout)
 }
 
 fn sort_few(job: Int, take visits: List<Pair>, layout: Layout) -> Followed {
@@ -190,36 +216,64 @@ fn sort_few(job: Int, take visits: List<Pair>, layout: Layout) -> Followed {
   visits_by_window: List<(Window, Size)> = visits
     .chunks_by(visit => window_of(key_of(visit)))
     .map(own => (window_of(key_of(own[0])), own.size))
-  Followed { segment: Segment.new(job, layout, entries), visits_by_window }
+  Followed.new(job, layout, entries, visits_by_window)
 }
 
-// A counting sort by window. `pages` has those of each block in turn.
-fn distribute(job: Int, blocks: [Block], pages: [Page], layout: Layout) -> Followed {
-  var counters = List.filled(window_count, 0), visits_by_window = List<(Window, Size)>(), end = 0
-  edit places = counters[..window_count]
-  for page in pages { places[window_of(page)] += 1 }
-  for window, edit place in places {
-    if place > 0 { visits_by_window.push((window, place)) }
-    (place, end) = (end, end + place * layout.bytes)
+// Neighbors are often in the same window, and each would wait for the last to update its counter.
+// So a window has this many counters, which are used in turn.
+const lanes = 4
+
+// Passes `use` each page's position and its counter's.
+inline fn each_counter(pages: [Page], use: fn(Size, Size)) {
+  whole = pages.size / lanes
+  for row in 0..whole {
+    for lane in 0..lanes {
+      use(lanes * row + lane, lanes * window_of(pages[lanes * row + lane]) + lane)
+    }
   }
 
-  var entries = List.filled(end, u8(0)), rest = pages
+  for at in lanes * whole..pages.size { use(at, lanes * window_of(pages[at])) }
+}
+
+// A counting sort by window.
+simd fn distribute(job: Int, pages: [Page], vias: [Page], layout: Layout) -> Followed {
+  var counters = List.filled(lanes * window_count, u32(0)), last_page: Page = 0
+  edit places = counters[..lanes * window_count]
+  each_counter(pages, (_, counter) => { places[counter] += 1 })
+  for page in pages { last_page = max(last_page, page) }
+
+  var visits_by_window = List<(Window, Size)>(), end: u32 = 0
+  for window in 0..=window_of(last_page) {
+    start = end
+    for edit place in places.chunk(window, lanes) { (place, end) = (end, end + place) }
+    if end > start { visits_by_window.push((window, end - start)) }
+  }
+
+  var entries = List.filled(pages.size * layout.bytes, u8(0))
   match layout {
-    :keys => for page in pages {
-      edit place = places[window_of(page)]
-      entries.store_le32(place, page)
-      place += 4
-    }
-    :pairs => for block in blocks {
-      for page in rest[..block.links()] {
-        edit place = places[window_of(page)]
-        entries.store_le64(place, pair(page, block.template()))
-        place += 8
-      }
-
-      rest = rest[block.links()..]
-    }
+    :keys => scatter_keys(pages, edit places, edit entries)
+    :pairs => scatter_pairs(pages, vias, edit places, edit entries)
   }
 
-  Followed { segment: Segment.new(job, layout, entries), visits_by_window }
+  Followed.new(job, layout, entries, visits_by_window)
+}
+
+simd fn scatter_keys(pages: [Page], edit places: [u32], edit entries: [u8]) {
+  require places.size == lanes * window_count, entries.size < 1 << 32
+
+  each_counter(pages, (at, counter) => {
+    place = places[counter]
+    entries.store_le32(4 * Int(place), pages[at])
+    places[counter] = place + 1
+  })
+}
+
+simd fn scatter_pairs(pages: [Page], vias: [Page], edit places: [u32], edit entries: [u8]) {
+  require vias.size == pages.size, places.size == lanes * window_count, entries.size < 1 << 32
+
+  each_counter(pages, (at, counter) => {
+    place = places[counter]
+    entries.store_le64(8 * Int(place), pair(pages[at], vias[at]))
+    places[counter] = place + 1
+  })
 }

@@ -3,7 +3,7 @@ import ./links { Range }
 import ./pairs { value_of }
 import ./samples { Few, SmallSizes, sorted_pairs }
 import ./scratch { Scratch }
-import ./windows { first_page_of, last_page_of }
+import ./windows { last_page_of }
 
 with Fs, Disk, FileInfo, FileControl = FakeDisk.new()
 

@@ -97,7 +97,7 @@ fn search_index(path: Path, template: Page, options: SearchOptions, memory: Size
     scan: if options.scan_all { :everything } else { :skip_blocks },
   }
 
-  sizes = Sizes { largest_job: max(memory / 128, 1 << 17) }
+  sizes = Sizes { largest_job: (memory / 128).clamp(1 << 17, 1 << 22) }
   answer = if options.list is some(file) {
     refuse_overwrite(path, file.path())
     output.connect(

@@ -1,7 +1,7 @@
 // A segment is a few megabytes of sorted pairs, in memory or on disk, which many cores can read a
 // range of at once.
 import ./pairs { Pair, pair }
-import ./scratch { Kept, sector_bytes }
+import ./scratch { Kept }
 
 // An entry is a whole pair, or just its key if the value doesn't matter. Both are little-endian.
 pub table Layout | bytes: Size {
@@ -16,37 +16,40 @@ pub inline fn Layout.load(self, entries: [u8], number: Size) -> Pair {
   }
 }
 
-pub type Segment {
+// The entries from `start` on are at least `lowest`, and those before it are less.
+pub data Fence { lowest: Pair, start: Size }
+
+pub type Segment { layout: Layout, entries: Kept, pub readonly fences: List<Fence> }
+
+// The entries only have to be in order as far as the ranges that are read can tell. The fences have
+// to rise, and should be about a sector apart. A range that's between two needs no search.
+pub fn Segment.new(
+  job: Int,
   layout: Layout,
-  entries: Kept,
-  pub readonly last_pairs: List<Pair>,  // Of each sector, so that the others needn't be read.
+  take entries: List<u8>,
+  take fences: List<Fence>,
+) -> Segment {
+  Segment { layout, entries: scratch.keep(job, entries), fences }
 }
 
-// The entries only have to be in order as far as the ranges that are read can tell.
-pub fn Segment.new(job: Int, layout: Layout, take entries: List<u8>) -> Segment {
-  last_pairs = entries.chunks(sector_bytes)
-    .map(sector => { layout.load(sector, sector.size / layout.bytes - 1) })
-
-  Segment { layout, entries: scratch.keep(job, entries), last_pairs }
-}
-
-// Passes `use` the entries whose pairs are in `first..=last`, unless it's plain that there are
-// none.
+// Passes `use` the entries whose pairs are in `first..=last`, if there are any.
 pub inline fn Segment.read<E>(self, first: Pair, last: Pair, use: fn([u8]) fails E) {
-  from = @last_pairs.partition_point(item => item < first) * sector_bytes
-  to = (@last_pairs.partition_point(item => item <= last) + 1) * sector_bytes
-  if from >= @entries.size { return }
+  from = @fences.get(@fences.partition_point(fence => fence.lowest <= first) - 1)?.start else 0
+  to = @fences.get(@fences.partition_point(fence => fence.lowest <= last))?.start else @entries.size
+  if from == to { return }
 
-  @entries.read(from, min(to, @entries.size), sectors => {
-    start = bytes_before(sectors, @layout, item => item >= first)
-    end = bytes_before(sectors, @layout, item => item > last)
-    use(sectors[start..end])
+  @entries.read(from, to, entries => {
+    start = bytes_before(entries, @layout, item => item >= first)
+    end = bytes_before(entries, @layout, item => item > last)
+    if start < end { use(entries[start..end]) }
   })
 }
 
 // Finds the first entry that passes the test, as all the later ones have to.
 inline fn bytes_before(entries: [u8], layout: Layout, test: fn(Pair) -> Bool) -> Size {
   var low: Size = 0, high = entries.size / layout.bytes
+  if test(layout.load(entries, 0)) { return 0 }
+  if not test(layout.load(entries, high - 1)) { return entries.size }
   while low < high {
     middle = (low + high) / 2
     if test(layout.load(entries, middle)) { high = middle } else { low = middle + 1 }

@@ -5,7 +5,7 @@ import ./scratch { Scratch }
 
 with Fs, Disk, FileInfo, FileControl = FakeDisk.new()
 
-// Repeating each pair puts it in several sectors, and some of their edges between two pairs.
+// Repeating each pair puts it in several sectors.
 type Repeats = Int where 0 <= it <= 2
 
 test "a range reads back" (
@@ -14,13 +14,20 @@ test "a range reads back" (
   keys: (Few, Few),
   layout: Layout,
   is_on_disk: Bool,
+  fenced: List<Few>,
 ) {
   items = sorted_pairs(numbers).flat_map(item => [item].repeat([1, 256, 700][repeats]))
   first = pair(page(min(keys.0, keys.1)), 0)
   last = pair(page(max(keys.0, keys.1)), u32.max_value())
+  fences = Set.of(fenced).keys().sorted().map(key => {
+    lowest = pair(page(key), 0)
+    Fence { lowest, start: layout.bytes * items.count(item => item < lowest) }
+  })
+
   with Scratch = scratch.shelves("/tmp", if is_on_disk { 0 } else { 1 << 20 }) {
     var found = List<u8>()
-    Segment.new(0, layout, encode(items, layout)).read(first, last, part => found.extend(part))
+    Segment.new(0, layout, encode(items, layout), fences)
+      .read(first, last, part => found.extend(part))
     expect found == encode(items.filter(item => first <= item <= last), layout)
   }
 }

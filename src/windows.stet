@@ -14,71 +14,64 @@ pub fn window_of(page: Page) -> Window { Int(page >> window_bits) }
 pub fn first_page_of(window: Window) -> Page { u32(window * window_pages) }
 pub fn last_page_of(window: Window) -> Page { u32(window * window_pages + window_pages - 1) }
 
-type Offset = Int where 0 <= it < window_pages
+fn offset_of(page: Page) -> Int { Int(page & (window_pages - 1)) }
 
-fn offset_of(page: Page) -> Offset { Int(page) % window_pages }
+// A bitmap has a bit for each page of a window. Narrower or wider words take more instructions.
+const bitmap_words = window_pages / 32
 
-// A bitmap has a bit for each page of a window.
-const bitmap_bytes = window_pages / 8
+fn word_of(page: Page) -> Int { Int((page >> 5) & (bitmap_words - 1)) }
+fn bit_of(page: Page) -> u32 { u32(1) << (page & 31) }
 
-inline fn mark(edit bitmap: [u8], offset: Offset) {
-  require bitmap.size == bitmap_bytes
+inline fn mark(edit bitmap: [u32], page: Page) { bitmap[word_of(page)] |= bit_of(page) }
+inline fn is_marked(bitmap: [u32], page: Page) -> Bool { bitmap[word_of(page)] & bit_of(page) != 0 }
 
-  bitmap[offset / 8] |= u8(1) << (offset % 8)
-}
-
-inline fn is_marked(bitmap: [u8], offset: Offset) -> Bool {
-  require bitmap.size == bitmap_bytes
-
-  (bitmap[offset / 8] >> (offset % 8)) & 1 == 1
-}
-
-simd fn count_marks(bitmap: [u8]) -> Size {
-  require bitmap.size == bitmap_bytes
+simd fn count_marks(bitmap: [u32]) -> Size {
+  require bitmap.size == bitmap_words
 
   var count: Size = 0
-  for word in 0..bitmap_bytes / 8 { count += bitmap.load_le64(8 * word).count_ones() }
+  for word in bitmap { count += word.count_ones() }
   count
 }
 
-inline fn each_mark(bitmap: [u8], use: fn(Offset)) {
-  require bitmap.size == bitmap_bytes
+inline fn each_mark(bitmap: [u32], window: Window, use: fn(Page)) {
+  require bitmap.size == bitmap_words
 
-  for word in 0..bitmap_bytes / 8 {
-    var bits = bitmap.load_le64(8 * word)
+  for at in 0..bitmap_words by 2 {
+    var bits = u64(bitmap[at]) | (u64(bitmap[at + 1]) << 32)
     while bits != 0 {
-      use(64 * word + bits.trailing_zeros())
+      use(u32(window * window_pages + 32 * at + bits.trailing_zeros()))
       bits &= bits - 1
     }
   }
 }
 
 // The pages of a window that earlier levels visited, in order.
-pub type Seen = few(List<Page>) | many(bitmap: List<u8>)
+pub type Seen = few(List<Page>) | many(bitmap: List<u32>)
 
 // A list is always shorter than a bitmap, which is how their bytes are told apart.
-const max_few = bitmap_bytes / 8
+const max_few = bitmap_words / 2
 
-pub fn Seen.from_bytes(take bytes: List<u8>) -> Seen {
-  if bytes.size == bitmap_bytes { :many(bytes) } else { :few(bytes.load_le32s(page => page)) }
+pub fn Seen.from_bytes(bytes: [u8]) -> Seen {
+  words = bytes.load_le32s(word => word)
+  if words.size == bitmap_words { :many(words) } else { :few(words) }
 }
 
 pub fn Seen.into_bytes(take self) -> List<u8> {
   var bytes = List<u8>()
   match self {
     :few(pages) if pages.size <= max_few => bytes.put_le32s(pages, page => page)
-    else => bytes = @into_bitmap()
+    else => bytes.put_le32s(@into_bitmap(), word => word)
   }
 
   bytes
 }
 
-fn Seen.into_bitmap(take self) -> List<u8> {
+fn Seen.into_bitmap(take self) -> List<u32> {
   match take self {
     :many(bitmap) => bitmap
     :few(pages) => {
-      var bitmap = List.filled(bitmap_bytes, u8(0))
-      for page in pages { mark(edit bitmap, offset_of(page)) }
+      var bitmap = List.filled(bitmap_words, u32(0))
+      for page in pages { mark(edit bitmap, page) }
       bitmap
     }
   }
@@ -90,9 +83,8 @@ pub fn Seen.merge(edit self, visits: [Pair], edit fresh: List<Pair>) {
   match edit self {
     :few(pages) => { pages = merge_sorted(visits, pages, edit fresh) }
     :many(bitmap) => for visit in visits {
-      offset = offset_of(key_of(visit))
-      if not is_marked(bitmap, offset) { fresh.push(visit) }
-      mark(edit bitmap, offset)
+      if not is_marked(bitmap, key_of(visit)) { fresh.push(visit) }
+      mark(edit bitmap, key_of(visit))
     }
   }
 }
@@ -130,33 +122,32 @@ fn merge_sorted(visits: [Pair], seen: [Page], edit fresh: List<Pair>) -> List<Pa
 
 // Visits to the pages of one window, which are in order as soon as they've been added.
 pub type Table {
-  first_page: Int,
-  reached: List<u8>,  // A bitmap.
-  vias: List<Page>,   // The lowest page that each was reached through, or empty if that's not kept.
+  window: Window,
+  reached: List<u32>,  // A bitmap.
+  vias: List<Page>,  // The lowest page that each was reached through, or empty if that's not kept.
 }
 
 pub fn Table.new(window: Window, keeps_vias: Bool) -> Table {
   Table {
-    first_page: window * window_pages,
-    reached: List.filled(bitmap_bytes, 0),
+    window,
+    reached: List.filled(bitmap_words, 0),
     vias: List.filled(if keeps_vias { window_pages } else { 0 }, u32.max_value()),
   }
 }
 
 // Adds `visit(0)` to `visit(count - 1)`, whose pages have to be in its window.
 pub inline fn Table.add(edit self, count: Size, visit: fn(Size) -> (Page, Page)) {
-  edit reached = @reached[..bitmap_bytes]
+  edit reached = @reached[..bitmap_words]
   if @vias.is_empty() {
-    for i in 0..count { mark(edit reached, offset_of(visit(i).0)) }
+    for i in 0..count { mark(edit reached, visit(i).0) }
     return
   }
 
   edit vias = @vias[..window_pages]
   for i in 0..count {
     (page, via) = visit(i)
-    offset = offset_of(page)
-    mark(edit reached, offset)
-    vias[offset] = min(vias[offset], via)
+    mark(edit reached, page)
+    vias[offset_of(page)] = min(vias[offset_of(page)], via)
   }
 }
 
@@ -166,11 +157,11 @@ pub fn Table.subtract(edit self, take seen: Seen) -> Seen {
   subtract_bitmap(edit @reached, edit bitmap)
   if count_marks(bitmap) > max_few { return :many(bitmap) }
   var pages = List<Page>()
-  each_mark(bitmap, offset => pages.push(u32(@first_page + offset)))
+  each_mark(bitmap, @window, page => pages.push(page))
   :few(pages)
 }
 
-simd fn subtract_bitmap(edit reached: [u8], edit seen: [u8]) {
+simd fn subtract_bitmap(edit reached: [u32], edit seen: [u32]) {
   require reached.size == seen.size
 
   for i in 0..reached.size {
@@ -181,20 +172,20 @@ simd fn subtract_bitmap(edit reached: [u8], edit seen: [u8]) {
 pub fn Table.size(self) -> Size { count_marks(@reached) }
 
 pub inline fn Table.has(self, page: Page) -> Bool {
-  offset = Offset.of(Int(page) - @first_page) else return false
-  is_marked(@reached, offset)
+  window_of(page) == @window and is_marked(@reached, page)
 }
 
 // Returns its lowest page that isn't below `page`.
 pub fn Table.first_from(self, page: Page) -> Page? {
-  var offset = max(Int(page) - @first_page, 0)
-  while offset < window_pages {
-    bits = @reached.load_le64(offset / 64 * 8) >> (offset % 64)
-    if bits != 0 { return u32(@first_page + offset + bits.trailing_zeros()) }
-    offset = offset / 64 * 64 + 64
+  if window_of(page) > @window { return none }
+  from = max(page, first_page_of(@window))
+  var word = word_of(from), bits = @reached[word] & ~(bit_of(from) - 1)
+  while bits == 0 {
+    word += 1
+    bits = try @reached.get(word)
   }
 
-  none
+  u32(@window * window_pages + 32 * word + bits.trailing_zeros())
 }
 
 // Returns the visit to one of its pages. It has to keep vias.
@@ -203,8 +194,8 @@ pub fn Table.visit_to(self, page: Page) -> Pair { pair(page, @vias[offset_of(pag
 // Passes `use` all its visits in order, a few thousand at a time. It has to keep vias.
 pub inline fn Table.each_batch(self, use: fn([Pair])) {
   var visits = List<Pair>()
-  each_mark(@reached, offset => {
-    visits.push(pair(u32(@first_page + offset), @vias[offset]))
+  each_mark(@reached, @window, page => {
+    visits.push(@visit_to(page))
     if visits.size == 2048 {
       use(visits)
       visits.clear()

@@ -62,14 +62,14 @@ test "a table counts and finds its pages" (numbers: List<(Few, Few)>, keeps_vias
   pages = Set.of(numbers.map(((reached, _)) => page(reached))).keys()
   table = table_of(as_visits(numbers), keeps_vias)
   expect table.size() == pages.size
-  for wanted in List.filled_by(12, number => page(number)) + [0, page(0) - 1] {
+  for wanted in List.filled_by(12, number => page(number)) + [0, page(0) - 1, page(1) + 31] {
     expect table.has(wanted) == pages.has(wanted)
     expect table.first_from(wanted) == pages.filter(other => other >= wanted).min()
   }
 }
 
 test "a list of pages becomes a bitmap before it's as long as one" {
-  count = each(max_few, max_few + 1, bitmap_bytes / 4)
+  count = each(max_few, max_few + 1, bitmap_words)
   visits = List.filled_by(count, i => pair(page(0) + u32(3 * i), 5))
   var seen = Seen.few([]), fresh = List<Pair>()
   if each(false, true) {
