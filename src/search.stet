@@ -171,6 +171,7 @@ fn Level.sift(self, number: Size, take job: Job, sizes: Sizes) -> Sifted {
   pages = frontier.size()
   var lines = List<u8>()
   if @query.sends_list and @depth > 0 {
+    lines.reserve_exact(pages * report.max_line_bytes + 128)
     frontier.each_batch(visits => report.list_pages(visits, @depth, edit lines))
   }
 
