@@ -105,7 +105,11 @@ fn search_index(path: Path, template: Page, options: SearchOptions, memory: Size
         output.send(copy report.list_heading.bytes)
         search(opened, query, sizes)
       },
-      () => io.save_or_print(file.path(), write => output.receive(write)),
+      () => if output.is_plain_file(file.path()) {
+        output.save(file.path())
+      } else {
+        io.save_or_print(file.path(), write => output.receive(write))
+      },
     )
   } else {
     search(opened, query, sizes)

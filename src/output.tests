@@ -1,4 +1,6 @@
 import cores
+import io
+import system { FakeDisk }
 
 with Outbox = outbox()
 
@@ -44,4 +46,19 @@ test "the receiver doesn't succeed if the sender fails" {
 
 test "the sender stops if the receiver fails" {
   expect connect(() => loop { send([1]) }, () => receive(_ => fail Broken {})) fails Broken {}
+}
+
+test "a file that's synced at its pauses is saved whole"
+    with Fs, Disk, FileInfo, FileControl = FakeDisk.new() {
+  piece = List.filled(least_synced_bytes / 2, u8(7))
+  expect is_plain_file("out") and not is_plain_file(".")
+  connect(
+    () => for _ in 0..3 {
+      send(piece)
+      pause()
+    },
+    () => save("out"),
+  )
+
+  expect is_plain_file("out") and io.read("out") == piece.repeat(3)
 }

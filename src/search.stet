@@ -53,6 +53,7 @@ pub fn search(links: Links, query: Query, sizes: Sizes) -> Answer {
     history = take found.history
     if found.pages == 0 { break }
 
+    if query.sends_list { output.pause() }
     if depth > 0 { answer.counts.push(found.pages) }
     answer.link_blocks_read += found.blocks
     reached = following.follow(links, take found.batches, query.layout(), sizes)
