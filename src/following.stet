@@ -150,6 +150,7 @@ pub fn follow(links: Links, take batches: List<Batch>, layout: Layout, sizes: Si
 
   jobs.fold(
     group(to_read, sizes),
+    4,
     reached,
     (job, take own) => follow_batches(job, links, own, layout, sizes),
     Reached.add,

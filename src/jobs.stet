@@ -9,9 +9,13 @@ pub fn check_canceled() {
   if tasks.is_canceled() { fail Canceled {} }
 }
 
-// `work` also gets the job's number. At most four jobs for each core are begun and not yet added.
+pub type Backlog = Int where 1 <= it <= 4
+
+// `work` also gets the job's number. At most `backlog` jobs for each core are begun and not yet
+// added, which bounds the memory that their results take.
 pub inline fn fold<J: Owned, T: Owned, R: Copy + Owned, E: Copy>(
   take jobs: List<J>,
+  backlog: Backlog,
   take total: T,
   work: concurrent fn(Size, take J) -> R fails E | Canceled,
   add: concurrent fn(edit T, take R) fails E | Canceled,
@@ -25,22 +29,30 @@ pub inline fn fold<J: Owned, T: Owned, R: Copy + Owned, E: Copy>(
 
   jobs.reverse()
   (sum, _) = cores.fold_stream(
-    Waiting { reversed: jobs },
+    Waiting { reversed: jobs, backlog },
     (edit waiting) => waiting.next(),
     :in_order,
     total,
-    (take numbered) => work(numbered.0, take numbered.1),
-    add,
+    (take turn) => match take turn {
+      :job(number, job) => some(work(number, job))
+      :blank => none
+    },
+    (edit sum, take result) => if take result is some(done) { add(edit sum, done) },
   )
 
   sum
 }
 
-type Waiting<J> { reversed: List<J>, begun: Size = 0 }
+// The library's backlog is always four, so blanks take up the places that aren't wanted.
+type Turn<J> = job(Size, J) | blank
 
-fn Waiting.next<J: Owned>(edit self) -> (Size, J)? {
+type Waiting<J> { reversed: List<J>, backlog: Backlog, begun: Size = 0, turns: Size = 0 }
+
+fn Waiting.next<J: Owned>(edit self) -> Turn<J>? {
   check_canceled()
+  @turns += 1
+  if 4 * @begun >= @backlog * @turns { return :blank }
   job = try @reversed.pop()
   @begun += 1
-  (@begun - 1, job)
+  :job(@begun - 1, job)
 }

@@ -1,6 +1,7 @@
-test "each job is added once and in order, with its number" (jobs: List<u8>) {
+test "each job is added once and in order, with its number" (jobs: List<u8>, backlog: Backlog) {
   results = fold(
     jobs,
+    backlog,
     List<(Int, u8)>(),
     (number, take job) => (Int(number), job),
     (edit all, take result) => { all.push(result) },
@@ -15,6 +16,7 @@ test "a canceled command begins no job" {
     _ = tasks.sleep(2s)
     expect fold(
       jobs,
+      4,
       0,
       (_, take job) => job,
       (edit count, take _) => { count += 1 },

@@ -131,7 +131,9 @@ fn run(options: Ripple) {
     pairs_in_memory: options.memory.bytes / 8,
   }
 
-  with Outbox = output.outbox(), Scratch = scratch.shelves(io.temp_folder(), options.memory.bytes) {
+  // The rest of the memory is for the jobs that are running. More for scratch data gains no time.
+  with Outbox = output.outbox(),
+      Scratch = scratch.shelves(io.temp_folder(), options.memory.bytes / 3) {
     match options.command {
       :index(list, file) => build_index(list.path(), file.path(), space)
       :search(file, template, wanted) =>

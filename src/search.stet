@@ -45,6 +45,7 @@ pub fn search(links: Links, query: Query, sizes: Sizes) -> Answer {
     work = divide(reached, edit history.seen, sizes)
     var found = jobs.fold(
       work,
+      if query.sends_list { 2 } else { 4 },  // A job's lines can take megabytes.
       Found { history },
       (number, take job) => level.sift(number, job, sizes),
       Found.add,
