@@ -23,7 +23,7 @@ pub type SectionSize = Int where 1 <= it <= 1 << 16
 
 // Turns links into an index's bytes. They have to come in order, with no duplicates.
 pub type Writer {
-  shape: Shape,
+  pub readonly shape: Shape,
   section_size: SectionSize,
   template: Page = 0,
   pending: List<Page> = [],  // The template's pages that aren't in a block yet.

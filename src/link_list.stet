@@ -1,148 +1,196 @@
-// Reads a list of links as text. Each line is a page's number and then the number of a page that it
-// includes, with spaces or tabs between them. A # begins a comment, and blank lines are ignored.
+// Reads a list of links on all cores, each of which takes a span of its lines.
+import cores
 import io
-import parallel
-import ./pairs { Page, Pair, pair }
-
-pub table Problem | message: LogLine {
-  not_a_link      | "expected two page numbers: a page, and the template that it includes"
-  page_too_large  | "a page number can be at most 4294967295"
-  too_long        | "the line is too long to be a link"
-}
+import ./jobs { Canceled }
+import ./lines { Parsed, Problem }
+import ./pairs { Pair }
 
 pub data BadLine { number: Size, problem: Problem }
 
-// The input is read this much at a time, so it's also the longest that a line can be.
-const chunk_bytes = 4 << 20
-const pieces_per_chunk = 16
+pub data Sizes {
+  span_bytes: Size where it >= 1,
+  batch_links: Size where it >= 1,  // A batch may have a read's worth more.
+  read_bytes: Size where it >= 1 = 128 << 10,
+  max_line_bytes: Size = 4 << 20,
+}
 
-// Passes `emit` the links, a batch at a time, each with the included page as its key.
-pub fn read<E>(take input: io.Reader, emit: fn([Pair]) fails E, chunk_size: Size = chunk_bytes) {
-  var lines: Size = 0
-  while input.fill(chunk_size + 1) > 0 {
-    chunk = whole_lines(input.buffered(), chunk_size)
-      else fail BadLine { number: lines + 1, problem: :too_long }
+// Each core reads its own spans of a file. A stream has to be read for them, in order.
+pub type Source = file(io.File, size: Size) | stream(io.Reader)
 
-    for piece in parallel.map(divide(chunk, pieces_per_chunk), text => parse_lines(text)) {
-      lines += piece.good_lines
-      if piece.problem is some(problem) { fail BadLine { number: lines + 1, problem } }
-      emit(piece.links)
+// Opens a file, or standard input if there's no path.
+pub fn open(path: Path?) -> Source {
+  name = path else {
+    return if io.open_stdin() is some(file) { of_file(file) } else { :stream(io.stdin()) }
+  }
+
+  reader = io.reader(name)
+  if reader.size() is some(size) and size > 0 { of_file(io.open(name)) } else { :stream(reader) }
+}
+
+fn of_file(take file: io.File) -> Source {
+  size = file.size()
+  if size > 0 { :file(file, size) } else { :stream(file.into_reader()) }
+}
+
+// Passes `finish` the links a batch at a time, with the number of their span, and returns its
+// results in the order of the lines.
+pub inline fn read<R: Copy + Owned, E: Copy>(
+  take source: Source,
+  sizes: Sizes,
+  finish: concurrent fn(Size, edit List<Pair>) -> R fails E | io.Error | BadLine | Canceled,
+) -> List<R> {
+  whole = match take source {
+    :file(file, size) => jobs.fold(
+      List.filled_by(size.ceil_div(sizes.span_bytes), span => span * sizes.span_bytes),
+      4,
+      Read<R> {},
+      (span, take start) => {
+        var batcher = Batcher<R>.new(sizes, size - start)
+        each_piece(file, size, start, sizes, text => batcher.add(text, span, sizes, finish))
+        batcher.end(span, finish)
+      },
+      (edit total, take part) => total.add(part),
+    )
+    :stream(reader) => cores.fold_stream(
+      Stream { reader },
+      (edit stream) => stream.next_span(sizes),
+      :in_order,
+      Read<R> {},
+      (take span) => {
+        var batcher = Batcher<R>.new(sizes, span.text.size), rest = span.text[..]
+        while not rest.is_empty() {
+          piece = through_line_at(rest, min(sizes.read_bytes, rest.size) - 1)
+          if not batcher.add(piece, span.number, sizes, finish) { break }
+          rest = rest[piece.size..]
+        }
+
+        batcher.end(span.number, finish)
+      },
+      (edit total, take part) => total.add(part),
+    ).0
+  }
+
+  whole.results
+}
+
+// Returns the text as far as the end of the line that has this byte.
+fn through_line_at(text: [u8], at: Size) -> [u8] {
+  text.first_items(at + text[at..].find_or_end('\n') + 1)
+}
+
+// What has come of some lines.
+type Read<R> { parsed: Parsed = Parsed {}, results: List<R> = [] }
+
+fn Read.add<R: Owned>(edit self, take later: Read<R>) {
+  @parsed.good_lines += later.parsed.good_lines
+  if later.parsed.problem is some(problem) {
+    fail BadLine { number: @parsed.good_lines + 1, problem }
+  }
+
+  @results.append(take later.results)
+}
+
+type Batcher<R> { read: Read<R> = Read<R> {}, links: List<Pair> }
+
+// The shortest link is a line of this many bytes.
+const least_link_bytes = 4
+
+fn Batcher.new<R: Owned>(sizes: Sizes, bytes_left: Size) -> Batcher<R> {
+  var links = List<Pair>()
+  links.reserve_exact(
+    min(sizes.batch_links + sizes.read_bytes / least_link_bytes, bytes_left / least_link_bytes) + 1
+  )
+  Batcher { links }
+}
+
+// Takes whole lines. Returns false if one is bad.
+inline fn Batcher.add<R: Owned, E>(
+  edit self,
+  text: [u8],
+  span: Size,
+  sizes: Sizes,
+  finish: fn(Size, edit List<Pair>) -> R fails E,
+) -> Bool {
+  if @links.size >= sizes.batch_links {
+    @read.results.push(finish(span, edit @links))
+    @links.clear()
+  }
+
+  parsed = lines.parse(text, sizes.max_line_bytes, edit @links)
+  @read.parsed = Parsed { ..parsed, good_lines: @read.parsed.good_lines + parsed.good_lines }
+  parsed.problem is none
+}
+
+inline fn Batcher.end<R: Owned, E>(
+  take self,
+  span: Size,
+  finish: fn(Size, edit List<Pair>) -> R fails E,
+) -> Read<R> {
+  if not @links.is_empty() { @read.results.push(finish(span, edit @links)) }
+  take @read
+}
+
+// Passes `use` the lines that begin in the span at `start`, until it returns false. A line that's
+// too long is cut off, but is still too long.
+inline fn each_piece<E>(
+  file: io.File,
+  file_size: Size,
+  start: Size,
+  sizes: Sizes,
+  use: fn([u8]) -> Bool fails E,
+) {
+  // The line that has the byte before the span belongs to an earlier one.
+  end = min(start + sizes.span_bytes, file_size)
+  var at = max(start - 1, 0), is_earlier = start > 0
+  var buffer = List.filled(min(sizes.read_bytes, file_size - at), u8(0))
+  while at < end {
+    edit text = buffer.first_items(file_size - at)
+    if file.read_at(at, edit text) < text.size { fail file.error(:busy) }
+    if is_earlier {
+      line = through_line_at(text, 0)
+      is_earlier = not line.ends_with("\n")
+      at += line.size
+      continue
     }
 
-    input.skip(chunk.size)
-  }
-}
-
-// Returns as many lines as fit in `limit` bytes, or none if even the first doesn't. Text that's no
-// longer than the limit is the end of the input, so its last line needs no newline.
-fn whole_lines(text: [u8], limit: Size) -> [u8]? {
-  if text.size <= limit { return text }
-  last_newline = try text[..limit].find_last('\n')
-  text[..last_newline + 1]
-}
-
-// Cuts text between lines, into at most `count` pieces of about the same size.
-fn divide(text: [u8], count: Size) -> List<[u8]> {
-  var pieces = List<[u8]>(), rest = text
-  while not rest.is_empty() {
-    target = min(text.size / count, rest.size)
-    size = min(target + rest[target..].find_or_end('\n') + 1, rest.size)
-    pieces.push(rest[..size])
-    rest = rest[size..]
-  }
-
-  pieces
-}
-
-// Parsing stops at the first problem, which is on the line after the good ones.
-data Parsed { links: List<Pair> = [], good_lines: Size = 0, problem: Problem? = none }
-
-fn parse_lines(text: [u8]) -> Parsed {
-  var links = List<Pair>(), good_lines: Size = 0, at: Size = 0
-  while at < text.size {
-    if at + window_bytes <= text.size
-        and usual_line(text[at..at + window_bytes]) is some((link, size)) {
-      links.push(link)
-      at += size
+    whole = if at + text.size == file_size { text.size } else { (text.find_last('\n') else -1) + 1 }
+    if whole > 0 {
+      piece = through_line_at(text[..whole], min(whole, end - at) - 1)
+      if not use(piece) { return }
+      at += piece.size
+    } else if text.size > sizes.max_line_bytes {
+      _ = use(text)
+      return
     } else {
-      end = at + text[at..].find_or_end('\n')
-      link = parse_line(text[at..end]) catch problem {
-        return Parsed { links, good_lines, problem }
-      }
+      buffer.grow_by(min(buffer.size, sizes.max_line_bytes + 1 - buffer.size), 0)
+    }
+  }
+}
 
-      if link is some(found) { links.push(found) }
-      at = end + 1
+type Stream { reader: io.Reader, unfinished_line: List<u8> = [], spans: Size = 0 }
+type Span { number: Size, text: List<u8> }
+
+// Returns whole lines, unless the last is too long.
+fn Stream.next_span(edit self, sizes: Sizes) -> Span? {
+  jobs.check_canceled()
+  var text = @unfinished_line.take(), whole: Size = 0
+  while @reader.fill(1) > 0 {
+    more = @reader.buffered().first_items(sizes.read_bytes)
+    if more.find_last('\n') is some(newline) { whole = text.size + newline + 1 }
+    if text.size < sizes.read_bytes <= text.size + more.size {
+      text.reserve_exact(sizes.span_bytes + sizes.read_bytes)
     }
 
-    good_lines += 1
+    text.extend(more)
+    @reader.skip(more.size)
+    if text.size - whole > sizes.max_line_bytes { break }
+    if whole >= sizes.span_bytes {
+      @unfinished_line = text.split_off(whole)
+      break
+    }
   }
 
-  Parsed { links, good_lines }
-}
-
-// This has room for two numbers of ten digits, and for the loads that reach past them.
-const window_bytes = 32
-
-// Reads a line that's just two numbers with one blank between them, and returns its link and its
-// size with the newline. Any other line is left to `parse_line`.
-inline fn usual_line(window: [u8]) -> (Pair, Size)? {
-  require window.size == window_bytes
-
-  (page, page_digits) = try leading_page(window[..16])
-  if not blanks.has(window[page_digits]) { return none }
-  start = page_digits + 1
-  (template, template_digits) = try leading_page(window[start..start + 16])
-  var end = start + template_digits
-  if window[end] == '\r' { end += 1 }
-  if window[end] != '\n' { return none }
-  (pair(template, page), end + 1)
-}
-
-type DigitCount = Int where 1 <= it <= 10
-
-// Reads up to ten digits, the first eight of them at once. Returns their value and their number.
-inline fn leading_page(bytes: [u8]) -> (Page, DigitCount)? {
-  require bytes.size == 16
-
-  // Digits become 0 to 9. Adding 0x76 sets the top bit of any larger byte that lacks it, and a
-  // carry can only spoil the bytes after one that isn't a digit.
-  digits = bytes.load_le64(0) ^ 0x3030_3030_3030_3030
-  others = ((digits +% 0x7676_7676_7676_7676) | digits) & 0x8080_8080_8080_8080
-  var count = others.trailing_zeros() / 8
-  if count == 0 { return none }
-
-  // The shift drops what follows the digits, and puts zeros before them.
-  var value = eight_digits(digits <<% (64 - 8 * count))
-  while 8 <= count < 10 and bytes[count].to_digit(10) is some(digit) {
-    value = value * 10 + u64(digit)
-    count += 1
-  }
-
-  (try u32.of(value), count)
-}
-
-// Takes a digit in each byte, the most significant in the lowest, and joins neighbors three times.
-fn eight_digits(digits: u64) -> u64 {
-  twos = ((digits *% (10 * 0x100 + 1)) >> 8) & 0x00ff_00ff_00ff_00ff
-  fours = ((twos *% (100 * 0x1_0000 + 1)) >> 16) & 0x0000_ffff_0000_ffff
-  (fours *% (10_000 * 0x1_0000_0000 + 1)) >> 32
-}
-
-const blanks = ascii_set(" \t")
-
-// Returns none if the line has only blanks or a comment.
-fn parse_line(line: [u8]) -> Pair? {
-  (before_comment, _) = (line.strip_suffix("\r") else line).cut('#')
-  fields = before_comment.trim_chars(blanks)
-  if fields.is_empty() { return none }
-
-  (first, some(second)) = fields.cut_in(blanks) else fail Problem.not_a_link
-  page = parse_page(first)
-  template = parse_page(second.trim_start_chars(blanks))
-  pair(template, page)
-}
-
-fn parse_page(digits: [u8]) -> Page {
-  if not digits.all(byte => byte.is_digit()) { fail Problem.not_a_link }
-  u32(digits.parse_digits_max(10, u32.max_value()) else fail Problem.page_too_large)
+  if text.is_empty() { return none }
+  @spans += 1
+  Span { number: @spans - 1, text }
 }

@@ -1,12 +1,22 @@
 import system { FakeDisk }
+import ./pairs { Page, pair }
 
 with Fs, Disk, FileInfo, FileControl = FakeDisk.new()
 
-fn links_in(text: [u8], chunk_size: Size = chunk_bytes) -> List<Pair> {
+const usual = Sizes { span_bytes: 1 << 20, batch_links: 1 << 16 }
+
+fn read_links(take source: Source, sizes: Sizes) -> List<Pair> {
+  read(source, sizes, (_, edit batch) => copy batch).flatten()
+}
+
+// Reads the text as a file or as a stream.
+fn links_in(text: [u8], sizes: Sizes = usual) -> List<Pair> {
   io.save("links", text)
-  var links = List<Pair>()
-  read(io.reader("links"), batch => links.extend(batch), chunk_size)
-  links
+  if each(false, true) {
+    read_links(:file(io.open("links"), text.size), sizes)
+  } else {
+    read_links(:stream(io.reader("links")), sizes)
+  }
 }
 
 test "blanks, comments, CR LF and a missing last newline are accepted" {
@@ -29,67 +39,49 @@ test "a page number that's too large is refused" {
   expect links_in(line) fails BadLine { number: 1, problem: :page_too_large }
 }
 
-test "a line has to fit in a chunk, with its newline" {
-  expect links_in("1 2\n100 200\n1000 200", 8).size == 3
-  expect links_in("1 2\n1000 200\n1 2", 8) fails BadLine { number: 2, problem: :too_long }
+test "a line has to fit the limit, with its newline" {
+  sizes = Sizes {
+    span_bytes: each(1, 7, 100),
+    batch_links: 2,
+    read_bytes: each(1, 100),
+    max_line_bytes: 8,
+  }
+
+  match each(0..3) {
+    0 => expect links_in("1 2\n100 200\n1000 200", sizes).size == 3
+    1 => expect links_in("1 2\n1000 200\n1 2", sizes) fails BadLine {
+      number: 2,
+      problem: :too_long,
+    }
+    else => expect links_in("1 2\n{"x".repeat(50)}", sizes) fails BadLine {
+      number: 2,
+      problem: :too_long,
+    }
+  }
 }
 
-test "links and line numbers don't depend on where the chunks end" (
+type Small = Int where 1 <= it <= 200
+
+test "links and line numbers don't depend on where the spans and the reads end" (
   links: List<(Page, Page)>,
-  extra_bytes: u8,
+  span_bytes: Small,
+  read_bytes: Small,
+  batch_links: Small,
+  is_bad: Bool,
 ) {
   text = links.map(((page, template)) => "{page} {template}\n").join("")
-  chunk_size = 22 + Int(extra_bytes)
-  expect links_in(text, chunk_size) == links.map(((page, template)) => pair(template, page))
-  expect links_in("{text}x\n", chunk_size) fails BadLine {
-    number: links.size + 1,
-    problem: :not_a_link,
-  }
-}
-
-// `parse_lines` without its fast path.
-fn plain_parse_lines(text: [u8]) -> Parsed {
-  var parsed = Parsed {}
-  for line in text.split_inclusive('\n') {
-    link = parse_line(line.strip_suffix("\n") else line) catch problem {
-      return Parsed { ..parsed, problem }
+  sizes = Sizes { span_bytes, batch_links, read_bytes, max_line_bytes: 22 }
+  if is_bad {
+    expect links_in("{text}x\n{text}", sizes) fails BadLine {
+      number: links.size + 1,
+      problem: :not_a_link,
     }
-
-    if link is some(found) { parsed.links.push(found) }
-    parsed.good_lines += 1
+  } else {
+    expect links_in(text, sizes) == links.map(((page, template)) => pair(template, page))
   }
-
-  parsed
 }
 
-// The fast path only takes a line that has enough text after it.
-fn check_fast_path(line: [u8]) {
-  text = concat([line, "1 2\n".repeat(window_bytes / 4)])
-  expect parse_lines(text) == plain_parse_lines(text)
-}
-
-test "the fast path reads numbers of every length" {
-  var numbers: List<Text> = ["4294967295", "4294967296"]
-  for size in 1..=12 {
-    for digits in ["123456789012", "999999999999", "000000000000", "000000000987"] {
-      numbers.push(digits[..size])
-    }
-  }
-
-  for page in numbers {
-    for template in numbers { check_fast_path("{page} {template}\n") }
-  }
-
-  expect usual_line("4294967295\t7\r\n".pad_end(window_bytes)) == (pair(7, 4_294_967_295), 14)
-}
-
-test "the fast path agrees with the plain one, with any byte in any place" {
-  line = each("123 45678\n", "1234567890\t123456789\r\n")
-  for at in 0..line.size {
-    for byte in 0..256 {
-      var changed = copy line.bytes
-      changed[at] = u8(byte)
-      check_fast_path(changed)
-    }
-  }
+test "a file that shrinks while it's read is reported" {
+  io.save("links", "1 2\n")
+  expect read_links(:file(io.open("links"), 8), usual) fails io.Error { reason: :busy, .. }
 }

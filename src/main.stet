@@ -6,19 +6,16 @@ import settings
 import sockets
 import ./following { Sizes }
 import ./index
+import ./indexing
 import ./jobs { Canceled }
-import ./link_list { BadLine }
+import ./link_list { BadLine, Source }
 import ./links { NotAnIndex }
-import ./merging
 import ./output { Outbox }
 import ./pairs { Page, key_of, value_of }
 import ./report
 import ./scratch { Damaged, Scratch }
 import ./search { Query, search }
-import ./sorting { Sorter, Space }
-
-// 16 KB of pairs. Smaller blocks would skip more, but their outline would take more memory.
-const block_size = 2048
+import ./sorting
 
 // Finds every page that a change to a template affects.
 data Ripple {
@@ -65,27 +62,40 @@ fn refuse_overwrite(input: Path?, to: Path) {
   if input is some(path) and io.is_same_file(path, to) { fail Overwrite { name: "{to}" } }
 }
 
-fn build_index(from: Path?, to: Path, space: Space) {
+// Larger runs take longer to sort, but there are fewer for the merge to read a piece of. Each core
+// needs about 16 bytes for each link of its run, or twice that to hold a stream's text as well.
+fn links_per_run(source: Source, memory: Size) -> Size {
+  links = match source {
+    :file(_, size) => min((64 * size).isqrt(), memory / 64)
+    :stream(_) => min(1 << 20, memory / 128)
+  }
+
+  links.clamp(1 << 17, 1 << 24)
+}
+
+fn build_index(from: Path?, to: Path, memory: Size) {
   refuse_overwrite(from, to)
 
-  // The links are read inside the save, so that a path that can't be written fails at once.
-  var writer = index.Writer.new()
-  io.save_with(to, write => {
-    var sorter = Sorter.new(space, :same_pair)
-    link_list.read(io.reader_or_stdin(from), batch => sorter.add(batch))
-    sorter.drain(batch => {
-      for own in batch.chunks_by(link => key_of(link)) {
-        writer.add_pages(key_of(own[0]), own.map(link => value_of(link)))
-      }
+  // The save begins first, so that a path that can't be written fails at once.
+  count = output.connect(
+    () => {
+      source = link_list.open(from)
+      links = links_per_run(source, memory)
+      indexing.build(
+        source,
+        link_list.Sizes { span_bytes: 16 * links, batch_links: links },
+        sorting.Sizes { job_links: links, fan_in: links / 256 },
+        index.Writer.new(),
+      )
+    },
+    () => if output.is_plain_file(to) {
+      output.save(to)
+    } else {
+      io.save_with(to, write => output.receive(write))
+    },
+  )
 
-      write(writer.take_bytes())
-    })
-
-    writer.finish()
-    write(writer.take_bytes())
-  })
-
-  Console.print("indexed {writer.links.with_noun("link", "links")}")
+  Console.print("indexed {count.with_noun("link", "links")}")
 }
 
 fn search_index(path: Path, template: Page, options: SearchOptions, memory: Size) {
@@ -126,16 +136,11 @@ fn search_index(path: Path, template: Page, options: SearchOptions, memory: Size
 }
 
 fn run(options: Ripple) {
-  space = Space {
-    scratch: merging.Scratch { folder: io.temp_folder(), block_size },
-    pairs_in_memory: options.memory.bytes / 8,
-  }
-
   // The rest of the memory is for the jobs that are running. More for scratch data gains no time.
   with Outbox = output.outbox(),
       Scratch = scratch.shelves(io.temp_folder(), options.memory.bytes / 3) {
     match options.command {
-      :index(list, file) => build_index(list.path(), file.path(), space)
+      :index(list, file) => build_index(list.path(), file.path(), options.memory.bytes)
       :search(file, template, wanted) =>
         search_index(file.path(), template, wanted, options.memory.bytes)
     }

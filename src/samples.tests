@@ -2,13 +2,10 @@
 import crc
 import io
 import ./pairs { Duplicates, Page, Pair, key_of, pair, value_of }
-import ./runs { BlockSize, Run }
 import ./blocks { Shape }
 import ./index
 import ./links { Links, Range }
 import ./following { Sizes }
-import ./merging { Scratch }
-import ./sorting { Space }
 
 // With so few page numbers, generated pairs often share one.
 pub type Few = Int where 0 <= it < 12
@@ -33,28 +30,6 @@ pub fn lowest_of_each(items: [Pair], duplicates: Duplicates) -> List<Pair> {
 // With blocks this small, a short list is on disk and a key's pairs span several blocks.
 pub type SmallBlock = Int where 1 <= it <= 5
 pub type SmallFanIn = Int where 2 <= it <= 4
-
-pub fn run_of(items: [Pair], block_size: BlockSize) -> Run {
-  runs.temporary("/tmp", block_size, add => add(items))
-}
-
-pub fn read_all(run: Run) -> List<Pair> {
-  var items = List<Pair>()
-  run.each_block(block => items.extend(block))
-  items
-}
-
-// Makes a sort of a few dozen pairs spill, and merge in several passes.
-pub data SmallSpace {
-  block_size: SmallBlock,
-  pairs_in_memory: Int where 1 <= it <= 12,
-  fan_in: SmallFanIn,
-}
-
-pub fn SmallSpace.space(self) -> Space {
-  scratch = Scratch { folder: "/tmp", block_size: @block_size }
-  Space { scratch, pairs_in_memory: @pairs_in_memory, fan_in: @fan_in }
-}
 
 // Makes a search of a few dozen links take several jobs, tables and files.
 pub data SmallSizes {

@@ -1,101 +1,121 @@
-// An external sort that drops duplicates.
-import parallel
+// An external sort of links that drops duplicates. Each core sorts batches into runs, and then
+// merges a range of all the runs at a time.
+import io
 import sorted/numbers
-import ./merging { FanIn, Pile, Scratch, merge }
-import ./pairs { Duplicates, Pair, keep_lowest }
-import ./runs { Run }
+import ./jobs { Canceled }
+import ./pairs { Pair, keep_lowest }
+import ./scratch { Damaged }
+import ./segments { Fence, Segment }
 
-// What a sort may use. The defaults suit real disks, and tests make them tiny.
-pub data Space {
-  scratch: Scratch,
-  pairs_in_memory: Size where it >= 1,
-  fan_in: FanIn = 64,  // Each run is an open file, and some systems allow only 256.
+// The defaults suit real disks, and tests make them tiny.
+pub data Sizes {
+  job_links: Size where it >= 1,
+  fan_in: Size where it >= 2,  // How many runs are merged at a time.
+  segment_links: Size where it >= 1 = 1 << 16,
+  fence_links: Size where it >= 1 = 1 << 10,
 }
 
-pub type Sorter { space: Space, duplicates: Duplicates, buffer: List<Pair> = [], spilled: Pile }
+// Segments that are in order, with no duplicates. Each has a fence at its start.
+pub data Run { segments: List<Segment> = [] }
 
-pub fn Sorter.new(space: Space, duplicates: Duplicates) -> Sorter {
-  Sorter { space, duplicates, spilled: Pile.new(space.scratch, space.fan_in, duplicates) }
-}
-
-pub fn Sorter.add(edit self, items: [Pair]) {
-  var rest = items
-  while not rest.is_empty() {
-    if @buffer.size == @space.pairs_in_memory { @spill() }
-    fitting = rest.first_items(@space.pairs_in_memory - @buffer.size)
-    @buffer.extend(fitting)
-    rest = rest[fitting.size..]
+pub fn sort_batch(job: Size, edit links: [Pair], sizes: Sizes) -> Run {
+  numbers.sort_u64s(edit links)
+  kept = keep_lowest(edit links, :same_pair)
+  Run {
+    segments: links[..kept].chunks(sizes.segment_links).map(own => segment_of(job, own, sizes)),
   }
 }
 
-fn Sorter.sort_buffer(edit self) {
-  sort_on_all_cores(edit @buffer)
-  kept = keep_lowest(edit @buffer, @duplicates)
-  @buffer.truncate(kept)
-}
-
-fn Sorter.spill(edit self) {
-  @sort_buffer()
-  run = @space.scratch.write_run(add => add(@buffer))
-  @spilled.add(run)
-  @buffer.clear()
-}
-
-// Passes `emit` all that was added, in order, with only the lowest of any duplicates. No batch is
-// larger than a block.
-pub fn Sorter.drain<E>(edit self, emit: fn([Pair]) fails E) {
-  batch_size = @space.scratch.block_size
-  if @spilled.runs.is_empty() {
-    @sort_buffer()
-    for batch in @buffer.chunks(batch_size) { emit(batch) }
-    @buffer.clear()
-  } else {
-    @spill()
-    merge(
-      @spilled.runs,
-      @duplicates,
-      round => for batch in round.chunks(batch_size) { emit(batch) },
-    )
-    @spilled.clear()
-  }
-}
-
-// A smaller slice isn't worth sharing between threads.
-const min_parallel_size = 1 << 15
-
-// Sorts in place. The library's parallel sorts need a second buffer, which would halve the runs.
-// `splits` is how many more times to divide the work, which also bounds the cost of bad pivots.
-fn sort_on_all_cores(edit items: [Pair], splits: Size = 4) {
-  if splits == 0 or items.size < min_parallel_size {
-    numbers.sort_u64s(edit items)
-    return
-  }
-
-  pivot = estimate_median(items)
-  lower = partition(edit items, pivot)
-  parallel.parts(edit items, [0, lower, items.size], (_, edit part) => {
-    sort_on_all_cores(edit part, splits - 1)
+fn segment_of(job: Size, links: [Pair], sizes: Sizes) -> Segment {
+  var entries = List<u8>()
+  entries.put_le64s(links, link => link)
+  fences = List.filled_by(links.size.ceil_div(sizes.fence_links), number => {
+    Fence { lowest: links[number * sizes.fence_links], start: 8 * number * sizes.fence_links }
   })
+
+  Segment.new(job, :pairs, entries, fences)
 }
 
-fn estimate_median(items: [Pair]) -> Pair {
-  require not items.is_empty()
-
-  var sample = List.filled_by(255, i => items[i * (items.size / 255)])
-  numbers.sort_u64s(edit sample)
-  sample[127]
+// Passes `work` the links of each range in turn, which are in order within each run's part of them,
+// and adds up its results in order.
+pub inline fn merge<T: Owned, R: Copy + Owned, E: Copy>(
+  take runs: List<Run>,
+  sizes: Sizes,
+  take total: T,
+  work: concurrent fn(edit List<Pair>) -> R fails E | io.Error | Damaged | Canceled,
+  add: concurrent fn(edit T, take R) fails E | io.Error | Damaged | Canceled,
+) -> T {
+  few = reduce(runs, sizes)
+  jobs.fold(ranges(few, sizes), 4, total, (_, take range) => {
+    var links = gather(few, range, sizes)
+    work(edit links)
+  }, add)
 }
 
-// Moves the items that are below the pivot to the front, without a branch, and returns their
-// number.
-fn partition(edit items: [Pair], pivot: Pair) -> Size {
-  var lower: Size = 0
-  for at in 0..items.size {
-    item = items[at]
-    items[at] = items[lower]
-    items[lower] = item
-    lower += Int(item < pivot)
+// Merges runs until there are few enough that a range has a worthwhile piece of each.
+fn reduce(take runs: List<Run>, sizes: Sizes) -> List<Run> {
+  while runs.size > sizes.fan_in {
+    later = runs.split_off(min(sizes.fan_in, runs.size - sizes.fan_in + 1))
+    oldest = replace(edit runs, later)
+    runs.push(
+      jobs.fold(
+        ranges(oldest, sizes),
+        4,
+        Run {},
+        (job, take range) => {
+          var links = gather(oldest, range, sizes)
+          sort_batch(job, edit links, sizes)
+        },
+        (edit whole, take part) => whole.segments.append(take part.segments),
+      )
+    )
+
+    for run in take oldest {
+      for segment in take run.segments { segment.discard() }
+    }
   }
 
-  lower
+  runs
+}
+
+data Range { first: Pair, last: Pair }
+
+// Divides all pairs into ranges that each have about a job's worth of the links.
+fn ranges(runs: [Run], sizes: Sizes) -> List<Range> {
+  var samples = List<Pair>(), ranges: List<Range> = [Range { first: 0, last: u64.max_value() }]
+  for run in runs {
+    for segment in run.segments {
+      for fence in segment.fences { samples.push(fence.lowest) }
+    }
+  }
+
+  numbers.sort_u64s(edit samples)
+  for group in samples.chunks(sizes.job_links.ceil_div(sizes.fence_links)) {
+    edit previous = ranges[ranges.size - 1]
+    if group[0] <= max(previous.first, samples[0]) { continue }
+    previous.last = group[0] - 1
+    ranges.push(Range { first: group[0], last: u64.max_value() })
+  }
+
+  ranges
+}
+
+// Returns each run's links in the range, one run after another.
+fn gather(runs: [Run], range: Range, sizes: Sizes) -> List<Pair> {
+  var links = List<Pair>()
+  if runs.size > 1 { links.reserve_exact(sizes.job_links + sizes.job_links / 2) }
+  for run in runs {
+    first =
+      max(run.segments.partition_point(segment => segment.fences[0].lowest <= range.first) - 1, 0)
+    for segment in run.segments[first..] {
+      if segment.fences[0].lowest > range.last { break }
+      segment.read(
+        range.first,
+        range.last,
+        entries => links.extend(entries.load_le64s(link => link)),
+      )
+    }
+  }
+
+  links
 }

@@ -1,45 +1,54 @@
-import io
-import random
 import system { FakeDisk }
-import ./samples { Few, SmallSpace, as_pairs, lowest_of_each }
+import ./samples { Few, SmallBlock, SmallFanIn, as_pairs, lowest_of_each }
+import ./scratch { Scratch }
 
 with Fs, Disk, FileInfo, FileControl = FakeDisk.new()
 
-fn Sorter.drained(edit self) -> List<Pair> {
-  var items = List<Pair>()
-  @drain(batch => items.extend(batch))
-  items
+fn runs_of(batches: [List<Pair>], sizes: Sizes) -> List<Run> {
+  List.filled_by(batches.size, job => {
+    var links = copy batches[job]
+    sort_batch(job, edit links, sizes)
+  })
 }
 
-test "a sorter gives each pair once and in order, each time that it's used" (
-  rounds: List<List<(Few, Few)>>,
-  duplicates: Duplicates,
-  small: SmallSpace,
+test "the ranges have every link between them, in order" (
+  lists: List<List<(Few, Few)>>,
+  job_links: SmallBlock,
+  fan_in: SmallFanIn,
+  segment_links: SmallBlock,
+  fence_links: SmallBlock,
+  memory: u8,
 ) {
-  var sorter = Sorter.new(small.space(), duplicates)
-  for round in rounds {
-    items = as_pairs(round)
-    for batch in items.chunks(3) {
-      sorter.add(batch)
-      expect sorter.buffer.size <= small.pairs_in_memory
-    }
-
-    expect sorter.drained() == lowest_of_each(items, duplicates)
+  sizes = Sizes { job_links, fan_in, segment_links, fence_links }
+  with Scratch = scratch.shelves("/tmp", memory) {
+    runs = runs_of(lists.map(list => as_pairs(list)), sizes)
+    merged = merge(
+      runs,
+      sizes,
+      List<Pair>(),
+      (edit links) => lowest_of_each(links, :same_pair),
+      (edit whole, take part) => whole.append(part),
+    )
+    expect merged == lowest_of_each(as_pairs(lists.flatten()), :same_pair)
   }
 }
 
-test "a full disk fails the sort" {
-  Fs.free_bytes = 100
-  var sorter =
-    Sorter.new(SmallSpace { block_size: 2, pairs_in_memory: 4, fan_in: 2 }.space(), :same_pair)
-  expect sorter.add(List.filled_by(100, i => u64(i))) fails io.Error { reason: :full, .. }
+test "many runs are merged into few, and no range is much larger than a job"
+    with Scratch = scratch.shelves("/tmp", 0) {
+  sizes = Sizes { job_links: 20, fan_in: 4, segment_links: 8, fence_links: 2 }
+  few = reduce(
+    runs_of(List.filled_by(23, run => List.filled_by(10, i => u64(23 * i + run))), sizes),
+    sizes,
+  )
+  expect few.size == 4
+  counts = ranges(few, sizes).map(range => gather(few, range, sizes).size)
+  expect counts.sum() == 230 and counts.all(count => count <= 20 + 4 * 2)
 }
 
-test "a list that's long enough to divide among threads is sorted" {
-  var rng = random.new(1)
-  distinct_values = each(1, 2, 1 << 40)
-  var items = List.filled_by(3 * min_parallel_size, _ => u64(rng.below(distinct_values)))
-  expected = items.sorted()
-  sort_on_all_cores(edit items)
-  expect items == expected
+test "a full disk fails the sort" with Scratch = scratch.shelves("/tmp", 0) {
+  Fs.free_bytes = 100
+  expect runs_of([List.filled_by(100, i => u64(i))], Sizes {
+    job_links: 4,
+    fan_in: 2,
+  }) fails io.Error { reason: :full, .. }
 }

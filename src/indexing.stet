@@ -1,0 +1,63 @@
+// Turns a list of links into an index, which it sends to the output.
+import sorted/numbers
+import ./blocks { Encoded, Shape }
+import ./index { Writer }
+import ./link_list { Source }
+import ./output
+import ./pairs { Page, Pair, keep_lowest, key_of, value_of }
+import ./sorting
+
+// Returns the number of different links.
+pub fn build(
+  take source: Source,
+  reading: link_list.Sizes,
+  sizes: sorting.Sizes,
+  take writer: Writer,
+) -> Size {
+  shape = writer.shape
+  runs = link_list.read(
+    source,
+    reading,
+    (span, edit links) => sorting.sort_batch(span, edit links, sizes),
+  )
+  var done = sorting.merge(
+    runs,
+    sizes,
+    writer,
+    (edit links) => pack(edit links, shape),
+    (edit whole, take part) => {
+      if part.first is some(first) { whole.add_pages(first.template, first.pages) }
+      whole.add_blocks(part.middle)
+      if part.last is some(last) { whole.add_pages(last.template, last.pages) }
+      output.send(whole.take_bytes())
+    },
+  )
+
+  done.finish()
+  output.send(done.take_bytes())
+  done.links
+}
+
+data Users { template: Page, pages: List<Page> }
+
+// A range's first and last templates may have links in other ranges, so they aren't encoded yet.
+data Packed { first: Users? = none, middle: Encoded = Encoded {}, last: Users? = none }
+
+fn pack(edit links: List<Pair>, shape: Shape) -> Packed {
+  numbers.sort_u64s(edit links)
+  kept = keep_lowest(edit links, :same_pair)
+  var packed = Packed {}
+  groups = links[..kept].chunks_by(link => key_of(link))
+  for number, own in groups {
+    users = Users { template: key_of(own[0]), pages: own.map(link => value_of(link)) }
+    if number == 0 {
+      packed.first = users
+    } else if number == groups.size - 1 {
+      packed.last = users
+    } else {
+      _ = packed.middle.add(users.template, users.pages, false, shape)
+    }
+  }
+
+  packed
+}

@@ -1,0 +1,106 @@
+// Parses links as text. Each line is a page's number and then the number of a page that it
+// includes, with spaces or tabs between them. A # begins a comment, and blank lines are ignored.
+import ./pairs { Page, Pair, pair }
+
+pub table Problem | message: LogLine {
+  not_a_link      | "expected two page numbers: a page, and the template that it includes"
+  page_too_large  | "a page number can be at most 4294967295"
+  too_long        | "the line is too long to be a link"
+}
+
+// Parsing stops at the first problem, which is on the line after the good ones.
+pub data Parsed { good_lines: Size = 0, problem: Problem? = none }
+
+// Adds the links to `links`, each with the included page as its key. A line's size includes its
+// newline, which the last needn't have.
+pub fn parse(text: [u8], max_line_bytes: Size, edit links: List<Pair>) -> Parsed {
+  var good_lines: Size = 0, at: Size = 0
+  while at < text.size {
+    if at + window_bytes <= text.size
+        and usual_line(text[at..at + window_bytes]) is some((link, size))
+        and size <= max_line_bytes {
+      links.push(link)
+      at += size
+    } else {
+      end = at + text[at..].find_or_end('\n')
+      if min(end + 1, text.size) - at > max_line_bytes {
+        return Parsed { good_lines, problem: :too_long }
+      }
+
+      link = parse_line(text[at..end]) catch problem { return Parsed { good_lines, problem } }
+      if link is some(found) { links.push(found) }
+      at = end + 1
+    }
+
+    good_lines += 1
+  }
+
+  Parsed { good_lines }
+}
+
+// This has room for two numbers of ten digits, and for the loads that reach past them.
+const window_bytes = 32
+
+// Reads a line that's just two numbers with one blank between them, and returns its link and its
+// size with the newline. Any other line is left to `parse_line`.
+inline fn usual_line(window: [u8]) -> (Pair, Size)? {
+  require window.size == window_bytes
+
+  (page, page_digits) = try leading_page(window[..16])
+  if not blanks.has(window[page_digits]) { return none }
+  start = page_digits + 1
+  (template, template_digits) = try leading_page(window[start..start + 16])
+  var end = start + template_digits
+  if window[end] == '\r' { end += 1 }
+  if window[end] != '\n' { return none }
+  (pair(template, page), end + 1)
+}
+
+type DigitCount = Int where 1 <= it <= 10
+
+// Reads up to ten digits, the first eight of them at once. Returns their value and their number.
+inline fn leading_page(bytes: [u8]) -> (Page, DigitCount)? {
+  require bytes.size == 16
+
+  // Digits become 0 to 9. Adding 0x76 sets the top bit of any larger byte that lacks it, and a
+  // carry can only spoil the bytes after one that isn't a digit.
+  digits = bytes.load_le64(0) ^ 0x3030_3030_3030_3030
+  others = ((digits +% 0x7676_7676_7676_7676) | digits) & 0x8080_8080_8080_8080
+  var count = others.trailing_zeros() / 8
+  if count == 0 { return none }
+
+  // The shift drops what follows the digits, and puts zeros before them.
+  var value = eight_digits(digits <<% (64 - 8 * count))
+  while 8 <= count < 10 and bytes[count].to_digit(10) is some(digit) {
+    value = value * 10 + u64(digit)
+    count += 1
+  }
+
+  (try u32.of(value), count)
+}
+
+// Takes a digit in each byte, the most significant in the lowest, and joins neighbors three times.
+fn eight_digits(digits: u64) -> u64 {
+  twos = ((digits *% (10 * 0x100 + 1)) >> 8) & 0x00ff_00ff_00ff_00ff
+  fours = ((twos *% (100 * 0x1_0000 + 1)) >> 16) & 0x0000_ffff_0000_ffff
+  (fours *% (10_000 * 0x1_0000_0000 + 1)) >> 32
+}
+
+const blanks = ascii_set(" \t")
+
+// Returns none if the line has only blanks or a comment.
+fn parse_line(line: [u8]) -> Pair? {
+  (before_comment, _) = (line.strip_suffix("\r") else line).cut('#')
+  fields = before_comment.trim_chars(blanks)
+  if fields.is_empty() { return none }
+
+  (first, some(second)) = fields.cut_in(blanks) else fail Problem.not_a_link
+  page = parse_page(first)
+  template = parse_page(second.trim_start_chars(blanks))
+  pair(template, page)
+}
+
+fn parse_page(digits: [u8]) -> Page {
+  if not digits.all(byte => byte.is_digit()) { fail Problem.not_a_link }
+  u32(digits.parse_digits_max(10, u32.max_value()) else fail Problem.page_too_large)
+}
