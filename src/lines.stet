@@ -1,5 +1,6 @@
 // Parses links as text. Each line is a page's number and then the number of a page that it
 // includes, with spaces or tabs between them. A # begins a comment, and blank lines are ignored.
+import masks
 import ./pairs { Page, Pair, pair }
 
 pub table Problem | message: LogLine {
@@ -14,8 +15,17 @@ pub data Parsed { good_lines: Size = 0, problem: Problem? = none }
 // Adds the links to `links`, each with the included page as its key. A line's size includes its
 // newline, which the last needn't have.
 pub fn parse(text: [u8], max_line_bytes: Size, edit links: List<Pair>) -> Parsed {
-  var good_lines: Size = 0, at: Size = 0
+  var good_lines: Size = 0, at: Size = 0, next_try: Size = 0
   while at < text.size {
+    if at >= next_try and max_line_bytes >= max_short_bytes {
+      (count, size) = short_lines(text[at..], edit links)
+      good_lines += count
+      at += size
+
+      // Where few lines are short, looking for them would only waste time.
+      next_try = if count < 12 { at + 512 } else { at + 1 }
+    }
+
     if at + window_bytes <= text.size
         and usual_line(text[at..at + window_bytes]) is some((link, size))
         and size <= max_line_bytes {
@@ -36,6 +46,72 @@ pub fn parse(text: [u8], max_line_bytes: Size, edit links: List<Pair>) -> Parsed
   }
 
   Parsed { good_lines }
+}
+
+// A short line is two numbers of up to eight digits, with one blank between them and then a
+// newline.
+const max_short_bytes = 18
+
+// Three short lines fit in a row of 64 bytes, and their loads in a little more.
+const row_bytes = 80
+const rows_at_once = 100
+
+// Adds the links of the short lines that the text begins with, three at a time, apart from those
+// near its end. Returns their number and their size.
+simd fn short_lines(text: [u8], edit links: List<Pair>) -> (Size, Size) {
+  var words = [u64(0); 6 * rows_at_once], at: Size = 0, count: Size = 0
+  loop {
+    var rows = 0
+    while rows < rows_at_once and at + row_bytes <= text.size {
+      at += three_lines(text[at..at + row_bytes], edit words[6 * rows..6 * rows + 6]) else break
+      rows += 1
+    }
+
+    start = links.size
+    links.grow_by(3 * rows, 0)
+    join_digits(words[..6 * rows], edit links[start..])
+    count += 3 * rows
+    if rows < rows_at_once { return (count, at) }
+  }
+}
+
+// Stores the digits of six numbers, with the last of each in the highest byte of its word, and
+// returns the size of their lines.
+inline fn three_lines(row: [u8], edit words: [u64]) -> Size? {
+  require row.size == row_bytes, words.size == 6
+
+  var ends = masks.bitmask_x64(at => row[at] -% '0' > 9), start: Size = 0
+  for number in 0..6 {
+    end = ends.trailing_zeros()
+    ends = masks.clear_first_set_bit(ends)
+    if not (1 <= end - start <= 8) { return none }
+    if number % 2 == 0 {
+      if row[end] != ' ' and row[end] != '\t' { return none }
+    } else if row[end] != '\n' {
+      return none
+    }
+
+    words[number] = row.load_le64(start) <<% (64 - 8 * (end - start))
+    start = end + 1
+  }
+
+  start
+}
+
+// Turns each two words of digits, a page's and its template's, into a link.
+inline fn join_digits(words: [u64], edit links: [Pair]) {
+  require words.size == 2 * links.size
+
+  for i in 0..links.size {
+    links[i] = (value_of_digits(words[2 * i + 1]) << 32) | value_of_digits(words[2 * i])
+  }
+}
+
+// This is `eight_digits` for text, with multiplications that are narrow enough for vectors.
+inline fn value_of_digits(word: u64) -> u64 {
+  twos = (word & 0x000f_000f_000f_000f) * 10 + ((word >> 8) & 0x000f_000f_000f_000f)
+  fours = (twos & 0x0000_00ff_0000_00ff) * 100 + ((twos >> 16) & 0x0000_00ff_0000_00ff)
+  (fours & 0xffff) * 10_000 + ((fours >> 32) & 0xffff)
 }
 
 // This has room for two numbers of ten digits, and for the loads that reach past them.
