@@ -1,8 +1,8 @@
 // Turns a list of links into an index, which it sends to the output.
-import sorted/numbers
 import ./blocks { Encoded, Shape }
 import ./index { Writer }
 import ./link_list { Source }
+import ./link_sort
 import ./output
 import ./pairs { Page, Pair, keep_lowest, key_of, value_of }
 import ./sorting
@@ -44,18 +44,16 @@ data Users { template: Page, pages: List<Page> }
 data Packed { first: Users? = none, middle: Encoded = Encoded {}, last: Users? = none }
 
 fn pack(edit links: List<Pair>, shape: Shape) -> Packed {
-  numbers.sort_u64s(edit links)
-  kept = keep_lowest(edit links, :same_pair)
+  grouped = link_sort.group(edit links)
   var packed = Packed {}
-  groups = links[..kept].chunks_by(link => key_of(link))
-  for number, own in groups {
-    users = Users { template: key_of(own[0]), pages: own.map(link => value_of(link)) }
+  for number, group in grouped.groups {
+    pages = grouped.pages[group.start..group.end]
     if number == 0 {
-      packed.first = users
-    } else if number == groups.size - 1 {
-      packed.last = users
+      packed.first = Users { template: group.template, pages }
+    } else if number == grouped.groups.size - 1 {
+      packed.last = Users { template: group.template, pages }
     } else {
-      _ = packed.middle.add(users.template, users.pages, false, shape)
+      _ = packed.middle.add(group.template, pages, false, shape)
     }
   }
 

@@ -2,7 +2,7 @@ import io
 import queue
 import system { FakeDisk }
 import ./output { Outbox }
-import ./pairs { pair }
+import ./pairs { key_of, pair, value_of }
 import ./samples { Few, SmallBlock, SmallFanIn, SmallFormat, as_pairs }
 import ./scratch { Scratch }
 

@@ -3,6 +3,7 @@
 import io
 import sorted/numbers
 import ./jobs { Canceled }
+import ./link_sort
 import ./pairs { Pair, keep_lowest }
 import ./scratch { Damaged }
 import ./segments { Fence, Segment }
@@ -19,7 +20,7 @@ pub data Sizes {
 pub data Run { segments: List<Segment> = [] }
 
 pub fn sort_batch(job: Size, edit links: [Pair], sizes: Sizes) -> Run {
-  numbers.sort_u64s(edit links)
+  link_sort.sort(edit links)
   kept = keep_lowest(edit links, :same_pair)
   Run {
     segments: links[..kept].chunks(sizes.segment_links).map(own => segment_of(job, own, sizes)),
@@ -109,13 +110,13 @@ fn gather(runs: [Run], range: Range, sizes: Sizes) -> List<Pair> {
       max(run.segments.partition_point(segment => segment.fences[0].lowest <= range.first) - 1, 0)
     for segment in run.segments[first..] {
       if segment.fences[0].lowest > range.last { break }
-      segment.read(
-        range.first,
-        range.last,
-        entries => links.extend(entries.load_le64s(link => link)),
-      )
+      segment.read(range.first, range.last, entries => append_entries(entries, edit links))
     }
   }
 
   links
+}
+
+simd fn append_entries(entries: [u8], edit links: List<Pair>) {
+  for number in 0..entries.size / 8 { links.push(entries.load_le64(8 * number)) }
 }
