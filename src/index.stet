@@ -30,7 +30,7 @@ pub type Writer {
   entries: List<u64> = [],   // Of the section that's being filled.
   outline: List<u8> = [],
   ready: List<u8> = [],
-  file_size: Size = 0,
+  pub readonly file_size: Size = 0,
   blocks: Size = 0,
   pub readonly links: Size = 0,
 }

@@ -7,6 +7,9 @@ import ./output
 import ./pairs { Page, Pair, keep_lowest, key_of, value_of }
 import ./sorting
 
+// The jobs can run ahead for about as long as a disk takes to sync this much.
+const sync_bytes = 8 << 20
+
 // Returns the number of different links.
 pub fn build(
   take source: Source,
@@ -26,10 +29,12 @@ pub fn build(
     writer,
     (edit links) => pack(edit links, shape),
     (edit whole, take part) => {
+      before = whole.file_size
       if part.first is some(first) { whole.add_pages(first.template, first.pages) }
       whole.add_blocks(part.middle)
       if part.last is some(last) { whole.add_pages(last.template, last.pages) }
       output.send(whole.take_bytes())
+      if whole.file_size / sync_bytes > before / sync_bytes { output.pause() }
     },
   )
 

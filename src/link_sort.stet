@@ -6,65 +6,80 @@ import ./pairs { Page, Pair, keep_lowest, key_of, pair, value_of }
 // With more buckets than this, filling them misses the cache.
 const max_bucket_bits = 11
 
+// Moves the different links to the front, in order, and returns how many there are.
+//
 // A batch of a list in page order has a narrow range of pages. So once it's in buckets by its
 // templates' highest bits, the rest of a link fits in 32 bits, which sort twice as fast.
-pub simd fn sort(edit links: [Pair]) {
-  tested claim links == (old links).sorted()
+pub simd fn sort(edit links: [Pair]) -> Size {
+  tested claim links[..result] == Set.of((old links).sorted()).keys()
 
-  if links.size < 2 { return }
-  (keys, pages) = (extent(links, key_of), extent(links, value_of))
-  bits = keys.bits + pages.bits
-  bucket_bits = max(bits - 32, min((links.size / 256).bit_width(), min(bits, max_bucket_bits)))
-  if bucket_bits > max_bucket_bits { return numbers.sort_u64s(edit links) }
-
-  // Each link is packed into the lowest bits of its word.
-  for edit link in links {
-    link = (u64(key_of(link) - keys.lowest) << pages.bits) | u64(value_of(link) - pages.lowest)
+  if links.is_empty() { return 0 }
+  (keys, pages) = extents(links)
+  least_bits = max(keys.bits + pages.bits - 32, 0)
+  if least_bits > max_bucket_bits {
+    numbers.sort_u64s(edit links)
+    return keep_lowest(edit links, :same_pair)
   }
 
-  rest_bits = bits - bucket_bits
-  rest_mask = (u64(1) << rest_bits) - 1
+  bucket_bits = (links.size / 256).bit_width().clamp(least_bits, min(keys.bits, max_bucket_bits))
+  low_bits = keys.bits - bucket_bits
+  low_mask = (u64(1) << low_bits) - 1
+  lowest = pair(keys.lowest, pages.lowest)
   var (rests, ends) = distribute(
     links,
     1 << bucket_bits,
-    link => Int(link >> rest_bits),
-    link => u32.wrap(link & rest_mask),
+    link => Int((link >> 32) - u64(keys.lowest)) >> low_bits,
+    link => u32.wrap((((link - lowest) >> 32) & low_mask) <<% pages.bits) | u32.wrap(link - lowest),
   )
-  var start: Size = 0
+
+  var start: Size = 0, kept: Size = 0
   for bucket, end in ends {
-    numbers.sort_u32s(edit rests[start..end])
+    if end == start { continue }
+    edit own = rests[start..end]
+    numbers.sort_u32s(edit own)
+    count = drop_repeats(edit own)
     unpack(
-      rests[start..end],
-      u64(bucket) << rest_bits,
+      own[..count],
+      lowest + ((u64(bucket) << low_bits) << 32),
       pages.bits,
-      pair(keys.lowest, pages.lowest),
-      edit links[start..end],
+      edit links[kept..kept + count],
     )
-    start = end
+    (start, kept) = (end, kept + count)
   }
+
+  kept
 }
 
 // Some page numbers are all at least `lowest`, and exceed it by a number of this many bits.
 data Extent { lowest: Page, bits: Int where 0 <= it <= 32 }
 
-inline fn extent(links: [Pair], half: fn(Pair) -> Page) -> Extent {
+// Returns the extent of the templates, and that of the pages.
+inline fn extents(links: [Pair]) -> (Extent, Extent) {
   require not links.is_empty()
 
-  var lowest = u32.max_value(), highest: Page = 0
+  var first_key = u32.max_value()
+  var last_key: Page = 0
+  var first_page = u32.max_value()
+  var last_page: Page = 0
   for link in links {
-    (lowest, highest) = (min(lowest, half(link)), max(highest, half(link)))
+    first_key = min(first_key, key_of(link))
+    last_key = max(last_key, key_of(link))
+    first_page = min(first_page, value_of(link))
+    last_page = max(last_page, value_of(link))
   }
 
-  Extent { lowest, bits: (highest - lowest).bit_width() }
+  (
+    Extent { lowest: first_key, bits: (last_key - first_key).bit_width() },
+    Extent { lowest: first_page, bits: (last_page - first_page).bit_width() },
+  )
 }
 
-inline fn unpack(rests: [u32], high_bits: u64, page_bits: Int, lowest: Pair, edit links: [Pair]) {
+inline fn unpack(rests: [u32], lowest: Pair, page_bits: Int, edit links: [Pair]) {
   require rests.size == links.size, 0 <= page_bits <= 32
 
   page_mask = (u64(1) << page_bits) - 1
   for i in 0..links.size {
-    packed = high_bits | u64(rests[i])
-    links[i] = lowest + (((packed >> page_bits) << 32) | (packed & page_mask))
+    links[i] = lowest + (((u64(rests[i]) >> page_bits) << 32) | (u64(rests[i]) & page_mask))
   }
 }
 
@@ -94,7 +109,7 @@ pub data Group { template: Page, start: Size, end: Size }
 // If each template's links are in order already, they only have to be brought together.
 pub simd fn group(edit links: [Pair]) -> Grouped {
   if links.is_empty() { return Grouped {} }
-  keys = extent(links, key_of)
+  (keys, _) = extents(links)
   if 1 << keys.bits > links.size { return group_by_sorting(edit links) }
 
   var (pages, ends) =
@@ -112,23 +127,34 @@ pub simd fn group(edit links: [Pair]) -> Grouped {
 
 // Moves the different pages to the front, in order, and returns how many there are.
 inline fn put_in_order(edit pages: [Page]) -> Size {
-  var faults: u32 = 0
-  for at in 1..pages.size { faults |= u32(pages[at - 1] >= pages[at]) }
-  if faults == 0 { return pages.size }
-
+  if is_rising(pages) { return pages.size }
   if not pages.is_sorted() { numbers.sort_u32s(edit pages) }
-  var kept: Size = 1
-  for at in 1..pages.size {
-    pages[kept] = pages[at]
-    kept += Int(pages[kept] != pages[kept - 1])
+  drop_repeats(edit pages)
+}
+
+// It doesn't stop early, so that it's vectorized.
+inline fn is_rising(items: [u32]) -> Bool {
+  var faults: u32 = 0
+  for at in 1..items.size { faults |= u32(items[at - 1] >= items[at]) }
+  faults == 0
+}
+
+// Moves the different items of a sorted slice to the front, and returns how many there are.
+inline fn drop_repeats(edit items: [u32]) -> Size {
+  if is_rising(items) { return items.size }
+  var previous = items[0], kept: Size = 1
+  for at in 1..items.size {
+    item = items[at]
+    items[kept] = item
+    kept += Int(item != previous)
+    previous = item
   }
 
   kept
 }
 
 fn group_by_sorting(edit links: [Pair]) -> Grouped {
-  sort(edit links)
-  count = keep_lowest(edit links, :same_pair)
+  count = sort(edit links)
   var groups = List<Group>(), start: Size = 0
   for own in links[..count].chunks_by(key_of) {
     groups.push(Group { template: key_of(own[0]), start, end: start + own.size })

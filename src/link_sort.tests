@@ -14,14 +14,15 @@ fn random_links(count: Size, key_bits: Bits, page_bits: Bits, is_high: Bool) -> 
 
 fn check_sorts(links: [Pair]) {
   var sorted = copy links, scrambled = copy links
-  sort(edit sorted)
-  expect sorted == links.sorted()
+  count = sort(edit sorted)
+  distinct = Set.of(links.sorted()).keys()
+  expect sorted[..count] == distinct
 
   grouped = group(edit scrambled)
   found = grouped.groups.flat_map(
     own => grouped.pages[own.start..own.end].map(page => pair(own.template, page))
   )
-  expect found == Set.of(sorted).keys()
+  expect found == distinct
   expect grouped.groups.size == Set.of(links.map(key_of)).size
 }
 

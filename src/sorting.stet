@@ -4,7 +4,7 @@ import io
 import sorted/numbers
 import ./jobs { Canceled }
 import ./link_sort
-import ./pairs { Pair, keep_lowest }
+import ./pairs { Pair }
 import ./scratch { Damaged }
 import ./segments { Fence, Segment }
 
@@ -20,8 +20,7 @@ pub data Sizes {
 pub data Run { segments: List<Segment> = [] }
 
 pub fn sort_batch(job: Size, edit links: [Pair], sizes: Sizes) -> Run {
-  link_sort.sort(edit links)
-  kept = keep_lowest(edit links, :same_pair)
+  kept = link_sort.sort(edit links)
   Run {
     segments: links[..kept].chunks(sizes.segment_links).map(own => segment_of(job, own, sizes)),
   }
