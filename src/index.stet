@@ -42,14 +42,17 @@ pub fn Writer.new(shape: Shape = Shape {}, section_size: SectionSize = 512) -> W
 pub fn Writer.add_pages(edit self, template: Page, pages: [Page]) {
   if template != @template { @encode_pending(false) }
   @template = template
-  @pending.extend(pages)
-  @encode_pending(true)
+  for part in pages.chunks(2 * @shape.max_links) {
+    @pending.extend(part)
+    @encode_pending(true)
+  }
 }
 
 // The blocks have to hold all the links of their templates.
 pub fn Writer.add_blocks(edit self, encoded: Encoded) {
   if encoded.entries.is_empty() { return }
   @encode_pending(false)
+  @ready.reserve_exact(encoded.bytes.size + 12 * encoded.entries.size + 8 * @entries.size + 4)
   @place(encoded)
 }
 

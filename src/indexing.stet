@@ -51,6 +51,7 @@ data Packed { first: Users? = none, middle: Encoded = Encoded {}, last: Users? =
 fn pack(edit links: List<Pair>, shape: Shape) -> Packed {
   grouped = link_sort.group(edit links)
   var packed = Packed {}
+  packed.middle.bytes.reserve_exact(4 * (grouped.pages.size + grouped.groups.size))
   for number, group in grouped.groups {
     pages = grouped.pages[group.start..group.end]
     if number == 0 {

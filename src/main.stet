@@ -73,21 +73,32 @@ fn links_per_run(source: Source, memory: Size) -> Size {
   links.clamp(1 << 17, 1 << 24)
 }
 
+// If the runs can't all stay in memory, keeping some of them there would save little time.
+fn scratch_memory(source: Source, memory: Size) -> Size {
+  match source {
+    :file(_, size) => if size <= memory { memory } else { 0 }
+    :stream(_) => memory / 8
+  }
+}
+
+fn send_index(take source: Source, memory: Size) -> Size {
+  links = links_per_run(source, memory)
+  with Scratch = scratch.shelves(io.temp_folder(), scratch_memory(source, memory)) {
+    indexing.build(
+      source,
+      link_list.Sizes { span_bytes: 16 * links, batch_links: links },
+      sorting.Sizes { job_links: links / 2, fan_in: links / 512 },
+      index.Writer.new(),
+    )
+  }
+}
+
 fn build_index(from: Path?, to: Path, memory: Size) {
   refuse_overwrite(from, to)
 
   // The save begins first, so that a path that can't be written fails at once.
   count = output.connect(
-    () => {
-      source = link_list.open(from)
-      links = links_per_run(source, memory)
-      indexing.build(
-        source,
-        link_list.Sizes { span_bytes: 16 * links, batch_links: links },
-        sorting.Sizes { job_links: links, fan_in: links / 256 },
-        index.Writer.new(),
-      )
-    },
+    () => send_index(link_list.open(from), memory),
     () => if output.is_plain_file(to) {
       output.save(to)
     } else {
@@ -136,13 +147,17 @@ fn search_index(path: Path, template: Page, options: SearchOptions, memory: Size
 }
 
 fn run(options: Ripple) {
-  // The rest of the memory is for the jobs that are running. More for scratch data gains no time.
-  with Outbox = output.outbox(),
-      Scratch = scratch.shelves(io.temp_folder(), options.memory.bytes / 3) {
+  memory = options.memory.bytes
+  with Outbox = output.outbox() {
     match options.command {
-      :index(list, file) => build_index(list.path(), file.path(), options.memory.bytes)
-      :search(file, template, wanted) =>
-        search_index(file.path(), template, wanted, options.memory.bytes)
+      :index(list, file) => build_index(list.path(), file.path(), memory)
+
+      // The rest of the memory is for the jobs that are running. More for scratch data gains no
+      // time.
+      :search(file, template, wanted) => with Scratch =
+          scratch.shelves(io.temp_folder(), memory / 3) {
+        search_index(file.path(), template, wanted, memory)
+      }
     }
   }
 }

@@ -13,7 +13,7 @@ pub data Sizes {
   job_links: Size where it >= 1,
   fan_in: Size where it >= 2,  // How many runs are merged at a time.
   segment_links: Size where it >= 1 = 1 << 16,
-  fence_links: Size where it >= 1 = 1 << 10,
+  fence_links: Size where it >= 1 = 1 << 9,
 }
 
 // Segments that are in order, with no duplicates. Each has a fence at its start.
@@ -46,7 +46,7 @@ pub inline fn merge<T: Owned, R: Copy + Owned, E: Copy>(
   add: concurrent fn(edit T, take R) fails E | io.Error | Damaged | Canceled,
 ) -> T {
   few = reduce(runs, sizes)
-  jobs.fold(ranges(few, sizes), 4, total, (_, take range) => {
+  jobs.fold(ranges(few, sizes), 2, total, (_, take range) => {
     var links = gather(few, range, sizes)
     work(edit links)
   }, add)
@@ -103,7 +103,7 @@ fn ranges(runs: [Run], sizes: Sizes) -> List<Range> {
 // Returns each run's links in the range, one run after another.
 fn gather(runs: [Run], range: Range, sizes: Sizes) -> List<Pair> {
   var links = List<Pair>()
-  if runs.size > 1 { links.reserve_exact(sizes.job_links + sizes.job_links / 2) }
+  if runs.size > 1 { links.reserve_exact(sizes.job_links + sizes.job_links / 8) }
   for run in runs {
     first =
       max(run.segments.partition_point(segment => segment.fences[0].lowest <= range.first) - 1, 0)
