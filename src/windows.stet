@@ -45,36 +45,34 @@ inline fn each_mark(bitmap: [u32], window: Window, use: fn(Page)) {
   }
 }
 
-// The pages of a window that earlier levels visited, in order.
-pub type Seen = few(List<Page>) | many(bitmap: List<u32>)
+// The pages of a window that earlier levels visited, in order. A bitmap stays as the bytes that
+// it's kept in, so that a level with only a few visits doesn't copy it.
+pub type Seen = few(List<Page>) | many(bitmap: List<u8>)
+
+const bitmap_bytes = 4 * bitmap_words
 
 // A list is always shorter than a bitmap, which is how their bytes are told apart.
 const max_few = bitmap_words / 2
 
-pub fn Seen.from_bytes(bytes: [u8]) -> Seen {
-  words = bytes.load_le32s(word => word)
-  if words.size == bitmap_words { :many(words) } else { :few(words) }
+pub fn Seen.from_bytes(take bytes: List<u8>) -> Seen {
+  if bytes.size == bitmap_bytes { :many(bytes) } else { :few(bytes.load_le32s(page => page)) }
 }
 
 pub fn Seen.into_bytes(take self) -> List<u8> {
   var bytes = List<u8>()
-  match self {
+  match take self {
+    :many(bitmap) => bytes = bitmap
     :few(pages) if pages.size <= max_few => bytes.put_le32s(pages, page => page)
-    else => bytes.put_le32s(@into_bitmap(), word => word)
+    :few(pages) => bytes.put_le32s(bitmap_of(pages), word => word)
   }
 
   bytes
 }
 
-fn Seen.into_bitmap(take self) -> List<u32> {
-  match take self {
-    :many(bitmap) => bitmap
-    :few(pages) => {
-      var bitmap = List.filled(bitmap_words, u32(0))
-      for page in pages { mark(edit bitmap, page) }
-      bitmap
-    }
-  }
+fn bitmap_of(pages: [Page]) -> List<u32> {
+  var bitmap = List.filled(bitmap_words, u32(0))
+  for page in pages { mark(edit bitmap, page) }
+  bitmap
 }
 
 // Takes sorted visits to different pages of its window. Those that it hasn't seen are added to
@@ -83,8 +81,10 @@ pub fn Seen.merge(edit self, visits: [Pair], edit fresh: List<Pair>) {
   match edit self {
     :few(pages) => { pages = merge_sorted(visits, pages, edit fresh) }
     :many(bitmap) => for visit in visits {
-      if not is_marked(bitmap, key_of(visit)) { fresh.push(visit) }
-      mark(edit bitmap, key_of(visit))
+      (at, bit) = (4 * word_of(key_of(visit)), bit_of(key_of(visit)))
+      word = bitmap.load_le32(at)
+      if word & bit == 0 { fresh.push(visit) }
+      bitmap.store_le32(at, word | bit)
     }
   }
 }
@@ -152,10 +152,19 @@ pub inline fn Table.add(edit self, count: Size, visit: fn(Size) -> (Page, Page))
 }
 
 // Drops the pages that have been seen, and returns those and its own together.
-pub fn Table.subtract(edit self, take seen: Seen) -> Seen {
-  var bitmap = seen.into_bitmap()
+pub fn Table.subtract(edit self, seen: Seen) -> Seen {
+  var bitmap = match seen {
+    :few(pages) => bitmap_of(pages)
+    :many(bytes) => bytes.load_le32s(word => word)
+  }
+
   subtract_bitmap(edit @reached, edit bitmap)
-  if count_marks(bitmap) > max_few { return :many(bitmap) }
+  if count_marks(bitmap) > max_few {
+    var bytes = List<u8>()
+    bytes.put_le32s(bitmap, word => word)
+    return :many(bytes)
+  }
+
   var pages = List<Page>()
   each_mark(bitmap, @window, page => pages.push(page))
   :few(pages)
