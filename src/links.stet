@@ -46,10 +46,10 @@ pub fn Links.block_count(self) -> Size {
   }
 }
 
-inline fn Links.each_block<E>(self, section: Size, use: fn(Block) fails E) {
+inline fn Links.each_block<E>(self, section: Size, test: fn(Page) -> Bool, use: fn(Block) fails E) {
   match @format {
-    :blocks(opened) => opened.each_block(@file, section, use)
-    :pairs(opened) => opened.each_block(@file, section, use)
+    :blocks(opened) => opened.each_block(@file, section, test, use)
+    :pairs(opened) => opened.each_block(@file, section, test, use)
   }
 }
 
@@ -64,7 +64,7 @@ pub data Range { first: Page, last: Page }
 // them.
 //
 // `first_from` gives the frontier's lowest page that isn't below its argument, and `has` tests for
-// a page. Neither is asked about a page that's lower than the last.
+// a page. The pages that `has` is asked about never fall. The frontier has to be in the range.
 pub inline fn Links.select<E>(
   self,
   range: Range,
@@ -79,15 +79,20 @@ pub inline fn Links.select<E>(
     if scan is :skip_blocks { lowest = first_from(lowest) else break }
     section += sections_before(last_keys[section..], lowest)
     if section == last_keys.size { break }
-    @each_block(section, block => {
-      if lowest <= block.template() <= range.last {
-        is_wanted = has(block.template())
-        if is_wanted or scan is :everything {
-          use(block, is_wanted)
+    match scan {
+      :skip_blocks => @each_block(section, has, block => {
+        use(block, true)
+        blocks += 1
+      })
+      :everything => @each_block(
+        section,
+        template => range.first <= template <= range.last,
+        block => {
+          use(block, has(block.template()))
           blocks += 1
-        }
-      }
-    })
+        },
+      )
+    }
 
     // A scan leaves a section that goes on past the range to be counted with the next range.
     sections += Int(scan is :skip_blocks or last_keys[section] <= range.last)

@@ -61,7 +61,13 @@ fn PairIndex.read_section(self, file: io.File, section: Size) -> List<u8> {
   bytes
 }
 
-pub inline fn PairIndex.each_block<E>(self, file: io.File, section: Size, use: fn(Block) fails E) {
+pub inline fn PairIndex.each_block<E>(
+  self,
+  file: io.File,
+  section: Size,
+  test: fn(Page) -> Bool,
+  use: fn(Block) fails E,
+) {
   pairs = @read_section(file, section)
   var from: Size = 0
   while from < pairs.size {
@@ -69,11 +75,12 @@ pub inline fn PairIndex.each_block<E>(self, file: io.File, section: Size, use: f
     var to = from + 8
     end = min(from + 8 * link_limit, pairs.size)
     while to < end and key_of(pairs.load_le64(to)) == template { to += 8 }
-    use(Block {
+    block = Block {
       entry: entry(template, (to - from) / 8, 4, none),
       at: section * @section_bytes() + from,
-    })
+    }
 
+    if test(template) { use(block) }
     from = to
   }
 }
