@@ -12,7 +12,7 @@ import ./windows { Window, first_page_of, window_count, window_of }
 // How the work is divided. The defaults suit real indexes, and tests make them tiny.
 pub data Sizes {
   least_job: Size where it >= 1 = 1 << 13,  // In links, as all of these are.
-  usual_job: Size where it >= 1 = 1 << 17,
+  usual_job: Size where it >= 1 = 1 << 18,
   largest_job: Size where 1 <= it <= 1 << 22,
   few_visits: Size where it >= 1 = 1 << 11,  // Fewer than this are sorted by comparing them.
 }

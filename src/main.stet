@@ -1,6 +1,7 @@
 // ripple index LINKS INDEX
 // ripple search INDEX TEMPLATE
 import cli
+import cores
 import io
 import settings
 import sockets
@@ -146,8 +147,12 @@ fn search_index(path: Path, template: Page, options: SearchOptions, memory: Size
   }
 }
 
+// About what a running job needs. Cores beyond four are used only if there's this much for each.
+const memory_per_core = 8 << 20
+
 fn run(options: Ripple) {
   memory = options.memory.bytes
+  cores.at_most(max(memory / memory_per_core, 4))
   with Outbox = output.outbox() {
     match options.command {
       :index(list, file) => build_index(list.path(), file.path(), memory)
