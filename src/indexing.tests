@@ -32,7 +32,7 @@ fn check_index(links: [Pair], small: Small) {
         sorting.Sizes {
           job_links: small.job_links,
           fan_in: small.fan_in,
-          segment_links: 7,
+          part_links: 7,
           fence_links: 2,
         },
         Writer.new(Shape { max_links: small.block, dense_links: 2 }, small.block),

@@ -19,7 +19,7 @@ pub inline fn Layout.load(self, entries: [u8], number: Size) -> Pair {
 // The entries from `start` on are at least `lowest`, and those before it are less.
 pub data Fence { lowest: Pair, start: Size }
 
-pub type Segment { layout: Layout, entries: Kept, pub readonly fences: List<Fence> }
+pub type Segment { layout: Layout, entries: Kept, fences: List<Fence> }
 
 // The entries only have to be in order as far as the ranges that are read can tell. The fences have
 // to rise, and should be about a sector apart. A range that's between two needs no search.

@@ -5,35 +5,22 @@ import sorted/numbers
 import ./jobs { Canceled }
 import ./link_sort
 import ./pairs { Pair }
+import ./runs { Part, Run }
 import ./scratch { Damaged }
-import ./segments { Fence, Segment }
 
 // The defaults suit real disks, and tests make them tiny.
 pub data Sizes {
   job_links: Size where it >= 1,
   fan_in: Size where it >= 2,  // How many runs are merged at a time.
-  segment_links: Size where it >= 1 = 1 << 16,
-  fence_links: Size where it >= 1 = 1 << 9,
+  part_links: Size where it >= 1 = 1 << 15,
+  fence_links: Size where it >= 1 = 1 << 8,
 }
-
-// Segments that are in order, with no duplicates. Each has a fence at its start.
-pub data Run { segments: List<Segment> = [] }
 
 pub fn sort_batch(job: Size, edit links: [Pair], sizes: Sizes) -> Run {
   kept = link_sort.sort(edit links)
   Run {
-    segments: links[..kept].chunks(sizes.segment_links).map(own => segment_of(job, own, sizes)),
+    parts: links[..kept].chunks(sizes.part_links).map(own => Part.new(job, own, sizes.fence_links)),
   }
-}
-
-fn segment_of(job: Size, links: [Pair], sizes: Sizes) -> Segment {
-  var entries = List<u8>()
-  entries.put_le64s(links, link => link)
-  fences = List.filled_by(links.size.ceil_div(sizes.fence_links), number => {
-    Fence { lowest: links[number * sizes.fence_links], start: 8 * number * sizes.fence_links }
-  })
-
-  Segment.new(job, :pairs, entries, fences)
 }
 
 // Passes `work` the links of each range in turn, which are in order within each run's part of them,
@@ -66,13 +53,11 @@ fn reduce(take runs: List<Run>, sizes: Sizes) -> List<Run> {
           var links = gather(oldest, range, sizes)
           sort_batch(job, edit links, sizes)
         },
-        (edit whole, take part) => whole.segments.append(take part.segments),
+        (edit whole, take part) => whole.parts.append(take part.parts),
       )
     )
 
-    for run in take oldest {
-      for segment in take run.segments { segment.discard() }
-    }
+    for run in take oldest { run.discard() }
   }
 
   runs
@@ -84,9 +69,7 @@ data Range { first: Pair, last: Pair }
 fn ranges(runs: [Run], sizes: Sizes) -> List<Range> {
   var samples = List<Pair>(), ranges: List<Range> = [Range { first: 0, last: u64.max_value() }]
   for run in runs {
-    for segment in run.segments {
-      for fence in segment.fences { samples.push(fence.lowest) }
-    }
+    for part in run.parts { samples.extend(part.fences) }
   }
 
   numbers.sort_u64s(edit samples)
@@ -104,18 +87,6 @@ fn ranges(runs: [Run], sizes: Sizes) -> List<Range> {
 fn gather(runs: [Run], range: Range, sizes: Sizes) -> List<Pair> {
   var links = List<Pair>()
   if runs.size > 1 { links.reserve_exact(sizes.job_links + sizes.job_links / 8) }
-  for run in runs {
-    first =
-      max(run.segments.partition_point(segment => segment.fences[0].lowest <= range.first) - 1, 0)
-    for segment in run.segments[first..] {
-      if segment.fences[0].lowest > range.last { break }
-      segment.read(range.first, range.last, entries => append_entries(entries, edit links))
-    }
-  }
-
+  for run in runs { run.read(range.first, range.last, edit links) }
   links
-}
-
-simd fn append_entries(entries: [u8], edit links: List<Pair>) {
-  for number in 0..entries.size / 8 { links.push(entries.load_le64(8 * number)) }
 }

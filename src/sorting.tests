@@ -15,11 +15,11 @@ test "the ranges have every link between them, in order" (
   lists: List<List<(Few, Few)>>,
   job_links: SmallBlock,
   fan_in: SmallFanIn,
-  segment_links: SmallBlock,
+  part_links: SmallBlock,
   fence_links: SmallBlock,
   memory: u8,
 ) {
-  sizes = Sizes { job_links, fan_in, segment_links, fence_links }
+  sizes = Sizes { job_links, fan_in, part_links, fence_links }
   with Scratch = scratch.shelves("/tmp", memory) {
     runs = runs_of(lists.map(list => as_pairs(list)), sizes)
     merged = merge(
@@ -35,7 +35,7 @@ test "the ranges have every link between them, in order" (
 
 test "many runs are merged into few, and no range is much larger than a job"
     with Scratch = scratch.shelves("/tmp", 0) {
-  sizes = Sizes { job_links: 20, fan_in: 4, segment_links: 8, fence_links: 2 }
+  sizes = Sizes { job_links: 20, fan_in: 4, part_links: 8, fence_links: 2 }
   few = reduce(
     runs_of(List.filled_by(23, run => List.filled_by(10, i => u64(23 * i + run))), sizes),
     sizes,
@@ -47,7 +47,7 @@ test "many runs are merged into few, and no range is much larger than a job"
 
 test "a full disk fails the sort" with Scratch = scratch.shelves("/tmp", 0) {
   Fs.free_bytes = 100
-  expect runs_of([List.filled_by(100, i => u64(i))], Sizes {
+  expect runs_of([List.filled_by(100, i => u64(i) << 20)], Sizes {
     job_links: 4,
     fan_in: 2,
   }) fails io.Error { reason: :full, .. }
