@@ -3,6 +3,8 @@ import server/scenarios {
   CommandResult, check_all_or_nothing, check_concurrent, read_file, read_file_bytes, run_command,
   start_command, write_file,
 }
+import ./pairs { pair }
+import ./samples
 
 // Pages 2 and 3 include template 1, and 4 includes them both. 1 includes 4 in turn.
 const small_wiki = "4 3\n2 1\n3 1\n4 2\n1 4\n5 4\n2 1\n9 8\n"
@@ -62,6 +64,14 @@ test "whatever fails, an index is the old one or the new one" with scenarios {
   with_tool(() => {
     _ = run_command("index - wiki", input: "2 1\n")
     check_all_or_nothing("index links wiki")
+  })
+}
+
+test "whatever fails, so is one that's sorted on disk" with scenarios {
+  with_tool(() => {
+    _ = run_command("index - wiki", input: "2 1\n")
+    write_file("more-links", small_wiki.repeat(40))
+    check_all_or_nothing("index more-links wiki --memory 1K")
   })
 }
 
@@ -135,7 +145,7 @@ test "a list doesn't replace the index" with scenarios {
 
 test "whatever fails, a list is the old one or the new one" with scenarios {
   with_tool(() => {
-    // With so little memory, the search spills runs, and its level has a block on disk.
+    // With so little memory, the search keeps what it reaches on disk.
     links = List.filled_by(2100, i => "{i + 10} 1\n").join("")
     expect run_command("index - wiki", input: links).exit_code == 0
     write_file("out", "an old list")
@@ -171,5 +181,18 @@ test "a reader that goes away ends the search with 141" with scenarios {
 test "the help gives the default memory" with scenarios {
   with_tool(() => {
     expect run_command("--help").stdout.contains("(256M by default)")
+  })
+}
+
+test "an index that an earlier version wrote is still searched" with scenarios {
+  with_tool(() => {
+    // It has three full sections and a tail, and the same links as `wide_wiki`.
+    sorted = List.filled_by(7000, i => pair(u32(i / 1000), u32(i + 10)))
+    write_file("wiki", samples.pair_index_bytes(sorted, 2048))
+    stdout = "depth\tpages\n1\t1000\ntotal\t1000\n3010 -> 3\n"
+    expect run_command("search wiki 3 -c 3010 --stats")
+      == CommandResult { stdout, stderr: "link blocks read: 1 of 8\n" }
+    expect run_command("search wiki 3 -c 3010 --stats --scan-all")
+      == CommandResult { stdout, stderr: "link blocks read: 8 of 8\n" }
   })
 }

@@ -61,7 +61,7 @@ pub fn SmallFormat.bytes(self, sorted: [Pair]) -> List<u8> {
 }
 
 // What earlier versions wrote.
-fn pair_index_bytes(sorted: [Pair], section_size: Size) -> List<u8> {
+pub fn pair_index_bytes(sorted: [Pair], section_size: Size) -> List<u8> {
   var bytes = List<u8>(), outline = List<u8>()
   for number, section in sorted.chunks(section_size).list() {
     if section.size < section_size {

@@ -6,9 +6,10 @@ import random
 import subprocess
 
 
-def ripple(*arguments):
+def ripple(*arguments, piped=None):
     command = [os.environ["PROGRAM"], *map(str, arguments)]
-    return subprocess.run(command, check=True, stdout=subprocess.PIPE, text=True).stdout
+    done = subprocess.run(command, input=piped, check=True, stdout=subprocess.PIPE, text=True)
+    return done.stdout
 
 
 def search(links, template):
@@ -42,7 +43,8 @@ def check(links, template, ways_to_search):
         chain.append(via[chain[-1]])
 
     answer = "depth\tpages\n" + "".join(f"{level}\t{count}\n" for level, count in counts.items())
-    answer += f"total\t{len(pages)}\n" + " -> ".join(map(str, chain)) + "\n"
+    answer += f"total\t{len(pages)}\n"
+    chain_line = " -> ".join(map(str, chain)) + "\n"
     listing = "page\tdepth\tvia\n" + "".join(f"{p}\t{depth[p]}\t{via[p]}\n" for p in pages)
 
     with open("links", "w") as file:
@@ -51,12 +53,17 @@ def check(links, template, ways_to_search):
     assert ripple("index", "links", "index", "--memory", "64K") == indexed
     assert ripple("index", "links", "index-in-memory") == indexed
     subprocess.run(["cmp", "index", "index-in-memory"], check=True)
+    with open("links") as file:
+        assert ripple("index", "-", "index-piped", "--memory", "1M", piped=file.read()) == indexed
+    subprocess.run(["cmp", "index", "index-piped"], check=True)
 
     for options in ways_to_search:
         printed = ripple("search", "index", template, "-c", chain[0], "-l", "list", *options)
-        assert printed == answer, options
+        assert printed == answer + chain_line, options
+        assert ripple("search", "index", template, *options) == answer, options
         with open("list") as file:
             assert file.read() == listing, options
+    assert ripple("search", "index", template, "-l", "/dev/stdout") == listing + answer
     assert os.listdir("scratch") == []
 
 
@@ -72,6 +79,14 @@ wide += [(page, templates[int(20_000 * rng.random() ** 4)]) for page in numbers 
 rng.shuffle(wide)
 small = ["--memory", "16K"]
 check(wide, templates[0], [[], ["--scan-all"], small, small + ["--scan-all"]])
+
+# One in page order with consecutive numbers, whose windows are sorted in tables. Its most popular
+# templates have dense blocks, and links in more than one of the merge's ranges.
+templates = rng.sample(range(600_000), 15_000)
+dense = [(page, rng.choice(templates)) for page in templates for _ in range(2)]
+dense += [(page, templates[int(15_000 * rng.random() ** 8)]) for page in range(600_000) for _ in "ab"]
+dense.sort(key=lambda link: link[0])
+check(dense, templates[0], [[], ["--scan-all"], small])
 
 # A deep one: a line of 50,000 templates, each of which also includes one that's further along.
 line = numbers[:50_000]
