@@ -97,15 +97,30 @@ spec fn keys_rise(items: [Pair]) -> Bool {
 
 // Adds to `fresh` each of the visits whose page hasn't been seen, and returns the pages of both.
 fn merge_sorted(visits: [Pair], seen: [Page], edit fresh: List<Pair>) -> List<Page> {
-  tested claim if keys_rise(visits) and seen.is_sorted() {
+  claim if keys_rise(visits) and seen.is_sorted() {
     fresh == old fresh + visits.filter(visit => not seen.has(key_of(visit)))
   }
 
   var both = List<Page>(), passed: Size = 0
   both.reserve_exact(seen.size + visits.size)
-  for visit in visits {
+  for at, visit in visits {
+    invariant if keys_rise(visits) and seen.is_sorted() {
+      fresh == old fresh + visits[..at].filter(earlier => not seen.has(key_of(earlier)))
+    }
+
+    // What has been passed in `seen` can't match any visit that's left.
+    invariant if keys_rise(visits) {
+      every i in at..visits.size {
+        every j in 0..passed { seen[j] < key_of(visits[i]) }
+      }
+    }
+
     page = key_of(visit)
     while passed < seen.size and seen[passed] < page {
+      invariant if keys_rise(visits) {
+        every j in 0..passed { seen[j] < page }
+      }
+
       both.push(seen[passed])
       passed += 1
     }
