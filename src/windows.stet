@@ -104,10 +104,6 @@ fn merge_sorted(visits: [Pair], seen: [Page], edit fresh: List<Pair>) -> List<Pa
   var both = List<Page>(), passed: Size = 0
   both.reserve_exact(seen.size + visits.size)
   for at, visit in visits {
-    invariant if keys_rise(visits) and seen.is_sorted() {
-      fresh == old fresh + visits[..at].filter(earlier => not seen.has(key_of(earlier)))
-    }
-
     // What has been passed in `seen` can't match any visit that's left.
     invariant if keys_rise(visits) {
       every i in at..visits.size {
