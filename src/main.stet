@@ -12,7 +12,7 @@ import ./jobs { Canceled }
 import ./link_list { BadLine, Source }
 import ./links { NotAnIndex }
 import ./output { Outbox }
-import ./pairs { Page, key_of, value_of }
+import ./pairs { Page }
 import ./report
 import ./scratch { Damaged, Scratch }
 import ./search { Query, search }

@@ -68,6 +68,7 @@ data Range { first: Pair, last: Pair }
 // Divides all pairs into ranges that each have about a job's worth of the links.
 fn ranges(runs: [Run], sizes: Sizes) -> List<Range> {
   var samples = List<Pair>(), ranges: List<Range> = [Range { first: 0, last: u64.max_value() }]
+  samples.reserve_exact(runs.sum(run => run.parts.sum(part => part.fences.size)))
   for run in runs {
     for part in run.parts { samples.extend(part.fences) }
   }
