@@ -24,6 +24,23 @@ pub proof fn pairs_sort_by_key_and_then_value(a: Pair, b: Pair) {
     == (key_of(a) < key_of(b) or (key_of(a) == key_of(b) and value_of(a) < value_of(b))) by bits
 }
 
+// They're in order, and none is repeated.
+pub spec fn rises(pages: [Page]) -> Bool {
+  every j in 0..pages.size {
+    every i in 0..j { pages[i] < pages[j] }
+  }
+}
+
+pub spec fn keys_rise(items: [Pair]) -> Bool {
+  every j in 0..items.size {
+    every i in 0..j { key_of(items[i]) < key_of(items[j]) }
+  }
+}
+
+pub spec fn has_key(items: [Pair], key: Page) -> Bool {
+  any item in items { key_of(item) == key }
+}
+
 // What two pairs have to share to count as duplicates.
 pub type Duplicates = same_pair | same_key
 

@@ -2,7 +2,7 @@
 //
 // A window is a range of page numbers that's small enough for the processor's cache. Few visits in
 // one are sorted by comparing them, and many by giving each page its own place in a table.
-import ./pairs { Page, Pair, key_of, pair }
+import ./pairs { Page, Pair, has_key, key_of, keys_rise, pair, rises }
 
 const window_bits = 18
 pub const window_pages = 1 << window_bits
@@ -89,33 +89,26 @@ pub fn Seen.merge(edit self, visits: [Pair], edit fresh: List<Pair>) {
   }
 }
 
-spec fn keys_rise(items: [Pair]) -> Bool {
-  every i in 0..items.size {
-    every j in i + 1..items.size { key_of(items[i]) < key_of(items[j]) }
-  }
-}
-
 // Adds to `fresh` each of the visits whose page hasn't been seen, and returns the pages of both.
 fn merge_sorted(visits: [Pair], seen: [Page], edit fresh: List<Pair>) -> List<Page> {
   claim if keys_rise(visits) and seen.is_sorted() {
     fresh == old fresh + visits.filter(visit => not seen.has(key_of(visit)))
   }
 
+  // The next level can subtract what's returned.
+  claim if keys_rise(visits) and rises(seen) { rises(result) }
+  claim every page: Page {
+    result.has(page) == (seen.has(page) or has_key(visits, page))
+  }
+
   var both = List<Page>(), passed: Size = 0
   both.reserve_exact(seen.size + visits.size)
   for at, visit in visits {
-    // What has been passed in `seen` can't match any visit that's left.
-    invariant if keys_rise(visits) {
-      every i in at..visits.size {
-        every j in 0..passed { seen[j] < key_of(visits[i]) }
-      }
-    }
+    invariant is_merged(visits, at, seen, passed, both)
 
     page = key_of(visit)
     while passed < seen.size and seen[passed] < page {
-      invariant if keys_rise(visits) {
-        every j in 0..passed { seen[j] < page }
-      }
+      invariant is_merged(visits, at, seen, passed, both)
 
       both.push(seen[passed])
       passed += 1
@@ -129,6 +122,23 @@ fn merge_sorted(visits: [Pair], seen: [Page], edit fresh: List<Pair>) -> List<Pa
 
   both.extend(seen[passed..])
   both
+}
+
+// `both` has the pages of the visits before `at`, and those of `seen` before `passed`. A page
+// that's in both lists waits for its turn in `seen`.
+spec fn is_merged(visits: [Pair], at: Int, seen: [Page], passed: Int, both: [Page]) -> Bool {
+  0 <= at <= visits.size
+    and 0 <= passed <= seen.size
+    and (every page in both { seen.has(page) or has_key(visits, page) })
+    and (every j in 0..passed { both.has(seen[j]) })
+    and (every i in 0..at { both.has(key_of(visits[i])) or seen.has(key_of(visits[i])) })
+    and (if keys_rise(visits) and at < visits.size {
+      (every j in 0..passed { seen[j] < key_of(visits[at]) })
+        and (every page in both { page < key_of(visits[at]) })
+    })
+    and (if keys_rise(visits) and rises(seen) {
+      rises(both) and (passed == seen.size or every page in both { page < seen[passed] })
+    })
 }
 
 // Visits to the pages of one window, which are in order as soon as they've been added.
