@@ -9,20 +9,61 @@ pub const window_pages = 1 << window_bits
 pub const window_count = 1 << (32 - window_bits)
 pub type Window = Int where 0 <= it < window_count
 
-pub fn window_of(page: Page) -> Window { Int(page >> window_bits) }
+pub fn window_of(page: Page) -> Window {
+  claim first_page_of(result) <= page <= last_page_of(result)
+
+  Int(page >> window_bits)
+}
 
 pub fn first_page_of(window: Window) -> Page { u32(window * window_pages) }
 pub fn last_page_of(window: Window) -> Page { u32(window * window_pages + window_pages - 1) }
+
+pub spec fn are_in_window(visits: [Pair], window: Window) -> Bool {
+  every visit in visits { window_of(key_of(visit)) == window }
+}
 
 fn offset_of(page: Page) -> Int { Int(page & (window_pages - 1)) }
 
 // A bitmap has a bit for each page of a window. Narrower or wider words take more instructions.
 const bitmap_words = window_pages / 32
 
-fn word_of(page: Page) -> Int { Int((page >> 5) & (bitmap_words - 1)) }
+// A bitmap doesn't say which window it's for, so this is also true of pages in the others.
+spec fn has_mark(bitmap: [u32], page: Page) -> Bool {
+  bitmap.size == bitmap_words and has_bit32(bitmap[page % window_pages / 32], page % 32)
+}
+
+spec fn bytes_have_mark(bitmap: [u8], page: Page) -> Bool {
+  bitmap.size == bitmap_bytes
+    and has_bit32(bitmap.load_le32(4 * (page % window_pages / 32)), page % 32)
+}
+
+fn word_of(page: Page) -> Int {
+  claim result == page % window_pages / 32
+
+  Int((page >> 5) & (bitmap_words - 1))
+}
+
 fn bit_of(page: Page) -> u32 { u32(1) << (page & 31) }
 
-inline fn mark(edit bitmap: [u32], page: Page) { bitmap[word_of(page)] |= bit_of(page) }
+proof fn bit_of_is_one_bit(word: u32, page: Page) {
+  claim (word & bit_of(page) != 0) == has_bit32(word, page % 32) by bits
+  claim every k in 0..32 {
+    has_bit32(word | bit_of(page), k) == (has_bit32(word, k) or k == page % 32)
+  } by bits
+}
+
+inline fn mark(edit bitmap: [u32], page: Page) {
+  claim if bitmap.size == bitmap_words {
+    every other: Page {
+      has_mark(bitmap, other)
+        == (has_mark(old bitmap, other) or other % window_pages == page % window_pages)
+    }
+  }
+
+  proof if bitmap.size == bitmap_words { bit_of_is_one_bit(bitmap[word_of(page)], page) }
+  bitmap[word_of(page)] |= bit_of(page)
+}
+
 inline fn is_marked(bitmap: [u32], page: Page) -> Bool { bitmap[word_of(page)] & bit_of(page) != 0 }
 
 simd fn count_marks(bitmap: [u32]) -> Size {
@@ -49,6 +90,21 @@ inline fn each_mark(bitmap: [u32], window: Window, use: fn(Page)) {
 // it's kept in, so that a level with only a few visits doesn't copy it.
 pub type Seen = few(List<Page>) | many(bitmap: List<u8>)
 
+pub spec fn Seen.is_valid(self, window: Window) -> Bool {
+  match self {
+    :few(pages) => rises(pages) and every page in pages { window_of(page) == window }
+    :many(bitmap) => bitmap.size == bitmap_bytes
+  }
+}
+
+// Takes a page of its window.
+pub spec fn Seen.has(self, page: Page) -> Bool {
+  match self {
+    :few(pages) => pages.has(page)
+    :many(bitmap) => bytes_have_mark(bitmap, page)
+  }
+}
+
 const bitmap_bytes = 4 * bitmap_words
 
 // A list is always shorter than a bitmap, which is how their bytes are told apart.
@@ -59,34 +115,131 @@ pub fn Seen.from_bytes(take bytes: List<u8>) -> Seen {
 }
 
 pub fn Seen.into_bytes(take self) -> List<u8> {
-  var bytes = List<u8>()
   match take self {
-    :many(bitmap) => bytes = bitmap
-    :few(pages) if pages.size <= max_few => bytes.put_le32s(pages, page => page)
-    :few(pages) => bytes.put_le32s(bitmap_of(pages), word => word)
+    :many(bitmap) => bitmap
+    :few(pages) if pages.size <= max_few => bytes_of(pages)
+    :few(pages) => bytes_of(bitmap_of(pages))
   }
+}
 
+// Putting earlier visits away for a later level neither loses nor adds one.
+pub proof fn seen_reads_back(seen: Seen, window: Window) {
+  require seen.is_valid(window)
+  claim if Seen.from_bytes(seen.into_bytes()) returns again {
+    again.is_valid(window) and every page: Page {
+      if window_of(page) == window { again.has(page) == seen.has(page) }
+    }
+  }
+}
+
+fn bytes_of(words: [u32]) -> List<u8> {
+  claim result.size == 4 * words.size
+  claim every i in 0..words.size { result.load_le32(4 * i) == words[i] }
+
+  var bytes = List<u8>()
+  bytes.put_le32s(words, word => word)
   bytes
 }
 
 fn bitmap_of(pages: [Page]) -> List<u32> {
+  claim result.size == bitmap_words
+  claim every page: Page {
+    has_mark(result, page) == any listed in pages { listed % window_pages == page % window_pages }
+  }
+
   var bitmap = List.filled(bitmap_words, u32(0))
-  for page in pages { mark(edit bitmap, page) }
+  proof zero_has_no_bits()
+  for at, page in pages {
+    invariant bitmap.size == bitmap_words
+    invariant every other: Page {
+      has_mark(bitmap, other) == any i in 0..at { pages[i] % window_pages == other % window_pages }
+    }
+
+    mark(edit bitmap, page)
+  }
+
   bitmap
 }
 
 // Takes sorted visits to different pages of its window. Those that it hasn't seen are added to
 // `fresh`, and it has seen them from then on.
 pub fn Seen.merge(edit self, visits: [Pair], edit fresh: List<Pair>) {
-  match edit self {
-    :few(pages) => { pages = merge_sorted(visits, pages, edit fresh) }
-    :many(bitmap) => for visit in visits {
-      (at, bit) = (4 * word_of(key_of(visit)), bit_of(key_of(visit)))
-      word = bitmap.load_le32(at)
-      if word & bit == 0 { fresh.push(visit) }
-      bitmap.store_le32(at, word | bit)
+  claim every window: Window {
+    if (old self).is_valid(window) and keys_rise(visits) and are_in_window(visits, window) {
+      fresh == old fresh + visits.filter(visit => not (old self).has(key_of(visit)))
+        and @is_valid(window)
+        and every page: Page {
+          if window_of(page) == window {
+            @has(page) == ((old self).has(page) or has_key(visits, page))
+          }
+        }
     }
   }
+
+  match edit self {
+    :few(pages) => { pages = merge_sorted(visits, pages, edit fresh) }
+    :many(bitmap) => merge_marked(visits, edit bitmap, edit fresh)
+  }
+}
+
+// Adds to `fresh` each of the visits whose page isn't marked, and marks it.
+inline fn merge_marked(visits: [Pair], edit bitmap: [u8], edit fresh: List<Pair>) {
+  spec are_distinct = every j in 0..visits.size {
+    every i in 0..j {
+      key_of(visits[i]) % window_pages != key_of(visits[j]) % window_pages
+    }
+  }
+
+  claim if bitmap.size == bitmap_bytes and are_distinct {
+    fresh == old fresh + visits.filter(visit => not bytes_have_mark(old bitmap, key_of(visit)))
+  }
+
+  claim if bitmap.size == bitmap_bytes {
+    every page: Page {
+      bytes_have_mark(bitmap, page)
+        == (bytes_have_mark(old bitmap, page)
+          or any visit in visits { key_of(visit) % window_pages == page % window_pages })
+    }
+  }
+
+  for done, visit in visits {
+    invariant if bitmap.size == bitmap_bytes and are_distinct {
+      fresh
+        == old fresh
+          + visits[..done].filter(other => not bytes_have_mark(old bitmap, key_of(other)))
+    }
+
+    invariant if bitmap.size == bitmap_bytes {
+      every page: Page {
+        bytes_have_mark(bitmap, page)
+          == (bytes_have_mark(old bitmap, page)
+            or any i in 0..done { key_of(visits[i]) % window_pages == page % window_pages })
+      }
+    }
+
+    if mark_in_bytes(edit bitmap, key_of(visit)) { fresh.push(visit) }
+  }
+}
+
+// Returns true if the page wasn't marked before.
+inline fn mark_in_bytes(edit bitmap: [u8], page: Page) -> Bool {
+  claim if bitmap.size == bitmap_bytes {
+    result == not bytes_have_mark(old bitmap, page) and every other: Page {
+      bytes_have_mark(bitmap, other)
+        == (bytes_have_mark(old bitmap, other) or other % window_pages == page % window_pages)
+    }
+  }
+
+  (at, bit) = (4 * word_of(page), bit_of(page))
+  word = bitmap.load_le32(at)
+  proof bit_of_is_one_bit(word, page)
+  bitmap.store_le32(at, word | bit)
+  prove bitmap.load_le32(at) == word | bit
+  prove every i in 0..bitmap.size / 4 {
+    4 * i == at or bitmap.load_le32(4 * i) == (old bitmap).load_le32(4 * i)
+  }
+
+  word & bit == 0
 }
 
 // Adds to `fresh` each of the visits whose page hasn't been seen, and returns the pages of both.
@@ -180,11 +333,7 @@ pub fn Table.subtract(edit self, seen: Seen) -> Seen {
   }
 
   subtract_bitmap(edit @reached, edit bitmap)
-  if count_marks(bitmap) > max_few {
-    var bytes = List<u8>()
-    bytes.put_le32s(bitmap, word => word)
-    return :many(bytes)
-  }
+  if count_marks(bitmap) > max_few { return :many(bytes_of(bitmap)) }
 
   var pages = List<Page>()
   each_mark(bitmap, @window, page => pages.push(page))
