@@ -1,0 +1,134 @@
+part of windows
+
+// A bitmap has a bit for each page of a window. Narrower or wider words take more instructions.
+const bitmap_words = window_pages / 32
+const bitmap_bytes = 4 * bitmap_words
+
+// A bitmap doesn't say which window it's for, so this is also true of pages in the others.
+spec fn has_mark(bitmap: [u32], page: Page) -> Bool {
+  bitmap.size == bitmap_words and has_bit32(bitmap[page % window_pages / 32], page % 32)
+}
+
+spec fn bytes_have_mark(bitmap: [u8], page: Page) -> Bool {
+  bitmap.size == bitmap_bytes
+    and has_bit32(bitmap.load_le32(4 * (page % window_pages / 32)), page % 32)
+}
+
+fn word_of(page: Page) -> Int {
+  claim result == page % window_pages / 32
+
+  Int((page >> 5) & (bitmap_words - 1))
+}
+
+fn bit_of(page: Page) -> u32 { u32(1) << (page & 31) }
+
+inline fn mark(edit bitmap: [u32], page: Page) {
+  claim if bitmap.size == bitmap_words {
+    every other: Page {
+      has_mark(bitmap, other)
+        == (has_mark(old bitmap, other) or other % window_pages == page % window_pages)
+    }
+  }
+
+  proof if bitmap.size == bitmap_words { bit_of_is_one_bit(bitmap[word_of(page)], page) }
+  bitmap[word_of(page)] |= bit_of(page)
+}
+
+// Returns true if the page wasn't marked before.
+inline fn mark_in_bytes(edit bitmap: [u8], page: Page) -> Bool {
+  claim if bitmap.size == bitmap_bytes {
+    result == not bytes_have_mark(old bitmap, page) and every other: Page {
+      bytes_have_mark(bitmap, other)
+        == (bytes_have_mark(old bitmap, other) or other % window_pages == page % window_pages)
+    }
+  }
+
+  (at, bit) = (4 * word_of(page), bit_of(page))
+  word = bitmap.load_le32(at)
+  proof bit_of_is_one_bit(word, page)
+  bitmap.store_le32(at, word | bit)
+  prove bitmap.load_le32(at) == word | bit
+  prove every i in 0..bitmap.size / 4 {
+    4 * i == at or bitmap.load_le32(4 * i) == (old bitmap).load_le32(4 * i)
+  }
+
+  word & bit == 0
+}
+
+inline fn is_marked(bitmap: [u32], page: Page) -> Bool {
+  claim if bitmap.size == bitmap_words { result == has_mark(bitmap, page) }
+
+  proof if bitmap.size == bitmap_words { bit_of_is_one_bit(bitmap[word_of(page)], page) }
+  bitmap[word_of(page)] & bit_of(page) != 0
+}
+
+fn bitmap_of(pages: [Page]) -> List<u32> {
+  claim result.size == bitmap_words
+  claim every page: Page {
+    has_mark(result, page) == any listed in pages { listed % window_pages == page % window_pages }
+  }
+
+  var bitmap = List.filled(bitmap_words, u32(0))
+  proof zero_has_no_bits()
+  for at, page in pages {
+    invariant bitmap.size == bitmap_words
+    invariant every other: Page {
+      has_mark(bitmap, other) == any i in 0..at { pages[i] % window_pages == other % window_pages }
+    }
+
+    mark(edit bitmap, page)
+  }
+
+  bitmap
+}
+
+simd fn subtract_bitmap(edit reached: [u32], edit seen: [u32]) {
+  require reached.size == seen.size
+  claim every page: Page {
+    has_mark(reached, page) == (has_mark(old reached, page) and not has_mark(old seen, page))
+      and has_mark(seen, page) == (has_mark(old reached, page) or has_mark(old seen, page))
+  }
+
+  for i in 0..reached.size {
+    invariant every j in 0..i {
+      reached[j] == (old reached)[j] & ~(old seen)[j]
+        and seen[j] == (old reached)[j] | (old seen)[j]
+    }
+
+    invariant every j in i..reached.size {
+      reached[j] == (old reached)[j] and seen[j] == (old seen)[j]
+    }
+
+    (reached[i], seen[i]) = (reached[i] & ~seen[i], reached[i] | seen[i])
+  }
+
+  prove every i in 0..reached.size {
+    every k in 0..32 {
+      has_bit32(reached[i], k)
+          == (has_bit32((old reached)[i], k) and not has_bit32((old seen)[i], k))
+        and has_bit32(seen[i], k) == (has_bit32((old reached)[i], k) or has_bit32((old seen)[i], k))
+    }
+  } by {
+    bits_of_both((old reached)[i], (old seen)[i])
+  }
+}
+
+simd fn count_marks(bitmap: [u32]) -> Size {
+  require bitmap.size == bitmap_words
+
+  var count: Size = 0
+  for word in bitmap { count += word.count_ones() }
+  count
+}
+
+inline fn each_mark(bitmap: [u32], window: Window, use: fn(Page)) {
+  require bitmap.size == bitmap_words
+
+  for at in 0..bitmap_words by 2 {
+    var bits = u64(bitmap[at]) | (u64(bitmap[at + 1]) << 32)
+    while bits != 0 {
+      use(u32(window * window_pages + 32 * at + bits.trailing_zeros()))
+      bits &= bits - 1
+    }
+  }
+}
