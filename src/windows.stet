@@ -4,6 +4,7 @@
 // one are sorted by comparing them, and many by giving each page its own place in a table.
 part windows/bitmaps, windows/seen, windows/tables, windows/lemmas
 
+import masks
 import ./pairs { Page, Pair, has_key, key_of, keys_rise, pair, rises, value_of }
 
 const window_bits = 18

@@ -113,22 +113,60 @@ simd fn subtract_bitmap(edit reached: [u32], edit seen: [u32]) {
   }
 }
 
+// The marked pages whose offsets in the window are in `from..to`, in order.
+spec fn marks_in(bitmap: [u32], window: Window, from: Int, to: Int) -> [Page] {
+  require 0 <= from, to <= window_pages
+  decreases to - from
+  claim rises(result)
+  claim every page: Page {
+    result.has(page)
+      == (window_of(page) == window and from <= page % window_pages < to and has_mark(bitmap, page))
+  }
+
+  if to <= from { return [] }
+  page = u32(window * window_pages + to - 1)
+  marks_in(bitmap, window, from, to - 1) + if has_mark(bitmap, page) { [page] } else { [] }
+}
+
 simd fn count_marks(bitmap: [u32]) -> Size {
   require bitmap.size == bitmap_words
+  claim result == bitmap.sum(word => word.count_ones())
 
   var count: Size = 0
   for word in bitmap { count += word.count_ones() }
   count
 }
 
-inline fn each_mark(bitmap: [u32], window: Window, use: fn(Page)) {
-  require bitmap.size == bitmap_words
+// Returns the marked pages whose offsets in the window are in `from..to`.
+inline fn marked_pages(bitmap: [u32], window: Window, from: Size, to: Size) -> List<Page> {
+  require bitmap.size == bitmap_words, from <= to <= window_pages, from % 64 == 0, to % 64 == 0
+  claim result == marks_in(bitmap, window, from, to)
 
-  for at in 0..bitmap_words by 2 {
-    var bits = u64(bitmap[at]) | (u64(bitmap[at + 1]) << 32)
+  var pages = List<Page>()
+  pages.reserve_exact(max_few)
+  for at in from / 64..to / 64 {
+    invariant pages == marks_in(bitmap, window, from, 64 * at)
+
+    var bits = u64(bitmap[2 * at]) | (u64(bitmap[2 * at + 1]) << 32)
+    proof two_words(bitmap[2 * at], bitmap[2 * at + 1])
+    spec var done = 0
     while bits != 0 {
-      use(u32(window * window_pages + 32 * at + bits.trailing_zeros()))
-      bits &= bits - 1
+      invariant 0 <= done <= 64 and pages == marks_in(bitmap, window, from, 64 * at + done)
+      invariant every k in 0..64 {
+        has_bit(bits, k)
+          == (k >= done and has_mark(bitmap, u32(window * window_pages + 64 * at + k)))
+      }
+
+      bit = masks.first_set_bit(bits)
+      proof no_marks(bitmap, window, from, 64 * at + done, 64 * at + bit)
+      pages.push(u32(window * window_pages + 64 * at + bit))
+      bits = masks.clear_first_set_bit(bits)
+      spec done = bit + 1
     }
+
+    proof zero_has_no_bits()
+    proof no_marks(bitmap, window, from, 64 * at + done, 64 * at + 64)
   }
+
+  pages
 }

@@ -108,6 +108,14 @@ pub fn Table.subtract(edit self, seen: Seen) -> Seen {
     }
   }
 
+  claim if seen.is_valid(@window) {
+    result.is_valid(@window) and every page: Page {
+      if window_of(page) == @window {
+        result.has(page) == (seen.has(page) or (old self).holds(page))
+      }
+    }
+  }
+
   var bitmap = match seen {
     :few(pages) => bitmap_of(pages)
     :many(bytes) => bytes.load_le32s(word => word)
@@ -115,13 +123,22 @@ pub fn Table.subtract(edit self, seen: Seen) -> Seen {
 
   subtract_bitmap(edit @reached, edit bitmap)
   if count_marks(bitmap) > max_few { return :many(bytes_of(bitmap)) }
-
-  var pages = List<Page>()
-  each_mark(bitmap, @window, page => pages.push(page))
-  :few(pages)
+  :few(marked_pages(bitmap, @window, 0, window_pages))
 }
 
-pub fn Table.size(self) -> Size { count_marks(@reached) }
+pub spec fn Table.pages(self) -> [Page] {
+  claim rises(result)
+  claim every page: Page { result.has(page) == @holds(page) }
+
+  marks_in(@reached, @window, 0, window_pages)
+}
+
+pub fn Table.size(self) -> Size {
+  claim result == @pages().size
+
+  proof marks_of_words(@reached, @window, bitmap_words)
+  count_marks(@reached)
+}
 
 pub inline fn Table.has(self, page: Page) -> Bool {
   claim result == @holds(page)
@@ -171,16 +188,31 @@ pub fn Table.visit_to(self, page: Page) -> Pair {
   pair(page, @vias[offset_of(page)])
 }
 
-// Passes `use` all its visits in order, a few thousand at a time. It has to keep vias.
-pub inline fn Table.each_batch(self, use: fn([Pair])) {
-  var visits = List<Pair>()
-  each_mark(@reached, @window, page => {
-    visits.push(@visit_to(page))
-    if visits.size == 2048 {
-      use(visits)
-      visits.clear()
-    }
-  })
+// Its visits are listed a few thousand at a time, so that they stay in the processor's cache.
+const batch_pages = 4096
+pub const batch_count = window_pages / batch_pages
 
-  use(visits)
+// The pages of the batches before this one.
+pub spec fn Table.pages_before(self, number: Int) -> [Page] {
+  require 0 <= number <= batch_count
+  claim if number == 0 { result == [] }
+  claim if number == batch_count { result == @pages() }
+
+  marks_in(@reached, @window, 0, number * batch_pages)
+}
+
+// Returns some of its visits. It has to keep vias.
+pub fn Table.batch(self, number: Size) -> List<Pair> {
+  require number < batch_count
+  claim @pages_before(number + 1) == @pages_before(number) + result.map(visit => key_of(visit))
+  claim every visit in result { visit == @visit_to(key_of(visit)) }
+
+  from = number * batch_pages
+  proof marks_join(@reached, @window, 0, from, from + batch_pages)
+  marked_pages(@reached, @window, from, from + batch_pages).map(page => @visit_to(page))
+}
+
+// Passes `use` all its visits in order. It has to keep vias.
+pub inline fn Table.each_batch(self, use: fn([Pair])) {
+  for number in 0..batch_count { use(@batch(number)) }
 }
