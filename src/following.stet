@@ -6,6 +6,7 @@ import ./jobs
 import ./links { Links }
 import ./pairs { Page, Pair, key_of, pair }
 import ./scratch { Kept }
+import ./sections { Step }
 import ./segments { Fence, Layout, Segment }
 import ./windows { Window, first_page_of, window_count, window_of }
 
@@ -23,16 +24,14 @@ const block_cost = 128
 // Fences stay in memory, so small windows share them.
 const least_fenced_bytes = 2048
 
-data Step { block: Block, is_wanted: Bool }
-
 const step_bytes = 16
 
-fn Step.encode(self, edit bytes: List<u8>) {
-  bytes.put_le64(@block.entry)
-  bytes.put_le64(u64(2 * @block.at + Int(@is_wanted)))
+fn encode_step(step: Step, edit bytes: List<u8>) {
+  bytes.put_le64(step.block.entry)
+  bytes.put_le64(u64(2 * step.block.at + Int(step.is_wanted)))
 }
 
-fn Step.decode(bytes: [u8]) -> Step {
+fn decode_step(bytes: [u8]) -> Step {
   rest = bytes.load_le64(8)
   Step { block: Block { entry: bytes.load_le64(0), at: Int(rest / 2) }, is_wanted: rest % 2 == 1 }
 }
@@ -47,7 +46,7 @@ fn cost(links: Size, step_list_bytes: Size) -> Size {
 fn Batch.cost(self) -> Size { cost(@links, @steps.size) }
 
 fn Batch.into_steps(take self) -> List<Step> {
-  (take @steps).into_bytes().chunks(step_bytes).map(bytes => Step.decode(bytes))
+  (take @steps).into_bytes().chunks(step_bytes).map(bytes => decode_step(bytes))
 }
 
 // Collects the blocks that a job has selected.
@@ -63,10 +62,10 @@ type OpenBatch { is_dense: Bool, steps: List<u8> = [], links: Size = 0 }
 
 pub fn Plan.new(job: Int, sizes: Sizes) -> Plan { Plan { job, batch_cost: sizes.usual_job / 4 } }
 
-pub fn Plan.add(edit self, block: Block, is_wanted: Bool) {
-  edit open = if is_wanted and block.window() is not none { @dense } else { @others }
-  Step { block, is_wanted }.encode(edit open.steps)
-  if is_wanted { open.links += block.links() }
+pub fn Plan.add(edit self, step: Step) {
+  edit open = if step.is_wanted and step.block.window() is not none { @dense } else { @others }
+  encode_step(step, edit open.steps)
+  if step.is_wanted { open.links += step.block.links() }
   if cost(open.links, open.steps.size) >= @batch_cost { open.close(@job, edit @batches) }
 }
 

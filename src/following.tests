@@ -1,8 +1,8 @@
 import system { FakeDisk }
-import ./links { Range }
 import ./pairs { value_of }
-import ./samples { Few, SmallSizes, sorted_pairs }
+import ./samples { Few, SmallSizes, frontier_of, sorted_pairs }
 import ./scratch { Scratch }
+import ./sections { Range }
 import ./windows { last_page_of }
 
 with Fs, Disk, FileInfo, FileControl = FakeDisk.new()
@@ -39,13 +39,8 @@ test "each link of a wanted block becomes a visit in its page's window" (
   with Scratch = scratch.shelves("/tmp", small.memory) {
     var plan = Plan.new(0, small.sizes())
     everything = Range { first: 0, last: u32.max_value() }
-    _ = opened.select(
-      everything,
-      :everything,
-      page => page,
-      page => page % 2 == 1,
-      (block, is_wanted) => plan.add(block, is_wanted),
-    )
+    frontier = frontier_of(all_links.map(key_of).filter(page => page % 2 == 1))
+    _ = opened.select(everything, :everything, frontier, step => plan.add(step))
     reached = follow(opened, plan.finish(), layout, small.sizes())
     by_window = expected.group_by(visit => window_of(key_of(visit)))
     expect reached.windows.size == by_window.size
@@ -61,13 +56,8 @@ test "dense blocks are left for their windows, up to a limit" {
   opened = small.format.index_of(List.filled_by(5, i => pair(1, u32(i))))
   with Scratch = scratch.shelves("/tmp", 0) {
     var plan = Plan.new(0, small.sizes())
-    _ = opened.select(
-      Range { first: 1, last: 1 },
-      :skip_blocks,
-      page => page,
-      _ => true,
-      (block, _) => plan.add(block, true),
-    )
+    range = Range { first: 1, last: 1 }
+    _ = opened.select(range, :skip_blocks, frontier_of([1]), step => plan.add(step))
     reached = follow(opened, plan.finish(), :pairs, small.sizes())
     expect reached.share_of(0).blocks.size == 3
     expect reached.visits_in(opened, 0, :pairs) == List.filled_by(5, i => pair(u32(i), 1))

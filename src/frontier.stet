@@ -29,6 +29,14 @@ pub inline fn Frontier.has(self, page: Page, edit passed: Size) -> Bool {
   }
 }
 
+// What `passed` can start at, if no page that's asked about will be below this one.
+pub fn Frontier.passed_before(self, page: Page) -> Size {
+  match self {
+    :table(_) => 0
+    :sorted(visits) => position_of(visits, page)
+  }
+}
+
 // Takes one of its pages.
 pub fn Frontier.visit_to(self, page: Page) -> Pair {
   match self {

@@ -14,6 +14,7 @@ import io
 import ./blocks { Block, Encoded, Shape }
 import ./pairs { Page }
 import ./scratch { Damaged }
+import ./sections { Section }
 
 pub const magic = "ripple/2"
 pub const trailer_bytes = 24
@@ -134,51 +135,16 @@ pub fn open(file: io.File, file_size: Size, trailer: [u8]) -> Index {
   Index { section_size, ends, last_keys: items.map(item => item.load_le32(8)), blocks }
 }
 
-// Passes `use` the blocks of a section whose templates pass the test.
-pub inline fn Index.each_block<E>(
-  self,
-  file: io.File,
-  section: Size,
-  test: fn(Page) -> Bool,
-  use: fn(Block) fails E,
-) {
-  count = min(@section_size, @blocks - section * @section_size)
-  start = Size.of(@ends[section] - 8 * count - 4) else fail Damaged { name: file.name }
-  bytes = file.read_exact(start, 8 * count + 4) else fail Damaged { name: file.name }
-  if bytes.load_le32(8 * count) != crc.crc32c(u32.wrap(section), bytes[..8 * count]) {
+pub fn Index.section(self, file: io.File, number: Size) -> Section {
+  count = min(@section_size, @blocks - number * @section_size)
+  start = Size.of(@ends[number] - 8 * count - 4) else fail Damaged { name: file.name }
+  var entries = file.read_exact(start, 8 * count + 4) else fail Damaged { name: file.name }
+  if entries.load_le32(8 * count) != crc.crc32c(u32.wrap(number), entries[..8 * count]) {
     fail Damaged { name: file.name }
   }
 
-  // Most blocks are passed over, so their sizes are only added up when one isn't.
-  var at = if section == 0 { 0 } else { @ends[section - 1] }, passed: Size = 0
-  while find_entry(bytes[..8 * count], passed, test) is some(number) {
-    block = Block {
-      entry: bytes.load_le64(8 * number),
-      at: at + total_size(bytes[8 * passed..8 * number]),
-    }
-
-    use(block)
-    (at, passed) = (block.at + block.size(), number + 1)
-  }
-}
-
-inline fn find_entry(entries: [u8], from: Size, test: fn(Page) -> Bool) -> Size? {
-  for number in from..entries.size / 8 {
-    if test(Block { entry: entries.load_le64(8 * number), at: 0 }.template()) { return number }
-  }
-
-  none
-}
-
-simd fn total_size(entries: [u8]) -> Size {
-  require entries.size <= 8 << 16
-
-  var total: Size = 0
-  for number in 0..entries.size / 8 {
-    total += Block { entry: entries.load_le64(8 * number), at: 0 }.size()
-  }
-
-  total
+  entries.truncate(8 * count)
+  Section { entries, start: if number == 0 { 0 } else { @ends[number - 1] } }
 }
 
 // Copying this many bytes that aren't needed takes about as long as starting another read.

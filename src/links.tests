@@ -1,22 +1,16 @@
 import system { FakeDisk }
 import ./pairs { Pair, key_of, pair }
-import ./samples { Few, SmallFormat, links_in, page, read_links, sorted_pairs }
+import ./samples { Few, SmallFormat, frontier_of, links_in, page, read_links, sorted_pairs }
 
 with Fs, Disk, FileInfo, FileControl = FakeDisk.new()
 
 // Returns the links of the blocks that are wanted, and of the others that are read.
 fn Links.merged(self, range: Range, scan: Scan, frontier: [Page]) -> (List<Pair>, List<Pair>) {
   var wanted = List<Pair>(), others = List<Pair>()
-  _ = @select(
-    range,
-    scan,
-    lowest => frontier.filter(each_page => each_page >= lowest).min(),
-    template => frontier.has(template),
-    (block, is_wanted) => @read([block], (_, pages) => {
-      edit found = if is_wanted { wanted } else { others }
-      found.extend(pages.map(each_page => pair(block.template(), each_page)))
-    }),
-  )
+  _ = @select(range, scan, frontier_of(frontier), step => @read([step.block], (_, pages) => {
+    edit found = if step.is_wanted { wanted } else { others }
+    found.extend(pages.map(each_page => pair(step.block.template(), each_page)))
+  }))
 
   (wanted, others)
 }

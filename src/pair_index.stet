@@ -16,6 +16,7 @@ import ./blocks { Block, entry, link_limit }
 import ./index { SectionSize, trailer_bytes }
 import ./pairs { Page, key_of }
 import ./scratch { Damaged }
+import ./sections { Section }
 
 pub const magic = "ripple/1"
 
@@ -61,28 +62,19 @@ fn PairIndex.read_section(self, file: io.File, section: Size) -> List<u8> {
   bytes
 }
 
-pub inline fn PairIndex.each_block<E>(
-  self,
-  file: io.File,
-  section: Size,
-  test: fn(Page) -> Bool,
-  use: fn(Block) fails E,
-) {
-  pairs = @read_section(file, section)
-  var from: Size = 0
+pub fn PairIndex.section(self, file: io.File, number: Size) -> Section {
+  pairs = @read_section(file, number)
+  var entries = List<u8>(), from: Size = 0
   while from < pairs.size {
     template = key_of(pairs.load_le64(from))
     var to = from + 8
     end = min(from + 8 * link_limit, pairs.size)
     while to < end and key_of(pairs.load_le64(to)) == template { to += 8 }
-    block = Block {
-      entry: entry(template, (to - from) / 8, 4, none),
-      at: section * @section_bytes() + from,
-    }
-
-    if test(template) { use(block) }
+    entries.put_le64(entry(template, (to - from) / 8, 4, none))
     from = to
   }
+
+  Section { entries, start: number * @section_bytes(), holds_pairs: true }
 }
 
 // Passes `use` each block's position in `blocks`, and the pages that include its template.

@@ -4,7 +4,9 @@ import io
 import ./pairs { Duplicates, Page, Pair, key_of, pair, value_of }
 import ./blocks { Shape }
 import ./index
-import ./links { Links, Range }
+import ./frontier { Frontier }
+import ./links { Links }
+import ./sections { Range }
 import ./following { Sizes }
 
 // With so few page numbers, generated pairs often share one.
@@ -90,18 +92,14 @@ pub fn links_in(path: Path) -> List<Pair> { read_links(links.open(path)) }
 pub fn read_links(opened: Links) -> List<Pair> {
   var found = List<Pair>()
   whole = Range { first: 0, last: u32.max_value() }
-  _ = opened.select(
-    whole,
-    :everything,
-    lowest => lowest,
-    _ => true,
-    (block, _) => {
-      opened.read(
-        [block],
-        (_, pages) => found.extend(pages.map(user => pair(block.template(), user))),
-      )
-    },
-  )
+  _ = opened.select(whole, :everything, frontier_of([]), step => {
+    template = step.block.template()
+    opened.read([step.block], (_, pages) => found.extend(pages.map(user => pair(template, user))))
+  })
 
   found
+}
+
+pub fn frontier_of(pages: [Page]) -> Frontier {
+  :sorted(Set.of(pages).keys().sorted().map(number => pair(number, 0)))
 }

@@ -8,11 +8,12 @@ import sorted/numbers
 import ./following { Batch, Plan, Reached, Sizes }
 import ./frontier { Frontier }
 import ./jobs
-import ./links { Links, Range, Scan }
+import ./links { Links }
 import ./output
 import ./pairs { Page, Pair, keep_lowest, key_of, pair, value_of }
 import ./report
 import ./scratch { Kept }
+import ./sections { Range, Scan }
 import ./segments { Layout }
 import ./trail { Trail }
 import ./windows { Seen, Table, Window, first_page_of, last_page_of, window_of }
@@ -150,20 +151,14 @@ fn Level.sift(self, number: Size, take job: Job, sizes: Sizes) -> Sifted {
     :sorted(fresh)
   }
 
-  var plan = Plan.new(number, sizes), trail = List<Pair>(), passed: Size = 0
-  blocks = @links.select(
-    range,
-    @query.scan,
-    page => frontier.first_from(page),
-    page => frontier.has(page, edit passed),
-    (block, is_wanted) => {
-      plan.add(block, is_wanted)
-      if is_wanted and not @asked.is_empty() {
-        visit = frontier.visit_to(block.template())
-        if trail.last() != visit { trail.push(visit) }
-      }
-    },
-  )
+  var plan = Plan.new(number, sizes), trail = List<Pair>()
+  blocks = @links.select(range, @query.scan, frontier, step => {
+    plan.add(step)
+    if step.is_wanted and not @asked.is_empty() {
+      visit = frontier.visit_to(step.block.template())
+      if trail.last() != visit { trail.push(visit) }
+    }
+  })
 
   for page in @asked[@asked.partition_point(page => page < range.first)..] {
     if page > range.last { break }
