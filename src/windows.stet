@@ -2,7 +2,7 @@
 //
 // A window is a range of page numbers that's small enough for the processor's cache. Few visits in
 // one are sorted by comparing them, and many by giving each page its own place in a table.
-part windows/bitmaps, windows/seen, windows/tables, windows/lemmas
+part windows/bitmaps, windows/seen, windows/tables, proofs/windows
 
 import masks
 import ./pairs { Page, Pair, has_key, key_of, keys_rise, pair, rises, value_of }
