@@ -1,25 +1,72 @@
-import ./pairs { Page, Pair, key_of }
+import ./pairs { Page, Pair, has_key, key_of, keys_rise, rises }
 import ./windows { Table }
 
 // A job's part of the frontier: a visit to each page that's first reached at this level.
 pub type Frontier = table(Table) | sorted(List<Pair>)
 
+pub spec fn Frontier.is_valid(self) -> Bool {
+  match self {
+    :table(_) => true
+    :sorted(visits) => keys_rise(visits)
+  }
+}
+
+pub spec fn Frontier.holds(self, page: Page) -> Bool {
+  match self {
+    :table(table) => table.holds(page)
+    :sorted(visits) => has_key(visits, page)
+  }
+}
+
+// Each of its pages once, in order.
+pub spec fn Frontier.pages(self) -> [Page] {
+  claim if @is_valid() { rises(result) }
+  claim every page: Page { result.has(page) == @holds(page) }
+
+  match self {
+    :table(table) => table.pages()
+    :sorted(visits) => visits.map(visit => key_of(visit))
+  }
+}
+
 pub fn Frontier.size(self) -> Size {
+  claim result == @pages().size
+
   match self {
     :table(table) => table.size()
     :sorted(visits) => visits.size
   }
 }
 
+// Returns its lowest page that isn't below `page`.
 pub fn Frontier.first_from(self, page: Page) -> Page? {
+  claim if @is_valid() and result is some(first) { first >= page and @holds(first) }
+  claim if @is_valid() {
+    every other: Page {
+      if other >= page and @holds(other) { result is some(first) and first <= other }
+    }
+  }
+
   match self {
     :table(table) => table.first_from(page)
     :sorted(visits) => key_of(try visits.get(position_of(visits, page)))
   }
 }
 
+// The visits that have been passed are all below the page, so it can still be asked about.
+pub spec fn Frontier.can_ask(self, passed: Int, page: Page) -> Bool {
+  match self {
+    :table(_) => true
+    :sorted(visits) => passed <= visits.size and every i in 0..passed { key_of(visits[i]) < page }
+  }
+}
+
 // The pages that are asked about mustn't fall. `passed` counts the visits below the last of them.
 pub inline fn Frontier.has(self, page: Page, edit passed: Size) -> Bool {
+  claim if @is_valid() and @can_ask(old passed, page) {
+    result == @holds(page) and @can_ask(passed, page)
+  }
+
   match self {
     :table(table) => table.has(page)
     :sorted(visits) => {
@@ -31,6 +78,8 @@ pub inline fn Frontier.has(self, page: Page, edit passed: Size) -> Bool {
 
 // What `passed` can start at, if no page that's asked about will be below this one.
 pub fn Frontier.passed_before(self, page: Page) -> Size {
+  claim if @is_valid() { @can_ask(result, page) }
+
   match self {
     :table(_) => 0
     :sorted(visits) => position_of(visits, page)
@@ -39,6 +88,13 @@ pub fn Frontier.passed_before(self, page: Page) -> Size {
 
 // Takes one of its pages.
 pub fn Frontier.visit_to(self, page: Page) -> Pair {
+  claim if @is_valid() and @holds(page) {
+    key_of(result) == page and match self {
+      :table(table) => result == table.visit_to(page)
+      :sorted(visits) => visits.has(result)
+    }
+  }
+
   match self {
     :table(table) => table.visit_to(page)
     :sorted(visits) => visits[position_of(visits, page)]
@@ -53,5 +109,10 @@ pub inline fn Frontier.each_batch(self, use: fn([Pair])) {
 }
 
 fn position_of(visits: [Pair], page: Page) -> Size {
+  claim result <= visits.size
+  claim if keys_rise(visits) {
+    every i in 0..visits.size { (i < result) == (key_of(visits[i]) < page) }
+  }
+
   visits.partition_point(visit => key_of(visit) < page)
 }
