@@ -1,6 +1,7 @@
 // Sorts links in memory. It's quickest when they were listed in page order, and otherwise falls
 // back on comparing whole pairs.
 import sorted/numbers
+import ./counting { are_below, are_next_places, item_at, place_of, start_of }
 import ./pairs { Page, Pair, keep_lowest, key_of, pair, value_of }
 
 // With more buckets than this, filling them misses the cache.
@@ -90,16 +91,96 @@ inline fn distribute(
   bucket_of: fn(Pair) -> Int,
   kept: fn(Pair) -> u32,
 ) -> (List<u32>, List<u32>) {
+  claim result.0.size == links.size and result.1.size == buckets
+  claim every bucket in 0..buckets {
+    start_in(result.1, bucket) <= result.1[bucket] <= result.0.size
+  }
+
+  // Each link is in its own bucket, and nothing else is in any.
+  claim every link in links {
+    0 <= bucket_of(link) < buckets
+      and bucket_in(result.0, result.1, bucket_of(link)).has(kept(link))
+  }
+
+  claim every bucket in 0..buckets {
+    every item in bucket_in(result.0, result.1, bucket) {
+      any link in links { bucket_of(link) == bucket and kept(link) == item }
+    }
+  }
+
   var places = List.filled(buckets, u32(0)), items = List.filled(links.size, u32(0)), end: u32 = 0
-  for link in links { places[bucket_of(link)] += 1 }
-  for edit place in places { (place, end) = (end, end + place) }
-  for link in links {
+  spec var keys: [Int] = []
+  for at, link in links {
+    invariant keys.size == at and are_below(keys, buckets) and places.size == buckets
+    invariant every i in 0..at { keys[i] == bucket_of(links[i]) }
+    invariant every key in 0..buckets { places[key] == keys.count_of(key) }
+
+    bucket = bucket_of(link)
+    places[bucket] += 1
+    spec keys = keys + [bucket]
+  }
+
+  proof counting.starts_span_all(keys, buckets)
+  for at, edit place in places {
+    invariant end == start_of(keys, at)
+    invariant every key in 0..buckets {
+      places[key] == if key < at { start_of(keys, key) } else { keys.count_of(key) }
+    }
+
+    proof counting.next_start(keys, at)
+    (place, end) = (end, end + place)
+  }
+
+  for at, link in links {
+    invariant are_next_places(places, keys, at)
+      and places.size == buckets
+      and items.size == links.size
+    invariant every i in 0..at {
+      0 <= place_of(keys, i) < items.size and items[place_of(keys, i)] == kept(links[i])
+    }
+
+    proof counting.place_is_free(keys, at)
+    prove keys[..at + 1] == keys[..at] + [keys[at]]
     edit place = places[bucket_of(link)]
     items[place] = kept(link)
     place += 1
   }
 
+  prove every key in 0..buckets { places[key] == start_of(keys, key + 1) } by {
+    counting.next_start(keys, key)
+  }
+
+  prove every key in 0..buckets { start_in(places, key) == start_of(keys, key) <= places[key] } by {
+    counting.next_start(keys, key)
+  }
+
+  prove every i in 0..links.size { bucket_in(items, places, keys[i]).has(kept(links[i])) } by {
+    counting.place_is_with_its_key(keys, i)
+    prove bucket_in(items, places, keys[i])[place_of(keys, i) - start_of(keys, keys[i])]
+      == kept(links[i])
+  }
+
+  prove every key in 0..buckets {
+    every place in start_of(keys, key)..start_of(keys, key + 1) {
+      keys[item_at(keys, place)] == key and kept(links[item_at(keys, place)]) == items[place]
+    }
+  } by {
+    counting.key_at(keys, place, key)
+  }
+
   (items, places)
+}
+
+spec fn start_in(ends: [u32], bucket: Int) -> Int {
+  if 0 < bucket <= ends.size { ends[bucket - 1] } else { 0 }
+}
+
+spec fn bucket_in(items: [u32], ends: [u32], bucket: Int) -> [u32] {
+  if 0 <= bucket < ends.size and start_in(ends, bucket) <= ends[bucket] <= items.size {
+    items[start_in(ends, bucket)..ends[bucket]]
+  } else {
+    []
+  }
 }
 
 // The pages that include each template, in order and without duplicates.
