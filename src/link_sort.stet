@@ -1,18 +1,36 @@
 // Sorts links in memory. It's quickest when they were listed in page order, and otherwise falls
 // back on comparing whole pairs.
+part proofs/link_sort
+
 import sorted/numbers
 import ./counting { are_below, are_next_places, item_at, place_of, start_of }
-import ./pairs { Page, Pair, keep_lowest, key_of, pair, value_of }
+import ./pairs { Page, Pair, keep_lowest, key_of, pair, rises, value_of }
 
 // With more buckets than this, filling them misses the cache.
 const max_bucket_bits = 11
+
+// `sorted` has each of the links once, in order, and nothing else.
+pub spec fn is_sort_of(sorted: [Pair], links: [Pair]) -> Bool {
+  (every j in 0..sorted.size {
+    every i in 0..j { sorted[i] < sorted[j] }
+  })
+    and (every link in sorted { links.has(link) })
+    and every link in links { sorted.has(link) }
+}
+
+// The same, for pages.
+spec fn is_set_of(sorted: [u32], items: [u32]) -> Bool {
+  rises(sorted)
+    and (every item in sorted { items.has(item) })
+    and every item in items { sorted.has(item) }
+}
 
 // Moves the different links to the front, in order, and returns how many there are.
 //
 // A batch of a list in page order has a narrow range of pages. So once it's in buckets by its
 // templates' highest bits, the rest of a link fits in 32 bits, which sort twice as fast.
 pub simd fn sort(edit links: [Pair]) -> Size {
-  tested claim links[..result] == Set.of((old links).sorted()).keys()
+  claim result <= links.size and is_sort_of(links[..result], old links)
 
   if links.is_empty() { return 0 }
   (keys, pages) = extents(links)
@@ -26,6 +44,8 @@ pub simd fn sort(edit links: [Pair]) -> Size {
   low_bits = keys.bits - bucket_bits
   low_mask = (u64(1) << low_bits) - 1
   lowest = pair(keys.lowest, pages.lowest)
+  spec split = Split { lowest, low_bits, page_bits: pages.bits }
+  prove every link in links { split.fits(link) } by { split.is_within_extents(link) }
   var (rests, ends) = distribute(
     links,
     1 << bucket_bits,
@@ -33,18 +53,47 @@ pub simd fn sort(edit links: [Pair]) -> Size {
     link => u32.wrap((((link - lowest) >> 32) & low_mask) <<% pages.bits) | u32.wrap(link - lowest),
   )
 
+  spec unsorted = rests
+  prove every link in links {
+    split.bucket_of(link) == Int((link >> 32) - u64(keys.lowest)) >> low_bits
+  }
+
+  prove every link in links { 0 <= split.bucket_of(link) < ends.size }
+  prove every bucket in 0..ends.size {
+    split.is_bucket(links, bucket, bucket_in(rests, ends, bucket))
+  }
+
   var start: Size = 0, kept: Size = 0
   for bucket, end in ends {
+    invariant kept <= start and start == start_in(ends, bucket) and rests.size == links.size
+    invariant every at in start..rests.size { rests[at] == unsorted[at] }
+    invariant split.is_sorted_below(old links, bucket, links[..kept])
+
+    spec done = links[..kept]
+    prove rests[start..end] == bucket_in(unsorted, ends, bucket)
+    prove split.is_bucket(old links, bucket, rests[start..end])
+    proof if end == start { split.adds_bucket(old links, bucket, done, [], []) }
     if end == start { continue }
     edit own = rests[start..end]
     numbers.sort_u32s(edit own)
+    spec in_order = own
+    prove split.is_bucket(old links, bucket, own) by {
+      split.same_rests(old links, bucket, bucket_in(unsorted, ends, bucket), own)
+    }
+
     count = drop_repeats(edit own)
+    prove split.is_bucket(old links, bucket, own[..count]) by {
+      split.same_rests(old links, bucket, in_order, own[..count])
+    }
+
     unpack(
       own[..count],
       lowest + ((u64(bucket) << low_bits) << 32),
       pages.bits,
       edit links[kept..kept + count],
     )
+    proof split.adds_bucket(old links, bucket, done, own[..count], links[kept..kept + count])
+    prove links[..kept + count] == done + links[kept..kept + count]
     (start, kept) = (end, kept + count)
   }
 
@@ -54,15 +103,22 @@ pub simd fn sort(edit links: [Pair]) -> Size {
 // Some page numbers are all at least `lowest`, and exceed it by a number of this many bits.
 data Extent { lowest: Page, bits: Int where 0 <= it <= 32 }
 
+spec fn Extent.has(self, page: Page) -> Bool { 0 <= page - @lowest < 1 << @bits }
+
 // Returns the extent of the templates, and that of the pages.
 inline fn extents(links: [Pair]) -> (Extent, Extent) {
   require not links.is_empty()
+  claim every link in links { result.0.has(key_of(link)) and result.1.has(value_of(link)) }
 
   var first_key = u32.max_value()
   var last_key: Page = 0
   var first_page = u32.max_value()
   var last_page: Page = 0
-  for link in links {
+  for at, link in links {
+    invariant every i in 0..at {
+      first_key <= key_of(links[i]) <= last_key and first_page <= value_of(links[i]) <= last_page
+    }
+
     first_key = min(first_key, key_of(link))
     last_key = max(last_key, key_of(link))
     first_page = min(first_page, value_of(link))
@@ -77,6 +133,7 @@ inline fn extents(links: [Pair]) -> (Extent, Extent) {
 
 inline fn unpack(rests: [u32], lowest: Pair, page_bits: Int, edit links: [Pair]) {
   require rests.size == links.size, 0 <= page_bits <= 32
+  claim every i in 0..links.size { links[i] == lowest + spread(rests[i], page_bits) }
 
   page_mask = (u64(1) << page_bits) - 1
   for i in 0..links.size {
@@ -215,16 +272,30 @@ inline fn put_in_order(edit pages: [Page]) -> Size {
 
 // It doesn't stop early, so that it's vectorized.
 inline fn is_rising(items: [u32]) -> Bool {
+  claim result == rises(items)
+
   var faults: u32 = 0
-  for at in 1..items.size { faults |= u32(items[at - 1] >= items[at]) }
+  for at in 1..items.size {
+    invariant (faults == 0) == rises(items.first_items(at))
+
+    faults |= u32(items[at - 1] >= items[at])
+  }
+
   faults == 0
 }
 
 // Moves the different items of a sorted slice to the front, and returns how many there are.
 inline fn drop_repeats(edit items: [u32]) -> Size {
+  claim result <= items.size
+  claim if (old items).is_sorted() { is_set_of(items[..result], old items) }
+
   if is_rising(items) { return items.size }
   var previous = items[0], kept: Size = 1
   for at in 1..items.size {
+    invariant 1 <= kept <= at and previous == items[kept - 1] and previous == (old items)[at - 1]
+    invariant every i in at..items.size { items[i] == (old items)[i] }
+    invariant if (old items).is_sorted() { is_set_of(items[..kept], (old items)[..at]) }
+
     item = items[at]
     items[kept] = item
     kept += Int(item != previous)

@@ -1,0 +1,149 @@
+part of link_sort
+
+// How `sort` splits a link into its bucket and the rest.
+spec data Split {
+  lowest: Pair,
+  low_bits: Int where 0 <= it <= 32,
+  page_bits: Int where 0 <= it <= 32,
+}
+
+spec fn Split.fits(self, link: Pair) -> Bool {
+  link >= @lowest
+    and @low_bits + @page_bits <= 32
+    and u64(value_of(link -% @lowest)) >> @page_bits == 0
+    and key_of(link -% @lowest) == key_of(link) - key_of(@lowest)
+}
+
+spec fn Split.bucket_of(self, link: Pair) -> Int { Int(((link -% @lowest) >> 32) >> @low_bits) }
+
+spec fn Split.rest_of(self, link: Pair) -> u32 { rest(link -% @lowest, @low_bits, @page_bits) }
+
+spec fn rest(offset: u64, low_bits: Int, page_bits: Int) -> u32 {
+  require 0 <= low_bits <= 32, 0 <= page_bits <= 32
+
+  u32.wrap(((offset >> 32) & ((u64(1) <<% low_bits) -% 1)) <<% page_bits) | u32.wrap(offset)
+}
+
+spec fn spread(rest: u32, page_bits: Int) -> u64 {
+  require 0 <= page_bits <= 32
+
+  ((u64(rest) >> page_bits) <<% 32) | (u64(rest) & ((u64(1) <<% page_bits) -% 1))
+}
+
+spec fn Split.link_of(self, bucket: Int, rest: u32) -> Int {
+  @lowest + ((bucket << @low_bits) << 32) + spread(rest, @page_bits)
+}
+
+// These are the rests of the links in that bucket, in any order.
+spec fn Split.is_bucket(self, links: [Pair], bucket: Int, rests: [u32]) -> Bool {
+  (every link in links { @bucket_of(link) != bucket or rests.has(@rest_of(link)) })
+    and every rest in rests {
+      any link in links { @bucket_of(link) == bucket and @rest_of(link) == rest }
+    }
+}
+
+// `sorted` is the sort of the links in the buckets before that one.
+spec fn Split.is_sorted_below(self, links: [Pair], bucket: Int, sorted: [Pair]) -> Bool {
+  (every j in 0..sorted.size {
+    every i in 0..j { sorted[i] < sorted[j] }
+  })
+    and (every link in sorted { links.has(link) and @bucket_of(link) < bucket })
+    and every link in links { @bucket_of(link) >= bucket or sorted.has(link) }
+}
+
+proof fn Split.is_within_extents(self, link: Pair) {
+  require @low_bits + @page_bits <= 32, key_of(link) >= key_of(@lowest)
+  require 0 <= value_of(link) - value_of(@lowest) < 1 << @page_bits
+  claim @fits(link)
+}
+
+proof fn halves_read_back(high: u64, low: u32, page_bits: Int) {
+  require 0 <= page_bits <= 32, high >> (32 - page_bits) == 0, u64(low) >> page_bits == 0
+  claim spread(u32.wrap(high <<% page_bits) | low, page_bits) == (high << 32) + low by {
+    cases page_bits
+  }
+}
+
+proof fn key_reads_back(key: u64, low_bits: Int, page_bits: Int) {
+  require 0 <= low_bits <= 32, 0 <= page_bits <= 32 - low_bits
+  claim key == ((key >> low_bits) << low_bits) + (key & ((u64(1) <<% low_bits) -% 1)) by {
+    cases low_bits
+  }
+
+  claim (key & ((u64(1) <<% low_bits) -% 1)) >> (32 - page_bits) == 0 by bits
+}
+
+proof fn spread_keeps_order(a: u32, b: u32, page_bits: Int) {
+  require 0 <= page_bits <= 32, a < b
+  claim spread(a, page_bits) < spread(b, page_bits) by { cases page_bits }
+}
+
+proof fn buckets_keep_order(a: u64, b: u64, low_bits: Int) {
+  require 0 <= low_bits <= 32
+  claim if (a >> 32) >> low_bits < (b >> 32) >> low_bits { a < b } by bits
+}
+
+proof fn Split.same_rests(self, links: [Pair], bucket: Int, rests: [u32], others: [u32]) {
+  require @is_bucket(links, bucket, rests)
+  require every rest in rests { others.has(rest) }
+  require every rest in others { rests.has(rest) }
+  claim @is_bucket(links, bucket, others)
+}
+
+proof fn Split.reads_back(self, link: Pair) {
+  require @fits(link)
+  claim @link_of(@bucket_of(link), @rest_of(link)) == link
+
+  offset = link -% @lowest
+  key_reads_back(offset >> 32, @low_bits, @page_bits)
+  halves_read_back((offset >> 32) & ((u64(1) <<% @low_bits) -% 1), u32.wrap(offset), @page_bits)
+}
+
+proof fn Split.keeps_order(self, a: Pair, b: Pair) {
+  require @fits(a), @fits(b)
+  claim if @bucket_of(a) < @bucket_of(b)
+      or (@bucket_of(a) == @bucket_of(b) and @rest_of(a) < @rest_of(b)) {
+    a < b
+  }
+
+  buckets_keep_order(a -% @lowest, b -% @lowest, @low_bits)
+  @reads_back(a)
+  @reads_back(b)
+  if @rest_of(a) < @rest_of(b) { spread_keeps_order(@rest_of(a), @rest_of(b), @page_bits) }
+}
+
+proof fn Split.adds_bucket(
+  self,
+  links: [Pair],
+  bucket: Int,
+  done: [Pair],
+  rests: [u32],
+  more: [Pair],
+) {
+  require every link in links { @fits(link) }
+  require @is_sorted_below(links, bucket, done), @is_bucket(links, bucket, rests), rises(rests)
+  require more.size == rests.size, every i in 0..more.size { more[i] == @link_of(bucket, rests[i]) }
+  claim @is_sorted_below(links, bucket + 1, done + more)
+
+  prove every link in links { @link_of(@bucket_of(link), @rest_of(link)) == link } by {
+    @reads_back(link)
+  }
+
+  prove every i in 0..more.size {
+    links.has(more[i]) and @bucket_of(more[i]) == bucket and @rest_of(more[i]) == rests[i]
+  }
+
+  prove every j in 0..more.size {
+    every i in 0..j { more[i] < more[j] }
+  } by {
+    @keeps_order(more[i], more[j])
+  }
+
+  prove every a in done {
+    every b in more { a < b }
+  } by {
+    @keeps_order(a, b)
+  }
+
+  prove every link in links { @bucket_of(link) != bucket or more.has(link) }
+}
