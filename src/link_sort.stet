@@ -244,19 +244,67 @@ spec fn bucket_in(items: [u32], ends: [u32], bucket: Int) -> [u32] {
 pub data Grouped { pages: List<Page> = [], groups: List<Group> = [] }
 pub data Group { template: Page, start: Size, end: Size }
 
+spec fn Group.pages_in(self, pages: [Page]) -> [Page] {
+  if @start <= @end <= pages.size { pages[@start..@end] } else { [] }
+}
+
+// The groups have each link whose template is below `limit` once, in order, and nothing else.
+spec fn are_groups_of(groups: [Group], pages: [Page], links: [Pair], limit: Int) -> Bool {
+  (every j in 0..groups.size {
+    every i in 0..j { groups[i].template < groups[j].template }
+  })
+    and (every own in groups { own.template < limit and own.is_group_of(pages, links) })
+    and every link in links {
+      key_of(link) >= limit or any own in groups { own.template == key_of(link) }
+    }
+}
+
+spec fn Group.is_group_of(self, pages: [Page], links: [Pair]) -> Bool {
+  @start < @end <= pages.size
+    and are_users_of(@pages_in(pages), @template, links)
+    and rises(@pages_in(pages))
+}
+
+// These are the pages that include the template, in any order.
+spec fn are_users_of(pages: [Page], template: Page, links: [Pair]) -> Bool {
+  (every page in pages { links.has(pair(template, page)) })
+    and every link in links { key_of(link) != template or pages.has(value_of(link)) }
+}
+
 // If each template's links are in order already, they only have to be brought together.
 pub simd fn group(edit links: [Pair]) -> Grouped {
+  claim are_groups_of(result.groups, result.pages, old links, 1 << 32)
+
   if links.is_empty() { return Grouped {} }
   (keys, _) = extents(links)
   if 1 << keys.bits > links.size { return group_by_sorting(edit links) }
 
   var (pages, ends) =
     distribute(links, 1 << keys.bits, link => Int(key_of(link) - keys.lowest), value_of)
+  spec unsorted = pages
+  prove every link in links { pair(key_of(link), value_of(link)) == link } by {
+    pairs.halves_make_a_pair(link)
+  }
+
   var groups = List<Group>(), start: Size = 0
   for offset, end in ends {
+    invariant start == start_in(ends, offset) and pages.size == unsorted.size
+    invariant every at in start..pages.size { pages[at] == unsorted[at] }
+    invariant every own in groups { own.end <= start }
+    invariant are_groups_of(groups, pages, links, keys.lowest + offset)
+
+    prove pages[start..end] == bucket_in(unsorted, ends, offset)
     if end == start { continue }
+    spec before = pages
     count = put_in_order(edit pages[start..end])
-    groups.push(Group { template: keys.lowest + u32(offset), start, end: start + count })
+    own = Group { template: keys.lowest + u32(offset), start, end: start + count }
+    prove are_users_of(before[start..end], own.template, links)
+    prove own.is_group_of(pages, links) by {
+      same_users(before[start..end], own.pages_in(pages), own.template, links)
+    }
+
+    proof adds_group(groups, before, pages, links, keys.lowest + offset, own)
+    groups.push(own)
     start = end
   }
 
@@ -265,6 +313,8 @@ pub simd fn group(edit links: [Pair]) -> Grouped {
 
 // Moves the different pages to the front, in order, and returns how many there are.
 inline fn put_in_order(edit pages: [Page]) -> Size {
+  claim result <= pages.size and is_set_of(pages[..result], old pages)
+
   if is_rising(pages) { return pages.size }
   if not pages.is_sorted() { numbers.sort_u32s(edit pages) }
   drop_repeats(edit pages)
@@ -306,12 +356,42 @@ inline fn drop_repeats(edit items: [u32]) -> Size {
 }
 
 fn group_by_sorting(edit links: [Pair]) -> Grouped {
+  claim are_groups_of(result.groups, result.pages, old links, 1 << 32)
+
   count = sort(edit links)
+  sorted = links[..count]
+  pages = sorted.map(value_of)
   var groups = List<Group>(), start: Size = 0
-  for own in links[..count].chunks_by(key_of) {
-    groups.push(Group { template: key_of(own[0]), start, end: start + own.size })
-    start += own.size
+  prove every j in 0..count {
+    every i in 0..j { key_of(sorted[i]) <= key_of(sorted[j]) }
+  } by {
+    pairs.pairs_sort_by_key_and_then_value(sorted[i], sorted[j])
   }
 
-  Grouped { pages: links[..count].map(value_of), groups }
+  while start < count {
+    invariant start <= count and every own in groups { own.end <= start }
+    invariant start == 0 or start == count or key_of(sorted[start - 1]) < key_of(sorted[start])
+    invariant are_groups_of(
+      groups,
+      pages,
+      old links,
+      if start == count { 1 << 32 } else { key_of(sorted[start]) },
+    )
+
+    template = key_of(sorted[start])
+    var end = start + 1
+    while end < count and key_of(sorted[end]) == template {
+      invariant start < end <= count and every at in start..end { key_of(sorted[at]) == template }
+
+      end += 1
+    }
+
+    own = Group { template, start, end }
+    proof run_is_group(sorted, pages, old links, own)
+    proof adds_group(groups, pages, pages, old links, template, own)
+    groups.push(own)
+    start = end
+  }
+
+  Grouped { pages, groups }
 }

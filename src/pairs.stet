@@ -19,6 +19,10 @@ pub fn pair(key: Page, value: Page) -> Pair {
 pub fn key_of(item: Pair) -> Page { u32(item >> 32) }
 pub fn value_of(item: Pair) -> Page { u32.wrap(item) }
 
+pub proof fn halves_make_a_pair(item: Pair) {
+  claim pair(key_of(item), value_of(item)) == item by bits
+}
+
 pub proof fn pairs_sort_by_key_and_then_value(a: Pair, b: Pair) {
   claim (a < b)
     == (key_of(a) < key_of(b) or (key_of(a) == key_of(b) and value_of(a) < value_of(b))) by bits

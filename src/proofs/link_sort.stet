@@ -147,3 +147,51 @@ proof fn Split.adds_bucket(
 
   prove every link in links { @bucket_of(link) != bucket or more.has(link) }
 }
+
+proof fn same_users(pages: [Page], others: [Page], template: Page, links: [Pair]) {
+  require are_users_of(pages, template, links), is_set_of(others, pages)
+  claim are_users_of(others, template, links)
+}
+
+proof fn adds_group(
+  groups: [Group],
+  before: [Page],
+  pages: [Page],
+  links: [Pair],
+  limit: Int,
+  own: Group,
+) {
+  require are_groups_of(groups, before, links, limit),
+    own.template == limit,
+    own.is_group_of(pages, links)
+  require pages.size == before.size, every at in 0..own.start { pages[at] == before[at] }
+  require every earlier in groups { earlier.end <= own.start }
+  claim are_groups_of(groups + [own], pages, links, limit + 1)
+
+  prove every earlier in groups { earlier.pages_in(pages) == earlier.pages_in(before) }
+}
+
+proof fn run_is_group(sorted: [Pair], pages: [Page], links: [Pair], own: Group) {
+  require is_sort_of(sorted, links),
+    pages == sorted.map(link => value_of(link)),
+    own.start < own.end <= sorted.size
+  require every at in 0..sorted.size {
+    (key_of(sorted[at]) == own.template) == (own.start <= at < own.end)
+  }
+
+  claim own.is_group_of(pages, links)
+
+  prove every at in 0..sorted.size { pair(key_of(sorted[at]), pages[at]) == sorted[at] } by {
+    pairs.halves_make_a_pair(sorted[at])
+  }
+
+  prove every j in own.start..own.end {
+    every i in own.start..j { pages[i] < pages[j] }
+  } by {
+    pairs.pairs_sort_by_key_and_then_value(sorted[i], sorted[j])
+  }
+
+  prove every at in own.start..own.end {
+    own.pages_in(pages)[at - own.start] == value_of(sorted[at])
+  }
+}
