@@ -1,7 +1,10 @@
 // The first half of a level: reads the links to the frontier, and sorts the pages that they come
 // from as far as their windows.
+part proofs/following
+
 import sorted/numbers
 import ./blocks { Block }
+import ./counting { item_at, place_of, start_of }
 import ./jobs
 import ./links { Links }
 import ./pairs { Page, Pair, key_of, pair }
@@ -94,14 +97,13 @@ pub fn Reached.share_of(self, window: Window) -> read Share {
 
 data Followed { segment: Segment, visits_by_window: List<(Window, Size)> }
 
-fn Followed.new(
-  job: Int,
-  layout: Layout,
-  take entries: List<u8>,
-  take visits_by_window: List<(Window, Size)>,
-) -> Followed {
+// Visits in order of their windows, and how many each window has.
+data ByWindow { entries: List<u8>, counts: List<(Window, Size)> }
+
+fn Followed.new(job: Int, layout: Layout, take sorted: ByWindow) -> Followed {
+  ByWindow { entries, counts } = take sorted
   var fences = List<Fence>(), start: Size = 0
-  for (window, visits) in visits_by_window {
+  for (window, visits) in counts {
     if start - (fences.last()?.start else 0) >= least_fenced_bytes {
       fences.push(Fence { lowest: pair(first_page_of(window), 0), start })
     }
@@ -109,7 +111,7 @@ fn Followed.new(
     start += visits * layout.bytes
   }
 
-  Followed { segment: Segment.new(job, layout, entries, fences), visits_by_window }
+  Followed { segment: Segment.new(job, layout, entries, fences), visits_by_window: counts }
 }
 
 fn Reached.add(edit self, take followed: Followed) {
@@ -129,7 +131,7 @@ fn Reached.leave(edit self, block: Block) {
 // What depth 0 has reached, which is the template alone.
 pub fn start(template: Page, layout: Layout) -> Reached {
   var reached = Reached {}
-  reached.add(sort_few(0, [pair(template, template)], layout))
+  reached.add(Followed.new(0, layout, sort_few([pair(template, template)], layout)))
   reached
 }
 
@@ -198,14 +200,16 @@ fn follow_batches(
     }
   })
 
-  if is_few {
-    return sort_few(job, List.filled_by(count, i => pair(pages[i], vias[i])), layout)
+  sorted = if is_few {
+    sort_few(List.filled_by(count, i => pair(pages[i], vias[i])), layout)
+  } else {
+    distribute(pages, vias, layout)
   }
 
-  distribute(job, pages, vias, layout)
+  Followed.new(job, layout, sorted)
 }
 
-fn sort_few(job: Int, take visits: List<Pair>, layout: Layout) -> Followed {
+fn sort_few(take visits: List<Pair>, layout: Layout) -> ByWindow {
   numbers.sort_u64s(edit visits)
   var entries = List<u8>()
   match layout {
@@ -213,10 +217,38 @@ fn sort_few(job: Int, take visits: List<Pair>, layout: Layout) -> Followed {
     :pairs => entries.put_le64s(visits, visit => visit)
   }
 
-  visits_by_window: List<(Window, Size)> = visits
+  counts: List<(Window, Size)> = visits
     .chunks_by(visit => window_of(key_of(visit)))
     .map(own => (window_of(key_of(own[0])), own.size))
-  Followed.new(job, layout, entries, visits_by_window)
+  ByWindow { entries, counts }
+}
+
+// Each page has a visit with its own via, and there are no others.
+spec fn are_visits_of(visits: [Pair], pages: [Page], vias: [Page], layout: Layout) -> Bool {
+  visits.size == pages.size
+    and (every at in 0..pages.size { visits.has(visit_of(pages, vias, layout, at)) })
+    and every visit in visits {
+      any at in 0..pages.size { visit == visit_of(pages, vias, layout, at) }
+    }
+}
+
+spec fn visit_of(pages: [Page], vias: [Page], layout: Layout, at: Int) -> Pair {
+  require 0 <= at < pages.size
+
+  pair(pages[at], if layout is :pairs and at < vias.size { vias[at] } else { 0 })
+}
+
+// The visits are in the windows that are counted, in that order, and no count is 0.
+spec fn are_counts_of(counts: [(Window, Size)], visits: [Pair]) -> Bool {
+  decreases counts.size
+
+  if counts.size == 0 { return visits.size == 0 }
+  (window, count) = counts[counts.size - 1]
+  start = visits.size - count
+  0 <= start < visits.size
+    and (every at in 0..start { window_of(key_of(visits[at])) < window })
+    and (every at in start..visits.size { window_of(key_of(visits[at])) == window })
+    and are_counts_of(counts[..counts.size - 1], visits[..start])
 }
 
 // Neighbors are often in the same window, and each would wait for the last to update its counter.
@@ -224,7 +256,7 @@ fn sort_few(job: Int, take visits: List<Pair>, layout: Layout) -> Followed {
 const lanes = 4
 
 // Passes `use` each page's position and its counter's.
-inline fn each_counter(pages: [Page], use: fn(Size, Size)) {
+inline fn each_counter(pages: [Page], use: fn(Int, Int)) {
   whole = pages.size / lanes
   for row in 0..whole {
     for lane in 0..lanes {
@@ -236,17 +268,45 @@ inline fn each_counter(pages: [Page], use: fn(Size, Size)) {
 }
 
 // A counting sort by window.
-simd fn distribute(job: Int, pages: [Page], vias: [Page], layout: Layout) -> Followed {
+simd fn distribute(pages: [Page], vias: [Page], layout: Layout) -> ByWindow {
+  claim result.entries.size == pages.size * layout.bytes
+  claim are_visits_of(layout.loaded(result.entries), pages, vias, layout)
+  claim are_counts_of(result.counts, layout.loaded(result.entries))
+
+  spec keys = counters_of(pages)
+  spec sorted = distributed(pages, vias, layout)
   var counters = List.filled(lanes * window_count, u32(0)), last_page: Page = 0
   edit places = counters[..lanes * window_count]
-  each_counter(pages, (_, counter) => { places[counter] += 1 })
-  for page in pages { last_page = max(last_page, page) }
+  each_counter(pages, (at, counter) => {
+    invariant 0 <= at <= pages.size
+      and every key in 0..places.size { places[key] == keys[..at].count_of(key) }
 
-  var visits_by_window = List<(Window, Size)>(), end: u32 = 0
-  for window in 0..=window_of(last_page) {
+    prove keys[..at + 1] == keys[..at] + [counter]
+    places[counter] += 1
+  })
+
+  for at, page in pages {
+    invariant every i in 0..at { pages[i] <= last_page }
+
+    last_page = max(last_page, page)
+  }
+
+  proof counting.starts_span_all(keys, lanes * (window_of(last_page) + 1))
+  var counts = List<(Window, Size)>(), end: u32 = 0
+  for window in 0..window_of(last_page) + 1 {
+    invariant end == start_of(keys, lanes * window) and are_counts_of(counts, sorted[..end])
+    invariant are_starts_below(places, keys, lanes * window)
+
     start = end
-    for edit place in places.chunk(window, lanes) { (place, end) = (end, end + place) }
-    if end > start { visits_by_window.push((window, end - start)) }
+    for key in lanes * window..lanes * (window + 1) {
+      invariant end == start_of(keys, key) and are_starts_below(places, keys, key)
+
+      proof counting.next_start(keys, key)
+      (places[key], end) = (end, end + places[key])
+    }
+
+    proof counts_window(pages, vias, layout, counts, window)
+    if end > start { counts.push((window, end - start)) }
   }
 
   var entries = List.filled(pages.size * layout.bytes, u8(0))
@@ -255,13 +315,22 @@ simd fn distribute(job: Int, pages: [Page], vias: [Page], layout: Layout) -> Fol
     :pairs => scatter_pairs(pages, vias, edit places, edit entries)
   }
 
-  Followed.new(job, layout, entries, visits_by_window)
+  proof is_distributed(pages, vias, layout, layout.loaded(entries))
+  ByWindow { entries, counts }
 }
 
 simd fn scatter_keys(pages: [Page], edit places: [u32], edit entries: [u8]) {
   require places.size == lanes * window_count, entries.size < 1 << 32
+  spec keys = counters_of(pages)
+  proved require entries.size == 4 * pages.size and are_placed(places, keys, 0)
+  claim every at in 0..pages.size { entries.le32(4 * place_of(keys, at)) == pages[at] }
 
   each_counter(pages, (at, counter) => {
+    invariant are_placed(places, keys, at)
+    invariant every i in 0..at { entries.le32(4 * place_of(keys, i)) == pages[i] }
+
+    proof counting.place_is_free(keys, at)
+    prove keys[..at + 1] == keys[..at] + [counter]
     place = places[counter]
     entries.store_le32(4 * Int(place), pages[at])
     places[counter] = place + 1
@@ -270,8 +339,20 @@ simd fn scatter_keys(pages: [Page], edit places: [u32], edit entries: [u8]) {
 
 simd fn scatter_pairs(pages: [Page], vias: [Page], edit places: [u32], edit entries: [u8]) {
   require vias.size == pages.size, places.size == lanes * window_count, entries.size < 1 << 32
+  spec keys = counters_of(pages)
+  proved require entries.size == 8 * pages.size and are_placed(places, keys, 0)
+  claim every at in 0..pages.size {
+    entries.le64(8 * place_of(keys, at)) == pair(pages[at], vias[at])
+  }
 
   each_counter(pages, (at, counter) => {
+    invariant are_placed(places, keys, at)
+    invariant every i in 0..at {
+      entries.le64(8 * place_of(keys, i)) == pair(pages[i], vias[i])
+    }
+
+    proof counting.place_is_free(keys, at)
+    prove keys[..at + 1] == keys[..at] + [counter]
     place = places[counter]
     entries.store_le64(8 * Int(place), pair(pages[at], vias[at]))
     places[counter] = place + 1

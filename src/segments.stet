@@ -16,6 +16,20 @@ pub inline fn Layout.load(self, entries: [u8], number: Size) -> Pair {
   }
 }
 
+// All of the entries, as pairs.
+pub spec fn Layout.loaded(self, entries: [u8]) -> [Pair] {
+  claim result.size == entries.size / @bytes
+  claim every at in 0..result.size {
+    result[at]
+      == if self is :keys { pair(entries.load_le32(4 * at), 0) } else { entries.load_le64(8 * at) }
+  }
+
+  range_list(0, entries.size / @bytes).map(at => match self {
+    :keys => pair(entries.le32(4 * at) else 0, 0)
+    :pairs => entries.le64(8 * at) else 0
+  })
+}
+
 // The entries from `start` on are at least `lowest`, and those before it are less.
 pub data Fence { lowest: Pair, start: Size }
 
