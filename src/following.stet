@@ -101,17 +101,32 @@ data Followed { segment: Segment, visits_by_window: List<(Window, Size)> }
 data ByWindow { entries: List<u8>, counts: List<(Window, Size)> }
 
 fn Followed.new(job: Int, layout: Layout, take sorted: ByWindow) -> Followed {
+  fences = fences_of(sorted, layout)
   ByWindow { entries, counts } = take sorted
-  var fences = List<Fence>(), start: Size = 0
-  for (window, visits) in counts {
+  Followed { segment: Segment.new(job, layout, entries, fences), visits_by_window: counts }
+}
+
+fn fences_of(sorted: ByWindow, layout: Layout) -> List<Fence> {
+  spec visits = layout.loaded(sorted.entries)
+  claim if are_counts_of(sorted.counts, visits) { layout.are_fences_of(result, visits) }
+
+  var fences = List<Fence>(), passed: Size = 0
+  for number, (window, count) in sorted.counts {
+    invariant passed == total_of(sorted.counts[..number])
+    invariant if are_counts_of(sorted.counts, visits) { layout.are_fences_of(fences, visits) }
+    invariant every fence in fences { fence.start <= passed * layout.bytes }
+
+    prove sorted.counts[..number + 1][..number] == sorted.counts[..number]
+    proof if are_counts_of(sorted.counts, visits) { window_begins(sorted.counts, visits, number) }
+    start = passed * layout.bytes
     if start - (fences.last()?.start else 0) >= least_fenced_bytes {
       fences.push(Fence { lowest: pair(first_page_of(window), 0), start })
     }
 
-    start += visits * layout.bytes
+    passed += count
   }
 
-  Followed { segment: Segment.new(job, layout, entries, fences), visits_by_window: counts }
+  fences
 }
 
 fn Reached.add(edit self, take followed: Followed) {
@@ -210,6 +225,15 @@ fn follow_batches(
 }
 
 fn sort_few(take visits: List<Pair>, layout: Layout) -> ByWindow {
+  spec loaded = layout.loaded(result.entries)
+  claim result.entries.size == (old visits).size * layout.bytes
+  claim every visit in old visits { loaded.has(layout.kept_of(visit)) }
+  claim every kept in loaded {
+    any visit in old visits { kept == layout.kept_of(visit) }
+  }
+
+  claim are_counts_of(result.counts, loaded)
+
   numbers.sort_u64s(edit visits)
   var entries = List<u8>()
   match layout {
@@ -217,9 +241,36 @@ fn sort_few(take visits: List<Pair>, layout: Layout) -> ByWindow {
     :pairs => entries.put_le64s(visits, visit => visit)
   }
 
-  counts: List<(Window, Size)> = visits
-    .chunks_by(visit => window_of(key_of(visit)))
-    .map(own => (window_of(key_of(own[0])), own.size))
+  spec stored = layout.loaded(entries)
+  prove stored.size == visits.size
+    and every at in 0..visits.size { stored[at] == layout.kept_of(visits[at]) }
+  prove every at in 0..visits.size { key_of(stored[at]) == key_of(visits[at]) }
+  prove every j in 0..visits.size {
+    every i in 0..j { window_of(key_of(visits[i])) <= window_of(key_of(visits[j])) }
+  }
+
+  var counts = List<(Window, Size)>(), start: Size = 0
+  while start < visits.size {
+    invariant start <= visits.size and are_counts_of(counts, stored[..start])
+    invariant start == 0
+      or start == visits.size
+      or window_of(key_of(visits[start - 1])) < window_of(key_of(visits[start]))
+
+    window = window_of(key_of(visits[start]))
+    var end = start + 1
+    while end < visits.size and window_of(key_of(visits[end])) == window {
+      invariant start < end <= visits.size
+        and every at in start..end { window_of(key_of(visits[at])) == window }
+
+      end += 1
+    }
+
+    spec before = counts
+    counts.push((window, end - start))
+    prove counts[..before.size] == before and stored[..end][..start] == stored[..start]
+    start = end
+  }
+
   ByWindow { entries, counts }
 }
 

@@ -113,3 +113,43 @@ proof fn counts_window(
     prove sorted[..end][..start] == sorted[..start]
   }
 }
+
+spec fn total_of(counts: [(Window, Size)]) -> Int {
+  decreases counts.size
+
+  if counts.size == 0 {
+    0
+  } else {
+    total_of(counts[..counts.size - 1]) + counts[counts.size - 1].1
+  }
+}
+
+proof fn counts_add_up(counts: [(Window, Size)], visits: [Pair]) {
+  require are_counts_of(counts, visits)
+  decreases counts.size
+  claim total_of(counts) == visits.size
+
+  if counts.size > 0 {
+    counts_add_up(counts[..counts.size - 1], visits[..visits.size - counts[counts.size - 1].1])
+  }
+}
+
+// The counts before a window's add up to where its visits begin.
+proof fn window_begins(counts: [(Window, Size)], visits: [Pair], number: Int) {
+  require are_counts_of(counts, visits), 0 <= number < counts.size
+  decreases counts.size
+
+  spec start = total_of(counts[..number])
+  claim 0 <= start < visits.size and window_of(key_of(visits[start])) == counts[number].0
+  claim every at in 0..visits.size {
+    (at < start) == (window_of(key_of(visits[at])) < counts[number].0)
+  }
+
+  (earlier, rest) = (counts[..counts.size - 1], visits[..visits.size - counts[counts.size - 1].1])
+  if number == counts.size - 1 {
+    counts_add_up(earlier, rest)
+  } else {
+    prove earlier[..number] == counts[..number]
+    window_begins(earlier, rest, number)
+  }
+}
