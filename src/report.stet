@@ -1,4 +1,6 @@
 // The text of a search's answers. Tables have tabs between their columns.
+part proofs/report
+
 import ./pairs { Page, Pair, key_of, value_of }
 
 // `counts` has the number of pages at depth 1, then at depth 2, and so on.
@@ -14,9 +16,22 @@ pub const list_heading = "page\tdepth\tvia\n"
 // A page number has up to ten digits, and a depth is below the number of pages.
 pub const max_line_bytes = 33
 
+pub spec fn listing(visits: [Pair], depth: Int) -> [u8] {
+  visits.flat_map(visit => line_of(visit, depth))
+}
+
+spec fn line_of(visit: Pair, depth: Int) -> [u8] {
+  decimal(key_of(visit))
+    + ['\t']
+    + signed_decimal(depth)
+    + ['\t']
+    + decimal(value_of(visit))
+    + ['\n']
+}
+
 // Adds a line for each visit, with the page that it was reached through.
 pub simd fn list_pages(visits: [Pair], depth: Size, edit lines: List<u8>) {
-  tested claim same as plain_list_pages
+  claim lines == old lines + listing(visits, depth)
 
   // Stores are of a fixed size, and run on into what follows.
   var middle = [u8(0); 24], at = lines.size
@@ -24,14 +39,15 @@ pub simd fn list_pages(visits: [Pair], depth: Size, edit lines: List<u8>) {
   middle[..text.size].copy_from(text)
   lines.grow_by(visits.size * (21 + text.size) + line_room, 0)
   edit bytes = lines[..]
-  for visit in visits {
-    edit line = bytes[at..at + line_room]
-    page_end = store_page(edit line[..16], key_of(visit))
-    line[page_end..page_end + 24].copy_from(middle)
-    via_start = page_end + text.size
-    end = via_start + store_page(edit line[via_start..via_start + 16], value_of(visit))
-    line[end] = '\n'
-    at += end + 1
+  for done, visit in visits {
+    invariant at <= bytes.size and bytes[..at] == old lines + listing(visits[..done], depth)
+
+    spec before = bytes[..at]
+    size = store_line(edit bytes[at..at + line_room], visit, middle, text.size)
+    prove bytes[at..at + size] == line_of(visit, depth)
+    prove bytes[..at + size] == before + bytes[at..at + size]
+    prove visits[..done + 1] == visits[..done] + [visit]
+    at += size
   }
 
   lines.truncate(at)
@@ -39,41 +55,73 @@ pub simd fn list_pages(visits: [Pair], depth: Size, edit lines: List<u8>) {
 
 const line_room = 64
 
-fn plain_list_pages(visits: [Pair], depth: Size, edit lines: List<u8>) {
-  for visit in visits {
-    lines.extend("{key_of(visit)}\t{depth}\t{value_of(visit)}\n")
-  }
+// Returns the line's size.
+inline fn store_line(edit line: [u8], visit: Pair, middle: [u8; 24], middle_size: Size) -> Size {
+  require line.size == line_room, middle_size <= 24
+  claim result <= line_room
+  claim line[..result]
+    == decimal(key_of(visit)) + middle[..middle_size] + decimal(value_of(visit)) + ['\n']
+
+  page_end = store_page(edit line[..16], key_of(visit))
+  line[page_end..page_end + 24].copy_from(middle)
+  via_start = page_end + middle_size
+  prove line[..via_start] == decimal(key_of(visit)) + middle[..middle_size]
+  spec before = line[..via_start]
+  end = via_start + store_page(edit line[via_start..via_start + 16], value_of(visit))
+  prove line[..end] == before + decimal(value_of(visit))
+  line[end] = '\n'
+  end + 1
 }
 
 // The value of each of a number's digits, with the first in the lowest byte.
-const four_digits: List<u32> = List.filled_by(10_000, n => {
+const four_digits: List<u32> = List.filled_by(10_000, n => digits_of(n))
+
+fn digits_of(n: Int) -> u32 {
   u32((n / 1000) | ((n / 100 % 10) << 8) | ((n / 10 % 10) << 16) | ((n % 10) << 24))
-})
+}
 
 const zeros: u64 = 0x3030_3030_3030_3030
 
 inline fn eight_digits(number: u32) -> u64 {
   require number < 100_000_000
+  claim every k in 0..8 { byte_of(result, k) == digit_of_eight(number, k) }
 
+  proof table_has_digits(number / 10_000)
+  proof table_has_digits(number % 10_000)
+  proof halves_have_digits(four_digits[number / 10_000], four_digits[number % 10_000], number)
   u64(four_digits[number / 10_000]) | (u64(four_digits[number % 10_000]) << 32)
 }
 
 // Returns the number of digits.
 inline fn store_page(edit bytes: [u8], page: Page) -> Size {
   require bytes.size == 16
+  claim result <= 10 and bytes[..result] == decimal(page)
 
   if page < 100_000_000 { return store_short(edit bytes, page) }
   count = store_short(edit bytes, page / 100_000_000)
-  bytes.store_le64(count, eight_digits(page % 100_000_000) | zeros)
+  digits = eight_digits(page % 100_000_000)
+  proof as_text(digits, page % 100_000_000, 0)
+  bytes.store_le64(count, digits | zeros)
+  proof long_decimal(page)
+  prove bytes[count..count + 8] == eight_characters(page % 100_000_000)
   count + 8
 }
 
 inline fn store_short(edit bytes: [u8], number: u32) -> Size {
   require bytes.size == 16, number < 100_000_000
+  claim result <= 8 and (number >= 100 or result <= 2) and bytes[..result] == decimal(number)
 
   digits = eight_digits(number)
   leading_zeros = (digits | (1 << 56)).trailing_zeros() / 8
+  proof counts_leading_zeros(digits)
+  proof as_text(digits, number, leading_zeros)
+  proof short_decimal(number, leading_zeros)
   bytes.store_le64(0, (digits | zeros) >> (8 * leading_zeros))
+  prove every k in 0..8 {
+    bytes[k] == byte_of((digits | zeros) >> (8 * leading_zeros), k)
+  }
+
+  prove bytes[..8 - leading_zeros] == eight_characters(number)[leading_zeros..]
   8 - leading_zeros
 }
 
