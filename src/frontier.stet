@@ -1,5 +1,6 @@
 import ./pairs { Page, Pair, has_key, key_of, keys_rise, rises }
-import ./windows { Table }
+import ./report
+import ./windows { Table, batch_count }
 
 // A job's part of the frontier: a visit to each page that's first reached at this level.
 pub type Frontier = table(Table) | sorted(List<Pair>)
@@ -26,6 +27,16 @@ pub spec fn Frontier.pages(self) -> [Page] {
   match self {
     :table(table) => table.pages()
     :sorted(visits) => visits.map(visit => key_of(visit))
+  }
+}
+
+// The visit to each of its pages, in order. A table has to keep vias.
+pub spec fn Frontier.visits(self) -> [Pair] {
+  claim result.size == @pages().size and every at, visit in result { key_of(visit) == @pages()[at] }
+
+  match self {
+    :table(table) => table.visits()
+    :sorted(visits) => visits
   }
 }
 
@@ -88,12 +99,7 @@ pub fn Frontier.passed_before(self, page: Page) -> Size {
 
 // Takes one of its pages.
 pub fn Frontier.visit_to(self, page: Page) -> Pair {
-  claim if @is_valid() and @holds(page) {
-    key_of(result) == page and match self {
-      :table(table) => result == table.visit_to(page)
-      :sorted(visits) => visits.has(result)
-    }
-  }
+  claim if @is_valid() and @holds(page) { key_of(result) == page and @visits().has(result) }
 
   match self {
     :table(table) => table.visit_to(page)
@@ -101,11 +107,22 @@ pub fn Frontier.visit_to(self, page: Page) -> Pair {
   }
 }
 
-pub inline fn Frontier.each_batch(self, use: fn([Pair])) {
+// Returns a line for each of its pages, in order. A table has to keep vias.
+pub fn Frontier.lines(self, depth: Size) -> List<u8> {
+  claim result == report.listing(@visits(), depth)
+
+  var lines = List<u8>()
+  lines.reserve_exact(@size() * report.max_line_bytes + 128)
   match self {
-    :table(table) => table.each_batch(use)
-    :sorted(visits) => use(visits)
+    :table(table) => for number in 0..batch_count {
+      invariant lines == report.listing(table.visits_before(number), depth)
+
+      report.list_pages(table.batch(number), depth, edit lines)
+    }
+    :sorted(visits) => report.list_pages(visits, depth, edit lines)
   }
+
+  lines
 }
 
 fn position_of(visits: [Pair], page: Page) -> Size {

@@ -11,7 +11,6 @@ import ./jobs
 import ./links { Links }
 import ./output
 import ./pairs { Page, Pair, keep_lowest, key_of, pair, value_of }
-import ./report
 import ./scratch { Kept }
 import ./sections { Range, Scan }
 import ./segments { Layout }
@@ -251,14 +250,8 @@ fn Level.sift(self, number: Size, take job: Job, sizes: Sizes) -> Sifted {
     if frontier.first_from(page) == page { trail.push(frontier.visit_to(page)) }
   }
 
-  pages = frontier.size()
-  var lines = List<u8>()
-  if @query.sends_list and @depth > 0 {
-    lines.reserve_exact(pages * report.max_line_bytes + 128)
-    frontier.each_batch(visits => report.list_pages(visits, @depth, edit lines))
-  }
-
-  Sifted { pages, seen, batches: plan.finish(), blocks, trail, lines }
+  lines = if @query.sends_list and @depth > 0 { frontier.lines(@depth) } else { List<u8>() }
+  Sifted { pages: frontier.size(), seen, batches: plan.finish(), blocks, trail, lines }
 }
 
 fn load_seen(take earlier: Kept?) -> Seen {

@@ -25,10 +25,8 @@ fn as_visits(numbers: [(Few, Few)]) -> List<Pair> {
   numbers.map(((reached, via)) => pair(page(reached), page(via)))
 }
 
-fn Table.visits(self) -> List<Pair> {
-  var visits = List<Pair>()
-  @each_batch(batch => visits.extend(batch))
-  visits
+fn Table.all_batches(self) -> List<Pair> {
+  List.filled_by(batch_count, number => @batch(number)).flatten()
 }
 
 fn table_of(visits: [Pair], keeps_vias: Bool) -> Table {
@@ -47,7 +45,7 @@ test "each level keeps the lowest visit to each new page, however it's sorted" (
     if uses_table {
       var table = table_of(as_visits(numbers), true)
       seen = table.subtract(seen)
-      fresh = table.visits()
+      fresh = table.all_batches()
     } else {
       seen.merge(distinct, edit fresh)
     }
@@ -77,7 +75,7 @@ test "a list of pages becomes a bitmap before it's as long as one" {
   } else {
     var table = table_of(visits, true)
     seen = table.subtract(seen)
-    fresh = table.visits()
+    fresh = table.all_batches()
   }
 
   var again = Seen.from_bytes(seen.into_bytes())

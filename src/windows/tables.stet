@@ -178,7 +178,7 @@ pub fn Table.first_from(self, page: Page) -> Page? {
 
 // Returns the visit to one of its pages. It has to keep vias.
 pub fn Table.visit_to(self, page: Page) -> Pair {
-  claim key_of(result) == page
+  claim result == @kept_visit(page)
 
   // It's a real visit, and a tie goes to the lowest page.
   claim if @holds(page) and are_in_window(@added, @window) {
@@ -192,27 +192,33 @@ pub fn Table.visit_to(self, page: Page) -> Pair {
 const batch_pages = 4096
 pub const batch_count = window_pages / batch_pages
 
-// The pages of the batches before this one.
-pub spec fn Table.pages_before(self, number: Int) -> [Page] {
-  require 0 <= number <= batch_count
-  claim if number == 0 { result == [] }
-  claim if number == batch_count { result == @pages() }
+// The visit to each of its pages, in order. It has to keep vias.
+pub spec fn Table.visits(self) -> [Pair] {
+  claim result.size == @pages().size
+  claim every at in 0..result.size { result[at] == @kept_visit(@pages()[at]) }
 
-  marks_in(@reached, @window, 0, number * batch_pages)
+  @visits_before(batch_count)
+}
+
+pub spec fn Table.kept_visit(self, page: Page) -> Pair {
+  claim key_of(result) == page
+
+  pair(page, @vias.get(page % window_pages) else 0)
+}
+
+// The visits of the batches before this one.
+pub spec fn Table.visits_before(self, number: Int) -> [Pair] {
+  require 0 <= number <= batch_count
+
+  marks_in(@reached, @window, 0, number * batch_pages).map(page => @kept_visit(page))
 }
 
 // Returns some of its visits. It has to keep vias.
 pub fn Table.batch(self, number: Size) -> List<Pair> {
   require number < batch_count
-  claim @pages_before(number + 1) == @pages_before(number) + result.map(visit => key_of(visit))
-  claim every visit in result { visit == @visit_to(key_of(visit)) }
+  claim @visits_before(number + 1) == @visits_before(number) + result
 
   from = number * batch_pages
   proof marks_join(@reached, @window, 0, from, from + batch_pages)
   marked_pages(@reached, @window, from, from + batch_pages).map(page => @visit_to(page))
-}
-
-// Passes `use` all its visits in order. It has to keep vias.
-pub inline fn Table.each_batch(self, use: fn([Pair])) {
-  for number in 0..batch_count { use(@batch(number)) }
 }
