@@ -4,18 +4,20 @@
 // following.stet sorts what a level reaches as far as its windows. Here each job takes a range of
 // windows, finishes their sort, subtracts their earlier visits, and merges what's left with the
 // index to select the next level's blocks.
+part proofs/search
+
 import sorted/numbers
 import ./following { Batch, Plan, Reached, Sizes }
 import ./frontier { Frontier }
 import ./jobs
 import ./links { Links }
 import ./output
-import ./pairs { Page, Pair, keep_lowest, key_of, pair, value_of }
+import ./pairs { Page, Pair, has_key, keep_lowest, key_of, keys_rise, pair, value_of }
 import ./scratch { Kept }
 import ./sections { Range, Scan }
 import ./segments { Layout }
 import ./trail { Trail }
-import ./windows { Seen, Table, Window, first_page_of, last_page_of, window_of }
+import ./windows { Seen, Table, Window, are_in_window, first_page_of, last_page_of, window_of }
 
 pub data Query {
   template: Page,
@@ -301,6 +303,15 @@ fn Level.sort_by_comparing(self, job: Job) -> List<Pair> {
     @links.read(blocks, (position, pages) => {
       for page in pages { visits.push(pair(page, blocks[position].template())) }
     })
+  }
+
+  lowest_visits(visits)
+}
+
+fn lowest_visits(take visits: List<Pair>) -> List<Pair> {
+  claim keys_rise(result) and every kept in result { (old visits).has(kept) }
+  claim every visit in old visits {
+    any kept in result { key_of(kept) == key_of(visit) and kept <= visit }
   }
 
   numbers.sort_u64s(edit visits)
