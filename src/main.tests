@@ -1,7 +1,7 @@
 // These tests run the real main on a simulated machine.
 import server/scenarios {
-  CommandResult, check_all_or_nothing, check_concurrent, read_file, read_file_bytes, run_command,
-  start_command, write_file,
+  CommandResult, check_all_or_nothing, check_concurrent, main_host, read_file, read_file_bytes,
+  run_command, start_command, write_file,
 }
 import ./pairs { pair }
 import ./samples
@@ -150,6 +150,18 @@ test "whatever fails, a list is the old one or the new one" with scenarios {
     expect run_command("index - wiki", input: links).exit_code == 0
     write_file("out", "an old list")
     check_all_or_nothing("search wiki 1 --list out --memory 16K")
+  })
+}
+
+test "what doesn't fit in --memory goes to the temporary folder" with scenarios {
+  with_tool(() => {
+    write_file("wide", wide_wiki())
+    expect run_command("index wide wiki").exit_code == 0
+    main_host().edit_disk(disk => disk.denied.push("/tmp"))
+    command = each("index wide again", "index - again", "search wiki 3")
+    expect run_command(command, input: wide_wiki()).exit_code == 0
+    expect run_command("{command} --memory 1K", input: wide_wiki())
+      == refused(3, `"/tmp": access is denied`)
   })
 }
 
