@@ -30,6 +30,9 @@ const least_fenced_bytes = 2048
 const step_bytes = 16
 
 fn encode_step(step: Step, edit bytes: List<u8>) {
+  claim bytes.size == old bytes.size + step_bytes and (old bytes).is_prefix_of(bytes)
+  claim decode_step(bytes[old bytes.size..]) == step
+
   bytes.put_le64(step.block.entry)
   bytes.put_le64(u64(2 * step.block.at + Int(step.is_wanted)))
 }
@@ -176,11 +179,16 @@ pub fn follow(links: Links, take batches: List<Batch>, layout: Layout, sizes: Si
 // A small level is still shared among the cores. A huge one has larger jobs, since each window has
 // to read a piece of every job's segment.
 fn group(take batches: List<Batch>, sizes: Sizes) -> List<List<Batch>> {
+  // Each batch is in exactly one job.
+  claim identical(result.flat_map(own => own), old batches)
+
   total = batches.sum(batch => batch.cost())
   shared = min(max(total / 16, sizes.least_job), sizes.usual_job)
   target = min(max(shared, total / 256), sizes.largest_job)
   var groups = List<List<Batch>>(), room = 0
-  for batch in take batches {
+  for at, batch in take batches {
+    invariant identical(groups.flat_map(own => own), (old batches)[..at])
+
     if room <= 0 {
       groups.push([])
       room = target

@@ -65,8 +65,19 @@ fn reduce(take runs: List<Run>, sizes: Sizes) -> List<Run> {
 
 data Range { first: Pair, last: Pair }
 
+// The ranges follow each other, from the lowest pair to the highest.
+spec fn cover_all_pairs(ranges: [Range]) -> Bool {
+  ranges.size > 0
+    and ranges[0].first == 0
+    and ranges[ranges.size - 1].last == u64.max_value()
+    and (every range in ranges { range.first <= range.last })
+    and every at in 1..ranges.size { ranges[at].first == ranges[at - 1].last + 1 }
+}
+
 // Divides all pairs into ranges that each have about a job's worth of the links.
 fn ranges(runs: [Run], sizes: Sizes) -> List<Range> {
+  claim cover_all_pairs(result)
+
   var samples = List<Pair>(), ranges: List<Range> = [Range { first: 0, last: u64.max_value() }]
   samples.reserve_exact(runs.sum(run => run.parts.sum(part => part.fences.size)))
   for run in runs {
@@ -75,6 +86,8 @@ fn ranges(runs: [Run], sizes: Sizes) -> List<Range> {
 
   numbers.sort_u64s(edit samples)
   for group in samples.chunks(sizes.job_links.ceil_div(sizes.fence_links)) {
+    invariant cover_all_pairs(ranges)
+
     edit previous = ranges[ranges.size - 1]
     if group[0] <= max(previous.first, samples[0]) { continue }
     previous.last = group[0] - 1
