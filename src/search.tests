@@ -133,6 +133,49 @@ test "wide and deep searches agree with the model" (seed: u8, is_deep: Bool, sma
   expect affected(wiki, 0, small) == model.affected(wiki, 0)
 }
 
+// Numbers the pages so that each is at an end of its window, and so of some job's range.
+fn at_window_edges(wiki: [Link]) -> List<Link> {
+  wiki.map(link => Link { page: edge_page(link.page), template: edge_page(link.template) })
+}
+
+fn edge_page(number: u32) -> Page {
+  window = Int(number / 4)
+  (first, last) = (first_page_of(window), last_page_of(window))
+  [first, first + 1, last - 1, last][number % 4]
+}
+
+test "so do searches across the edges of neighboring windows" (
+  seed: u8,
+  is_deep: Bool,
+  small: SmallSizes,
+) {
+  wiki = at_window_edges(tangled_links(seed, if is_deep { 3 } else { 50 }))
+  expect affected(wiki, 0, small) == model.affected(wiki, 0)
+}
+
+test "so does each way that a window's visits can arrive and be sorted" {
+  // Every block is dense, or none is, or the index has the first format.
+  format = each(SmallFormat.blocks(2, 1, 3), :blocks(2, 5, 3), :pairs(3))
+  (job, few_visits) = each((1, 1), (2, 8), (1000, 1), (1000, 8))
+  wiki = at_window_edges(tangled_links(1, 50))
+  expect affected(wiki, 0, SmallSizes { format, job, few_visits, memory: 100 })
+    == model.affected(wiki, 0)
+}
+
+test "a later level leaves out the pages of a window that's kept as a bitmap" {
+  // 5,000 pages include the template. Some or all of those, and one more, include page 10 as well.
+  again = each(3, 5000)
+  wiki = List.filled_by(5000, i => Link { page: u32(10 + i), template: 1 })
+    + List.filled_by(again, i => Link { page: u32(10 + i), template: 10 })
+    + [Link { page: 9000, template: 10 }, Link { page: 1, template: 9000 }]
+  small = SmallSizes { format: :blocks(5, 5, 5), job: 1000, few_visits: 8, memory: 100 }
+  (answer, pages) = run(index_of(wiki, small), Query { template: 1, sends_list: true }, small)
+  expect answer.counts == [5000, 1]
+  expect pages
+    == List.filled_by(5000, i => Affected { page: u32(10 + i), depth: 1, via: 1 })
+      + [Affected { page: 9000, depth: 2, via: 10 }]
+}
+
 test "every wiki of three pages agrees with the model" {
   for chosen in 0..1 << 9 {
     bits = List.filled_by(9, i => i).filter(i => (chosen >> i) & 1 == 1)
