@@ -116,7 +116,8 @@ pub fn Encoded.add(edit self, template: Page, pages: [Page], has_more: Bool, sha
   var rest = pages
   while rest.size > undecided {
     invariant rest.size <= pages.size and rest == pages[pages.size - rest.size..]
-    invariant (old @entries).is_prefix_of(@entries) and (old @bytes).is_prefix_of(@bytes)
+
+    // The blocks so far have the pages before `rest`.
     invariant if rises(pages) {
       are_blocks_of(
         @entries[entries_before..],
@@ -181,16 +182,12 @@ inline fn store_block(pages: [Page], gap_bytes: GapBytes, edit bytes: [u8]) {
   for at in 1..pages.size {
     invariant has_gaps(bytes, gap_bytes, pages, at)
 
-    spec before = bytes
     bytes.store_le32(4 + (at - 1) * gap_bytes, pages[at] - pages[at - 1])
-    proof gaps_kept(before, bytes, gap_bytes, pages, at)
-    prove gap_before(bytes, gap_bytes, at) == pages[at] - pages[at - 1] by { cases gap_bytes }
   }
 
   end = bytes.size - 4
   spec before = bytes
   bytes.store_le32(end, crc.crc32c(0, bytes[..end]))
-  prove bytes[..end] == before[..end]
   proof gaps_kept(before, bytes, gap_bytes, pages, pages.size)
 }
 

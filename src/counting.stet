@@ -38,10 +38,7 @@ pub proof fn starts_rise(keys: [Int], low: Int, high: Int) {
   decreases high - low
   claim start_of(keys, low) <= start_of(keys, high)
 
-  if low < high {
-    starts_rise(keys, low, high - 1)
-    next_start(keys, high - 1)
-  }
+  if low < high { starts_rise(keys, low, high - 1) }
 }
 
 pub proof fn starts_span_all(keys: [Int], limit: Int) {
@@ -52,9 +49,6 @@ pub proof fn starts_span_all(keys: [Int], limit: Int) {
 pub proof fn place_is_with_its_key(keys: [Int], item: Int) {
   require 0 <= item < keys.size
   claim start_of(keys, keys[item]) <= place_of(keys, item) < start_of(keys, keys[item] + 1)
-
-  next_start(keys, keys[item])
-  prove keys == keys[..item] + [keys[item]] + keys[item + 1..]
 }
 
 // Items are in order of their keys, and no item takes another's place.
@@ -65,8 +59,6 @@ pub proof fn places_are_in_order(keys: [Int], a: Int, b: Int) {
   }
 
   place_is_with_its_key(keys, a)
-  place_is_with_its_key(keys, b)
-  if keys[a] < keys[b] { starts_rise(keys, keys[a] + 1, keys[b]) }
   if a < b { prove keys[..b] == keys[..a] + [keys[a]] + keys[a + 1..b] }
 }
 
@@ -74,7 +66,6 @@ pub proof fn place_is_free(keys: [Int], item: Int) {
   require 0 <= item < keys.size
   claim every earlier in 0..item { place_of(keys, earlier) != place_of(keys, item) } by {
     places_are_in_order(keys, earlier, item)
-    places_are_in_order(keys, item, earlier)
   }
 }
 
@@ -99,9 +90,6 @@ proof fn every_place_is_taken(keys: [Int]) {
 
   places = range_list(0, keys.size)
     .map(item => if 0 <= item < keys.size { place_of(keys, item) } else { 0 })
-  prove every item in 0..keys.size { 0 <= places[item] < keys.size } by {
-    place_is_with_its_key(keys, item)
-  }
 
   prove every item in 0..keys.size {
     every earlier in 0..item { places[earlier] != places[item] }
@@ -119,6 +107,4 @@ pub proof fn key_at(keys: [Int], place: Int, key: Int) {
 
   item = item_at(keys, place)
   place_is_with_its_key(keys, item)
-  if keys[item] < key { starts_rise(keys, keys[item] + 1, key) }
-  if key < keys[item] { starts_rise(keys, key + 1, keys[item]) }
 }

@@ -116,10 +116,7 @@ fn fences_of(sorted: ByWindow, layout: Layout) -> List<Fence> {
   var fences = List<Fence>(), passed: Size = 0
   for number, (window, count) in sorted.counts {
     invariant passed == total_of(sorted.counts[..number])
-    invariant if are_counts_of(sorted.counts, visits) { layout.are_fences_of(fences, visits) }
-    invariant every fence in fences { fence.start <= passed * layout.bytes }
 
-    prove sorted.counts[..number + 1][..number] == sorted.counts[..number]
     proof if are_counts_of(sorted.counts, visits) { window_begins(sorted.counts, visits, number) }
     start = passed * layout.bytes
     if start - (fences.last()?.start else 0) >= least_fenced_bytes {
@@ -252,10 +249,6 @@ fn sort_few(take visits: List<Pair>, layout: Layout) -> ByWindow {
   spec stored = layout.loaded(entries)
   prove stored.size == visits.size
     and every at in 0..visits.size { stored[at] == layout.kept_of(visits[at]) }
-  prove every at in 0..visits.size { key_of(stored[at]) == key_of(visits[at]) }
-  prove every j in 0..visits.size {
-    every i in 0..j { window_of(key_of(visits[i])) <= window_of(key_of(visits[j])) }
-  }
 
   var counts = List<(Window, Size)>(), start: Size = 0
   while start < visits.size {
@@ -273,9 +266,7 @@ fn sort_few(take visits: List<Pair>, layout: Layout) -> ByWindow {
       end += 1
     }
 
-    spec before = counts
     counts.push((window, end - start))
-    prove counts[..before.size] == before and stored[..end][..start] == stored[..start]
     start = end
   }
 
@@ -340,21 +331,15 @@ simd fn distribute(pages: [Page], vias: [Page], layout: Layout) -> ByWindow {
     invariant 0 <= at <= pages.size
       and every key in 0..places.size { places[key] == keys[..at].count_of(key) }
 
-    prove keys[..at + 1] == keys[..at] + [counter]
     places[counter] += 1
   })
 
-  for at, page in pages {
-    invariant every i in 0..at { pages[i] <= last_page }
-
-    last_page = max(last_page, page)
-  }
+  for page in pages { last_page = max(last_page, page) }
 
   proof counting.starts_span_all(keys, lanes * (window_of(last_page) + 1))
   var counts = List<(Window, Size)>(), end: u32 = 0
   for window in 0..window_of(last_page) + 1 {
     invariant end == start_of(keys, lanes * window) and are_counts_of(counts, sorted[..end])
-    invariant are_starts_below(places, keys, lanes * window)
 
     start = end
     for key in lanes * window..lanes * (window + 1) {

@@ -45,7 +45,7 @@ pub simd fn sort(edit links: [Pair]) -> Size {
   low_mask = (u64(1) << low_bits) - 1
   lowest = pair(keys.lowest, pages.lowest)
   spec split = Split { lowest, low_bits, page_bits: pages.bits }
-  prove every link in links { split.fits(link) } by { split.is_within_extents(link) }
+  prove every link in links { split.fits(link) }
   var (rests, ends) = distribute(
     links,
     1 << bucket_bits,
@@ -58,7 +58,6 @@ pub simd fn sort(edit links: [Pair]) -> Size {
     split.bucket_of(link) == Int((link >> 32) - u64(keys.lowest)) >> low_bits
   }
 
-  prove every link in links { 0 <= split.bucket_of(link) < ends.size }
   prove every bucket in 0..ends.size {
     split.is_bucket(links, bucket, bucket_in(rests, ends, bucket))
   }
@@ -67,12 +66,13 @@ pub simd fn sort(edit links: [Pair]) -> Size {
   for bucket, end in ends {
     invariant kept <= start and start == start_in(ends, bucket) and rests.size == links.size
     invariant every at in start..rests.size { rests[at] == unsorted[at] }
+
+    // The front of `links` has those of the earlier buckets, in order.
     invariant split.is_sorted_below(old links, bucket, links[..kept])
 
     spec done = links[..kept]
     prove rests[start..end] == bucket_in(unsorted, ends, bucket)
     prove split.is_bucket(old links, bucket, rests[start..end])
-    proof if end == start { split.adds_bucket(old links, bucket, done, [], []) }
     if end == start { continue }
     edit own = rests[start..end]
     numbers.sort_u32s(edit own)
@@ -93,7 +93,6 @@ pub simd fn sort(edit links: [Pair]) -> Size {
       edit links[kept..kept + count],
     )
     proof split.adds_bucket(old links, bucket, done, own[..count], links[kept..kept + count])
-    prove links[..kept + count] == done + links[kept..kept + count]
     (start, kept) = (end, kept + count)
   }
 
@@ -290,15 +289,14 @@ pub simd fn group(edit links: [Pair]) -> Grouped {
   for offset, end in ends {
     invariant start == start_in(ends, offset) and pages.size == unsorted.size
     invariant every at in start..pages.size { pages[at] == unsorted[at] }
-    invariant every own in groups { own.end <= start }
+
+    // Each earlier template has its group.
     invariant are_groups_of(groups, pages, links, keys.lowest + offset)
 
-    prove pages[start..end] == bucket_in(unsorted, ends, offset)
     if end == start { continue }
     spec before = pages
     count = put_in_order(edit pages[start..end])
     own = Group { template: keys.lowest + u32(offset), start, end: start + count }
-    prove are_users_of(before[start..end], own.template, links)
     prove own.is_group_of(pages, links) by {
       same_users(before[start..end], own.pages_in(pages), own.template, links)
     }
@@ -325,11 +323,7 @@ inline fn is_rising(items: [u32]) -> Bool {
   claim result == rises(items)
 
   var faults: u32 = 0
-  for at in 1..items.size {
-    invariant (faults == 0) == rises(items.first_items(at))
-
-    faults |= u32(items[at - 1] >= items[at])
-  }
+  for at in 1..items.size { faults |= u32(items[at - 1] >= items[at]) }
 
   faults == 0
 }
@@ -343,7 +337,6 @@ inline fn drop_repeats(edit items: [u32]) -> Size {
   var previous = items[0], kept: Size = 1
   for at in 1..items.size {
     invariant 1 <= kept <= at and previous == items[kept - 1] and previous == (old items)[at - 1]
-    invariant every i in at..items.size { items[i] == (old items)[i] }
     invariant if (old items).is_sorted() { is_set_of(items[..kept], (old items)[..at]) }
 
     item = items[at]
@@ -362,14 +355,8 @@ fn group_by_sorting(edit links: [Pair]) -> Grouped {
   sorted = links[..count]
   pages = sorted.map(value_of)
   var groups = List<Group>(), start: Size = 0
-  prove every j in 0..count {
-    every i in 0..j { key_of(sorted[i]) <= key_of(sorted[j]) }
-  } by {
-    pairs.pairs_sort_by_key_and_then_value(sorted[i], sorted[j])
-  }
 
   while start < count {
-    invariant start <= count and every own in groups { own.end <= start }
     invariant start == 0 or start == count or key_of(sorted[start - 1]) < key_of(sorted[start])
     invariant are_groups_of(
       groups,
@@ -380,15 +367,10 @@ fn group_by_sorting(edit links: [Pair]) -> Grouped {
 
     template = key_of(sorted[start])
     var end = start + 1
-    while end < count and key_of(sorted[end]) == template {
-      invariant start < end <= count and every at in start..end { key_of(sorted[at]) == template }
-
-      end += 1
-    }
+    while end < count and key_of(sorted[end]) == template { end += 1 }
 
     own = Group { template, start, end }
     proof run_is_group(sorted, pages, old links, own)
-    proof adds_group(groups, pages, pages, old links, template, own)
     groups.push(own)
     start = end
   }

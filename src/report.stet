@@ -42,11 +42,7 @@ pub simd fn list_pages(visits: [Pair], depth: Size, edit lines: List<u8>) {
   for done, visit in visits {
     invariant at <= bytes.size and bytes[..at] == old lines + listing(visits[..done], depth)
 
-    spec before = bytes[..at]
     size = store_line(edit bytes[at..at + line_room], visit, middle, text.size)
-    prove bytes[at..at + size] == line_of(visit, depth)
-    prove bytes[..at + size] == before + bytes[at..at + size]
-    prove visits[..done + 1] == visits[..done] + [visit]
     at += size
   }
 
@@ -65,10 +61,7 @@ inline fn store_line(edit line: [u8], visit: Pair, middle: [u8; 24], middle_size
   page_end = store_page(edit line[..16], key_of(visit))
   line[page_end..page_end + 24].copy_from(middle)
   via_start = page_end + middle_size
-  prove line[..via_start] == decimal(key_of(visit)) + middle[..middle_size]
-  spec before = line[..via_start]
   end = via_start + store_page(edit line[via_start..via_start + 16], value_of(visit))
-  prove line[..end] == before + decimal(value_of(visit))
   line[end] = '\n'
   end + 1
 }
@@ -87,7 +80,6 @@ inline fn eight_digits(number: u32) -> u64 {
   claim every k in 0..8 { byte_of(result, k) == digit_of_eight(number, k) }
 
   proof table_has_digits(number / 10_000)
-  proof table_has_digits(number % 10_000)
   proof halves_have_digits(four_digits[number / 10_000], four_digits[number % 10_000], number)
   u64(four_digits[number / 10_000]) | (u64(four_digits[number % 10_000]) << 32)
 }
@@ -121,7 +113,6 @@ inline fn store_short(edit bytes: [u8], number: u32) -> Size {
     bytes[k] == byte_of((digits | zeros) >> (8 * leading_zeros), k)
   }
 
-  prove bytes[..8 - leading_zeros] == eight_characters(number)[leading_zeros..]
   8 - leading_zeros
 }
 

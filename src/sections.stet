@@ -84,14 +84,6 @@ fn sections_to_read(last_keys: [Page], range: Range, scan: Scan, frontier: Front
       }
     }
 
-    invariant if is_in_order and scan is :skip_blocks {
-      every passed in numbers {
-        any template: Page {
-          may_hold(last_keys, passed, template) and frontier.holds(template)
-        }
-      }
-    }
-
     if scan is :skip_blocks { lowest = frontier.first_from(lowest) else break }
     section += sections_before(last_keys[section..], lowest)
     if section == last_keys.size { break }
@@ -162,10 +154,6 @@ inline fn Section.find_wanted(self, from: Size, frontier: Frontier, edit passed:
   }
 
   for number in from..@size() {
-    invariant if is_in_order {
-      every earlier in from..number { not frontier.holds(@template_at(earlier)) }
-    }
-
     invariant if is_in_order and number < @size() { frontier.can_ask(passed, @template_at(number)) }
 
     if frontier.has(@template(number), edit passed) { return number }

@@ -125,7 +125,6 @@ inline fn bytes_before(entries: [u8], layout: Layout, test: fn(Pair) -> Bool) ->
   if test(layout.load(entries, 0)) { return 0 }
   if not test(layout.load(entries, high - 1)) { return entries.size }
   while low < high {
-    invariant low <= high <= items.size
     invariant if is_divided(items, test) {
       every at, item in items { (at >= low or not test(item)) and (at < high or test(item)) }
     }

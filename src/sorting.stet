@@ -86,8 +86,6 @@ fn ranges(runs: [Run], sizes: Sizes) -> List<Range> {
 
   numbers.sort_u64s(edit samples)
   for group in samples.chunks(sizes.job_links.ceil_div(sizes.fence_links)) {
-    invariant cover_all_pairs(ranges)
-
     edit previous = ranges[ranges.size - 1]
     if group[0] <= max(previous.first, samples[0]) { continue }
     previous.last = group[0] - 1

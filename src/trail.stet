@@ -52,7 +52,6 @@ fn Finder.look_through(edit self, visits: [u8]) {
     invariant @looked_at == loaded[number..] + old @looked_at
 
     visit = visits.load_le64(8 * number)
-    proof pairs.halves_make_a_pair(visit)
     @looked_at = proof_only([visit] + @looked_at)
     if @wanted.has(key_of(visit)) {
       @vias[key_of(visit)] = value_of(visit)
@@ -75,9 +74,6 @@ fn Finder.chain(self, page: Page, template: Page) -> List<Page>? {
   var pages: List<Page> = [page], current = page
   while current != template {
     invariant pages.first() == page and pages.last() == current
-    invariant every at in 1..pages.size {
-      @looked_at.has(pair(pages[at - 1], pages[at])) and pages[at - 1] != template
-    }
 
     current = @vias.get(current) else panic("a page was reached through one that wasn't visited")
     pages.push(current)

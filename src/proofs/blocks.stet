@@ -37,7 +37,6 @@ pub fn round_trip(template: Page, pages: [Page], shape: Shape, start: Size) -> L
       gaps_kept(before, bytes, block.gap_bytes(), stored, stored.size)
     }
 
-    prove if rises(pages) { spells(entry, bytes, stored) }
     if block.template() != template or not block.decode(bytes, edit own) { return none }
     found = own + found
     end -= size
@@ -49,14 +48,11 @@ pub fn round_trip(template: Page, pages: [Page], shape: Shape, start: Size) -> L
 proof fn gaps_kept(before: [u8], after: [u8], gap_bytes: GapBytes, pages: [Page], count: Int) {
   require has_gaps(before, gap_bytes, pages, count), after.size == before.size
   require every i in 0..min(4 + (count - 1) * gap_bytes, after.size) { after[i] == before[i] }
-  claim has_gaps(after, gap_bytes, pages, count) by { cases gap_bytes }
+  claim has_gaps(after, gap_bytes, pages, count)
 }
 
 proof fn gap_is_loaded(bytes: [u8], gap_bytes: GapBytes, number: Int) {
   require 1 <= number, 8 + (number - 1) * gap_bytes <= bytes.size
   claim gap_before(bytes, gap_bytes, number)
-      == bytes.load_le32(4 + (number - 1) * gap_bytes)
-        & (u32.max_value() >> (32 - 8 * gap_bytes)) by {
-    cases gap_bytes
-  }
+    == bytes.load_le32(4 + (number - 1) * gap_bytes) & (u32.max_value() >> (32 - 8 * gap_bytes))
 }

@@ -58,10 +58,6 @@ proof fn is_distributed(pages: [Page], vias: [Page], layout: Layout, visits: [Pa
   }
 
   claim visits == distributed(pages, vias, layout) and are_visits_of(visits, pages, vias, layout)
-
-  prove every place in 0..pages.size {
-    visits[place] == visit_of(pages, vias, layout, item_at(keys, place))
-  }
 }
 
 proof fn window_at(pages: [Page], vias: [Page], layout: Layout, place: Int, window: Int) {
@@ -74,11 +70,7 @@ proof fn window_at(pages: [Page], vias: [Page], layout: Layout, place: Int, wind
 
   item = item_at(keys, place)
   counting.place_is_with_its_key(keys, item)
-  if keys[item] < lanes * window {
-    counting.starts_rise(keys, keys[item] + 1, lanes * window)
-  } else {
-    counting.starts_rise(keys, lanes * window, keys[item])
-  }
+  if keys[item] < lanes * window { counting.starts_rise(keys, keys[item] + 1, lanes * window) }
 }
 
 proof fn counts_window(
@@ -99,18 +91,12 @@ proof fn counts_window(
     are_counts_of(counts + [(window, end - start)], sorted[..end])
   }
 
-  counting.starts_rise(counters_of(pages), lanes * window, lanes * (window + 1))
   prove every place in 0..end {
     (place < start) == (window_of(key_of(sorted[place])) < window)
       and window_of(key_of(sorted[place])) <= window
   } by {
     window_at(pages, vias, layout, place, window)
     window_at(pages, vias, layout, place, window + 1)
-  }
-
-  if start < end {
-    prove (counts + [(window, end - start)])[..counts.size] == counts
-    prove sorted[..end][..start] == sorted[..start]
   }
 }
 
@@ -121,16 +107,6 @@ spec fn total_of(counts: [(Window, Size)]) -> Int {
     0
   } else {
     total_of(counts[..counts.size - 1]) + counts[counts.size - 1].1
-  }
-}
-
-proof fn counts_add_up(counts: [(Window, Size)], visits: [Pair]) {
-  require are_counts_of(counts, visits)
-  decreases counts.size
-  claim total_of(counts) == visits.size
-
-  if counts.size > 0 {
-    counts_add_up(counts[..counts.size - 1], visits[..visits.size - counts[counts.size - 1].1])
   }
 }
 
@@ -146,10 +122,5 @@ proof fn window_begins(counts: [(Window, Size)], visits: [Pair], number: Int) {
   }
 
   (earlier, rest) = (counts[..counts.size - 1], visits[..visits.size - counts[counts.size - 1].1])
-  if number == counts.size - 1 {
-    counts_add_up(earlier, rest)
-  } else {
-    prove earlier[..number] == counts[..number]
-    window_begins(earlier, rest, number)
-  }
+  if number < counts.size - 1 { window_begins(earlier, rest, number) }
 }

@@ -51,36 +51,21 @@ spec fn Split.is_sorted_below(self, links: [Pair], bucket: Int, sorted: [Pair]) 
     and every link in links { @bucket_of(link) >= bucket or sorted.has(link) }
 }
 
-proof fn Split.is_within_extents(self, link: Pair) {
-  require @low_bits + @page_bits <= 32, key_of(link) >= key_of(@lowest)
-  require 0 <= value_of(link) - value_of(@lowest) < 1 << @page_bits
-  claim @fits(link)
-}
-
 proof fn halves_read_back(high: u64, low: u32, page_bits: Int) {
   require 0 <= page_bits <= 32, high >> (32 - page_bits) == 0, u64(low) >> page_bits == 0
-  claim spread(u32.wrap(high <<% page_bits) | low, page_bits) == (high << 32) + low by {
-    cases page_bits
-  }
+  claim spread(u32.wrap(high <<% page_bits) | low, page_bits) == (high << 32) + low
 }
 
 proof fn key_reads_back(key: u64, low_bits: Int, page_bits: Int) {
   require 0 <= low_bits <= 32, 0 <= page_bits <= 32 - low_bits
-  claim key == ((key >> low_bits) << low_bits) + (key & ((u64(1) <<% low_bits) -% 1)) by {
-    cases low_bits
-  }
+  claim key == ((key >> low_bits) << low_bits) + (key & ((u64(1) <<% low_bits) -% 1))
 
   claim (key & ((u64(1) <<% low_bits) -% 1)) >> (32 - page_bits) == 0 by bits
 }
 
 proof fn spread_keeps_order(a: u32, b: u32, page_bits: Int) {
   require 0 <= page_bits <= 32, a < b
-  claim spread(a, page_bits) < spread(b, page_bits) by { cases page_bits }
-}
-
-proof fn buckets_keep_order(a: u64, b: u64, low_bits: Int) {
-  require 0 <= low_bits <= 32
-  claim if (a >> 32) >> low_bits < (b >> 32) >> low_bits { a < b } by bits
+  claim spread(a, page_bits) < spread(b, page_bits)
 }
 
 proof fn Split.same_rests(self, links: [Pair], bucket: Int, rests: [u32], others: [u32]) {
@@ -106,9 +91,7 @@ proof fn Split.keeps_order(self, a: Pair, b: Pair) {
     a < b
   }
 
-  buckets_keep_order(a -% @lowest, b -% @lowest, @low_bits)
   @reads_back(a)
-  @reads_back(b)
   if @rest_of(a) < @rest_of(b) { spread_keeps_order(@rest_of(a), @rest_of(b), @page_bits) }
 }
 
@@ -129,20 +112,10 @@ proof fn Split.adds_bucket(
     @reads_back(link)
   }
 
-  prove every i in 0..more.size {
-    links.has(more[i]) and @bucket_of(more[i]) == bucket and @rest_of(more[i]) == rests[i]
-  }
-
   prove every j in 0..more.size {
     every i in 0..j { more[i] < more[j] }
   } by {
     @keeps_order(more[i], more[j])
-  }
-
-  prove every a in done {
-    every b in more { a < b }
-  } by {
-    @keeps_order(a, b)
   }
 
   prove every link in links { @bucket_of(link) != bucket or more.has(link) }
@@ -167,8 +140,6 @@ proof fn adds_group(
   require pages.size == before.size, every at in 0..own.start { pages[at] == before[at] }
   require every earlier in groups { earlier.end <= own.start }
   claim are_groups_of(groups + [own], pages, links, limit + 1)
-
-  prove every earlier in groups { earlier.pages_in(pages) == earlier.pages_in(before) }
 }
 
 proof fn run_is_group(sorted: [Pair], pages: [Page], links: [Pair], own: Group) {
@@ -180,18 +151,4 @@ proof fn run_is_group(sorted: [Pair], pages: [Page], links: [Pair], own: Group) 
   }
 
   claim own.is_group_of(pages, links)
-
-  prove every at in 0..sorted.size { pair(key_of(sorted[at]), pages[at]) == sorted[at] } by {
-    pairs.halves_make_a_pair(sorted[at])
-  }
-
-  prove every j in own.start..own.end {
-    every i in own.start..j { pages[i] < pages[j] }
-  } by {
-    pairs.pairs_sort_by_key_and_then_value(sorted[i], sorted[j])
-  }
-
-  prove every at in own.start..own.end {
-    own.pages_in(pages)[at - own.start] == value_of(sorted[at])
-  }
 }

@@ -35,8 +35,6 @@ proof fn halves_have_digits(high: u32, low: u32, number: Int) {
   require has_four_digits(high, number / 10_000), has_four_digits(low, number % 10_000)
   claim every k in 0..8 {
     byte_of(u64(high) | (u64(low) << 32), k) == digit_of_eight(number, k)
-  } by {
-    cases k
   }
 }
 
@@ -72,8 +70,6 @@ proof fn short_decimal(number: Int, skipped: Int) {
 
   prove every k in 1..8 {
     digit_of_eight(number / 10, k) == digit_of_eight(number, k - 1)
-  } by {
-    cases k
   }
 
   if skipped < 7 { short_decimal(number / 10, skipped + 1) }

@@ -65,9 +65,4 @@ pub fn sift_in_table(window: Window, visits: [Pair], edit seen: Seen) -> Frontie
 pub proof fn next_frontier_is_unique(a: [Pair], b: [Pair], visits: [Pair], seen: Seen) {
   require is_next_frontier(a, visits, seen), is_next_frontier(b, visits, seen)
   claim a == b
-
-  prove every kept in a { b.has(kept) }
-  prove every kept in b { a.has(kept) }
-
-  same_members_sorted(a, b, (x, y) => key_of(x) < key_of(y))
 }

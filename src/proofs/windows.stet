@@ -7,26 +7,6 @@ proof fn bit_of_is_one_bit(word: u32, page: Page) {
   } by bits
 }
 
-proof fn bits_of_both(a: u32, b: u32) {
-  claim every k in 0..32 {
-    has_bit32(a & ~b, k) == (has_bit32(a, k) and not has_bit32(b, k))
-  } by bits
-
-  claim every k in 0..32 { has_bit32(a | b, k) == (has_bit32(a, k) or has_bit32(b, k)) } by bits
-}
-
-proof fn bits_from(word: u32, page: Page) {
-  claim every k in 0..32 {
-    has_bit32(word & ~(bit_of(page) - 1), k) == (has_bit32(word, k) and k >= page % 32)
-  } by bits
-}
-
-proof fn lowest_bit(word: u32) {
-  require word != 0
-  claim has_bit32(word, word.trailing_zeros()) by bits
-  claim every k in 0..32 { k >= word.trailing_zeros() or not has_bit32(word, k) } by bits
-}
-
 proof fn marks_join(bitmap: [u32], window: Window, from: Int, middle: Int, to: Int) {
   require 0 <= from <= middle <= to <= window_pages
   decreases to - middle
@@ -45,9 +25,7 @@ spec fn low_bits(word: u32, count: Int) -> u32 {
 proof fn one_more_bit(word: u32, count: Int) {
   require 0 <= count < 32
   claim low_bits(word, count + 1).count_ones()
-      == low_bits(word, count).count_ones() + Int(has_bit32(word, count)) by {
-    cases count
-  }
+    == low_bits(word, count).count_ones() + Int(has_bit32(word, count))
 }
 
 proof fn marks_of_word(bitmap: [u32], window: Window, word: Int, count: Int) {
@@ -73,16 +51,6 @@ proof fn marks_of_words(bitmap: [u32], window: Window, words: Int) {
     marks_of_word(bitmap, window, words - 1, 32)
     marks_join(bitmap, window, 0, 32 * words - 32, 32 * words)
   }
-}
-
-proof fn two_words(low: u32, high: u32) {
-  claim every k in 0..32 {
-    has_bit(u64(low) | (u64(high) << 32), k) == has_bit32(low, k)
-  } by bits
-
-  claim every k in 32..64 {
-    has_bit(u64(low) | (u64(high) << 32), k) == has_bit32(high, k - 32)
-  } by bits
 }
 
 proof fn no_marks(bitmap: [u32], window: Window, from: Int, middle: Int, to: Int) {

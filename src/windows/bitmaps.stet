@@ -30,7 +30,6 @@ inline fn mark(edit bitmap: [u32], page: Page) {
     }
   }
 
-  proof if bitmap.size == bitmap_words { bit_of_is_one_bit(bitmap[word_of(page)], page) }
   bitmap[word_of(page)] |= bit_of(page)
 }
 
@@ -48,9 +47,6 @@ inline fn mark_in_bytes(edit bitmap: [u8], page: Page) -> Bool {
   proof bit_of_is_one_bit(word, page)
   bitmap.store_le32(at, word | bit)
   prove bitmap.load_le32(at) == word | bit
-  prove every i in 0..bitmap.size / 4 {
-    4 * i == at or bitmap.load_le32(4 * i) == (old bitmap).load_le32(4 * i)
-  }
 
   word & bit == 0
 }
@@ -58,7 +54,6 @@ inline fn mark_in_bytes(edit bitmap: [u8], page: Page) -> Bool {
 inline fn is_marked(bitmap: [u32], page: Page) -> Bool {
   claim if bitmap.size == bitmap_words { result == has_mark(bitmap, page) }
 
-  proof if bitmap.size == bitmap_words { bit_of_is_one_bit(bitmap[word_of(page)], page) }
   bitmap[word_of(page)] & bit_of(page) != 0
 }
 
@@ -69,15 +64,7 @@ fn bitmap_of(pages: [Page]) -> List<u32> {
   }
 
   var bitmap = List.filled(bitmap_words, u32(0))
-  proof zero_has_no_bits()
-  for at, page in pages {
-    invariant bitmap.size == bitmap_words
-    invariant every other: Page {
-      has_mark(bitmap, other) == any i in 0..at { pages[i] % window_pages == other % window_pages }
-    }
-
-    mark(edit bitmap, page)
-  }
+  for page in pages { mark(edit bitmap, page) }
 
   bitmap
 }
@@ -95,21 +82,7 @@ simd fn subtract_bitmap(edit reached: [u32], edit seen: [u32]) {
         and seen[j] == (old reached)[j] | (old seen)[j]
     }
 
-    invariant every j in i..reached.size {
-      reached[j] == (old reached)[j] and seen[j] == (old seen)[j]
-    }
-
     (reached[i], seen[i]) = (reached[i] & ~seen[i], reached[i] | seen[i])
-  }
-
-  prove every i in 0..reached.size {
-    every k in 0..32 {
-      has_bit32(reached[i], k)
-          == (has_bit32((old reached)[i], k) and not has_bit32((old seen)[i], k))
-        and has_bit32(seen[i], k) == (has_bit32((old reached)[i], k) or has_bit32((old seen)[i], k))
-    }
-  } by {
-    bits_of_both((old reached)[i], (old seen)[i])
   }
 }
 
@@ -148,7 +121,6 @@ inline fn marked_pages(bitmap: [u32], window: Window, from: Size, to: Size) -> L
     invariant pages == marks_in(bitmap, window, from, 64 * at)
 
     var bits = u64(bitmap[2 * at]) | (u64(bitmap[2 * at + 1]) << 32)
-    proof two_words(bitmap[2 * at], bitmap[2 * at + 1])
     spec var done = 0
     while bits != 0 {
       invariant 0 <= done <= 64 and pages == marks_in(bitmap, window, from, 64 * at + done)
@@ -164,7 +136,6 @@ inline fn marked_pages(bitmap: [u32], window: Window, from: Size, to: Size) -> L
       spec done = bit + 1
     }
 
-    proof zero_has_no_bits()
     proof no_marks(bitmap, window, from, 64 * at + done, 64 * at + 64)
   }
 

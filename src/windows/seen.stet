@@ -95,12 +95,6 @@ inline fn merge_marked(visits: [Pair], edit bitmap: [u8], edit fresh: List<Pair>
   }
 
   for done, visit in visits {
-    invariant if bitmap.size == bitmap_bytes and are_distinct {
-      fresh
-        == old fresh
-          + visits[..done].filter(other => not bytes_have_mark(old bitmap, key_of(other)))
-    }
-
     invariant if bitmap.size == bitmap_bytes {
       every page: Page {
         bytes_have_mark(bitmap, page)
@@ -132,8 +126,6 @@ fn merge_sorted(visits: [Pair], seen: [Page], edit fresh: List<Pair>) -> List<Pa
 
     page = key_of(visit)
     while passed < seen.size and seen[passed] < page {
-      invariant is_merged(visits, at, seen, passed, both)
-
       both.push(seen[passed])
       passed += 1
     }

@@ -35,7 +35,6 @@ pub fn Table.new(window: Window, keeps_vias: Bool) -> Table {
   claim result.window == window and result.keeps_vias() == keeps_vias and result.added == []
   claim every page: Page { not result.holds(page) }
 
-  proof zero_has_no_bits()
   Table {
     window,
     reached: List.filled(bitmap_words, 0),
@@ -58,7 +57,6 @@ pub inline fn Table.add(edit self, count: Size, visit: fn(Size) -> (Page, Page))
   edit reached = @reached[..bitmap_words]
   if @vias.is_empty() {
     for i in 0..count {
-      invariant @added.size == before + i and @added[..before] == old @added
       invariant every j in 0..i { @added[before + j] == pair(visit(j).0, visit(j).1) }
       invariant if are_in_window(@added, @window) {
         every page: Page {
@@ -89,8 +87,6 @@ pub inline fn Table.add(edit self, count: Size, visit: fn(Size) -> (Page, Page))
         }
       }
     }
-
-    invariant if are_in_window(@added, @window) { is_table_of(@added, @window, reached, vias) }
 
     (page, via) = visit(i)
     mark(edit reached, page)
@@ -156,7 +152,6 @@ pub fn Table.first_from(self, page: Page) -> Page? {
   if window_of(page) > @window { return none }
   from = max(page, first_page_of(@window))
   var word = word_of(from), bits = @reached[word] & ~(bit_of(from) - 1)
-  proof bits_from(@reached[word], from)
   while bits == 0 {
     invariant word_of(from) <= word < bitmap_words
     invariant every k in 0..32 {
@@ -167,12 +162,10 @@ pub fn Table.first_from(self, page: Page) -> Page? {
       if other >= from and @holds(other) { other % window_pages / 32 >= word }
     }
 
-    proof zero_has_no_bits()
     word += 1
     bits = try @reached.get(word)
   }
 
-  proof lowest_bit(bits)
   u32(@window * window_pages + 32 * word + bits.trailing_zeros())
 }
 
