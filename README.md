@@ -37,13 +37,13 @@ In a chain, each page includes the next. `index - INDEX` reads the links from st
 
 What doesn't fit goes to `$TMPDIR`, or /tmp, so point that at a real disk, with room for about 8 bytes a link. An index takes 2 or 3 bytes a link when most templates have dozens of links, and up to 16 when each has one. An index from an earlier version still works, but a new one is searched several times faster.
 
-`--memory` isn't a hard limit. On four cores the running jobs need about 25 MB for counts, and 55 MB for a list or an index, however small it is. The program also keeps about 16 bytes for each 256 links that it's sorting on disk, and the text that it prints.
+`--memory` isn't a hard limit. On four cores the running jobs need about 25 MB for counts, and 55 MB for a list or an index, however small it is. The program also keeps about 16 bytes for each 256 links that it's sorting on disk, a small record for each few hundred blocks that a level has to read, and the text that it prints. bench/memory.py checks the peak on 80 million links, most of them to templates with one link each. At `--memory 16M` that was 40 to 85 MB.
 
 The exit code is 1 for a bad line or a damaged index, 2 for a bad command line, and 3 if a file can't be read or written.
 
 ## How it works
 The index has the links in order of their templates, in blocks of gaps between pages (src/blocks.stet, src/index.stet). Each level of a search takes three steps, on all cores:
-1. It merges the sorted frontier with the index, skipping the blocks of other templates (src/links.stet).
+1. It merges the sorted frontier with the index, skipping the blocks of other templates (src/sections.stet).
 2. It sorts the pages that those links come from, first into windows of 262,144 page numbers (src/following.stet), and then within each window. The sort keeps each page's lowest visit, which removes duplicates and settles ties at once.
 3. It subtracts each window's earlier visits, which are a sorted list, or a bitmap once that's about as small (src/windows.stet). What's left is the next frontier.
 
@@ -65,15 +65,26 @@ These times are from four cores, with the files in the system's cache, on a shar
 The template that affects 33 pages takes 4 ms, and reads 1 block where a scan reads 1,132,622. A line of a million templates, each including the last, takes about 4 s.
 
 ## What's proved, and what's tested
-Three steps are **proved**, each for sorted data that's in memory:
-- Where a few visits are sorted by comparing them, removing duplicates leaves one for each page, which is the one with the lowest page that it was reached through.
-- Subtracting a list of earlier visits from those keeps exactly the pages that aren't in the list. Adding them to the list is only tested.
-- Given the last template of each section of the index, the sections that are chosen to be skipped all end before the template that's wanted.
+The steps of a search are **proved** one at a time, on data that's in memory. The code that joins them, and moves their data through files and between cores, is only tested. So the rules in NOTES.md are tested as wholes, and none is proved from end to end. The proofs are about calls that return, and don't rule out a panic.
 
-The rest is **only tested**. That includes the merge with the links, and the tables and bitmaps that sort and subtract a window with many visits, which do most of a large search. It also includes the index's sort, the files, the parser and the printing. So the rules in NOTES.md are tested as wholes, and not proved.
-- Depths, ties and chains are compared with a plain model, with and without skipping, on generated links in both index formats, and on every wiki of three pages. Tiny blocks and jobs put those searches on disk.
+| Step | What's proved | Where that stops |
+|-|-|-|
+| The merge with the links (sections.stet) | It chooses each block of the frontier's templates once, in order, and wants no other. Skipping chooses exactly the blocks that a scan wants | It supposes that the index is in order, with the right last template for each section, and that the frontier is in order and in its job's range. Making them so, reading the sections and passing on the chosen blocks are only tested |
+| Blocks (blocks.stet) | A template's pages, given in order, decode as they were encoded. A block that's accepted has a good checksum, and gives the pages that its bytes hold | Placing blocks in the file, fetching them, and the first format's blocks are only tested |
+| Sorting by window (following.stet, segments.stet) | Each visit is kept with its own via, none is made up, and they end up in order of their windows, with the right counts. A segment's fences never hide a visit in a range, and its search of visits that are in order finds exactly those | Pairing each page with its block's template, leaving dense blocks for their windows, and reading a segment by those two steps are only tested |
+| Dividing a level (search.stet) | The jobs' ranges cover every page once. Each window that was reached goes to the job whose range it's in, with its own earlier visits | Gathering a job's visits, splitting them among its windows and adding up the jobs' results are only tested |
+| Sifting a window (windows.stet, search.stet) | By a table or by comparing, the next frontier has exactly the pages that weren't seen before, each once and with its lowest via. So the two ways agree. The earlier visits then have the old pages and the new and no others, as a sorted list or a bitmap, and read back from their bytes unchanged | It supposes that the visits are all in that window. Keeping those bytes until a later level is only tested |
+| Counting and listing (frontier.stet, report.stet) | A job's count is the number of its frontier's pages. Its lines have each of them once, in order, with the depth that it's given and the page's via, in decimal | Numbering the levels, writing the lines, and the text of counts and chains are only tested |
+| Chains (trail.stet) | A chain goes from its page to the template, and each step is a visit that was read from the trail. A page that was asked for has no chain only if no visit to it was read | That the trail has the search's visits, and all that a chain needs, is only tested |
+| The index's sort (link_sort.stet, sorting.stet) | Sorting or grouping a batch gives each of its links once, in order, and no others. The ranges that the runs are merged in cover every link once | Parsing, the temporary runs and joining the ranges are only tested |
+
+The claims on the whole merge, a block's round trip and the two ways of sifting are on small functions in src/proofs, which call the real code without its files. `stet prove --list-claims` lists all the claims.
+
+These are **tested**:
+- Depths, ties and chains are compared with a plain model, with and without skipping, on generated links in both index formats, at the edges of windows, and on every wiki of three pages. Tiny blocks and jobs put those searches on disk.
 - The fast parser, sort and printer are each compared with a plain one, and an index has the same bytes however its work is divided.
-- The built program is compared with an in-memory search, on two wikis of a million links with `--memory 16K`, and on one that's 50,000 levels deep. Its peak memory was measured by hand.
+- The built program is compared with an in-memory search, on two wikis of a million links with `--memory 16K`, and on one that's 50,000 levels deep.
+- Indexing and searching 400,000 links stay under a cap on the heap, which they'd exceed if the links, a frontier, the earlier visits or the trail stayed in memory (src/memory.tests). That runs small jobs, one at a time. The built program's peak on all cores is measured by hand, with bench/memory.py.
 - An index or a list is the old file or the new one after a simulated kill, power cut or disk failure.
 
 Checksums are **checked at run time**, on each block and each temporary file as it's read. So a search doesn't notice damage in a block that it skips, and `--scan-all` checks the whole index.
