@@ -1,10 +1,43 @@
 #!/bin/sh
-# An output never replaces the file that the command is reading.
+# An output never replaces the file that the command is reading, however either is reached.
 set -eu
 
 printf '# a wiki\n2 1\n' > links
-cp links before
-code=0
-"$PROGRAM" index - links < links || code=$?
-cmp before links
-[ "$code" = 2 ]
+"$PROGRAM" index links index > /dev/null
+failures=0
+
+# Runs the command with `in` as a copy of the file, and with each of its names in turn as $out.
+check() {
+  for out in in ./in hard soft; do
+    rm -f in hard soft
+    cp "$1" in
+    ln in hard
+    ln -s in soft
+    code=0
+    eval "$2" > /dev/null 2> err || code=$?
+    if ! cmp -s "$1" "$out" || [ "$code" != 2 ] ||
+      [ "$(cat err)" != "ripple: $out is both the input and the output" ]; then
+      echo "not refused, with out=$out: $2"
+      failures=$((failures + 1))
+    fi
+  done
+
+  # Another file is replaced, even if it has the same bytes.
+  cp "$1" in
+  cp "$1" other
+  out=other
+  eval "$2" > /dev/null
+  cmp "$1" in
+  ! cmp -s "$1" other
+}
+
+check links '"$PROGRAM" index in $out'
+check links '"$PROGRAM" index soft $out'
+check links '"$PROGRAM" index /dev/stdin $out < in'
+check links '"$PROGRAM" index - $out < in'
+check links '"$PROGRAM" index - $out <> in'
+check links '{ read -r heading; "$PROGRAM" index - $out; } < in'
+check index '"$PROGRAM" search in 1 --list $out'
+check index '"$PROGRAM" search soft 1 --list $out'
+check index '"$PROGRAM" search /dev/stdin 1 --list $out < in'
+[ "$failures" = 0 ]
