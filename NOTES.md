@@ -22,6 +22,6 @@
 - `--memory` is at least 1K, and its units are powers of 1,024. Cores beyond four are used only if it has 8M for each.
 - An index is the same file at any `--memory`. One in the first format, "ripple/1", is still searched but is never written.
 - For `--stats`, a block is up to 16,384 links to one template. In the first format it's 2,048 links to any, and one that two jobs read counts twice.
-- An output file is refused if it's the file that was named as the input.
+- An output file is refused if it's the input, under any name or as standard input. The file behind a pipe can't be known, so `cat links | ripple index - links` replaces it.
 - Counts and chains are printed only once the search has succeeded. A `--list` that goes to a pipe or to /dev/stdout is written as the search goes, so check the exit code.
 - Ctrl-C, SIGTERM or SIGHUP leaves the old output and no other file. A kill or a power cut may leave a hidden, unfinished file beside the output.

@@ -59,8 +59,8 @@ Memory is FromText {
 // A file that would be both read and replaced.
 data Overwrite { name: Text }
 
-fn refuse_overwrite(input: Path?, to: Path) {
-  if input is some(path) and io.is_same_file(path, to) { fail Overwrite { name: "{to}" } }
+fn refuse_overwrite(input: Path, to: Path) {
+  if io.is_same_file(input, to) { fail Overwrite { name: "{to}" } }
 }
 
 // Larger runs take longer to sort, but there are fewer for the merge to read a piece of. Each core
@@ -95,7 +95,7 @@ fn send_index(take source: Source, memory: Size) -> Size {
 }
 
 fn build_index(from: Path?, to: Path, memory: Size) {
-  refuse_overwrite(from, to)
+  refuse_overwrite(from else "/dev/stdin", to)
 
   // The save begins first, so that a path that can't be written fails at once.
   count = output.connect(
