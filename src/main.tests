@@ -3,6 +3,7 @@ import server/scenarios {
   CommandResult, check_all_or_nothing, check_concurrent, main_host, read_file, read_file_bytes,
   run_command, start_command, write_file,
 }
+import sim
 import ./pairs { pair }
 import ./samples
 
@@ -206,5 +207,44 @@ test "an index that an earlier version wrote is still searched" with scenarios {
       == CommandResult { stdout, stderr: "link blocks read: 1 of 8\n" }
     expect run_command("search wiki 3 -c 3010 --stats --scan-all")
       == CommandResult { stdout, stderr: "link blocks read: 8 of 8\n" }
+  })
+}
+
+// Runs the command, and rewrites the file "in" in place before each of its file operations in turn.
+fn run_while_rewriting(command: Str, after: [u8]) -> CommandResult {
+  last = 60
+  operation = each(1..=last)
+  (result, rewrite) = sim.pause_at_file_operation(
+    operation,
+    1m,
+    () => run_command(command),
+    _ => {
+      scenarios.wait(1s)
+      write_file("in", after)
+    },
+  )
+
+  if operation == last { expect rewrite is none }  // So no operation was left out.
+  result
+}
+
+fn index_of(links: Str) -> List<u8> {
+  expect run_command("index - made", input: links).exit_code == 0
+  read_file_bytes("made") else panic("the index was just saved")
+}
+
+test "a search doesn't join the links of two indexes" with scenarios {
+  with_tool(() => {
+    write_file("in", index_of("2 1\n4 2\n"))
+    result = run_while_rewriting("search in 1 -c 3", index_of("5 1\n3 2\n"))
+    expect not result.stdout.contains("3 -> 2 -> 1")
+  })
+}
+
+test "an index has no link that's cut from a longer list" with scenarios {
+  with_tool(() => {
+    write_file("in", "2 1\n")
+    _ = run_while_rewriting("index in out", "3 456\n")
+    expect not run_command("search out 45 -c 3").stdout.contains("3 -> 45")
   })
 }
