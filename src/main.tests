@@ -248,3 +248,42 @@ test "an index has no link that's cut from a longer list" with scenarios {
     expect not run_command("search out 45 -c 3").stdout.contains("3 -> 45")
   })
 }
+
+// What "2 1\n4 2\n" becomes: other links of the same size or longer, more links, fewer, or none.
+const rewritten_wikis: List<Text> = ["5 1\n3 2\n", "5 1\n3 210\n", "2 1\n4 2\n6 4\n", "3 1\n", ""]
+
+table Reading | arguments: Str                | reads_index: Bool {
+  index       | "index in out"                | false
+  count       | "search in 1"                 | true
+  scan        | "search in 1 --scan-all -c 3" | true
+  list        | "search in 1 --list out"      | true
+}
+
+fn Reading.input(self, links: Str) -> List<u8> {
+  if @reads_index { index_of(links) } else { copy links.bytes }
+}
+
+// Returns what the command printed, and what it left in "out".
+fn outcome(input: [u8], command: fn() -> CommandResult) -> (CommandResult, List<u8>?) {
+  write_file("in", input)
+  write_file("out", "old")
+  result = command()
+  (result, read_file_bytes("out"))
+}
+
+test "if its input is rewritten, a command answers for one version or fails" with scenarios {
+  set_time_limit(120s)
+  with_tool(() => {
+    reading = each(Reading.all)
+    versions = [reading.input("2 1\n4 2\n"), reading.input(each(rewritten_wikis))]
+    (result, out) = outcome(versions[0], () => run_while_rewriting(reading.arguments, versions[1]))
+    if result.exit_code == 0 {
+      answers = versions.map(input => outcome(input, () => run_command(reading.arguments)))
+      expect answers.has((result, out))
+    } else {
+      expect out == "old".bytes
+      expect result == refused(3, `"in": it has changed since it was read`)
+        or result == refused(1, "in is damaged")
+    }
+  })
+}
