@@ -1,6 +1,7 @@
 // Reads a list of links on all cores, each of which takes a span of its lines.
 import cores
 import io
+import ./input { Input }
 import ./jobs { Canceled }
 import ./lines { Parsed, Problem }
 import ./pairs { Pair }
@@ -15,7 +16,7 @@ pub data Sizes {
 }
 
 // Each core reads its own spans of a file. A stream has to be read for them, in order.
-pub type Source = file(io.File, size: Size) | stream(io.Reader)
+pub type Source = file(Input) | stream(io.Reader)
 
 // Opens a file, or standard input if there's no path.
 pub fn open(path: Path?) -> Source {
@@ -28,8 +29,7 @@ pub fn open(path: Path?) -> Source {
 }
 
 fn of_file(take file: io.File) -> Source {
-  size = file.size()
-  if size > 0 { :file(file, size) } else { :stream(file.into_reader()) }
+  if file.size() > 0 { :file(Input.new(file)) } else { :stream(file.into_reader()) }
 }
 
 // Passes `finish` the links a batch at a time, with the number of their span, and returns its
@@ -40,16 +40,18 @@ pub inline fn read<R: Copy + Owned, E: Copy>(
   finish: concurrent fn(Size, edit List<Pair>) -> R fails E | io.Error | BadLine | Canceled,
 ) -> List<R> {
   whole = match take source {
-    :file(file, size) => jobs.fold(
-      List.filled_by(size.ceil_div(sizes.span_bytes), span => span * sizes.span_bytes),
-      4,
-      Read<R> {},
-      (span, take start) => {
-        var batcher = Batcher<R>.new(sizes, size - start)
-        each_piece(file, size, start, sizes, text => batcher.add(text, span, sizes, finish))
-        batcher.end(span, finish)
-      },
-      (edit total, take part) => total.add(part),
+    :file(list) => list.if_unchanged(
+      () => jobs.fold(
+        List.filled_by(list.size.ceil_div(sizes.span_bytes), span => span * sizes.span_bytes),
+        4,
+        Read<R> {},
+        (span, take start) => {
+          var batcher = Batcher<R>.new(sizes, list.size - start)
+          each_piece(list, start, sizes, text => batcher.add(text, span, sizes, finish))
+          batcher.end(span, finish)
+        },
+        (edit total, take part) => total.add(part),
+      )
     )
     :stream(reader) => cores.fold_stream(
       Stream { reader },
@@ -132,20 +134,14 @@ inline fn Batcher.end<R: Owned, E>(
 
 // Passes `use` the lines that begin in the span at `start`, until it returns false. A line that's
 // too long is cut off, but is still too long.
-inline fn each_piece<E>(
-  file: io.File,
-  file_size: Size,
-  start: Size,
-  sizes: Sizes,
-  use: fn([u8]) -> Bool fails E,
-) {
+inline fn each_piece<E>(list: Input, start: Size, sizes: Sizes, use: fn([u8]) -> Bool fails E) {
   // The line that has the byte before the span belongs to an earlier one.
-  end = min(start + sizes.span_bytes, file_size)
+  end = min(start + sizes.span_bytes, list.size)
   var at = max(start - 1, 0), is_earlier = start > 0
-  var buffer = List.filled(min(sizes.read_bytes, file_size - at), u8(0))
+  var buffer = List.filled(min(sizes.read_bytes, list.size - at), u8(0))
   while at < end {
-    edit text = buffer.first_items(file_size - at)
-    if file.read_at(at, edit text) < text.size { fail file.error(:busy) }
+    edit text = buffer.first_items(list.size - at)
+    if list.file.read_at(at, edit text) < text.size { fail list.file.error(:changed) }
     if is_earlier {
       line = through_line_at(text, 0)
       is_earlier = not line.ends_with("\n")
@@ -153,7 +149,7 @@ inline fn each_piece<E>(
       continue
     }
 
-    whole = if at + text.size == file_size { text.size } else { (text.find_last('\n') else -1) + 1 }
+    whole = if at + text.size == list.size { text.size } else { (text.find_last('\n') else -1) + 1 }
     if whole > 0 {
       piece = through_line_at(text[..whole], min(whole, end - at) - 1)
       if not use(piece) { return }

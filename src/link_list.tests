@@ -13,7 +13,7 @@ fn read_links(take source: Source, sizes: Sizes) -> List<Pair> {
 fn links_in(text: [u8], sizes: Sizes = usual) -> List<Pair> {
   io.save("links", text)
   if each(false, true) {
-    read_links(:file(io.open("links"), text.size), sizes)
+    read_links(:file(Input.new(io.open("links"))), sizes)
   } else {
     read_links(:stream(io.reader("links")), sizes)
   }
@@ -82,6 +82,8 @@ test "links and line numbers don't depend on where the spans and the reads end" 
 }
 
 test "a file that shrinks while it's read is reported" {
-  io.save("links", "1 2\n")
-  expect read_links(:file(io.open("links"), 8), usual) fails io.Error { reason: :busy, .. }
+  io.save("links", "1 2\n3 4\n")
+  source = open("links")
+  io.open_to_write("links").resize(4)
+  expect read_links(source, usual) fails io.Error { reason: :changed, .. }
 }

@@ -3,31 +3,34 @@ import io
 import ./blocks { Block }
 import ./frontier { Frontier }
 import ./index { Index, trailer_bytes }
+import ./input { Input }
 import ./pair_index { PairIndex }
 import ./pairs { Page }
 import ./scratch { Damaged }
 import ./sections { Range, Scan, Section, Step }
 
-pub type Links { file: io.File, format: Format }
+pub type Links { pub readonly input: Input, format: Format }
 type Format = blocks(Index) | pairs(PairIndex)
 
 pub data NotAnIndex { name: Text }
 
 pub fn open(path: Path) -> Links {
-  file = io.open(path)
-  size = file.size()
+  opened = Input.new(io.open(path))
+  format = opened.if_unchanged(() => read_format(opened.file, opened.size))
+  Links { input: opened, format }
+}
+
+fn read_format(file: io.File, size: Size) -> Format {
   if size < trailer_bytes { fail NotAnIndex { name: file.name } }
   trailer = file.read_exact(size - trailer_bytes, trailer_bytes)
     else fail Damaged { name: file.name }
-  format: Format = if trailer.ends_with(index.magic) {
+  if trailer.ends_with(index.magic) {
     :blocks(index.open(file, size, trailer))
   } else if trailer.ends_with(pair_index.magic) {
     :pairs(pair_index.open(file, size, trailer))
   } else {
     fail NotAnIndex { name: file.name }
   }
-
-  Links { file, format }
 }
 
 fn Links.last_keys(self) -> [Page] {
@@ -47,8 +50,8 @@ pub fn Links.block_count(self) -> Size {
 
 fn Links.section(self, number: Size) -> Section {
   match @format {
-    :blocks(opened) => opened.section(@file, number)
-    :pairs(opened) => opened.section(@file, number)
+    :blocks(opened) => opened.section(@input.file, number)
+    :pairs(opened) => opened.section(@input.file, number)
   }
 }
 
@@ -85,7 +88,7 @@ pub inline fn Links.select<E>(
 // the pages that include its template.
 pub inline fn Links.read(self, blocks: [Block], use: fn(Size, [Page])) {
   match @format {
-    :blocks(_) => index.read(@file, blocks, use)
-    :pairs(opened) => opened.read(@file, blocks, use)
+    :blocks(_) => index.read(@input.file, blocks, use)
+    :pairs(opened) => opened.read(@input.file, blocks, use)
   }
 }

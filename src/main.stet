@@ -67,7 +67,7 @@ fn refuse_overwrite(input: Path, to: Path) {
 // needs about 16 bytes for each link of its run, or twice that to hold a stream's text as well.
 fn links_per_run(source: Source, memory: Size) -> Size {
   links = match source {
-    :file(_, size) => min((64 * size).isqrt(), memory / 64)
+    :file(list) => min((64 * list.size).isqrt(), memory / 64)
     :stream(_) => min(1 << 20, memory / 128)
   }
 
@@ -77,7 +77,7 @@ fn links_per_run(source: Source, memory: Size) -> Size {
 // If the runs can't all stay in memory, keeping some of them there would save little time.
 fn scratch_memory(source: Source, memory: Size) -> Size {
   match source {
-    :file(_, size) => if size <= memory { memory } else { 0 }
+    :file(list) => if list.size <= memory { memory } else { 0 }
     :stream(_) => memory / 8
   }
 }

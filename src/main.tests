@@ -283,7 +283,6 @@ test "if its input is rewritten, a command answers for one version or fails" wit
     } else {
       expect out == "old".bytes
       expect result == refused(3, `"in": it has changed since it was read`)
-        or result == refused(1, "in is damaged")
     }
   })
 }

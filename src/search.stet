@@ -38,6 +38,10 @@ pub data Answer {
 }
 
 pub fn search(links: Links, query: Query, sizes: Sizes) -> Answer {
+  links.input.if_unchanged(() => search_levels(links, query, sizes))
+}
+
+fn search_levels(links: Links, query: Query, sizes: Sizes) -> Answer {
   var answer = Answer {}, depth: Size = 0
   var reached = following.start(query.template, query.layout())
   var history = History { trail: Trail.new(sizes.least_job) }
