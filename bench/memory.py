@@ -11,7 +11,7 @@ import subprocess
 import sys
 import tempfile
 
-program, limit_mb = os.path.abspath(sys.argv[1]), 120
+program, allowance_mb = os.path.abspath(sys.argv[1]), 104
 hubs, users_per_hub = 40_000, 1000
 
 
@@ -22,13 +22,13 @@ def write_links(file):
         file.write(f"{hub} 0\n" + lines.replace("@", str(hub)).replace("#", str(hub)))
 
 
-def check(title, arguments, expected, stdin=None):
-    command = ["time", "-f", "%M", program, *arguments, "--memory", "16M"]
+def check(title, arguments, expected, stdin=None, memory_mb=16):
+    command = ["time", "-f", "%M", program, *arguments, "--memory", f"{memory_mb}M"]
     done = subprocess.run(command, stdin=stdin, capture_output=True, text=True, check=True)
     peak_mb = int(done.stderr) // 1024
     print(f"{title:16} {peak_mb:3} MB", flush=True)
     assert done.stdout == expected, done.stdout
-    assert peak_mb <= limit_mb
+    assert peak_mb <= memory_mb + allowance_mb
 
 
 with tempfile.TemporaryDirectory(dir=os.path.abspath(sys.argv[2])) as folder:
@@ -48,3 +48,4 @@ with tempfile.TemporaryDirectory(dir=os.path.abspath(sys.argv[2])) as folder:
     check("count", search, counts)
     check("count by a scan", search + ["--scan-all"], counts)
     check("list", search + ["--list", "list", "-c", "700001"], counts + "700001 -> 700000 -> 7 -> 0\n")
+    check("list at 256M", search + ["--list", "list"], counts, memory_mb=256)
