@@ -19,7 +19,7 @@
 - A link that's repeated counts once, and a page may include itself.
 - A template that no link names affects no pages, which isn't an error. Nor is asking for the chain of a page that isn't affected.
 - The chain of the template itself is printed as "10 is the template".
-- `--memory` is at least 1K, and its units are powers of 1,024. Cores beyond four are used only if it has 8M for each.
+- `--memory` is at least 1K, and its units are powers of 1,024. Cores beyond four are used only if it has 32M for each, or 8M in a search with no list.
 - An index is the same file at any `--memory`. One in the first format, "ripple/1", is still searched but is never written.
 - For `--stats`, a block is up to 16,384 links to one template. In the first format it's 2,048 links to any, and one that two jobs read counts twice.
 - An output file is refused if it's the input, under any name or as standard input. The file behind a pipe can't be known, so `cat links | ripple index - links` replaces it.

@@ -37,7 +37,7 @@ In a chain, each page includes the next. `index - INDEX` reads the links from st
 
 What doesn't fit goes to `$TMPDIR`, or /tmp, so point that at a real disk, with room for about 8 bytes a link. An index takes 2 or 3 bytes a link when most templates have dozens of links, and up to 16 when each has one. An index from an earlier version still works, but a new one is searched several times faster.
 
-`--memory` isn't a hard limit. On four cores the running jobs need about 25 MB for counts, and 55 MB for a list or an index, however small it is. The program also keeps about 16 bytes for each 256 links that it's sorting on disk, a small record for each few hundred blocks that a level has to read, and the text that it prints. bench/memory.py checks the peak on 80 million links, most of them to templates with one link each. At `--memory 16M` that was 40 to 85 MB.
+`--memory` isn't a hard limit. However small it is, a large search can take about 45 MB for counts and 130 MB for a list, and a large index 85 MB. The program also keeps about 16 bytes for each 256 links that it's sorting on disk, a small record for each few hundred blocks that a level has to read, and the text that it prints. bench/memory.py checks the peak on 80 million links, most of them to templates with one link each, with the program set to use 4 cores and 16. That was 40 to 85 MB at `--memory 16M`, and at most 265 MB at 256M.
 
 The exit code is 1 for a bad line or a damaged index, 2 for a bad command line, and 3 if a file can't be read or written.
 

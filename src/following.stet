@@ -18,7 +18,8 @@ pub data Sizes {
   least_job: Size where it >= 1 = 1 << 13,  // In links, as all of these are.
   usual_job: Size where it >= 1 = 1 << 18,
   largest_job: Size where 1 <= it <= 1 << 22,
-  few_visits: Size where it >= 1 = 1 << 11,  // Fewer than this are sorted by comparing them.
+  largest_listing: Size where it >= 1 = 1 << 22,  // Of a job that lists the pages that it finds.
+  few_visits: Size where it >= 1 = 1 << 11,       // Fewer than this are sorted by comparing them.
 }
 
 // Reading a block takes about as long as sorting this many links.

@@ -63,12 +63,15 @@ fn refuse_overwrite(input: Path, to: Path) {
   if io.is_same_file(input, to) { fail Overwrite { name: "{to}" } }
 }
 
+// A core's part of the memory, which sets the size of its jobs. It's never more than a quarter.
+fn core_share(memory: Size) -> Size { memory / max(cores.count(), 4) }
+
 // Larger runs take longer to sort, but there are fewer for the merge to read a piece of. Each core
-// needs about 16 bytes for each link of its run, or twice that to hold a stream's text as well.
+// needs about 16 bytes for each link of its run, or nearly 64 with a stream's text as well.
 fn links_per_run(source: Source, memory: Size) -> Size {
   links = match source {
-    :file(list) => min((64 * list.size).isqrt(), memory / 64)
-    :stream(_) => min(1 << 20, memory / 128)
+    :file(list) => min((64 * list.size).isqrt(), core_share(memory) / 16)
+    :stream(_) => min(1 << 20, core_share(memory) / 64)
   }
 
   links.clamp(1 << 17, 1 << 24)
@@ -119,7 +122,12 @@ fn search_index(path: Path, template: Page, options: SearchOptions, memory: Size
     scan: if options.scan_all { :everything } else { :skip_blocks },
   }
 
-  sizes = Sizes { largest_job: (memory / 128).clamp(1 << 17, 1 << 22) }
+  // A listed page takes far more room than a link, since several jobs' lines wait to be written.
+  sizes = Sizes {
+    largest_job: (core_share(memory) / 32).clamp(1 << 17, 1 << 22),
+    largest_listing: (core_share(memory) / 256).clamp(1 << 17, 1 << 22),
+  }
+
   answer = if options.list is some(file) {
     refuse_overwrite(path, file.path())
     output.connect(
@@ -147,12 +155,15 @@ fn search_index(path: Path, template: Page, options: SearchOptions, memory: Size
   }
 }
 
-// About what a running job needs. Cores beyond four are used only if there's this much for each.
-const memory_per_core = 8 << 20
+// About what a core's smallest jobs need. Cores beyond four are used only if there's this much for
+// each.
+fn memory_per_core(command: Command) -> Size {
+  if command is :search(_, _, options) and options.list is none { 8 << 20 } else { 32 << 20 }
+}
 
 fn run(options: Ripple) {
   memory = options.memory.bytes
-  cores.at_most(max(memory / memory_per_core, 4))
+  cores.at_most(max(memory / memory_per_core(options.command), 4))
   with Outbox = output.outbox() {
     match options.command {
       :index(list, file) => build_index(list.path(), file.path(), memory)

@@ -46,9 +46,15 @@ fn search_levels(links: Links, query: Query, sizes: Sizes) -> Answer {
   var reached = following.start(query.template, query.layout())
   var history = History { trail: Trail.new(sizes.least_job) }
   asked = query.chains.sorted()
+  largest_job = if query.sends_list {
+    min(sizes.largest_listing, sizes.largest_job)
+  } else {
+    sizes.largest_job
+  }
+
   loop {
     level = Level { links, query, asked, reached, depth }
-    work = divide(reached, edit history.seen, sizes)
+    work = divide(reached, edit history.seen, Sizes { ..sizes, largest_job })
     var found = jobs.fold(
       work,
       if query.sends_list { 2 } else { 4 },  // A job's lines can take megabytes.
