@@ -110,7 +110,7 @@ fn build_index(from: Path?, to: Path, memory: Size) {
     },
   )
 
-  Console.print("indexed {count.with_noun("link", "links")}")
+  io.with_stdout(add => add("indexed {count.with_noun("link", "links")}\n"))
 }
 
 fn search_index(path: Path, template: Page, options: SearchOptions, memory: Size) {
