@@ -4,6 +4,10 @@
 - **Which page wins a tie?** A page may include several pages that are one step nearer to the template. Its chain goes through the lowest of those, and so on at each step. The other reading, the chain that's lowest when read from the template's end, can give another chain of the same length.
 - **How large is a page number?** The spec doesn't say. It's 0 to 4,294,967,295 here, as MediaWiki's page ids are, so that a link fits in 64 bits. A larger one is refused. Templates and other pages share one set of numbers.
 - **Is the template itself affected?** Here it isn't counted or listed, even if it includes itself through others.
+- **Should a last line with no newline be refused?** It's accepted, as a list that's written by hand may end so. But a list that's cut short in `3 1234` then has the false link `3 12`. Requiring the newline would catch most cuts. A pipe whose writer dies looks finished too, and if it wrote nothing, the old index is replaced by an empty one.
+- **Should a lone CR be refused in a comment?** It doesn't end a line. So a list with only CRs between its lines is refused, unless its first line has a comment, which then hides all the links after it.
+- **Is it worth a new format to notice a file that's part one index and part another?** An interrupted `rsync --inplace`, or a download that's resumed from a newer index, can leave one. It's noticed unless the blocks that differ have the same sizes. If they do, a search can give a false chain, even with `--scan-all`, which breaks rule 6. Nor is an index checked for order, so one that's forged with good checksums can make skipping and scanning disagree.
+- **Does a huge search have to be fast in very little memory?** Each of a level's jobs reads a piece of what every job before it sorted, so the time grows faster than the level. With page numbers spread over their whole range, listing from a billion links took 34 s at 16M and 5 s at 256M, with the files in the system's cache. A second pass of merging would avoid that, for more writing.
 
 ## Rules that must always hold
 1. Every page that includes the template, directly or through others, is listed, and no other page is.
@@ -24,5 +28,5 @@
 - For `--stats`, a block is up to 16,384 links to one template. In the first format it's 2,048 links to any, and one that two jobs read counts twice.
 - An output file is refused if it's the input, under any name or as standard input. The file behind a pipe can't be known, so `cat links | ripple index - links` replaces it.
 - A command fails with exit code 3 if its input file's size or time changes while it's being read. Renaming a new file over it, as `index` does, is safe. A pipe, or a standard input that's already partly read, isn't checked.
-- Counts and chains are printed only once the search has succeeded. A `--list` that goes to a pipe or to /dev/stdout is written as the search goes, so check the exit code.
+- Counts and chains are printed only once the search has succeeded. A `--list` that goes to a pipe or to /dev/stdout is written as the search goes, so check the exit code. If the reader of a pipe other than standard output leaves early, that's 3, with no message.
 - Ctrl-C, SIGTERM or SIGHUP leaves the old output and no other file. A kill or a power cut may leave a hidden, unfinished file beside the output.

@@ -35,11 +35,11 @@ In a chain, each page includes the next. `index - INDEX` reads the links from st
 | `--stats` | Says on standard error how many link blocks were read, out of what a scan reads |
 | `--memory SIZE` | Sets about how much either command sorts in, which is 256M by default. It uses less if more wouldn't be faster |
 
-What doesn't fit goes to `$TMPDIR`, or /tmp, so point that at a real disk, with room for about 8 bytes a link. An index takes 2 or 3 bytes a link when most templates have dozens of links, and up to 16 when each has one. An index from an earlier version still works, but a new one is searched several times faster.
+What doesn't fit goes to `$TMPDIR`, or /tmp, so point that at a real disk, with room for about 9 bytes a link to index, and up to about 30 for a search that reaches most of them. An index takes 2 or 3 bytes a link when most templates have dozens of links, and up to 16 when each has one. An index from an earlier version still works, but a new one is searched several times faster.
 
 `--memory` isn't a hard limit. However small it is, a large search can take about 45 MB for counts and 130 MB for a list, and a large index 85 MB. The program also keeps about 16 bytes for each 256 links that it's sorting on disk, a small record for each few hundred blocks that a level has to read, and the text that it prints. bench/memory.py checks the peak on 80 million links, most of them to templates with one link each, with the program set to use 4 cores and 16. That was 40 to 85 MB at `--memory 16M`, and at most 265 MB at 256M.
 
-The exit code is 1 for a bad line or a damaged index, 2 for a bad command line, and 3 if a file can't be read or written.
+The exit code is 1 for a bad line or a damaged index, 2 for a bad command line, and 3 if a file can't be read or written, or changes while it's being read.
 
 ## How it works
 The index has the links in order of their templates, in blocks of gaps between pages (src/blocks.stet, src/index.stet). Each level of a search takes three steps, on all cores:
@@ -75,7 +75,7 @@ The steps of a search are **proved** one at a time, on data that's in memory. Th
 | Dividing a level (search.stet) | The jobs' ranges cover every page once. Each window that was reached goes to the job whose range it's in, with its own earlier visits | Gathering a job's visits, splitting them among its windows and adding up the jobs' results are only tested |
 | Sifting a window (windows.stet, search.stet) | By a table or by comparing, the next frontier has exactly the pages that weren't seen before, each once and with its lowest via. So the two ways agree. The earlier visits then have the old pages and the new and no others, as a sorted list or a bitmap, and read back from their bytes unchanged | It supposes that the visits are all in that window. Keeping those bytes until a later level is only tested |
 | Counting and listing (frontier.stet, report.stet) | A job's count is the number of its frontier's pages. Its lines have each of them once, in order, with the depth that it's given and the page's via, in decimal | Numbering the levels, writing the lines, and the text of counts and chains are only tested |
-| Chains (trail.stet) | A chain goes from its page to the template, and each step is a visit that was read from the trail. A page that was asked for has no chain only if no visit to it was read | That the trail has the search's visits, and all that a chain needs, is only tested |
+| Chains (trail.stet) | A chain goes from its page to the template, and each step is a visit that was read from the trail. A page that was asked for has no chain only if no visit to it was read | That the trail has the search's visits and is read to its end, and so that a chain is found, real and shortest, is only tested |
 | The index's sort (link_sort.stet, sorting.stet) | Sorting or grouping a batch gives each of its links once, in order, and no others. The ranges that the runs are merged in cover every link once | Parsing, the temporary runs and joining the ranges are only tested |
 
 The claims on the whole merge, a block's round trip and the two ways of sifting are on small functions in src/proofs, which call the real code without its files. `stet prove --list-claims` lists all the claims.
@@ -85,6 +85,7 @@ These are **tested**:
 - The fast parser, sort and printer are each compared with a plain one, and an index has the same bytes however its work is divided.
 - The built program is compared with an in-memory search, on two wikis of a million links with `--memory 16K`, and on one that's 50,000 levels deep.
 - Indexing and searching 400,000 links stay under a cap on the heap, which they'd exceed if the links, a frontier, the earlier visits or the trail stayed in memory (src/memory.tests). That runs small jobs, one at a time. The built program's peak on all cores is measured by hand, with bench/memory.py.
+- A command whose input is rewritten before any of its file operations answers for the old file or the new one, or fails.
 - An index or a list is the old file or the new one after a simulated kill, power cut or disk failure.
 
-Checksums are **checked at run time**, on each block and each temporary file as it's read. So a search doesn't notice damage in a block that it skips, and `--scan-all` checks the whole index.
+Checksums are **checked at run time**, on each block and each temporary file as it's read. So a search doesn't notice damage in a block that it skips, and `--scan-all` checks every block. A checksum doesn't say which index a block is from, so a file that's part one index and part another can pass (see NOTES.md).
