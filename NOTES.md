@@ -28,5 +28,5 @@
 - For `--stats`, a block is up to 16,384 links to one template. In the first format it's 2,048 links to any, and one that two jobs read counts twice.
 - An output file is refused if it's the input, under any name or as standard input. The file behind a pipe can't be known, so `cat links | ripple index - links` replaces it.
 - A command fails with exit code 3 if its input file's size or time changes while it's being read. Renaming a new file over it, as `index` does, is safe. A pipe, or a standard input that's already partly read, isn't checked.
-- Counts and chains are printed only once the search has succeeded. A `--list` that goes to a pipe or to /dev/stdout is written as the search goes, so check the exit code. If the reader of a pipe other than standard output leaves early, that's 3, with no message.
+- Counts and chains are printed only once the search has succeeded. A `--list` that goes to a pipe or to /dev/stdout is written as the search goes, so check the exit code. If the reader of any output leaves early, that's 141, with no message.
 - Ctrl-C, SIGTERM or SIGHUP leaves the old output and no other file. A kill or a power cut may leave a hidden, unfinished file beside the output.

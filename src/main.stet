@@ -186,7 +186,8 @@ fn run_and_report(options: Ripple) -> u8 {
       Damaged(file) => io.report(1, "ripple: {file.name} is damaged")
       Overwrite(file) => io.report(2, "ripple: {file.name} is both the input and the output")
       // The signal says what happened.
-      Canceled(_) | io.Error { reason: :canceled | :closed, .. } => 3
+      Canceled(_) | io.Error { reason: :canceled, .. } => 3
+      io.Error { reason: :closed, .. } => 141  // As for SIGPIPE.
       io.Error(e) => io.report(3, "ripple: {e}")
     }
   }
