@@ -286,3 +286,22 @@ test "if its input is rewritten, a command answers for one version or fails" wit
     }
   })
 }
+
+// Expects the list to be refused, as a file and as standard input, and the old index to stay.
+fn check_refused(links: Str, message: Str) {
+  before = read_file_bytes("wiki")
+  write_file("refused", links)
+  expect run_command("index refused wiki") == refused(1, message)
+  expect run_command("index - wiki", input: links) == refused(1, message)
+  expect read_file_bytes("wiki") == before
+}
+
+const no_newline = "the line doesn't end with a newline, so the list may be cut short"
+
+test "a list that ends within a line is refused" with scenarios {
+  with_index(() => {
+    check_refused("20 10\n3 12", "line 2: {no_newline}")
+    check_refused("20 10\n3", "line 2: {no_newline}")
+    check_refused("20 10\n40 20\n# en", "line 3: {no_newline}")
+  })
+}
