@@ -15,8 +15,13 @@ pub data Parsed { good_lines: Size = 0, problem: Problem? = none }
 // Adds the links to `links`, each with the included page as its key. A line's size includes its
 // newline, which the last needn't have.
 pub fn parse(text: [u8], max_line_bytes: Size, edit links: List<Pair>) -> Parsed {
+  // Text that ends within a line is never accepted.
+  claim if result.problem is none { begins_line(text, text.size) }
+
   var good_lines: Size = 0, at: Size = 0, next_try: Size = 0
   while at < text.size {
+    invariant begins_line(text, at)
+
     if at >= next_try and max_line_bytes >= max_short_bytes {
       (count, size) = short_lines(text[at..], edit links)
       good_lines += count
@@ -48,6 +53,10 @@ pub fn parse(text: [u8], max_line_bytes: Size, edit links: List<Pair>) -> Parsed
   Parsed { good_lines }
 }
 
+spec fn begins_line(text: [u8], at: Int) -> Bool {
+  at == 0 or (0 < at <= text.size and text[at - 1] == '\n')
+}
+
 // A short line is two numbers of up to eight digits, with one blank between them and then a
 // newline.
 const max_short_bytes = 18
@@ -59,6 +68,8 @@ const rows_at_once = 100
 // Adds the links of the short lines that the text begins with, three at a time, apart from those
 // near its end. Returns their number and their size.
 simd fn short_lines(text: [u8], edit links: List<Pair>) -> (Size, Size) {
+  claim begins_line(text, result.1)
+
   var words = [u64(0); 6 * rows_at_once], at: Size = 0, count: Size = 0
   loop {
     var rows = 0
@@ -79,6 +90,7 @@ simd fn short_lines(text: [u8], edit links: List<Pair>) -> (Size, Size) {
 // returns the size of their lines.
 inline fn three_lines(row: [u8], edit words: [u64]) -> Size? {
   require row.size == row_bytes, words.size == 6
+  claim if result is some(size) { size > 0 and begins_line(row, size) }
 
   var ends = masks.bitmask_x64(at => row[at] -% '0' > 9), start: Size = 0
   for number in 0..6 {
@@ -121,6 +133,7 @@ const window_bytes = 32
 // size with the newline. Any other line is left to `parse_line`.
 inline fn usual_line(window: [u8]) -> (Pair, Size)? {
   require window.size == window_bytes
+  claim if result is some((_, size)) { size > 0 and begins_line(window, size) }
 
   (page, page_digits) = try leading_page(window[..16])
   if not blanks.has(window[page_digits]) { return none }

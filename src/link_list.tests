@@ -11,11 +11,15 @@ fn read_links(take source: Source, sizes: Sizes) -> List<Pair> {
 
 // Reads the text as a file or as a stream.
 fn links_in(text: [u8], sizes: Sizes = usual) -> List<Pair> {
+  links_from(text, each(false, true), sizes)
+}
+
+fn links_from(text: [u8], is_stream: Bool, sizes: Sizes) -> List<Pair> {
   io.save("links", text)
-  if each(false, true) {
-    read_links(:file(Input.new(io.open("links"))), sizes)
-  } else {
+  if is_stream {
     read_links(:stream(io.reader("links")), sizes)
+  } else {
+    read_links(:file(Input.new(io.open("links"))), sizes)
   }
 }
 
@@ -86,4 +90,37 @@ test "a file that shrinks while it's read is reported" {
   source = open("links")
   io.open_to_write("links").resize(4)
   expect read_links(source, usual) fails io.Error { reason: :changed, .. }
+}
+
+table Line  | text: Str {
+  short     | "3 1234\n"
+  widest    | "4294967295\t4294967295\r\n"
+  commented | " 30 20 # a box\n"
+  comment   | "# end\r\n"
+  blanks    | " \t\n"
+  empty     | "\n"
+}
+
+type Lines = List<Line> where it.size <= 12
+
+test "wherever a list is cut, it gives its first whole lines or is refused" (
+  chosen: Lines,
+  span_bytes: Small,
+  read_bytes: Small,
+) {
+  sizes = Sizes { span_bytes, batch_links: 3, read_bytes, max_line_bytes: 23 }
+  is_stream = each(false, true)
+  var whole = ""
+  for number, line in chosen {
+    for size in 1..line.text.size {
+      expect links_from(whole + line.text[..size], is_stream, sizes) fails BadLine {
+        number: number + 1,
+        ..,
+      }
+    }
+
+    whole.add(line.text)
+    expect links_from(whole, is_stream, sizes).size
+      == chosen[..number + 1].count(kind => kind is :short | :widest | :commented)
+  }
 }
