@@ -27,6 +27,8 @@ Finds every page that includes a template, directly or through others, in a list
 
 In a chain, each page includes the next. `index - INDEX` reads the links from standard input.
 
+Every line has to end with LF or CR LF, so a list that's cut within a line is refused, and the old index stays. A cut just after a newline can't be seen: the lines before it are indexed as if they were the whole list.
+
 | Option | What it does |
 |-|-|
 | `--chain PAGE` | Prints that page's chain. It can be repeated |

@@ -7,13 +7,14 @@ pub table Problem | message: LogLine {
   not_a_link      | "expected two page numbers: a page, and the template that it includes"
   page_too_large  | "a page number can be at most 4294967295"
   too_long        | "the line is too long to be a link"
+  no_newline      | "the line doesn't end with a newline, so the list may be cut short"
 }
 
 // Parsing stops at the first problem, which is on the line after the good ones.
 pub data Parsed { good_lines: Size = 0, problem: Problem? = none }
 
 // Adds the links to `links`, each with the included page as its key. A line's size includes its
-// newline, which the last needn't have.
+// newline, which even the last has to have.
 pub fn parse(text: [u8], max_line_bytes: Size, edit links: List<Pair>) -> Parsed {
   // Text that ends within a line is never accepted.
   claim if result.problem is none { begins_line(text, text.size) }
@@ -42,6 +43,7 @@ pub fn parse(text: [u8], max_line_bytes: Size, edit links: List<Pair>) -> Parsed
         return Parsed { good_lines, problem: :too_long }
       }
 
+      if end == text.size { return Parsed { good_lines, problem: :no_newline } }
       link = parse_line(text[at..end]) catch problem { return Parsed { good_lines, problem } }
       if link is some(found) { links.push(found) }
       at = end + 1

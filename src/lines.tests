@@ -2,10 +2,8 @@
 fn plain_parse(text: [u8], edit links: List<Pair>) -> Parsed {
   var parsed = Parsed {}
   for line in text.split_inclusive('\n') {
-    link = parse_line(line.strip_suffix("\n") else line) catch problem {
-      return Parsed { ..parsed, problem }
-    }
-
+    content = line.strip_suffix("\n") else return Parsed { ..parsed, problem: :no_newline }
+    link = parse_line(content) catch problem { return Parsed { ..parsed, problem } }
     if link is some(found) { links.push(found) }
     parsed.good_lines += 1
   }

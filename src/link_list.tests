@@ -23,9 +23,9 @@ fn links_from(text: [u8], is_stream: Bool, sizes: Sizes) -> List<Pair> {
   }
 }
 
-test "blanks, comments, CR LF and a missing last newline are accepted" {
+test "blanks, comments and CR LF are accepted" {
   expect links_in("") == []
-  expect links_in("# page template\n\n1 2\r\n \t03\t \t4  # why\n \r\n4294967295 0")
+  expect links_in("# page template\n\n1 2\r\n \t03\t \t4  # why\n \r\n4294967295 0\n")
     == [pair(2, 1), pair(4, 3), pair(0, 4_294_967_295)]
 }
 
@@ -38,9 +38,15 @@ test "a line that isn't two numbers is refused" {
   }
 }
 
+test "a missing newline is reported whatever its line holds, but after an earlier bad line" {
+  last = each("3 4", "3 4\r", "3", "x", "3 4294967296", "3\r4", "# a\rb", " ", "\r")
+  expect links_in("1 2\n{last}") fails BadLine { number: 2, problem: :no_newline }
+  expect links_in("1\n{last}") fails BadLine { number: 1, problem: :not_a_link }
+}
+
 test "a page number that's too large is refused" {
   line = each("4294967296 1", "1 4294967296", "1 18446744073709551617")
-  expect links_in(line) fails BadLine { number: 1, problem: :page_too_large }
+  expect links_in("{line}\n") fails BadLine { number: 1, problem: :page_too_large }
 }
 
 test "a line has to fit the limit, with its newline" {
@@ -51,11 +57,15 @@ test "a line has to fit the limit, with its newline" {
     max_line_bytes: 8,
   }
 
-  match each(0..3) {
-    0 => expect links_in("1 2\n100 200\n1000 200", sizes).size == 3
+  match each(0..4) {
+    0 => expect links_in("1 2\n100 200\n", sizes).size == 2
     1 => expect links_in("1 2\n1000 200\n1 2", sizes) fails BadLine {
       number: 2,
       problem: :too_long,
+    }
+    2 => expect links_in("1 2\n100 200\n1000 200", sizes) fails BadLine {
+      number: 3,
+      problem: :no_newline,
     }
     else => expect links_in("1 2\n{"x".repeat(50)}", sizes) fails BadLine {
       number: 2,
@@ -115,7 +125,7 @@ test "wherever a list is cut, it gives its first whole lines or is refused" (
     for size in 1..line.text.size {
       expect links_from(whole + line.text[..size], is_stream, sizes) fails BadLine {
         number: number + 1,
-        ..,
+        problem: :no_newline,
       }
     }
 
