@@ -305,3 +305,12 @@ test "a list that ends within a line is refused" with scenarios {
     check_refused("20 10\n40 20\n# en", "line 3: {no_newline}")
   })
 }
+
+const no_links = "the list has no links"
+
+test "a list with no links is refused" with scenarios {
+  with_index(() => {
+    check_refused("", no_links)
+    check_refused("# page template\n\n \t\n", no_links)
+  })
+}
