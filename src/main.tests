@@ -314,3 +314,29 @@ test "a list with no links is refused" with scenarios {
     check_refused("# page template\n\n \t\n", no_links)
   })
 }
+
+table Line | text: Str        | is_link: Bool {
+  link     | "20 10\n"        | true
+  comment  | "# 20 10\n"      | false
+  indented | " \t# a box\r\n" | false
+  blanks   | " \t\r\n"        | false
+  empty    | "\n"             | false
+}
+
+type Lines = List<Line> where it.size <= 4
+
+test "an index is replaced only by a whole list that has a link" (lines: Lines, is_cut: Bool)
+    with scenarios {
+  with_index(() => {
+    text = lines.map(line => line.text).join("")
+    if is_cut {
+      check_refused("{text}#", "line {lines.size + 1}: {no_newline}")
+    } else if lines.any(line => line.is_link) {
+      expect run_command("index - wiki", input: text)
+        == CommandResult { stdout: "indexed 1 link\n" }
+      expect run_command("search wiki 10").stdout == "depth\tpages\n1\t1\ntotal\t1\n"
+    } else {
+      check_refused(text, no_links)
+    }
+  })
+}
