@@ -15,12 +15,13 @@
 4. Skipping blocks and scanning everything give the same answer, with any amount of memory.
 5. The links, the frontier and the earlier visits never have to fit in memory.
 6. A bad line, a damaged index or a failing disk is reported. It never gives a wrong answer or a half-written file.
-7. A list that ends within a line never replaces an index.
+7. A list that ends within a line, or has no links, never replaces an index.
 
 ## Other rules
 - The two numbers of a link are decimal, with spaces or tabs between them. A `#` begins a comment, and blank lines are ignored.
 - Every line ends with LF or CR LF, even a last one that has only a comment or spaces. One that doesn't is reported as lacking a newline, whatever else it holds, unless it's too long.
 - The first bad line stops indexing, and is reported with its number. A line of more than 4 MiB is a bad one.
+- A list of only comments and blank lines has no links. A bad line is reported in preference to that. An empty index that an earlier version wrote still opens.
 - A link that's repeated counts once, and a page may include itself.
 - A template that no link names affects no pages, which isn't an error. Nor is asking for the chain of a page that isn't affected.
 - The chain of the template itself is printed as "10 is the template".

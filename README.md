@@ -27,7 +27,7 @@ Finds every page that includes a template, directly or through others, in a list
 
 In a chain, each page includes the next. `index - INDEX` reads the links from standard input.
 
-Every line has to end with LF or CR LF, so a list that's cut within a line is refused, and the old index stays. A cut just after a newline can't be seen: the lines before it are indexed as if they were the whole list.
+Every line has to end with LF or CR LF, so a list that's cut within a line is refused, and the old index stays. So is a list with no links, which is what a failed pipe gives. A cut just after a newline can't be seen: the lines before it are indexed as if they were the whole list.
 
 | Option | What it does |
 |-|-|
@@ -41,7 +41,7 @@ What doesn't fit goes to `$TMPDIR`, or /tmp, so point that at a real disk, with 
 
 `--memory` isn't a hard limit. However small it is, a large search can take about 45 MB for counts and 130 MB for a list, and a large index 85 MB. The program also keeps about 16 bytes for each 256 links that it's sorting on disk, a small record for each few hundred blocks that a level has to read, and the text that it prints. bench/memory.py checks the peak on 80 million links, most of them to templates with one link each, with the program set to use 4 cores and 16. That was 40 to 85 MB at `--memory 16M`, and at most 265 MB at 256M.
 
-The exit code is 1 for a bad line or a damaged index, 2 for a bad command line, and 3 if a file can't be read or written, or changes while it's being read.
+The exit code is 1 for a bad line, a list with no links or a damaged index, 2 for a bad command line, and 3 if a file can't be read or written, or changes while it's being read.
 
 ## How it works
 The index has the links in order of their templates, in blocks of gaps between pages (src/blocks.stet, src/index.stet). Each level of a search takes three steps, on all cores:

@@ -10,6 +10,9 @@ import ./sorting
 // The jobs can run ahead for about as long as a disk takes to sync this much.
 const sync_bytes = 8 << 20
 
+// A pipe whose writer has failed gives such a list, which mustn't replace a good index.
+pub data NoLinks {}
+
 // Returns the number of different links.
 pub fn build(
   take source: Source,
@@ -23,6 +26,8 @@ pub fn build(
     reading,
     (span, edit links) => sorting.sort_batch(span, edit links, sizes),
   )
+  if runs.is_empty() { fail NoLinks {} }
+
   var done = sorting.merge(
     runs,
     sizes,

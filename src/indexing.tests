@@ -38,11 +38,14 @@ fn check_index(links: [Pair], small: Small) {
         Writer.new(Shape { max_links: small.block, dense_links: 2 }, small.block),
       ),
       () => {},
-    )
+    ) catch NoLinks(_) {
+      expect links.is_empty()
+      return
+    }
 
     var bytes = List<u8>()
     output.receive(more => bytes.extend(more))
-    expect count == distinct.size
+    expect count == distinct.size and count > 0
     expect bytes == SmallFormat.blocks(small.block, 2, small.block).bytes(distinct)
   }
 }

@@ -7,7 +7,7 @@ import settings
 import sockets
 import ./following { Sizes }
 import ./index
-import ./indexing
+import ./indexing { NoLinks }
 import ./jobs { Canceled }
 import ./link_list { BadLine, Source }
 import ./links { NotAnIndex }
@@ -182,6 +182,7 @@ fn run_and_report(options: Ripple) -> u8 {
   run(options) catch failure {
     return match failure {
       BadLine(line) => io.report(1, "ripple: line {line.number}: {line.problem.message}")
+      NoLinks(_) => io.report(1, "ripple: the list has no links")
       NotAnIndex(file) => io.report(1, "ripple: {file.name} isn't an index, or is cut short")
       Damaged(file) => io.report(1, "ripple: {file.name} is damaged")
       Overwrite(file) => io.report(2, "ripple: {file.name} is both the input and the output")

@@ -174,11 +174,16 @@ test "--chain shows how a page includes the template" with scenarios {
   })
 }
 
-test "no links make an index, but an empty file isn't one" with scenarios {
+// What an earlier version wrote for a list with no links.
+const empty_numbers: List<u8> = [0, 0, 0, 0, 0, 0, 0, 0, 0, 2, 0, 0, 80, 231, 15, 100]
+const empty_index: List<u8> = concat([empty_numbers, "ripple/2"])
+
+test "an empty index from an earlier version opens, but an empty file isn't an index"
+    with scenarios {
   with_tool(() => {
     write_file("empty", "")
     expect run_command("search empty 1") == refused(1, "empty isn't an index, or is cut short")
-    expect run_command("index empty wiki") == CommandResult { stdout: "indexed 0 links\n" }
+    write_file("wiki", empty_index)
     expect run_command("search wiki 1") == CommandResult { stdout: "depth\tpages\ntotal\t0\n" }
   })
 }
@@ -260,7 +265,10 @@ table Reading | arguments: Str                | reads_index: Bool {
 }
 
 fn Reading.input(self, links: Str) -> List<u8> {
-  if @reads_index { index_of(links) } else { copy links.bytes }
+  if not @reads_index { return copy links.bytes }
+
+  // The command doesn't write an empty index, but earlier versions did.
+  if links.is_empty() { empty_index } else { index_of(links) }
 }
 
 // Returns what the command printed, and what it left in "out".
@@ -277,12 +285,12 @@ test "if its input is rewritten, a command answers for one version or fails" wit
     reading = each(Reading.all)
     versions = [reading.input("2 1\n4 2\n"), reading.input(each(rewritten_wikis))]
     (result, out) = outcome(versions[0], () => run_while_rewriting(reading.arguments, versions[1]))
-    if result.exit_code == 0 {
-      answers = versions.map(input => outcome(input, () => run_command(reading.arguments)))
-      expect answers.has((result, out))
-    } else {
+    if result.exit_code == 3 {
       expect out == "old".bytes
       expect result == refused(3, `"in": it has changed since it was read`)
+    } else {
+      answers = versions.map(input => outcome(input, () => run_command(reading.arguments)))
+      expect answers.has((result, out))
     }
   })
 }
