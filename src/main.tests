@@ -348,3 +348,11 @@ test "an index is replaced only by a whole list that has a link" (lines: Lines, 
     }
   })
 }
+
+test "a CR in a comment doesn't hide the links after it" with scenarios {
+  with_index(() => {
+    lone_cr = "a CR has to be directly before an LF, even in a comment"
+    check_refused("20 10 # a\r30 20\n", "line 1: {lone_cr}")
+    check_refused("50 10\n20 10 # a\r30 20\n3 12", "line 2: {lone_cr}")
+  })
+}
