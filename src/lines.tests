@@ -55,3 +55,54 @@ test "the fast path carries on after a long run of short lines, and after an odd
   var links = List<Pair>()
   expect short_lines("{short}{" ".repeat(row_bytes)}", edit links).0 == 7 * rows_at_once / 3 * 3
 }
+
+// The rules for a list, a piece at a time. It shares no code with `parse`.
+table Piece | text: Str {
+  link      | " 1 2"
+  blank     | "\t"
+  hash      | "#"
+  word      | "x"
+  cr        | "\r"
+  lf        | "\n"
+}
+
+// Returns the number of good lines, the number of links in them, and whether a bad line follows.
+fn judge(pieces: [Piece]) -> (Size, Size, Bool) {
+  var good_lines: Size = 0, links: Size = 0, has_link = false, is_comment = false
+  for at, piece in pieces {
+    is_bad = match piece {
+      :cr => pieces.get(at + 1) != :lf
+      :link => has_link and not is_comment
+      :word => not is_comment
+      :blank | :hash | :lf => false
+    }
+
+    if is_bad { return (good_lines, links, true) }
+    if piece is :hash { is_comment = true }
+    if piece is :link and not is_comment { has_link = true }
+    if piece is :lf {
+      (good_lines, links) = (good_lines + 1, links + Int(has_link))
+      (has_link, is_comment) = (false, false)
+    }
+  }
+
+  (good_lines, links, pieces.last() is some(last) and last is not :lf)
+}
+
+test "every text of up to six pieces is parsed as the rules say" {
+  kinds = Piece.all.size
+  var misread = List<Text>()
+  for size in 0..=6 {
+    for number in 0..kinds.pow(size) {
+      pieces = List.filled_by(size, at => Piece.all[number / kinds.pow(at) % kinds])
+      text = pieces.map(piece => piece.text).join("")
+      var links = List<Pair>()
+      parsed = parse(text, 100, edit links)
+      if (parsed.good_lines, links.size, parsed.problem is not none) != judge(pieces) {
+        misread.push(text)
+      }
+    }
+  }
+
+  expect misread.first_items(3) == []
+}
