@@ -4,7 +4,6 @@
 - **Which page wins a tie?** A page may include several pages that are one step nearer to the template. Its chain goes through the lowest of those, and so on at each step. The other reading, the chain that's lowest when read from the template's end, can give another chain of the same length.
 - **How large is a page number?** The spec doesn't say. It's 0 to 4,294,967,295 here, as MediaWiki's page ids are, so that a link fits in 64 bits. A larger one is refused. Templates and other pages share one set of numbers.
 - **Is the template itself affected?** Here it isn't counted or listed, even if it includes itself through others.
-- **Should a lone CR be refused in a comment?** It doesn't end a line. So a list with only CRs between its lines is refused, unless its first line has a comment, which then hides all the links after it.
 - **Is it worth a new format to notice a file that's part one index and part another?** An interrupted `rsync --inplace`, or a download that's resumed from a newer index, can leave one. It's noticed unless the blocks that differ have the same sizes. If they do, a search can give a false chain, even with `--scan-all`, which breaks rule 6. Nor is an index checked for order, so one that's forged with good checksums can make skipping and scanning disagree.
 - **Does a huge search have to be fast in very little memory?** Each of a level's jobs reads a piece of what every job before it sorted, so the time grows faster than the level. With page numbers spread over their whole range, listing from a billion links took 34 s at 16M and 5 s at 256M, with the files in the system's cache. A second pass of merging would avoid that, for more writing.
 
@@ -20,6 +19,7 @@
 ## Other rules
 - The two numbers of a link are decimal, with spaces or tabs between them. A `#` begins a comment, and blank lines are ignored.
 - Every line ends with LF or CR LF, even a last one that has only a comment or spaces. One that doesn't is reported as lacking a newline, whatever else it holds, unless it's too long.
+- A CR that isn't directly before an LF makes its line bad, even in a comment.
 - The first bad line stops indexing, and is reported with its number. A line of more than 4 MiB is a bad one.
 - A list of only comments and blank lines has no links. A bad line is reported in preference to that. An empty index that an earlier version wrote still opens.
 - A link that's repeated counts once, and a page may include itself.

@@ -27,7 +27,7 @@ Finds every page that includes a template, directly or through others, in a list
 
 In a chain, each page includes the next. `index - INDEX` reads the links from standard input.
 
-Every line has to end with LF or CR LF, so a list that's cut within a line is refused, and the old index stays. So is a list with no links, which is what a failed pipe gives. A cut just after a newline can't be seen: the lines before it are indexed as if they were the whole list.
+Every line has to end with LF or CR LF, and have no other CR, even in a comment. So a list that's cut within a line is refused, and the old index stays. A list with no links, which is what a failed pipe gives, is refused too. A cut just after a newline can't be seen: the lines before it are indexed as if they were the whole list.
 
 | Option | What it does |
 |-|-|

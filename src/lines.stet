@@ -8,6 +8,7 @@ pub table Problem | message: LogLine {
   page_too_large  | "a page number can be at most 4294967295"
   too_long        | "the line is too long to be a link"
   no_newline      | "the line doesn't end with a newline, so the list may be cut short"
+  lone_cr         | "a CR has to be directly before an LF, even in a comment"
 }
 
 // Parsing stops at the first problem, which is on the line after the good ones.
@@ -181,10 +182,16 @@ const blanks = ascii_set(" \t")
 
 // Returns none if the line has only blanks or a comment.
 fn parse_line(line: [u8]) -> Pair? {
-  (before_comment, _) = (line.strip_suffix("\r") else line).cut('#')
+  (before_comment, comment) = (line.strip_suffix("\r") else line).cut('#')
   fields = before_comment.trim_chars(blanks)
-  if fields.is_empty() { return none }
+  link = if fields.is_empty() { none } else { some(parse_link(fields)) }
 
+  // An editor may show a CR as the end of the line, and what follows it as another link.
+  if comment is some(text) and text.has('\r') { fail Problem.lone_cr }
+  link
+}
+
+fn parse_link(fields: [u8]) -> Pair {
   (first, some(second)) = fields.cut_in(blanks) else fail Problem.not_a_link
   page = parse_page(first)
   template = parse_page(second.trim_start_chars(blanks))
