@@ -356,3 +356,12 @@ test "a CR in a comment doesn't hide the links after it" with scenarios {
     check_refused("50 10\n20 10 # a\r30 20\n3 12", "line 2: {lone_cr}")
   })
 }
+
+test "the start of one index and the rest of another are refused" with scenarios {
+  with_tool(() => {
+    (first, second) = (index_of("20 10\n30 20\n"), index_of("21 10\n40 20\n"))
+    write_file("mixed", concat([first[..8], second[8..]]))
+    expect run_command("search mixed 10 --chain 40 {each("--scan-all", "--stats")}")
+      == refused(1, "mixed is damaged")
+  })
+}
