@@ -1,19 +1,21 @@
 import queue
 import random
 import system { FakeDisk }
+import ./links { NotAnIndex }
 import ./model { Affected, Link }
 import ./output { Outbox }
-import ./samples { Few, SmallFormat, SmallSizes, page }
-import ./scratch { Scratch }
+import ./samples { Few, SmallBlock, SmallFormat, SmallSizes, page }
+import ./scratch { Damaged, Scratch }
 
 with Fs, Disk, FileInfo, FileControl = FakeDisk.new()
 
 const tiny = SmallSizes { format: :blocks(2, 2, 2), job: 3, few_visits: 3, memory: 100 }
 
-fn index_of(wiki: [Link], small: SmallSizes) -> Links {
-  sorted = Set.of(wiki.map(link => pair(link.template, link.page))).keys().sorted()
-  small.format.index_of(sorted)
+fn in_order(wiki: [Link]) -> List<Pair> {
+  Set.of(wiki.map(link => pair(link.template, link.page))).keys().sorted()
 }
+
+fn index_of(wiki: [Link], small: SmallSizes) -> Links { small.format.index_of(in_order(wiki)) }
 
 // Takes each link as a page, and then the template that it includes.
 fn as_links(numbers: [(Few, Few)]) -> List<Link> {
@@ -196,4 +198,58 @@ test "a small frontier reads only its own blocks, and a scan reads them all" {
   // An index of pairs can't say that the section after the template's has no more of its links.
   expect skipping.link_blocks_read == blocks_read
   expect scanning.link_blocks_read == 2 * 200
+}
+
+// Returns none if the file is refused.
+fn search_file(bytes: [u8], query: Query) -> (Answer, List<Affected>)? {
+  Fs.files["index"] = copy bytes
+  opened = links.open("index") catch NotAnIndex(_) | Damaged(_) { return none }
+  run(opened, query, tiny) catch Damaged(_) { return none }
+}
+
+// The file goes from `first` to `second` at the cut: for good, for `size` bytes, for every other
+// `size` bytes, or out of step.
+fn mixtures(first: [u8], second: [u8], cut: Size, size: Size) -> List<List<u8>> {
+  end = min(cut + size, min(first.size, second.size))
+  [
+    concat([first[..cut], second[cut..]]),
+    concat([first[..cut], second[cut..end], first[end..]]),
+    List.filled_by(first.size, at => {
+      is_second = cut <= at < second.size and (at - cut) / size % 2 == 0
+      if is_second { second[at] } else { first[at] }
+    }),
+    concat([first[..cut], second.last_items(first.size - cut + size % 3 - 1)]),
+  ]
+}
+
+// Most changes to a page's number leave the two indexes with blocks of the same sizes.
+data Changing { page: Int where 0 <= it <= 4, template: Int where 0 <= it <= 4, is_changed: Bool }
+
+fn Changing.in_version(self, version: Int) -> Link {
+  Link { page: u32(@page + if @is_changed { version } else { 0 }), template: u32(@template) }
+}
+
+type Changes = List<Changing> where it.size <= 6
+type PartSize = Int where 1 <= it <= 40
+
+test "parts of two indexes are refused, unless skipping gives the answer of one" (
+  changes: Changes,
+  shape: (SmallBlock, SmallBlock, SmallBlock),
+  size: PartSize,
+) {
+  set_time_limit(120s)
+  format = SmallFormat.blocks(shape.0, shape.1, shape.2)
+  wiki = [Changing { page: 1, template: 0, is_changed: true }] + changes
+  indexes =
+    [0, 1].map(version => format.bytes(in_order(wiki.map(link => link.in_version(version)))))
+  query = Query { template: 0, chains: [1, 2, 3, 4, 5], sends_list: true }
+  answers = indexes.map(bytes => search_file(bytes, query))
+  for cut in 0..min(indexes[0].size, indexes[1].size) {
+    for mixed in mixtures(indexes[0], indexes[1], cut, size) {
+      if indexes.has(mixed) { continue }
+      expect search_file(mixed, Query { ..query, scan: :everything }) is none
+      skipping = search_file(mixed, query)
+      expect skipping is none or answers.has(skipping)
+    }
+  }
 }
