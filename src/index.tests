@@ -22,11 +22,36 @@ test "the format, worked by hand" {
   ])
 }
 
+test "the second format, worked by hand" {
+  first: List<u8> = [2, 0, 0, 0, 1, 1]
+  second: List<u8> = [4, 0, 0, 0]
+  entries: List<u8> = [1, 0x80, 2, 0, 1, 0, 0, 0, 0, 0, 0, 0, 3, 0, 0, 0]
+  outline: List<u8> = [38, 0, 0, 0, 0, 0, 0, 0, 3, 0, 0, 0, 2, 0, 0, 0, 0, 0, 0, 0, 3, 0, 0, 0]
+  bytes = concat([
+    first,
+    crc.crc32c(0, first).le_bytes(),
+    second,
+    (crc.crc32c(0, second) ^ 10).le_bytes(),
+    entries,
+    crc.crc32c(0, entries).le_bytes(),
+    outline,
+    crc.crc32c(0, outline).le_bytes(),
+    "ripple/2",
+  ])
+
+  sorted = [pair(1, 2), pair(1, 259), pair(3, 4)]
+  io.save("index", bytes)
+  expect links_in("index") == sorted
+  expect SmallFormat.unsealed(2, 2, 3).bytes(sorted) == bytes
+}
+
 test "a block or a section in the wrong place is noticed" {
   // The first link's block, entries or section is copied over the second's.
   (format, from, to, size) = each(
     (SmallFormat.blocks(1, 2, 1), 0, 20, 8),
     (SmallFormat.blocks(1, 2, 1), 8, 28, 12),
+    (SmallFormat.unsealed(1, 2, 1), 0, 20, 8),
+    (SmallFormat.unsealed(1, 2, 1), 8, 28, 12),
     (SmallFormat.pairs(1), 0, 12, 12),
   )
 
@@ -37,7 +62,8 @@ test "a block or a section in the wrong place is noticed" {
 }
 
 test "an index that's cut short after it's opened is noticed" {
-  opened = each(SmallFormat.blocks(1, 2, 1), :pairs(1)).index_of([pair(1, 2), pair(1, 3)])
+  opened = each(SmallFormat.blocks(1, 2, 1), :unsealed(1, 2, 1), :pairs(1))
+    .index_of([pair(1, 2), pair(1, 3)])
   io.open_to_write("index").resize(each(0..24))
   expect read_links(opened) fails Damaged { .. }
 }

@@ -38,7 +38,7 @@ test "an index reads back as it was saved" (numbers: List<(Few, Few)>, format: S
 }
 
 fn sample_index() -> List<u8> {
-  each(SmallFormat.blocks(2, 2, 2), :pairs(2))
+  each(SmallFormat.blocks(2, 2, 2), :unsealed(2, 2, 2), :pairs(2))
     .bytes([pair(1, 2), pair(1, 3), pair(3, 4), pair(5, 6), pair(5, 1 << 20)])
 }
 

@@ -4,6 +4,7 @@ import server/scenarios {
   run_command, start_command, write_file,
 }
 import sim
+import ./blocks { Shape }
 import ./pairs { pair }
 import ./samples
 
@@ -212,6 +213,12 @@ test "an index that an earlier version wrote is still searched" with scenarios {
       == CommandResult { stdout, stderr: "link blocks read: 1 of 8\n" }
     expect run_command("search wiki 3 -c 3010 --stats --scan-all")
       == CommandResult { stdout, stderr: "link blocks read: 8 of 8\n" }
+
+    write_file("wiki", samples.unsealed_index_bytes(sorted, Shape {}, 512))
+    expect run_command("search wiki 3 -c 3010 --stats")
+      == CommandResult { stdout, stderr: "link blocks read: 1 of 14\n" }
+    expect run_command("search wiki 3 -c 3010 --stats --scan-all")
+      == CommandResult { stdout, stderr: "link blocks read: 14 of 14\n" }
   })
 }
 

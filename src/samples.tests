@@ -2,7 +2,7 @@
 import crc
 import io
 import ./pairs { Duplicates, Page, Pair, key_of, pair, value_of }
-import ./blocks { Shape }
+import ./blocks { Block, Encoded, Shape }
 import ./index
 import ./frontier { Frontier }
 import ./links { Links }
@@ -47,12 +47,15 @@ pub fn SmallSizes.sizes(self) -> Sizes {
 
 pub type SmallFormat =
   | blocks(max_links: SmallBlock, dense_links: SmallBlock, section_size: SmallBlock)
+  | unsealed(max_links: SmallBlock, dense_links: SmallBlock, section_size: SmallBlock)
   | pairs(section_size: SmallBlock)
 
 // Takes links that are in order, with no duplicates.
 pub fn SmallFormat.bytes(self, sorted: [Pair]) -> List<u8> {
   match self {
     :pairs(section_size) => pair_index_bytes(sorted, section_size)
+    :unsealed(max_links, dense_links, section_size) =>
+      unsealed_index_bytes(sorted, Shape { max_links, dense_links }, section_size)
     :blocks(max_links, dense_links, section_size) => {
       var writer = index.Writer.new(Shape { max_links, dense_links }, section_size)
       for link in sorted { writer.add_pages(key_of(link), [value_of(link)]) }
@@ -62,7 +65,35 @@ pub fn SmallFormat.bytes(self, sorted: [Pair]) -> List<u8> {
   }
 }
 
-// What earlier versions wrote.
+// The second format, "ripple/2".
+pub fn unsealed_index_bytes(sorted: [Pair], shape: Shape, section_size: Size) -> List<u8> {
+  var encoded = Encoded {}
+  for own in sorted.chunks_by(link => key_of(link)) {
+    _ = encoded.add(key_of(own[0]), own.map(link => value_of(link)), false, shape)
+  }
+
+  var bytes = List<u8>(), outline = List<u8>(), rest = encoded.bytes[..]
+  for number, entries in encoded.entries.chunks(section_size).list() {
+    for entry in entries {
+      block = Block { entry, at: bytes.size }
+      bytes.extend(rest[..block.size()])
+      block.stamp(edit bytes[block.at..])
+      rest = rest[block.size()..]
+    }
+
+    start = bytes.size
+    bytes.put_le64s(entries, entry => entry)
+    bytes.put_le32(crc.crc32c(u32(number), bytes[start..]))
+    outline.put_le64(u64(bytes.size))
+    outline.put_le32(Block { entry: entries[entries.size - 1], at: 0 }.template())
+  }
+
+  outline.put_le64(u64(encoded.entries.size))
+  outline.put_le32(u32(section_size))
+  concat([bytes, outline, crc.crc32c(0, outline).le_bytes(), "ripple/2"])
+}
+
+// The first format, "ripple/1".
 pub fn pair_index_bytes(sorted: [Pair], section_size: Size) -> List<u8> {
   var bytes = List<u8>(), outline = List<u8>()
   for number, section in sorted.chunks(section_size).list() {

@@ -156,8 +156,8 @@ test "so do searches across the edges of neighboring windows" (
 }
 
 test "so does each way that a window's visits can arrive and be sorted" {
-  // Every block is dense, or none is, or the index has the first format.
-  format = each(SmallFormat.blocks(2, 1, 3), :blocks(2, 5, 3), :pairs(3))
+  // Every block is dense, or none is, or the index has an earlier format.
+  format = each(SmallFormat.blocks(2, 1, 3), :blocks(2, 5, 3), :unsealed(2, 2, 3), :pairs(3))
   (job, few_visits) = each((1, 1), (2, 8), (1000, 1), (1000, 8))
   wiki = at_window_edges(tangled_links(1, 50))
   expect affected(wiki, 0, SmallSizes { format, job, few_visits, memory: 100 })
