@@ -4,7 +4,6 @@
 - **Which page wins a tie?** A page may include several pages that are one step nearer to the template. Its chain goes through the lowest of those, and so on at each step. The other reading, the chain that's lowest when read from the template's end, can give another chain of the same length.
 - **How large is a page number?** The spec doesn't say. It's 0 to 4,294,967,295 here, as MediaWiki's page ids are, so that a link fits in 64 bits. A larger one is refused. Templates and other pages share one set of numbers.
 - **Is the template itself affected?** Here it isn't counted or listed, even if it includes itself through others.
-- **Is it worth a new format to notice a file that's part one index and part another?** An interrupted `rsync --inplace`, or a download that's resumed from a newer index, can leave one. It's noticed unless the blocks that differ have the same sizes. If they do, a search can give a false chain, even with `--scan-all`, which breaks rule 6. Nor is an index checked for order, so one that's forged with good checksums can make skipping and scanning disagree.
 - **Does a huge search have to be fast in very little memory?** Each of a level's jobs reads a piece of what every job before it sorted, so the time grows faster than the level. With page numbers spread over their whole range, listing from a billion links took 34 s at 16M and 5 s at 256M, with the files in the system's cache. A second pass of merging would avoid that, for more writing.
 
 ## Rules that must always hold
@@ -15,6 +14,7 @@
 5. The links, the frontier and the earlier visits never have to fit in memory.
 6. A bad line, a damaged index or a failing disk is reported. It never gives a wrong answer or a half-written file.
 7. A list that ends within a line, or has no links, never replaces an index.
+8. No answer is put together from two different indexes in the format "ripple/3". A file that's made of parts of both is refused with exit code 1, unless skipping gives exactly the answer of one of them.
 
 ## Other rules
 - The two numbers of a link are decimal, with spaces or tabs between them. A `#` begins a comment, and blank lines are ignored.
@@ -26,7 +26,7 @@
 - A template that no link names affects no pages, which isn't an error. Nor is asking for the chain of a page that isn't affected.
 - The chain of the template itself is printed as "10 is the template".
 - `--memory` is at least 1K, and its units are powers of 1,024. Cores beyond four are used only if it has 32M for each, or 8M in a search with no list.
-- An index is the same file at any `--memory`. One in the first format, "ripple/1", is still searched but is never written.
+- An index is the same file at any `--memory`. One in an earlier format, "ripple/1" or "ripple/2", is still searched but is never written.
 - For `--stats`, a block is up to 16,384 links to one template. In the first format it's 2,048 links to any, and one that two jobs read counts twice.
 - An output file is refused if it's the input, under any name or as standard input. The file behind a pipe can't be known, so `cat links | ripple index - links` replaces it.
 - A command fails with exit code 3 if its input file's size or time changes while it's being read. Renaming a new file over it, as `index` does, is safe. A pipe, or a standard input that's already partly read, isn't checked.

@@ -37,14 +37,16 @@ Every line has to end with LF or CR LF, and have no other CR, even in a comment.
 | `--stats` | Says on standard error how many link blocks were read, out of what a scan reads |
 | `--memory SIZE` | Sets about how much either command sorts in, which is 256M by default. It uses less if more wouldn't be faster |
 
-What doesn't fit goes to `$TMPDIR`, or /tmp, so point that at a real disk, with room for about 9 bytes a link to index, and up to about 30 for a search that reaches most of them. An index takes 2 or 3 bytes a link when most templates have dozens of links, and up to 16 when each has one. An index from an earlier version still works, but a new one is searched several times faster.
+What doesn't fit goes to `$TMPDIR`, or /tmp, so point that at a real disk, with room for about 9 bytes a link to index, and up to about 30 for a search that reaches most of them. An index takes 2 or 3 bytes a link when most templates have dozens of links, and up to 16 when each has one.
+
+A file that's part one index and part another, as an interrupted copy can leave, is refused by `--scan-all`. A search that skips blocks either refuses it or gives exactly the answer of one of the two. An index from an earlier version, whose last bytes are "ripple/1" or "ripple/2", still works but lacks this protection, so index its links again. A "ripple/1" is also several times slower to search.
 
 `--memory` isn't a hard limit. However small it is, a large search can take about 45 MB for counts and 130 MB for a list, and a large index 85 MB. The program also keeps about 16 bytes for each 256 links that it's sorting on disk, a small record for each few hundred blocks that a level has to read, and the text that it prints. bench/memory.py checks the peak on 80 million links, most of them to templates with one link each, with the program set to use 4 cores and 16. That was 40 to 85 MB at `--memory 16M`, and at most 265 MB at 256M.
 
 The exit code is 1 for a bad line, a list with no links or a damaged index, 2 for a bad command line, and 3 if a file can't be read or written, or changes while it's being read.
 
 ## How it works
-The index has the links in order of their templates, in blocks of gaps between pages (src/blocks.stet, src/index.stet). Each level of a search takes three steps, on all cores:
+The index has the links in order of their templates, in blocks of gaps between pages (src/blocks.stet, src/index.stet). Each block's checksum is sealed with a hash of its 256 KB of the file, and those hashes are listed at the end, which ties every block to its own index (src/seals.stet). Each level of a search takes three steps, on all cores:
 1. It merges the sorted frontier with the index, skipping the blocks of other templates (src/sections.stet).
 2. It sorts the pages that those links come from, first into windows of 262,144 page numbers (src/following.stet), and then within each window. The sort keeps each page's lowest visit, which removes duplicates and settles ties at once.
 3. It subtracts each window's earlier visits, which are a sorted list, or a bitmap once that's about as small (src/windows.stet). What's left is the next frontier.
@@ -72,7 +74,7 @@ The steps of a search are **proved** one at a time, on data that's in memory. Th
 | Step | What's proved | Where that stops |
 |-|-|-|
 | The merge with the links (sections.stet) | It chooses each block of the frontier's templates once, in order, and wants no other. Skipping chooses exactly the blocks that a scan wants | It supposes that the index is in order, with the right last template for each section, and that the frontier is in order and in its job's range. Making them so, reading the sections and passing on the chosen blocks are only tested |
-| Blocks (blocks.stet) | A template's pages, given in order, decode as they were encoded. A block that's accepted has a good checksum, and gives the pages that its bytes hold | Placing blocks in the file, fetching them, and the first format's blocks are only tested |
+| Blocks (blocks.stet) | A template's pages, given in order, decode as they were encoded. A block that's accepted has a good checksum, and gives the pages that its bytes hold | Placing and sealing blocks in the file, fetching them, and the first format's blocks are only tested |
 | Sorting by window (following.stet, segments.stet) | Each visit is kept with its own via, none is made up, and they end up in order of their windows, with the right counts. A segment's fences never hide a visit in a range, and its search of visits that are in order finds exactly those | Pairing each page with its block's template, leaving dense blocks for their windows, and reading a segment by those two steps are only tested |
 | Dividing a level (search.stet) | The jobs' ranges cover every page once. Each window that was reached goes to the job whose range it's in, with its own earlier visits | Gathering a job's visits, splitting them among its windows and adding up the jobs' results are only tested |
 | Sifting a window (windows.stet, search.stet) | By a table or by comparing, the next frontier has exactly the pages that weren't seen before, each once and with its lowest via. So the two ways agree. The earlier visits then have the old pages and the new and no others, as a sorted list or a bitmap, and read back from their bytes unchanged | It supposes that the visits are all in that window. Keeping those bytes until a later level is only tested |
@@ -83,11 +85,12 @@ The steps of a search are **proved** one at a time, on data that's in memory. Th
 The claims on the whole merge, a block's round trip and the two ways of sifting are on small functions in src/proofs, which call the real code without its files. `stet prove --list-claims` lists all the claims.
 
 These are **tested**:
-- Depths, ties and chains are compared with a plain model, with and without skipping, on generated links in both index formats, at the edges of windows, and on every wiki of three pages. Tiny blocks and jobs put those searches on disk.
+- Depths, ties and chains are compared with a plain model, with and without skipping, on generated links in all three index formats, at the edges of windows, and on every wiki of three pages. Tiny blocks and jobs put those searches on disk.
 - The fast parser, sort and printer are each compared with a plain one, and an index has the same bytes however its work is divided.
 - The built program is compared with an in-memory search, on two wikis of a million links with `--memory 16K`, and on one that's 50,000 levels deep.
 - Indexing and searching 400,000 links stay under a cap on the heap, which they'd exceed if the links, a frontier, the earlier visits or the trail stayed in memory (src/memory.tests). That runs small jobs, one at a time. The built program's peak on all cores is measured by hand, with bench/memory.py.
+- Pairs of generated indexes are mixed at every byte. A scan refuses each mixture, and skipping refuses it or answers for one of the two.
 - A command whose input is rewritten before any of its file operations answers for the old file or the new one, or fails.
 - An index or a list is the old file or the new one after a simulated kill, power cut or disk failure.
 
-Checksums are **checked at run time**, on each block and each temporary file as it's read. So a search doesn't notice damage in a block that it skips, and `--scan-all` checks every block. A checksum doesn't say which index a block is from, so a file that's part one index and part another can pass (see NOTES.md).
+Checksums are **checked at run time**, on each block and each temporary file as it's read. So a search doesn't notice damage in a block that it skips, and `--scan-all` checks every block. Checksums and seals have 32 bits, so a damaged block, or one from another index, has about one chance in four billion of passing.

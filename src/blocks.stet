@@ -4,6 +4,8 @@
 //   1 to 4 each     the gap from each page to the next, all in the fewest bytes that fit the largest
 //   4 bytes         the CRC-32C of those, XORed with the block's position in its file
 //
+// In the file, the checksum also has a seal (seals.stet), which is taken off before it's decoded.
+//
 // The rest of what's known about it is in an entry of 64 bits, which the index lists:
 //
 //   bits 32 to 63   the template

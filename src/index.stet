@@ -3,20 +3,24 @@
 //   each section    its blocks, 8 bytes for each one's entry, and the CRC-32C of the entries,
 //                   seeded with the section's number
 //   12 bytes each   where each section ends, and its last template
+//   the seals       which are in the checksums of the blocks and the entries too (seals.stet)
 //   8 bytes         the number of blocks
 //   4 bytes         the number of blocks in a full section
 //   4 bytes         the CRC-32C of all the above, apart from the sections
-//   8 bytes         "ripple/2"
+//   8 bytes         "ripple/3"
 //
 // Numbers are little-endian. The outline comes last so that an index is written in one pass.
+// Earlier versions wrote "ripple/2", which is the same without the seals.
 import crc
 import io
 import ./blocks { Block, Encoded, Shape }
 import ./pairs { Page }
 import ./scratch { Damaged }
+import ./seals { Seals, SpanBits }
 import ./sections { Section }
 
-pub const magic = "ripple/2"
+pub const magic = "ripple/3"
+pub const unsealed_magic = "ripple/2"
 pub const trailer_bytes = 24
 const outline_item_bytes = 12
 
@@ -30,14 +34,21 @@ pub type Writer {
   pending: List<Page> = [],  // The template's pages that aren't in a block yet.
   entries: List<u64> = [],   // Of the section that's being filled.
   outline: List<u8> = [],
+  seals: Seals,
+  unsealed: List<u8> = [],  // The pieces that begin in the latest span.
+  piece_ends: List<Size> = [],
   ready: List<u8> = [],
   pub readonly file_size: Size = 0,
   blocks: Size = 0,
   pub readonly links: Size = 0,
 }
 
-pub fn Writer.new(shape: Shape = Shape {}, section_size: SectionSize = 512) -> Writer {
-  Writer { shape, section_size }
+pub fn Writer.new(
+  shape: Shape = Shape {},
+  section_size: SectionSize = 512,
+  span_bits: SpanBits = 18,
+) -> Writer {
+  Writer { shape, section_size, seals: Seals.new(span_bits) }
 }
 
 pub fn Writer.add_pages(edit self, template: Page, pages: [Page]) {
@@ -53,7 +64,9 @@ pub fn Writer.add_pages(edit self, template: Page, pages: [Page]) {
 pub fn Writer.add_blocks(edit self, encoded: Encoded) {
   if encoded.entries.is_empty() { return }
   @encode_pending(false)
-  @ready.reserve_exact(encoded.bytes.size + 12 * encoded.entries.size + 8 * @entries.size + 4)
+  @ready.reserve_exact(
+    @unsealed.size + encoded.bytes.size + 12 * encoded.entries.size + 8 * @entries.size + 4
+  )
   @place(encoded)
 }
 
@@ -67,8 +80,8 @@ fn Writer.place(edit self, encoded: Encoded) {
   var rest = encoded.bytes[..]
   for entry in encoded.entries {
     block = Block { entry, at: @file_size }
-    @write(rest[..block.size()])
-    block.stamp(edit @ready[@ready.size - block.size()..])
+    @add_piece(rest[..block.size()])
+    block.stamp(edit @unsealed[@unsealed.size - block.size()..])
     rest = rest[block.size()..]
     @entries.push(entry)
     @links += block.links()
@@ -76,9 +89,18 @@ fn Writer.place(edit self, encoded: Encoded) {
   }
 }
 
-fn Writer.write(edit self, bytes: [u8]) {
-  @ready.extend(bytes)
+fn Writer.add_piece(edit self, bytes: [u8]) {
+  if @seals.span_of(@file_size) > @seals.span_of(@file_size - @unsealed.size) { @close_span() }
+  @unsealed.extend(bytes)
+  @piece_ends.push(@unsealed.size)
   @file_size += bytes.size
+}
+
+fn Writer.close_span(edit self) {
+  @seals.add_span(@file_size - @unsealed.size, edit @unsealed, @piece_ends)
+  @ready.extend(@unsealed)
+  @unsealed.clear()
+  @piece_ends.clear()
 }
 
 fn Writer.close_section(edit self) {
@@ -86,31 +108,35 @@ fn Writer.close_section(edit self) {
   var bytes = List<u8>()
   bytes.put_le64s(@entries, entry => entry)
   bytes.put_le32(crc.crc32c(u32.wrap(@blocks / @section_size), bytes))
-  @write(bytes)
+  @add_piece(bytes)
   @outline.put_le64(u64(@file_size))
   @outline.put_le32(last.template())
   @blocks += @entries.size
   @entries.clear()
 }
 
-// Returns the bytes that have been made since the last call.
+// Returns the bytes that have been sealed since the last call.
 pub fn Writer.take_bytes(edit self) -> List<u8> { @ready.take() }
 
 // Makes the last of the bytes.
 pub fn Writer.finish(edit self) {
   @encode_pending(false)
   @close_section()
+  @close_span()
   var bytes = @outline.take()
+  @seals.encode(edit bytes)
   bytes.put_le64(u64(@blocks))
   bytes.put_le32(u32(@section_size))
   bytes.put_le32(crc.crc32c(0, bytes))
   bytes.extend(magic)
-  @write(bytes)
+  @ready.extend(bytes)
+  @file_size += bytes.size
 }
 
 pub type Index {
   section_size: SectionSize,
   ends: List<Size>,
+  seals: Seals,
   pub readonly last_keys: List<Page>,
   pub readonly blocks: Size,
 }
@@ -124,21 +150,43 @@ pub fn open(file: io.File, file_size: Size, trailer: [u8]) -> Index {
   damaged = Damaged { name: file.name }
   blocks = Size.of(trailer.load_le64(0)) else fail damaged
   section_size = SectionSize.of(trailer.load_le32(8)) else fail damaged
-  outline_bytes = outline_item_bytes * blocks.ceil_div(section_size)
-  start = Size.of(file_size - trailer_bytes - outline_bytes) else fail damaged
-  bytes = file.read_exact(start, outline_bytes) else fail damaged
+  item_bytes = outline_item_bytes * blocks.ceil_div(section_size)
+  end = file_size - trailer_bytes
+  is_sealed = trailer.ends_with(magic)
+  seal_bytes = if is_sealed {
+    seals.encoded_size(read_before(file, end, seals.footer_bytes))
+  } else {
+    0
+  }
+
+  bytes = read_before(file, end, item_bytes + seal_bytes)
   if crc.crc32c(crc.crc32c(0, bytes), trailer[..12]) != trailer.load_le32(12) { fail damaged }
 
-  items = bytes.chunks(outline_item_bytes).list()
+  items = bytes[..item_bytes].chunks(outline_item_bytes).list()
   ends = items.map(item => Size.of(item.load_le64(0)) else fail damaged)
-  if (ends.last() else 0) != start { fail damaged }
-  Index { section_size, ends, last_keys: items.map(item => item.load_le32(8)), blocks }
+  if (ends.last() else 0) != end - bytes.size { fail damaged }
+  Index {
+    section_size,
+    ends,
+    seals: if is_sealed {
+      seals.decode(bytes[item_bytes..]) else fail damaged
+    } else {
+      Seals.new(0)
+    },
+    last_keys: items.map(item => item.load_le32(8)),
+    blocks,
+  }
+}
+
+fn read_before(file: io.File, end: Size, size: Int) -> List<u8> {
+  start = Size.of(end - size) else fail Damaged { name: file.name }
+  file.read_exact(start, size) else fail Damaged { name: file.name }
 }
 
 pub fn Index.section(self, file: io.File, number: Size) -> Section {
   count = min(@section_size, @blocks - number * @section_size)
-  start = Size.of(@ends[number] - 8 * count - 4) else fail Damaged { name: file.name }
-  var entries = file.read_exact(start, 8 * count + 4) else fail Damaged { name: file.name }
+  var entries = read_before(file, @ends[number], 8 * count + 4)
+  @seals.unseal(@ends[number] - entries.size, edit entries)
   if entries.load_le32(8 * count) != crc.crc32c(u32.wrap(number), entries[..8 * count]) {
     fail Damaged { name: file.name }
   }
@@ -152,7 +200,7 @@ const max_gap_bytes = 4096
 const max_read_bytes = 64 * 1024
 
 // Passes `use` each block's position in `blocks`, and the pages that include its template.
-pub inline fn read(file: io.File, blocks: [Block], use: fn(Size, [Page])) {
+pub inline fn Index.read(self, file: io.File, blocks: [Block], use: fn(Size, [Page])) {
   var bytes = List<u8>(), pages = List<Page>(), first: Size = 0
   while first < blocks.size {
     (count, size) = one_read(blocks[first..])
@@ -162,10 +210,9 @@ pub inline fn read(file: io.File, blocks: [Block], use: fn(Size, [Page])) {
     for position in first..first + count {
       block = blocks[position]
       pages.grow_to(block.links(), 0)
-      if not block.decode(bytes[block.at - start..][..block.size()], edit pages[..block.links()]) {
-        fail Damaged { name: file.name }
-      }
-
+      edit own = bytes[block.at - start..][..block.size()]
+      @seals.unseal(block.at, edit own)
+      if not block.decode(own, edit pages[..block.links()]) { fail Damaged { name: file.name } }
       use(position, pages[..block.links()])
     }
 

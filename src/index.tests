@@ -1,4 +1,5 @@
 import system { FakeDisk }
+import xxh
 import ./pairs { pair }
 import ./samples { SmallFormat, links_in, read_links }
 
@@ -8,17 +9,25 @@ test "the format, worked by hand" {
   first: List<u8> = [2, 0, 0, 0, 1, 1]
   second: List<u8> = [4, 0, 0, 0]
   entries: List<u8> = [1, 0x80, 2, 0, 1, 0, 0, 0, 0, 0, 0, 0, 3, 0, 0, 0]
-  outline: List<u8> = [38, 0, 0, 0, 0, 0, 0, 0, 3, 0, 0, 0, 2, 0, 0, 0, 0, 0, 0, 0, 3, 0, 0, 0]
+  sums = [crc.crc32c(0, first), crc.crc32c(0, second) ^ 10, crc.crc32c(0, entries)]
+
+  // Both blocks begin in the first span of 16 bytes, and the entries begin at 18.
+  both = concat([first, sums[0].le_bytes(), second, sums[1].le_bytes()])
+  early = u32.wrap(xxh.xxh64(both, 0))
+  late = u32.wrap(xxh.xxh64(concat([entries, sums[2].le_bytes()]), 18))
+  item: List<u8> = [38, 0, 0, 0, 0, 0, 0, 0, 3, 0, 0, 0]
+  counts: List<u8> = [2, 0, 0, 0, 4, 0, 0, 0, 2, 0, 0, 0, 0, 0, 0, 0, 3, 0, 0, 0]
+  outline = concat([item, early.le_bytes(), late.le_bytes(), counts])
   expect SmallFormat.blocks(2, 2, 3).bytes([pair(1, 2), pair(1, 259), pair(3, 4)]) == concat([
     first,
-    crc.crc32c(0, first).le_bytes(),
+    (sums[0] ^ early).le_bytes(),
     second,
-    (crc.crc32c(0, second) ^ 10).le_bytes(),
+    (sums[1] ^ early).le_bytes(),
     entries,
-    crc.crc32c(0, entries).le_bytes(),
+    (sums[2] ^ late).le_bytes(),
     outline,
     crc.crc32c(0, outline).le_bytes(),
-    "ripple/2",
+    "ripple/3",
   ])
 }
 

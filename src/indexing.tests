@@ -3,7 +3,7 @@ import queue
 import system { FakeDisk }
 import ./output { Outbox }
 import ./pairs { key_of, pair, value_of }
-import ./samples { Few, SmallBlock, SmallFanIn, SmallFormat, as_pairs }
+import ./samples { Few, SmallBlock, SmallFanIn, SmallFormat, as_pairs, small_writer }
 import ./scratch { Scratch }
 
 with Fs, Disk, FileInfo, FileControl = FakeDisk.new()
@@ -35,7 +35,7 @@ fn check_index(links: [Pair], small: Small) {
           part_links: 7,
           fence_links: 2,
         },
-        Writer.new(Shape { max_links: small.block, dense_links: 2 }, small.block),
+        small_writer(Shape { max_links: small.block, dense_links: 2 }, small.block),
       ),
       () => {},
     ) catch NoLinks(_) {

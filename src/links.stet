@@ -1,4 +1,4 @@
-// An open index, in either format.
+// An open index, in any format.
 import io
 import ./blocks { Block }
 import ./frontier { Frontier }
@@ -24,7 +24,7 @@ fn read_format(file: io.File, size: Size) -> Format {
   if size < trailer_bytes { fail NotAnIndex { name: file.name } }
   trailer = file.read_exact(size - trailer_bytes, trailer_bytes)
     else fail Damaged { name: file.name }
-  if trailer.ends_with(index.magic) {
+  if trailer.ends_with(index.magic) or trailer.ends_with(index.unsealed_magic) {
     :blocks(index.open(file, size, trailer))
   } else if trailer.ends_with(pair_index.magic) {
     :pairs(pair_index.open(file, size, trailer))
@@ -88,7 +88,7 @@ pub inline fn Links.select<E>(
 // the pages that include its template.
 pub inline fn Links.read(self, blocks: [Block], use: fn(Size, [Page])) {
   match @format {
-    :blocks(_) => index.read(@input.file, blocks, use)
+    :blocks(opened) => opened.read(@input.file, blocks, use)
     :pairs(opened) => opened.read(@input.file, blocks, use)
   }
 }

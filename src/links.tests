@@ -48,7 +48,9 @@ test "a change to any bit is noticed" {
     var bytes = copy sample
     bytes[bit / 8] ^= u8(1) << (bit % 8)
     Fs.files["changed"] = bytes
-    if bit / 8 < sample.size - index.magic.size {
+
+    // One bit can turn the name of a format into another's.
+    if ["ripple/1", "ripple/2", "ripple/3"].any(magic => bytes.ends_with(magic)) {
       expect links_in("changed") fails Damaged { name: "changed" }
     } else {
       expect open("changed") fails NotAnIndex { name: "changed" }

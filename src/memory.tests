@@ -106,7 +106,7 @@ fn capped_indexing(is_stream: Bool, scratch_bytes: Size) -> Size? {
   capped(640 << 10, () => {
     reading = link_list.Sizes { span_bytes: 32 << 10, batch_links: 2000, read_bytes: 4096 }
     sizes = sorting.Sizes { job_links: 2000, fan_in: 16 }
-    writer = Writer.new(Shape { max_links: 1024 })
+    writer = Writer.new(Shape { max_links: 1024 }, span_bits: 12)
     with Scratch = scratch.shelves("/tmp", scratch_bytes), Outbox = output.outbox() {
       output.connect(
         () => indexing.build(open_links(is_stream), reading, sizes, writer),

@@ -57,12 +57,17 @@ pub fn SmallFormat.bytes(self, sorted: [Pair]) -> List<u8> {
     :unsealed(max_links, dense_links, section_size) =>
       unsealed_index_bytes(sorted, Shape { max_links, dense_links }, section_size)
     :blocks(max_links, dense_links, section_size) => {
-      var writer = index.Writer.new(Shape { max_links, dense_links }, section_size)
+      var writer = small_writer(Shape { max_links, dense_links }, section_size)
       for link in sorted { writer.add_pages(key_of(link), [value_of(link)]) }
       writer.finish()
       writer.take_bytes()
     }
   }
+}
+
+// Its spans are of 4 to 64 bytes, so that one can have several pieces, or lie within a piece.
+pub fn small_writer(shape: Shape, section_size: SmallBlock) -> index.Writer {
+  index.Writer.new(shape, section_size, span_bits: section_size + 1)
 }
 
 // The second format, "ripple/2".
