@@ -88,7 +88,8 @@ These are **tested**:
 - Depths, ties and chains are compared with a plain model, with and without skipping, on generated links in all three index formats, at the edges of windows, and on every wiki of three pages. Tiny blocks and jobs put those searches on disk.
 - The fast parser, sort and printer are each compared with a plain one, and an index has the same bytes however its work is divided.
 - The built program is compared with an in-memory search, on two wikis of a million links with `--memory 16K`, and on one that's 50,000 levels deep.
-- Indexing and searching 400,000 links stay under a cap on the heap, which they'd exceed if the links, a frontier, the earlier visits or the trail stayed in memory (src/memory.tests). That runs small jobs, one at a time. The built program's peak on all cores is measured by hand, with bench/memory.py.
+- Indexing and searching 400,000 links stay under a cap on the heap, which they'd exceed if the links, a frontier, the earlier visits or the trail stayed in memory (src/memory.tests). That runs small jobs, one at a time.
+- The built program lists 24 million pages on four cores in at most 160 MB, at `--memory 96M` (test/memory.py). Its other peaks are measured by hand, with bench/memory.py.
 - Pairs of generated indexes are mixed at every byte. A scan refuses each mixture, and skipping refuses it or answers for one of the two.
 - A command whose input is rewritten before any of its file operations answers for the old file or the new one, or fails.
 - An index or a list is the old file or the new one after a simulated kill, power cut or disk failure.
