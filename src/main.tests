@@ -372,3 +372,14 @@ test "the start of one index and the rest of another are refused" with scenarios
       == refused(1, "mixed is damaged")
   })
 }
+
+test "an index still answers after lists that were refused" with scenarios {
+  with_tool(() => {
+    write_file("nightly", "# nightly\r\n20 10\r\n30 20 # a box\r\n\r\n3 1234\n# end\n")
+    expect run_command("index nightly wiki") == CommandResult { stdout: "indexed 3 links\n" }
+    check_refused("20 10\n3 12", "line 2: {no_newline}")
+    check_refused("", no_links)
+    stdout = "depth\tpages\n1\t1\n2\t1\ntotal\t2\n30 -> 20 -> 10\n3 isn't affected\n"
+    expect run_command("search wiki 10 --chain 30 --chain 3 --scan-all") == CommandResult { stdout }
+  })
+}
