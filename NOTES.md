@@ -1,10 +1,7 @@
 # Notes
 
 ## Open questions about the spec
-- **Which page wins a tie?** A page may include several pages that are one step nearer to the template. Its chain goes through the lowest of those, and so on at each step. The other reading, the chain that's lowest when read from the template's end, can give another chain of the same length.
-- **How large is a page number?** The spec doesn't say. It's 0 to 4,294,967,295 here, as MediaWiki's page ids are, so that a link fits in 64 bits. A larger one is refused. Templates and other pages share one set of numbers.
-- **Is the template itself affected?** Here it isn't counted or listed, even if it includes itself through others.
-- **Does a huge search have to be fast in very little memory?** Each of a level's jobs reads a piece of what every job before it sorted, so the time grows faster than the level. With page numbers spread over their whole range, listing from a billion links took 34 s at 16M and 5 s at 256M, with the files in the system's cache. A second pass of merging would avoid that, for more writing.
+None.
 
 ## Rules that must always hold
 1. Every page that includes the template, directly or through others, is listed, and no other page is.
@@ -17,6 +14,9 @@
 8. No answer is put together from two different indexes in the format "ripple/3". A file that's made of parts of both is refused with exit code 1, unless skipping gives exactly the answer of one of them.
 
 ## Other rules
+- Where a page includes several pages that are one step nearer to the template, its chain goes through the lowest of those, and so on at each step.
+- A page number is 0 to 4,294,967,295, and a larger one is refused. Templates and other pages share one set of numbers.
+- The template itself isn't counted or listed, even if it includes itself through others.
 - The two numbers of a link are decimal, with spaces or tabs between them. A `#` begins a comment, and blank lines are ignored.
 - Every line ends with LF or CR LF, even a last one that has only a comment or spaces. One that doesn't is reported as lacking a newline, whatever else it holds, unless it's too long.
 - A CR that isn't directly before an LF makes its line bad, even in a comment.
@@ -28,7 +28,13 @@
 - `--memory` is at least 1K, and its units are powers of 1,024. Cores beyond four are used only if it has 32M for each, or 8M in a search with no list.
 - An index is the same file at any `--memory`. One in an earlier format, "ripple/1" or "ripple/2", is still searched but is never written.
 - For `--stats`, a block is up to 16,384 links to one template. In the first format it's 2,048 links to any, and one that two jobs read counts twice.
-- An output file is refused if it's the input, under any name or as standard input. The file behind a pipe can't be known, so `cat links | ripple index - links` replaces it.
+- An output file is refused if it's the input, under any name or as standard input.
 - A command fails with exit code 3 if its input file's size or time changes while it's being read. Renaming a new file over it, as `index` does, is safe. A pipe, or a standard input that's already partly read, isn't checked.
 - Counts and chains are printed only once the search has succeeded. A `--list` that goes to a pipe or to /dev/stdout is written as the search goes, so check the exit code. If the reader of any output leaves early, that's 141, with no message.
-- Ctrl-C, SIGTERM or SIGHUP leaves the old output and no other file. A kill or a power cut may leave a hidden, unfinished file beside the output.
+- Ctrl-C, SIGTERM or SIGHUP leaves the old output and no other file.
+
+These limits are accepted:
+- An index that's deliberately forged, with good checksums and seals, can give any answer. It isn't checked for order, so it can also make skipping and scanning disagree.
+- A huge search is slow in very little memory, since a level's time then grows faster than its size. Listing from a billion links took 34 s at 16M and 5 s at 256M.
+- The file behind a pipe can't be known, so `cat links | ripple index - links` replaces it.
+- A kill or a power cut may leave a hidden, unfinished file beside the output.

@@ -80,7 +80,8 @@ The steps of a search are **proved** one at a time, on data that's in memory. Th
 | Sifting a window (windows.stet, search.stet) | By a table or by comparing, the next frontier has exactly the pages that weren't seen before, each once and with its lowest via. So the two ways agree. The earlier visits then have the old pages and the new and no others, as a sorted list or a bitmap, and read back from their bytes unchanged | It supposes that the visits are all in that window. Keeping those bytes until a later level is only tested |
 | Counting and listing (frontier.stet, report.stet) | A job's count is the number of its frontier's pages. Its lines have each of them once, in order, with the depth that it's given and the page's via, in decimal | Numbering the levels, writing the lines, and the text of counts and chains are only tested |
 | Chains (trail.stet) | A chain goes from its page to the template, and each step is a visit that was read from the trail. A page that was asked for has no chain only if no visit to it was read | That the trail has the search's visits and is read to its end, and so that a chain is found, real and shortest, is only tested |
-| The index's sort (link_sort.stet, sorting.stet) | Sorting or grouping a batch gives each of its links once, in order, and no others. The ranges that the runs are merged in cover every link once | Parsing, the temporary runs and joining the ranges are only tested |
+| Parsing (lines.stet) | Text that ends within a line is never accepted | Handing the parser all of a list, the links that it finds, and keeping the old index after a refusal are only tested |
+| The index's sort (link_sort.stet, sorting.stet) | Sorting or grouping a batch gives each of its links once, in order, and no others. The ranges that the runs are merged in cover every link once | The temporary runs and joining the ranges are only tested |
 
 The claims on the whole merge, a block's round trip and the two ways of sifting are on small functions in src/proofs, which call the real code without its files. `stet prove --list-claims` lists all the claims.
 
@@ -90,8 +91,9 @@ These are **tested**:
 - The built program is compared with an in-memory search, on two wikis of a million links with `--memory 16K`, and on one that's 50,000 levels deep.
 - Indexing and searching 400,000 links stay under a cap on the heap, which they'd exceed if the links, a frontier, the earlier visits or the trail stayed in memory (src/memory.tests). That runs small jobs, one at a time.
 - The built program lists 24 million pages on four cores in at most 160 MB, at `--memory 96M` (test/memory.py). Its other peaks are measured by hand, with bench/memory.py.
+- Generated lists are cut at every byte, and every short text is compared with a plain model of the rules for lines. A list that's refused leaves the old index.
 - Pairs of generated indexes are mixed at every byte. A scan refuses each mixture, and skipping refuses it or answers for one of the two.
 - A command whose input is rewritten before any of its file operations answers for the old file or the new one, or fails.
 - An index or a list is the old file or the new one after a simulated kill, power cut or disk failure.
 
-Checksums are **checked at run time**, on each block and each temporary file as it's read. So a search doesn't notice damage in a block that it skips, and `--scan-all` checks every block. Checksums and seals have 32 bits, so a damaged block, or one from another index, has about one chance in four billion of passing.
+Checksums are **checked at run time**, on each block and each temporary file as it's read. So a search doesn't notice damage in a block that it skips, and `--scan-all` checks every block. Checksums and seals have 32 bits, so a damaged block, or one from another index, has about one chance in four billion of passing. They don't stop a deliberate forgery. NOTES.md lists that and the other accepted limits.
