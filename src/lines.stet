@@ -22,6 +22,7 @@ pub fn parse(text: [u8], max_line_bytes: Size, edit links: List<Pair>) -> Parsed
 
   var good_lines: Size = 0, at: Size = 0, next_try: Size = 0
   while at < text.size {
+    // Each way of reading a line stops just after its newline.
     invariant begins_line(text, at)
 
     if at >= next_try and max_line_bytes >= max_short_bytes {
