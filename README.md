@@ -41,7 +41,7 @@ What doesn't fit goes to `$TMPDIR`, or /tmp, so point that at a real disk, with 
 
 A file that's part one index and part another, as an interrupted copy can leave, is refused by `--scan-all`. A search that skips blocks either refuses it or gives exactly the answer of one of the two. An index from an earlier version, whose last bytes are "ripple/1" or "ripple/2", still works but lacks this protection, so index its links again. A "ripple/1" is also several times slower to search.
 
-`--memory` isn't a hard limit. However small it is, a large search can take about 45 MB for counts and 130 MB for a list, and a large index 85 MB. The program also keeps about 16 bytes for each 256 links that it's sorting on disk, a small record for each few hundred blocks that a level has to read, and the text that it prints. bench/memory.py checks the peak on 80 million links, most of them to templates with one link each, with the program set to use 4 cores and 16. That was 40 to 85 MB at `--memory 16M`, and at most 265 MB at 256M.
+`--memory` isn't a hard limit. However small it is, a large search can take about 45 MB for counts and 130 MB for a list, and a large index 85 MB. The program also keeps about 16 bytes for each 256 links that it's sorting on disk, a small record for each few hundred blocks that a level has to read, and the text that it prints. bench/memory.py checks the peak on 80 million links, most of them to templates with one link each, with the program set to use 4 cores and 16. That was 40 to 85 MB at `--memory 16M`, and at most 285 MB at 256M.
 
 The exit code is 1 for a bad line, a list with no links or a damaged index, 2 for a bad command line, and 3 if a file can't be read or written, or changes while it's being read.
 
