@@ -8,10 +8,14 @@ None.
 2. Each affected page is listed once, at its shortest distance, even when templates include each other.
 3. Every printed chain consists of real links, and a tie goes to the lowest page number.
 4. Skipping blocks and scanning everything give the same answer, with any amount of memory.
-5. The links, the frontier and the earlier visits never have to fit in memory.
+5. The links, the titles, the frontier and the earlier visits never have to fit in memory.
 6. A bad line, a damaged index or a failing disk is reported. It never gives a wrong answer or a half-written file.
-7. A list that ends within a line, or has no links, never replaces an index.
-8. No answer is put together from two different indexes in the format "ripple/3". A file that's made of parts of both is refused with exit code 1, unless skipping gives exactly the answer of one of them.
+7. A list that ends within a line, or has no links, never replaces an index. Nor do titles that end within a line, have no entries or conflict.
+8. No answer is put together from two different indexes in the formats "ripple/3" and "ripple/4". A file that's made of parts of both is refused with exit code 1, unless skipping gives exactly the answer of one of them.
+9. No page is shown under another's title, and any name in a chain, given back to `search`, finds that same page.
+10. Titles never change whether a page is affected, its depth or its chain.
+11. A namespace's counts and list are exactly its pages among the full list.
+12. A title that the index lacks is refused, and no answer or list is written. A typing slip never looks like an unused template.
 
 ## Other rules
 - Where a page includes several pages that are one step nearer to the template, its chain goes through the lowest of those, and so on at each step.
@@ -23,13 +27,18 @@ None.
 - The first bad line stops indexing, and is reported with its number. A line of more than 4 MiB is a bad one.
 - A list of only comments and blank lines has no links. A bad line is reported in preference to that. An empty index that an earlier version wrote still opens.
 - A link that's repeated counts once, and a page may include itself.
+- Lines of titles end as those of links do, and have the same limit of 4 MiB. A line of only blanks isn't empty, so it's bad. Their numbers are digits alone, and may have leading zeros. Spaces at either end of a title are part of it.
+- The titles aren't opened until the links have been accepted. `--titles -` reads them from standard input, and is refused with exit code 2 if LINKS is `-` too.
+- Of several conflicts, the same one is reported at any `--memory`.
+- An argument of only digits that's too large for a page is refused, and isn't taken for a title. An index without titles lacks every title, including `+44`.
+- `--scan-all` also checks all the titles, once. It reports damage in preference to a title or a namespace that the index lacks. `--stats` counts only link blocks.
 - A template that no link names affects no pages, which isn't an error. Nor is asking for the chain of a page that isn't affected.
 - The chain of the template itself is printed as "10 is the template".
 - `--memory` is at least 1K, and its units are powers of 1,024. Cores beyond four are used only if it has 32M for each, or 8M in a search with no list.
-- An index is the same file at any `--memory`. One in an earlier format, "ripple/1" or "ripple/2", is still searched but is never written.
+- An index is the same file at any `--memory`. Its format is "ripple/4" if it has titles, and otherwise "ripple/3". One in an earlier format, "ripple/1" or "ripple/2", is still searched but is never written.
 - For `--stats`, a block is up to 16,384 links to one template. In the first format it's 2,048 links to any, and one that two jobs read counts twice.
-- An output file is refused if it's the input, under any name or as standard input.
-- A command fails with exit code 3 if its input file's size or time changes while it's being read. Renaming a new file over it, as `index` does, is safe. A pipe, or a standard input that's already partly read, isn't checked.
+- An output file is refused if it's an input, under any name or as standard input.
+- A command fails with exit code 3 if an input file's size or time changes while it's being read. Renaming a new file over it, as `index` does, is safe. A pipe, or a standard input that's already partly read, isn't checked.
 - Counts and chains are printed only once the search has succeeded. A `--list` that goes to a pipe or to /dev/stdout is written as the search goes, so check the exit code. If the reader of any output leaves early, that's 141, with no message.
 - Ctrl-C, SIGTERM or SIGHUP leaves the old output and no other file.
 
