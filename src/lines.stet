@@ -3,12 +3,21 @@
 import masks
 import ./pairs { Page, Pair, pair }
 
-pub table Problem | message: LogLine {
-  not_a_link      | "expected two page numbers: a page, and the template that it includes"
-  page_too_large  | "a page number can be at most 4294967295"
-  too_long        | "the line is too long to be a link"
-  no_newline      | "the line doesn't end with a newline, so the list may be cut short"
-  lone_cr         | "a CR has to be directly before an LF, even in a comment"
+pub table Problem     | message: LogLine {
+  not_a_link          | "expected two page numbers: a page, and the template that it includes"
+  page_too_large      | "a page number can be at most 4294967295"
+  too_long            | "the line is too long to be a link"
+  no_newline          | "the line doesn't end with a newline, so the list may be cut short"
+  lone_cr             | "a CR has to be directly before an LF, even in a comment"
+
+  // Only a list of titles has these.
+  not_an_entry        | "expected two numbers and a title, with one tab between each"
+  entry_too_long      | "the line is too long to be an entry"
+  namespace_too_large | "a namespace number can be at most 65535"
+  title_size          | "a title has to be 1 to 300 bytes"
+  title_not_utf8      | "a title has to be UTF-8"
+  title_control       | "a title can't have a control character"
+  title_colon         | "a title can't begin with a colon"
 }
 
 // Parsing stops at the first problem, which is on the line after the good ones.

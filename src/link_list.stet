@@ -1,4 +1,5 @@
-// Reads a list of links on all cores, each of which takes a span of its lines.
+// Reads a list of links on all cores, each of which takes a span of its lines. A list of titles is
+// read in the same way, with another parser.
 import cores
 import io
 import ./input { Input }
@@ -39,6 +40,21 @@ pub inline fn read<R: Copy + Owned, E: Copy>(
   sizes: Sizes,
   finish: concurrent fn(Size, edit List<Pair>) -> R fails E | io.Error | BadLine | Canceled,
 ) -> List<R> {
+  read_items(
+    source,
+    sizes,
+    (text, edit links) => lines.parse(text, sizes.max_line_bytes, edit links),
+    finish,
+  )
+}
+
+// The same, for whatever `parse` finds in some whole lines.
+pub inline fn read_items<T: Owned, R: Copy + Owned, E: Copy>(
+  take source: Source,
+  sizes: Sizes,
+  parse: concurrent fn([u8], edit List<T>) -> Parsed,
+  finish: concurrent fn(Size, edit List<T>) -> R fails E | io.Error | BadLine | Canceled,
+) -> List<R> {
   whole = match take source {
     :file(list) => list.if_unchanged(
       () => jobs.fold(
@@ -46,8 +62,8 @@ pub inline fn read<R: Copy + Owned, E: Copy>(
         4,
         Read<R> {},
         (span, take start) => {
-          var batcher = Batcher<R>.new(sizes, list.size - start)
-          each_piece(list, start, sizes, text => batcher.add(text, span, sizes, finish))
+          var batcher = Batcher<T, R>.new(sizes, list.size - start)
+          each_piece(list, start, sizes, text => batcher.add(text, span, sizes, parse, finish))
           batcher.end(span, finish)
         },
         (edit total, take part) => total.add(part),
@@ -59,10 +75,10 @@ pub inline fn read<R: Copy + Owned, E: Copy>(
       :in_order,
       Read<R> {},
       (take span) => {
-        var batcher = Batcher<R>.new(sizes, span.text.size), rest = span.text[..]
+        var batcher = Batcher<T, R>.new(sizes, span.text.size), rest = span.text[..]
         while not rest.is_empty() {
           piece = through_line_at(rest, min(sizes.read_bytes, rest.size) - 1)
-          if not batcher.add(piece, span.number, sizes, finish) { break }
+          if not batcher.add(piece, span.number, sizes, parse, finish) { break }
           rest = rest[piece.size..]
         }
 
@@ -92,43 +108,44 @@ fn Read.add<R: Owned>(edit self, take later: Read<R>) {
   @results.append(take later.results)
 }
 
-type Batcher<R> { read: Read<R> = Read<R> {}, links: List<Pair> }
+type Batcher<T, R> { read: Read<R> = Read<R> {}, items: List<T> }
 
 // The shortest link is a line of this many bytes.
 const least_link_bytes = 4
 
-fn Batcher.new<R: Owned>(sizes: Sizes, bytes_left: Size) -> Batcher<R> {
-  var links = List<Pair>()
-  links.reserve_exact(
+fn Batcher.new<T: Owned, R: Owned>(sizes: Sizes, bytes_left: Size) -> Batcher<T, R> {
+  var items = List<T>()
+  items.reserve_exact(
     min(sizes.batch_links + sizes.read_bytes / least_link_bytes, bytes_left / least_link_bytes) + 1
   )
-  Batcher { links }
+  Batcher { items }
 }
 
 // Takes whole lines. Returns false if one is bad.
-inline fn Batcher.add<R: Owned, E>(
+inline fn Batcher.add<T: Owned, R: Owned, E>(
   edit self,
   text: [u8],
   span: Size,
   sizes: Sizes,
-  finish: fn(Size, edit List<Pair>) -> R fails E,
+  parse: fn([u8], edit List<T>) -> Parsed,
+  finish: fn(Size, edit List<T>) -> R fails E,
 ) -> Bool {
-  if @links.size >= sizes.batch_links {
-    @read.results.push(finish(span, edit @links))
-    @links.clear()
+  if @items.size >= sizes.batch_links {
+    @read.results.push(finish(span, edit @items))
+    @items.clear()
   }
 
-  parsed = lines.parse(text, sizes.max_line_bytes, edit @links)
+  parsed = parse(text, edit @items)
   @read.parsed = Parsed { ..parsed, good_lines: @read.parsed.good_lines + parsed.good_lines }
   parsed.problem is none
 }
 
-inline fn Batcher.end<R: Owned, E>(
+inline fn Batcher.end<T: Owned, R: Owned, E>(
   take self,
   span: Size,
-  finish: fn(Size, edit List<Pair>) -> R fails E,
+  finish: fn(Size, edit List<T>) -> R fails E,
 ) -> Read<R> {
-  if not @links.is_empty() { @read.results.push(finish(span, edit @links)) }
+  if not @items.is_empty() { @read.results.push(finish(span, edit @items)) }
   take @read
 }
 
