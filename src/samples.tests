@@ -8,6 +8,7 @@ import ./frontier { Frontier }
 import ./links { Links }
 import ./sections { Range }
 import ./following { Sizes }
+import ./records { Records }
 
 // With so few page numbers, generated pairs often share one.
 pub type Few = Int where 0 <= it < 12
@@ -138,4 +139,14 @@ pub fn read_links(opened: Links) -> List<Pair> {
 
 pub fn frontier_of(pages: [Page]) -> Frontier {
   :sorted(Set.of(pages).keys().sorted().map(number => pair(number, 0)))
+}
+
+pub fn records_of(list: [(u32, List<u8>)]) -> Records {
+  var made = Records.new()
+  for (key, value) in list { made.add(key, value) }
+  made
+}
+
+pub fn as_list(found: Records) -> List<(u32, List<u8>)> {
+  List.filled_by(found.size(), at => (found.keys[at], copy found.value(at)))
 }

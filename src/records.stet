@@ -1,0 +1,51 @@
+// A record is a key of 32 bits and a value of a few bytes. Titles are sorted and stored as records,
+// some thousands of bytes at a time:
+//
+//   4 bytes        the number of records
+//   4 bytes each   their keys
+//   2 bytes each   the sizes of their values
+//   the values
+pub type Records { pub readonly keys: List<u32> = [], ends: List<Size> = [], values: List<u8> = [] }
+
+pub fn Records.new() -> Records { Records {} }
+
+pub inline fn Records.size(self) -> Size { @keys.size }
+
+inline fn Records.start(self, at: Size) -> Size {
+  if at == 0 { 0 } else { @ends[at - 1] }
+}
+
+pub inline fn Records.value(self, at: Size) -> [u8] { @values[@start(at)..@ends[at]] }
+
+pub inline fn Records.add(edit self, key: u32, value: [u8]) {
+  @keys.push(key)
+  @values.extend(value)
+  @ends.push(@values.size)
+}
+
+pub fn Records.encoded_size(self) -> Size { 4 + 6 * @size() + @values.size }
+
+pub fn Records.encode(self) -> List<u8> {
+  var bytes = List<u8>()
+  bytes.reserve_exact(@encoded_size())
+  bytes.put_le32(u32(@size()))
+  bytes.put_le32s(@keys, key => key)
+  for at in 0..@size() { bytes.put_le16(u16(@value(at).size)) }
+  bytes.extend(@values)
+  bytes
+}
+
+// Returns none if the sizes don't add up.
+pub fn decode(bytes: [u8]) -> Records? {
+  count = Int(try bytes.le32(0))
+  sizes = try bytes.slice(4 + 4 * count, 4 + 6 * count)
+  var ends = List.filled(count, Size(0)), end: Size = 0
+  for at in 0..count {
+    end += sizes.load_le16(2 * at)
+    ends[at] = end
+  }
+
+  values = bytes[4 + 6 * count..]
+  if values.size != end { return none }
+  Records { keys: bytes[4..4 + 4 * count].load_le32s(key => key), ends, values }
+}
