@@ -2,15 +2,18 @@
 //
 //   each section    its blocks, 8 bytes for each one's entry, and the CRC-32C of the entries,
 //                   seeded with the section's number
+//   each node       of the titles' trees (trees.stet), and its CRC-32C, seeded with its position
 //   12 bytes each   where each section ends, and its last template
-//   the seals       which are in the checksums of the blocks and the entries too (seals.stet)
+//   10 bytes each   the position and the size of the three trees' roots
+//   the seals       which are in the checksums of the blocks, entries and nodes too (seals.stet)
 //   8 bytes         the number of blocks
 //   4 bytes         the number of blocks in a full section
 //   4 bytes         the CRC-32C of all the above, apart from the sections
-//   8 bytes         "ripple/3"
+//   8 bytes         "ripple/4"
 //
 // Numbers are little-endian. The outline comes last so that an index is written in one pass.
-// Earlier versions wrote "ripple/2", which is the same without the seals.
+// An index without titles is a "ripple/3", which has no nodes or roots. Earlier versions wrote
+// "ripple/2", which has no seals either.
 import crc
 import io
 import ./blocks { Block, Encoded, Shape }
@@ -19,12 +22,42 @@ import ./scratch { Damaged }
 import ./seals { Seals, SpanBits }
 import ./sections { Section }
 
+pub const titled_magic = "ripple/4"
 pub const magic = "ripple/3"
 pub const unsealed_magic = "ripple/2"
 pub const trailer_bytes = 24
 const outline_item_bytes = 12
 
 pub type SectionSize = Int where 1 <= it <= 1 << 16
+
+// Where a node is, with its checksum.
+pub data Place { at: Size, size: u16 }
+
+const place_bytes = 10
+
+pub fn Place.encode(self, edit bytes: List<u8>) {
+  bytes.put_le64(u64(@at))
+  bytes.put_le16(@size)
+}
+
+pub fn decode_place(bytes: [u8]) -> Place? {
+  Place { at: try Size.of(try bytes.le64(0)), size: try bytes.le16(8) }
+}
+
+// The trees are written in this order. titles.stet says what's in them.
+pub data Roots { titles: Place, namespaces: Place, hashes: Place }
+
+fn Roots.encode(self, edit bytes: List<u8>) {
+  for root in [@titles, @namespaces, @hashes] { root.encode(edit bytes) }
+}
+
+fn decode_roots(bytes: [u8]) -> Roots? {
+  Roots {
+    titles: try decode_place(bytes),
+    namespaces: try decode_place(bytes[place_bytes..]),
+    hashes: try decode_place(bytes[2 * place_bytes..]),
+  }
+}
 
 // Turns links into an index's bytes. They have to come in order, with no duplicates.
 pub type Writer {
@@ -115,20 +148,34 @@ fn Writer.close_section(edit self) {
   @entries.clear()
 }
 
+fn Writer.close_links(edit self) {
+  @encode_pending(false)
+  @close_section()
+}
+
+// Nodes come after all the links.
+pub fn Writer.add_node(edit self, take bytes: List<u8>) -> Place {
+  @close_links()
+  at = @file_size
+  bytes.put_le32(crc.crc32c(u32.wrap(at), bytes))
+  @add_piece(bytes)
+  Place { at, size: u16(bytes.size) }
+}
+
 // Returns the bytes that have been sealed since the last call.
 pub fn Writer.take_bytes(edit self) -> List<u8> { @ready.take() }
 
 // Makes the last of the bytes.
-pub fn Writer.finish(edit self) {
-  @encode_pending(false)
-  @close_section()
+pub fn Writer.finish(edit self, roots: Roots? = none) {
+  @close_links()
   @close_span()
   var bytes = @outline.take()
+  if roots is some(places) { places.encode(edit bytes) }
   @seals.encode(edit bytes)
   bytes.put_le64(u64(@blocks))
   bytes.put_le32(u32(@section_size))
   bytes.put_le32(crc.crc32c(0, bytes))
-  bytes.extend(magic)
+  bytes.extend(if roots is none { magic } else { titled_magic })
   @ready.extend(bytes)
   @file_size += bytes.size
 }
@@ -139,10 +186,11 @@ pub type Index {
   seals: Seals,
   pub readonly last_keys: List<Page>,
   pub readonly blocks: Size,
+  pub readonly roots: Roots?,
 }
 
-// Reads and checks just the outline. Each section's entries, and each block, are checked when
-// they're read.
+// Reads and checks just the outline. Each section's entries, each block and each node are checked
+// when they're read.
 pub fn open(file: io.File, file_size: Size, trailer: [u8]) -> Index {
   require trailer.size == trailer_bytes
 
@@ -152,29 +200,34 @@ pub fn open(file: io.File, file_size: Size, trailer: [u8]) -> Index {
   section_size = SectionSize.of(trailer.load_le32(8)) else fail damaged
   item_bytes = outline_item_bytes * blocks.ceil_div(section_size)
   end = file_size - trailer_bytes
-  is_sealed = trailer.ends_with(magic)
+  has_titles = trailer.ends_with(titled_magic)
+  seals_start = item_bytes + if has_titles { 3 * place_bytes } else { 0 }
+  is_sealed = has_titles or trailer.ends_with(magic)
   seal_bytes = if is_sealed {
     seals.encoded_size(read_before(file, end, seals.footer_bytes))
   } else {
     0
   }
 
-  bytes = read_before(file, end, item_bytes + seal_bytes)
+  bytes = read_before(file, end, seals_start + seal_bytes)
   if crc.crc32c(crc.crc32c(0, bytes), trailer[..12]) != trailer.load_le32(12) { fail damaged }
 
   items = bytes[..item_bytes].chunks(outline_item_bytes).list()
   ends = items.map(item => Size.of(item.load_le64(0)) else fail damaged)
-  if (ends.last() else 0) != end - bytes.size { fail damaged }
+  roots = if has_titles { some(decode_roots(bytes[item_bytes..]) else fail damaged) } else { none }
+  pieces_end = roots.map(last => last.hashes.at + last.hashes.size) else ends.last() else 0
+  if pieces_end != end - bytes.size { fail damaged }
   Index {
     section_size,
     ends,
     seals: if is_sealed {
-      seals.decode(bytes[item_bytes..]) else fail damaged
+      seals.decode(bytes[seals_start..]) else fail damaged
     } else {
       Seals.new(0)
     },
     last_keys: items.map(item => item.load_le32(8)),
     blocks,
+    roots,
   }
 }
 
@@ -193,6 +246,19 @@ pub fn Index.section(self, file: io.File, number: Size) -> Section {
 
   entries.truncate(8 * count)
   Section { entries, start: if number == 0 { 0 } else { @ends[number - 1] } }
+}
+
+// Reads and checks a node, and returns it without its checksum.
+pub fn Index.node(self, file: io.File, place: Place) -> List<u8> {
+  end = Size.of(Int(place.size) - 4) else fail Damaged { name: file.name }
+  var bytes = file.read_exact(place.at, place.size) else fail Damaged { name: file.name }
+  @seals.unseal(place.at, edit bytes)
+  if bytes.load_le32(end) != crc.crc32c(u32.wrap(place.at), bytes[..end]) {
+    fail Damaged { name: file.name }
+  }
+
+  bytes.truncate(end)
+  bytes
 }
 
 // Copying this many bytes that aren't needed takes about as long as starting another read.

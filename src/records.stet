@@ -23,6 +23,16 @@ pub inline fn Records.add(edit self, key: u32, value: [u8]) {
   @ends.push(@values.size)
 }
 
+// Adds those of the other records that have one of the keys. Both have to be in order.
+pub fn Records.add_matching(edit self, other: Records, keys: [u32]) {
+  var passed: Size = 0
+  for at, key in other.keys {
+    while passed < keys.size and keys[passed] < key { passed += 1 }
+    if passed == keys.size { return }
+    if keys[passed] == key { @add(key, other.value(at)) }
+  }
+}
+
 pub fn Records.encoded_size(self) -> Size { 4 + 6 * @size() + @values.size }
 
 pub fn Records.encode(self) -> List<u8> {

@@ -1,8 +1,8 @@
 // Seals tie the pieces of an index to its outline, so that a piece of another index is noticed.
 //
-// A piece is a block or a section's entries, and ends with its checksum. The file is divided into
-// spans of one size. A span's seal is a hash of all the pieces that begin in it, and is XORed into
-// each of their checksums. The outline has the seals:
+// A piece is a block, a section's entries or a node, and ends with its checksum. The file is
+// divided into spans of one size. A span's seal is a hash of all the pieces that begin in it, and
+// is XORed into each of their checksums. The outline has the seals:
 //
 //   4 bytes each   the seal of each span
 //   4 bytes        their number
