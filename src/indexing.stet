@@ -1,6 +1,6 @@
 // Turns a list of links into an index, which it sends to the output.
 import ./blocks { Encoded, Shape }
-import ./index { Writer }
+import ./index { Roots, Writer }
 import ./link_list { Source }
 import ./link_sort
 import ./output
@@ -13,13 +13,13 @@ const sync_bytes = 8 << 20
 // A pipe whose writer has failed gives such a list, which mustn't replace a good index.
 pub data NoLinks {}
 
-// Returns the number of different links.
-pub fn build(
+// Returns the writer, which has all the links and can then take titles.
+pub fn add_links(
   take source: Source,
   reading: link_list.Sizes,
   sizes: sorting.Sizes,
   take writer: Writer,
-) -> Size {
+) -> Writer {
   shape = writer.shape
   runs = link_list.read(
     source,
@@ -28,7 +28,7 @@ pub fn build(
   )
   if runs.is_empty() { fail NoLinks {} }
 
-  var done = sorting.merge(
+  sorting.merge(
     runs,
     sizes,
     writer,
@@ -38,14 +38,22 @@ pub fn build(
       if part.first is some(first) { whole.add_pages(first.template, first.pages) }
       whole.add_blocks(part.middle)
       if part.last is some(last) { whole.add_pages(last.template, last.pages) }
-      output.send(whole.take_bytes())
-      if whole.file_size / sync_bytes > before / sync_bytes { output.pause() }
+      send_sealed(edit whole, before)
     },
   )
+}
 
-  done.finish()
-  output.send(done.take_bytes())
-  done.links
+// Sends what's ready, after the writer has grown from a size of `before`.
+pub fn send_sealed(edit writer: Writer, before: Size) {
+  output.send(writer.take_bytes())
+  if writer.file_size / sync_bytes > before / sync_bytes { output.pause() }
+}
+
+// Sends the rest of the index. Returns the number of different links.
+pub fn finish(take writer: Writer, roots: Roots? = none) -> Size {
+  writer.finish(roots)
+  output.send(writer.take_bytes())
+  writer.links
 }
 
 data Users { template: Page, pages: List<Page> }

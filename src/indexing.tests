@@ -22,20 +22,22 @@ fn check_index(links: [Pair], small: Small) {
   distinct = Set.of(links).keys().sorted()
   with Scratch = scratch.shelves("/tmp", small.memory), Outbox = queue.Queue<List<u8>>.new(10_000) {
     count = output.connect(
-      () => build(
-        link_list.open("links"),
-        link_list.Sizes {
-          span_bytes: small.span_bytes,
-          batch_links: small.job_links,
-          read_bytes: 50,
-        },
-        sorting.Sizes {
-          job_links: small.job_links,
-          fan_in: small.fan_in,
-          part_links: 7,
-          fence_links: 2,
-        },
-        small_writer(Shape { max_links: small.block, dense_links: 2 }, small.block),
+      () => finish(
+        add_links(
+          link_list.open("links"),
+          link_list.Sizes {
+            span_bytes: small.span_bytes,
+            batch_links: small.job_links,
+            read_bytes: 50,
+          },
+          sorting.Sizes {
+            job_links: small.job_links,
+            fan_in: small.fan_in,
+            part_links: 7,
+            fence_links: 2,
+          },
+          small_writer(Shape { max_links: small.block, dense_links: 2 }, small.block),
+        )
       ),
       () => {},
     ) catch NoLinks(_) {

@@ -24,7 +24,9 @@ fn read_format(file: io.File, size: Size) -> Format {
   if size < trailer_bytes { fail NotAnIndex { name: file.name } }
   trailer = file.read_exact(size - trailer_bytes, trailer_bytes)
     else fail Damaged { name: file.name }
-  if trailer.ends_with(index.magic) or trailer.ends_with(index.unsealed_magic) {
+  if [index.titled_magic, index.magic, index.unsealed_magic].any(
+    magic => trailer.ends_with(magic)
+  ) {
     :blocks(index.open(file, size, trailer))
   } else if trailer.ends_with(pair_index.magic) {
     :pairs(pair_index.open(file, size, trailer))

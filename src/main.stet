@@ -5,6 +5,7 @@ import cores
 import io
 import settings
 import sockets
+import system
 import ./following { Sizes }
 import ./index
 import ./indexing { NoLinks }
@@ -13,10 +14,12 @@ import ./link_list { BadLine, Source }
 import ./links { NotAnIndex }
 import ./output { Outbox }
 import ./pairs { Page }
+import ./record_sort
 import ./report
 import ./scratch { Damaged, Scratch }
 import ./search { Query, search }
 import ./sorting
+import ./title_indexing { BadTitles, Conflict, Indexed, NoEntries }
 
 // Finds every page that a change to a template affects.
 data Ripple {
@@ -26,8 +29,13 @@ data Ripple {
 }
 
 type Command =
-  | index(links: cli.FileOrDash, index: cli.File)  // sort lines of "PAGE TEMPLATE" into an index
+  // sort lines of "PAGE TEMPLATE" into an index
+  | index(links: cli.FileOrDash, index: cli.File, IndexOptions)
   | search(index: cli.File, template: Page, SearchOptions)  // count the affected pages by depth
+
+data IndexOptions {
+  titles: cli.FileOrDash?,  // also store these lines of a page, a namespace and a title
+}
 
 data SearchOptions {
   chain: List<Page>,  // show how this page includes the template
@@ -37,6 +45,7 @@ data SearchOptions {
 }
 
 Ripple is cli.Cli { memory as "-m --memory SIZE", command as "COMMAND" }
+IndexOptions is cli.Cli { titles as "--titles FILE" }
 SearchOptions is cli.Cli { chain as "-c --chain PAGE", list as "-l --list FILE" }
 
 type Memory { bytes: Size where it >= 1024 }
@@ -58,6 +67,9 @@ Memory is FromText {
 
 // A file that would be both read and replaced.
 data Overwrite { name: Text }
+
+// The links and the titles would both come from standard input.
+data SharedInput {}
 
 fn refuse_overwrite(input: Path, to: Path) {
   if io.is_same_file(input, to) { fail Overwrite { name: "{to}" } }
@@ -85,10 +97,10 @@ fn scratch_memory(source: Source, memory: Size) -> Size {
   }
 }
 
-fn send_index(take source: Source, memory: Size) -> Size {
+fn send_links(take source: Source, memory: Size) -> index.Writer {
   links = links_per_run(source, memory)
   with Scratch = scratch.shelves(io.temp_folder(), scratch_memory(source, memory)) {
-    indexing.build(
+    indexing.add_links(
       source,
       link_list.Sizes { span_bytes: 16 * links, batch_links: links },
       sorting.Sizes { job_links: links / 2, fan_in: links / 512 },
@@ -97,12 +109,38 @@ fn send_index(take source: Source, memory: Size) -> Size {
   }
 }
 
-fn build_index(from: Path?, to: Path, memory: Size) {
+// Each core needs about 200 bytes for each entry of its batch, or 350 with a stream's text as well.
+// A span's bytes limit those that have long titles.
+fn send_titles(take source: Source, memory: Size, edit writer: index.Writer) -> Indexed {
+  entries = (core_share(memory) / 512).clamp(1 << 15, 1 << 17)
+  sizes = title_indexing.Sizes {
+    reading: link_list.Sizes { span_bytes: 32 * entries, batch_links: entries },
+    sorting: record_sort.Sizes { fan_in: entries / 128 },
+  }
+
+  with Scratch = scratch.shelves(io.temp_folder(), memory / 8) {
+    title_indexing.add(source, sizes, edit writer)
+  }
+}
+
+// Returns what it indexed, in words.
+fn send_index(from: Path?, options: IndexOptions, memory: Size) -> Text {
+  var writer = send_links(link_list.open(from), memory)
+  list = options.titles else return indexing.finish(writer).with_noun("link")
+  titled = send_titles(link_list.open(list.path()), memory, edit writer)
+  "{indexing.finish(writer, titled.roots).with_noun("link")} and {titled.count.with_noun("title")}"
+}
+
+fn build_index(from: Path?, to: Path, options: IndexOptions, memory: Size) {
   refuse_overwrite(from else "/dev/stdin", to)
+  if options.titles is some(list) {
+    if from is none and list.path() is none { fail SharedInput {} }
+    refuse_overwrite(list.path() else "/dev/stdin", to)
+  }
 
   // The save begins first, so that a path that can't be written fails at once.
-  count = output.connect(
-    () => send_index(link_list.open(from), memory),
+  indexed = output.connect(
+    () => send_index(from, options, memory),
     () => if output.is_plain_file(to) {
       output.save(to)
     } else {
@@ -110,7 +148,7 @@ fn build_index(from: Path?, to: Path, memory: Size) {
     },
   )
 
-  io.with_stdout(add => add("indexed {count.with_noun("link", "links")}\n"))
+  io.with_stdout(add => add("indexed {indexed}\n"))
 }
 
 fn search_index(path: Path, template: Page, options: SearchOptions, memory: Size) {
@@ -166,7 +204,7 @@ fn run(options: Ripple) {
   cores.at_most(max(memory / memory_per_core(options.command), 4))
   with Outbox = output.outbox() {
     match options.command {
-      :index(list, file) => build_index(list.path(), file.path(), memory)
+      :index(list, file, wanted) => build_index(list.path(), file.path(), wanted, memory)
 
       // The rest of the memory is for the jobs that are running. More for scratch data gains no
       // time.
@@ -183,9 +221,17 @@ fn run_and_report(options: Ripple) -> u8 {
     return match failure {
       BadLine(line) => io.report(1, "ripple: line {line.number}: {line.problem.message}")
       NoLinks(_) => io.report(1, "ripple: the list has no links")
+      BadTitles { line } =>
+        io.report(1, "ripple: titles line {line.number}: {line.problem.message}")
+      NoEntries(_) => io.report(1, "ripple: the file given to --titles has no titles")
+      Conflict(:page(page)) =>
+        io.report(1, "ripple: conflict: page {page} has two different entries")
+      Conflict(:title(title)) =>
+        io.report(1, "ripple: conflict: two pages are titled {system.unquoted_line(title)}")
       NotAnIndex(file) => io.report(1, "ripple: {file.name} isn't an index, or is cut short")
       Damaged(file) => io.report(1, "ripple: {file.name} is damaged")
       Overwrite(file) => io.report(2, "ripple: {file.name} is both the input and the output")
+      SharedInput(_) => io.report(2, "ripple: LINKS and --titles can't both be standard input")
       // The signal says what happened.
       Canceled(_) | io.Error { reason: :canceled, .. } => 3
       io.Error { reason: :closed, .. } => 141  // As for SIGPIPE.

@@ -383,3 +383,88 @@ test "an index still answers after lists that were refused" with scenarios {
     expect run_command("search wiki 10 --chain 30 --chain 3 --scan-all") == CommandResult { stdout }
   })
 }
+
+const town_links =
+  "20 10\n21 10\n40 10\n30 21\n30 20\n100 20\n102 40\n104 20\n101 30\n1984 30\n10 30\n103 99\n"
+
+const town_titles = """
+  # page, namespace, title
+  1984\t0\tParis
+  10\t10\tTemplate:Infobox\r
+  20\t10\tTemplate:Town_box
+  21\t10\tTemplate:City box
+
+  30\t10\tTemplate:Capital
+  100\t0\tZürich
+  101\t0\t1984
+  102\t2\tUser:Sandbox/C#_notes
+  103\t0\t-ism
+  500\t0\t+44
+  20\t10\tTemplate:Town box
+
+  """
+
+// Runs a test's commands with an index of those links and titles in the file "wiki".
+fn with_titles(scene: fn()) {
+  with_tool(() => {
+    write_file("links", town_links)
+    write_file("titles", town_titles)
+    expect run_command("index links wiki --titles titles")
+      == CommandResult { stdout: "indexed 12 links and 10 titles\n" }
+    scene()
+  })
+}
+
+test "titles are the same from a file or standard input, and don't change a count" with scenarios {
+  with_titles(() => {
+    expect run_command("index links piped --titles - -m 1K", input: town_titles).exit_code == 0
+    expect read_file_bytes("piped") == read_file_bytes("wiki")
+    expect run_command("search wiki 10").stdout == "depth\tpages\n1\t3\n2\t4\n3\t2\ntotal\t9\n"
+    expect run_command("index links one --titles -", input: "7\t0\tRome\n").stdout
+      == "indexed 12 links and 1 title\n"
+  })
+}
+
+test "bad links are refused first, then a bad line, no titles and a conflict" with scenarios {
+  with_titles(() => {
+    before = read_file_bytes("wiki")
+    (links, titles, message) = each(
+      ("20 10\n3", "x\n", "line 2: {no_newline}"),
+      ("", "x\n", no_links),
+      ("20 10\n", "10\t0\tRome\n10\t0\tOslo\n20\t0\tPar", "titles line 3: {no_newline}"),
+      ("20 10\n", "# none", "titles line 1: {no_newline}"),
+      ("20 10\n", "", "the file given to --titles has no titles"),
+      ("20 10\n", "# none\n\r\n", "the file given to --titles has no titles"),
+      ("20 10\n", "10\t0\tRome\n10\t0\tOslo\n", "conflict: page 10 has two different entries"),
+      ("20 10\n", "10\t0\tRome\n10\t1\tRome\n", "conflict: page 10 has two different entries"),
+      (
+        town_links,
+        "20\t10\tTemplate:Town_box\n10\t10\tTemplate:Infobox\n21\t10\tTemplate:Town box\n",
+        "conflict: two pages are titled Template:Town box",
+      ),
+    )
+
+    write_file("refused", titles)
+    expect run_command("index - wiki --titles refused", input: links) == refused(1, message)
+    expect read_file_bytes("wiki") == before
+  })
+}
+
+test "an index doesn't replace its titles, which have to be an input of their own" with scenarios {
+  with_titles(() => {
+    expect run_command("index links ./titles --titles titles")
+      == refused(2, "./titles is both the input and the output")
+    expect read_file("titles") == town_titles
+    expect run_command("index - wiki --titles -", input: town_links)
+      == refused(2, "LINKS and --titles can't both be standard input")
+    expect run_command("index links wiki --titles nothing")
+      == refused(3, `"nothing": no such file or folder`)
+  })
+}
+
+test "whatever fails, an index with titles is the old one or the new one" with scenarios {
+  with_titles(() => {
+    _ = run_command("index - wiki", input: "2 1\n")
+    check_all_or_nothing("index links wiki --titles titles --memory 1K")
+  })
+}

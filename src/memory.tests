@@ -109,7 +109,7 @@ fn capped_indexing(is_stream: Bool, scratch_bytes: Size) -> Size? {
     writer = Writer.new(Shape { max_links: 1024 }, span_bits: 12)
     with Scratch = scratch.shelves("/tmp", scratch_bytes), Outbox = output.outbox() {
       output.connect(
-        () => indexing.build(open_links(is_stream), reading, sizes, writer),
+        () => indexing.finish(indexing.add_links(open_links(is_stream), reading, sizes, writer)),
         () => output.receive(_ => {}),
       )
     }
