@@ -4,15 +4,18 @@ import ./blocks { Block }
 import ./frontier { Frontier }
 import ./index { Index, trailer_bytes }
 import ./input { Input }
+import ./names { Name }
 import ./pair_index { PairIndex }
 import ./pairs { Page }
 import ./scratch { Damaged }
 import ./sections { Range, Scan, Section, Step }
+import ./titles { Titles }
 
 pub type Links { pub readonly input: Input, format: Format }
 type Format = blocks(Index) | pairs(PairIndex)
 
 pub data NotAnIndex { name: Text }
+pub data UnknownTitle { title: List<u8> }
 
 pub fn open(path: Path) -> Links {
   opened = Input.new(io.open(path))
@@ -32,6 +35,18 @@ fn read_format(file: io.File, size: Size) -> Format {
     :pairs(pair_index.open(file, size, trailer))
   } else {
     fail NotAnIndex { name: file.name }
+  }
+}
+
+pub fn Links.titles(self) -> Titles? {
+  :blocks(opened) = @format else return none
+  Titles.new(opened, @input.file, try opened.roots)
+}
+
+pub fn Links.page_named(self, name: Name) -> Page {
+  match name {
+    :number(page) => page
+    :title(title) => @titles()?.page_titled(title) else fail UnknownTitle { title }
   }
 }
 

@@ -11,9 +11,9 @@ import ./index
 import ./indexing { NoLinks }
 import ./jobs { Canceled }
 import ./link_list { BadLine, Source }
-import ./links { NotAnIndex }
+import ./links { Links, NotAnIndex, UnknownTitle }
+import ./names { Name }
 import ./output { Outbox }
-import ./pairs { Page }
 import ./record_sort
 import ./report
 import ./scratch { Damaged, Scratch }
@@ -31,14 +31,15 @@ data Ripple {
 type Command =
   // sort lines of "PAGE TEMPLATE" into an index
   | index(links: cli.FileOrDash, index: cli.File, IndexOptions)
-  | search(index: cli.File, template: Page, SearchOptions)  // count the affected pages by depth
+  // count the affected pages by depth
+  | search(index: cli.File, template: Name, SearchOptions)
 
 data IndexOptions {
   titles: cli.FileOrDash?,  // also store these lines of a page, a namespace and a title
 }
 
 data SearchOptions {
-  chain: List<Page>,  // show how this page includes the template
+  chain: List<Name>,  // show how this page, a number or a title, includes the template
   list: cli.File?,    // write every affected page to this file
   scan_all: Bool,     // read every block at every level, for the same answer
   stats: Bool,        // say on standard error how many link blocks were read
@@ -151,14 +152,20 @@ fn build_index(from: Path?, to: Path, options: IndexOptions, memory: Size) {
   io.with_stdout(add => add("indexed {indexed}\n"))
 }
 
-fn search_index(path: Path, template: Page, options: SearchOptions, memory: Size) {
-  opened = links.open(path)
-  query = Query {
-    template,
-    chains: options.chain,
+fn query_for(opened: Links, template: Name, options: SearchOptions) -> Query {
+  Query {
+    template: opened.page_named(template),
+    chains: options.chain.map(name => opened.page_named(name)),
     sends_list: options.list is not none,
     scan: if options.scan_all { :everything } else { :skip_blocks },
   }
+}
+
+fn search_index(path: Path, template: Name, options: SearchOptions, memory: Size) {
+  opened = links.open(path)
+
+  // This comes first, so that not even a list's heading is written if it fails.
+  query = opened.input.if_unchanged(() => query_for(opened, template, options))
 
   // A listed page takes far more room than a link, since several jobs' lines wait to be written.
   sizes = Sizes {
@@ -184,8 +191,11 @@ fn search_index(path: Path, template: Page, options: SearchOptions, memory: Size
   }
 
   // The answer is printed only when it's whole, so a failure can't leave part of one.
-  var text = report.counts_by_depth(answer.counts)
-  for at, page in query.chains { text.add(report.chain_line(page, answer.chains[at])) }
+  var text = report.counts_by_depth(answer.counts).into_bytes()
+  for at, page in query.chains {
+    text.extend(report.chain_line(page, answer.chains[at], answer.titles))
+  }
+
   io.with_stdout(add => add(text))
   if options.stats {
     full_scan = (answer.counts.size + 1) * opened.block_count()
@@ -230,6 +240,10 @@ fn run_and_report(options: Ripple) -> u8 {
         io.report(1, "ripple: conflict: two pages are titled {system.unquoted_line(title)}")
       NotAnIndex(file) => io.report(1, "ripple: {file.name} isn't an index, or is cut short")
       Damaged(file) => io.report(1, "ripple: {file.name} is damaged")
+      UnknownTitle { title } => {
+        shown = system.unquoted_line(system.decode_file_name(title))
+        io.report(2, "ripple: no page is titled {shown}")
+      }
       Overwrite(file) => io.report(2, "ripple: {file.name} is both the input and the output")
       SharedInput(_) => io.report(2, "ripple: LINKS and --titles can't both be standard input")
       // The signal says what happened.

@@ -3,6 +3,7 @@ import server/scenarios {
   CommandResult, check_all_or_nothing, check_concurrent, main_host, read_file, read_file_bytes,
   run_command, start_command, write_file,
 }
+import shlex
 import sim
 import ./blocks { Shape }
 import ./pairs { pair }
@@ -404,6 +405,8 @@ const town_titles = """
 
   """
 
+const town_counts = "depth\tpages\n1\t3\n2\t4\n3\t2\ntotal\t9\n"
+
 // Runs a test's commands with an index of those links and titles in the file "wiki".
 fn with_titles(scene: fn()) {
   with_tool(() => {
@@ -419,7 +422,7 @@ test "titles are the same from a file or standard input, and don't change a coun
   with_titles(() => {
     expect run_command("index links piped --titles - -m 1K", input: town_titles).exit_code == 0
     expect read_file_bytes("piped") == read_file_bytes("wiki")
-    expect run_command("search wiki 10").stdout == "depth\tpages\n1\t3\n2\t4\n3\t2\ntotal\t9\n"
+    expect run_command("search wiki 10").stdout == town_counts
     expect run_command("index links one --titles -", input: "7\t0\tRome\n").stdout
       == "indexed 12 links and 1 title\n"
   })
@@ -466,5 +469,97 @@ test "whatever fails, an index with titles is the old one or the new one" with s
   with_titles(() => {
     _ = run_command("index - wiki", input: "2 1\n")
     check_all_or_nothing("index links wiki --titles titles --memory 1K")
+  })
+}
+
+test "a page is asked for by number or title, and shown by its title if it has one" with scenarios {
+  with_titles(() => {
+    asked = "-c 1984 -c :1984 -c 'User:Sandbox/C# notes' -c :-ism -c +44 -c 10 -c 104 -c 99"
+    chains = """
+      Paris -> Template:Capital -> Template:Town box -> Template:Infobox
+      :1984 -> Template:Capital -> Template:Town box -> Template:Infobox
+      User:Sandbox/C# notes -> 40 -> Template:Infobox
+      :-ism isn't affected
+      +44 isn't affected
+      Template:Infobox is the template
+      104 -> Template:Town box -> Template:Infobox
+      99 isn't affected
+
+      """
+    expect run_command("search wiki {each("Template:Infobox", ":Template:Infobox", "10")} {asked}")
+      == CommandResult { stdout: town_counts + chains }
+  })
+}
+
+test "a title that the index lacks is refused, with no answer or list" with scenarios {
+  with_titles(() => {
+    (argument, title) = each(
+      ("Template:Infobx", "Template:Infobx"),
+      ("template:Infobox", "template:Infobox"),
+      ("Paris_", "Paris "),
+      (":10", "10"),
+      ("+10", "+10"),
+      ("::1984", ":1984"),
+      ("''", ""),
+    )
+
+    write_file("out", "old")
+    if each(false, true) { _ = run_command("index links wiki") }
+    for command in ["{argument} -l out", "10 -c 20 -c {argument} -l /dev/stdout"] {
+      expect run_command("search wiki {command}") == refused(2, "no page is titled {title}")
+    }
+
+    expect read_file("out") == "old"
+  })
+}
+
+test "titles that share a hash find their own pages" with scenarios {
+  with_titles(() => {
+    _ = run_command("index links wiki --titles -", input: "20\t0\tPage 4240\n21\t0\tPage 57425\n")
+    expect run_command("search wiki 10 -c Page_57425 -c Page_4240").stdout
+      == "{town_counts}Page 57425 -> 10\nPage 4240 -> 10\n"
+
+    _ = run_command("index links wiki --titles -", input: "20\t0\tPage 4240\n")
+    expect run_command("search wiki Page_57425") == refused(2, "no page is titled Page 57425")
+  })
+}
+
+// Gives page 1 the title, and expects its name in a chain to find it again.
+fn check_name(title: Str) {
+  _ = run_command("index links wiki --titles -", input: "1\t0\t{title}\n")
+  by_number = run_command("search wiki 1 -c 1").stdout
+  name = by_number.strip_prefix(small_wiki_counts)?.strip_suffix(" is the template\n")
+    else panic("the chain wasn't printed")
+  expect name.trim_prefix(":") == title.replace("_", " ")
+
+  // A simulated machine takes arguments that are escaped already, as a real one's runtime gives
+  // them.
+  argument = system.decode_file_name(name)
+  expect run_command(shlex.join(["search", "wiki", argument, "--chain", argument]))
+    == CommandResult { stdout: by_number }
+}
+
+test "an odd name in a chain, given back to a search, finds the same page" with scenarios {
+  with_tool(() => {
+    check_name("é".repeat(150))
+    check_name("\u{10fe80}")  // In an argument, this also stands for a byte that isn't UTF-8.
+    for title in ["2", "02", "99999999999", "٢", "_", " 2", "2 ", "#", "a -> b"] {
+      check_name(title)
+    }
+
+    for title in ["-", "--", "-1", "--help", "-c", "help", "+h", "=", "@links"] {
+      check_name(title)
+    }
+  })
+}
+
+test "so does any other" (drawn: Text) with scenarios {
+  with_tool(() => {
+    var title = ""
+    for character in drawn.first_bytes(300).chars {
+      if character >= ' ' and character != '\u{7f}' { title.push_char(character) }
+    }
+
+    if not title.is_empty() and not title.starts_with(":") { check_name(title) }
   })
 }

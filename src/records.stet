@@ -23,6 +23,12 @@ pub inline fn Records.add(edit self, key: u32, value: [u8]) {
   @ends.push(@values.size)
 }
 
+// The records have to be in order.
+pub inline fn Records.get(self, key: u32) -> [u8]? {
+  at = @keys.partition_point(other => other < key)
+  if @keys.get(at) == key { @value(at) } else { none }
+}
+
 // Adds those of the other records that have one of the keys. Both have to be in order.
 pub fn Records.add_matching(edit self, other: Records, keys: [u32]) {
   var passed: Size = 0

@@ -1,7 +1,9 @@
 // The text of a search's answers. Tables have tabs between their columns.
 part proofs/report
 
+import ./names { Name }
 import ./pairs { Page, Pair, key_of, value_of }
+import ./records { Records }
 
 // `counts` has the number of pages at depth 1, then at depth 2, and so on.
 pub fn counts_by_depth(counts: [Size]) -> Text {
@@ -116,15 +118,23 @@ inline fn store_short(edit bytes: [u8], number: u32) -> Size {
   8 - leading_zeros
 }
 
+fn name_of(page: Page, titles: Records) -> List<u8> {
+  name: Name = if titles.get(page) is some(title) { :title(title) } else { :number(page) }
+  name.written()
+}
+
 // Takes the pages from the one that was asked about to the template, or none if there's no chain.
-pub fn chain_line(page: Page, chain: List<Page>?) -> Text {
+pub fn chain_line(page: Page, chain: List<Page>?, titles: Records) -> List<u8> {
+  var line = name_of(page, titles)
   match chain {
-    none => "{page} isn't affected\n"
-    some([_]) => "{page} is the template\n"
-    some(pages) => {
-      var line = "{page}"
-      for included in pages[1..] { line.add(" -> {included}") }
-      line + "\n"
+    none => line.extend(" isn't affected")
+    some([_]) => line.extend(" is the template")
+    some(pages) => for included in pages[1..] {
+      line.extend(" -> ")
+      line.extend(name_of(included, titles))
     }
   }
+
+  line.push('\n')
+  line
 }

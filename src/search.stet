@@ -13,6 +13,7 @@ import ./jobs
 import ./links { Links }
 import ./output
 import ./pairs { Page, Pair, has_key, keep_lowest, key_of, keys_rise, pair, value_of }
+import ./records { Records }
 import ./scratch { Kept }
 import ./sections { Range, Scan }
 import ./segments { Layout }
@@ -34,6 +35,7 @@ fn Query.layout(self) -> Layout {
 pub data Answer {
   counts: List<Size> = [],  // At depth 1, then at depth 2, and so on.
   chains: List<List<Page>?> = [],
+  titles: Records = Records.new(),  // Of the pages in the chains, and any that had no chain.
   link_blocks_read: Size = 0,
 }
 
@@ -74,6 +76,10 @@ fn search_levels(links: Links, query: Query, sizes: Sizes) -> Answer {
   }
 
   answer.chains = history.trail.chains(query.chains, query.template)
+  if links.titles() is some(titles) {
+    answer.titles = titles.of((asked + answer.chains.flat_map(chain => chain else [])).sorted())
+  }
+
   answer
 }
 

@@ -3,7 +3,35 @@
 //   titles       each page's title, by its number
 //   namespaces   each page's namespace, in 2 bytes, so that a count needn't read the titles
 //   hashes       each page's number, in 4 bytes, by the hash of its title
+import io
 import xxh
+import ./index { Index, Roots }
+import ./pairs { Page }
+import ./records { Records }
+import ./trees { Tree }
 
 // Different titles can share a hash.
 pub fn hash_of(title: [u8]) -> u32 { u32.wrap(xxh.xxh64(title)) }
+
+pub type Titles { titles: Tree, namespaces: Tree, hashes: Tree }
+
+pub fn Titles.new(index: Index, file: io.File, roots: Roots) -> Titles {
+  Titles {
+    titles: Tree.new(index, file, roots.titles),
+    namespaces: Tree.new(index, file, roots.namespaces),
+    hashes: Tree.new(index, file, roots.hashes),
+  }
+}
+
+// Returns the titles of those pages that have one, by page. The pages have to be in order.
+pub fn Titles.of(self, pages: [Page]) -> Records { @titles.select(pages) }
+
+pub fn Titles.page_titled(self, title: [u8]) -> Page? {
+  candidates = @hashes.select([hash_of(title)])
+  for at in 0..candidates.size() {
+    page = candidates.value(at).load_le32(0)
+    if @of([page]).get(page) == title { return page }
+  }
+
+  none
+}

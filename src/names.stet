@@ -1,0 +1,38 @@
+// How a page is named, on the command line and in a chain.
+import system
+import ./pairs { Page }
+import ./title_list { is_number, with_spaces }
+
+pub type Name = number(Page) | title(List<u8>)
+
+// Returns none for a number that's too large to be a page's.
+pub fn parse(argument: [u8]) -> Name? {
+  if is_number(argument) {
+    return :number(u32(try argument.parse_digits_max(10, u32.max_value())))
+  }
+
+  :title(with_spaces(argument.strip_prefix(":") else argument))
+}
+
+// A title gets a colon if it would otherwise be taken for a number or an option.
+pub fn Name.written(self) -> List<u8> {
+  match self {
+    :number(page) => "{page}".into_bytes()
+    :title(title) => if is_number(title) or title.starts_with("-") {
+      concat([":", title])
+    } else {
+      title
+    }
+  }
+}
+
+pub Name is Shown {
+  fn text(self) -> Text { system.decode_file_name(@written()) }
+}
+
+pub Name is FromText {
+  misfit = "must be a title, or a number from 0 to 4294967295"
+
+  // An argument comes with some characters escaped, which a title can have.
+  fn read(text: Str) -> Name? { parse(system.raw_name_bytes(text)) }
+}
