@@ -107,6 +107,26 @@ pub fn Frontier.visit_to(self, page: Page) -> Pair {
   }
 }
 
+// Returns the visit to each of its pages, in order. A table has to keep vias.
+pub fn Frontier.visit_list(self) -> List<Pair> {
+  claim result == @visits()
+
+  match self {
+    :table(table) => {
+      var visits = List<Pair>()
+      visits.reserve_exact(@size())
+      for number in 0..batch_count {
+        invariant visits == table.visits_before(number)
+
+        visits.extend(table.batch(number))
+      }
+
+      visits
+    }
+    :sorted(visits) => visits
+  }
+}
+
 // Returns a line for each of its pages, in order. A table has to keep vias.
 pub fn Frontier.lines(self, depth: Size) -> List<u8> {
   claim result == report.listing(@visits(), depth)

@@ -171,13 +171,20 @@ fn search_index(path: Path, template: Name, options: SearchOptions, memory: Size
   sizes = Sizes {
     largest_job: (core_share(memory) / 32).clamp(1 << 17, 1 << 22),
     largest_listing: (core_share(memory) / 256).clamp(1 << 17, 1 << 22),
+    titled_lines: (core_share(memory) / 4096).clamp(1 << 12, 1 << 16),
   }
 
   answer = if options.list is some(file) {
     refuse_overwrite(path, file.path())
     output.connect(
       () => {
-        output.send(copy report.list_heading.bytes)
+        heading = if opened.titles() is none {
+          report.list_heading
+        } else {
+          report.titled_list_heading
+        }
+
+        output.send(copy heading.bytes)
         search(opened, query, sizes)
       },
       () => if output.is_plain_file(file.path()) {

@@ -505,7 +505,7 @@ test "a title that the index lacks is refused, with no answer or list" with scen
 
     write_file("out", "old")
     if each(false, true) { _ = run_command("index links wiki") }
-    for command in ["{argument} -l out", "10 -c 20 -c {argument} -l /dev/stdout"] {
+    for command in ["{argument} -l out", "10 -c 20 -c {argument} -l out"] {
       expect run_command("search wiki {command}") == refused(2, "no page is titled {title}")
     }
 
@@ -561,5 +561,26 @@ test "so does any other" (drawn: Text) with scenarios {
     }
 
     if not title.is_empty() and not title.starts_with(":") { check_name(title) }
+  })
+}
+
+const titled_heading = "page\tdepth\tvia\ttitle\tvia_title\n"
+
+test "a list has the title of each page and of its via, where there is one" with scenarios {
+  with_titles(() => {
+    lines = """
+      20\t1\t10\tTemplate:Town box\tTemplate:Infobox
+      21\t1\t10\tTemplate:City box\tTemplate:Infobox
+      40\t1\t10\t\tTemplate:Infobox
+      30\t2\t20\tTemplate:Capital\tTemplate:Town box
+      100\t2\t20\tZürich\tTemplate:Town box
+      102\t2\t40\tUser:Sandbox/C# notes\t
+      104\t2\t20\t\tTemplate:Town box
+      101\t3\t30\t1984\tTemplate:Capital
+      1984\t3\t30\tParis\tTemplate:Capital
+
+      """
+    expect run_command("search wiki 10 --list out") == CommandResult { stdout: town_counts }
+    expect read_file("out") == "{titled_heading}{lines}"
   })
 }

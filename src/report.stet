@@ -14,6 +14,7 @@ pub fn counts_by_depth(counts: [Size]) -> Text {
 }
 
 pub const list_heading = "page\tdepth\tvia\n"
+pub const titled_list_heading = "page\tdepth\tvia\ttitle\tvia_title\n"
 
 // A page number has up to ten digits, and a depth is below the number of pages.
 pub const max_line_bytes = 33
@@ -116,6 +117,25 @@ inline fn store_short(edit bytes: [u8], number: u32) -> Size {
   }
 
   8 - leading_zeros
+}
+
+// Returns a line for each visit, which ends with the title of its page and that of its via.
+pub fn titled_lines(visits: [Pair], depth: Size, titles: Records, via_titles: Records) -> List<u8> {
+  var plain = List<u8>(), lines = List<u8>(), start: Size = 0
+  list_pages(visits, depth, edit plain)
+  lines.reserve_exact(plain.size + 2 * titles.encoded_size())
+  for visit in visits {
+    end = start + plain[start..].find_or_end('\n')
+    lines.extend(plain[start..end])
+    lines.push('\t')
+    lines.extend(titles.get(key_of(visit)) else [])
+    lines.push('\t')
+    lines.extend(via_titles.get(value_of(visit)) else [])
+    lines.push('\n')
+    start = end + 1
+  }
+
+  lines
 }
 
 fn name_of(page: Page, titles: Records) -> List<u8> {

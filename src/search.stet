@@ -11,6 +11,7 @@ import ./following { Batch, Plan, Reached, Sizes }
 import ./frontier { Frontier }
 import ./jobs
 import ./links { Links }
+import ./listing
 import ./output
 import ./pairs { Page, Pair, has_key, keep_lowest, key_of, keys_rise, pair, value_of }
 import ./records { Records }
@@ -68,6 +69,7 @@ fn search_levels(links: Links, query: Query, sizes: Sizes) -> Answer {
     history = take found.history
     if found.pages == 0 { break }
 
+    if links.titles() is some(titles) { listing.send(take found.unlisted, depth, titles) }
     if query.sends_list { output.pause() }
     if depth > 0 { answer.counts.push(found.pages) }
     answer.link_blocks_read += found.blocks
@@ -208,19 +210,27 @@ data Sifted {
   blocks: Size,
   trail: List<Pair>,
   lines: List<u8>,
+  unlisted: List<Kept>,  // In place of lines, if they need titles.
 }
 
 // What a level's jobs have found between them.
-type Found { history: History, pages: Size = 0, batches: List<Batch> = [], blocks: Size = 0 }
+type Found {
+  history: History,
+  pages: Size = 0,
+  batches: List<Batch> = [],
+  blocks: Size = 0,
+  unlisted: List<Kept> = [],
+}
 
 fn Found.add(edit self, take sifted: Sifted) {
-  Sifted { pages, seen, batches, blocks, trail, lines } = take sifted
+  Sifted { pages, seen, batches, blocks, trail, lines, unlisted } = take sifted
   @pages += pages
   for (window, kept) in take seen { @history.seen[window] = kept }
   @batches.append(batches)
   @blocks += blocks
   @history.trail.add(trail)
   output.send(lines)
+  @unlisted.append(unlisted)
 }
 
 // What a level's jobs share.
@@ -268,8 +278,16 @@ fn Level.sift(self, number: Size, take job: Job, sizes: Sizes) -> Sifted {
     if frontier.first_from(page) == page { trail.push(frontier.visit_to(page)) }
   }
 
-  lines = if @query.sends_list and @depth > 0 { frontier.lines(@depth) } else { List<u8>() }
-  Sifted { pages: frontier.size(), seen, batches: plan.finish(), blocks, trail, lines }
+  var lines = List<u8>(), unlisted = List<Kept>()
+  if @query.sends_list and @depth > 0 {
+    if @links.titles() is none {
+      lines = frontier.lines(@depth)
+    } else {
+      unlisted = listing.set_aside(number, frontier.visit_list(), sizes.titled_lines)
+    }
+  }
+
+  Sifted { pages: frontier.size(), seen, batches: plan.finish(), blocks, trail, lines, unlisted }
 }
 
 fn load_seen(take earlier: Kept?) -> Seen {
