@@ -19,8 +19,9 @@ pub data Sizes {
   usual_job: Size where it >= 1 = 1 << 18,
   largest_job: Size where 1 <= it <= 1 << 22,
   largest_listing: Size where it >= 1 = 1 << 22,  // Of a job that lists the pages that it finds.
-  few_visits: Size where it >= 1 = 1 << 11,       // Fewer than this are sorted by comparing them.
-  titled_lines: Size where it >= 1 = 1 << 13,     // How many pages a job lists with their titles.
+  few_visits: Size where it >= 1 = 1 << 11,  // Fewer than this are sorted by comparing them.
+  titled_lines: Size where it >= 1 = 1 << 13,  // How many pages a job lists with their titles.
+  known_vias: Size = 1 << 16,  // How many vias' titles a level's list keeps in memory.
 }
 
 // Reading a block takes about as long as sorting this many links.

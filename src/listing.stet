@@ -5,7 +5,8 @@
 import sorted/numbers
 import ./jobs
 import ./output
-import ./pairs { Pair, key_of, value_of }
+import ./pairs { Page, Pair, key_of, value_of }
+import ./records { Records }
 import ./report
 import ./scratch { Kept }
 import ./titles { Titles }
@@ -20,19 +21,55 @@ pub fn set_aside(job: Size, visits: [Pair], part_size: Size) -> List<Kept> {
 }
 
 // Sends their lines to the output, in order.
-pub fn send(take parts: List<Kept>, depth: Size, titles: Titles) {
+//
+// Most jobs need many of the same vias, whose titles are scattered over the index. So the titles of
+// `likely_vias`, which have to rise, are read just once.
+pub fn send(take parts: List<Kept>, likely_vias: [Page], depth: Size, titles: Titles) {
+  known = Known.new(if parts.size > 1 { likely_vias } else { [] }, titles)
   _ = jobs.fold(
     parts,
     2,
     0,
-    (_, take part) => lines_of(part.into_bytes().load_le64s(visit => visit), depth, titles),
+    (_, take part) => {
+      visits = part.into_bytes().load_le64s(visit => visit)
+      report.titled_lines(
+        visits,
+        depth,
+        titles.of(visits.map(key_of)),
+        known.vias_of(visits, titles),
+      )
+    },
     (edit _, take lines) => output.send(lines),
   )
 }
 
-fn lines_of(visits: [Pair], depth: Size, titles: Titles) -> List<u8> {
-  var vias = visits.map(value_of)
+// Some pages, and the titles of those that have one.
+type Known { pages: [Page], titles: Records }
+
+const pages_per_job = 4096
+
+fn Known.new(pages: [Page], titles: Titles) -> Known {
+  found = jobs.fold(
+    List.filled_by(pages.size.ceil_div(pages_per_job), job => job),
+    2,
+    Records.new(),
+    (_, take job) => titles.of(pages.chunk_up_to(job, pages_per_job)),
+    (edit all, take more) => all.add_matching(more, more.keys),
+  )
+
+  Known { pages, titles: found }
+}
+
+// Returns the titles of the visits' vias.
+fn Known.vias_of(self, visits: [Pair], titles: Titles) -> Records {
+  var vias = visits.map(value_of), found = Records.new()
   numbers.sort_u32s(edit vias)
   vias.dedup()
-  report.titled_lines(visits, depth, titles.of(visits.map(key_of)), titles.of(vias))
+  others =
+    titles.of(vias.filter(via => @pages.get(@pages.partition_point(page => page < via)) != via))
+  for via in vias {
+    if (@titles.get(via) else others.get(via)) is some(title) { found.add(via, title) }
+  }
+
+  found
 }

@@ -172,6 +172,7 @@ fn search_index(path: Path, template: Name, options: SearchOptions, memory: Size
     largest_job: (core_share(memory) / 32).clamp(1 << 17, 1 << 22),
     largest_listing: (core_share(memory) / 256).clamp(1 << 17, 1 << 22),
     titled_lines: (core_share(memory) / 4096).clamp(1 << 12, 1 << 16),
+    known_vias: (memory / 1024).clamp(1 << 16, 1 << 22),
   }
 
   answer = if options.list is some(file) {

@@ -27,3 +27,20 @@ pub fn affected(links: [Link], template: u32) -> List<Affected> {
 
   pages.sorted_by(each_page => (each_page.depth, each_page.page))
 }
+
+pub data Titled { page: u32, namespace: u16, title: Text }
+
+pub fn title_of(page: u32, entries: [Titled]) -> Text? {
+  entries.first_where(entry => entry.page == page)?.title
+}
+
+// The lines of a list from an index with titles.
+pub fn titled_list(pages: [Affected], entries: [Titled]) -> Text {
+  var text = ""
+  for listed in pages {
+    (title, via_title) = (title_of(listed.page, entries), title_of(listed.via, entries))
+    text.add("{listed.page}\t{listed.depth}\t{listed.via}\t{title else ""}\t{via_title else ""}\n")
+  }
+
+  text
+}

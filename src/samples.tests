@@ -1,6 +1,7 @@
 // Inputs and plain versions that several modules' tests share.
 import crc
 import io
+import queue
 import ./pairs { Duplicates, Page, Pair, key_of, pair, value_of }
 import ./blocks { Block, Encoded, Shape }
 import ./index
@@ -9,6 +10,13 @@ import ./links { Links }
 import ./sections { Range }
 import ./following { Sizes }
 import ./records { Records }
+import ./indexing
+import ./link_list
+import ./model { Titled }
+import ./output { Outbox }
+import ./record_sort
+import ./scratch { Scratch }
+import ./title_indexing
 
 // With so few page numbers, generated pairs often share one.
 pub type Few = Int where 0 <= it < 12
@@ -43,7 +51,14 @@ pub data SmallSizes {
 }
 
 pub fn SmallSizes.sizes(self) -> Sizes {
-  Sizes { least_job: 1, usual_job: @job, largest_job: @job, few_visits: @few_visits }
+  Sizes {
+    least_job: 1,
+    usual_job: @job,
+    largest_job: @job,
+    few_visits: @few_visits,
+    titled_lines: @job % 7 + 1,
+    known_vias: @memory % 20,
+  }
 }
 
 pub type SmallFormat =
@@ -69,6 +84,26 @@ pub fn SmallFormat.bytes(self, sorted: [Pair]) -> List<u8> {
 // Its spans are of 4 to 64 bytes, so that one can have several pieces, or lie within a piece.
 pub fn small_writer(shape: Shape, section_size: SmallBlock) -> index.Writer {
   index.Writer.new(shape, section_size, span_bits: section_size + 1)
+}
+
+// An index with titles, whose trees have a few records in each node.
+pub fn titled_bytes(sorted: [Pair], entries: [Titled], size: SmallBlock) -> List<u8> {
+  io.save("titles", entries.map(own => "{own.page}\t{own.namespace}\t{own.title}\n").join(""))
+  var writer = small_writer(Shape { max_links: size, dense_links: 2 }, size), bytes = List<u8>()
+  for link in sorted { writer.add_pages(key_of(link), [value_of(link)]) }
+  sizes = title_indexing.Sizes {
+    reading: link_list.Sizes { span_bytes: 1000, batch_links: 100 },
+    sorting: record_sort.Sizes { fan_in: 4 },
+    node_bytes: 12 * size,
+  }
+
+  with Scratch = scratch.shelves("/tmp", 1 << 20), Outbox = queue.Queue<List<u8>>.new(10_000) {
+    indexed = title_indexing.add(link_list.open("titles"), sizes, edit writer)
+    _ = output.connect(() => indexing.finish(writer, indexed.roots), () => {})
+    output.receive(more => bytes.extend(more))
+  }
+
+  bytes
 }
 
 // The second format, "ripple/2".

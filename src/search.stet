@@ -55,13 +55,15 @@ fn search_levels(links: Links, query: Query, sizes: Sizes) -> Answer {
     sizes.largest_job
   }
 
+  // The lowest pages of the last frontier that others include, if the list has titles.
+  var vias = List<Page>()
   loop {
     level = Level { links, query, asked, reached, depth }
     work = divide(reached, edit history.seen, Sizes { ..sizes, largest_job })
     var found = jobs.fold(
       work,
       if query.sends_list { 2 } else { 4 },  // A job's lines can take megabytes.
-      Found { history },
+      Found { history, most_vias: sizes.known_vias },
       (number, take job) => level.sift(number, job, sizes),
       Found.add,
     )
@@ -69,7 +71,8 @@ fn search_levels(links: Links, query: Query, sizes: Sizes) -> Answer {
     history = take found.history
     if found.pages == 0 { break }
 
-    if links.titles() is some(titles) { listing.send(take found.unlisted, depth, titles) }
+    if links.titles() is some(titles) { listing.send(take found.unlisted, vias, depth, titles) }
+    vias = take found.vias
     if query.sends_list { output.pause() }
     if depth > 0 { answer.counts.push(found.pages) }
     answer.link_blocks_read += found.blocks
@@ -211,6 +214,7 @@ data Sifted {
   trail: List<Pair>,
   lines: List<u8>,
   unlisted: List<Kept>,  // In place of lines, if they need titles.
+  vias: List<Page>,
 }
 
 // What a level's jobs have found between them.
@@ -220,10 +224,12 @@ type Found {
   batches: List<Batch> = [],
   blocks: Size = 0,
   unlisted: List<Kept> = [],
+  vias: List<Page> = [],
+  most_vias: Size,
 }
 
 fn Found.add(edit self, take sifted: Sifted) {
-  Sifted { pages, seen, batches, blocks, trail, lines, unlisted } = take sifted
+  Sifted { pages, seen, batches, blocks, trail, lines, unlisted, vias } = take sifted
   @pages += pages
   for (window, kept) in take seen { @history.seen[window] = kept }
   @batches.append(batches)
@@ -231,6 +237,7 @@ fn Found.add(edit self, take sifted: Sifted) {
   @history.trail.add(trail)
   output.send(lines)
   @unlisted.append(unlisted)
+  @vias.extend(vias.first_items(@most_vias - @vias.size))
 }
 
 // What a level's jobs share.
@@ -264,9 +271,14 @@ fn Level.sift(self, number: Size, take job: Job, sizes: Sizes) -> Sifted {
     :sorted(fresh)
   }
 
-  var plan = Plan.new(number, sizes), trail = List<Pair>()
+  lists_titles = @query.sends_list and @links.titles() is not none
+  var plan = Plan.new(number, sizes), trail = List<Pair>(), vias = List<Page>()
   blocks = @links.select(range, @query.scan, frontier, step => {
     plan.add(step)
+    if step.is_wanted and lists_titles and vias.last() != step.block.template() {
+      vias.push(step.block.template())
+    }
+
     if step.is_wanted and not @asked.is_empty() {
       visit = frontier.visit_to(step.block.template())
       if trail.last() != visit { trail.push(visit) }
@@ -280,14 +292,23 @@ fn Level.sift(self, number: Size, take job: Job, sizes: Sizes) -> Sifted {
 
   var lines = List<u8>(), unlisted = List<Kept>()
   if @query.sends_list and @depth > 0 {
-    if @links.titles() is none {
-      lines = frontier.lines(@depth)
-    } else {
+    if lists_titles {
       unlisted = listing.set_aside(number, frontier.visit_list(), sizes.titled_lines)
+    } else {
+      lines = frontier.lines(@depth)
     }
   }
 
-  Sifted { pages: frontier.size(), seen, batches: plan.finish(), blocks, trail, lines, unlisted }
+  Sifted {
+    pages: frontier.size(),
+    seen,
+    batches: plan.finish(),
+    blocks,
+    trail,
+    lines,
+    unlisted,
+    vias,
+  }
 }
 
 fn load_seen(take earlier: Kept?) -> Seen {

@@ -2,7 +2,7 @@ import queue
 import random
 import system { FakeDisk }
 import ./links { NotAnIndex }
-import ./model { Affected, Link }
+import ./model { Affected, Link, Titled }
 import ./output { Outbox }
 import ./samples { Few, SmallBlock, SmallFormat, SmallSizes, page }
 import ./scratch { Damaged, Scratch }
@@ -25,18 +25,23 @@ fn as_links(numbers: [(Few, Few)]) -> List<Link> {
 fn number_in(field: Str) -> u32 { u32(field.to_int() else panic("{field} isn't a number")) }
 
 // Returns the answer, and the list that was sent.
-fn run(opened: Links, query: Query, small: SmallSizes) -> (Answer, List<Affected>) {
+fn run_for_text(opened: Links, query: Query, small: SmallSizes) -> (Answer, Text) {
   with Scratch = scratch.shelves("/tmp", small.memory), Outbox = queue.Queue<List<u8>>.new(1000) {
     answer = output.connect(() => search(opened, query, small.sizes()), () => {})
     var text = List<u8>()
     output.receive(lines => text.extend(lines))
-    listed = text.utf8_lossy().lines().map(line => {
-      [first, second, third] = line.split('\t').list() else panic("{line} isn't three fields")
-      Affected { page: number_in(first), depth: number_in(second), via: number_in(third) }
-    })
-
-    (answer, listed)
+    (answer, text.utf8_lossy())
   }
+}
+
+fn run(opened: Links, query: Query, small: SmallSizes) -> (Answer, List<Affected>) {
+  (answer, text) = run_for_text(opened, query, small)
+  listed = text.lines().map(line => {
+    [first, second, third] = line.split('\t').list() else panic("{line} isn't three fields")
+    Affected { page: number_in(first), depth: number_in(second), via: number_in(third) }
+  })
+
+  (answer, listed)
 }
 
 // Searches with both scans, and with and without a list, which all have to agree.
@@ -251,5 +256,51 @@ test "parts of two indexes are refused, unless skipping gives the answer of one"
       skipping = search_file(mixed, query)
       expect skipping is none or answers.has(skipping)
     }
+  }
+}
+
+// About two thirds of the pages of `at_window_edges` get a title, and so do some with no links.
+fn drawn_titles(seed: u8) -> List<Titled> {
+  var rng = random.new(seed), entries = List<Titled>()
+  for number in 0..70 {
+    if number > 0 and rng.below(3) == 0 { continue }
+    entries.push(Titled {
+      page: edge_page(u32(number)),
+      namespace: [u16(0), 10, 65_535][rng.below(3)],
+      title: "{"é".repeat(rng.below(20))}{70 - number}",
+    })
+  }
+
+  rng.shuffle(edit entries)
+  entries
+}
+
+fn titled_index_of(wiki: [Link], entries: [Titled], size: SmallBlock) -> Links {
+  Fs.files["titled"] = samples.titled_bytes(in_order(wiki), entries, size)
+  links.open("titled")
+}
+
+test "titles change no depth or chain, and each page is shown under its own" (
+  seed: u8,
+  is_deep: Bool,
+  scan: Scan,
+  size: SmallBlock,
+  small: SmallSizes,
+) {
+  wiki = at_window_edges(tangled_links(seed, if is_deep { 3 } else { 50 }))
+  entries = drawn_titles(seed)
+  opened = titled_index_of(wiki, entries, size)
+  asked = List.filled_by(10, i => edge_page(u32(7 * i)))
+  query = Query { template: 0, chains: asked, sends_list: true, scan }
+  (answer, text) = run_for_text(opened, query, small)
+  (plain, _) = run(index_of(wiki, small), query, small)
+  expect answer.counts == plain.counts and answer.chains == plain.chains
+  expect text == model.titled_list(model.affected(wiki, 0), entries)
+  for shown in asked + answer.chains.flat_map(chain => chain else []) {
+    expect answer.titles.get(shown)?.utf8_lossy() == model.title_of(shown, entries)
+  }
+
+  for entry in entries {
+    expect opened.page_named(:title(entry.title.bytes)) == entry.page
   }
 }
