@@ -107,23 +107,12 @@ pub fn Frontier.visit_to(self, page: Page) -> Pair {
   }
 }
 
-// Returns the visit to each of its pages, in order. A table has to keep vias.
-pub fn Frontier.visit_list(self) -> List<Pair> {
-  claim result == @visits()
+pub fn Frontier.page_list(self) -> List<Page> {
+  claim result == @pages()
 
   match self {
-    :table(table) => {
-      var visits = List<Pair>()
-      visits.reserve_exact(@size())
-      for number in 0..batch_count {
-        invariant visits == table.visits_before(number)
-
-        visits.extend(table.batch(number))
-      }
-
-      visits
-    }
-    :sorted(visits) => visits
+    :table(table) => table.page_list()
+    :sorted(visits) => visits.map(visit => key_of(visit))
   }
 }
 

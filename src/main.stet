@@ -20,6 +20,7 @@ import ./scratch { Damaged, Scratch }
 import ./search { Query, search }
 import ./sorting
 import ./title_indexing { BadTitles, Conflict, Indexed, NoEntries }
+import ./title_list { Namespace }
 
 // Finds every page that a change to a template affects.
 data Ripple {
@@ -39,15 +40,19 @@ data IndexOptions {
 }
 
 data SearchOptions {
-  chain: List<Name>,  // show how this page, a number or a title, includes the template
-  list: cli.File?,    // write every affected page to this file
-  scan_all: Bool,     // read every block at every level, for the same answer
-  stats: Bool,        // say on standard error how many link blocks were read
+  chain: List<Name>,           // show how this page, a number or a title, includes the template
+  list: cli.File?,             // write every affected page to this file
+  namespace: List<Namespace>,  // count and list only the pages in this namespace
+  scan_all: Bool,              // read every block at every level, for the same answer
+  stats: Bool,                 // say on standard error how many link blocks were read
 }
 
 Ripple is cli.Cli { memory as "-m --memory SIZE", command as "COMMAND" }
 IndexOptions is cli.Cli { titles as "--titles FILE" }
-SearchOptions is cli.Cli { chain as "-c --chain PAGE", list as "-l --list FILE" }
+
+SearchOptions is cli.Cli {
+  chain as "-c --chain PAGE", list as "-l --list FILE", namespace as "--namespace N"
+}
 
 type Memory { bytes: Size where it >= 1024 }
 
@@ -152,12 +157,21 @@ fn build_index(from: Path?, to: Path, options: IndexOptions, memory: Size) {
   io.with_stdout(add => add("indexed {indexed}\n"))
 }
 
+// Namespaces were asked for, but only titles have them.
+data Untitled { name: Text }
+
 fn query_for(opened: Links, template: Name, options: SearchOptions) -> Query {
+  namespaces = if options.namespace.is_empty() { none } else { some(Set.of(options.namespace)) }
+  if namespaces is not none and opened.titles() is none {
+    fail Untitled { name: opened.input.file.name }
+  }
+
   Query {
     template: opened.page_named(template),
     chains: options.chain.map(name => opened.page_named(name)),
     sends_list: options.list is not none,
     scan: if options.scan_all { :everything } else { :skip_blocks },
+    namespaces,
   }
 }
 
@@ -252,6 +266,7 @@ fn run_and_report(options: Ripple) -> u8 {
         shown = system.unquoted_line(system.decode_file_name(title))
         io.report(2, "ripple: no page is titled {shown}")
       }
+      Untitled(file) => io.report(2, "ripple: {file.name} has no titles, and so no namespaces")
       Overwrite(file) => io.report(2, "ripple: {file.name} is both the input and the output")
       SharedInput(_) => io.report(2, "ripple: LINKS and --titles can't both be standard input")
       // The signal says what happened.

@@ -584,3 +584,42 @@ test "a list has the title of each page and of its via, where there is one" with
     expect read_file("out") == "{titled_heading}{lines}"
   })
 }
+
+test "--namespace keeps every depth's row, and answers for any page's chain" with scenarios {
+  with_titles(() => {
+    expect run_command("search wiki :Template:Infobox --namespace 0 -l out -c Template:City_box")
+      == CommandResult {
+        stdout: "depth\tpages\n1\t0\n2\t1\n3\t2\ntotal\t3\nTemplate:City box -> Template:Infobox\n",
+      }
+
+    expect read_file("out")
+      == titled_heading
+        + "100\t2\t20\tZürich\tTemplate:Town box\n"
+        + "101\t3\t30\t1984\tTemplate:Capital\n"
+        + "1984\t3\t30\tParis\tTemplate:Capital\n"
+
+    expect run_command("search wiki 10 --namespace 65535 -l out")
+      == CommandResult { stdout: "depth\tpages\n1\t0\n2\t0\n3\t0\ntotal\t0\n" }
+    expect read_file("out") == titled_heading
+  })
+}
+
+test "--namespace can be repeated" with scenarios {
+  with_titles(() => {
+    options = "--namespace 10 --namespace 2 --namespace 10 --scan-all --memory 1K"
+    counts = "depth\tpages\n1\t1\n2\t1\n3\t1\n4\t1\ntotal\t4\n"
+    chain = "Template:City box -> Template:Infobox -> Template:Capital -> Template:Town box\n"
+    expect run_command("search wiki Template:Town_box {options} --chain 'Template:City box'")
+      == CommandResult { stdout: "{counts}{chain}" }
+  })
+}
+
+test "--namespace needs a number that fits, and an index with titles" with scenarios {
+  with_titles(() => {
+    expect run_command("search wiki 10 --namespace {each("65536", "-1", "Talk")}").exit_code == 2
+    _ = run_command("index links wiki")
+    expect run_command("search wiki {each("10", "Paris")} --namespace 0 --list out")
+      == refused(2, "wiki has no titles, and so no namespaces")
+    expect read_file("out") is none
+  })
+}

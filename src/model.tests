@@ -34,6 +34,12 @@ pub fn title_of(page: u32, entries: [Titled]) -> Text? {
   entries.first_where(entry => entry.page == page)?.title
 }
 
+pub fn in_namespaces(pages: [Affected], entries: [Titled], namespaces: [u16]) -> List<Affected> {
+  pages.filter(
+    listed => entries.any(own => own.page == listed.page and namespaces.has(own.namespace))
+  )
+}
+
 // The lines of a list from an index with titles.
 pub fn titled_list(pages: [Affected], entries: [Titled]) -> Text {
   var text = ""

@@ -18,6 +18,7 @@ import ./records { Records }
 import ./scratch { Kept }
 import ./sections { Range, Scan }
 import ./segments { Layout }
+import ./title_list { Namespace }
 import ./trail { Trail }
 import ./windows { Seen, Table, Window, are_in_window, first_page_of, last_page_of, window_of }
 
@@ -26,6 +27,7 @@ pub data Query {
   chains: List<Page> = [],
   sends_list: Bool = false,  // To the output, a line for each affected page.
   scan: Scan = :skip_blocks,
+  namespaces: Set<Namespace>? = none,  // Count and list only their pages. The index needs titles.
 }
 
 // Counts don't depend on which page each was reached through.
@@ -74,7 +76,7 @@ fn search_levels(links: Links, query: Query, sizes: Sizes) -> Answer {
     if links.titles() is some(titles) { listing.send(take found.unlisted, vias, depth, titles) }
     vias = take found.vias
     if query.sends_list { output.pause() }
-    if depth > 0 { answer.counts.push(found.pages) }
+    if depth > 0 { answer.counts.push(found.counted) }
     answer.link_blocks_read += found.blocks
     reached = following.follow(links, take found.batches, query.layout(), sizes)
     depth += 1
@@ -208,6 +210,7 @@ fn divide(reached: Reached, edit seen: Map<Window, Kept>, sizes: Sizes) -> List<
 // What a job has found.
 data Sifted {
   pages: Size,
+  counted: Size,  // Those in the query's namespaces.
   seen: List<(Window, Kept)>,
   batches: List<Batch>,
   blocks: Size,
@@ -221,6 +224,7 @@ data Sifted {
 type Found {
   history: History,
   pages: Size = 0,
+  counted: Size = 0,
   batches: List<Batch> = [],
   blocks: Size = 0,
   unlisted: List<Kept> = [],
@@ -229,8 +233,9 @@ type Found {
 }
 
 fn Found.add(edit self, take sifted: Sifted) {
-  Sifted { pages, seen, batches, blocks, trail, lines, unlisted, vias } = take sifted
+  Sifted { pages, counted, seen, batches, blocks, trail, lines, unlisted, vias } = take sifted
   @pages += pages
+  @counted += counted
   for (window, kept) in take seen { @history.seen[window] = kept }
   @batches.append(batches)
   @blocks += blocks
@@ -290,25 +295,27 @@ fn Level.sift(self, number: Size, take job: Job, sizes: Sizes) -> Sifted {
     if frontier.first_from(page) == page { trail.push(frontier.visit_to(page)) }
   }
 
-  var lines = List<u8>(), unlisted = List<Kept>()
-  if @query.sends_list and @depth > 0 {
+  // The next level's blocks and the trail are settled, so namespaces can't change them.
+  var counted = frontier.size(), lines = List<u8>(), unlisted = List<Kept>()
+  if @depth > 0 and (lists_titles or @query.namespaces is not none) {
+    pages = @pages_to_show(frontier)
+    counted = pages.size
     if lists_titles {
-      unlisted = listing.set_aside(number, frontier.visit_list(), sizes.titled_lines)
-    } else {
-      lines = frontier.lines(@depth)
+      visits = pages.map(page => frontier.visit_to(page))
+      unlisted = listing.set_aside(number, visits, sizes.titled_lines)
     }
+  } else if @depth > 0 and @query.sends_list {
+    lines = frontier.lines(@depth)
   }
 
-  Sifted {
-    pages: frontier.size(),
-    seen,
-    batches: plan.finish(),
-    blocks,
-    trail,
-    lines,
-    unlisted,
-    vias,
-  }
+  batches = plan.finish()
+  Sifted { pages: frontier.size(), counted, seen, batches, blocks, trail, lines, unlisted, vias }
+}
+
+fn Level.pages_to_show(self, frontier: Frontier) -> List<Page> {
+  wanted = @query.namespaces else return frontier.page_list()
+  titles = @links.titles() else panic("namespaces are refused if there are no titles")
+  titles.in_namespaces(frontier.page_list(), wanted)
 }
 
 fn load_seen(take earlier: Kept?) -> Seen {

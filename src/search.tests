@@ -304,3 +304,31 @@ test "titles change no depth or chain, and each page is shown under its own" (
     expect opened.page_named(:title(entry.title.bytes)) == entry.page
   }
 }
+
+test "a namespace's counts and list are exactly its pages among the full list" (
+  seed: u8,
+  is_deep: Bool,
+  size: SmallBlock,
+  small: SmallSizes,
+) {
+  wiki = at_window_edges(tangled_links(seed, if is_deep { 3 } else { 50 }))
+  entries = drawn_titles(seed)
+  opened = titled_index_of(wiki, entries, size)
+  all = model.affected(wiki, 0)
+  whole = Query { template: 0, chains: List.filled_by(10, i => edge_page(u32(7 * i))) }
+  (unfiltered, _) = run_for_text(opened, whole, small)
+  choices: List<List<u16>> = [[0], [65_535, 10], [1]]
+  for namespaces in choices {
+    expected = model.in_namespaces(all, entries, namespaces)
+    depths = all.last()?.depth else 0
+    counts: List<Size> =
+      List.filled_by(depths, at => expected.count(listed => listed.depth == at + 1))
+    query = Query { ..whole, sends_list: true, namespaces: Set.of(namespaces) }
+    (answer, text) = run_for_text(opened, query, small)
+    expect text == model.titled_list(expected, entries)
+    expect answer == Answer { ..unfiltered, counts }
+
+    counting = Query { template: 0, scan: :everything, namespaces: Set.of(namespaces) }
+    expect run_for_text(opened, counting, small).0.counts == counts
+  }
+}

@@ -8,6 +8,7 @@ import xxh
 import ./index { Index, Roots }
 import ./pairs { Page }
 import ./records { Records }
+import ./title_list { Namespace }
 import ./trees { Tree }
 
 // Different titles can share a hash.
@@ -25,6 +26,20 @@ pub fn Titles.new(index: Index, file: io.File, roots: Roots) -> Titles {
 
 // Returns the titles of those pages that have one, by page. The pages have to be in order.
 pub fn Titles.of(self, pages: [Page]) -> Records { @titles.select(pages) }
+
+// Returns those of the pages that are in one of the namespaces. They have to be in order.
+pub fn Titles.in_namespaces(self, pages: [Page], wanted: Set<Namespace>) -> List<Page> {
+  members(@namespaces.select(pages), wanted)
+}
+
+fn members(namespaces: Records, wanted: Set<Namespace>) -> List<Page> {
+  var pages = List<Page>()
+  for at, page in namespaces.keys {
+    if wanted.has(namespaces.value(at).load_le16(0)) { pages.push(page) }
+  }
+
+  pages
+}
 
 pub fn Titles.page_titled(self, title: [u8]) -> Page? {
   candidates = @hashes.select([hash_of(title)])

@@ -129,6 +129,12 @@ pub spec fn Table.pages(self) -> [Page] {
   marks_in(@reached, @window, 0, window_pages)
 }
 
+pub fn Table.page_list(self) -> List<Page> {
+  claim result == @pages()
+
+  marked_pages(@reached, @window, 0, window_pages)
+}
+
 pub fn Table.size(self) -> Size {
   claim result == @pages().size
 
