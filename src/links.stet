@@ -4,6 +4,7 @@ import ./blocks { Block }
 import ./frontier { Frontier }
 import ./index { Index, trailer_bytes }
 import ./input { Input }
+import ./jobs
 import ./names { Name }
 import ./pair_index { PairIndex }
 import ./pairs { Page }
@@ -108,4 +109,15 @@ pub inline fn Links.read(self, blocks: [Block], use: fn(Size, [Page])) {
     :blocks(opened) => opened.read(@input.file, blocks, use)
     :pairs(opened) => opened.read(@input.file, blocks, use)
   }
+}
+
+// Reads and checks every block and every title.
+pub fn Links.check(self) {
+  everywhere = Range { first: 0, last: u32.max_value() }
+  _ = @select(everywhere, :everything, :sorted([]), step => {
+    jobs.check_canceled()
+    @read([step.block], (_, _) => {})
+  })
+
+  if @titles() is some(titles) { titles.check() }
 }

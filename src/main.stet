@@ -179,7 +179,11 @@ fn search_index(path: Path, template: Name, options: SearchOptions, memory: Size
   opened = links.open(path)
 
   // This comes first, so that not even a list's heading is written if it fails.
-  query = opened.input.if_unchanged(() => query_for(opened, template, options))
+  query = opened.input.if_unchanged(() => query_for(opened, template, options) catch failure {
+    // A file that's part of another index may seem to lack a title, and a scan has to say why.
+    if options.scan_all { opened.check() }
+    fail failure
+  })
 
   // A listed page takes far more room than a link, since several jobs' lines wait to be written.
   sizes = Sizes {

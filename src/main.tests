@@ -224,8 +224,7 @@ test "an index that an earlier version wrote is still searched" with scenarios {
 }
 
 // Runs the command, and rewrites the file "in" in place before each of its file operations in turn.
-fn run_while_rewriting(command: Str, after: [u8]) -> CommandResult {
-  last = 60
+fn run_while_rewriting(command: Str, after: [u8], last: Int = 60) -> CommandResult {
   operation = each(1..=last)
   (result, rewrite) = sim.pause_at_file_operation(
     operation,
@@ -621,5 +620,55 @@ test "--namespace needs a number that fits, and an index with titles" with scena
     expect run_command("search wiki {each("10", "Paris")} --namespace 0 --list out")
       == refused(2, "wiki has no titles, and so no namespaces")
     expect read_file("out") is none
+  })
+}
+
+test "a scan reports damage anywhere, even for a title that's missing" with scenarios {
+  set_time_limit(120s)
+  with_titles(() => {
+    whole = read_file_bytes("wiki") else panic("the index was just saved")
+    for at in 0..whole.size - 8 by 7 {
+      var bytes = copy whole
+      bytes[at] ^= 1
+      write_file("wiki", bytes)
+      for template in ["99", "Template:Infobx"] {
+        expect run_command("search wiki {template} --scan-all") == refused(1, "wiki is damaged")
+      }
+    }
+  })
+}
+
+test "damage to the titles stops a search that needs them, and leaves the old list" with scenarios {
+  with_titles(() => {
+    bytes = read_file_bytes("wiki") else panic("the index was just saved")
+    write_file("wiki", bytes.replace("Paris", "Parma"))
+    write_file("out", "old")
+    expect run_command("search wiki 10") == CommandResult { stdout: town_counts }
+    for arguments in ["Paris", "10 -c 1984", "10 -l out", "99 -c 20 -l out"] {
+      expect run_command("search wiki {arguments}") == refused(1, "wiki is damaged")
+    }
+
+    expect read_file("out") == "old"
+  })
+}
+
+test "if its titles are rewritten, a command answers for one version or fails" with scenarios {
+  set_time_limit(120s)
+  with_tool(() => {
+    lists = ["1\t0\tRome\n2\t0\tOslo\n", "2\t1\tRome\n3\t0\tOslo\n"]
+    command = each("index links out --titles in", "search in Rome --namespace 0 -c Oslo -l out")
+    versions = lists.map(list => {
+      _ = run_command("index links made --titles -", input: list)
+      made = read_file_bytes("made") else panic("the index was just saved")
+      if command.starts_with("index") { copy list.bytes } else { made }
+    })
+
+    (result, out) = outcome(versions[0], () => run_while_rewriting(command, versions[1], 120))
+    if result.exit_code == 3 {
+      expect out == "old".bytes
+      expect result == refused(3, `"in": it has changed since it was read`)
+    } else {
+      expect versions.map(input => outcome(input, () => run_command(command))).has((result, out))
+    }
   })
 }

@@ -43,7 +43,11 @@ pub data Answer {
 }
 
 pub fn search(links: Links, query: Query, sizes: Sizes) -> Answer {
-  links.input.if_unchanged(() => search_levels(links, query, sizes))
+  links.input.if_unchanged(() => {
+    // A scan checks the whole index, and its levels would read only the links.
+    if query.scan is :everything and links.titles() is some(titles) { titles.check() }
+    search_levels(links, query, sizes)
+  })
 }
 
 fn search_levels(links: Links, query: Query, sizes: Sizes) -> Answer {

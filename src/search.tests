@@ -332,3 +332,47 @@ test "a namespace's counts and list are exactly its pages among the full list" (
     expect run_for_text(opened, counting, small).0.counts == counts
   }
 }
+
+test "parts of two indexes are refused whether they differ in links, titles or namespaces" {
+  set_time_limit(120s)
+  wiki = [Link { page: 1, template: 0 }, Link { page: 2, template: 1 }]
+  entries = List.filled_by(3, i => Titled { page: u32(i), namespace: 0, title: "Page {i}" })
+  first = samples.titled_bytes(in_order(wiki), entries, 1)
+  (other_wiki, other_entries) = each(
+    (wiki.map(link => Link { ..link, page: link.page + 1 }), entries),
+    (wiki.list(), entries.map(own => Titled { ..own, title: "Page {2 - own.page}" })),
+    (wiki.list(), entries.map(own => Titled { ..own, namespace: u16(own.page % 2) })),
+    (wiki.list(), List<Titled>()),
+  )
+
+  second = if other_entries.is_empty() {
+    SmallFormat.blocks(1, 2, 1).bytes(in_order(other_wiki))
+  } else {
+    samples.titled_bytes(in_order(other_wiki), other_entries, 1)
+  }
+
+  indexes = each([first, second], [second, first])
+  answers = indexes.map(bytes => ask_by_title(bytes, :skip_blocks))
+  expect answers[0] != answers[1] and answers.all(answer => answer is not none)
+  for cut in 0..min(first.size, second.size) {
+    for mixed in mixtures(indexes[0], indexes[1], cut, 1 + cut % 40) {
+      if indexes.has(mixed) { continue }
+      expect ask_by_title(mixed, :everything) is none
+      skipping = ask_by_title(mixed, :skip_blocks)
+      expect skipping is none or answers.has(skipping)
+    }
+  }
+}
+
+// Uses each of the trees, if there are any. Returns none if the file is refused.
+fn ask_by_title(bytes: [u8], scan: Scan) -> (Answer, Text)? {
+  Fs.files["index"] = copy bytes
+  opened = links.open("index") catch NotAnIndex(_) | Damaged(_) { return none }
+  var query = Query { template: 0, sends_list: true, scan }
+  if opened.titles() is not none {
+    query.chains = [opened.page_named(:title("Page 2".bytes)) catch Damaged(_) { return none }]
+    query.namespaces = Set.of([u16(0)])
+  }
+
+  run_for_text(opened, query, tiny) catch Damaged(_) { return none }
+}

@@ -50,3 +50,10 @@ pub fn Titles.page_titled(self, title: [u8]) -> Page? {
 
   none
 }
+
+// Reads and checks them all.
+pub fn Titles.check(self) {
+  @titles.check()
+  @namespaces.check()
+  @hashes.check()
+}
