@@ -1,7 +1,7 @@
 // How a page is named, on the command line and in a chain.
 import system
 import ./pairs { Page }
-import ./title_list { is_number, with_spaces }
+import ./title_list { is_number, is_title, with_spaces }
 
 pub type Name = number(Page) | title(List<u8>)
 
@@ -24,6 +24,13 @@ pub fn Name.written(self) -> List<u8> {
       title
     }
   }
+}
+
+// A name in a chain, given back to a search, is the same name and doesn't look like an option.
+pub proof fn reads_back(name: Name) {
+  require if name is :title(title) { is_title(title) }
+  claim parse(name.written()) == name
+  claim not name.written().starts_with("-")
 }
 
 pub Name is Shown {

@@ -4,6 +4,7 @@ part proofs/report
 import ./names { Name }
 import ./pairs { Page, Pair, key_of, value_of }
 import ./records { Records }
+import ./title_list { is_title }
 
 // `counts` has the number of pages at depth 1, then at depth 2, and so on.
 pub fn counts_by_depth(counts: [Size]) -> Text {
@@ -119,26 +120,51 @@ inline fn store_short(edit bytes: [u8], number: u32) -> Size {
   8 - leading_zeros
 }
 
+spec fn titled_line_of(visit: Pair, depth: Int, titles: Records, via_titles: Records) -> [u8] {
+  decimal(key_of(visit))
+    + ['\t']
+    + signed_decimal(depth)
+    + ['\t']
+    + decimal(value_of(visit))
+    + ['\t']
+    + (titles.get(key_of(visit)) else [])
+    + ['\t']
+    + (via_titles.get(value_of(visit)) else [])
+    + ['\n']
+}
+
 // Returns a line for each visit, which ends with the title of its page and that of its via.
 pub fn titled_lines(visits: [Pair], depth: Size, titles: Records, via_titles: Records) -> List<u8> {
-  var plain = List<u8>(), lines = List<u8>(), start: Size = 0
-  list_pages(visits, depth, edit plain)
-  lines.reserve_exact(plain.size + 2 * titles.encoded_size())
-  for visit in visits {
-    end = start + plain[start..].find_or_end('\n')
-    lines.extend(plain[start..end])
+  claim result == visits.flat_map(visit => titled_line_of(visit, depth, titles, via_titles))
+
+  var middle = [u8(0); 24], numbers = [u8(0); line_room], lines = List<u8>()
+  text = "\t{depth}\t"
+  middle[..text.size].copy_from(text)
+  lines.reserve_exact(visits.size * max_line_bytes + 2 * titles.encoded_size())
+  for done, visit in visits {
+    invariant lines
+      == visits[..done].flat_map(own => titled_line_of(own, depth, titles, via_titles))
+
+    size = store_line(edit numbers, visit, middle, text.size)
+    lines.extend(numbers[..size - 1])
     lines.push('\t')
     lines.extend(titles.get(key_of(visit)) else [])
     lines.push('\t')
     lines.extend(via_titles.get(value_of(visit)) else [])
     lines.push('\n')
-    start = end + 1
   }
 
   lines
 }
 
 fn name_of(page: Page, titles: Records) -> List<u8> {
+  // The name reads back as the page's own title, or else as its number.
+  claim if titles.get(page) is some(title) {
+    not is_title(title) or (names.parse(result) is some(:title(read_back)) and read_back == title)
+  } else {
+    names.parse(result) == :number(page)
+  }
+
   name: Name = if titles.get(page) is some(title) { :title(title) } else { :number(page) }
   name.written()
 }

@@ -14,6 +14,7 @@ pub const max_title_bytes = 300
 pub fn parse(text: [u8], max_line_bytes: Size, edit entries: List<Entry>) -> Parsed {
   // Text that ends within a line is never accepted.
   claim if result.problem is none { text.is_empty() or text[text.size - 1] == '\n' }
+  claim every entry in entries[old entries.size..] { is_title(entry.title) }
 
   var good_lines: Size = 0, at: Size = 0
   while at < text.size {
@@ -50,7 +51,21 @@ fn parse_line(with_cr: [u8]) -> Entry? {
   }
 }
 
+// A title as it's stored.
+pub spec fn is_title(title: [u8]) -> Bool {
+  1 <= title.size <= 300
+    and title[0] != ':'
+    and every byte in title { byte >= 32 and byte != 127 and byte != '_' }
+}
+
 fn parse_title(field: [u8]) -> List<u8> {
+  claim if succeeds { is_title(result) and result.size == field.size }
+  claim if succeeds {
+    every at, byte in field {
+      result[at] == if byte == '_' { ' ' } else { byte }
+    }
+  }
+
   if not (1 <= field.size <= max_title_bytes) { fail Problem.title_size }
   if field.utf8() is none { fail Problem.title_not_utf8 }
   if field.any(byte => byte < ' ' or byte == 0x7f) { fail Problem.title_control }

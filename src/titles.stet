@@ -6,7 +6,7 @@
 import io
 import xxh
 import ./index { Index, Roots }
-import ./pairs { Page }
+import ./pairs { Page, rises }
 import ./records { Records }
 import ./title_list { Namespace }
 import ./trees { Tree }
@@ -33,6 +33,14 @@ pub fn Titles.in_namespaces(self, pages: [Page], wanted: Set<Namespace>) -> List
 }
 
 fn members(namespaces: Records, wanted: Set<Namespace>) -> List<Page> {
+  claim every page: Page {
+    result.has(page) == any at in 0..namespaces.size() {
+      namespaces.keys[at] == page and wanted.has(namespaces.value(at).load_le16(0))
+    }
+  }
+
+  claim if rises(namespaces.keys) { rises(result) }
+
   var pages = List<Page>()
   for at, page in namespaces.keys {
     if wanted.has(namespaces.value(at).load_le16(0)) { pages.push(page) }
