@@ -1,7 +1,7 @@
-// The links, the frontier and the earlier visits never have to fit in memory.
+// The links, the titles, the frontier and the earlier visits never have to fit in memory.
 //
 // Each command's work runs under a cap on its heap, which doesn't count the fake disk. The jobs are
-// small, so that keeping any one of those three in memory would exceed it.
+// small, so that keeping any one of those in memory would exceed it.
 // Under a cap the jobs run one at a time, so the number of cores makes no difference.
 import io
 import sim
@@ -15,10 +15,12 @@ import ./link_list { Source }
 import ./links
 import ./output { Outbox }
 import ./pairs { Page }
+import ./record_sort
 import ./scratch { Scratch }
 import ./search { Answer, Query, search }
 import ./sections { Scan }
 import ./sorting
+import ./title_indexing
 
 with Fs, Disk, FileInfo, FileControl = FakeDisk.new()
 
@@ -129,4 +131,67 @@ test "the caps notice when scratch data stays in memory" {
   } else {
     expect capped_search(each(Way.all), plenty) is none
   }
+}
+
+const titled_pages = 20_000
+
+// The titles take 4 MB. Each page includes template 0, and is included by one that has no title.
+fn send_titled_index() -> Size {
+  var writer = Writer.new(span_bits: 12)
+  writer.add_pages(0, List.filled_by(titled_pages, user))
+  for number in 0..titled_pages {
+    writer.add_pages(user(number), [leaf(number)])
+    output.send(writer.take_bytes())
+  }
+
+  sizes = title_indexing.Sizes {
+    reading: link_list.Sizes { span_bytes: 64 << 10, batch_links: 2000, read_bytes: 4096 },
+    sorting: record_sort.Sizes { fan_in: 8, part_bytes: 16 << 10 },
+  }
+
+  indexed = title_indexing.add(link_list.open("titles"), sizes, edit writer)
+  _ = indexing.finish(writer, indexed.roots)
+  indexed.count
+}
+
+fn save_titles() {
+  io.save("titles", List.filled_by(titled_pages, i => "{user(i)}\t0\t{i.zero_pad(200)}\n").join(""))
+}
+
+test "indexing needs far less memory than the titles, unless scratch data stays there" {
+  set_time_limit(120s)
+  sim.allow_panics(1)
+  save_titles()
+  scratch_bytes = each(little, plenty)
+  count = capped(1024 << 10, () => {
+    with Scratch = scratch.shelves("/tmp", scratch_bytes), Outbox = output.outbox() {
+      output.connect(send_titled_index, () => output.receive(_ => {}))
+    }
+  })
+
+  expect count == if scratch_bytes == little { some(titled_pages) } else { none }
+}
+
+test "a list needs far less memory than its titles, or than those of its vias" {
+  set_time_limit(120s)
+  save_titles()
+  with Scratch = scratch.shelves("/tmp", little), Outbox = output.outbox() {
+    _ = output.connect(send_titled_index, () => output.save("index"))
+  }
+
+  sizes = following.Sizes {
+    largest_job: 1 << 16,
+    few_visits: 1 << 16,
+    titled_lines: 100,
+    known_vias: 500,
+  }
+
+  query = Query { template: 0, sends_list: true, scan: :everything }
+  answer = capped(1792 << 10, () => {
+    with Scratch = scratch.shelves("/tmp", little), Outbox = output.outbox() {
+      output.connect(() => search(links.open("index"), query, sizes), () => output.receive(_ => {}))
+    }
+  })
+
+  expect answer?.counts == [titled_pages, titled_pages]
 }

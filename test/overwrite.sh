@@ -3,6 +3,7 @@
 set -eu
 
 printf '# a wiki\n2 1\n' > links
+printf '1\t0\tRome\n' > titles
 "$PROGRAM" index links index > /dev/null
 failures=0
 
@@ -37,6 +38,9 @@ check links '"$PROGRAM" index /dev/stdin $out < in'
 check links '"$PROGRAM" index - $out < in'
 check links '"$PROGRAM" index - $out <> in'
 check links '{ read -r heading; "$PROGRAM" index - $out; } < in'
+check titles '"$PROGRAM" index links $out --titles in'
+check titles '"$PROGRAM" index links $out --titles - < in'
+check titles '"$PROGRAM" index links $out --titles /dev/stdin < in'
 check index '"$PROGRAM" search in 1 --list $out'
 check index '"$PROGRAM" search soft 1 --list $out'
 check index '"$PROGRAM" search /dev/stdin 1 --list $out < in'
