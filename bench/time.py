@@ -3,6 +3,7 @@
 
     stet build bench/links.stet -o tmp/links
     tmp/links 20000000 1 > FOLDER/links 2> FOLDER/templates
+    bench/titles.py 20000000 > FOLDER/titles
     bench/time.py tmp/main FOLDER
 
 Each line ends with a digest of the answers, so that two builds can be compared.
@@ -47,3 +48,10 @@ for memory in ["256M", "32M"]:
     searches = [["search", "index", template, "--memory", memory] for template in templates]
     measure(f"counts {memory}", searches)
     measure(f"lists {memory}", [search + listing for search in searches])
+    if os.path.exists("titles"):
+        print("With titles:")
+        indexing = ["index", "links", "index", "--titles", "titles", "--memory", memory]
+        measure(f"index {memory}", [indexing])
+        measure(f"counts {memory}", searches)
+        measure(f"in 0 {memory}", [search + ["--namespace", "0"] for search in searches])
+        measure(f"lists {memory}", [search + listing for search in searches])
