@@ -45,5 +45,6 @@ None.
 These limits are accepted:
 - An index that's deliberately forged, with good checksums and seals, can give any answer. It isn't checked for order, so it can also make skipping and scanning disagree.
 - A huge search is slow in very little memory, since a level's time then grows faster than its size. Listing from a billion links took 34 s at 16M and 5 s at 256M.
+- Titles that are deliberately made to share a hash still find their own pages, but a search for one of them reads them all.
 - The file behind a pipe can't be known, so `cat links | ripple index - links` replaces it.
 - A kill or a power cut may leave a hidden, unfinished file beside the output.

@@ -29,21 +29,43 @@ In a chain, each page includes the next. `index - INDEX` reads the links from st
 
 Every line has to end with LF or CR LF, and have no other CR, even in a comment. So a list that's cut within a line is refused, and the old index stays. A list with no links, which is what a failed pipe gives, is refused too. A cut just after a newline can't be seen: the lines before it are indexed as if they were the whole list.
 
+To know pages by their titles, index a second file with a page number, a namespace number and a title on each line, and one tab between each:
+
+    $ tmp/main index demo/links.txt tmp/demo.index --titles demo/titles.txt
+    indexed 9 links and 8 titles
+    $ tmp/main search tmp/demo.index Template:Flag --namespace 0 --chain Paris --list tmp/pages.tsv
+    depth	pages
+    1	0
+    2	2
+    3	1
+    total	3
+    Paris -> Template:Infobox capital -> Template:Infobox city -> Template:Flag
+    $ cat tmp/pages.tsv
+    page	depth	via	title	via_title
+    100	2	20	France	Template:Infobox country
+    102	2	20	Singapore	Template:Infobox country
+    101	3	30	Paris	Template:Infobox capital
+
+That file may be a pipe, and its lines can be in any order. Empty lines and those that begin with `#` are ignored, and a repeated entry counts once. A namespace is 0 to 65535. A title is 1 to 300 bytes of UTF-8, with no ASCII control character and no colon at its start. An underscore is the same as a space, and is printed as one, but otherwise titles match exactly. A bad line, a file with no entries, a page with two different entries and a title on two pages are each refused, and the old index stays.
+
+TEMPLATE and `--chain` take a number or a title. Only digits make a number, and one leading colon is dropped from a title, so `1984` is a page number and `:1984` is the novel. A chain puts that colon before a title that's all digits or begins with `-`, and shows a page with no title by its number. A list adds no colon, and leaves such a page's title empty. A title that the index lacks is refused, with no answer or list.
+
 | Option | What it does |
 |-|-|
 | `--chain PAGE` | Prints that page's chain. It can be repeated |
 | `--list FILE` | Writes every affected page, by depth and then by number, with the next page of its chain |
-| `--scan-all` | Reads every link block at every level. The default skips those that can't hold a link to the frontier |
+| `--namespace N` | Counts and lists only the pages in that namespace, which a page with no title never is. It can be repeated, and needs an index with titles. Depths and chains don't change, and every depth keeps its row |
+| `--scan-all` | Reads every link block at every level, and checks all the titles. The default skips those that can't hold a link to the frontier |
 | `--stats` | Says on standard error how many link blocks were read, out of what a scan reads |
 | `--memory SIZE` | Sets about how much either command sorts in, which is 256M by default. It uses less if more wouldn't be faster |
 
-What doesn't fit goes to `$TMPDIR`, or /tmp, so point that at a real disk, with room for about 9 bytes a link to index, and up to about 30 for a search that reaches most of them. An index takes 2 or 3 bytes a link when most templates have dozens of links, and up to 16 when each has one.
+What doesn't fit goes to `$TMPDIR`, or /tmp, so point that at a real disk, with room for about 9 bytes a link to index, and up to about 30 for a search that reaches most of them. An index takes 2 or 3 bytes a link when most templates have dozens of links, and up to 16 when each has one. A title takes its own bytes and 24 more in the index, and twice its bytes and 25 more in `$TMPDIR`.
 
-A file that's part one index and part another, as an interrupted copy can leave, is refused by `--scan-all`. A search that skips blocks either refuses it or gives exactly the answer of one of the two. An index from an earlier version, whose last bytes are "ripple/1" or "ripple/2", still works but lacks this protection, so index its links again. A "ripple/1" is also several times slower to search.
+A file that's part one index and part another, as an interrupted copy can leave, is refused by `--scan-all`. A search that skips blocks either refuses it or gives exactly the answer of one of the two. An index from an earlier version, whose last bytes are "ripple/1" or "ripple/2", still works but lacks this protection, so index its links again. A "ripple/1" is also several times slower to search. Earlier versions can't read an index that has titles.
 
-`--memory` isn't a hard limit. However small it is, a large search can take about 45 MB for counts and 130 MB for a list, and a large index 85 MB. The program also keeps about 16 bytes for each 256 links that it's sorting on disk, a small record for each few hundred blocks that a level has to read, and the text that it prints. bench/memory.py checks the peak on 80 million links, most of them to templates with one link each, with the program set to use 4 cores and 16. That was 40 to 85 MB at `--memory 16M`, and at most 285 MB at 256M.
+`--memory` isn't a hard limit. However small it is, a large search can take about 45 MB for counts and 130 MB for a list, and a large index 85 MB. The program also keeps about 16 bytes for each 256 links that it's sorting on disk, a small record for each few hundred blocks that a level has to read, and the text that it prints. bench/memory.py checks the peak on 80 million links, most of them to templates with one link each, with the program set to use 4 cores and 16. That was 40 to 85 MB at `--memory 16M`, and at most 285 MB at 256M. A list from 20 million titles of the largest size took about 120 MB at 16M, and 220 at 256M.
 
-The exit code is 1 for a bad line, a list with no links or a damaged index, 2 for a bad command line, and 3 if a file can't be read or written, or changes while it's being read.
+The exit code is 1 for a bad line, a list with no links or no titles, a conflict or a damaged index, 2 for a bad command line or a title that the index lacks, and 3 if a file can't be read or written, or changes while it's being read.
 
 ## How it works
 The index has the links in order of their templates, in blocks of gaps between pages (src/blocks.stet, src/index.stet). Each block's checksum is sealed with a hash of its 256 KB of the file, and those hashes are listed at the end, which ties every block to its own index (src/seals.stet). Each level of a search takes three steps, on all cores:
@@ -52,6 +74,8 @@ The index has the links in order of their templates, in blocks of gaps between p
 3. It subtracts each window's earlier visits, which are a sorted list, or a bitmap once that's about as small (src/windows.stet). What's left is the next frontier.
 
 The frontier's blocks, the pages being sorted and the earlier visits all go to disk when memory is full (src/scratch.stet).
+
+Titles follow the links in the index, in three trees of sealed 4 KB nodes: titles by page, namespaces by page, and pages by the hash of their title (src/titles.stet, src/trees.stet). A plain count reads none of them. A level looks up its frontier's namespaces only after it has chosen the next level's blocks, and lists its titles in small jobs of their own (src/listing.stet).
 
 These times are from four cores, with the files in the system's cache, on a shared machine where they vary by a third or more. bench/time.py makes the first four rows. Its encyclopedia has 196 million links among 20 million pages, and its 38 templates affect from 33 pages to all of them.
 
@@ -68,6 +92,16 @@ These times are from four cores, with the files in the system's cache, on a shar
 
 The template that affects 33 pages takes 4 ms, and reads 1 block where a scan reads 1,132,622. A line of a million templates, each including the last, takes about 4 s.
 
+With 20 million titles in 686 MB, from bench/titles.py, the index grows from 436 MB to 1.4 GB, and plain counts take as long as before:
+
+| | At 256M | At 32M |
+|-|-|-|
+| Index the links and titles | 5.2 s, 122 MB | 7.3 s, 63 MB |
+| Count namespace 0 for all 38 | 14 s, and 0.8 s at most | 12 s, and 0.6 s at most |
+| List for all 38, with three chains | 34 s, and 2.7 s at most | 37 s, and 2.3 s at most |
+
+A list is slower if most pages have different vias, since each via's title can then take a read of its own. Listing a random tree of 20 million pages took 12 s.
+
 ## What's proved, and what's tested
 The steps of a search are **proved** one at a time, on data that's in memory. The code that joins them, and moves their data through files and between cores, is only tested. So the rules in NOTES.md are tested as wholes, and none is proved from end to end. The proofs are about calls that return, and don't rule out a panic.
 
@@ -81,6 +115,9 @@ The steps of a search are **proved** one at a time, on data that's in memory. Th
 | Counting and listing (frontier.stet, report.stet) | A job's count is the number of its frontier's pages. Its lines have each of them once, in order, with the depth that it's given and the page's via, in decimal | Numbering the levels, writing the lines, and the text of counts and chains are only tested |
 | Chains (trail.stet) | A chain goes from its page to the template, and each step is a visit that was read from the trail. A page that was asked for has no chain only if no visit to it was read | That the trail has the search's visits and is read to its end, and so that a chain is found, real and shortest, is only tested |
 | Parsing (lines.stet) | Text that ends within a line is never accepted | Handing the parser all of a list, the links that it finds, and keeping the old index after a refusal are only tested |
+| Names (names.stet, report.stet) | A page's name in a chain parses back to its title, or to its number if no title was fetched for it, and never begins with `-` | Fetching the titles, joining the names into a line, and finding a title's page are only tested |
+| Parsing titles (title_list.stet) | Text that ends within a line is never accepted. A title that's accepted has 1 to 300 bytes, no ASCII control character and no colon at its start, and is changed only in that underscores become spaces | Accepting every good line, refusing bad UTF-8, the two numbers, the titles' sort and finding conflicts are only tested |
+| Looking up titles (records.stet, titles.stet, report.stet) | A node that's in order gives exactly its records for the pages that are asked for, and a lookup never gives one page another's record. Of the pages whose namespaces were fetched, exactly those in a wanted namespace are kept. A listed line has its page's and its via's titles from those that were fetched | Writing the trees, decoding and choosing their nodes, sharing the vias' titles between jobs, and adding up the counts are only tested |
 | The index's sort (link_sort.stet, sorting.stet) | Sorting or grouping a batch gives each of its links once, in order, and no others. The ranges that the runs are merged in cover every link once | The temporary runs and joining the ranges are only tested |
 
 The claims on the whole merge, a block's round trip and the two ways of sifting are on small functions in src/proofs, which call the real code without its files. `stet prove --list-claims` lists all the claims.
@@ -91,9 +128,11 @@ These are **tested**:
 - The built program is compared with an in-memory search, on two wikis of a million links with `--memory 16K`, and on one that's 50,000 levels deep.
 - Indexing and searching 400,000 links stay under a cap on the heap, which they'd exceed if the links, a frontier, the earlier visits or the trail stayed in memory (src/memory.tests). That runs small jobs, one at a time.
 - The built program lists 24 million pages on four cores in at most 160 MB, at `--memory 96M` (test/memory.py). Its other peaks are measured by hand, with bench/memory.py.
-- Generated lists are cut at every byte, and every short text is compared with a plain model of the rules for lines. A list that's refused leaves the old index.
-- Pairs of generated indexes are mixed at every byte. A scan refuses each mixture, and skipping refuses it or answers for one of the two.
+- Searches with titles and namespaces are compared with the model, and with the same search without titles. Generated entries give the same bytes in any order, and a conflict just when a plain check finds one. Odd and generated titles are printed in a chain and given back to `search`.
+- The built program indexes and lists 300 MB of titles in at most 120 MB, at `--memory 16M`, and a small search by title reads under 1 MB (test/titles.py). Titles are also indexed and listed under a cap on the heap.
+- Generated lists of links are cut at every byte, and every short text is compared with a plain model of the rules for lines. A list that's refused leaves the old index.
+- Pairs of generated indexes are mixed at every byte. A scan refuses each mixture, and skipping refuses it or answers for one of the two. So are pairs with titles, which differ in their links, titles or namespaces, or in having any.
 - A command whose input is rewritten before any of its file operations answers for the old file or the new one, or fails.
 - An index or a list is the old file or the new one after a simulated kill, power cut or disk failure.
 
-Checksums are **checked at run time**, on each block and each temporary file as it's read. So a search doesn't notice damage in a block that it skips, and `--scan-all` checks every block. Checksums and seals have 32 bits, so a damaged block, or one from another index, has about one chance in four billion of passing. They don't stop a deliberate forgery. NOTES.md lists that and the other accepted limits.
+Checksums are **checked at run time**, on each block, each node of titles and each temporary file as it's read. So a search doesn't notice damage in what it skips, and `--scan-all` checks it all. Checksums and seals have 32 bits, so a damaged block, or one from another index, has about one chance in four billion of passing. They don't stop a deliberate forgery. NOTES.md lists that and the other accepted limits.
