@@ -31,7 +31,7 @@ None.
 - The titles aren't opened until the links have been accepted. `--titles -` reads them from standard input, and is refused with exit code 2 if LINKS is `-` too.
 - Of several conflicts, the same one is reported at any `--memory`.
 - An argument of only digits that's too large for a page is refused, and isn't taken for a title. An index without titles lacks every title, including `+44`.
-- `--scan-all` also checks all the titles, once. It reports damage in preference to a title or a namespace that the index lacks. `--stats` counts only link blocks.
+- `--scan-all` also checks all the titles, once. It reports damage in preference to a title that the index lacks, or its having none. `--stats` counts only link blocks.
 - A template that no link names affects no pages, which isn't an error. Nor is asking for the chain of a page that isn't affected.
 - The chain of the template itself is printed as "10 is the template".
 - `--memory` is at least 1K, and its units are powers of 1,024. Cores beyond four are used only if it has 32M for each, or 8M in a search with no list.

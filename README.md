@@ -115,7 +115,7 @@ The steps of a search are **proved** one at a time, on data that's in memory. Th
 | Counting and listing (frontier.stet, report.stet) | A job's count is the number of its frontier's pages. Its lines have each of them once, in order, with the depth that it's given and the page's via, in decimal | Numbering the levels, writing the lines, and the text of counts and chains are only tested |
 | Chains (trail.stet) | A chain goes from its page to the template, and each step is a visit that was read from the trail. A page that was asked for has no chain only if no visit to it was read | That the trail has the search's visits and is read to its end, and so that a chain is found, real and shortest, is only tested |
 | Parsing (lines.stet) | Text that ends within a line is never accepted | Handing the parser all of a list, the links that it finds, and keeping the old index after a refusal are only tested |
-| Names (names.stet, report.stet) | A page's name in a chain parses back to its title, or to its number if no title was fetched for it, and never begins with `-` | Fetching the titles, joining the names into a line, and finding a title's page are only tested |
+| Names (names.stet, report.stet) | A page's name in a chain parses back to its title, or to its number if no title was fetched for it, and never begins with `-` | It supposes that the title is one that the parser gives. Fetching the titles, joining the names into a line, and finding a title's page are only tested |
 | Parsing titles (title_list.stet) | Text that ends within a line is never accepted. A title that's accepted has 1 to 300 bytes, no ASCII control character and no colon at its start, and is changed only in that underscores become spaces | Accepting every good line, refusing bad UTF-8, the two numbers, the titles' sort and finding conflicts are only tested |
 | Looking up titles (records.stet, titles.stet, report.stet) | A node that's in order gives exactly its records for the pages that are asked for, and a lookup never gives one page another's record. Of the pages whose namespaces were fetched, exactly those in a wanted namespace are kept. A listed line has its page's and its via's titles from those that were fetched | Writing the trees, decoding and choosing their nodes, sharing the vias' titles between jobs, and adding up the counts are only tested |
 | The index's sort (link_sort.stet, sorting.stet) | Sorting or grouping a batch gives each of its links once, in order, and no others. The ranges that the runs are merged in cover every link once | The temporary runs and joining the ranges are only tested |

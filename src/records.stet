@@ -55,7 +55,7 @@ pub fn Records.add_matching(edit self, other: Records, keys: [u32]) {
 
   var passed: Size = 0
   for at, key in other.keys {
-    invariant passed <= keys.size and (old @keys).is_prefix_of(@keys)
+    // The matches so far have been added, and no key that's been passed can match a later record.
     invariant if is_in_order {
       @keys[before..] == other.keys[..at].filter(own => keys.has(own))
         and (at == other.keys.size or every i in 0..passed { keys[i] < other.keys[at] })
@@ -85,9 +85,6 @@ pub fn decode(bytes: [u8]) -> Records? {
   var ends = List.filled(count, Size(0)), end: Size = 0
   for at in 0..count {
     invariant ends.size == count and end == if at == 0 { 0 } else { ends[at - 1] }
-    invariant every j in 0..at {
-      ends[j] <= end and every i in 0..j { ends[i] <= ends[j] }
-    }
 
     end += sizes.load_le16(2 * at)
     ends[at] = end

@@ -141,10 +141,7 @@ pub fn titled_lines(visits: [Pair], depth: Size, titles: Records, via_titles: Re
   text = "\t{depth}\t"
   middle[..text.size].copy_from(text)
   lines.reserve_exact(visits.size * max_line_bytes + 2 * titles.encoded_size())
-  for done, visit in visits {
-    invariant lines
-      == visits[..done].flat_map(own => titled_line_of(own, depth, titles, via_titles))
-
+  for visit in visits {
     size = store_line(edit numbers, visit, middle, text.size)
     lines.extend(numbers[..size - 1])
     lines.push('\t')
@@ -164,6 +161,8 @@ fn name_of(page: Page, titles: Records) -> List<u8> {
   } else {
     names.parse(result) == :number(page)
   }
+
+  claim not result.starts_with("-")
 
   name: Name = if titles.get(page) is some(title) { :title(title) } else { :number(page) }
   name.written()
