@@ -1,7 +1,7 @@
 # Notes
 
 ## Open questions about the spec
-None.
+- May a chain print `:Paris` when the index has both `Paris` and `Template:Paris`? The ticket for short names makes TEMPLATE `Paris` the template, so a chain that printed the article as `Paris` would break rule 9. For now it gets a colon, as in wiki text, which keeps both the rule and the ticket. Letting the full title win would leave chains as they were, but a search for the template would then answer for the article, and the template would look unused.
 
 ## Rules that must always hold
 1. Every page that includes the template, directly or through others, is listed, and no other page is.
@@ -12,10 +12,11 @@ None.
 6. A bad line, a damaged index or a failing disk is reported. It never gives a wrong answer or a half-written file.
 7. A list that ends within a line, or has no links, never replaces an index. Nor do titles that end within a line, have no entries or conflict.
 8. No answer is put together from two different indexes in the formats "ripple/3" and "ripple/4". A file that's made of parts of both is refused with exit code 1, unless skipping gives exactly the answer of one of them.
-9. No page is shown under another's title, and any name in a chain, given back to `search`, finds that same page.
+9. No page is shown under another's title, and any name in a chain, given back to `search` as TEMPLATE or to `--chain`, finds that same page.
 10. Titles never change whether a page is affected, its depth or its chain.
 11. A namespace's counts and list are exactly its pages among the full list.
-12. A title that the index lacks is refused, and no answer or list is written. A typing slip never looks like an unused template.
+12. A title that the index lacks is refused, unless it's TEMPLATE and is short for one that the index has. No answer or list is then written. A typing slip never looks like an unused template.
+13. A short name gives exactly the counts, list and chains that the number of its page gives.
 
 ## Other rules
 - Where a page includes several pages that are one step nearer to the template, its chain goes through the lowest of those, and so on at each step.
@@ -30,6 +31,8 @@ None.
 - Lines of titles end as those of links do, and have the same limit of 4 MiB. A line of only blanks isn't empty, so it's bad. Their numbers are digits alone, and may have leading zeros. Spaces at either end of a title are part of it.
 - The titles aren't opened until the links have been accepted. `--titles -` reads them from standard input, and is refused with exit code 2 if LINKS is `-` too.
 - Of several conflicts, the same one is reported at any `--memory`.
+- TEMPLATE is a short name unless it's all digits, or begins with a colon or `Template:`. It means the page titled `Template:` and then that name, in any namespace, or else the page with just that title. An empty TEMPLATE is a short name too. `--chain` takes no short names.
+- A chain puts a colon before a title that's also the short name of a page in the index, whether or not that page is affected. A list doesn't.
 - An argument of only digits that's too large for a page is refused, and isn't taken for a title. An index without titles lacks every title, including `+44`.
 - `--scan-all` also checks all the titles, once. It reports damage in preference to a title that the index lacks, or its having none. `--stats` counts only link blocks.
 - A template that no link names affects no pages, which isn't an error. Nor is asking for the chain of a page that isn't affected.
