@@ -219,7 +219,7 @@ fn search_index(path: Path, template: Name, options: SearchOptions, memory: Size
   // The answer is printed only when it's whole, so a failure can't leave part of one.
   var text = report.counts_by_depth(answer.counts).into_bytes()
   for at, page in query.chains {
-    text.extend(report.chain_line(page, answer.chains[at], answer.titles))
+    text.extend(report.chain_line(page, answer.chains[at], answer.titles, answer.shadowed))
   }
 
   io.with_stdout(add => add(text))

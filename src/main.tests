@@ -8,6 +8,7 @@ import sim
 import ./blocks { Shape }
 import ./pairs { pair }
 import ./samples
+import ./titles { hash_of }
 
 // Pages 2 and 3 include template 1, and 4 includes them both. 1 includes 4 in turn.
 const small_wiki = "4 3\n2 1\n3 1\n4 2\n1 4\n5 4\n2 1\n9 8\n"
@@ -670,5 +671,42 @@ test "if its titles are rewritten, a command answers for one version or fails" w
     } else {
       expect versions.map(input => outcome(input, () => run_command(command))).has((result, out))
     }
+  })
+}
+
+// The articles Paris and Oak have templates of the same names, and nothing includes Oak's.
+fn with_namesakes(scene: fn()) {
+  with_tool(() => {
+    write_file("links", "20 10\n100 20\n101 100\n")
+    titles = """
+      10\t10\tTemplate:Flag
+      20\t10\tTemplate:Paris
+      30\t0\tTemplate:Oak
+      100\t0\tParis
+      101\t0\tFrance
+      102\t0\tOak
+
+      """
+    expect run_command("index links wiki --titles -", input: titles).exit_code == 0
+    scene()
+  })
+}
+
+test "a title that's another page's short name has a colon in a chain, but not in a list"
+    with scenarios {
+  with_namesakes(() => {
+    chains = "France -> :Paris\n:Paris is the template\n:Oak isn't affected\n"
+    expect run_command("search wiki 100 -c France -c Paris -c Oak -l out")
+      == CommandResult { stdout: "depth\tpages\n1\t1\ntotal\t1\n{chains}" }
+    expect read_file("out") == "{titled_heading}101\t1\t100\tFrance\tParis\n"
+  })
+}
+
+test "a template that only shares a hash shadows nothing" with scenarios {
+  with_titles(() => {
+    expect hash_of("Template:Box 26759") == hash_of("Template:Box 103908")
+    titles = "20\t0\tBox 26759\n21\t10\tTemplate:Box 103908\n"
+    _ = run_command("index links wiki --titles -", input: titles)
+    expect run_command("search wiki 10 -c 20").stdout == "{town_counts}Box 26759 -> 10\n"
   })
 }

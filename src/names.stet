@@ -14,11 +14,20 @@ pub fn parse(argument: [u8]) -> Name? {
   :title(with_spaces(argument.strip_prefix(":") else argument))
 }
 
-// A title gets a colon if it would otherwise be taken for a number or an option.
-pub fn Name.written(self) -> List<u8> {
+const template_prefix = "Template:"
+
+// Returns the title that this is short for, or none if it isn't a short name.
+pub fn short_for(name: [u8]) -> List<u8>? {
+  if is_number(name) or name.starts_with(":") or name.starts_with(template_prefix) { return none }
+  concat([template_prefix, with_spaces(name)])
+}
+
+// A title gets a colon if it would otherwise be taken for a number, an option or another page. It's
+// shadowed if the index has the title that it's short for.
+pub fn Name.written(self, is_shadowed: Bool = false) -> List<u8> {
   match self {
     :number(page) => "{page}".into_bytes()
-    :title(title) => if is_number(title) or title.starts_with("-") {
+    :title(title) => if is_shadowed or is_number(title) or title.starts_with("-") {
       concat([":", title])
     } else {
       title
@@ -27,10 +36,10 @@ pub fn Name.written(self) -> List<u8> {
 }
 
 // A name in a chain, given back to a search, is the same name and doesn't look like an option.
-pub proof fn reads_back(name: Name) {
+pub proof fn reads_back(name: Name, is_shadowed: Bool) {
   require if name is :title(title) { is_title(title) }
-  claim parse(name.written()) == name
-  claim not name.written().starts_with("-")
+  claim parse(name.written(is_shadowed)) == name
+  claim not name.written(is_shadowed).starts_with("-")
 }
 
 pub Name is Shown {

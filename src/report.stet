@@ -154,7 +154,7 @@ pub fn titled_lines(visits: [Pair], depth: Size, titles: Records, via_titles: Re
   lines
 }
 
-fn name_of(page: Page, titles: Records) -> List<u8> {
+fn name_of(page: Page, titles: Records, shadowed: Set<Page>) -> List<u8> {
   // The name reads back as the page's own title, or else as its number.
   claim if titles.get(page) is some(title) {
     not is_title(title) or (names.parse(result) is some(:title(read_back)) and read_back == title)
@@ -165,18 +165,23 @@ fn name_of(page: Page, titles: Records) -> List<u8> {
   claim not result.starts_with("-")
 
   name: Name = if titles.get(page) is some(title) { :title(title) } else { :number(page) }
-  name.written()
+  name.written(shadowed.has(page))
 }
 
 // Takes the pages from the one that was asked about to the template, or none if there's no chain.
-pub fn chain_line(page: Page, chain: List<Page>?, titles: Records) -> List<u8> {
-  var line = name_of(page, titles)
+pub fn chain_line(
+  page: Page,
+  chain: List<Page>?,
+  titles: Records,
+  shadowed: Set<Page>,
+) -> List<u8> {
+  var line = name_of(page, titles, shadowed)
   match chain {
     none => line.extend(" isn't affected")
     some([_]) => line.extend(" is the template")
     some(pages) => for included in pages[1..] {
       line.extend(" -> ")
-      line.extend(name_of(included, titles))
+      line.extend(name_of(included, titles, shadowed))
     }
   }
 

@@ -39,6 +39,7 @@ pub data Answer {
   counts: List<Size> = [],  // At depth 1, then at depth 2, and so on.
   chains: List<List<Page>?> = [],
   titles: Records = Records.new(),  // Of the pages in the chains, and any that had no chain.
+  shadowed: Set<Page> = Set(),      // Those whose titles are also the short names of other pages.
   link_blocks_read: Size = 0,
 }
 
@@ -89,6 +90,7 @@ fn search_levels(links: Links, query: Query, sizes: Sizes) -> Answer {
   answer.chains = history.trail.chains(query.chains, query.template)
   if links.titles() is some(titles) {
     answer.titles = titles.of((asked + answer.chains.flat_map(chain => chain else [])).sorted())
+    answer.shadowed = titles.shadowed(answer.titles)
   }
 
   answer

@@ -6,6 +6,7 @@
 import io
 import xxh
 import ./index { Index, Roots }
+import ./names
 import ./pairs { Page, rises }
 import ./records { Records }
 import ./title_list { Namespace }
@@ -57,6 +58,24 @@ pub fn Titles.page_titled(self, title: [u8]) -> Page? {
   }
 
   none
+}
+
+// Takes some titles by page, and returns the pages whose titles are short for one in the index.
+pub fn Titles.shadowed(self, shown: Records) -> Set<Page> {
+  // One pass over the hashes rules out nearly all, so a long chain doesn't need a lookup for each.
+  var hashes = List<u32>(), pages = Set<Page>()
+  for at in 0..shown.size() {
+    if names.short_for(shown.value(at)) is some(title) { hashes.push(hash_of(title)) }
+  }
+
+  candidates = @hashes.select(hashes.sorted())
+  for at, page in shown.keys {
+    title = names.short_for(shown.value(at)) else continue
+    if candidates.get(hash_of(title)) is none { continue }
+    if @page_titled(title) is not none { pages.add(page) }
+  }
+
+  pages
 }
 
 // Reads and checks them all.
