@@ -5,7 +5,7 @@ import ./frontier { Frontier }
 import ./index { Index, trailer_bytes }
 import ./input { Input }
 import ./jobs
-import ./names { Name }
+import ./names { Name, TemplateName }
 import ./pair_index { PairIndex }
 import ./pairs { Page }
 import ./scratch { Damaged }
@@ -49,6 +49,11 @@ pub fn Links.page_named(self, name: Name) -> Page {
     :number(page) => page
     :title(title) => @titles()?.page_titled(title) else fail UnknownTitle { title }
   }
+}
+
+pub fn Links.template_named(self, template: TemplateName) -> Page {
+  title = template.short_for else return @page_named(template.name)
+  @titles()?.page_titled(title) else @page_named(template.name)
 }
 
 fn Links.last_keys(self) -> [Page] {

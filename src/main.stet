@@ -12,7 +12,7 @@ import ./indexing { NoLinks }
 import ./jobs { Canceled }
 import ./link_list { BadLine, Source }
 import ./links { Links, NotAnIndex, UnknownTitle }
-import ./names { Name }
+import ./names { Name, TemplateName }
 import ./output { Outbox }
 import ./record_sort
 import ./report
@@ -33,7 +33,8 @@ type Command =
   // sort lines of "PAGE TEMPLATE" into an index
   | index(links: cli.FileOrDash, index: cli.File, IndexOptions)
   // count the affected pages by depth
-  | search(index: cli.File, template: Name, SearchOptions)
+  // TEMPLATE is a number, a title or a short name, such as Flag for Template:Flag
+  | search(index: cli.File, template: TemplateName, SearchOptions)
 
 data IndexOptions {
   titles: cli.FileOrDash?,  // also store these lines of a page, a namespace and a title
@@ -160,14 +161,14 @@ fn build_index(from: Path?, to: Path, options: IndexOptions, memory: Size) {
 // Namespaces were asked for, but only titles have them.
 data Untitled { name: Text }
 
-fn query_for(opened: Links, template: Name, options: SearchOptions) -> Query {
+fn query_for(opened: Links, template: TemplateName, options: SearchOptions) -> Query {
   namespaces = if options.namespace.is_empty() { none } else { some(Set.of(options.namespace)) }
   if namespaces is not none and opened.titles() is none {
     fail Untitled { name: opened.input.file.name }
   }
 
   Query {
-    template: opened.page_named(template),
+    template: opened.template_named(template),
     chains: options.chain.map(name => opened.page_named(name)),
     sends_list: options.list is not none,
     scan: if options.scan_all { :everything } else { :skip_blocks },
@@ -175,7 +176,7 @@ fn query_for(opened: Links, template: Name, options: SearchOptions) -> Query {
   }
 }
 
-fn search_index(path: Path, template: Name, options: SearchOptions, memory: Size) {
+fn search_index(path: Path, template: TemplateName, options: SearchOptions, memory: Size) {
   opened = links.open(path)
 
   // This comes first, so that not even a list's heading is written if it fails.

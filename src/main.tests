@@ -710,3 +710,104 @@ test "a template that only shares a hash shadows nothing" with scenarios {
     expect run_command("search wiki 10 -c 20").stdout == "{town_counts}Box 26759 -> 10\n"
   })
 }
+
+fn with_flags(scene: fn()) {
+  with_tool(() => {
+    write_file(
+      "links",
+      "10 5\n20 10\n21 10\n30 21\n100 20\n101 30\n102 20\n102 21\n103 50\n104 50\n100 404\n",
+    )
+    titles = """
+      5\t828\tModule:Flags
+      10\t10\tTemplate:Flag
+      20\t10\tTemplate:Infobox_country
+      21\t10\tTemplate:Infobox city
+      30\t10\tTemplate:Infobox capital
+      50\t10\tTemplate:404
+      100\t0\tFrance
+      101\t0\tParis
+      102\t0\tSingapore
+      103\t0\tOak
+
+      """
+    expect run_command("index links wiki --titles -", input: titles)
+      == CommandResult { stdout: "indexed 11 links and 10 titles\n" }
+    scene()
+  })
+}
+
+test "a template is found by its short name, and shown with its prefix" with scenarios {
+  with_flags(() => {
+    stdout = """
+      depth\tpages\n1\t2\n2\t3\n3\t1\ntotal\t6
+      Paris -> Template:Infobox capital -> Template:Infobox city -> Template:Flag
+      Template:Flag is the template
+      Oak isn't affected
+
+      """
+    expect run_command("search wiki Flag --chain Paris --chain Template:Flag --chain Oak")
+      == CommandResult { stdout }
+    expect run_command("search wiki Infobox_city --chain Singapore --namespace 0 --scan-all")
+      == CommandResult {
+        stdout: "depth\tpages\n1\t1\n2\t1\ntotal\t2\nSingapore -> Template:Infobox city\n",
+      }
+  })
+}
+
+test "a full title still finds its page, and digits are still a number" with scenarios {
+  with_flags(() => {
+    chain = "France -> Template:Infobox country -> Template:Flag -> Module:Flags\n"
+    expect run_command("search wiki Module:Flags --chain France")
+      == CommandResult { stdout: "depth\tpages\n1\t1\n2\t2\n3\t3\n4\t1\ntotal\t7\n{chain}" }
+    expect run_command("search wiki 404 --chain France --chain Oak") == CommandResult {
+      stdout: "depth\tpages\n1\t1\ntotal\t1\nFrance -> 404\nOak isn't affected\n",
+    }
+
+    expect run_command("search wiki Template:404 --chain Oak")
+      == CommandResult { stdout: "depth\tpages\n1\t2\ntotal\t2\nOak -> Template:404\n" }
+  })
+}
+
+test "a name that finds no page either way is refused, without the prefix" with scenarios {
+  with_flags(() => {
+    (arguments, title) = each(
+      (":Flag", "Flag"),
+      ("flag", "flag"),
+      ("Infobox_town", "Infobox town"),
+      ("\{\{Flag}}", "\{\{Flag}}"),
+      ("Flag --chain 'Infobox city'", "Infobox city"),
+    )
+
+    expect run_command("search wiki {arguments} -l out") == refused(2, "no page is titled {title}")
+    expect read_file("out") is none
+  })
+}
+
+test "a template comes before a page with just that title, unless there's a colon" with scenarios {
+  with_namesakes(() => {
+    (name, number) = each(("Paris", 20), (":Paris", 100), ("Oak", 30), (":Oak", 102))
+    by_name = run_command("search wiki {name} -c Paris -c Oak -l named")
+    expect by_name.exit_code == 0
+    expect by_name == run_command("search wiki {number} -c 100 -c 102 -l numbered")
+    expect read_file("named") == read_file("numbered")
+  })
+}
+
+test "a damaged template isn't passed over for the page with just that title" with scenarios {
+  with_tool(() => {
+    // The titles between them put the two in different nodes.
+    others = List.filled_by(30, i => "{i + 100}\t0\t{"{i}".pad_end(300, 'x')}\n").join("")
+    titles = "1\t0\tParis\n{others}999\t10\tTemplate:Paris\n"
+    _ = run_command("index links wiki --titles -", input: titles)
+    bytes = read_file_bytes("wiki") else panic("the index was just saved")
+    write_file("wiki", bytes.replace("Template:Paris", "Template:Parma"))
+    expect run_command("search wiki :Paris") == CommandResult { stdout: small_wiki_counts }
+    expect run_command("search wiki {each("Paris", "1 -c 2")}") == refused(1, "wiki is damaged")
+  })
+}
+
+test "a search's help mentions short names" with scenarios {
+  with_tool(() => {
+    expect run_command("search --help").stdout.contains("a short name")
+  })
+}

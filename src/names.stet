@@ -46,9 +46,28 @@ pub Name is Shown {
   fn text(self) -> Text { system.decode_file_name(@written()) }
 }
 
+const misfit_name = "must be a title, or a number from 0 to 4294967295"
+
 pub Name is FromText {
-  misfit = "must be a title, or a number from 0 to 4294967295"
+  misfit = misfit_name
 
   // An argument comes with some characters escaped, which a title can have.
   fn read(text: Str) -> Name? { parse(system.raw_name_bytes(text)) }
+}
+
+// TEMPLATE means the page titled `short_for` if there is one, and otherwise `name`.
+pub data TemplateName { short_for: List<u8>?, name: Name }
+
+pub fn parse_template(argument: [u8]) -> TemplateName? {
+  TemplateName { short_for: short_for(argument), name: try parse(argument) }
+}
+
+pub TemplateName is Shown {
+  fn text(self) -> Text { system.decode_file_name(@name.written(@short_for is none)) }
+}
+
+pub TemplateName is FromText {
+  misfit = misfit_name
+
+  fn read(text: Str) -> TemplateName? { parse_template(system.raw_name_bytes(text)) }
 }
