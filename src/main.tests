@@ -3,9 +3,11 @@ import server/scenarios {
   CommandResult, check_all_or_nothing, check_concurrent, main_host, read_file, read_file_bytes,
   run_command, start_command, write_file,
 }
+import random
 import shlex
 import sim
 import ./blocks { Shape }
+import ./model { Titled }
 import ./pairs { pair }
 import ./samples
 import ./titles { hash_of }
@@ -809,5 +811,65 @@ test "a damaged template isn't passed over for the page with just that title" wi
 test "a search's help mentions short names" with scenarios {
   with_tool(() => {
     expect run_command("search --help").stdout.contains("a short name")
+  })
+}
+
+// Many of these are short for others, or would be but for one of the rules.
+fn similar_names() -> List<Text> {
+  ["", "template:", "Template:", "Template::", "Template:Template:"].flat_map(
+    prefix => ["A_b", "1", "-1", ""].map(rest => "{prefix}{rest}")
+  )
+}
+
+// Indexes a line of pages from 0 to 20, each including the last. About half have one of those
+// names as a title.
+fn index_similar_titles(seed: u8) -> List<Titled> {
+  var rng = random.new(seed), titles = similar_names().filter(name => not name.is_empty())
+  rng.shuffle(edit titles)
+  entries = List.filled_by(10, i => Titled {
+    page: u32(2 * i),
+    namespace: u16(i % 2 * 10),
+    title: titles[i],
+  })
+
+  write_file("links", List.filled_by(20, i => "{i + 1} {i}\n").join(""))
+  input = entries.map(own => "{own.page}\t{own.namespace}\t{own.title}\n").join("")
+  expect run_command("index links wiki --titles -", input).exit_code == 0
+  entries
+}
+
+test "TEMPLATE gives the counts, list and chains of the model's page, or is refused" (seed: u8)
+    with scenarios {
+  with_tool(() => {
+    entries = index_similar_titles(seed)
+    for name in similar_names().flat_map(plain => [plain, ":{plain}"]) {
+      by_name = run_command("search wiki '{name}' -c 20 -l named")
+      if model.template_named(name, entries) is some(page) {
+        expect by_name.exit_code == 0
+        expect by_name == run_command("search wiki {page} -c 20 -l numbered")
+        expect read_file("named") == read_file("numbered")
+      } else {
+        expect by_name == refused(2, "no page is titled {name.trim_prefix(":").replace("_", " ")}")
+      }
+    }
+  })
+}
+
+test "every name in a chain finds its own page again, whatever the other titles are" (seed: u8)
+    with scenarios {
+  with_tool(() => {
+    entries = index_similar_titles(seed)
+    chain = run_command("search wiki 0 -c 20").stdout.lines().last() else panic("no chain")
+    shown = chain.split_text(" -> ").list().reversed()
+    expect shown.size == 21
+    for page, name in shown {
+      expect run_command("search wiki '{name}' -c '{name}'")
+        == run_command("search wiki {page} -c {page}")
+
+      // A colon is there only if it's needed.
+      if name.strip_prefix(":") is some(title) and title != "1" and title != "-1" {
+        expect model.template_named(title, entries) != u32(page)
+      }
+    }
   })
 }

@@ -34,6 +34,19 @@ pub fn title_of(page: u32, entries: [Titled]) -> Text? {
   entries.first_where(entry => entry.page == page)?.title
 }
 
+// Returns the page that TEMPLATE names, or none if it's refused.
+pub fn template_named(argument: Str, entries: [Titled]) -> u32? {
+  if argument.to_u64() is some(number) { return u32.of(number) }
+  name = argument.replace("_", " ")
+  if name.strip_prefix(":") is some(title) { return page_titled(title, entries) }
+  if name.starts_with("Template:") { return page_titled(name, entries) }
+  page_titled("Template:{name}", entries) else page_titled(name, entries)
+}
+
+fn page_titled(title: Str, entries: [Titled]) -> u32? {
+  entries.first_where(entry => entry.title.replace("_", " ") == title)?.page
+}
+
 pub fn in_namespaces(pages: [Affected], entries: [Titled], namespaces: [u16]) -> List<Affected> {
   pages.filter(
     listed => entries.any(own => own.page == listed.page and namespaces.has(own.namespace))

@@ -44,7 +44,8 @@ def text_of(name):
 
 def title(page):
     """Every tenth page has none, and most of the others have one of the largest size."""
-    return "" if page % 10 == 9 else f"é {page} ".ljust(20 if page % 10 == 1 else 299, "x")
+    prefix = "Template:" if page % 7 == 0 else ""
+    return "" if page % 10 == 9 else f"{prefix}é {page} ".ljust(20 if page % 10 == 1 else 299, "x")
 
 
 rng = random.Random(1)
@@ -96,3 +97,11 @@ assert text_of("printed").startswith("page\tdepth\tvia\ttitle\tvia_title\n")
 assert text_of("printed").endswith(f"\n{title(page)} -> {title(via[page])}\n")
 code, _, bytes_read = ripple(*asked, "--chain", "No such page")
 assert code == 2 and bytes_read < 1 << 20 and text_of("printed") == ""
+
+# So does one by a short name, which prints what the page's number does.
+page = next(page for page in reversed(titled) if title(via[page]).startswith("Template:"))
+options = ["--chain", title(page), "--list", "/dev/stdout"]
+by_number = check("search", "index", str(via[page]), *options)
+code, _, bytes_read = ripple("search", "index", title(via[page]).removeprefix("Template:"), *options)
+assert code == 0 and 0 < bytes_read < 1 << 20, bytes_read
+assert text_of("printed") == by_number
