@@ -18,6 +18,13 @@ const template_prefix = "Template:"
 
 // Returns the title that this is short for, or none if it isn't a short name.
 pub fn short_for(name: [u8]) -> List<u8>? {
+  spec is_digits = name.size > 0 and every byte in name { '0' <= byte <= '9' }
+  claim (result is none) == (is_digits or name.starts_with(":") or name.starts_with("Template:"))
+  claim if result is some(title) {
+    title.starts_with("Template:")
+      and title[9..] == name.map(byte => if byte == '_' { ' ' } else { byte })
+  }
+
   if is_number(name) or name.starts_with(":") or name.starts_with(template_prefix) { return none }
   concat([template_prefix, with_spaces(name)])
 }
@@ -59,6 +66,9 @@ pub Name is FromText {
 pub data TemplateName { short_for: List<u8>?, name: Name }
 
 pub fn parse_template(argument: [u8]) -> TemplateName? {
+  claim result?.name == parse(argument)
+  claim if result is some(template) { template.short_for == short_for(argument) }
+
   TemplateName { short_for: short_for(argument), name: try parse(argument) }
 }
 

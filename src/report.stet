@@ -164,6 +164,11 @@ fn name_of(page: Page, titles: Records, shadowed: Set<Page>) -> List<u8> {
 
   claim not result.starts_with("-")
 
+  // As TEMPLATE, it's never short for a title, unless that was looked for and isn't in the index.
+  claim if names.short_for(result) is not none {
+    titles.get(page) is some(title) and result == title and not shadowed.has(page)
+  }
+
   name: Name = if titles.get(page) is some(title) { :title(title) } else { :number(page) }
   name.written(shadowed.has(page))
 }
