@@ -33,7 +33,7 @@ To know pages by their titles, index a second file with a page number, a namespa
 
     $ tmp/main index demo/links.txt tmp/demo.index --titles demo/titles.txt
     indexed 9 links and 8 titles
-    $ tmp/main search tmp/demo.index Template:Flag --namespace 0 --chain Paris --list tmp/pages.tsv
+    $ tmp/main search tmp/demo.index Flag --namespace 0 --chain Paris --list tmp/pages.tsv
     depth	pages
     1	0
     2	2
@@ -48,7 +48,11 @@ To know pages by their titles, index a second file with a page number, a namespa
 
 That file may be a pipe, and its lines can be in any order. Empty lines and those that begin with `#` are ignored, and a repeated entry counts once. A namespace is 0 to 65535. A title is 1 to 300 bytes of UTF-8, with no ASCII control character and no colon at its start. An underscore is the same as a space, and is printed as one, but otherwise titles match exactly. A bad line, a file with no entries, a page with two different entries and a title on two pages are each refused, and the old index stays.
 
-TEMPLATE and `--chain` take a number or a title. Only digits make a number, and one leading colon is dropped from a title, so `1984` is a page number and `:1984` is the novel. A chain puts that colon before a title that's all digits or begins with `-`, and shows a page with no title by its number. A list adds no colon, and leaves such a page's title empty. A title that the index lacks is refused, with no answer or list.
+TEMPLATE and `--chain` take a number or a title. Only digits make a number, and one leading colon is dropped from a title, so `1984` is a page number and `:1984` is the novel. A title that the index lacks is refused, with no answer or list.
+
+TEMPLATE can also be a short name, as in wiki text: `Flag` is the page titled `Template:Flag` if there is one, and otherwise the page titled `Flag`. A name isn't short if it's all digits, or begins with a colon or `Template:`. So `Template:404` has to be typed in full, and `:Paris` is the article even if there's a `Template:Paris`. The prefix is always the English `Template:`, so a wiki that uses another needs full titles. `--chain` takes no short names, and answers show the prefix.
+
+Any name in a chain can be given back to `search`. So a chain puts a colon before a title that's all digits, begins with `-` or is the short name of another page in the index, and shows a page with no title by its number. A list adds no colon, and leaves such a page's title empty.
 
 | Option | What it does |
 |-|-|
@@ -100,7 +104,7 @@ With 20 million titles in 686 MB, from bench/titles.py, the index grows from 436
 | Count namespace 0 for all 38 | 14 s, and 0.8 s at most | 12 s, and 0.6 s at most |
 | List for all 38, with three chains | 34 s, and 2.7 s at most | 37 s, and 2.3 s at most |
 
-A list is slower if most pages have different vias, since each via's title can then take a read of its own. Listing a random tree of 20 million pages took 12 s.
+A list is slower if most pages have different vias, since each via's title can then take a read of its own. Listing a random tree of 20 million pages took 12 s. A chain is slower if its titles are other pages' short names, since each then takes a lookup. A chain of a million such titles took 7 s, and 2.3 s with ordinary ones.
 
 ## What's proved, and what's tested
 The steps of a search are **proved** one at a time, on data that's in memory. The code that joins them, and moves their data through files and between cores, is only tested. So the rules in NOTES.md are tested as wholes, and none is proved from end to end. The proofs are about calls that return, and don't rule out a panic.
@@ -115,7 +119,8 @@ The steps of a search are **proved** one at a time, on data that's in memory. Th
 | Counting and listing (frontier.stet, report.stet) | A job's count is the number of its frontier's pages. Its lines have each of them once, in order, with the depth that it's given and the page's via, in decimal | Numbering the levels, writing the lines, and the text of counts and chains are only tested |
 | Chains (trail.stet) | A chain goes from its page to the template, and each step is a visit that was read from the trail. A page that was asked for has no chain only if no visit to it was read | That the trail has the search's visits and is read to its end, and so that a chain is found, real and shortest, is only tested |
 | Parsing (lines.stet) | Text that ends within a line is never accepted | Handing the parser all of a list, the links that it finds, and keeping the old index after a refusal are only tested |
-| Names (names.stet, report.stet) | A page's name in a chain parses back to its title, or to its number if no title was fetched for it, and never begins with `-` | It supposes that the title is one that the parser gives. Fetching the titles, joining the names into a line, and finding a title's page are only tested |
+| Names (names.stet, report.stet) | A page's name in a chain parses back to its title, or to its number if no title was fetched for it, and never begins with `-`. A title that was found to be another page's short name is never shown as a short name | It supposes that the title is one that the parser gives. Fetching the titles, finding which are other pages' short names, joining the names into a line, and finding a title's page are only tested |
+| Short names (names.stet) | TEMPLATE is a short name just when it isn't all digits and begins with neither a colon nor `Template:`. It's then short for that prefix and the name, with spaces for underscores | Trying that title before the full one, and so giving the same answer as the page's number, is only tested |
 | Parsing titles (title_list.stet) | Text that ends within a line is never accepted. A title that's accepted has 1 to 300 bytes, no ASCII control character and no colon at its start, and is changed only in that underscores become spaces | Accepting every good line, refusing bad UTF-8, the two numbers, the titles' sort and finding conflicts are only tested |
 | Looking up titles (records.stet, titles.stet, report.stet) | A node that's in order gives exactly its records for the pages that are asked for, and a lookup never gives one page another's record. Of the pages whose namespaces were fetched, exactly those in a wanted namespace are kept. A listed line has its page's and its via's titles from those that were fetched | Writing the trees, decoding and choosing their nodes, sharing the vias' titles between jobs, and adding up the counts are only tested |
 | The index's sort (link_sort.stet, sorting.stet) | Sorting or grouping a batch gives each of its links once, in order, and no others. The ranges that the runs are merged in cover every link once | The temporary runs and joining the ranges are only tested |
@@ -129,7 +134,8 @@ These are **tested**:
 - Indexing and searching 400,000 links stay under a cap on the heap, which they'd exceed if the links, a frontier, the earlier visits or the trail stayed in memory (src/memory.tests). That runs small jobs, one at a time.
 - The built program lists 24 million pages on four cores in at most 160 MB, at `--memory 96M` (test/memory.py). Its other peaks are measured by hand, with bench/memory.py.
 - Searches with titles and namespaces are compared with the model, and with the same search without titles. Generated entries give the same bytes in any order, and a conflict just when a plain check finds one. Odd and generated titles are printed in a chain and given back to `search`.
-- The built program indexes and lists 300 MB of titles in at most 120 MB, at `--memory 16M`, and a small search by title reads under 1 MB (test/titles.py). Titles are also indexed and listed under a cap on the heap.
+- Among generated titles that are often short for each other, each TEMPLATE gives the counts, list and chains of the page that the model finds, or is refused. Each name in a chain finds its own page again.
+- The built program indexes and lists 300 MB of titles in at most 120 MB, at `--memory 16M`, and a small search by title or short name reads under 1 MB (test/titles.py). Titles are also indexed and listed under a cap on the heap.
 - Generated lists of links are cut at every byte, and every short text is compared with a plain model of the rules for lines. A list that's refused leaves the old index.
 - Pairs of generated indexes are mixed at every byte. A scan refuses each mixture, and skipping refuses it or answers for one of the two. So are pairs with titles, which differ in their links, titles or namespaces, or in having any.
 - A command whose input is rewritten before any of its file operations answers for the old file or the new one, or fails.
