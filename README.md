@@ -107,25 +107,27 @@ With 20 million titles in 686 MB, from bench/titles.py, the index grows from 436
 A list is slower if most pages have different vias, since each via's title can then take a read of its own. Listing a random tree of 20 million pages took 12 s. A chain is slower if its titles are other pages' short names, since each then takes a lookup. A chain of a million such titles took 7 s, and 2.3 s with ordinary ones.
 
 ## What's proved, and what's tested
-The steps of a search are **proved** one at a time, on data that's in memory. The code that joins them, and moves their data through files and between cores, is only tested. So the rules in NOTES.md are tested as wholes, and none is proved from end to end. The proofs are about calls that return, and don't rule out a panic.
+The steps of indexing and searching are **proved** one at a time, on data that's in memory. The code that joins them, and moves their data through files and between cores, is only tested. So the rules in NOTES.md are tested as wholes, and none is proved from end to end. The proofs don't rule out a panic.
 
-| Step | What's proved | Where that stops |
+Below, a *visit* is a page that was reached, together with its *via*, the page that it was reached through. A *job* is one core's piece of a level.
+
+| Step | What's proved | What's only tested |
 |-|-|-|
-| The merge with the links (sections.stet) | It chooses each block of the frontier's templates once, in order, and wants no other. Skipping chooses exactly the blocks that a scan wants | It supposes that the index is in order, with the right last template for each section, and that the frontier is in order and in its job's range. Making them so, reading the sections and passing on the chosen blocks are only tested |
-| Blocks (blocks.stet) | A template's pages, given in order, decode as they were encoded. A block that's accepted has a good checksum, and gives the pages that its bytes hold | Placing and sealing blocks in the file, fetching them, and the first format's blocks are only tested |
-| Sorting by window (following.stet, segments.stet) | Each visit is kept with its own via, none is made up, and they end up in order of their windows, with the right counts. A segment's fences never hide a visit in a range, and its search of visits that are in order finds exactly those | Pairing each page with its block's template, leaving dense blocks for their windows, and reading a segment by those two steps are only tested |
-| Dividing a level (search.stet) | The jobs' ranges cover every page once. Each window that was reached goes to the job whose range it's in, with its own earlier visits | Gathering a job's visits, splitting them among its windows and adding up the jobs' results are only tested |
-| Sifting a window (windows.stet, search.stet) | By a table or by comparing, the next frontier has exactly the pages that weren't seen before, each once and with its lowest via. So the two ways agree. The earlier visits then have the old pages and the new and no others, as a sorted list or a bitmap, and read back from their bytes unchanged | It supposes that the visits are all in that window. Keeping those bytes until a later level is only tested |
-| Counting and listing (frontier.stet, report.stet) | A job's count is the number of its frontier's pages. Its lines have each of them once, in order, with the depth that it's given and the page's via, in decimal | Numbering the levels, writing the lines, and the text of counts and chains are only tested |
-| Chains (trail.stet) | A chain goes from its page to the template, and each step is a visit that was read from the trail. A page that was asked for has no chain only if no visit to it was read | That the trail has the search's visits and is read to its end, and so that a chain is found, real and shortest, is only tested |
-| Parsing (lines.stet) | Text that ends within a line is never accepted | Handing the parser all of a list, the links that it finds, and keeping the old index after a refusal are only tested |
-| Names (names.stet, report.stet) | A page's name in a chain parses back to its title, or to its number if no title was fetched for it, and never begins with `-`. A title that was found to be another page's short name is never shown as a short name | It supposes that the title is one that the parser gives. Fetching the titles, finding which are other pages' short names, joining the names into a line, and finding a title's page are only tested |
-| Short names (names.stet) | TEMPLATE is a short name just when it isn't all digits and begins with neither a colon nor `Template:`. It's then short for that prefix and the name, with spaces for underscores | Trying that title before the full one, and so giving the same answer as the page's number, is only tested |
-| Parsing titles (title_list.stet) | Text that ends within a line is never accepted. A title that's accepted has 1 to 300 bytes, no ASCII control character and no colon at its start, and is changed only in that underscores become spaces | Accepting every good line, refusing bad UTF-8, the two numbers, the titles' sort and finding conflicts are only tested |
-| Looking up titles (records.stet, titles.stet, report.stet) | A node that's in order gives exactly its records for the pages that are asked for, and a lookup never gives one page another's record. Of the pages whose namespaces were fetched, exactly those in a wanted namespace are kept. A listed line has its page's and its via's titles from those that were fetched | Writing the trees, decoding and choosing their nodes, sharing the vias' titles between jobs, and adding up the counts are only tested |
-| The index's sort (link_sort.stet, sorting.stet) | Sorting or grouping a batch gives each of its links once, in order, and no others. The ranges that the runs are merged in cover every link once | The temporary runs and joining the ranges are only tested |
+| Reading links (lines.stet) | Text that ends within a line is never accepted | That good lines are accepted, and give the right links. That a refused list leaves the old index |
+| Reading titles (title_list.stet) | Text that ends within a line is never accepted. An accepted title has 1 to 300 bytes, no ASCII control character and no colon at its start. Once it's cut from its line, its only change is that underscores become spaces | That good lines are accepted, and are cut into the right numbers and title. Refusing bad UTF-8, sorting the titles and finding conflicts |
+| Sorting links (link_sort.stet, sorting.stet) | A sorted batch has each of its links once, in order, and no others. The ranges that the batches are merged in cover every link once | Storing the batches, and merging them into one index |
+| Storing links (blocks.stet) | A template's pages, given in order, decode as they were encoded. A block that's accepted has a good checksum, and gives the pages that its bytes hold | Placing and sealing blocks in the file, and the blocks of "ripple/1" |
+| Choosing blocks (sections.stet) | Each block of the frontier's templates is followed once, and no other is. So skipping and scanning follow the same blocks | What that proof supposes: the index is in order and has a true outline, and a job's frontier is in order and in its range |
+| Sorting by window (following.stet, segments.stet) | The sort loses no visit, makes none up and changes no via. The visits end up in order of their windows, with the right counts. Each of the two steps that later find a window's visits misses none | Giving each page the right via to begin with, and the blocks that skip this sort because their pages are all in one window |
+| Dividing a level (search.stet) | The jobs' ranges cover every page once. Each window that was reached goes to the job whose range it's in, with its own earlier visits | Gathering a job's visits, and splitting them among its windows |
+| Subtracting earlier visits (windows.stet, search.stet) | A window's next frontier has exactly the reached pages that weren't seen before, each once and with its lowest via, whichever way they're sorted. The pages seen are then exactly the old and the new, and decode as they were encoded | That the visits are all in that window |
+| Counting and listing (frontier.stet, report.stet) | Without `--namespace`, a job's count is the number of pages in its frontier. On an index without titles, its lines have each of them once, in order, with its via. With titles, only the text of a line is proved: it has its visit's numbers, and the titles that were fetched for them | That a list with titles has each page once, in order. Numbering the depths, and adding up and printing the counts |
+| Chains (trail.stet) | A chain goes from its page to the template, and each step is a visit that was read back from the search's record. A page has no chain only if no visit to it was read back | That the record has the right visits and is all read, and so that a chain is found, real and shortest |
+| Looking up titles and namespaces (records.stet, titles.stet) | Among records that are in memory, a lookup never gives one page another's, and misses none if the records and pages are in order. Of the pages whose namespaces were fetched, `--namespace` keeps exactly those in a wanted one | Storing each title and namespace under its page, and fetching the right ones. So it's only tested that no page is shown under another's title |
+| Names in a chain (names.stet, report.stet) | A page's name parses back to the valid title that was fetched for it, or else to its number, and never begins with `-`. A title that was found to be another page's short name gets a colon | Finding which titles are short names, and a title's page. So it's only tested that a name in a chain finds the same page again |
+| Short names (names.stet) | TEMPLATE is a short name just when it isn't all digits and begins with neither a colon nor `Template:`. It's then short for that prefix and the name, with spaces for underscores | Trying that title before the full one, and so giving the same answer as the page's number |
 
-The claims on the whole merge, a block's round trip and the two ways of sifting are on small functions in src/proofs, which call the real code without its files. `stet prove --list-claims` lists all the claims.
+For storing links, choosing blocks and subtracting earlier visits, the claims on the whole step are on small functions in src/proofs, which call the real code without its files. `stet prove --list-claims` lists all the claims.
 
 These are **tested**:
 - Depths, ties and chains are compared with a plain model, with and without skipping, on generated links in all three index formats, at the edges of windows, and on every wiki of three pages. Tiny blocks and jobs put those searches on disk.
