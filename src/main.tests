@@ -873,3 +873,50 @@ test "every name in a chain finds its own page again, whatever the other titles 
     }
   })
 }
+
+const slip_links = "20 10\n21 10\n30 21\n100 20\n101 30\n100 50\n101 50\n60 60\n"
+
+const slip_titles = """
+  10\t10\tTemplate:Flag
+  20\t10\tTemplate:Infobox_country
+  21\t10\tTemplate:Infobox_city
+  50\t10\tTemplate:404
+  100\t0\tFrance
+  101\t0\tParis
+
+  """
+
+// A wiki to make slips on. Its index is in the file "wiki", which began empty.
+fn with_slips(scene: fn()) {
+  with_tool(() => {
+    write_file("links", slip_links)
+    write_file("titles", slip_titles)
+    write_file("wiki", "")
+    expect run_command("index links wiki --titles titles")
+      == CommandResult { stdout: "indexed 8 links and 6 titles\n" }
+    scene()
+  })
+}
+
+fn all_files() -> Map<Text, List<u8>> { main_host().edit_disk(disk => copy disk.files) }
+
+// Expects the command to be refused with exit code 2, and to leave every file as it was.
+fn check_slip(arguments: Str, message: Str, input: Str = "") {
+  before = all_files()
+  expect run_command(arguments, input) == refused(2, message)
+  expect all_files() == before
+}
+
+const not_an_index = "which is neither empty nor an index"
+const not_a_list = "which is neither empty nor a list"
+
+test "a slip doesn't replace the links or the titles" with scenarios {
+  with_slips(() => {
+    check_slip("index links titles", "won't replace titles, {not_an_index}")
+    check_slip("index - links", "won't replace links, {not_an_index}", input: slip_links)
+    check_slip("index - links", "won't replace links, {not_an_index}", input: "20 10\nnot a link\n")
+    check_slip("search wiki Flag --list links", "won't replace links, {not_a_list}")
+    expect run_command("index links wiki --titles titles")
+      == CommandResult { stdout: "indexed 8 links and 6 titles\n" }
+  })
+}
