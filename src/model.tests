@@ -63,3 +63,14 @@ pub fn titled_list(pages: [Affected], entries: [Titled]) -> Text {
 
   text
 }
+
+// Whether `index` may replace a file that holds this.
+pub fn index_may_replace(contents: Str) -> Bool {
+  contents == "" or [1, 2, 3, 4].any(format => contents.ends_with("ripple/{format}"))
+}
+
+// Whether `--list` may.
+pub fn list_may_replace(contents: Str) -> Bool {
+  (first_line, some(_)) = contents.cut('\n') else return contents == ""
+  first_line == "page\tdepth\tvia" or first_line == "page\tdepth\tvia\ttitle\tvia_title"
+}
