@@ -17,6 +17,8 @@
 11. A namespace's counts and list are exactly its pages among the full list.
 12. A title that the index lacks is refused, unless it's TEMPLATE and is short for one that the index has. No answer or list is then written. A typing slip never looks like an unused template.
 13. A short name gives exactly the counts, list and chains that the number of its page gives.
+14. An index replaces only an index or an empty file, and a list only a list or an empty file.
+15. A refused command leaves every file as it was.
 
 ## Other rules
 - Where a page includes several pages that are one step nearer to the template, its chain goes through the lowest of those, and so on at each step.
@@ -40,7 +42,11 @@
 - `--memory` is at least 1K, and its units are powers of 1,024. Cores beyond four are used only if it has 32M for each, or 8M in a search with no list.
 - An index is the same file at any `--memory`. Its format is "ripple/4" if it has titles, and otherwise "ripple/3". One in an earlier format, "ripple/1" or "ripple/2", is still searched but is never written.
 - For `--stats`, a block is up to 16,384 links to one template. In the first format it's 2,048 links to any, and one that two jobs read counts twice.
-- An output file is refused if it's an input, under any name or as standard input.
+- An output file is refused if it's an input, under any name or as standard input. That's reported before any other reason not to replace it.
+- A file is a list only if its heading ends with LF alone, as `--list` writes it. An output file that isn't empty and can't be read stays, with exit code 3.
+- An output file is looked at again when the work is done, so one that something else has written meanwhile is refused then.
+- A search reports an index that won't open, or a title that it lacks, before it looks at the list's file. But `--scan-all` looks at that file before it checks the index.
+- /dev/stdout, /dev/stderr, /dev/fd/N and /proc/PID/fd/N name streams, which are never replaced, so what's behind them isn't looked at.
 - A command fails with exit code 3 if an input file's size or time changes while it's being read. Renaming a new file over it, as `index` does, is safe. A pipe, or a standard input that's already partly read, isn't checked.
 - Counts and chains are printed only once the search has succeeded. A `--list` that goes to a pipe or to /dev/stdout is written as the search goes, so check the exit code. If the reader of any output leaves early, that's 141, with no message.
 - Ctrl-C, SIGTERM or SIGHUP leaves the old output and no other file.
@@ -49,5 +55,5 @@ These limits are accepted:
 - An index that's deliberately forged, with good checksums and seals, can give any answer. It isn't checked for order, so it can also make skipping and scanning disagree.
 - A huge search is slow in very little memory, since a level's time then grows faster than its size. Listing from a billion links took 34 s at 16M and 5 s at 256M.
 - Titles that are deliberately made to share a hash still find their own pages, but a search for one of them reads them all.
-- The file behind a pipe can't be known, so `cat links | ripple index - links` replaces it.
+- A file that something else writes between that last look and the end of the save is still replaced.
 - A kill or a power cut may leave a hidden, unfinished file beside the output.

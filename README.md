@@ -29,6 +29,8 @@ In a chain, each page includes the next. `index - INDEX` reads the links from st
 
 Every line has to end with LF or CR LF, and have no other CR, even in a comment. So a list that's cut within a line is refused, and the old index stays. A list with no links, which is what a failed pipe gives, is refused too. A cut just after a newline can't be seen: the lines before it are indexed as if they were the whole list.
 
+`index` replaces only an empty file or an index, which is a file whose last bytes are "ripple/1", "ripple/2", "ripple/3" or "ripple/4". `--list` replaces only an empty file or a list, which is a file whose first line is either of a list's two headings. Any other ordinary file is refused before any link is read, even if it's reached through a link. So an index that's cut short has to be removed by hand. A list can also go to a pipe, a device or /dev/stdout.
+
 To know pages by their titles, index a second file with a page number, a namespace number and a title on each line, and one tab between each:
 
     $ tmp/main index demo/links.txt tmp/demo.index --titles demo/titles.txt
@@ -69,7 +71,7 @@ A file that's part one index and part another, as an interrupted copy can leave,
 
 `--memory` isn't a hard limit. However small it is, a large search can take about 45 MB for counts and 130 MB for a list, and a large index 85 MB. The program also keeps about 16 bytes for each 256 links that it's sorting on disk, a small record for each few hundred blocks that a level has to read, and the text that it prints. bench/memory.py checks the peak on 80 million links, most of them to templates with one link each, with the program set to use 4 cores and 16. That was 40 to 85 MB at `--memory 16M`, and at most 285 MB at 256M. A list from 20 million titles of the largest size took about 120 MB at 16M, and 220 at 256M.
 
-The exit code is 1 for a bad line, a list with no links or no titles, a conflict or a damaged index, 2 for a bad command line or a title that the index lacks, and 3 if a file can't be read or written, or changes while it's being read.
+The exit code is 1 for a bad line, a list with no links or no titles, a conflict or a damaged index, 2 for a bad command line, a title that the index lacks or a file that won't be replaced, and 3 if a file can't be read or written, or changes while it's being read.
 
 ## How it works
 The index has the links in order of their templates, in blocks of gaps between pages (src/blocks.stet, src/index.stet). Each block's checksum is sealed with a hash of its 256 KB of the file, and those hashes are listed at the end, which ties every block to its own index (src/seals.stet). Each level of a search takes three steps, on all cores:
@@ -141,6 +143,7 @@ These are **tested**:
 - Generated lists of links are cut at every byte, and every short text is compared with a plain model of the rules for lines. A list that's refused leaves the old index.
 - Pairs of generated indexes are mixed at every byte. A scan refuses each mixture, and skipping refuses it or answers for one of the two. So are pairs with titles, which differ in their links, titles or namespaces, or in having any.
 - A command whose input is rewritten before any of its file operations answers for the old file or the new one, or fails.
+- Which files an index or a list may replace is compared with a plain model, on generated files that are reached by name and through links. A command that's refused for that leaves every file as it was.
 - An index or a list is the old file or the new one after a simulated kill, power cut or disk failure.
 
 Checksums are **checked at run time**, on each block, each node of titles and each temporary file as it's read. So a search doesn't notice damage in what it skips, and `--scan-all` checks it all. Checksums and seals have 32 bits, so a damaged block, or one from another index, has about one chance in four billion of passing. They don't stop a deliberate forgery. NOTES.md lists that and the other accepted limits.

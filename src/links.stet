@@ -18,6 +18,14 @@ type Format = blocks(Index) | pairs(PairIndex)
 pub data NotAnIndex { name: Text }
 pub data UnknownTitle { title: List<u8> }
 
+// An index ends with the name of its format.
+pub const magics: List<Text> = [
+  index.titled_magic,
+  index.magic,
+  index.unsealed_magic,
+  pair_index.magic,
+]
+
 pub fn open(path: Path) -> Links {
   opened = Input.new(io.open(path))
   format = opened.if_unchanged(() => read_format(opened.file, opened.size))
@@ -28,14 +36,11 @@ fn read_format(file: io.File, size: Size) -> Format {
   if size < trailer_bytes { fail NotAnIndex { name: file.name } }
   trailer = file.read_exact(size - trailer_bytes, trailer_bytes)
     else fail Damaged { name: file.name }
-  if [index.titled_magic, index.magic, index.unsealed_magic].any(
-    magic => trailer.ends_with(magic)
-  ) {
-    :blocks(index.open(file, size, trailer))
-  } else if trailer.ends_with(pair_index.magic) {
+  if not magics.any(magic => trailer.ends_with(magic)) { fail NotAnIndex { name: file.name } }
+  if trailer.ends_with(pair_index.magic) {
     :pairs(pair_index.open(file, size, trailer))
   } else {
-    fail NotAnIndex { name: file.name }
+    :blocks(index.open(file, size, trailer))
   }
 }
 

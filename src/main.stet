@@ -15,6 +15,7 @@ import ./links { Links, NotAnIndex, UnknownTitle }
 import ./names { Name, TemplateName }
 import ./output { Outbox }
 import ./record_sort
+import ./replacing { Unrelated }
 import ./report
 import ./scratch { Damaged, Scratch }
 import ./search { Query, search }
@@ -145,16 +146,7 @@ fn build_index(from: Path?, to: Path, options: IndexOptions, memory: Size) {
     refuse_overwrite(list.path() else "/dev/stdin", to)
   }
 
-  // The save begins first, so that a path that can't be written fails at once.
-  indexed = output.connect(
-    () => send_index(from, options, memory),
-    () => if output.is_plain_file(to) {
-      output.save(to)
-    } else {
-      io.save_with(to, write => output.receive(write))
-    },
-  )
-
+  indexed = replacing.write(to, :index, () => send_index(from, options, memory))
   io.with_stdout(add => add("indexed {indexed}\n"))
 }
 
@@ -182,7 +174,16 @@ fn search_index(path: Path, template: TemplateName, options: SearchOptions, memo
   // This comes first, so that not even a list's heading is written if it fails.
   query = opened.input.if_unchanged(() => query_for(opened, template, options) catch failure {
     // A file that's part of another index may seem to lack a title, and a scan has to say why.
-    if options.scan_all { opened.check() }
+    // Even then, a list that would be refused is refused before any link is read.
+    if options.scan_all {
+      if options.list is some(file) {
+        refuse_overwrite(path, file.path())
+        replacing.check_path(file.path(), :list)
+      }
+
+      opened.check()
+    }
+
     fail failure
   })
 
@@ -196,23 +197,16 @@ fn search_index(path: Path, template: TemplateName, options: SearchOptions, memo
 
   answer = if options.list is some(file) {
     refuse_overwrite(path, file.path())
-    output.connect(
-      () => {
-        heading = if opened.titles() is none {
-          report.list_heading
-        } else {
-          report.titled_list_heading
-        }
-
-        output.send(copy heading.bytes)
-        search(opened, query, sizes)
-      },
-      () => if output.is_plain_file(file.path()) {
-        output.save(file.path())
+    replacing.write(file.path(), :list, () => {
+      heading = if opened.titles() is none {
+        report.list_heading
       } else {
-        io.save_or_print(file.path(), write => output.receive(write))
-      },
-    )
+        report.titled_list_heading
+      }
+
+      output.send(copy heading.bytes)
+      search(opened, query, sizes)
+    })
   } else {
     search(opened, query, sizes)
   }
@@ -273,6 +267,8 @@ fn run_and_report(options: Ripple) -> u8 {
       }
       Untitled(file) => io.report(2, "ripple: {file.name} has no titles, and so no namespaces")
       Overwrite(file) => io.report(2, "ripple: {file.name} is both the input and the output")
+      Unrelated { name, kind } =>
+        io.report(2, "ripple: won't replace {name}, which is neither empty nor {kind.noun}")
       SharedInput(_) => io.report(2, "ripple: LINKS and --titles can't both be standard input")
       // The signal says what happened.
       Canceled(_) | io.Error { reason: :canceled, .. } => 3

@@ -150,12 +150,15 @@ test "a list doesn't replace the index" with scenarios {
   })
 }
 
+// This begins like a list and ends like an index, so that either may replace it.
+const old_output = "page\tdepth\tvia\nripple/3"
+
 test "whatever fails, a list is the old one or the new one" with scenarios {
   with_tool(() => {
     // With so little memory, the search keeps what it reaches on disk.
     links = List.filled_by(2100, i => "{i + 10} 1\n").join("")
     expect run_command("index - wiki", input: links).exit_code == 0
-    write_file("out", "an old list")
+    write_file("out", old_output)
     check_all_or_nothing("search wiki 1 --list out --memory 16K")
   })
 }
@@ -285,7 +288,7 @@ fn Reading.input(self, links: Str) -> List<u8> {
 // Returns what the command printed, and what it left in "out".
 fn outcome(input: [u8], command: fn() -> CommandResult) -> (CommandResult, List<u8>?) {
   write_file("in", input)
-  write_file("out", "old")
+  write_file("out", old_output)
   result = command()
   (result, read_file_bytes("out"))
 }
@@ -297,7 +300,7 @@ test "if its input is rewritten, a command answers for one version or fails" wit
     versions = [reading.input("2 1\n4 2\n"), reading.input(each(rewritten_wikis))]
     (result, out) = outcome(versions[0], () => run_while_rewriting(reading.arguments, versions[1]))
     if result.exit_code == 3 {
-      expect out == "old".bytes
+      expect out == old_output.bytes
       expect result == refused(3, `"in": it has changed since it was read`)
     } else {
       answers = versions.map(input => outcome(input, () => run_command(reading.arguments)))
@@ -506,13 +509,13 @@ test "a title that the index lacks is refused, with no answer or list" with scen
       ("''", ""),
     )
 
-    write_file("out", "old")
+    write_file("out", old_output)
     if each(false, true) { _ = run_command("index links wiki") }
     for command in ["{argument} -l out", "10 -c 20 -c {argument} -l out"] {
       expect run_command("search wiki {command}") == refused(2, "no page is titled {title}")
     }
 
-    expect read_file("out") == "old"
+    expect read_file("out") == old_output
   })
 }
 
@@ -646,13 +649,13 @@ test "damage to the titles stops a search that needs them, and leaves the old li
   with_titles(() => {
     bytes = read_file_bytes("wiki") else panic("the index was just saved")
     write_file("wiki", bytes.replace("Paris", "Parma"))
-    write_file("out", "old")
+    write_file("out", old_output)
     expect run_command("search wiki 10") == CommandResult { stdout: town_counts }
     for arguments in ["Paris", "10 -c 1984", "10 -l out", "99 -c 20 -l out"] {
       expect run_command("search wiki {arguments}") == refused(1, "wiki is damaged")
     }
 
-    expect read_file("out") == "old"
+    expect read_file("out") == old_output
   })
 }
 
@@ -669,7 +672,7 @@ test "if its titles are rewritten, a command answers for one version or fails" w
 
     (result, out) = outcome(versions[0], () => run_while_rewriting(command, versions[1], 120))
     if result.exit_code == 3 {
-      expect out == "old".bytes
+      expect out == old_output.bytes
       expect result == refused(3, `"in": it has changed since it was read`)
     } else {
       expect versions.map(input => outcome(input, () => run_command(command))).has((result, out))

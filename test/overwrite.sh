@@ -1,5 +1,6 @@
 #!/bin/sh
-# An output never replaces the file that the command is reading, however either is reached.
+# An output never replaces the file that the command is reading, or a file of another kind, however
+# either is reached.
 set -eu
 
 printf '# a wiki\n2 1\n' > links
@@ -23,13 +24,28 @@ check() {
     fi
   done
 
-  # Another file is replaced, even if it has the same bytes.
+  # A copy isn't the input. It's refused too, but for what it holds.
   cp "$1" in
   cp "$1" other
-  out=other
-  eval "$2" > /dev/null
+  ln -sf other to-other
+  for out in other to-other; do
+    code=0
+    eval "$2" > printed 2> err || code=$?
+    [ "$code" = 2 ]
+    [ ! -s printed ]
+    grep -q "^ripple: won't replace $out, " err
+    cmp "$1" other
+  done
+
+  # An empty file is replaced, and so is what the command itself wrote.
+  for out in other to-other; do
+    : > other
+    eval "$2" > /dev/null
+    [ -s other ]
+    eval "$2" > /dev/null
+  done
+
   cmp "$1" in
-  ! cmp -s "$1" other
 }
 
 check links '"$PROGRAM" index in $out'
