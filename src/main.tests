@@ -1039,3 +1039,28 @@ test "a file that can't be read isn't replaced" with scenarios {
     expect all_files().get("out") == slip_links.bytes
   })
 }
+
+test "a second --titles, --list or --memory is refused, in either spelling" with scenarios {
+  with_slips(() => {
+    write_file("more", "30\t10\tTemplate:Infobox_capital\n")
+    (arguments, option) = each(
+      ("index links wiki --titles more --titles titles", "--titles"),
+      ("index links more --titles more --titles=titles", "--titles"),
+      ("index links wiki --titles titles --titles titles", "--titles"),
+      ("search wiki 10 --list x --list y", "--list"),
+      ("search wiki 10 -l x --list y", "--list"),
+      ("search wiki 10 -l x -ly", "--list"),
+      ("search wiki 10 --memory 1M -m 2M", "--memory"),
+      ("-m 1M index links wiki --memory 1M", "--memory"),
+    )
+
+    check_slip(arguments, "{option} was given twice (see --help)")
+  })
+}
+
+test "a flag can be repeated, since nothing is lost" with scenarios {
+  with_slips(() => {
+    expect run_command("search wiki 10 --stats --scan-all --stats --scan-all")
+      == run_command("search wiki 10 --stats --scan-all")
+  })
+}
