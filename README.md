@@ -65,6 +65,8 @@ Any name in a chain can be given back to `search`. So a chain puts a colon befor
 | `--stats` | Says on standard error how many link blocks were read, out of what a scan reads |
 | `--memory SIZE` | Sets about how much either command sorts in, which is 256M by default. It uses less if more wouldn't be faster |
 
+A second `--titles`, `--list` or `--memory` is refused.
+
 What doesn't fit goes to `$TMPDIR`, or /tmp, so point that at a real disk, with room for about 9 bytes a link to index, and up to about 30 for a search that reaches most of them. An index takes 2 or 3 bytes a link when most templates have dozens of links, and up to 16 when each has one. A title takes its own bytes and 24 more in the index, and twice its bytes and 25 more in `$TMPDIR`.
 
 A file that's part one index and part another, as an interrupted copy can leave, is refused by `--scan-all`. A search that skips blocks either refuses it or gives exactly the answer of one of the two. An index from an earlier version, whose last bytes are "ripple/1" or "ripple/2", still works but lacks this protection, so index its links again. A "ripple/1" is also several times slower to search. Earlier versions can't read an index that has titles.

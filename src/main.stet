@@ -281,7 +281,7 @@ fn run_and_report(options: Ripple) -> u8 {
 }
 
 fn main() -> u8 {
-  options = cli.read<Ripple>("ripple") catch e { return cli.report(e) }
+  options = cli.read<Ripple>("ripple", reject_repeats: true) catch e { return cli.report(e) }
 
   // A signal cancels the work, so that a save can remove its unfinished file, which may be huge.
   (exit_code, received) =
