@@ -1064,3 +1064,30 @@ test "a flag can be repeated, since nothing is lost" with scenarios {
       == run_command("search wiki 10 --stats --scan-all")
   })
 }
+
+const no_pages = "depth\tpages\ntotal\t0\n"
+
+// Takes the page and what's said of its title.
+fn unused(page: Str) -> Text { "ripple: no other page includes page {page}\n" }
+
+test "a search for the wrong page says which page it searched" with scenarios {
+  with_slips(() => {
+    (arguments, page) = each(
+      ("11", "11, which has no title"),
+      ("404", "404, which has no title"),
+      ("Paris", "101, which is titled Paris"),
+      ("60 --namespace 0 --scan-all", "60, which has no title"),
+    )
+
+    expect run_command("search wiki {arguments}")
+      == CommandResult { stdout: no_pages, stderr: unused(page) }
+
+    write_file("old", "page\tdepth\tvia\n20\t1\t10\n")
+    expect run_command("search wiki Paris --chain France --list old") == CommandResult {
+      stdout: "{no_pages}France isn't affected\n",
+      stderr: unused("101, which is titled Paris"),
+    }
+
+    expect read_file("old") == titled_heading
+  })
+}
