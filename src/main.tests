@@ -1091,3 +1091,57 @@ test "a search for the wrong page says which page it searched" with scenarios {
     expect read_file("old") == titled_heading
   })
 }
+
+// By page. A chain would put a colon before the first three, and a log would quote or escape
+// others.
+const awkward_titles: List<Text> = [
+  "Oak",
+  "1984",
+  "-ism",
+  "Template:Oak",
+  "\"A_b\" \\",
+  "é\u{200f}\u{85}\u{10fe80}",
+]
+
+type SomeLinks = List<(samples.Few, samples.Few)> where 1 <= it.size <= 12
+
+test "a search names its page just when it affects no others, whatever its options" (
+  drawn: SomeLinks,
+  has_titles: Bool,
+) with scenarios {
+  with_tool(() => {
+    wiki = drawn.map(((a, b)) => model.Link { page: samples.page(a), template: samples.page(b) })
+    entries = List.filled_by(if has_titles { awkward_titles.size } else { 0 }, page => Titled {
+      page: u32(page),
+      namespace: u16(page % 2),
+      title: awkward_titles[page],
+    })
+
+    write_file("links", wiki.map(link => "{link.page} {link.template}\n").join(""))
+    input = entries.map(own => "{own.page}\t{own.namespace}\t{own.title}\n").join("")
+    expect run_command(
+      "index links wiki {if has_titles { "--titles -" } else { "" }}",
+      input,
+    ).exit_code == 0
+
+    var options: List<Text> = ["", "--scan-all -c 1 -l out"]
+    if has_titles { options.push("--namespace 7") }
+    for number in 0..12 {
+      page = samples.page(number)
+      for option in options {
+        result = run_command("search wiki {page} {option}")
+        expect result.exit_code == 0 and result.stderr == model.warning(wiki, entries, page)
+      }
+    }
+  })
+}
+
+test "if the title to name is damaged, there's no answer, and the old list stays" with scenarios {
+  with_slips(() => {
+    bytes = read_file_bytes("wiki") else panic("the index was just saved")
+    write_file("wiki", bytes.replace("Paris", "Parma"))
+    write_file("out", old_output)
+    expect run_command("search wiki 101 {each("", "-l out")}") == refused(1, "wiki is damaged")
+    expect read_file("out") == old_output
+  })
+}

@@ -74,3 +74,14 @@ pub fn list_may_replace(contents: Str) -> Bool {
   (first_line, some(_)) = contents.cut('\n') else return contents == ""
   first_line == "page\tdepth\tvia" or first_line == "page\tdepth\tvia\ttitle\tvia_title"
 }
+
+// What a search prints on standard error.
+pub fn warning(links: [Link], entries: [Titled], template: u32) -> Text {
+  if links.any(link => link.template == template and link.page != template) { return "" }
+  which = match title_of(template, entries) {
+    some(title) => "is titled {title.replace("_", " ")}"
+    none => "has no title"
+  }
+
+  "ripple: no other page includes page {template}, which {which}\n"
+}
