@@ -15,10 +15,11 @@
 9. No page is shown under another's title, and any name in a chain, given back to `search` as TEMPLATE or to `--chain`, finds that same page.
 10. Titles never change whether a page is affected, its depth or its chain.
 11. A namespace's counts and list are exactly its pages among the full list.
-12. A title that the index lacks is refused, unless it's TEMPLATE and is short for one that the index has. No answer or list is then written. A typing slip never looks like an unused template.
+12. A title that the index lacks is refused, unless it's TEMPLATE and is short for one that the index has. No answer or list is then written.
 13. A short name gives exactly the counts, list and chains that the number of its page gives.
 14. An index replaces only an index or an empty file, and a list only a list or an empty file.
 15. A refused command leaves every file as it was.
+16. A search that affects no pages says which page it searched.
 
 ## Other rules
 - Where a page includes several pages that are one step nearer to the template, its chain goes through the lowest of those, and so on at each step.
@@ -38,6 +39,7 @@
 - An argument of only digits that's too large for a page is refused, and isn't taken for a title. An index without titles lacks every title, including `+44`.
 - `--scan-all` also checks all the titles, once. It reports damage in preference to a title that the index lacks, or its having none. `--stats` counts only link blocks.
 - A template that no link names affects no pages, which isn't an error. Nor is asking for the chain of a page that isn't affected.
+- The line "no other page includes…" comes after the answer, and before that of `--stats`. It has the title's own bytes. If that title is damaged, the search fails with no answer or list.
 - The chain of the template itself is printed as "10 is the template".
 - `--memory` is at least 1K, and its units are powers of 1,024. Cores beyond four are used only if it has 32M for each, or 8M in a search with no list.
 - An index is the same file at any `--memory`. Its format is "ripple/4" if it has titles, and otherwise "ripple/3". One in an earlier format, "ripple/1" or "ripple/2", is still searched but is never written.

@@ -54,6 +54,15 @@ TEMPLATE and `--chain` take a number or a title. Only digits make a number, and 
 
 TEMPLATE can also be a short name, as in wiki text: `Flag` is the page titled `Template:Flag` if there is one, and otherwise the page titled `Flag`. A name isn't short if it's all digits, or begins with a colon or `Template:`. So `Template:404` has to be typed in full, and `:Paris` is the article even if there's a `Template:Paris`. The prefix is always the English `Template:`, so a wiki that uses another needs full titles. `--chain` takes no short names, and answers show the prefix.
 
+A slip can find a page that nothing includes, which would look like an unused template. So a search that affects no pages also says which page it searched, on standard error, and still exits with 0:
+
+```
+ripple: no other page includes page 101, which is titled Paris
+ripple: no other page includes page 11, which has no title
+```
+
+There's no such line if pages are affected and `--namespace` leaves them all out. A slip that lands on another used template can't be seen.
+
 Any name in a chain can be given back to `search`. So a chain puts a colon before a title that's all digits, begins with `-` or is the short name of another page in the index, and shows a page with no title by its number. A list adds no colon, and leaves such a page's title empty.
 
 | Option | What it does |
@@ -145,6 +154,7 @@ These are **tested**:
 - Generated lists of links are cut at every byte, and every short text is compared with a plain model of the rules for lines. A list that's refused leaves the old index.
 - Pairs of generated indexes are mixed at every byte. A scan refuses each mixture, and skipping refuses it or answers for one of the two. So are pairs with titles, which differ in their links, titles or namespaces, or in having any.
 - A command whose input is rewritten before any of its file operations answers for the old file or the new one, or fails.
+- On generated wikis, a search names its page on standard error just when the model finds that no other page includes it.
 - Which files an index or a list may replace is compared with a plain model, on generated files that are reached by name and through links. A command that's refused for that leaves every file as it was.
 - An index or a list is the old file or the new one after a simulated kill, power cut or disk failure.
 

@@ -218,6 +218,11 @@ fn search_index(path: Path, template: TemplateName, options: SearchOptions, memo
   }
 
   io.with_stdout(add => add(text))
+  if answer.affects_no_pages() {
+    // A log would escape some titles. If this fails, there's nowhere left to say so.
+    _ = Stderr.write(report.unused_line(query.template, answer.template_title))
+  }
+
   if options.stats {
     full_scan = (answer.counts.size + 1) * opened.block_count()
     io.print_error("link blocks read: {answer.link_blocks_read} of {full_scan}")

@@ -88,7 +88,8 @@ test "a search counts pages by depth" with scenarios {
   with_index(() => {
     expect run_command("search wiki 1") == CommandResult { stdout: small_wiki_counts }
     expect run_command("search wiki 1 --scan-all") == CommandResult { stdout: small_wiki_counts }
-    expect run_command("search wiki 77") == CommandResult { stdout: "depth\tpages\ntotal\t0\n" }
+    expect run_command("search wiki 77")
+      == CommandResult { stdout: no_pages, stderr: unused("77, which has no title") }
     expect run_command("search wiki {each("-1", "4294967296", "Infobox")}").exit_code == 2
   })
 }
@@ -193,7 +194,8 @@ test "an empty index from an earlier version opens, but an empty file isn't an i
     write_file("empty", "")
     expect run_command("search empty 1") == refused(1, "empty isn't an index, or is cut short")
     write_file("wiki", empty_index)
-    expect run_command("search wiki 1") == CommandResult { stdout: "depth\tpages\ntotal\t0\n" }
+    expect run_command("search wiki 1")
+      == CommandResult { stdout: no_pages, stderr: unused("1, which has no title") }
   })
 }
 

@@ -14,6 +14,12 @@ pub fn counts_by_depth(counts: [Size]) -> Text {
   text
 }
 
+// Says which page a search was for, since a slip would otherwise look like an unused template.
+pub fn unused_line(page: Page, title: [u8]?) -> List<u8> {
+  which = if title is some(own) { concat(["is titled ", own]) } else { copy "has no title".bytes }
+  concat(["ripple: no other page includes page {page}, which ", which, "\n"])
+}
+
 pub const list_heading = "page\tdepth\tvia\n"
 pub const titled_list_heading = "page\tdepth\tvia\ttitle\tvia_title\n"
 

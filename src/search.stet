@@ -38,10 +38,14 @@ fn Query.layout(self) -> Layout {
 pub data Answer {
   counts: List<Size> = [],  // At depth 1, then at depth 2, and so on.
   chains: List<List<Page>?> = [],
-  titles: Records = Records.new(),  // Of the pages in the chains, and any that had no chain.
-  shadowed: Set<Page> = Set(),      // Those whose titles are also the short names of other pages.
+  titles: Records = Records.new(),   // Of the pages in the chains, and any that had no chain.
+  shadowed: Set<Page> = Set(),       // Those whose titles are also the short names of other pages.
+  template_title: List<u8>? = none,  // It's looked up only if no page is affected.
   link_blocks_read: Size = 0,
 }
+
+// A depth has a count even if the query's namespaces leave out all its pages.
+pub fn Answer.affects_no_pages(self) -> Bool { @counts.is_empty() }
 
 pub fn search(links: Links, query: Query, sizes: Sizes) -> Answer {
   links.input.if_unchanged(() => {
@@ -91,6 +95,9 @@ fn search_levels(links: Links, query: Query, sizes: Sizes) -> Answer {
   if links.titles() is some(titles) {
     answer.titles = titles.of((asked + answer.chains.flat_map(chain => chain else [])).sorted())
     answer.shadowed = titles.shadowed(answer.titles)
+    if answer.affects_no_pages() {
+      answer.template_title = titles.of([query.template]).get(query.template)
+    }
   }
 
   answer
