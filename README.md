@@ -29,7 +29,7 @@ In a chain, each page includes the next. `index - INDEX` reads the links from st
 
 Every line has to end with LF or CR LF, and have no other CR, even in a comment. So a list that's cut within a line is refused, and the old index stays. A list with no links, which is what a failed pipe gives, is refused too. A cut just after a newline can't be seen: the lines before it are indexed as if they were the whole list.
 
-`index` replaces only an empty file or an index, which is a file whose last bytes are "ripple/1", "ripple/2", "ripple/3" or "ripple/4". `--list` replaces only an empty file or a list, which is a file whose first line is either of a list's two headings. Any other ordinary file is refused before any link is read, even if it's reached through a link. So an index that's cut short has to be removed by hand. A list can also go to a pipe, a device or /dev/stdout.
+`index` replaces only an empty file or an index, which is a file whose last bytes are "ripple/1", "ripple/2", "ripple/3" or "ripple/4". `--list` replaces only an empty file or a list, which is a file whose first line is either of a list's two headings. Any other ordinary file is refused before any link is read, even if it's reached through a link. So an index that's cut short has to be removed by hand. A file that standard output is also going to is refused too, as in `--list out > out`. To have the list and the counts in one file, use `--list /dev/stdout > out`. A list can also go to a pipe or a device.
 
 To know pages by their titles, index a second file with a page number, a namespace number and a title on each line, and one tab between each:
 
@@ -155,7 +155,7 @@ These are **tested**:
 - Pairs of generated indexes are mixed at every byte. A scan refuses each mixture, and skipping refuses it or answers for one of the two. So are pairs with titles, which differ in their links, titles or namespaces, or in having any.
 - A command whose input is rewritten before any of its file operations answers for the old file or the new one, or fails.
 - On generated wikis, a search names its page on standard error just when the model finds that no other page includes it.
-- Which files an index or a list may replace is compared with a plain model, on generated files that are reached by name and through links. A command that's refused for that leaves every file as it was.
+- Which files an index or a list may replace is compared with a plain model, on generated files that are reached by name and through links. A command that's refused for that leaves every file as it was. The built program refuses the file that its standard output is going to, under any of five names (test/redirected.sh).
 - An index or a list is the old file or the new one after a simulated kill, power cut or disk failure.
 
 Checksums are **checked at run time**, on each block, each node of titles and each temporary file as it's read. So a search doesn't notice damage in what it skips, and `--scan-all` checks it all. Checksums and seals have 32 bits, so a damaged block, or one from another index, has about one chance in four billion of passing. They don't stop a deliberate forgery. NOTES.md lists that and the other accepted limits.

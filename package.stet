@@ -2,5 +2,5 @@ stet 55 sha384:26ddffcae810c9e652173bd82c143449b901fbec22662ef3d37be99e9c436ea6b
 
 // All that this program may access. $2 is the index in `index LINKS INDEX`.
 limits src/main.stet
-  may read args, /dev/stdin
+  may read args, /dev/stdin, /dev/stdout
   may edit $2, $--list, $TMPDIR, /tmp

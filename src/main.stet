@@ -15,7 +15,7 @@ import ./links { Links, NotAnIndex, UnknownTitle }
 import ./names { Name, TemplateName }
 import ./output { Outbox }
 import ./record_sort
-import ./replacing { Unrelated }
+import ./replacing { PrintedTo, Unrelated }
 import ./report
 import ./scratch { Damaged, Scratch }
 import ./search { Query, search }
@@ -274,6 +274,8 @@ fn run_and_report(options: Ripple) -> u8 {
       Overwrite(file) => io.report(2, "ripple: {file.name} is both the input and the output")
       Unrelated { name, kind } =>
         io.report(2, "ripple: won't replace {name}, which is neither empty nor {kind.noun}")
+      PrintedTo { name } =>
+        io.report(2, "ripple: won't replace {name}, which standard output is going to")
       SharedInput(_) => io.report(2, "ripple: LINKS and --titles can't both be standard input")
       // The signal says what happened.
       Canceled(_) | io.Error { reason: :canceled, .. } => 3

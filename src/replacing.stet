@@ -1,4 +1,4 @@
-// Writes a command's output, unless that would destroy a file of another kind.
+// Writes a command's output, unless that would destroy a file of another kind, or what it prints.
 import io
 import ./jobs { Canceled }
 import ./links
@@ -13,12 +13,15 @@ pub table Kind | noun: LogLine {
 // The file is neither empty nor of the output's kind.
 pub data Unrelated { name: Text, kind: Kind }
 
+// Standard output is going to the file, so all that's printed would be lost with it.
+pub data PrintedTo { name: Text }
+
 // Saves all that `produce` sends. The save begins first, so that a path that can't be written fails
 // at once.
 pub inline fn write<T: Owned, E>(
   path: Path,
   kind: Kind,
-  produce: fn() -> T fails E | io.Error | Canceled | Unrelated,
+  produce: fn() -> T fails E | io.Error | Canceled | Unrelated | PrintedTo,
 ) -> T {
   check_path(path, kind)
   output.connect(
@@ -45,6 +48,7 @@ pub fn check_path(path: Path, kind: Kind) {
   if names_a_stream(path) { return }
   found = io.stat(path) else return
   if found.kind is not :file { return }
+  if io.is_same_file(path, "/dev/stdout") { fail PrintedTo { name: "{path}" } }
   if found.size > 0 and not kind.is_in(io.open(path)) { fail Unrelated { name: "{path}", kind } }
 }
 
