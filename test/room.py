@@ -1,5 +1,9 @@
 #!/usr/bin/env python3
-"""Indexing titles takes no more room in $TMPDIR than README.md says."""
+"""Indexing titles takes no more room in $TMPDIR than README.md says.
+
+The room is greatest when the runs are too many to merge at once. In little memory that's more than
+256 runs, each from 1 MB of text or 32,768 titles, so most of these cases have about twice as many.
+"""
 import os
 import pathlib
 import re
@@ -7,7 +11,8 @@ import subprocess
 import time
 
 project = pathlib.Path(__file__).parent.parent
-stated = re.search(r"(\w+)( times)? its bytes and (\d+) more in `\$TMPDIR`", (project / "README.md").read_text())
+readme = (project / "README.md").read_text(encoding="utf-8")
+stated = re.search(r"(\w+)( times)? its bytes and (\d+) more in `\$TMPDIR`", readme)
 times, more = {"twice": 2, "three": 3, "four": 4}[stated[1]], int(stated[3])
 
 os.mkdir("scratch")
@@ -24,21 +29,37 @@ def room_in_use(pid):
         return 0
 
 
-def check(count, title_bytes, memory):
+def peak_room(memory, source):
+    cat = subprocess.Popen(["cat", "titles"], stdout=subprocess.PIPE) if source == "pipe" else None
+    arguments = ["index", project / "demo/links.txt", "/dev/null", "--memory", memory]
+    arguments += ["--titles", "-" if cat else "titles"]
+    ripple = subprocess.Popen([os.environ["PROGRAM"], *arguments], stdin=cat and cat.stdout)
+    peak = 0
+    while ripple.poll() is None:
+        peak = max(peak, room_in_use(ripple.pid))
+        time.sleep(0.01)
+
+    assert ripple.returncode == 0
+    return peak
+
+
+def check(count, title_bytes, *settings):
     lines = rf'BEGIN {{ for (i = 0; i < {count}; i++) printf "%d\t0\t%0{title_bytes}x\n", i, i }}'
     with open("titles", "w") as file:
         subprocess.run(["awk", lines], stdout=file, check=True)
 
-    arguments = ["index", project / "demo/links.txt", "/dev/null", "--titles", "titles", "-m", memory]
-    peak = 0
-    with subprocess.Popen([os.environ["PROGRAM"], *arguments]) as ripple:
-        while ripple.poll() is None:
-            peak = max(peak, room_in_use(ripple.pid))
-            time.sleep(0.01)
-
     allowed = count * (times * title_bytes + more)
-    print(f"{title_bytes} bytes each at {memory}: took {peak // 10**6} MB of {allowed // 10**6}")
-    assert ripple.returncode == 0 and count * title_bytes < peak <= allowed
+    for memory, source in settings:
+        peak = peak_room(memory, source)
+        case = f"{title_bytes} bytes each from a {source} at {memory}"
+        print(f"{case}: took {peak // 10**6} MB of {allowed // 10**6}")
+        assert peak > count * title_bytes  # So the files were found.
+        if peak > allowed:
+            too_large.append(case)
 
 
-check(20_000_000, 23, "32M")
+too_large = []
+check(20_000_000, 23, ("32M", "file"))
+check(12_000_000, 6, ("1K", "pipe"))
+check(1_730_000, 300, ("1K", "file"), ("1K", "pipe"), ("256M", "pipe"))
+assert not too_large, too_large
