@@ -76,7 +76,9 @@ Any name in a chain can be given back to `search`. So a chain puts a colon befor
 
 A second `--titles`, `--list` or `--memory` is refused.
 
-What doesn't fit goes to `$TMPDIR`, or /tmp, so point that at a real disk, with room for about 9 bytes a link to index, and up to about 30 for a search that reaches most of them. An index takes 2 or 3 bytes a link when most templates have dozens of links, and up to 16 when each has one. A title takes its own bytes and 24 more in the index, and twice its bytes and 25 more in `$TMPDIR`.
+What doesn't fit goes to `$TMPDIR`, or /tmp, so point that at a real disk, with room for 18 bytes a link to index, and up to about 30 for a search that reaches most of them. For each title, including any that's repeated, allow four times its bytes and 50 more in `$TMPDIR`. That's 2,840 MB for 20 million titles of 23 bytes, at any `--memory`, from a file or a pipe. Indexing usually takes about half of that room. It takes more when there's too much to merge at once, and the most that's been measured is 12 bytes a link, and 71% of the room for titles.
+
+An index takes 2 or 3 bytes a link when most templates have dozens of links, and up to 16 when each has one. A title takes its own bytes and 24 more in the index.
 
 A file that's part one index and part another, as an interrupted copy can leave, is refused by `--scan-all`. A search that skips blocks either refuses it or gives exactly the answer of one of the two. An index from an earlier version, whose last bytes are "ripple/1" or "ripple/2", still works but lacks this protection, so index its links again. A "ripple/1" is also several times slower to search. Earlier versions can't read an index that has titles.
 
@@ -151,6 +153,7 @@ These are **tested**:
 - Searches with titles and namespaces are compared with the model, and with the same search without titles. Generated entries give the same bytes in any order, and a conflict just when a plain check finds one. Odd and generated titles are printed in a chain and given back to `search`.
 - Among generated titles that are often short for each other, each TEMPLATE gives the counts, list and chains of the page that the model finds, or is refused. Each name in a chain finds its own page again.
 - The built program indexes and lists 300 MB of titles in at most 120 MB, at `--memory 16M`, and a small search by title or short name reads under 1 MB (test/titles.py). Titles are also indexed and listed under a cap on the heap.
+- The built program indexes short and long titles, from files and pipes, within the room that this page gives for them (test/room.py). The room for links is measured by hand.
 - Generated lists of links are cut at every byte, and every short text is compared with a plain model of the rules for lines. A list that's refused leaves the old index.
 - Pairs of generated indexes are mixed at every byte. A scan refuses each mixture, and skipping refuses it or answers for one of the two. So are pairs with titles, which differ in their links, titles or namespaces, or in having any.
 - A command whose input is rewritten before any of its file operations answers for the old file or the new one, or fails.
