@@ -1,7 +1,7 @@
 # Notes
 
 ## Open questions about the spec
-- May a chain print `:Paris` when the index has both `Paris` and `Template:Paris`? The ticket for short names makes TEMPLATE `Paris` the template, so a chain that printed the article as `Paris` would break rule 9. For now it gets a colon, as in wiki text, which keeps both the rule and the ticket. Letting the full title win would leave chains as they were, but a search for the template would then answer for the article, and the template would look unused.
+- Should a file that standard error is going to be refused too? The ticket names only standard output, so `--list out 2> out` still replaces out, and the line that says which page was searched is lost with it.
 
 ## Rules that must always hold
 1. Every page that includes the template, directly or through others, is listed, and no other page is.
@@ -32,10 +32,10 @@
 - A list of only comments and blank lines has no links. A bad line is reported in preference to that. An empty index that an earlier version wrote still opens.
 - A link that's repeated counts once, and a page may include itself.
 - Lines of titles end as those of links do, and have the same limit of 4 MiB. A line of only blanks isn't empty, so it's bad. Their numbers are digits alone, and may have leading zeros. Spaces at either end of a title are part of it.
-- The titles aren't opened until the links have been accepted. `--titles -` reads them from standard input, and is refused with exit code 2 if LINKS is `-` too.
+- The titles aren't opened if the links are refused. `--titles -` reads them from standard input, and is refused with exit code 2 if LINKS is `-` too.
 - Of several conflicts, the same one is reported at any `--memory`.
 - TEMPLATE is a short name unless it's all digits, or begins with a colon or `Template:`. It means the page titled `Template:` and then that name, in any namespace, or else the page with just that title. An empty TEMPLATE is a short name too. `--chain` takes no short names.
-- A chain puts a colon before a title that's also the short name of a page in the index, whether or not that page is affected. A list doesn't.
+- A chain puts a colon before a title that's also the short name of a page in the index, as in `:Paris` when there's a `Template:Paris`, whether or not that page is affected. A list doesn't.
 - An argument of only digits that's too large for a page is refused, and isn't taken for a title. An index without titles lacks every title, including `+44`.
 - `--scan-all` also checks all the titles, once. It reports damage in preference to a title that the index lacks, or its having none. `--stats` counts only link blocks.
 - A template that no link names affects no pages, which isn't an error. Nor is asking for the chain of a page that isn't affected.

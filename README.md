@@ -48,7 +48,7 @@ To know pages by their titles, index a second file with a page number, a namespa
     102	2	20	Singapore	Template:Infobox country
     101	3	30	Paris	Template:Infobox capital
 
-That file may be a pipe, and its lines can be in any order. Empty lines and those that begin with `#` are ignored, and a repeated entry counts once. A namespace is 0 to 65535. A title is 1 to 300 bytes of UTF-8, with no ASCII control character and no colon at its start. An underscore is the same as a space, and is printed as one, but otherwise titles match exactly. A bad line, a file with no entries, a page with two different entries and a title on two pages are each refused, and the old index stays.
+That file may be a pipe, and its lines can be in any order. The links are read to their end before the titles are opened, so one exporter that fills two named pipes has to write the links first. Empty lines and those that begin with `#` are ignored, and a repeated entry counts once. A namespace is 0 to 65535. A title is 1 to 300 bytes of UTF-8, with no ASCII control character and no colon at its start. An underscore is the same as a space, and is printed as one, but otherwise titles match exactly. A bad line, a file with no entries, a page with two different entries and a title on two pages are each refused, and the old index stays.
 
 TEMPLATE and `--chain` take a number or a title. Only digits make a number, and one leading colon is dropped from a title, so `1984` is a page number and `:1984` is the novel. A title that the index lacks is refused, with no answer or list.
 
@@ -63,7 +63,7 @@ ripple: no other page includes page 11, which has no title
 
 There's no such line if pages are affected and `--namespace` leaves them all out. A slip that lands on another used template can't be seen.
 
-Any name in a chain can be given back to `search`. So a chain puts a colon before a title that's all digits, begins with `-` or is the short name of another page in the index, and shows a page with no title by its number. A list adds no colon, and leaves such a page's title empty.
+Any name in a chain can be given back to `search`. So a chain puts a colon before a title that's all digits, begins with `-` or is the short name of another page in the index, and shows a page with no title by its number. A list adds no colon, and leaves such a page's title empty. A list has no quoting, so a CSV reader must turn that off, as `quoting=csv.QUOTE_NONE` does in Python.
 
 | Option | What it does |
 |-|-|
