@@ -122,7 +122,7 @@ With 20 million titles in 686 MB, from bench/titles.py, the index grows from 436
 A list is slower if most pages have different vias, since each via's title can then take a read of its own. Listing a random tree of 20 million pages took 12 s. A chain is slower if its titles are other pages' short names, since each then takes a lookup. A chain of a million such titles took 7 s, and 2.3 s with ordinary ones.
 
 ## What's proved, and what's tested
-The steps of indexing and searching are **proved** one at a time, on data that's in memory. The code that joins them, and moves their data through files and between cores, is only tested. So the rules in NOTES.md are tested as wholes, and none is proved from end to end. The proofs don't rule out a panic.
+The steps of indexing and searching are **proved** one at a time, on data that's in memory. The code that joins them, and moves their data through files and between cores, is only tested, apart from the last row below. So the rules in NOTES.md are tested as wholes, and none is proved from end to end. The proofs don't rule out a panic.
 
 Below, a *visit* is a page that was reached, together with its *via*, the page that it was reached through. A *job* is one core's piece of a level.
 
@@ -141,6 +141,7 @@ Below, a *visit* is a page that was reached, together with its *via*, the page t
 | Looking up titles and namespaces (records.stet, titles.stet) | Among records that are in memory, a lookup never gives one page another's, and misses none if the records and pages are in order. Of the pages whose namespaces were fetched, `--namespace` keeps exactly those in a wanted one | Storing each title and namespace under its page, and fetching the right ones. So it's only tested that no page is shown under another's title |
 | Names in a chain (names.stet, report.stet) | A page's name parses back to the valid title that was fetched for it, or else to its number, and never begins with `-`. A title that was found to be another page's short name gets a colon | Finding which titles are short names, and a title's page. So it's only tested that a name in a chain finds the same page again |
 | Short names (names.stet) | TEMPLATE is a short name just when it isn't all digits and begins with neither a colon nor `Template:`. It's then short for that prefix and the name, with spaces for underscores | Trying that title before the full one, and so giving the same answer as the page's number |
+| Saving an output (main.stet, replacing.stet) | No save begins until its path has passed the check of what may be replaced. Apart from temporary files, the program writes no file in any other way | That the check refuses the right files, and is made again when the work is done |
 
 For storing links, choosing blocks and subtracting earlier visits, the claims on the whole step are on small functions in src/proofs, which call the real code without its files. `stet prove --list-claims` lists all the claims.
 

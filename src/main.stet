@@ -2,6 +2,7 @@
 // ripple search INDEX TEMPLATE
 import cli
 import cores
+import file_changes
 import io
 import settings
 import sockets
@@ -22,6 +23,24 @@ import ./search { Query, search }
 import ./sorting
 import ./title_indexing { BadTitles, Conflict, Indexed, NoEntries }
 import ./title_list { Namespace }
+
+// No file is saved, by any code, until its path has passed the check of what may be replaced.
+claim before file_changes.save_by_writer(path, _, _) { replacing.check_path(path, _) returned _ }
+claim before io.save_with(path, _, _) { replacing.check_path(path, _) returned _ }
+
+claim before io.save_or_print(out, _) {
+  if out is some(path) { replacing.check_path(path, _) returned _ }
+}
+
+claim never uses files except [
+  files.read,
+  file_changes.save_by_writer,
+  file_changes.Writer.add,
+  file_changes.Writer.sync,
+  io.save_with,
+  io.save_or_print,
+  scratch.Shelf.write,
+]
 
 // Finds every page that a change to a template affects.
 data Ripple {
