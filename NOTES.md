@@ -1,7 +1,7 @@
 # Notes
 
 ## Open questions about the spec
-- Should a file that standard error is going to be refused too? The ticket names only standard output, so `--list out 2> out` still replaces out, and the line that says which page was searched is lost with it.
+There are none.
 
 ## Rules that must always hold
 1. Every page that includes the template, directly or through others, is listed, and no other page is.
@@ -59,3 +59,6 @@ These limits are accepted:
 - Titles that are deliberately made to share a hash still find their own pages, but a search for one of them reads them all.
 - A file that something else writes between that last look and the end of the save is still replaced.
 - A kill or a power cut may leave a hidden, unfinished file beside the output.
+- A file that standard error is going to isn't protected. So `--list out 2> out` replaces out, and the line that says which page was searched is lost with it.
+- A signal takes 10 s to end a search whose `--list /dev/stdout` goes to a stalled reader, and the runtime then prints two lines of its own.
+- `--namespace` is slow on a search that's both wide and deep. Counting 20 million pages in 1,000 levels took 9 s with it, and 0.2 s without.
