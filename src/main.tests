@@ -13,17 +13,100 @@ import ./pairs { pair }
 import ./samples
 import ./titles { hash_of }
 
-// Pages 2 and 3 include template 1, and 4 includes them both. 1 includes 4 in turn.
-const small_wiki = "4 3\n2 1\n3 1\n4 2\n1 4\n5 4\n2 1\n9 8\n"
+// What `index` is given, and what it then says that it has indexed.
+data Wiki { links: Text, titles: Text = "", indexed: Text }
 
-fn with_tool(scene: fn()) {
-  scenarios.run(main, autostart: false, files: [("links", small_wiki)], scene)
+// Pages 2 and 3 include template 1, and 4 includes them both. 1 includes 4 in turn.
+const small = Wiki { links: "4 3\n2 1\n3 1\n4 2\n1 4\n5 4\n2 1\n9 8\n", indexed: "7 links" }
+const small_counts = "depth\tpages\n1\t2\n2\t1\n3\t1\ntotal\t4\n"
+
+// Some of its titles look like numbers or options, and some of its pages have none.
+const town = Wiki {
+  links: "20 10\n21 10\n40 10\n30 21\n30 20\n100 20\n102 40\n104 20\n101 30\n1984 30\n10 30\n103 99\n",
+  titles: """
+    # page, namespace, title
+    1984\t0\tParis
+    10\t10\tTemplate:Infobox\r
+    20\t10\tTemplate:Town_box
+    21\t10\tTemplate:City box
+
+    30\t10\tTemplate:Capital
+    100\t0\tZürich
+    101\t0\t1984
+    102\t2\tUser:Sandbox/C#_notes
+    103\t0\t-ism
+    500\t0\t+44
+    20\t10\tTemplate:Town box
+
+    """,
+  indexed: "12 links and 10 titles",
 }
 
-// Runs a test's commands with the small wiki's index in the file "wiki".
-fn with_index(scene: fn()) {
+const town_counts = "depth\tpages\n1\t3\n2\t4\n3\t2\ntotal\t9\n"
+
+// Its templates have short names. There's a page 404, and a Template:404.
+const flags = Wiki {
+  links: "10 5\n20 10\n21 10\n30 21\n100 20\n101 30\n102 20\n102 21\n103 50\n104 50\n100 404\n",
+  titles: """
+    5\t828\tModule:Flags
+    10\t10\tTemplate:Flag
+    20\t10\tTemplate:Infobox_country
+    21\t10\tTemplate:Infobox city
+    30\t10\tTemplate:Infobox capital
+    50\t10\tTemplate:404
+    100\t0\tFrance
+    101\t0\tParis
+    102\t0\tSingapore
+    103\t0\tOak
+
+    """,
+  indexed: "11 links and 10 titles",
+}
+
+// The articles Paris and Oak have templates of the same names, and nothing includes Oak's.
+const namesakes = Wiki {
+  links: "20 10\n100 20\n101 100\n",
+  titles: """
+    10\t10\tTemplate:Flag
+    20\t10\tTemplate:Paris
+    30\t0\tTemplate:Oak
+    100\t0\tParis
+    101\t0\tFrance
+    102\t0\tOak
+
+    """,
+  indexed: "3 links and 6 titles",
+}
+
+// A wiki to make slips on. Nothing includes Paris, there's no page 404, and 60 includes only
+// itself.
+const slips = Wiki {
+  links: "20 10\n21 10\n30 21\n100 20\n101 30\n100 50\n101 50\n60 60\n",
+  titles: """
+    10\t10\tTemplate:Flag
+    20\t10\tTemplate:Infobox_country
+    21\t10\tTemplate:Infobox_city
+    50\t10\tTemplate:404
+    100\t0\tFrance
+    101\t0\tParis
+
+    """,
+  indexed: "8 links and 6 titles",
+}
+
+// Runs a test's commands on a machine that has only the small wiki's links, in the file "links".
+fn with_tool(scene: fn()) {
+  scenarios.run(main, autostart: false, files: [("links", small.links)], scene)
+}
+
+// Runs them with the wiki in the files "links" and "titles", and its index in the file "wiki".
+fn with_wiki(wiki: Wiki, scene: fn()) {
   with_tool(() => {
-    expect run_command("index links wiki").exit_code == 0
+    write_file("links", wiki.links)
+    write_file("titles", wiki.titles)
+    option = if wiki.titles.is_empty() { "" } else { "--titles titles" }
+    expect run_command("index links wiki {option}")
+      == CommandResult { stdout: "indexed {wiki.indexed}\n" }
     scene()
   })
 }
@@ -35,7 +118,7 @@ fn refused(exit_code: u8, message: Str) -> CommandResult {
 test "an index is the same from a file or standard input, and has each link once" with scenarios {
   with_tool(() => {
     expect run_command("index links a") == CommandResult { stdout: "indexed 7 links\n" }
-    expect run_command("index - b", input: small_wiki)
+    expect run_command("index - b", input: small.links)
       == CommandResult { stdout: "indexed 7 links\n" }
     expect read_file_bytes("a") == read_file_bytes("b")
   })
@@ -55,7 +138,7 @@ test "an index doesn't replace its own links" with scenarios {
   with_tool(() => {
     expect run_command("index links ./links")
       == refused(2, "./links is both the input and the output")
-    expect read_file("links") == small_wiki
+    expect read_file("links") == small.links
   })
 }
 
@@ -77,17 +160,15 @@ test "whatever fails, an index is the old one or the new one" with scenarios {
 test "whatever fails, so is one that's sorted on disk" with scenarios {
   with_tool(() => {
     _ = run_command("index - wiki", input: "2 1\n")
-    write_file("more-links", small_wiki.repeat(40))
+    write_file("more-links", small.links.repeat(40))
     check_all_or_nothing("index more-links wiki --memory 1K")
   })
 }
 
-const small_wiki_counts = "depth\tpages\n1\t2\n2\t1\n3\t1\ntotal\t4\n"
-
 test "a search counts pages by depth" with scenarios {
-  with_index(() => {
-    expect run_command("search wiki 1") == CommandResult { stdout: small_wiki_counts }
-    expect run_command("search wiki 1 --scan-all") == CommandResult { stdout: small_wiki_counts }
+  with_wiki(small, () => {
+    expect run_command("search wiki 1") == CommandResult { stdout: small_counts }
+    expect run_command("search wiki 1 --scan-all") == CommandResult { stdout: small_counts }
     expect run_command("search wiki 77")
       == CommandResult { stdout: no_pages, stderr: unused("77, which has no title") }
     expect run_command("search wiki {each("-1", "4294967296", "Infobox")}").exit_code == 2
@@ -130,24 +211,24 @@ test "two commands at once act as if one ran after the other" (
   first: Concurrent,
   second: Concurrent,
 ) with scenarios {
-  with_index(() => {
+  with_wiki(small, () => {
     write_file("other-links", "7 1\n")
     check_concurrent(first.arguments, second.arguments)
   })
 }
 
 test "--list has each page once, by depth and then by number" with scenarios {
-  with_index(() => {
-    expect run_command("search wiki 1 --list out") == CommandResult { stdout: small_wiki_counts }
+  with_wiki(small, () => {
+    expect run_command("search wiki 1 --list out") == CommandResult { stdout: small_counts }
     expect read_file("out") == "page\tdepth\tvia\n2\t1\t1\n3\t1\t1\n4\t2\t2\n5\t3\t4\n"
   })
 }
 
 test "a list doesn't replace the index" with scenarios {
-  with_index(() => {
+  with_wiki(small, () => {
     expect run_command("search wiki 1 --list wiki")
       == refused(2, "wiki is both the input and the output")
-    expect run_command("search wiki 1") == CommandResult { stdout: small_wiki_counts }
+    expect run_command("search wiki 1") == CommandResult { stdout: small_counts }
   })
 }
 
@@ -177,10 +258,10 @@ test "what doesn't fit in --memory goes to the temporary folder" with scenarios 
 }
 
 test "--chain shows how a page includes the template" with scenarios {
-  with_index(() => {
+  with_wiki(small, () => {
     chains = "5 -> 4 -> 2 -> 1\n3 -> 1\n9 isn't affected\n1 is the template\n"
     expect run_command("search wiki 1 --chain 5 --chain 3 -c 9 -c 1")
-      == CommandResult { stdout: small_wiki_counts + chains }
+      == CommandResult { stdout: small_counts + chains }
   })
 }
 
@@ -200,7 +281,7 @@ test "an empty index from an earlier version opens, but an empty file isn't an i
 }
 
 test "a reader that goes away ends the search with 141" with scenarios {
-  with_index(() => {
+  with_wiki(small, () => {
     process = start_command("search wiki 1")
     process.close_output()
     expect process.wait_for_exit(1m) == 141
@@ -323,7 +404,7 @@ fn check_refused(links: Str, message: Str) {
 const no_newline = "the line doesn't end with a newline, so the list may be cut short"
 
 test "a list that ends within a line is refused" with scenarios {
-  with_index(() => {
+  with_wiki(small, () => {
     check_refused("20 10\n3 12", "line 2: {no_newline}")
     check_refused("20 10\n3", "line 2: {no_newline}")
     check_refused("20 10\n40 20\n# en", "line 3: {no_newline}")
@@ -333,7 +414,7 @@ test "a list that ends within a line is refused" with scenarios {
 const no_links = "the list has no links"
 
 test "a list with no links is refused" with scenarios {
-  with_index(() => {
+  with_wiki(small, () => {
     check_refused("", no_links)
     check_refused("# page template\n\n \t\n", no_links)
   })
@@ -351,7 +432,7 @@ type Lines = List<Line> where it.size <= 4
 
 test "an index is replaced only by a whole list that has a link" (lines: Lines, is_cut: Bool)
     with scenarios {
-  with_index(() => {
+  with_wiki(small, () => {
     text = lines.map(line => line.text).join("")
     if is_cut {
       check_refused("{text}#", "line {lines.size + 1}: {no_newline}")
@@ -366,7 +447,7 @@ test "an index is replaced only by a whole list that has a link" (lines: Lines, 
 }
 
 test "a CR in a comment doesn't hide the links after it" with scenarios {
-  with_index(() => {
+  with_wiki(small, () => {
     lone_cr = "a CR has to be directly before an LF, even in a comment"
     check_refused("20 10 # a\r30 20\n", "line 1: {lone_cr}")
     check_refused("50 10\n20 10 # a\r30 20\n3 12", "line 2: {lone_cr}")
@@ -393,42 +474,9 @@ test "an index still answers after lists that were refused" with scenarios {
   })
 }
 
-const town_links =
-  "20 10\n21 10\n40 10\n30 21\n30 20\n100 20\n102 40\n104 20\n101 30\n1984 30\n10 30\n103 99\n"
-
-const town_titles = """
-  # page, namespace, title
-  1984\t0\tParis
-  10\t10\tTemplate:Infobox\r
-  20\t10\tTemplate:Town_box
-  21\t10\tTemplate:City box
-
-  30\t10\tTemplate:Capital
-  100\t0\tZürich
-  101\t0\t1984
-  102\t2\tUser:Sandbox/C#_notes
-  103\t0\t-ism
-  500\t0\t+44
-  20\t10\tTemplate:Town box
-
-  """
-
-const town_counts = "depth\tpages\n1\t3\n2\t4\n3\t2\ntotal\t9\n"
-
-// Runs a test's commands with an index of those links and titles in the file "wiki".
-fn with_titles(scene: fn()) {
-  with_tool(() => {
-    write_file("links", town_links)
-    write_file("titles", town_titles)
-    expect run_command("index links wiki --titles titles")
-      == CommandResult { stdout: "indexed 12 links and 10 titles\n" }
-    scene()
-  })
-}
-
 test "titles are the same from a file or standard input, and don't change a count" with scenarios {
-  with_titles(() => {
-    expect run_command("index links piped --titles - -m 1K", input: town_titles).exit_code == 0
+  with_wiki(town, () => {
+    expect run_command("index links piped --titles - -m 1K", input: town.titles).exit_code == 0
     expect read_file_bytes("piped") == read_file_bytes("wiki")
     expect run_command("search wiki 10").stdout == town_counts
     expect run_command("index links one --titles -", input: "7\t0\tRome\n").stdout
@@ -437,7 +485,7 @@ test "titles are the same from a file or standard input, and don't change a coun
 }
 
 test "bad links are refused first, then a bad line, no titles and a conflict" with scenarios {
-  with_titles(() => {
+  with_wiki(town, () => {
     before = read_file_bytes("wiki")
     (links, titles, message) = each(
       ("20 10\n3", "x\n", "line 2: {no_newline}"),
@@ -449,7 +497,7 @@ test "bad links are refused first, then a bad line, no titles and a conflict" wi
       ("20 10\n", "10\t0\tRome\n10\t0\tOslo\n", "conflict: page 10 has two different entries"),
       ("20 10\n", "10\t0\tRome\n10\t1\tRome\n", "conflict: page 10 has two different entries"),
       (
-        town_links,
+        town.links,
         "20\t10\tTemplate:Town_box\n10\t10\tTemplate:Infobox\n21\t10\tTemplate:Town box\n",
         "conflict: two pages are titled Template:Town box",
       ),
@@ -462,11 +510,11 @@ test "bad links are refused first, then a bad line, no titles and a conflict" wi
 }
 
 test "an index doesn't replace its titles, which have to be an input of their own" with scenarios {
-  with_titles(() => {
+  with_wiki(town, () => {
     expect run_command("index links ./titles --titles titles")
       == refused(2, "./titles is both the input and the output")
-    expect read_file("titles") == town_titles
-    expect run_command("index - wiki --titles -", input: town_links)
+    expect read_file("titles") == town.titles
+    expect run_command("index - wiki --titles -", input: town.links)
       == refused(2, "LINKS and --titles can't both be standard input")
     expect run_command("index links wiki --titles nothing")
       == refused(3, `"nothing": no such file or folder`)
@@ -474,14 +522,14 @@ test "an index doesn't replace its titles, which have to be an input of their ow
 }
 
 test "whatever fails, an index with titles is the old one or the new one" with scenarios {
-  with_titles(() => {
+  with_wiki(town, () => {
     _ = run_command("index - wiki", input: "2 1\n")
     check_all_or_nothing("index links wiki --titles titles --memory 1K")
   })
 }
 
 test "a page is asked for by number or title, and shown by its title if it has one" with scenarios {
-  with_titles(() => {
+  with_wiki(town, () => {
     asked = "-c 1984 -c :1984 -c 'User:Sandbox/C# notes' -c :-ism -c +44 -c 10 -c 104 -c 99"
     chains = """
       Paris -> Template:Capital -> Template:Town box -> Template:Infobox
@@ -500,7 +548,7 @@ test "a page is asked for by number or title, and shown by its title if it has o
 }
 
 test "a title that the index lacks is refused, with no answer or list" with scenarios {
-  with_titles(() => {
+  with_wiki(town, () => {
     (argument, title) = each(
       ("Template:Infobx", "Template:Infobx"),
       ("template:Infobox", "template:Infobox"),
@@ -522,7 +570,7 @@ test "a title that the index lacks is refused, with no answer or list" with scen
 }
 
 test "titles that share a hash find their own pages" with scenarios {
-  with_titles(() => {
+  with_wiki(town, () => {
     _ = run_command("index links wiki --titles -", input: "20\t0\tPage 4240\n21\t0\tPage 57425\n")
     expect run_command("search wiki 10 -c Page_57425 -c Page_4240").stdout
       == "{town_counts}Page 57425 -> 10\nPage 4240 -> 10\n"
@@ -536,7 +584,7 @@ test "titles that share a hash find their own pages" with scenarios {
 fn check_name(title: Str) {
   _ = run_command("index links wiki --titles -", input: "1\t0\t{title}\n")
   by_number = run_command("search wiki 1 -c 1").stdout
-  name = by_number.strip_prefix(small_wiki_counts)?.strip_suffix(" is the template\n")
+  name = by_number.strip_prefix(small_counts)?.strip_suffix(" is the template\n")
     else panic("the chain wasn't printed")
   expect name.trim_prefix(":") == title.replace("_", " ")
 
@@ -575,7 +623,7 @@ test "so does any other" (drawn: Text) with scenarios {
 const titled_heading = "page\tdepth\tvia\ttitle\tvia_title\n"
 
 test "a list has the title of each page and of its via, where there is one" with scenarios {
-  with_titles(() => {
+  with_wiki(town, () => {
     lines = """
       20\t1\t10\tTemplate:Town box\tTemplate:Infobox
       21\t1\t10\tTemplate:City box\tTemplate:Infobox
@@ -594,7 +642,7 @@ test "a list has the title of each page and of its via, where there is one" with
 }
 
 test "--namespace keeps every depth's row, and answers for any page's chain" with scenarios {
-  with_titles(() => {
+  with_wiki(town, () => {
     expect run_command("search wiki :Template:Infobox --namespace 0 -l out -c Template:City_box")
       == CommandResult {
         stdout: "depth\tpages\n1\t0\n2\t1\n3\t2\ntotal\t3\nTemplate:City box -> Template:Infobox\n",
@@ -613,7 +661,7 @@ test "--namespace keeps every depth's row, and answers for any page's chain" wit
 }
 
 test "--namespace can be repeated" with scenarios {
-  with_titles(() => {
+  with_wiki(town, () => {
     options = "--namespace 10 --namespace 2 --namespace 10 --scan-all --memory 1K"
     counts = "depth\tpages\n1\t1\n2\t1\n3\t1\n4\t1\ntotal\t4\n"
     chain = "Template:City box -> Template:Infobox -> Template:Capital -> Template:Town box\n"
@@ -623,7 +671,7 @@ test "--namespace can be repeated" with scenarios {
 }
 
 test "--namespace needs a number that fits, and an index with titles" with scenarios {
-  with_titles(() => {
+  with_wiki(town, () => {
     expect run_command("search wiki 10 --namespace {each("65536", "-1", "Talk")}").exit_code == 2
     _ = run_command("index links wiki")
     expect run_command("search wiki {each("10", "Paris")} --namespace 0 --list out")
@@ -634,7 +682,7 @@ test "--namespace needs a number that fits, and an index with titles" with scena
 
 test "a scan reports damage anywhere, even for a title that's missing" with scenarios {
   set_time_limit(120s)
-  with_titles(() => {
+  with_wiki(town, () => {
     whole = read_file_bytes("wiki") else panic("the index was just saved")
     for at in 0..whole.size - 8 by 7 {
       var bytes = copy whole
@@ -648,7 +696,7 @@ test "a scan reports damage anywhere, even for a title that's missing" with scen
 }
 
 test "damage to the titles stops a search that needs them, and leaves the old list" with scenarios {
-  with_titles(() => {
+  with_wiki(town, () => {
     bytes = read_file_bytes("wiki") else panic("the index was just saved")
     write_file("wiki", bytes.replace("Paris", "Parma"))
     write_file("out", old_output)
@@ -682,27 +730,9 @@ test "if its titles are rewritten, a command answers for one version or fails" w
   })
 }
 
-// The articles Paris and Oak have templates of the same names, and nothing includes Oak's.
-fn with_namesakes(scene: fn()) {
-  with_tool(() => {
-    write_file("links", "20 10\n100 20\n101 100\n")
-    titles = """
-      10\t10\tTemplate:Flag
-      20\t10\tTemplate:Paris
-      30\t0\tTemplate:Oak
-      100\t0\tParis
-      101\t0\tFrance
-      102\t0\tOak
-
-      """
-    expect run_command("index links wiki --titles -", input: titles).exit_code == 0
-    scene()
-  })
-}
-
 test "a title that's another page's short name has a colon in a chain, but not in a list"
     with scenarios {
-  with_namesakes(() => {
+  with_wiki(namesakes, () => {
     chains = "France -> :Paris\n:Paris is the template\n:Oak isn't affected\n"
     expect run_command("search wiki 100 -c France -c Paris -c Oak -l out")
       == CommandResult { stdout: "depth\tpages\n1\t1\ntotal\t1\n{chains}" }
@@ -711,7 +741,7 @@ test "a title that's another page's short name has a colon in a chain, but not i
 }
 
 test "a template that only shares a hash shadows nothing" with scenarios {
-  with_titles(() => {
+  with_wiki(town, () => {
     expect hash_of("Template:Box 26759") == hash_of("Template:Box 103908")
     titles = "20\t0\tBox 26759\n21\t10\tTemplate:Box 103908\n"
     _ = run_command("index links wiki --titles -", input: titles)
@@ -719,33 +749,8 @@ test "a template that only shares a hash shadows nothing" with scenarios {
   })
 }
 
-fn with_flags(scene: fn()) {
-  with_tool(() => {
-    write_file(
-      "links",
-      "10 5\n20 10\n21 10\n30 21\n100 20\n101 30\n102 20\n102 21\n103 50\n104 50\n100 404\n",
-    )
-    titles = """
-      5\t828\tModule:Flags
-      10\t10\tTemplate:Flag
-      20\t10\tTemplate:Infobox_country
-      21\t10\tTemplate:Infobox city
-      30\t10\tTemplate:Infobox capital
-      50\t10\tTemplate:404
-      100\t0\tFrance
-      101\t0\tParis
-      102\t0\tSingapore
-      103\t0\tOak
-
-      """
-    expect run_command("index links wiki --titles -", input: titles)
-      == CommandResult { stdout: "indexed 11 links and 10 titles\n" }
-    scene()
-  })
-}
-
 test "a template is found by its short name, and shown with its prefix" with scenarios {
-  with_flags(() => {
+  with_wiki(flags, () => {
     stdout = """
       depth\tpages\n1\t2\n2\t3\n3\t1\ntotal\t6
       Paris -> Template:Infobox capital -> Template:Infobox city -> Template:Flag
@@ -763,7 +768,7 @@ test "a template is found by its short name, and shown with its prefix" with sce
 }
 
 test "a full title still finds its page, and digits are still a number" with scenarios {
-  with_flags(() => {
+  with_wiki(flags, () => {
     chain = "France -> Template:Infobox country -> Template:Flag -> Module:Flags\n"
     expect run_command("search wiki Module:Flags --chain France")
       == CommandResult { stdout: "depth\tpages\n1\t1\n2\t2\n3\t3\n4\t1\ntotal\t7\n{chain}" }
@@ -777,7 +782,7 @@ test "a full title still finds its page, and digits are still a number" with sce
 }
 
 test "a name that finds no page either way is refused, without the prefix" with scenarios {
-  with_flags(() => {
+  with_wiki(flags, () => {
     (arguments, title) = each(
       (":Flag", "Flag"),
       ("flag", "flag"),
@@ -792,7 +797,7 @@ test "a name that finds no page either way is refused, without the prefix" with 
 }
 
 test "a template comes before a page with just that title, unless there's a colon" with scenarios {
-  with_namesakes(() => {
+  with_wiki(namesakes, () => {
     (name, number) = each(("Paris", 20), (":Paris", 100), ("Oak", 30), (":Oak", 102))
     by_name = run_command("search wiki {name} -c Paris -c Oak -l named")
     expect by_name.exit_code == 0
@@ -809,7 +814,7 @@ test "a damaged template isn't passed over for the page with just that title" wi
     _ = run_command("index links wiki --titles -", input: titles)
     bytes = read_file_bytes("wiki") else panic("the index was just saved")
     write_file("wiki", bytes.replace("Template:Paris", "Template:Parma"))
-    expect run_command("search wiki :Paris") == CommandResult { stdout: small_wiki_counts }
+    expect run_command("search wiki :Paris") == CommandResult { stdout: small_counts }
     expect run_command("search wiki {each("Paris", "1 -c 2")}") == refused(1, "wiki is damaged")
   })
 }
@@ -880,30 +885,6 @@ test "every name in a chain finds its own page again, whatever the other titles 
   })
 }
 
-const slip_links = "20 10\n21 10\n30 21\n100 20\n101 30\n100 50\n101 50\n60 60\n"
-
-const slip_titles = """
-  10\t10\tTemplate:Flag
-  20\t10\tTemplate:Infobox_country
-  21\t10\tTemplate:Infobox_city
-  50\t10\tTemplate:404
-  100\t0\tFrance
-  101\t0\tParis
-
-  """
-
-// A wiki to make slips on. Its index is in the file "wiki", which began empty.
-fn with_slips(scene: fn()) {
-  with_tool(() => {
-    write_file("links", slip_links)
-    write_file("titles", slip_titles)
-    write_file("wiki", "")
-    expect run_command("index links wiki --titles titles")
-      == CommandResult { stdout: "indexed 8 links and 6 titles\n" }
-    scene()
-  })
-}
-
 fn all_files() -> Map<Text, List<u8>> { main_host().edit_disk(disk => copy disk.files) }
 
 // Expects the command to be refused with exit code 2, and to leave every file as it was.
@@ -917,9 +898,9 @@ const not_an_index = "which is neither empty nor an index"
 const not_a_list = "which is neither empty nor a list"
 
 test "a slip doesn't replace the links or the titles" with scenarios {
-  with_slips(() => {
+  with_wiki(slips, () => {
     check_slip("index links titles", "won't replace titles, {not_an_index}")
-    check_slip("index - links", "won't replace links, {not_an_index}", input: slip_links)
+    check_slip("index - links", "won't replace links, {not_an_index}", input: slips.links)
     check_slip("index - links", "won't replace links, {not_an_index}", input: "20 10\nnot a link\n")
     check_slip("search wiki Flag --list links", "won't replace links, {not_a_list}")
     expect run_command("index links wiki --titles titles")
@@ -975,18 +956,18 @@ table Piece      | text: Str {
 }
 
 fn check_replacing(writing: Writing, reach: Reach, contents: Str) {
-  expect run_command(writing.arguments.replace("out", "fresh"), input: slip_links).exit_code == 0
+  expect run_command(writing.arguments.replace("out", "fresh"), input: slips.links).exit_code == 0
   replaced = reach.prepare(contents)
   if writing.may_replace(contents) {
-    expect run_command(writing.arguments, input: slip_links).exit_code == 0
+    expect run_command(writing.arguments, input: slips.links).exit_code == 0
     expect read_file_bytes(replaced) == read_file_bytes("fresh")
   } else {
-    check_slip(writing.arguments, writing.refusal(), input: slip_links)
+    check_slip(writing.arguments, writing.refusal(), input: slips.links)
   }
 }
 
 test "an output replaces an empty file or its own kind, and leaves any other" with scenarios {
-  with_slips(() => {
+  with_wiki(slips, () => {
     check_replacing(each(Writing.all), :by_name, each(Piece.all.map(piece => piece.text) + [""]))
   })
 }
@@ -998,28 +979,28 @@ test "so it does whatever the file holds, and however it's reached" (
   reach: Reach,
   pieces: Pieces,
 ) with scenarios {
-  with_slips(() => check_replacing(writing, reach, pieces.map(piece => piece.text).join("")))
+  with_wiki(slips, () => check_replacing(writing, reach, pieces.map(piece => piece.text).join("")))
 }
 
 // As in `export | tee out | ripple index - out`.
 test "a file that's written while the links are being read isn't replaced" with scenarios {
-  with_slips(() => {
+  with_wiki(slips, () => {
     reach = each(Reach.all)
     written = reach.prepare("")
     process = start_command("index - out")
-    process.type_text(slip_links)
+    process.type_text(slips.links)
     scenarios.wait(1s)
-    write_file(written, slip_links)
+    write_file(written, slips.links)
     process.close_input()
     expect process.wait_for_exit(1m) == 2
     expect process.stdout() == "" and process.stderr() == "ripple: {Writing.piped.refusal()}\n"
-    expect read_file(written) == slip_links
+    expect read_file(written) == slips.links
   })
 }
 
 test "a file is refused before any link is read, but after being found to be an input"
     with scenarios {
-  with_slips(() => {
+  with_wiki(slips, () => {
     check_slip("index nothing titles", "won't replace titles, {not_an_index}")
     check_slip("index links titles --titles titles", "titles is both the input and the output")
 
@@ -1033,17 +1014,17 @@ test "a file is refused before any link is read, but after being found to be an 
 }
 
 test "a file that can't be read isn't replaced" with scenarios {
-  with_slips(() => {
-    write_file("out", slip_links)
+  with_wiki(slips, () => {
+    write_file("out", slips.links)
     main_host().run_function(() => file_details.chmod("out", 0o200))
-    expect run_command(each(Writing.all).arguments, input: slip_links)
+    expect run_command(each(Writing.all).arguments, input: slips.links)
       == refused(3, `"out": access is denied`)
-    expect all_files().get("out") == slip_links.bytes
+    expect all_files().get("out") == slips.links.bytes
   })
 }
 
 test "a second --titles, --list or --memory is refused, in either spelling" with scenarios {
-  with_slips(() => {
+  with_wiki(slips, () => {
     write_file("more", "30\t10\tTemplate:Infobox_capital\n")
     (arguments, option) = each(
       ("index links wiki --titles more --titles titles", "--titles"),
@@ -1061,7 +1042,7 @@ test "a second --titles, --list or --memory is refused, in either spelling" with
 }
 
 test "a flag can be repeated, since nothing is lost" with scenarios {
-  with_slips(() => {
+  with_wiki(slips, () => {
     expect run_command("search wiki 10 --stats --scan-all --stats --scan-all")
       == run_command("search wiki 10 --stats --scan-all")
   })
@@ -1073,7 +1054,7 @@ const no_pages = "depth\tpages\ntotal\t0\n"
 fn unused(page: Str) -> Text { "ripple: no other page includes page {page}\n" }
 
 test "a search for the wrong page says which page it searched" with scenarios {
-  with_slips(() => {
+  with_wiki(slips, () => {
     (arguments, page) = each(
       ("11", "11, which has no title"),
       ("404", "404, which has no title"),
@@ -1139,7 +1120,7 @@ test "a search names its page just when it affects no others, whatever its optio
 }
 
 test "if the title to name is damaged, there's no answer, and the old list stays" with scenarios {
-  with_slips(() => {
+  with_wiki(slips, () => {
     bytes = read_file_bytes("wiki") else panic("the index was just saved")
     write_file("wiki", bytes.replace("Paris", "Parma"))
     write_file("out", old_output)
