@@ -115,6 +115,34 @@ fn refused(exit_code: u8, message: Str) -> CommandResult {
   CommandResult { exit_code, stderr: "ripple: {message}\n" }
 }
 
+fn all_files() -> Map<Text, List<u8>> { main_host().edit_disk(disk => copy disk.files) }
+
+// Expects the command to be refused, and to leave every file as it was.
+fn check_refused(arguments: Str, exit_code: u8, message: Str, input: Str = "") {
+  before = all_files()
+  expect run_command(arguments, input) == refused(exit_code, message)
+  expect all_files() == before
+}
+
+// The bytes of an index that the test has made.
+fn saved_index(name: Str = "wiki") -> List<u8> {
+  read_file_bytes(name) else panic("the index was just saved")
+}
+
+fn index_of(links: Str) -> List<u8> {
+  expect run_command("index - made", input: links).exit_code == 0
+  saved_index("made")
+}
+
+// This begins like a list and ends like an index, so that either may replace it.
+const old_output = "page\tdepth\tvia\nripple/3"
+
+// What a search prints if it affects no pages.
+const no_pages = "depth\tpages\ntotal\t0\n"
+
+// What it then says on standard error. Takes the page and what's said of its title.
+fn unused(page: Str) -> Text { "ripple: no other page includes page {page}\n" }
+
 test "an index is the same from a file or standard input, and has each link once" with scenarios {
   with_tool(() => {
     expect run_command("index links a") == CommandResult { stdout: "indexed 7 links\n" }
@@ -127,24 +155,24 @@ test "an index is the same from a file or standard input, and has each link once
 test "a bad line is reported, and leaves the old index" with scenarios {
   with_tool(() => {
     _ = run_command("index links wiki")
-    before = read_file_bytes("wiki")
-    expect run_command("index - wiki", input: "1 2\n3 4294967296\n")
-      == refused(1, "line 2: a page number can be at most 4294967295")
-    expect read_file_bytes("wiki") == before
+    check_refused(
+      "index - wiki",
+      1,
+      "line 2: a page number can be at most 4294967295",
+      input: "1 2\n3 4294967296\n",
+    )
   })
 }
 
 test "an index doesn't replace its own links" with scenarios {
   with_tool(() => {
-    expect run_command("index links ./links")
-      == refused(2, "./links is both the input and the output")
-    expect read_file("links") == small.links
+    check_refused("index links ./links", 2, "./links is both the input and the output")
   })
 }
 
 test "a missing file and a bad size are refused" with scenarios {
   with_tool(() => {
-    expect run_command("index nothing wiki") == refused(3, `"nothing": no such file or folder`)
+    check_refused("index nothing wiki", 3, `"nothing": no such file or folder`)
     result = run_command("index links wiki --memory {each("1023", "lots")}")
     expect result.exit_code == 2 and result.stderr.contains("a size of at least 1K")
   })
@@ -191,13 +219,13 @@ test "--stats shows that blocks are skipped" with scenarios {
 
 test "a damaged index gives no answer" with scenarios {
   with_tool(() => {
-    expect run_command("search links 1") == refused(1, "links isn't an index, or is cut short")
+    check_refused("search links 1", 1, "links isn't an index, or is cut short")
     expect run_command("index - wiki", input: wide_wiki()).exit_code == 0
-    var bytes = read_file_bytes("wiki") else panic("the index was just saved")
+    var bytes = saved_index()
     bytes[100] ^= 1
     write_file("wiki", bytes)
-    expect run_command("search wiki 0") == refused(1, "wiki is damaged")
-    expect run_command("search wiki 6 --scan-all") == refused(1, "wiki is damaged")
+    check_refused("search wiki 0", 1, "wiki is damaged")
+    check_refused("search wiki 6 --scan-all", 1, "wiki is damaged")
   })
 }
 
@@ -226,14 +254,10 @@ test "--list has each page once, by depth and then by number" with scenarios {
 
 test "a list doesn't replace the index" with scenarios {
   with_wiki(small, () => {
-    expect run_command("search wiki 1 --list wiki")
-      == refused(2, "wiki is both the input and the output")
+    check_refused("search wiki 1 --list wiki", 2, "wiki is both the input and the output")
     expect run_command("search wiki 1") == CommandResult { stdout: small_counts }
   })
 }
-
-// This begins like a list and ends like an index, so that either may replace it.
-const old_output = "page\tdepth\tvia\nripple/3"
 
 test "whatever fails, a list is the old one or the new one" with scenarios {
   with_tool(() => {
@@ -252,8 +276,7 @@ test "what doesn't fit in --memory goes to the temporary folder" with scenarios 
     main_host().edit_disk(disk => disk.denied.push("/tmp"))
     command = each("index wide again", "index - again", "search wiki 3")
     expect run_command(command, input: wide_wiki()).exit_code == 0
-    expect run_command("{command} --memory 1K", input: wide_wiki())
-      == refused(3, `"/tmp": access is denied`)
+    check_refused("{command} --memory 1K", 3, `"/tmp": access is denied`, input: wide_wiki())
   })
 }
 
@@ -273,7 +296,7 @@ test "an empty index from an earlier version opens, but an empty file isn't an i
     with scenarios {
   with_tool(() => {
     write_file("empty", "")
-    expect run_command("search empty 1") == refused(1, "empty isn't an index, or is cut short")
+    check_refused("search empty 1", 1, "empty isn't an index, or is cut short")
     write_file("wiki", empty_index)
     expect run_command("search wiki 1")
       == CommandResult { stdout: no_pages, stderr: unused("1, which has no title") }
@@ -330,11 +353,6 @@ fn run_while_rewriting(command: Str, after: [u8], last: Int = 60) -> CommandResu
   result
 }
 
-fn index_of(links: Str) -> List<u8> {
-  expect run_command("index - made", input: links).exit_code == 0
-  read_file_bytes("made") else panic("the index was just saved")
-}
-
 test "a search doesn't join the links of two indexes" with scenarios {
   with_tool(() => {
     write_file("in", index_of("2 1\n4 2\n"))
@@ -376,38 +394,40 @@ fn outcome(input: [u8], command: fn() -> CommandResult) -> (CommandResult, List<
   (result, read_file_bytes("out"))
 }
 
+// Expects the command to answer for one of the two versions of its input, or to fail and say why.
+fn check_rewriting(command: Str, versions: [List<u8>], last: Int = 60) {
+  (result, out) = outcome(versions[0], () => run_while_rewriting(command, versions[1], last))
+  if result.exit_code == 3 {
+    expect out == old_output.bytes
+    expect result == refused(3, `"in": it has changed since it was read`)
+  } else {
+    expect versions.map(input => outcome(input, () => run_command(command))).has((result, out))
+  }
+}
+
 test "if its input is rewritten, a command answers for one version or fails" with scenarios {
   set_time_limit(120s)
   with_tool(() => {
     reading = each(Reading.all)
     versions = [reading.input("2 1\n4 2\n"), reading.input(each(rewritten_wikis))]
-    (result, out) = outcome(versions[0], () => run_while_rewriting(reading.arguments, versions[1]))
-    if result.exit_code == 3 {
-      expect out == old_output.bytes
-      expect result == refused(3, `"in": it has changed since it was read`)
-    } else {
-      answers = versions.map(input => outcome(input, () => run_command(reading.arguments)))
-      expect answers.has((result, out))
-    }
+    check_rewriting(reading.arguments, versions)
   })
 }
 
-// Expects the list to be refused, as a file and as standard input, and the old index to stay.
-fn check_refused(links: Str, message: Str) {
-  before = read_file_bytes("wiki")
+// Expects the list to be refused, as a file and as standard input.
+fn check_bad_links(links: Str, message: Str) {
   write_file("refused", links)
-  expect run_command("index refused wiki") == refused(1, message)
-  expect run_command("index - wiki", input: links) == refused(1, message)
-  expect read_file_bytes("wiki") == before
+  check_refused("index refused wiki", 1, message)
+  check_refused("index - wiki", 1, message, input: links)
 }
 
 const no_newline = "the line doesn't end with a newline, so the list may be cut short"
 
 test "a list that ends within a line is refused" with scenarios {
   with_wiki(small, () => {
-    check_refused("20 10\n3 12", "line 2: {no_newline}")
-    check_refused("20 10\n3", "line 2: {no_newline}")
-    check_refused("20 10\n40 20\n# en", "line 3: {no_newline}")
+    check_bad_links("20 10\n3 12", "line 2: {no_newline}")
+    check_bad_links("20 10\n3", "line 2: {no_newline}")
+    check_bad_links("20 10\n40 20\n# en", "line 3: {no_newline}")
   })
 }
 
@@ -415,8 +435,8 @@ const no_links = "the list has no links"
 
 test "a list with no links is refused" with scenarios {
   with_wiki(small, () => {
-    check_refused("", no_links)
-    check_refused("# page template\n\n \t\n", no_links)
+    check_bad_links("", no_links)
+    check_bad_links("# page template\n\n \t\n", no_links)
   })
 }
 
@@ -435,13 +455,13 @@ test "an index is replaced only by a whole list that has a link" (lines: Lines, 
   with_wiki(small, () => {
     text = lines.map(line => line.text).join("")
     if is_cut {
-      check_refused("{text}#", "line {lines.size + 1}: {no_newline}")
+      check_bad_links("{text}#", "line {lines.size + 1}: {no_newline}")
     } else if lines.any(line => line.is_link) {
       expect run_command("index - wiki", input: text)
         == CommandResult { stdout: "indexed 1 link\n" }
       expect run_command("search wiki 10").stdout == "depth\tpages\n1\t1\ntotal\t1\n"
     } else {
-      check_refused(text, no_links)
+      check_bad_links(text, no_links)
     }
   })
 }
@@ -449,8 +469,8 @@ test "an index is replaced only by a whole list that has a link" (lines: Lines, 
 test "a CR in a comment doesn't hide the links after it" with scenarios {
   with_wiki(small, () => {
     lone_cr = "a CR has to be directly before an LF, even in a comment"
-    check_refused("20 10 # a\r30 20\n", "line 1: {lone_cr}")
-    check_refused("50 10\n20 10 # a\r30 20\n3 12", "line 2: {lone_cr}")
+    check_bad_links("20 10 # a\r30 20\n", "line 1: {lone_cr}")
+    check_bad_links("50 10\n20 10 # a\r30 20\n3 12", "line 2: {lone_cr}")
   })
 }
 
@@ -458,8 +478,11 @@ test "the start of one index and the rest of another are refused" with scenarios
   with_tool(() => {
     (first, second) = (index_of("20 10\n30 20\n"), index_of("21 10\n40 20\n"))
     write_file("mixed", concat([first[..8], second[8..]]))
-    expect run_command("search mixed 10 --chain 40 {each("--scan-all", "--stats")}")
-      == refused(1, "mixed is damaged")
+    check_refused(
+      "search mixed 10 --chain 40 {each("--scan-all", "--stats")}",
+      1,
+      "mixed is damaged",
+    )
   })
 }
 
@@ -467,8 +490,8 @@ test "an index still answers after lists that were refused" with scenarios {
   with_tool(() => {
     write_file("nightly", "# nightly\r\n20 10\r\n30 20 # a box\r\n\r\n3 1234\n# end\n")
     expect run_command("index nightly wiki") == CommandResult { stdout: "indexed 3 links\n" }
-    check_refused("20 10\n3 12", "line 2: {no_newline}")
-    check_refused("", no_links)
+    check_bad_links("20 10\n3 12", "line 2: {no_newline}")
+    check_bad_links("", no_links)
     stdout = "depth\tpages\n1\t1\n2\t1\ntotal\t2\n30 -> 20 -> 10\n3 isn't affected\n"
     expect run_command("search wiki 10 --chain 30 --chain 3 --scan-all") == CommandResult { stdout }
   })
@@ -486,7 +509,6 @@ test "titles are the same from a file or standard input, and don't change a coun
 
 test "bad links are refused first, then a bad line, no titles and a conflict" with scenarios {
   with_wiki(town, () => {
-    before = read_file_bytes("wiki")
     (links, titles, message) = each(
       ("20 10\n3", "x\n", "line 2: {no_newline}"),
       ("", "x\n", no_links),
@@ -504,20 +526,24 @@ test "bad links are refused first, then a bad line, no titles and a conflict" wi
     )
 
     write_file("refused", titles)
-    expect run_command("index - wiki --titles refused", input: links) == refused(1, message)
-    expect read_file_bytes("wiki") == before
+    check_refused("index - wiki --titles refused", 1, message, input: links)
   })
 }
 
 test "an index doesn't replace its titles, which have to be an input of their own" with scenarios {
   with_wiki(town, () => {
-    expect run_command("index links ./titles --titles titles")
-      == refused(2, "./titles is both the input and the output")
-    expect read_file("titles") == town.titles
-    expect run_command("index - wiki --titles -", input: town.links)
-      == refused(2, "LINKS and --titles can't both be standard input")
-    expect run_command("index links wiki --titles nothing")
-      == refused(3, `"nothing": no such file or folder`)
+    check_refused(
+      "index links ./titles --titles titles",
+      2,
+      "./titles is both the input and the output",
+    )
+    check_refused(
+      "index - wiki --titles -",
+      2,
+      "LINKS and --titles can't both be standard input",
+      input: town.links,
+    )
+    check_refused("index links wiki --titles nothing", 3, `"nothing": no such file or folder`)
   })
 }
 
@@ -562,10 +588,8 @@ test "a title that the index lacks is refused, with no answer or list" with scen
     write_file("out", old_output)
     if each(false, true) { _ = run_command("index links wiki") }
     for command in ["{argument} -l out", "10 -c 20 -c {argument} -l out"] {
-      expect run_command("search wiki {command}") == refused(2, "no page is titled {title}")
+      check_refused("search wiki {command}", 2, "no page is titled {title}")
     }
-
-    expect read_file("out") == old_output
   })
 }
 
@@ -576,7 +600,7 @@ test "titles that share a hash find their own pages" with scenarios {
       == "{town_counts}Page 57425 -> 10\nPage 4240 -> 10\n"
 
     _ = run_command("index links wiki --titles -", input: "20\t0\tPage 4240\n")
-    expect run_command("search wiki Page_57425") == refused(2, "no page is titled Page 57425")
+    check_refused("search wiki Page_57425", 2, "no page is titled Page 57425")
   })
 }
 
@@ -674,22 +698,24 @@ test "--namespace needs a number that fits, and an index with titles" with scena
   with_wiki(town, () => {
     expect run_command("search wiki 10 --namespace {each("65536", "-1", "Talk")}").exit_code == 2
     _ = run_command("index links wiki")
-    expect run_command("search wiki {each("10", "Paris")} --namespace 0 --list out")
-      == refused(2, "wiki has no titles, and so no namespaces")
-    expect read_file("out") is none
+    check_refused(
+      "search wiki {each("10", "Paris")} --namespace 0 --list out",
+      2,
+      "wiki has no titles, and so no namespaces",
+    )
   })
 }
 
 test "a scan reports damage anywhere, even for a title that's missing" with scenarios {
   set_time_limit(120s)
   with_wiki(town, () => {
-    whole = read_file_bytes("wiki") else panic("the index was just saved")
+    whole = saved_index()
     for at in 0..whole.size - 8 by 7 {
       var bytes = copy whole
       bytes[at] ^= 1
       write_file("wiki", bytes)
       for template in ["99", "Template:Infobx"] {
-        expect run_command("search wiki {template} --scan-all") == refused(1, "wiki is damaged")
+        check_refused("search wiki {template} --scan-all", 1, "wiki is damaged")
       }
     }
   })
@@ -697,15 +723,13 @@ test "a scan reports damage anywhere, even for a title that's missing" with scen
 
 test "damage to the titles stops a search that needs them, and leaves the old list" with scenarios {
   with_wiki(town, () => {
-    bytes = read_file_bytes("wiki") else panic("the index was just saved")
+    bytes = saved_index()
     write_file("wiki", bytes.replace("Paris", "Parma"))
     write_file("out", old_output)
     expect run_command("search wiki 10") == CommandResult { stdout: town_counts }
     for arguments in ["Paris", "10 -c 1984", "10 -l out", "99 -c 20 -l out"] {
-      expect run_command("search wiki {arguments}") == refused(1, "wiki is damaged")
+      check_refused("search wiki {arguments}", 1, "wiki is damaged")
     }
-
-    expect read_file("out") == old_output
   })
 }
 
@@ -716,17 +740,11 @@ test "if its titles are rewritten, a command answers for one version or fails" w
     command = each("index links out --titles in", "search in Rome --namespace 0 -c Oslo -l out")
     versions = lists.map(list => {
       _ = run_command("index links made --titles -", input: list)
-      made = read_file_bytes("made") else panic("the index was just saved")
+      made = saved_index("made")
       if command.starts_with("index") { copy list.bytes } else { made }
     })
 
-    (result, out) = outcome(versions[0], () => run_while_rewriting(command, versions[1], 120))
-    if result.exit_code == 3 {
-      expect out == old_output.bytes
-      expect result == refused(3, `"in": it has changed since it was read`)
-    } else {
-      expect versions.map(input => outcome(input, () => run_command(command))).has((result, out))
-    }
+    check_rewriting(command, versions, last: 120)
   })
 }
 
@@ -791,8 +809,7 @@ test "a name that finds no page either way is refused, without the prefix" with 
       ("Flag --chain 'Infobox city'", "Infobox city"),
     )
 
-    expect run_command("search wiki {arguments} -l out") == refused(2, "no page is titled {title}")
-    expect read_file("out") is none
+    check_refused("search wiki {arguments} -l out", 2, "no page is titled {title}")
   })
 }
 
@@ -812,10 +829,10 @@ test "a damaged template isn't passed over for the page with just that title" wi
     others = List.filled_by(30, i => "{i + 100}\t0\t{"{i}".pad_end(300, 'x')}\n").join("")
     titles = "1\t0\tParis\n{others}999\t10\tTemplate:Paris\n"
     _ = run_command("index links wiki --titles -", input: titles)
-    bytes = read_file_bytes("wiki") else panic("the index was just saved")
+    bytes = saved_index()
     write_file("wiki", bytes.replace("Template:Paris", "Template:Parma"))
     expect run_command("search wiki :Paris") == CommandResult { stdout: small_counts }
-    expect run_command("search wiki {each("Paris", "1 -c 2")}") == refused(1, "wiki is damaged")
+    check_refused("search wiki {each("Paris", "1 -c 2")}", 1, "wiki is damaged")
   })
 }
 
@@ -885,24 +902,20 @@ test "every name in a chain finds its own page again, whatever the other titles 
   })
 }
 
-fn all_files() -> Map<Text, List<u8>> { main_host().edit_disk(disk => copy disk.files) }
-
-// Expects the command to be refused with exit code 2, and to leave every file as it was.
-fn check_slip(arguments: Str, message: Str, input: Str = "") {
-  before = all_files()
-  expect run_command(arguments, input) == refused(2, message)
-  expect all_files() == before
-}
-
 const not_an_index = "which is neither empty nor an index"
 const not_a_list = "which is neither empty nor a list"
 
 test "a slip doesn't replace the links or the titles" with scenarios {
   with_wiki(slips, () => {
-    check_slip("index links titles", "won't replace titles, {not_an_index}")
-    check_slip("index - links", "won't replace links, {not_an_index}", input: slips.links)
-    check_slip("index - links", "won't replace links, {not_an_index}", input: "20 10\nnot a link\n")
-    check_slip("search wiki Flag --list links", "won't replace links, {not_a_list}")
+    check_refused("index links titles", 2, "won't replace titles, {not_an_index}")
+    check_refused("index - links", 2, "won't replace links, {not_an_index}", input: slips.links)
+    check_refused(
+      "index - links",
+      2,
+      "won't replace links, {not_an_index}",
+      input: "20 10\nnot a link\n",
+    )
+    check_refused("search wiki Flag --list links", 2, "won't replace links, {not_a_list}")
     expect run_command("index links wiki --titles titles")
       == CommandResult { stdout: "indexed 8 links and 6 titles\n" }
   })
@@ -962,7 +975,7 @@ fn check_replacing(writing: Writing, reach: Reach, contents: Str) {
     expect run_command(writing.arguments, input: slips.links).exit_code == 0
     expect read_file_bytes(replaced) == read_file_bytes("fresh")
   } else {
-    check_slip(writing.arguments, writing.refusal(), input: slips.links)
+    check_refused(writing.arguments, 2, writing.refusal(), input: slips.links)
   }
 }
 
@@ -1001,15 +1014,19 @@ test "a file that's written while the links are being read isn't replaced" with 
 test "a file is refused before any link is read, but after being found to be an input"
     with scenarios {
   with_wiki(slips, () => {
-    check_slip("index nothing titles", "won't replace titles, {not_an_index}")
-    check_slip("index links titles --titles titles", "titles is both the input and the output")
+    check_refused("index nothing titles", 2, "won't replace titles, {not_an_index}")
+    check_refused(
+      "index links titles --titles titles",
+      2,
+      "titles is both the input and the output",
+    )
 
-    var bytes = read_file_bytes("wiki") else panic("the index was just saved")
+    var bytes = saved_index()
     bytes[0] ^= 1
     write_file("wiki", bytes)
     arguments = "search wiki {each("10", "10 --scan-all", "Flga --scan-all")}"
-    expect run_command(arguments) == refused(1, "wiki is damaged")
-    check_slip("{arguments} --list links", "won't replace links, {not_a_list}")
+    check_refused(arguments, 1, "wiki is damaged")
+    check_refused("{arguments} --list links", 2, "won't replace links, {not_a_list}")
   })
 }
 
@@ -1017,9 +1034,7 @@ test "a file that can't be read isn't replaced" with scenarios {
   with_wiki(slips, () => {
     write_file("out", slips.links)
     main_host().run_function(() => file_details.chmod("out", 0o200))
-    expect run_command(each(Writing.all).arguments, input: slips.links)
-      == refused(3, `"out": access is denied`)
-    expect all_files().get("out") == slips.links.bytes
+    check_refused(each(Writing.all).arguments, 3, `"out": access is denied`, input: slips.links)
   })
 }
 
@@ -1037,7 +1052,7 @@ test "a second --titles, --list or --memory is refused, in either spelling" with
       ("-m 1M index links wiki --memory 1M", "--memory"),
     )
 
-    check_slip(arguments, "{option} was given twice (see --help)")
+    check_refused(arguments, 2, "{option} was given twice (see --help)")
   })
 }
 
@@ -1047,11 +1062,6 @@ test "a flag can be repeated, since nothing is lost" with scenarios {
       == run_command("search wiki 10 --stats --scan-all")
   })
 }
-
-const no_pages = "depth\tpages\ntotal\t0\n"
-
-// Takes the page and what's said of its title.
-fn unused(page: Str) -> Text { "ripple: no other page includes page {page}\n" }
 
 test "a search for the wrong page says which page it searched" with scenarios {
   with_wiki(slips, () => {
@@ -1121,10 +1131,9 @@ test "a search names its page just when it affects no others, whatever its optio
 
 test "if the title to name is damaged, there's no answer, and the old list stays" with scenarios {
   with_wiki(slips, () => {
-    bytes = read_file_bytes("wiki") else panic("the index was just saved")
+    bytes = saved_index()
     write_file("wiki", bytes.replace("Paris", "Parma"))
     write_file("out", old_output)
-    expect run_command("search wiki 101 {each("", "-l out")}") == refused(1, "wiki is damaged")
-    expect read_file("out") == old_output
+    check_refused("search wiki 101 {each("", "-l out")}", 1, "wiki is damaged")
   })
 }
