@@ -1,106 +1,29 @@
-// These tests run the real main on a simulated machine.
-import server/scenarios {
-  CommandResult, check_all_or_nothing, check_concurrent, main_host, read_file, read_file_bytes,
-  run_command, start_command, write_file,
-}
+// Runs the real main on a simulated machine. This file has the helpers for that, and the tests of
+// the command line itself. The others are in end_to_end/, with a file for each group of rules.
 import file_details
 import random
 import shlex
 import sim
+import server/scenarios {
+  CommandResult, check_all_or_nothing, check_concurrent, main_host, read_file, read_file_bytes,
+  run_command, start_command, write_file,
+}
 import ./blocks { Shape }
 import ./model { Titled }
 import ./pairs { pair }
 import ./samples
 import ./titles { hash_of }
-
-// What `index` is given, and what it then says that it has indexed.
-data Wiki { links: Text, titles: Text = "", indexed: Text }
-
-// Pages 2 and 3 include template 1, and 4 includes them both. 1 includes 4 in turn.
-const small = Wiki { links: "4 3\n2 1\n3 1\n4 2\n1 4\n5 4\n2 1\n9 8\n", indexed: "7 links" }
-const small_counts = "depth\tpages\n1\t2\n2\t1\n3\t1\ntotal\t4\n"
-
-// Some of its titles look like numbers or options, and some of its pages have none.
-const town = Wiki {
-  links: "20 10\n21 10\n40 10\n30 21\n30 20\n100 20\n102 40\n104 20\n101 30\n1984 30\n10 30\n103 99\n",
-  titles: """
-    # page, namespace, title
-    1984\t0\tParis
-    10\t10\tTemplate:Infobox\r
-    20\t10\tTemplate:Town_box
-    21\t10\tTemplate:City box
-
-    30\t10\tTemplate:Capital
-    100\t0\tZürich
-    101\t0\t1984
-    102\t2\tUser:Sandbox/C#_notes
-    103\t0\t-ism
-    500\t0\t+44
-    20\t10\tTemplate:Town box
-
-    """,
-  indexed: "12 links and 10 titles",
-}
-
-const town_counts = "depth\tpages\n1\t3\n2\t4\n3\t2\ntotal\t9\n"
-
-// Its templates have short names. There's a page 404, and a Template:404.
-const flags = Wiki {
-  links: "10 5\n20 10\n21 10\n30 21\n100 20\n101 30\n102 20\n102 21\n103 50\n104 50\n100 404\n",
-  titles: """
-    5\t828\tModule:Flags
-    10\t10\tTemplate:Flag
-    20\t10\tTemplate:Infobox_country
-    21\t10\tTemplate:Infobox city
-    30\t10\tTemplate:Infobox capital
-    50\t10\tTemplate:404
-    100\t0\tFrance
-    101\t0\tParis
-    102\t0\tSingapore
-    103\t0\tOak
-
-    """,
-  indexed: "11 links and 10 titles",
-}
-
-// The articles Paris and Oak have templates of the same names, and nothing includes Oak's.
-const namesakes = Wiki {
-  links: "20 10\n100 20\n101 100\n",
-  titles: """
-    10\t10\tTemplate:Flag
-    20\t10\tTemplate:Paris
-    30\t0\tTemplate:Oak
-    100\t0\tParis
-    101\t0\tFrance
-    102\t0\tOak
-
-    """,
-  indexed: "3 links and 6 titles",
-}
-
-// A wiki to make slips on. Nothing includes Paris, there's no page 404, and 60 includes only
-// itself.
-const slips = Wiki {
-  links: "20 10\n21 10\n30 21\n100 20\n101 30\n100 50\n101 50\n60 60\n",
-  titles: """
-    10\t10\tTemplate:Flag
-    20\t10\tTemplate:Infobox_country
-    21\t10\tTemplate:Infobox_city
-    50\t10\tTemplate:404
-    100\t0\tFrance
-    101\t0\tParis
-
-    """,
-  indexed: "8 links and 6 titles",
+import ./end_to_end/wikis {
+  Wiki, empty_index, flags, namesakes, slips, small, small_counts, town, town_counts, wide_wiki,
 }
 
 // Runs a test's commands on a machine that has only the small wiki's links, in the file "links".
-fn with_tool(scene: fn()) {
+pub fn with_tool(scene: fn()) {
   scenarios.run(main, autostart: false, files: [("links", small.links)], scene)
 }
 
 // Runs them with the wiki in the files "links" and "titles", and its index in the file "wiki".
-fn with_wiki(wiki: Wiki, scene: fn()) {
+pub fn with_wiki(wiki: Wiki, scene: fn()) {
   with_tool(() => {
     write_file("links", wiki.links)
     write_file("titles", wiki.titles)
@@ -111,58 +34,39 @@ fn with_wiki(wiki: Wiki, scene: fn()) {
   })
 }
 
-fn refused(exit_code: u8, message: Str) -> CommandResult {
+pub fn refused(exit_code: u8, message: Str) -> CommandResult {
   CommandResult { exit_code, stderr: "ripple: {message}\n" }
 }
 
 fn all_files() -> Map<Text, List<u8>> { main_host().edit_disk(disk => copy disk.files) }
 
 // Expects the command to be refused, and to leave every file as it was.
-fn check_refused(arguments: Str, exit_code: u8, message: Str, input: Str = "") {
+pub fn check_refused(arguments: Str, exit_code: u8, message: Str, input: Str = "") {
   before = all_files()
   expect run_command(arguments, input) == refused(exit_code, message)
   expect all_files() == before
 }
 
 // The bytes of an index that the test has made.
-fn saved_index(name: Str = "wiki") -> List<u8> {
+pub fn saved_index(name: Str = "wiki") -> List<u8> {
   read_file_bytes(name) else panic("the index was just saved")
 }
 
-fn index_of(links: Str) -> List<u8> {
+pub fn index_of(links: Str) -> List<u8> {
   expect run_command("index - made", input: links).exit_code == 0
   saved_index("made")
 }
 
 // This begins like a list and ends like an index, so that either may replace it.
-const old_output = "page\tdepth\tvia\nripple/3"
+pub const old_output = "page\tdepth\tvia\nripple/3"
+
+pub const titled_heading = "page\tdepth\tvia\ttitle\tvia_title\n"
 
 // What a search prints if it affects no pages.
-const no_pages = "depth\tpages\ntotal\t0\n"
+pub const no_pages = "depth\tpages\ntotal\t0\n"
 
 // What it then says on standard error. Takes the page and what's said of its title.
-fn unused(page: Str) -> Text { "ripple: no other page includes page {page}\n" }
-
-test "an index is the same from a file or standard input, and has each link once" with scenarios {
-  with_tool(() => {
-    expect run_command("index links a") == CommandResult { stdout: "indexed 7 links\n" }
-    expect run_command("index - b", input: small.links)
-      == CommandResult { stdout: "indexed 7 links\n" }
-    expect read_file_bytes("a") == read_file_bytes("b")
-  })
-}
-
-test "a bad line is reported, and leaves the old index" with scenarios {
-  with_tool(() => {
-    _ = run_command("index links wiki")
-    check_refused(
-      "index - wiki",
-      1,
-      "line 2: a page number can be at most 4294967295",
-      input: "1 2\n3 4294967296\n",
-    )
-  })
-}
+pub fn unused(page: Str) -> Text { "ripple: no other page includes page {page}\n" }
 
 test "an index doesn't replace its own links" with scenarios {
   with_tool(() => {
@@ -202,9 +106,6 @@ test "a search counts pages by depth" with scenarios {
     expect run_command("search wiki {each("-1", "4294967296", "Infobox")}").exit_code == 2
   })
 }
-
-// Templates 0 to 6 are each included by 1,000 pages, which make a block.
-fn wide_wiki() -> Text { List.filled_by(7000, i => "{i + 10} {i / 1000}\n").join("") }
 
 test "--stats shows that blocks are skipped" with scenarios {
   with_tool(() => {
@@ -287,10 +188,6 @@ test "--chain shows how a page includes the template" with scenarios {
       == CommandResult { stdout: small_counts + chains }
   })
 }
-
-// What an earlier version wrote for a list with no links.
-const empty_numbers: List<u8> = [0, 0, 0, 0, 0, 0, 0, 0, 0, 2, 0, 0, 80, 231, 15, 100]
-const empty_index: List<u8> = concat([empty_numbers, "ripple/2"])
 
 test "an empty index from an earlier version opens, but an empty file isn't an index"
     with scenarios {
@@ -414,66 +311,6 @@ test "if its input is rewritten, a command answers for one version or fails" wit
   })
 }
 
-// Expects the list to be refused, as a file and as standard input.
-fn check_bad_links(links: Str, message: Str) {
-  write_file("refused", links)
-  check_refused("index refused wiki", 1, message)
-  check_refused("index - wiki", 1, message, input: links)
-}
-
-const no_newline = "the line doesn't end with a newline, so the list may be cut short"
-
-test "a list that ends within a line is refused" with scenarios {
-  with_wiki(small, () => {
-    check_bad_links("20 10\n3 12", "line 2: {no_newline}")
-    check_bad_links("20 10\n3", "line 2: {no_newline}")
-    check_bad_links("20 10\n40 20\n# en", "line 3: {no_newline}")
-  })
-}
-
-const no_links = "the list has no links"
-
-test "a list with no links is refused" with scenarios {
-  with_wiki(small, () => {
-    check_bad_links("", no_links)
-    check_bad_links("# page template\n\n \t\n", no_links)
-  })
-}
-
-table Line | text: Str        | is_link: Bool {
-  link     | "20 10\n"        | true
-  comment  | "# 20 10\n"      | false
-  indented | " \t# a box\r\n" | false
-  blanks   | " \t\r\n"        | false
-  empty    | "\n"             | false
-}
-
-type Lines = List<Line> where it.size <= 4
-
-test "an index is replaced only by a whole list that has a link" (lines: Lines, is_cut: Bool)
-    with scenarios {
-  with_wiki(small, () => {
-    text = lines.map(line => line.text).join("")
-    if is_cut {
-      check_bad_links("{text}#", "line {lines.size + 1}: {no_newline}")
-    } else if lines.any(line => line.is_link) {
-      expect run_command("index - wiki", input: text)
-        == CommandResult { stdout: "indexed 1 link\n" }
-      expect run_command("search wiki 10").stdout == "depth\tpages\n1\t1\ntotal\t1\n"
-    } else {
-      check_bad_links(text, no_links)
-    }
-  })
-}
-
-test "a CR in a comment doesn't hide the links after it" with scenarios {
-  with_wiki(small, () => {
-    lone_cr = "a CR has to be directly before an LF, even in a comment"
-    check_bad_links("20 10 # a\r30 20\n", "line 1: {lone_cr}")
-    check_bad_links("50 10\n20 10 # a\r30 20\n3 12", "line 2: {lone_cr}")
-  })
-}
-
 test "the start of one index and the rest of another are refused" with scenarios {
   with_tool(() => {
     (first, second) = (index_of("20 10\n30 20\n"), index_of("21 10\n40 20\n"))
@@ -483,50 +320,6 @@ test "the start of one index and the rest of another are refused" with scenarios
       1,
       "mixed is damaged",
     )
-  })
-}
-
-test "an index still answers after lists that were refused" with scenarios {
-  with_tool(() => {
-    write_file("nightly", "# nightly\r\n20 10\r\n30 20 # a box\r\n\r\n3 1234\n# end\n")
-    expect run_command("index nightly wiki") == CommandResult { stdout: "indexed 3 links\n" }
-    check_bad_links("20 10\n3 12", "line 2: {no_newline}")
-    check_bad_links("", no_links)
-    stdout = "depth\tpages\n1\t1\n2\t1\ntotal\t2\n30 -> 20 -> 10\n3 isn't affected\n"
-    expect run_command("search wiki 10 --chain 30 --chain 3 --scan-all") == CommandResult { stdout }
-  })
-}
-
-test "titles are the same from a file or standard input, and don't change a count" with scenarios {
-  with_wiki(town, () => {
-    expect run_command("index links piped --titles - -m 1K", input: town.titles).exit_code == 0
-    expect read_file_bytes("piped") == read_file_bytes("wiki")
-    expect run_command("search wiki 10").stdout == town_counts
-    expect run_command("index links one --titles -", input: "7\t0\tRome\n").stdout
-      == "indexed 12 links and 1 title\n"
-  })
-}
-
-test "bad links are refused first, then a bad line, no titles and a conflict" with scenarios {
-  with_wiki(town, () => {
-    (links, titles, message) = each(
-      ("20 10\n3", "x\n", "line 2: {no_newline}"),
-      ("", "x\n", no_links),
-      ("20 10\n", "10\t0\tRome\n10\t0\tOslo\n20\t0\tPar", "titles line 3: {no_newline}"),
-      ("20 10\n", "# none", "titles line 1: {no_newline}"),
-      ("20 10\n", "", "the file given to --titles has no titles"),
-      ("20 10\n", "# none\n\r\n", "the file given to --titles has no titles"),
-      ("20 10\n", "10\t0\tRome\n10\t0\tOslo\n", "conflict: page 10 has two different entries"),
-      ("20 10\n", "10\t0\tRome\n10\t1\tRome\n", "conflict: page 10 has two different entries"),
-      (
-        town.links,
-        "20\t10\tTemplate:Town_box\n10\t10\tTemplate:Infobox\n21\t10\tTemplate:Town box\n",
-        "conflict: two pages are titled Template:Town box",
-      ),
-    )
-
-    write_file("refused", titles)
-    check_refused("index - wiki --titles refused", 1, message, input: links)
   })
 }
 
@@ -643,8 +436,6 @@ test "so does any other" (drawn: Text) with scenarios {
     if not title.is_empty() and not title.starts_with(":") { check_name(title) }
   })
 }
-
-const titled_heading = "page\tdepth\tvia\ttitle\tvia_title\n"
 
 test "a list has the title of each page and of its via, where there is one" with scenarios {
   with_wiki(town, () => {
