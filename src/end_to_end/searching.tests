@@ -5,7 +5,7 @@ import ../main { check_refused, no_pages, titled_heading, unused, with_tool, wit
 import ../model { Titled }
 import ../pairs { pair }
 import ../samples
-import ./wikis { empty_index, slips, small, small_counts, town, town_counts, wide_wiki }
+import ./wikis { empty_index, slips, small, small_counts, tangle, town, town_counts, wide_wiki }
 
 test "a search counts pages by depth" with scenarios {
   with_wiki(small, () => {
@@ -152,6 +152,16 @@ test "a search for the wrong page says which page it searched" with scenarios {
     }
 
     expect read_file("old") == titled_heading
+  })
+}
+
+test "a page that's searched in vain has a colon in its chain, but not on standard error"
+    with scenarios {
+  with_wiki(tangle, () => {
+    expect run_command("search wiki :Oak --chain Oak --chain Template:Oak") == CommandResult {
+      stdout: "{no_pages}:Oak is the template\nTemplate:Oak isn't affected\n",
+      stderr: unused("102, which is titled Oak"),
+    }
   })
 }
 

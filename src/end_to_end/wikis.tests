@@ -65,6 +65,21 @@ pub const namesakes = Wiki {
   indexed: "3 links and 6 titles",
 }
 
+// It has a tie, a cycle, a repeated link, the lowest and highest pages, and two pairs of namesakes.
+pub const tangle = Wiki {
+  links: "20 10\n21 10\n100 21\n100 20\n100 20\n0 100\n4294967295 0\n10 4294967295\n21 21\n",
+  titles: """
+    10\t10\tTemplate:Flag
+    20\t10\tTemplate:Paris
+    30\t10\tTemplate:Oak
+    100\t0\tParis
+    0\t0\tFrance
+    102\t0\tOak
+
+    """,
+  indexed: "8 links and 6 titles",
+}
+
 // A wiki to make slips on. Nothing includes Paris, there's no page 404, and 60 includes only
 // itself.
 pub const slips = Wiki {
