@@ -1,5 +1,4 @@
 import io
-import queue
 import system { FakeDisk }
 import ./output { Outbox }
 import ./pairs { key_of, pair, value_of }
@@ -20,33 +19,28 @@ fn check_index(links: [Pair], small: Small) {
   text = links.map(link => "{value_of(link)} {key_of(link)}\n").join("")
   io.save("links", text)
   distinct = Set.of(links).keys().sorted()
-  with Scratch = scratch.shelves("/tmp", small.memory), Outbox = queue.Queue<List<u8>>.new(10_000) {
-    count = output.connect(
-      () => finish(
-        add_links(
-          link_list.open("links"),
-          link_list.Sizes {
-            span_bytes: small.span_bytes,
-            batch_links: small.job_links,
-            read_bytes: 50,
-          },
-          sorting.Sizes {
-            job_links: small.job_links,
-            fan_in: small.fan_in,
-            part_links: 7,
-            fence_links: 2,
-          },
-          small_writer(Shape { max_links: small.block, dense_links: 2 }, small.block),
-        )
-      ),
-      () => {},
+  reading = link_list.Sizes {
+    span_bytes: small.span_bytes,
+    batch_links: small.job_links,
+    read_bytes: 50,
+  }
+
+  sizes = sorting.Sizes {
+    job_links: small.job_links,
+    fan_in: small.fan_in,
+    part_links: 7,
+    fence_links: 2,
+  }
+
+  writer = small_writer(Shape { max_links: small.block, dense_links: 2 }, small.block)
+  with Scratch = scratch.shelves("/tmp", small.memory), Outbox = output.outbox() {
+    (count, bytes) = output.collect(
+      () => finish(add_links(link_list.open("links"), reading, sizes, writer))
     ) catch NoLinks(_) {
       expect links.is_empty()
       return
     }
 
-    var bytes = List<u8>()
-    output.receive(more => bytes.extend(more))
     expect count == distinct.size and count > 0
     expect bytes == SmallFormat.blocks(small.block, 2, small.block).bytes(distinct)
   }

@@ -30,6 +30,11 @@ pub fn affected(links: [Link], template: u32) -> List<Affected> {
 
 pub data Titled { page: u32, namespace: u16, title: Text }
 
+// The lines that `--titles` takes for them.
+pub fn titles_text(entries: [Titled]) -> Text {
+  entries.map(entry => "{entry.page}\t{entry.namespace}\t{entry.title}\n").join("")
+}
+
 pub fn title_of(page: u32, entries: [Titled]) -> Text? {
   entries.first_where(entry => entry.page == page)?.title
 }

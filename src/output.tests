@@ -4,6 +4,23 @@ import system { FakeDisk }
 
 with Outbox = outbox()
 
+// Runs `work`, and returns its result and all that it sent. That closes the outbox, so the caller
+// has to provide a new one each time.
+pub inline fn collect<T: Owned, E>(work: fn() -> T fails E | Canceled) -> (T, List<u8>) {
+  tasks.all(
+    () => {
+      result = work()
+      queue.close(handle)
+      result
+    },
+    () => {
+      var sent = List<u8>()
+      receive(bytes => sent.extend(bytes))
+      sent
+    },
+  )
+}
+
 type Broken {}
 
 test "all that's sent from any core is received in order" (count: u8) {

@@ -1,7 +1,6 @@
 // Inputs and plain versions that several modules' tests share.
 import crc
 import io
-import queue
 import ./pairs { Duplicates, Page, Pair, key_of, pair, value_of }
 import ./blocks { Block, Encoded, Shape }
 import ./index
@@ -88,8 +87,8 @@ pub fn small_writer(shape: Shape, section_size: SmallBlock) -> index.Writer {
 
 // An index with titles, whose trees have a few records in each node.
 pub fn titled_bytes(sorted: [Pair], entries: [Titled], size: SmallBlock) -> List<u8> {
-  io.save("titles", entries.map(own => "{own.page}\t{own.namespace}\t{own.title}\n").join(""))
-  var writer = small_writer(Shape { max_links: size, dense_links: 2 }, size), bytes = List<u8>()
+  io.save("titles", model.titles_text(entries))
+  var writer = small_writer(Shape { max_links: size, dense_links: 2 }, size)
   for link in sorted { writer.add_pages(key_of(link), [value_of(link)]) }
   sizes = title_indexing.Sizes {
     reading: link_list.Sizes { span_bytes: 1000, batch_links: 100 },
@@ -97,13 +96,12 @@ pub fn titled_bytes(sorted: [Pair], entries: [Titled], size: SmallBlock) -> List
     node_bytes: 12 * size,
   }
 
-  with Scratch = scratch.shelves("/tmp", 1 << 20), Outbox = queue.Queue<List<u8>>.new(10_000) {
-    indexed = title_indexing.add(link_list.open("titles"), sizes, edit writer)
-    _ = output.connect(() => indexing.finish(writer, indexed.roots), () => {})
-    output.receive(more => bytes.extend(more))
+  with Scratch = scratch.shelves("/tmp", 1 << 20), Outbox = output.outbox() {
+    output.collect(() => {
+      indexed = title_indexing.add(link_list.open("titles"), sizes, edit writer)
+      indexing.finish(writer, indexed.roots)
+    }).1
   }
-
-  bytes
 }
 
 // The second format, "ripple/2".

@@ -1,4 +1,3 @@
-import queue
 import random
 import system { FakeDisk }
 import ./links { NotAnIndex }
@@ -26,10 +25,8 @@ fn number_in(field: Str) -> u32 { u32(field.to_int() else panic("{field} isn't a
 
 // Returns the answer, and the list that was sent.
 fn run_for_text(opened: Links, query: Query, small: SmallSizes) -> (Answer, Text) {
-  with Scratch = scratch.shelves("/tmp", small.memory), Outbox = queue.Queue<List<u8>>.new(1000) {
-    answer = output.connect(() => search(opened, query, small.sizes()), () => {})
-    var text = List<u8>()
-    output.receive(lines => text.extend(lines))
+  with Scratch = scratch.shelves("/tmp", small.memory), Outbox = output.outbox() {
+    (answer, text) = output.collect(() => search(opened, query, small.sizes()))
     (answer, text.utf8_lossy())
   }
 }

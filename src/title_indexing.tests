@@ -1,5 +1,4 @@
 import io
-import queue
 import system { FakeDisk }
 import ./blocks { Shape }
 import ./output { Outbox }
@@ -26,15 +25,13 @@ const roomy = Small {
   is_stream: false,
 }
 
+fn open_titles(is_stream: Bool) -> Source {
+  if is_stream { :stream(io.reader("titles")) } else { link_list.open("titles") }
+}
+
 // Returns the number of titles, and the bytes of an index that has them and one link.
 fn index_of(text: Str, small: Small) -> (Size, List<u8>) {
   io.save("titles", text)
-  source: Source = if small.is_stream {
-    :stream(io.reader("titles"))
-  } else {
-    link_list.open("titles")
-  }
-
   sizes = Sizes {
     reading: link_list.Sizes {
       span_bytes: small.span_bytes,
@@ -45,13 +42,14 @@ fn index_of(text: Str, small: Small) -> (Size, List<u8>) {
     node_bytes: 30,
   }
 
-  with Scratch = scratch.shelves("/tmp", small.memory), Outbox = queue.Queue<List<u8>>.new(1000) {
-    var writer = small_writer(Shape {}, 3), bytes = List<u8>()
-    writer.add_pages(1, [2])
-    indexed = add(source, sizes, edit writer)
-    _ = output.connect(() => indexing.finish(writer, indexed.roots), () => {})
-    output.receive(more => bytes.extend(more))
-    (indexed.count, bytes)
+  with Scratch = scratch.shelves("/tmp", small.memory), Outbox = output.outbox() {
+    output.collect(() => {
+      var writer = small_writer(Shape {}, 3)
+      writer.add_pages(1, [2])
+      indexed = add(open_titles(small.is_stream), sizes, edit writer)
+      _ = indexing.finish(writer, indexed.roots)
+      indexed.count
+    })
   }
 }
 

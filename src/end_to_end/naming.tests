@@ -133,7 +133,7 @@ fn index_similar_titles(seed: u8) -> List<Titled> {
   })
 
   write_file("links", List.filled_by(20, i => "{i + 1} {i}\n").join(""))
-  input = entries.map(own => "{own.page}\t{own.namespace}\t{own.title}\n").join("")
+  input = model.titles_text(entries)
   expect run_command("index links wiki --titles -", input).exit_code == 0
   entries
 }

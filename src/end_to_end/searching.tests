@@ -191,7 +191,7 @@ test "a search names its page just when it affects no others, whatever its optio
     })
 
     write_file("links", wiki.map(link => "{link.page} {link.template}\n").join(""))
-    input = entries.map(own => "{own.page}\t{own.namespace}\t{own.title}\n").join("")
+    input = model.titles_text(entries)
     expect run_command(
       "index links wiki {if has_titles { "--titles -" } else { "" }}",
       input,
