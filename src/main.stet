@@ -16,7 +16,7 @@ import ./links { Links, NotAnIndex, UnknownTitle }
 import ./names { Name, TemplateName }
 import ./output { Outbox }
 import ./record_sort
-import ./replacing { PrintedTo, Unrelated }
+import ./replacing { Destination, IsAnInput, PrintedTo, Unrelated }
 import ./report
 import ./scratch { Damaged, Scratch }
 import ./search { Query, search }
@@ -92,15 +92,8 @@ Memory is FromText {
   }
 }
 
-// A file that would be both read and replaced.
-data Overwrite { name: Text }
-
 // The links and the titles would both come from standard input.
 data SharedInput {}
-
-fn refuse_overwrite(input: Path, to: Path) {
-  if io.is_same_file(input, to) { fail Overwrite { name: "{to}" } }
-}
 
 // A core's part of the memory, which sets the size of its jobs. It's never more than a quarter.
 fn core_share(memory: Size) -> Size { memory / max(cores.count(), 4) }
@@ -159,13 +152,12 @@ fn send_index(from: Path?, options: IndexOptions, memory: Size) -> Text {
 }
 
 fn build_index(from: Path?, to: Path, options: IndexOptions, memory: Size) {
-  refuse_overwrite(from else "/dev/stdin", to)
-  if options.titles is some(list) {
-    if from is none and list.path() is none { fail SharedInput {} }
-    refuse_overwrite(list.path() else "/dev/stdin", to)
-  }
+  var inputs: List<Path> = [from else "/dev/stdin"]
+  if options.titles is some(list) { inputs.push(list.path() else "/dev/stdin") }
+  destination = Destination.new(to, :index, inputs)
+  if from is none and options.titles is some(list) and list.path() is none { fail SharedInput {} }
 
-  indexed = replacing.write(to, :index, () => send_index(from, options, memory))
+  indexed = destination.write(() => send_index(from, options, memory))
   io.with_stdout(add => add("indexed {indexed}\n"))
 }
 
@@ -187,23 +179,26 @@ fn query_for(opened: Links, template: TemplateName, options: SearchOptions) -> Q
   }
 }
 
+fn list_destination(index: Path, options: SearchOptions) -> Destination? {
+  Destination.new((try options.list).path(), :list, [index])
+}
+
+// Before it writes even a list's heading, a search refuses, in this order:
+//
+//   if it skips blocks   an index that won't open, a bad query, the list's file
+//   with --scan-all      an index that won't open, the list's file, a bad query
+//
+// A scan takes the file first because it reads every link before it blames the query.
 fn search_index(path: Path, template: TemplateName, options: SearchOptions, memory: Size) {
   opened = links.open(path)
-
-  // This comes first, so that not even a list's heading is written if it fails.
-  query = opened.input.if_unchanged(() => query_for(opened, template, options) catch failure {
-    // A file that's part of another index may seem to lack a title, and a scan has to say why.
-    // Even then, a list that would be refused is refused before any link is read.
-    if options.scan_all {
-      if options.list is some(file) {
-        refuse_overwrite(path, file.path())
-        replacing.check_path(file.path(), :list)
-      }
-
+  query = opened.input.if_unchanged(() => {
+    if not options.scan_all { return query_for(opened, template, options) }
+    if list_destination(path, options) is some(list) { list.check() }
+    query_for(opened, template, options) catch failure {
+      // A file that's part of another index may seem to lack a title, and a scan has to say why.
       opened.check()
+      fail failure
     }
-
-    fail failure
   })
 
   // A listed page takes far more room than a link, since several jobs' lines wait to be written.
@@ -214,9 +209,8 @@ fn search_index(path: Path, template: TemplateName, options: SearchOptions, memo
     known_vias: (memory / 1024).clamp(1 << 16, 1 << 22),
   }
 
-  answer = if options.list is some(file) {
-    refuse_overwrite(path, file.path())
-    replacing.write(file.path(), :list, () => {
+  answer = if list_destination(path, options) is some(list) {
+    list.write(() => {
       heading = if opened.titles() is none {
         report.list_heading
       } else {
@@ -290,7 +284,7 @@ fn run_and_report(options: Ripple) -> u8 {
         io.report(2, "ripple: no page is titled {shown}")
       }
       Untitled(file) => io.report(2, "ripple: {file.name} has no titles, and so no namespaces")
-      Overwrite(file) => io.report(2, "ripple: {file.name} is both the input and the output")
+      IsAnInput(file) => io.report(2, "ripple: {file.name} is both the input and the output")
       Unrelated { name, kind } =>
         io.report(2, "ripple: won't replace {name}, which is neither empty nor {kind.noun}")
       PrintedTo { name } =>

@@ -1,4 +1,8 @@
-// Writes a command's output, unless that would destroy a file of another kind, or what it prints.
+// Decides which files a command's output may replace, and saves it. In this order, it refuses:
+//
+//   1. one of the command's inputs, in `Destination.new`
+//   2. the file that standard output is going to, in `check_path`
+//   3. a file that's neither empty nor of the output's kind, in `check_path`
 import io
 import ./jobs { Canceled }
 import ./links
@@ -10,37 +14,62 @@ pub table Kind | noun: LogLine {
   list         | "a list"
 }
 
-// The file is neither empty nor of the output's kind.
-pub data Unrelated { name: Text, kind: Kind }
+// The file would be both read and replaced.
+pub data IsAnInput { name: Text }
 
 // Standard output is going to the file, so all that's printed would be lost with it.
 pub data PrintedTo { name: Text }
 
+// The file is neither empty nor of the output's kind.
+pub data Unrelated { name: Text, kind: Kind }
+
+// Where a command's output goes, which is none of its inputs.
+pub type Destination { path: Path, kind: Kind }
+
+pub fn Destination.new(path: Path, kind: Kind, inputs: [Path]) -> Destination {
+  for input in inputs {
+    if io.is_same_file(input, path) { fail IsAnInput { name: "{path}" } }
+  }
+
+  Destination { path, kind }
+}
+
+// Fails now if `write` would refuse the file.
+pub fn Destination.check(self) { check_path(@path, @kind) }
+
 // Saves all that `produce` sends. The save begins first, so that a path that can't be written fails
 // at once.
-pub inline fn write<T: Owned, E>(
-  path: Path,
-  kind: Kind,
+pub inline fn Destination.write<T: Owned, E>(
+  self,
   produce: fn() -> T fails E | io.Error | Canceled | Unrelated | PrintedTo,
 ) -> T {
-  check_path(path, kind)
+  check_path(@path, @kind)
   output.connect(
     () => {
       produced = produce()
 
       // The file may have been written meanwhile, as in
       // `export | tee links | ripple index - links`.
-      check_path(path, kind)
+      check_path(@path, @kind)
       produced
     },
-    () => if output.is_plain_file(path) {
-      output.save(path)
-    } else if kind is :list {
-      io.save_or_print(path, add => output.receive(add))
-    } else {
-      io.save_with(path, add => output.receive(add))
-    },
+    () => save(@path, @kind),
   )
+}
+
+// Each of these replaces a file all at once, or leaves it as it was.
+fn save(path: Path, kind: Kind) {
+  // This is the quickest, since it syncs while the work goes on. But it needs an ordinary file.
+  if output.is_plain_file(path) { return output.save(path) }
+
+  // Both of these follow a symbolic link, and accept /dev/null.
+  match kind {
+    // A list is read from start to end, so it may also go to a pipe, a device or standard output.
+    :list => io.save_or_print(path, add => output.receive(add))
+
+    // An index can be searched only as a file, so those are refused.
+    :index => io.save_with(path, add => output.receive(add))
+  }
 }
 
 // Fails if the path leads to an ordinary file that mustn't be replaced.
