@@ -4,7 +4,7 @@ import ./index { Roots, Writer }
 import ./link_list { Source }
 import ./link_sort
 import ./output
-import ./pairs { Page, Pair, keep_lowest, key_of, value_of }
+import ./pairs { Page, Pair }
 import ./sorting
 
 // The jobs can run ahead for about as long as a disk takes to sync this much.
@@ -13,24 +13,21 @@ const sync_bytes = 8 << 20
 // A pipe whose writer has failed gives such a list, which mustn't replace a good index.
 pub data NoLinks {}
 
+pub data Sizes { reading: link_list.Sizes, sorting: sorting.Sizes }
+
 // Returns the writer, which has all the links and can then take titles.
-pub fn add_links(
-  take source: Source,
-  reading: link_list.Sizes,
-  sizes: sorting.Sizes,
-  take writer: Writer,
-) -> Writer {
+pub fn add_links(take source: Source, sizes: Sizes, take writer: Writer) -> Writer {
   shape = writer.shape
   runs = link_list.read(
     source,
-    reading,
-    (span, edit links) => sorting.sort_batch(span, edit links, sizes),
+    sizes.reading,
+    (span, edit links) => sorting.sort_batch(span, edit links, sizes.sorting),
   )
   if runs.is_empty() { fail NoLinks {} }
 
   sorting.merge(
     runs,
-    sizes,
+    sizes.sorting,
     writer,
     (edit links) => pack(edit links, shape),
     (edit whole, take part) => {

@@ -19,23 +19,24 @@ fn check_index(links: [Pair], small: Small) {
   text = links.map(link => "{value_of(link)} {key_of(link)}\n").join("")
   io.save("links", text)
   distinct = Set.of(links).keys().sorted()
-  reading = link_list.Sizes {
-    span_bytes: small.span_bytes,
-    batch_links: small.job_links,
-    read_bytes: 50,
-  }
-
-  sizes = sorting.Sizes {
-    job_links: small.job_links,
-    fan_in: small.fan_in,
-    part_links: 7,
-    fence_links: 2,
+  sizes = Sizes {
+    reading: link_list.Sizes {
+      span_bytes: small.span_bytes,
+      batch_links: small.job_links,
+      read_bytes: 50,
+    },
+    sorting: sorting.Sizes {
+      job_links: small.job_links,
+      fan_in: small.fan_in,
+      part_links: 7,
+      fence_links: 2,
+    },
   }
 
   writer = small_writer(Shape { max_links: small.block, dense_links: 2 }, small.block)
   with Scratch = scratch.shelves("/tmp", small.memory), Outbox = output.outbox() {
     (count, bytes) = output.collect(
-      () => finish(add_links(link_list.open("links"), reading, sizes, writer))
+      () => finish(add_links(link_list.open("links"), sizes, writer))
     ) catch NoLinks(_) {
       expect links.is_empty()
       return

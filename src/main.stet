@@ -1,13 +1,12 @@
 // ripple index LINKS INDEX
 // ripple search INDEX TEMPLATE
 import cli
-import cores
 import file_changes
 import io
 import settings
 import sockets
 import system
-import ./following { Sizes }
+import ./budget { Budget }
 import ./index
 import ./indexing { NoLinks }
 import ./jobs { Canceled }
@@ -15,12 +14,10 @@ import ./link_list { BadLine, Source }
 import ./links { Links, NotAnIndex, UnknownTitle }
 import ./names { Name, TemplateName }
 import ./output { Outbox }
-import ./record_sort
 import ./replacing { Destination, IsAnInput, PrintedTo, Unrelated }
 import ./report
 import ./scratch { Damaged, Scratch }
 import ./search { Query, search }
-import ./sorting
 import ./title_indexing { BadTitles, Conflict, Indexed, NoEntries }
 import ./title_list { Namespace }
 
@@ -95,50 +92,16 @@ Memory is FromText {
 // The links and the titles would both come from standard input.
 data SharedInput {}
 
-// A core's part of the memory, which sets the size of its jobs. It's never more than a quarter.
-fn core_share(memory: Size) -> Size { memory / max(cores.count(), 4) }
-
-// Larger runs take longer to sort, but there are fewer for the merge to read a piece of. Each core
-// needs about 16 bytes for each link of its run, or nearly 64 with a stream's text as well.
-fn links_per_run(source: Source, memory: Size) -> Size {
-  links = match source {
-    :file(list) => min((64 * list.size).isqrt(), core_share(memory) / 16)
-    :stream(_) => min(1 << 20, core_share(memory) / 64)
-  }
-
-  links.clamp(1 << 17, 1 << 24)
-}
-
-// If the runs can't all stay in memory, keeping some of them there would save little time.
-fn scratch_memory(source: Source, memory: Size) -> Size {
-  match source {
-    :file(list) => if list.size <= memory { memory } else { 0 }
-    :stream(_) => memory / 8
-  }
-}
-
 fn send_links(take source: Source, memory: Size) -> index.Writer {
-  links = links_per_run(source, memory)
-  with Scratch = scratch.shelves(io.temp_folder(), scratch_memory(source, memory)) {
-    indexing.add_links(
-      source,
-      link_list.Sizes { span_bytes: 16 * links, batch_links: links },
-      sorting.Sizes { job_links: links / 2, fan_in: links / 512 },
-      index.Writer.new(),
-    )
+  Budget { sizes, scratch_bytes } = budget.for_links(source, memory)
+  with Scratch = scratch.shelves(io.temp_folder(), scratch_bytes) {
+    indexing.add_links(source, sizes, index.Writer.new())
   }
 }
 
-// Each core needs about 200 bytes for each entry of its batch, or 350 with a stream's text as well.
-// A span's bytes limit those that have long titles.
 fn send_titles(take source: Source, memory: Size, edit writer: index.Writer) -> Indexed {
-  entries = (core_share(memory) / 512).clamp(1 << 15, 1 << 17)
-  sizes = title_indexing.Sizes {
-    reading: link_list.Sizes { span_bytes: 32 * entries, batch_links: entries },
-    sorting: record_sort.Sizes { fan_in: entries / 128 },
-  }
-
-  with Scratch = scratch.shelves(io.temp_folder(), memory / 8) {
+  Budget { sizes, scratch_bytes } = budget.for_titles(memory)
+  with Scratch = scratch.shelves(io.temp_folder(), scratch_bytes) {
     title_indexing.add(source, sizes, edit writer)
   }
 }
@@ -152,6 +115,7 @@ fn send_index(from: Path?, options: IndexOptions, memory: Size) -> Text {
 }
 
 fn build_index(from: Path?, to: Path, options: IndexOptions, memory: Size) {
+  budget.limit_cores(:indexing, memory)
   var inputs: List<Path> = [from else "/dev/stdin"]
   if options.titles is some(list) { inputs.push(list.path() else "/dev/stdin") }
   destination = Destination.new(to, :index, inputs)
@@ -190,6 +154,7 @@ fn list_destination(index: Path, options: SearchOptions) -> Destination? {
 //
 // A scan takes the file first because it reads every link before it blames the query.
 fn search_index(path: Path, template: TemplateName, options: SearchOptions, memory: Size) {
+  budget.limit_cores(if options.list is none { :counting } else { :listing }, memory)
   opened = links.open(path)
   query = opened.input.if_unchanged(() => {
     if not options.scan_all { return query_for(opened, template, options) }
@@ -201,27 +166,22 @@ fn search_index(path: Path, template: TemplateName, options: SearchOptions, memo
     }
   })
 
-  // A listed page takes far more room than a link, since several jobs' lines wait to be written.
-  sizes = Sizes {
-    largest_job: (core_share(memory) / 32).clamp(1 << 17, 1 << 22),
-    largest_listing: (core_share(memory) / 256).clamp(1 << 17, 1 << 22),
-    titled_lines: (core_share(memory) / 4096).clamp(1 << 12, 1 << 16),
-    known_vias: (memory / 1024).clamp(1 << 16, 1 << 22),
-  }
+  Budget { sizes, scratch_bytes } = budget.for_search(memory)
+  answer = with Scratch = scratch.shelves(io.temp_folder(), scratch_bytes) {
+    if list_destination(path, options) is some(list) {
+      list.write(() => {
+        heading = if opened.titles() is none {
+          report.list_heading
+        } else {
+          report.titled_list_heading
+        }
 
-  answer = if list_destination(path, options) is some(list) {
-    list.write(() => {
-      heading = if opened.titles() is none {
-        report.list_heading
-      } else {
-        report.titled_list_heading
-      }
-
-      output.send(copy heading.bytes)
+        output.send(copy heading.bytes)
+        search(opened, query, sizes)
+      })
+    } else {
       search(opened, query, sizes)
-    })
-  } else {
-    search(opened, query, sizes)
+    }
   }
 
   // The answer is printed only when it's whole, so a failure can't leave part of one.
@@ -242,25 +202,12 @@ fn search_index(path: Path, template: TemplateName, options: SearchOptions, memo
   }
 }
 
-// About what a core's smallest jobs need. Cores beyond four are used only if there's this much for
-// each.
-fn memory_per_core(command: Command) -> Size {
-  if command is :search(_, _, options) and options.list is none { 8 << 20 } else { 32 << 20 }
-}
-
 fn run(options: Ripple) {
   memory = options.memory.bytes
-  cores.at_most(max(memory / memory_per_core(options.command), 4))
   with Outbox = output.outbox() {
     match options.command {
       :index(list, file, wanted) => build_index(list.path(), file.path(), wanted, memory)
-
-      // The rest of the memory is for the jobs that are running. More for scratch data gains no
-      // time.
-      :search(file, template, wanted) => with Scratch =
-          scratch.shelves(io.temp_folder(), memory / 3) {
-        search_index(file.path(), template, wanted, memory)
-      }
+      :search(file, template, wanted) => search_index(file.path(), template, wanted, memory)
     }
   }
 }

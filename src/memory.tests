@@ -106,12 +106,15 @@ fn capped_indexing(is_stream: Bool, scratch_bytes: Size) -> Size? {
     List.filled_by(users, i => "{user(i)} 0\n{user(i)} {i * 7919 % users + 1}\n").join(""),
   )
   capped(640 << 10, () => {
-    reading = link_list.Sizes { span_bytes: 32 << 10, batch_links: 2000, read_bytes: 4096 }
-    sizes = sorting.Sizes { job_links: 2000, fan_in: 16 }
+    sizes = indexing.Sizes {
+      reading: link_list.Sizes { span_bytes: 32 << 10, batch_links: 2000, read_bytes: 4096 },
+      sorting: sorting.Sizes { job_links: 2000, fan_in: 16 },
+    }
+
     writer = Writer.new(Shape { max_links: 1024 }, span_bits: 12)
     with Scratch = scratch.shelves("/tmp", scratch_bytes), Outbox = output.outbox() {
       output.connect(
-        () => indexing.finish(indexing.add_links(open_links(is_stream), reading, sizes, writer)),
+        () => indexing.finish(indexing.add_links(open_links(is_stream), sizes, writer)),
         () => output.receive(_ => {}),
       )
     }
