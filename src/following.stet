@@ -6,7 +6,7 @@ import sorted/numbers
 import ./blocks { Block }
 import ./counting { item_at, place_of, start_of }
 import ./jobs
-import ./links { Links }
+import ./index_file { IndexFile }
 import ./pairs { Page, Pair, key_of, pair }
 import ./scratch { Kept }
 import ./sections { Step }
@@ -153,7 +153,12 @@ pub fn start(template: Page, layout: Layout) -> Reached {
   reached
 }
 
-pub fn follow(links: Links, take batches: List<Batch>, layout: Layout, sizes: Sizes) -> Reached {
+pub fn follow(
+  index: IndexFile,
+  take batches: List<Batch>,
+  layout: Layout,
+  sizes: Sizes,
+) -> Reached {
   // The blocks that are left for later are listed in memory, so there's a limit to their number.
   var reached = Reached {}, to_read = List<Batch>(), room: Int = sizes.largest_job
   for batch in take batches {
@@ -171,7 +176,7 @@ pub fn follow(links: Links, take batches: List<Batch>, layout: Layout, sizes: Si
     group(to_read, sizes),
     4,
     reached,
-    (job, take own) => follow_batches(job, links, own, layout, sizes),
+    (job, take own) => follow_batches(job, index, own, layout, sizes),
     Reached.add,
   )
 }
@@ -203,7 +208,7 @@ fn group(take batches: List<Batch>, sizes: Sizes) -> List<List<Batch>> {
 
 fn follow_batches(
   job: Int,
-  links: Links,
+  index: IndexFile,
   take batches: List<Batch>,
   layout: Layout,
   sizes: Sizes,
@@ -215,7 +220,7 @@ fn follow_batches(
   pages.reserve_exact(count)
   if keeps_vias { vias.reserve_exact(count) }
   for batch in take batches { steps.append(batch.into_steps()) }
-  links.read(steps.map(step => step.block), (position, found) => {
+  index.read(steps.map(step => step.block), (position, found) => {
     step = steps[position]
     if step.is_wanted {
       pages.extend(found)

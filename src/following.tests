@@ -7,7 +7,7 @@ import ./windows { last_page_of }
 
 with Fs, Disk, FileInfo, FileControl = FakeDisk.new()
 
-fn Reached.visits_in(self, opened: Links, window: Window, layout: Layout) -> List<Pair> {
+fn Reached.visits_in(self, opened: IndexFile, window: Window, layout: Layout) -> List<Pair> {
   var visits = List<Pair>()
   for segment in @segments {
     last = pair(last_page_of(window), u32.max_value())

@@ -9,7 +9,7 @@ import ./index_command { SharedInput }
 import ./indexing { NoLinks }
 import ./jobs { Canceled }
 import ./link_list { BadLine }
-import ./links { NotAnIndex, UnknownTitle }
+import ./index_file { NotAnIndex, UnknownTitle }
 import ./output { Outbox }
 import ./replacing { IsAnInput, PrintedTo, Unrelated }
 import ./scratch { Damaged }

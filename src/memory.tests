@@ -12,7 +12,7 @@ import ./following
 import ./index { Writer }
 import ./indexing
 import ./link_list { Source }
-import ./links
+import ./index_file
 import ./output { Outbox }
 import ./pairs { Page }
 import ./record_sort
@@ -82,7 +82,10 @@ fn capped_search(way: Way, scratch_bytes: Size) -> Answer? {
   query = Query { template: 0, chains, sends_list: way.sends_list, scan: way.scan }
   capped(way.cap, () => {
     with Scratch = scratch.shelves("/tmp", scratch_bytes), Outbox = output.outbox() {
-      output.connect(() => search(links.open("index"), query, sizes), () => output.receive(_ => {}))
+      output.connect(
+        () => search(index_file.open("index"), query, sizes),
+        () => output.receive(_ => {}),
+      )
     }
   })
 }
@@ -192,7 +195,10 @@ test "a list needs far less memory than its titles, or than those of its vias" {
   query = Query { template: 0, sends_list: true, scan: :everything }
   answer = capped(1792 << 10, () => {
     with Scratch = scratch.shelves("/tmp", little), Outbox = output.outbox() {
-      output.connect(() => search(links.open("index"), query, sizes), () => output.receive(_ => {}))
+      output.connect(
+        () => search(index_file.open("index"), query, sizes),
+        () => output.receive(_ => {}),
+      )
     }
   })
 

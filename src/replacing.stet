@@ -5,7 +5,7 @@
 //   3. a file that's neither empty nor of the output's kind, in `check_path`
 import io
 import ./jobs { Canceled }
-import ./links
+import ./index_file
 import ./output
 import ./report
 
@@ -91,7 +91,7 @@ fn names_a_stream(path: Path) -> Bool {
 
 fn Kind.is_in(self, file: io.File) -> Bool {
   match self {
-    :index => links.magics.any(magic => has_at(file, file.size() - magic.size, magic))
+    :index => index_file.magics.any(magic => has_at(file, file.size() - magic.size, magic))
     :list =>
       [report.list_heading, report.titled_list_heading].any(heading => has_at(file, 0, heading))
   }

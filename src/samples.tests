@@ -5,7 +5,7 @@ import ./pairs { Duplicates, Page, Pair, key_of, pair, value_of }
 import ./blocks { Block, Encoded, Shape }
 import ./index
 import ./frontier { Frontier }
-import ./links { Links }
+import ./index_file { IndexFile }
 import ./sections { Range }
 import ./following { Sizes }
 import ./records { Records }
@@ -151,15 +151,15 @@ pub fn pair_index_bytes(sorted: [Pair], section_size: Size) -> List<u8> {
   concat([bytes, outline, crc.crc32c(0, outline).le_bytes(), "ripple/1"])
 }
 
-pub fn SmallFormat.index_of(self, sorted: [Pair]) -> Links {
+pub fn SmallFormat.index_of(self, sorted: [Pair]) -> IndexFile {
   io.save("index", @bytes(sorted))
-  links.open("index")
+  index_file.open("index")
 }
 
 // Reads and checks a whole index.
-pub fn links_in(path: Path) -> List<Pair> { read_links(links.open(path)) }
+pub fn links_in(path: Path) -> List<Pair> { read_links(index_file.open(path)) }
 
-pub fn read_links(opened: Links) -> List<Pair> {
+pub fn read_links(opened: IndexFile) -> List<Pair> {
   var found = List<Pair>()
   whole = Range { first: 0, last: u32.max_value() }
   _ = opened.select(whole, :everything, frontier_of([]), step => {

@@ -10,7 +10,7 @@ import sorted/numbers
 import ./following { Batch, Plan, Reached, Sizes }
 import ./frontier { Frontier }
 import ./jobs
-import ./links { Links }
+import ./index_file { IndexFile }
 import ./listing
 import ./output
 import ./pairs { Page, Pair, has_key, keep_lowest, key_of, keys_rise, pair, value_of }
@@ -47,15 +47,15 @@ pub data Answer {
 // A depth has a count even if the query's namespaces leave out all its pages.
 pub fn Answer.affects_no_pages(self) -> Bool { @counts.is_empty() }
 
-pub fn search(links: Links, query: Query, sizes: Sizes) -> Answer {
-  links.input.if_unchanged(() => {
-    // A scan checks the whole index, and its levels would read only the links.
-    if query.scan is :everything and links.titles() is some(titles) { titles.check() }
-    search_levels(links, query, sizes)
+pub fn search(index: IndexFile, query: Query, sizes: Sizes) -> Answer {
+  index.input.if_unchanged(() => {
+    // A scan checks the whole index, and its levels would read only the index.
+    if query.scan is :everything and index.titles() is some(titles) { titles.check() }
+    search_levels(index, query, sizes)
   })
 }
 
-fn search_levels(links: Links, query: Query, sizes: Sizes) -> Answer {
+fn search_levels(index: IndexFile, query: Query, sizes: Sizes) -> Answer {
   var answer = Answer {}, depth: Size = 0
   var reached = following.start(query.template, query.layout())
   var history = History { trail: Trail.new(sizes.least_job) }
@@ -69,7 +69,7 @@ fn search_levels(links: Links, query: Query, sizes: Sizes) -> Answer {
   // The lowest pages of the last frontier that others include, if the list has titles.
   var vias = List<Page>()
   loop {
-    level = Level { links, query, asked, reached, depth }
+    level = Level { index, query, asked, reached, depth }
     work = divide(reached, edit history.seen, Sizes { ..sizes, largest_job })
     var found = jobs.fold(
       work,
@@ -82,17 +82,17 @@ fn search_levels(links: Links, query: Query, sizes: Sizes) -> Answer {
     history = take found.history
     if found.pages == 0 { break }
 
-    if links.titles() is some(titles) { listing.send(take found.unlisted, vias, depth, titles) }
+    if index.titles() is some(titles) { listing.send(take found.unlisted, vias, depth, titles) }
     vias = take found.vias
     if query.sends_list { output.pause() }
     if depth > 0 { answer.counts.push(found.counted) }
     answer.link_blocks_read += found.blocks
-    reached = following.follow(links, take found.batches, query.layout(), sizes)
+    reached = following.follow(index, take found.batches, query.layout(), sizes)
     depth += 1
   }
 
   answer.chains = history.trail.chains(query.chains, query.template)
-  if links.titles() is some(titles) {
+  if index.titles() is some(titles) {
     answer.titles = titles.of((asked + answer.chains.flat_map(chain => chain else [])).sorted())
     answer.shadowed = titles.shadowed(answer.titles)
     if answer.affects_no_pages() {
@@ -260,7 +260,7 @@ fn Found.add(edit self, take sifted: Sifted) {
 
 // What a level's jobs share.
 type Level {
-  links: read Links,
+  index: read IndexFile,
   query: read Query,
   asked: [Page],  // The pages whose chains are wanted, in order.
   reached: read Reached,
@@ -289,9 +289,9 @@ fn Level.sift(self, number: Size, take job: Job, sizes: Sizes) -> Sifted {
     :sorted(fresh)
   }
 
-  lists_titles = @query.sends_list and @links.titles() is not none
+  lists_titles = @query.sends_list and @index.titles() is not none
   var plan = Plan.new(number, sizes), trail = List<Pair>(), vias = List<Page>()
-  blocks = @links.select(range, @query.scan, frontier, step => {
+  blocks = @index.select(range, @query.scan, frontier, step => {
     plan.add(step)
     if step.is_wanted and lists_titles and vias.last() != step.block.template() {
       vias.push(step.block.template())
@@ -327,7 +327,7 @@ fn Level.sift(self, number: Size, take job: Job, sizes: Sizes) -> Sifted {
 
 fn Level.pages_to_show(self, frontier: Frontier) -> List<Page> {
   wanted = @query.namespaces else return frontier.page_list()
-  titles = @links.titles() else panic("namespaces are refused if there are no titles")
+  titles = @index.titles() else panic("namespaces are refused if there are no titles")
   titles.in_namespaces(frontier.page_list(), wanted)
 }
 
@@ -357,7 +357,7 @@ fn Level.sort_in_table(self, window: Window) -> Table {
   })
 
   blocks = @reached.share_of(window).blocks
-  @links.read(blocks, (position, pages) => {
+  @index.read(blocks, (position, pages) => {
     via = blocks[position].template()
     table.add(pages.size, i => (pages[i], via))
   })
@@ -375,7 +375,7 @@ fn Level.sort_by_comparing(self, job: Job) -> List<Pair> {
 
   for (window, _) in job.seen {
     blocks = @reached.share_of(window).blocks
-    @links.read(blocks, (position, pages) => {
+    @index.read(blocks, (position, pages) => {
       for page in pages { visits.push(pair(page, blocks[position].template())) }
     })
   }

@@ -1,6 +1,6 @@
 import random
 import system { FakeDisk }
-import ./links { NotAnIndex }
+import ./index_file { NotAnIndex }
 import ./model { Affected, Link, Titled }
 import ./output { Outbox }
 import ./samples { Few, SmallBlock, SmallFormat, SmallSizes, page }
@@ -14,7 +14,7 @@ fn in_order(wiki: [Link]) -> List<Pair> {
   Set.of(wiki.map(link => pair(link.template, link.page))).keys().sorted()
 }
 
-fn index_of(wiki: [Link], small: SmallSizes) -> Links { small.format.index_of(in_order(wiki)) }
+fn index_of(wiki: [Link], small: SmallSizes) -> IndexFile { small.format.index_of(in_order(wiki)) }
 
 // Takes each link as a page, and then the template that it includes.
 fn as_links(numbers: [(Few, Few)]) -> List<Link> {
@@ -24,14 +24,14 @@ fn as_links(numbers: [(Few, Few)]) -> List<Link> {
 fn number_in(field: Str) -> u32 { u32(field.to_int() else panic("{field} isn't a number")) }
 
 // Returns the answer, and the list that was sent.
-fn run_for_text(opened: Links, query: Query, small: SmallSizes) -> (Answer, Text) {
+fn run_for_text(opened: IndexFile, query: Query, small: SmallSizes) -> (Answer, Text) {
   with Scratch = scratch.shelves("/tmp", small.memory), Outbox = output.outbox() {
     (answer, text) = output.collect(() => search(opened, query, small.sizes()))
     (answer, text.utf8_lossy())
   }
 }
 
-fn run(opened: Links, query: Query, small: SmallSizes) -> (Answer, List<Affected>) {
+fn run(opened: IndexFile, query: Query, small: SmallSizes) -> (Answer, List<Affected>) {
   (answer, text) = run_for_text(opened, query, small)
   listed = text.lines().map(line => {
     [first, second, third] = line.split('\t').list() else panic("{line} isn't three fields")
@@ -205,7 +205,7 @@ test "a small frontier reads only its own blocks, and a scan reads them all" {
 // Returns none if the file is refused.
 fn search_file(bytes: [u8], query: Query) -> (Answer, List<Affected>)? {
   Fs.files["index"] = copy bytes
-  opened = links.open("index") catch NotAnIndex(_) | Damaged(_) { return none }
+  opened = index_file.open("index") catch NotAnIndex(_) | Damaged(_) { return none }
   run(opened, query, tiny) catch Damaged(_) { return none }
 }
 
@@ -272,9 +272,9 @@ fn drawn_titles(seed: u8) -> List<Titled> {
   entries
 }
 
-fn titled_index_of(wiki: [Link], entries: [Titled], size: SmallBlock) -> Links {
+fn titled_index_of(wiki: [Link], entries: [Titled], size: SmallBlock) -> IndexFile {
   Fs.files["titled"] = samples.titled_bytes(in_order(wiki), entries, size)
-  links.open("titled")
+  index_file.open("titled")
 }
 
 test "titles change no depth or chain, and each page is shown under its own" (
@@ -364,7 +364,7 @@ test "parts of two indexes are refused whether they differ in links, titles or n
 // Uses each of the trees, if there are any. Returns none if the file is refused.
 fn ask_by_title(bytes: [u8], scan: Scan) -> (Answer, Text)? {
   Fs.files["index"] = copy bytes
-  opened = links.open("index") catch NotAnIndex(_) | Damaged(_) { return none }
+  opened = index_file.open("index") catch NotAnIndex(_) | Damaged(_) { return none }
   var query = Query { template: 0, sends_list: true, scan }
   if opened.titles() is not none {
     query.chains = [opened.page_named(:title("Page 2".bytes)) catch Damaged(_) { return none }]

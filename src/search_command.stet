@@ -2,7 +2,7 @@
 import io
 import ./budget { Budget }
 import ./command_line { SearchOptions }
-import ./links { Links }
+import ./index_file { IndexFile }
 import ./names { TemplateName }
 import ./output
 import ./replacing { Destination }
@@ -21,7 +21,7 @@ pub data Untitled { name: Text }
 // A scan takes the file first because it reads every link before it blames the query.
 pub fn run(path: Path, template: TemplateName, options: SearchOptions, memory: Size) {
   budget.limit_cores(if options.list is none { :counting } else { :listing }, memory)
-  opened = links.open(path)
+  opened = index_file.open(path)
   query = opened.input.if_unchanged(() => {
     if not options.scan_all { return query_for(opened, template, options) }
     if list_destination(path, options) is some(list) { list.check() }
@@ -68,7 +68,7 @@ pub fn run(path: Path, template: TemplateName, options: SearchOptions, memory: S
   }
 }
 
-fn query_for(opened: Links, template: TemplateName, options: SearchOptions) -> Query {
+fn query_for(opened: IndexFile, template: TemplateName, options: SearchOptions) -> Query {
   namespaces = if options.namespace.is_empty() { none } else { some(Set.of(options.namespace)) }
   if namespaces is not none and opened.titles() is none {
     fail Untitled { name: opened.input.file.name }

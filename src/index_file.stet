@@ -1,4 +1,4 @@
-// An open index, in any format.
+// An open index in any format, with its links and any titles.
 import io
 import ./blocks { Block }
 import ./frontier { Frontier }
@@ -12,7 +12,7 @@ import ./scratch { Damaged }
 import ./sections { Range, Scan, Section, Step }
 import ./titles { Titles }
 
-pub type Links { pub readonly input: Input, format: Format }
+pub type IndexFile { pub readonly input: Input, format: Format }
 type Format = blocks(Index) | pairs(PairIndex)
 
 pub data NotAnIndex { name: Text }
@@ -26,10 +26,10 @@ pub const magics: List<Text> = [
   pair_index.magic,
 ]
 
-pub fn open(path: Path) -> Links {
+pub fn open(path: Path) -> IndexFile {
   opened = Input.new(io.open(path))
   format = opened.if_unchanged(() => read_format(opened.file, opened.size))
-  Links { input: opened, format }
+  IndexFile { input: opened, format }
 }
 
 fn read_format(file: io.File, size: Size) -> Format {
@@ -44,24 +44,24 @@ fn read_format(file: io.File, size: Size) -> Format {
   }
 }
 
-pub fn Links.titles(self) -> Titles? {
+pub fn IndexFile.titles(self) -> Titles? {
   :blocks(opened) = @format else return none
   Titles.new(opened, @input.file, try opened.roots)
 }
 
-pub fn Links.page_named(self, name: Name) -> Page {
+pub fn IndexFile.page_named(self, name: Name) -> Page {
   match name {
     :number(page) => page
     :title(title) => @titles()?.page_titled(title) else fail UnknownTitle { title }
   }
 }
 
-pub fn Links.template_named(self, template: TemplateName) -> Page {
+pub fn IndexFile.template_named(self, template: TemplateName) -> Page {
   title = template.short_for else return @page_named(template.name)
   @titles()?.page_titled(title) else @page_named(template.name)
 }
 
-fn Links.last_keys(self) -> [Page] {
+fn IndexFile.last_keys(self) -> [Page] {
   match @format {
     :blocks(opened) => opened.last_keys
     :pairs(opened) => opened.last_keys
@@ -69,14 +69,14 @@ fn Links.last_keys(self) -> [Page] {
 }
 
 // The number of blocks that a scan reads. An index of pairs is read and counted by whole sections.
-pub fn Links.block_count(self) -> Size {
+pub fn IndexFile.block_count(self) -> Size {
   match @format {
     :blocks(opened) => opened.blocks
     :pairs(opened) => opened.last_keys.size
   }
 }
 
-fn Links.section(self, number: Size) -> Section {
+fn IndexFile.section(self, number: Size) -> Section {
   match @format {
     :blocks(opened) => opened.section(@input.file, number)
     :pairs(opened) => opened.section(@input.file, number)
@@ -85,7 +85,7 @@ fn Links.section(self, number: Size) -> Section {
 
 // Merges the frontier with the links, and passes `use` each block to be read. Returns how many, as
 // `block_count` counts them.
-pub inline fn Links.select<E>(
+pub inline fn IndexFile.select<E>(
   self,
   range: Range,
   scan: Scan,
@@ -114,7 +114,7 @@ pub inline fn Links.select<E>(
 
 // Reads and checks the blocks, and passes `use` each one's position in `blocks` and
 // the pages that include its template.
-pub inline fn Links.read(self, blocks: [Block], use: fn(Size, [Page])) {
+pub inline fn IndexFile.read(self, blocks: [Block], use: fn(Size, [Page])) {
   match @format {
     :blocks(opened) => opened.read(@input.file, blocks, use)
     :pairs(opened) => opened.read(@input.file, blocks, use)
@@ -122,7 +122,7 @@ pub inline fn Links.read(self, blocks: [Block], use: fn(Size, [Page])) {
 }
 
 // Reads and checks every block and every title.
-pub fn Links.check(self) {
+pub fn IndexFile.check(self) {
   everywhere = Range { first: 0, last: u32.max_value() }
   _ = @select(everywhere, :everything, :sorted([]), step => {
     jobs.check_canceled()

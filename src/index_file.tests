@@ -5,7 +5,7 @@ import ./samples { Few, SmallFormat, frontier_of, links_in, page, read_links, so
 with Fs, Disk, FileInfo, FileControl = FakeDisk.new()
 
 // Returns the links of the blocks that are wanted, and of the others that are read.
-fn Links.merged(self, range: Range, scan: Scan, frontier: [Page]) -> (List<Pair>, List<Pair>) {
+fn IndexFile.merged(self, range: Range, scan: Scan, frontier: [Page]) -> (List<Pair>, List<Pair>) {
   var wanted = List<Pair>(), others = List<Pair>()
   _ = @select(range, scan, frontier_of(frontier), step => @read([step.block], (_, pages) => {
     edit found = if step.is_wanted { wanted } else { others }
@@ -26,9 +26,9 @@ test "the merge finds what a nested loop does, and only a scan reads other block
   frontier = pages.map(number => page(number)).filter(key => range.first <= key <= range.last)
   in_range = all_links.filter(link => range.first <= key_of(link) <= range.last)
   wanted = in_range.filter(link => frontier.has(key_of(link)))
-  links = format.index_of(all_links)
-  expect links.merged(range, :skip_blocks, frontier) == (wanted, [])
-  expect links.merged(range, :everything, frontier)
+  opened = format.index_of(all_links)
+  expect opened.merged(range, :skip_blocks, frontier) == (wanted, [])
+  expect opened.merged(range, :everything, frontier)
     == (wanted, in_range.filter(link => not wanted.has(link)))
 }
 
