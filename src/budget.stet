@@ -3,7 +3,7 @@
 import cores
 import ./following
 import ./indexing
-import ./link_list { Source }
+import ./list_reading { Source }
 import ./record_sort
 import ./sorting
 import ./title_indexing
@@ -28,7 +28,7 @@ pub fn for_links(source: Source, memory: Size) -> Budget<indexing.Sizes> {
   links = links_per_run(source, memory)
   Budget {
     sizes: indexing.Sizes {
-      reading: link_list.Sizes { span_bytes: 16 * links, batch_links: links },
+      reading: list_reading.Sizes { span_bytes: 16 * links, batch_items: links },
       sorting: sorting.Sizes { job_links: links / 2, fan_in: links / 512 },
     },
 
@@ -57,7 +57,7 @@ pub fn for_titles(memory: Size) -> Budget<title_indexing.Sizes> {
   entries = (core_share(memory) / 512).clamp(1 << 15, 1 << 17)
   Budget {
     sizes: title_indexing.Sizes {
-      reading: link_list.Sizes { span_bytes: 32 * entries, batch_links: entries },
+      reading: list_reading.Sizes { span_bytes: 32 * entries, batch_items: entries },
       sorting: record_sort.Sizes { fan_in: entries / 128 },
     },
     scratch_bytes: memory / 8,

@@ -4,7 +4,7 @@ import ./budget { Budget }
 import ./command_line { IndexOptions }
 import ./index { Writer }
 import ./indexing
-import ./link_list { Source }
+import ./list_reading { Source }
 import ./replacing { Destination }
 import ./scratch { Scratch }
 import ./title_indexing { Indexed }
@@ -26,9 +26,9 @@ pub fn run(from: Path?, to: Path, options: IndexOptions, memory: Size) {
 
 // Returns what it indexed, in words.
 fn send_index(from: Path?, options: IndexOptions, memory: Size) -> Text {
-  var writer = send_links(link_list.open(from), memory)
+  var writer = send_links(list_reading.open(from), memory)
   list = options.titles else return indexing.finish(writer).with_noun("link")
-  titled = send_titles(link_list.open(list.path()), memory, edit writer)
+  titled = send_titles(list_reading.open(list.path()), memory, edit writer)
   "{indexing.finish(writer, titled.roots).with_noun("link")} and {titled.count.with_noun("title")}"
 }
 

@@ -1,7 +1,7 @@
 // Turns a list of links into an index, which it sends to the output.
 import ./blocks { Encoded, Shape }
 import ./index { Roots, Writer }
-import ./link_list { Source }
+import ./list_reading { Source }
 import ./link_sort
 import ./output
 import ./pairs { Page, Pair }
@@ -13,12 +13,12 @@ const sync_bytes = 8 << 20
 // A pipe whose writer has failed gives such a list, which mustn't replace a good index.
 pub data NoLinks {}
 
-pub data Sizes { reading: link_list.Sizes, sorting: sorting.Sizes }
+pub data Sizes { reading: list_reading.Sizes, sorting: sorting.Sizes }
 
 // Returns the writer, which has all the links and can then take titles.
 pub fn add_links(take source: Source, sizes: Sizes, take writer: Writer) -> Writer {
   shape = writer.shape
-  runs = link_list.read(
+  runs = list_reading.read_links(
     source,
     sizes.reading,
     (span, edit links) => sorting.sort_batch(span, edit links, sizes.sorting),

@@ -20,9 +20,9 @@ fn check_index(links: [Pair], small: Small) {
   io.save("links", text)
   distinct = Set.of(links).keys().sorted()
   sizes = Sizes {
-    reading: link_list.Sizes {
+    reading: list_reading.Sizes {
       span_bytes: small.span_bytes,
-      batch_links: small.job_links,
+      batch_items: small.job_links,
       read_bytes: 50,
     },
     sorting: sorting.Sizes {
@@ -36,7 +36,7 @@ fn check_index(links: [Pair], small: Small) {
   writer = small_writer(Shape { max_links: small.block, dense_links: 2 }, small.block)
   with Scratch = scratch.shelves("/tmp", small.memory), Outbox = output.outbox() {
     (count, bytes) = output.collect(
-      () => finish(add_links(link_list.open("links"), sizes, writer))
+      () => finish(add_links(list_reading.open("links"), sizes, writer))
     ) catch NoLinks(_) {
       expect links.is_empty()
       return

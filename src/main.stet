@@ -8,7 +8,7 @@ import ./command_line { Ripple }
 import ./index_command { SharedInput }
 import ./indexing { NoLinks }
 import ./jobs { Canceled }
-import ./link_list { BadLine }
+import ./list_reading { BadLine }
 import ./index_file { NotAnIndex, UnknownTitle }
 import ./output { Outbox }
 import ./replacing { IsAnInput, PrintedTo, Unrelated }

@@ -11,7 +11,7 @@ import ./blocks { Shape }
 import ./following
 import ./index { Writer }
 import ./indexing
-import ./link_list { Source }
+import ./list_reading { Source }
 import ./index_file
 import ./output { Outbox }
 import ./pairs { Page }
@@ -99,7 +99,7 @@ test "a search needs far less memory than what it reaches" {
 }
 
 fn open_links(is_stream: Bool) -> Source {
-  if is_stream { :stream(io.reader("links")) } else { link_list.open("links") }
+  if is_stream { :stream(io.reader("links")) } else { list_reading.open("links") }
 }
 
 // The links are in page order, and half of them are to one template.
@@ -110,7 +110,7 @@ fn capped_indexing(is_stream: Bool, scratch_bytes: Size) -> Size? {
   )
   capped(640 << 10, () => {
     sizes = indexing.Sizes {
-      reading: link_list.Sizes { span_bytes: 32 << 10, batch_links: 2000, read_bytes: 4096 },
+      reading: list_reading.Sizes { span_bytes: 32 << 10, batch_items: 2000, read_bytes: 4096 },
       sorting: sorting.Sizes { job_links: 2000, fan_in: 16 },
     }
 
@@ -151,11 +151,11 @@ fn send_titled_index() -> Size {
   }
 
   sizes = title_indexing.Sizes {
-    reading: link_list.Sizes { span_bytes: 64 << 10, batch_links: 2000, read_bytes: 4096 },
+    reading: list_reading.Sizes { span_bytes: 64 << 10, batch_items: 2000, read_bytes: 4096 },
     sorting: record_sort.Sizes { fan_in: 8, part_bytes: 16 << 10 },
   }
 
-  indexed = title_indexing.add(link_list.open("titles"), sizes, edit writer)
+  indexed = title_indexing.add(list_reading.open("titles"), sizes, edit writer)
   _ = indexing.finish(writer, indexed.roots)
   indexed.count
 }

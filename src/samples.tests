@@ -10,7 +10,7 @@ import ./sections { Range }
 import ./following { Sizes }
 import ./records { Records }
 import ./indexing
-import ./link_list
+import ./list_reading
 import ./model { Titled }
 import ./output { Outbox }
 import ./record_sort
@@ -91,14 +91,14 @@ pub fn titled_bytes(sorted: [Pair], entries: [Titled], size: SmallBlock) -> List
   var writer = small_writer(Shape { max_links: size, dense_links: 2 }, size)
   for link in sorted { writer.add_pages(key_of(link), [value_of(link)]) }
   sizes = title_indexing.Sizes {
-    reading: link_list.Sizes { span_bytes: 1000, batch_links: 100 },
+    reading: list_reading.Sizes { span_bytes: 1000, batch_items: 100 },
     sorting: record_sort.Sizes { fan_in: 4 },
     node_bytes: 12 * size,
   }
 
   with Scratch = scratch.shelves("/tmp", 1 << 20), Outbox = output.outbox() {
     output.collect(() => {
-      indexed = title_indexing.add(link_list.open("titles"), sizes, edit writer)
+      indexed = title_indexing.add(list_reading.open("titles"), sizes, edit writer)
       indexing.finish(writer, indexed.roots)
     }).1
   }

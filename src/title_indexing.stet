@@ -2,7 +2,7 @@
 // brings together any entries that are repeated or in conflict.
 import ./index { Place, Roots, Writer }
 import ./indexing
-import ./link_list { BadLine, Source }
+import ./list_reading { BadLine, Source }
 import ./pairs { Page }
 import ./record_sort { Run }
 import ./records { Records }
@@ -17,7 +17,7 @@ pub data NoEntries {}
 pub type Conflict = page(Page) | title(Text)
 
 pub data Sizes {
-  reading: link_list.Sizes,
+  reading: list_reading.Sizes,
   sorting: record_sort.Sizes,
   node_bytes: NodeBytes = 4096,  // This is part of the index's bytes, so only tests change it.
 }
@@ -26,7 +26,7 @@ pub data Indexed { roots: Roots, count: Size }
 
 // The writer has to have all its links.
 pub fn add(take source: Source, sizes: Sizes, edit writer: Writer) -> Indexed {
-  batches = link_list.read_items<Entry, List<Run>>(
+  batches = list_reading.read_items<Entry, List<Run>>(
     source,
     sizes.reading,
     (text, edit entries) => title_list.parse(text, sizes.reading.max_line_bytes, edit entries),

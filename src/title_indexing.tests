@@ -26,16 +26,16 @@ const roomy = Small {
 }
 
 fn open_titles(is_stream: Bool) -> Source {
-  if is_stream { :stream(io.reader("titles")) } else { link_list.open("titles") }
+  if is_stream { :stream(io.reader("titles")) } else { list_reading.open("titles") }
 }
 
 // Returns the number of titles, and the bytes of an index that has them and one link.
 fn index_of(text: Str, small: Small) -> (Size, List<u8>) {
   io.save("titles", text)
   sizes = Sizes {
-    reading: link_list.Sizes {
+    reading: list_reading.Sizes {
       span_bytes: small.span_bytes,
-      batch_links: small.batch,
+      batch_items: small.batch,
       read_bytes: 20,
     },
     sorting: record_sort.Sizes { fan_in: small.fan_in, part_bytes: small.part_bytes },

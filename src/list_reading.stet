@@ -1,5 +1,5 @@
-// Reads a list of links on all cores, each of which takes a span of its lines. A list of titles is
-// read in the same way, with another parser.
+// Reads a list of links or of titles on all cores, each of which takes a span of its lines. An item
+// is what a parser makes of one line: a link, or a title's entry.
 import cores
 import io
 import ./input { Input }
@@ -11,7 +11,7 @@ pub data BadLine { number: Size, problem: Problem }
 
 pub data Sizes {
   span_bytes: Size where it >= 1,
-  batch_links: Size where it >= 1,  // A batch may have a read's worth more.
+  batch_items: Size where it >= 1,  // A batch may have a read's worth more.
   read_bytes: Size where it >= 1 = 128 << 10,
   max_line_bytes: Size = 4 << 20,
 }
@@ -35,7 +35,7 @@ fn of_file(take file: io.File) -> Source {
 
 // Passes `finish` the links a batch at a time, with the number of their span, and returns its
 // results in the order of the lines.
-pub inline fn read<R: Copy + Owned, E: Copy>(
+pub inline fn read_links<R: Copy + Owned, E: Copy>(
   take source: Source,
   sizes: Sizes,
   finish: concurrent fn(Size, edit List<Pair>) -> R fails E | io.Error | BadLine | Canceled,
@@ -110,13 +110,13 @@ fn Read.add<R: Owned>(edit self, take later: Read<R>) {
 
 type Batcher<T, R> { read: Read<R> = Read<R> {}, items: List<T> }
 
-// The shortest link is a line of this many bytes.
-const least_link_bytes = 4
+// No item has a shorter line than this, which is a link's.
+const least_item_bytes = 4
 
 fn Batcher.new<T: Owned, R: Owned>(sizes: Sizes, bytes_left: Size) -> Batcher<T, R> {
   var items = List<T>()
   items.reserve_exact(
-    min(sizes.batch_links + sizes.read_bytes / least_link_bytes, bytes_left / least_link_bytes) + 1
+    min(sizes.batch_items + sizes.read_bytes / least_item_bytes, bytes_left / least_item_bytes) + 1
   )
   Batcher { items }
 }
@@ -130,7 +130,7 @@ inline fn Batcher.add<T: Owned, R: Owned, E>(
   parse: fn([u8], edit List<T>) -> Parsed,
   finish: fn(Size, edit List<T>) -> R fails E,
 ) -> Bool {
-  if @items.size >= sizes.batch_links {
+  if @items.size >= sizes.batch_items {
     @read.results.push(finish(span, edit @items))
     @items.clear()
   }

@@ -3,10 +3,10 @@ import ./pairs { Page, pair }
 
 with Fs, Disk, FileInfo, FileControl = FakeDisk.new()
 
-const usual = Sizes { span_bytes: 1 << 20, batch_links: 1 << 16 }
+const usual = Sizes { span_bytes: 1 << 20, batch_items: 1 << 16 }
 
-fn read_links(take source: Source, sizes: Sizes) -> List<Pair> {
-  read(source, sizes, (_, edit batch) => copy batch).flatten()
+fn all_links(take source: Source, sizes: Sizes) -> List<Pair> {
+  read_links(source, sizes, (_, edit batch) => copy batch).flatten()
 }
 
 // Reads the text as a file or as a stream.
@@ -17,9 +17,9 @@ fn links_in(text: [u8], sizes: Sizes = usual) -> List<Pair> {
 fn links_from(text: [u8], is_stream: Bool, sizes: Sizes) -> List<Pair> {
   io.save("links", text)
   if is_stream {
-    read_links(:stream(io.reader("links")), sizes)
+    all_links(:stream(io.reader("links")), sizes)
   } else {
-    read_links(:file(Input.new(io.open("links"))), sizes)
+    all_links(:file(Input.new(io.open("links"))), sizes)
   }
 }
 
@@ -52,7 +52,7 @@ test "a page number that's too large is refused" {
 test "a line has to fit the limit, with its newline" {
   sizes = Sizes {
     span_bytes: each(1, 7, 100),
-    batch_links: 2,
+    batch_items: 2,
     read_bytes: each(1, 100),
     max_line_bytes: 8,
   }
@@ -80,11 +80,11 @@ test "links and line numbers don't depend on where the spans and the reads end" 
   links: List<(Page, Page)>,
   span_bytes: Small,
   read_bytes: Small,
-  batch_links: Small,
+  batch_items: Small,
   is_bad: Bool,
 ) {
   text = links.map(((page, template)) => "{page} {template}\n").join("")
-  sizes = Sizes { span_bytes, batch_links, read_bytes, max_line_bytes: 22 }
+  sizes = Sizes { span_bytes, batch_items, read_bytes, max_line_bytes: 22 }
   if is_bad {
     expect links_in("{text}x\n{text}", sizes) fails BadLine {
       number: links.size + 1,
@@ -99,7 +99,7 @@ test "a file that shrinks while it's read is reported" {
   io.save("links", "1 2\n3 4\n")
   source = open("links")
   io.open_to_write("links").resize(4)
-  expect read_links(source, usual) fails io.Error { reason: :changed, .. }
+  expect all_links(source, usual) fails io.Error { reason: :changed, .. }
 }
 
 table Line  | text: Str {
@@ -118,7 +118,7 @@ test "wherever a list is cut, it gives its first whole lines or is refused" (
   span_bytes: Small,
   read_bytes: Small,
 ) {
-  sizes = Sizes { span_bytes, batch_links: 3, read_bytes, max_line_bytes: 23 }
+  sizes = Sizes { span_bytes, batch_items: 3, read_bytes, max_line_bytes: 23 }
   is_stream = each(false, true)
   var whole = ""
   for number, line in chosen {
