@@ -130,7 +130,7 @@ Below, a *visit* is a page that was reached, together with its *via*, the page t
 |-|-|-|
 | Reading links (lines.stet) | Text that ends within a line is never accepted | That good lines are accepted, and give the right links. That a refused list leaves the old index |
 | Reading titles (title_list.stet) | Text that ends within a line is never accepted. An accepted title has 1 to 300 bytes, no ASCII control character and no colon at its start. Once it's cut from its line, its only change is that underscores become spaces | That good lines are accepted, and are cut into the right numbers and title. Refusing bad UTF-8, sorting the titles and finding conflicts |
-| Sorting links (link_sort.stet, sorting.stet) | A sorted batch has each of its links once, in order, and no others. The ranges that the batches are merged in cover every link once | Storing the batches, and merging them into one index |
+| Sorting links (in_memory_link_sort.stet, external_link_sort.stet) | A sorted batch has each of its links once, in order, and no others. The ranges that the batches are merged in cover every link once | Storing the batches, and merging them into one index |
 | Storing links (blocks.stet) | A template's pages, given in order, decode as they were encoded. A block that's accepted has a good checksum, and gives the pages that its bytes hold | Placing and sealing blocks in the file, and the blocks of "ripple/1" |
 | Choosing blocks (sections.stet) | Each block of the frontier's templates is followed once, and no other is. So skipping and scanning follow the same blocks | What that proof supposes: the index is in order and has a true outline, and a job's frontier is in order and in its range |
 | Sorting by window (following.stet, segments.stet) | The sort loses no visit, makes none up and changes no via. The visits end up in order of their windows, with the right counts. Each of the two steps that later find a window's visits misses none | Giving each page the right via to begin with, and the blocks that skip this sort because their pages are all in one window |

@@ -1,11 +1,11 @@
 // Divides --memory among the cores, their jobs and the scratch data. Each `memory` here is all of
 // it, in bytes.
 import cores
+import ./external_link_sort
+import ./external_record_sort
 import ./following
 import ./indexing
 import ./list_reading { Source }
-import ./record_sort
-import ./sorting
 import ./title_indexing
 
 // About what a core's smallest jobs need, to index and to search with a list or without one.
@@ -29,7 +29,7 @@ pub fn for_links(source: Source, memory: Size) -> Budget<indexing.Sizes> {
   Budget {
     sizes: indexing.Sizes {
       reading: list_reading.Sizes { span_bytes: 16 * links, batch_items: links },
-      sorting: sorting.Sizes { job_links: links / 2, fan_in: links / 512 },
+      sorting: external_link_sort.Sizes { job_links: links / 2, fan_in: links / 512 },
     },
 
     // If the runs can't all stay in memory, keeping some of them there would save little time.
@@ -58,7 +58,7 @@ pub fn for_titles(memory: Size) -> Budget<title_indexing.Sizes> {
   Budget {
     sizes: title_indexing.Sizes {
       reading: list_reading.Sizes { span_bytes: 32 * entries, batch_items: entries },
-      sorting: record_sort.Sizes { fan_in: entries / 128 },
+      sorting: external_record_sort.Sizes { fan_in: entries / 128 },
     },
     scratch_bytes: memory / 8,
   }

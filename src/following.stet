@@ -4,10 +4,10 @@ part proofs/following
 
 import sorted/numbers
 import ./blocks { Block }
-import ./counting { item_at, place_of, start_of }
-import ./jobs
 import ./index_file { IndexFile }
+import ./jobs
 import ./pairs { Page, Pair, key_of, pair }
+import ./proofs/counting_sort { item_at, place_of, start_of }
 import ./scratch { Kept }
 import ./sections { Step }
 import ./segments { Fence, Layout, Segment }
@@ -344,7 +344,7 @@ simd fn distribute(pages: [Page], vias: [Page], layout: Layout) -> ByWindow {
 
   for page in pages { last_page = max(last_page, page) }
 
-  proof counting.starts_span_all(keys, lanes * (window_of(last_page) + 1))
+  proof counting_sort.starts_span_all(keys, lanes * (window_of(last_page) + 1))
   var counts = List<(Window, Size)>(), end: u32 = 0
   for window in 0..window_of(last_page) + 1 {
     invariant end == start_of(keys, lanes * window) and are_counts_of(counts, sorted[..end])
@@ -353,7 +353,7 @@ simd fn distribute(pages: [Page], vias: [Page], layout: Layout) -> ByWindow {
     for key in lanes * window..lanes * (window + 1) {
       invariant end == start_of(keys, key) and are_starts_below(places, keys, key)
 
-      proof counting.next_start(keys, key)
+      proof counting_sort.next_start(keys, key)
       (places[key], end) = (end, end + places[key])
     }
 
@@ -381,7 +381,7 @@ simd fn scatter_keys(pages: [Page], edit places: [u32], edit entries: [u8]) {
     invariant are_placed(places, keys, at)
     invariant every i in 0..at { entries.le32(4 * place_of(keys, i)) == pages[i] }
 
-    proof counting.place_is_free(keys, at)
+    proof counting_sort.place_is_free(keys, at)
     prove keys[..at + 1] == keys[..at] + [counter]
     place = places[counter]
     entries.store_le32(4 * Int(place), pages[at])
@@ -403,7 +403,7 @@ simd fn scatter_pairs(pages: [Page], vias: [Page], edit places: [u32], edit entr
       entries.le64(8 * place_of(keys, i)) == pair(pages[i], vias[i])
     }
 
-    proof counting.place_is_free(keys, at)
+    proof counting_sort.place_is_free(keys, at)
     prove keys[..at + 1] == keys[..at] + [counter]
     place = places[counter]
     entries.store_le64(8 * Int(place), pair(pages[at], vias[at]))

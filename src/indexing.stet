@@ -1,11 +1,11 @@
 // Turns a list of links into an index, which it sends to the output.
 import ./blocks { Encoded, Shape }
+import ./external_link_sort
+import ./in_memory_link_sort
 import ./index { Roots, Writer }
 import ./list_reading { Source }
-import ./link_sort
 import ./output
 import ./pairs { Page, Pair }
-import ./sorting
 
 // The jobs can run ahead for about as long as a disk takes to sync this much.
 const sync_bytes = 8 << 20
@@ -13,7 +13,7 @@ const sync_bytes = 8 << 20
 // A pipe whose writer has failed gives such a list, which mustn't replace a good index.
 pub data NoLinks {}
 
-pub data Sizes { reading: list_reading.Sizes, sorting: sorting.Sizes }
+pub data Sizes { reading: list_reading.Sizes, sorting: external_link_sort.Sizes }
 
 // Returns the writer, which has all the links and can then take titles.
 pub fn add_links(take source: Source, sizes: Sizes, take writer: Writer) -> Writer {
@@ -21,11 +21,11 @@ pub fn add_links(take source: Source, sizes: Sizes, take writer: Writer) -> Writ
   runs = list_reading.read_links(
     source,
     sizes.reading,
-    (span, edit links) => sorting.sort_batch(span, edit links, sizes.sorting),
+    (span, edit links) => external_link_sort.sort_batch(span, edit links, sizes.sorting),
   )
   if runs.is_empty() { fail NoLinks {} }
 
-  sorting.merge(
+  external_link_sort.merge(
     runs,
     sizes.sorting,
     writer,
@@ -59,7 +59,7 @@ data Users { template: Page, pages: List<Page> }
 data Packed { first: Users? = none, middle: Encoded = Encoded {}, last: Users? = none }
 
 fn pack(edit links: List<Pair>, shape: Shape) -> Packed {
-  grouped = link_sort.group(edit links)
+  grouped = in_memory_link_sort.group(edit links)
   var packed = Packed {}
   packed.middle.bytes.reserve_exact(4 * (grouped.pages.size + grouped.groups.size))
   for number, group in grouped.groups {

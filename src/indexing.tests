@@ -25,7 +25,7 @@ fn check_index(links: [Pair], small: Small) {
       batch_items: small.job_links,
       read_bytes: 50,
     },
-    sorting: sorting.Sizes {
+    sorting: external_link_sort.Sizes {
       job_links: small.job_links,
       fan_in: small.fan_in,
       part_links: 7,

@@ -8,18 +8,18 @@ import sim
 import system { FakeDisk }
 import tasks
 import ./blocks { Shape }
+import ./external_link_sort
+import ./external_record_sort
 import ./following
 import ./index { Writer }
+import ./index_file
 import ./indexing
 import ./list_reading { Source }
-import ./index_file
 import ./output { Outbox }
 import ./pairs { Page }
-import ./record_sort
 import ./scratch { Scratch }
 import ./search { Answer, Query, search }
 import ./sections { Scan }
-import ./sorting
 import ./title_indexing
 
 with Fs, Disk, FileInfo, FileControl = FakeDisk.new()
@@ -111,7 +111,7 @@ fn capped_indexing(is_stream: Bool, scratch_bytes: Size) -> Size? {
   capped(640 << 10, () => {
     sizes = indexing.Sizes {
       reading: list_reading.Sizes { span_bytes: 32 << 10, batch_items: 2000, read_bytes: 4096 },
-      sorting: sorting.Sizes { job_links: 2000, fan_in: 16 },
+      sorting: external_link_sort.Sizes { job_links: 2000, fan_in: 16 },
     }
 
     writer = Writer.new(Shape { max_links: 1024 }, span_bits: 12)
@@ -152,7 +152,7 @@ fn send_titled_index() -> Size {
 
   sizes = title_indexing.Sizes {
     reading: list_reading.Sizes { span_bytes: 64 << 10, batch_items: 2000, read_bytes: 4096 },
-    sorting: record_sort.Sizes { fan_in: 8, part_bytes: 16 << 10 },
+    sorting: external_record_sort.Sizes { fan_in: 8, part_bytes: 16 << 10 },
   }
 
   indexed = title_indexing.add(list_reading.open("titles"), sizes, edit writer)

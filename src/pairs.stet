@@ -1,11 +1,12 @@
 // Two page numbers in one word, and the loops over sorted slices of them.
 //
-// Everything that this program sorts is a pair, whose high half is the key:
+// Links and visits are both sorted as pairs, whose high half is the key:
 //
 //   a link    the included page, and then the page that includes it
 //   a visit   the page that was reached, and then the page that it was reached through
 //
 // So sorting plain numbers groups the pairs by key, and puts the lowest value first in each group.
+// Titles don't fit in a word, so they're sorted as records (records.stet).
 
 pub type Page = u32
 pub type Pair = u64

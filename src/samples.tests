@@ -1,20 +1,20 @@
 // Inputs and plain versions that several modules' tests share.
 import crc
 import io
-import ./pairs { Duplicates, Page, Pair, key_of, pair, value_of }
 import ./blocks { Block, Encoded, Shape }
-import ./index
-import ./frontier { Frontier }
-import ./index_file { IndexFile }
-import ./sections { Range }
+import ./external_record_sort
 import ./following { Sizes }
-import ./records { Records }
+import ./frontier { Frontier }
+import ./index
+import ./index_file { IndexFile }
 import ./indexing
 import ./list_reading
 import ./model { Titled }
 import ./output { Outbox }
-import ./record_sort
+import ./pairs { Duplicates, Page, Pair, key_of, pair, value_of }
+import ./records { Records }
 import ./scratch { Scratch }
+import ./sections { Range }
 import ./title_indexing
 
 // With so few page numbers, generated pairs often share one.
@@ -92,7 +92,7 @@ pub fn titled_bytes(sorted: [Pair], entries: [Titled], size: SmallBlock) -> List
   for link in sorted { writer.add_pages(key_of(link), [value_of(link)]) }
   sizes = title_indexing.Sizes {
     reading: list_reading.Sizes { span_bytes: 1000, batch_items: 100 },
-    sorting: record_sort.Sizes { fan_in: 4 },
+    sorting: external_record_sort.Sizes { fan_in: 4 },
     node_bytes: 12 * size,
   }
 

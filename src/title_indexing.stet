@@ -1,10 +1,10 @@
 // Adds a list of titles to an index. Each of their trees (titles.stet) has a sort of its own, which
 // brings together any entries that are repeated or in conflict.
+import ./external_record_sort { Run }
 import ./index { Place, Roots, Writer }
 import ./indexing
 import ./list_reading { BadLine, Source }
 import ./pairs { Page }
-import ./record_sort { Run }
 import ./records { Records }
 import ./title_list { Entry }
 import ./titles
@@ -18,7 +18,7 @@ pub type Conflict = page(Page) | title(Text)
 
 pub data Sizes {
   reading: list_reading.Sizes,
-  sorting: record_sort.Sizes,
+  sorting: external_record_sort.Sizes,
   node_bytes: NodeBytes = 4096,  // This is part of the index's bytes, so only tests change it.
 }
 
@@ -31,7 +31,7 @@ pub fn add(take source: Source, sizes: Sizes, edit writer: Writer) -> Indexed {
     sizes.reading,
     (text, edit entries) => title_list.parse(text, sizes.reading.max_line_bytes, edit entries),
     (span, edit entries) => Kind.all.map(kind => {
-      record_sort.sort_batch(span, kind.records(entries), sizes.sorting)
+      external_record_sort.sort_batch(span, kind.records(entries), sizes.sorting)
     }),
   ) catch BadLine(line) {
     fail BadTitles { line }
@@ -92,7 +92,7 @@ fn Kind.conflict(self, key: u32, a: [u8], b: [u8]) -> Conflict? {
 fn Kind.write(self, edit runs: [List<Run>], sizes: Sizes, edit writer: Writer) -> (Place, Size) {
   var tree = TreeWriter.new(sizes.node_bytes), count: Size = 0
   var last_key: u32? = none, last_value = List<u8>()
-  record_sort.merge(runs[Int(self)].take(), sizes.sorting, (key, value) => {
+  external_record_sort.merge(runs[Int(self)].take(), sizes.sorting, (key, value) => {
     if last_key == key {
       if value == last_value { return }
       if @conflict(key, last_value, value) is some(conflict) { fail conflict }

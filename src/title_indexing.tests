@@ -38,7 +38,7 @@ fn index_of(text: Str, small: Small) -> (Size, List<u8>) {
       batch_items: small.batch,
       read_bytes: 20,
     },
-    sorting: record_sort.Sizes { fan_in: small.fan_in, part_bytes: small.part_bytes },
+    sorting: external_record_sort.Sizes { fan_in: small.fan_in, part_bytes: small.part_bytes },
     node_bytes: 30,
   }
 

@@ -69,8 +69,10 @@ proof fn window_at(pages: [Page], vias: [Page], layout: Layout, place: Int, wind
     == (window_of(key_of(distributed(pages, vias, layout)[place])) < window)
 
   item = item_at(keys, place)
-  counting.place_is_with_its_key(keys, item)
-  if keys[item] < lanes * window { counting.starts_rise(keys, keys[item] + 1, lanes * window) }
+  counting_sort.place_is_with_its_key(keys, item)
+  if keys[item] < lanes * window {
+    counting_sort.starts_rise(keys, keys[item] + 1, lanes * window)
+  }
 }
 
 proof fn counts_window(

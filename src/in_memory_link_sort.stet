@@ -1,10 +1,10 @@
 // Sorts links in memory. It's quickest when they were listed in page order, and otherwise falls
 // back on comparing whole pairs.
-part proofs/link_sort
+part proofs/in_memory_link_sort
 
 import sorted/numbers
-import ./counting { are_below, are_next_places, item_at, place_of, start_of }
 import ./pairs { Page, Pair, keep_lowest, key_of, pair, rises, value_of }
+import ./proofs/counting_sort { are_below, are_next_places, item_at, place_of, start_of }
 
 // With more buckets than this, filling them misses the cache.
 const max_bucket_bits = 11
@@ -176,14 +176,14 @@ inline fn distribute(
     spec keys = keys + [bucket]
   }
 
-  proof counting.starts_span_all(keys, buckets)
+  proof counting_sort.starts_span_all(keys, buckets)
   for at, edit place in places {
     invariant end == start_of(keys, at)
     invariant every key in 0..buckets {
       places[key] == if key < at { start_of(keys, key) } else { keys.count_of(key) }
     }
 
-    proof counting.next_start(keys, at)
+    proof counting_sort.next_start(keys, at)
     (place, end) = (end, end + place)
   }
 
@@ -195,7 +195,7 @@ inline fn distribute(
       0 <= place_of(keys, i) < items.size and items[place_of(keys, i)] == kept(links[i])
     }
 
-    proof counting.place_is_free(keys, at)
+    proof counting_sort.place_is_free(keys, at)
     prove keys[..at + 1] == keys[..at] + [keys[at]]
     edit place = places[bucket_of(link)]
     items[place] = kept(link)
@@ -203,15 +203,15 @@ inline fn distribute(
   }
 
   prove every key in 0..buckets { places[key] == start_of(keys, key + 1) } by {
-    counting.next_start(keys, key)
+    counting_sort.next_start(keys, key)
   }
 
   prove every key in 0..buckets { start_in(places, key) == start_of(keys, key) <= places[key] } by {
-    counting.next_start(keys, key)
+    counting_sort.next_start(keys, key)
   }
 
   prove every i in 0..links.size { bucket_in(items, places, keys[i]).has(kept(links[i])) } by {
-    counting.place_is_with_its_key(keys, i)
+    counting_sort.place_is_with_its_key(keys, i)
     prove bucket_in(items, places, keys[i])[place_of(keys, i) - start_of(keys, keys[i])]
       == kept(links[i])
   }
@@ -221,7 +221,7 @@ inline fn distribute(
       keys[item_at(keys, place)] == key and kept(links[item_at(keys, place)]) == items[place]
     }
   } by {
-    counting.key_at(keys, place, key)
+    counting_sort.key_at(keys, place, key)
   }
 
   (items, places)

@@ -1,4 +1,4 @@
-part of link_sort
+part of in_memory_link_sort
 
 // How `sort` splits a link into its bucket and the rest.
 spec data Split {

@@ -2,8 +2,8 @@
 // merges a range of all the runs at a time.
 import io
 import sorted/numbers
+import ./in_memory_link_sort
 import ./jobs { Canceled }
-import ./link_sort
 import ./pairs { Pair }
 import ./runs { Part, Run }
 import ./scratch { Damaged }
@@ -17,7 +17,7 @@ pub data Sizes {
 }
 
 pub fn sort_batch(job: Size, edit links: [Pair], sizes: Sizes) -> Run {
-  kept = link_sort.sort(edit links)
+  kept = in_memory_link_sort.sort(edit links)
   Run {
     parts: links[..kept].chunks(sizes.part_links).map(own => Part.new(job, own, sizes.fence_links)),
   }
