@@ -3,9 +3,9 @@
 import cores
 import ./external_link_sort
 import ./external_record_sort
-import ./following
 import ./indexing
 import ./list_reading { Source }
+import ./search_sizes { SearchSizes }
 import ./title_indexing
 
 // About what a core's smallest jobs need, to index and to search with a list or without one.
@@ -65,9 +65,9 @@ pub fn for_titles(memory: Size) -> Budget<title_indexing.Sizes> {
 }
 
 // A listed page takes far more room than a link, since several jobs' lines wait to be written.
-pub fn for_search(memory: Size) -> Budget<following.Sizes> {
+pub fn for_search(memory: Size) -> Budget<SearchSizes> {
   Budget {
-    sizes: following.Sizes {
+    sizes: SearchSizes {
       largest_job: (core_share(memory) / 32).clamp(1 << 17, 1 << 22),
       largest_listing: (core_share(memory) / 256).clamp(1 << 17, 1 << 22),
       titled_lines: (core_share(memory) / 4096).clamp(1 << 12, 1 << 16),

@@ -9,20 +9,10 @@ import ./jobs
 import ./pairs { Page, Pair, key_of, pair }
 import ./proofs/counting_sort { item_at, place_of, start_of }
 import ./scratch { Kept }
+import ./search_sizes { SearchSizes }
 import ./sections { Step }
 import ./segments { Fence, Layout, Segment }
 import ./windows { Window, first_page_of, window_count, window_of }
-
-// How the work is divided. The defaults suit real indexes, and tests make them tiny.
-pub data Sizes {
-  least_job: Size where it >= 1 = 1 << 13,  // In links, as all of these are.
-  usual_job: Size where it >= 1 = 1 << 18,
-  largest_job: Size where 1 <= it <= 1 << 22,
-  largest_listing: Size where it >= 1 = 1 << 22,  // Of a job that lists the pages that it finds.
-  few_visits: Size where it >= 1 = 1 << 11,  // Fewer than this are sorted by comparing them.
-  titled_lines: Size where it >= 1 = 1 << 13,  // How many pages a job lists with their titles.
-  known_vias: Size = 1 << 16,  // How many vias' titles a level's list keeps in memory.
-}
 
 // Reading a block takes about as long as sorting this many links.
 const block_cost = 128
@@ -69,7 +59,9 @@ pub type Plan {
 
 type OpenBatch { is_dense: Bool, steps: List<u8> = [], links: Size = 0 }
 
-pub fn Plan.new(job: Int, sizes: Sizes) -> Plan { Plan { job, batch_cost: sizes.usual_job / 4 } }
+pub fn Plan.new(job: Int, sizes: SearchSizes) -> Plan {
+  Plan { job, batch_cost: sizes.usual_job / 4 }
+}
 
 pub fn Plan.add(edit self, step: Step) {
   edit open = if step.is_wanted and step.block.window() is not none { @dense } else { @others }
@@ -157,7 +149,7 @@ pub fn follow(
   index: IndexFile,
   take batches: List<Batch>,
   layout: Layout,
-  sizes: Sizes,
+  sizes: SearchSizes,
 ) -> Reached {
   // The blocks that are left for later are listed in memory, so there's a limit to their number.
   var reached = Reached {}, to_read = List<Batch>(), room: Int = sizes.largest_job
@@ -183,7 +175,7 @@ pub fn follow(
 
 // A small level is still shared among the cores. A huge one has larger jobs, since each window has
 // to read a piece of every job's segment.
-fn group(take batches: List<Batch>, sizes: Sizes) -> List<List<Batch>> {
+fn group(take batches: List<Batch>, sizes: SearchSizes) -> List<List<Batch>> {
   // Each batch is in exactly one job.
   claim identical(result.flat_map(own => own), old batches)
 
@@ -211,7 +203,7 @@ fn follow_batches(
   index: IndexFile,
   take batches: List<Batch>,
   layout: Layout,
-  sizes: Sizes,
+  sizes: SearchSizes,
 ) -> Followed {
   var steps = List<Step>(), pages = List<Page>(), vias = List<Page>()
   count = batches.sum(batch => batch.links)

@@ -10,7 +10,6 @@ import tasks
 import ./blocks { Shape }
 import ./external_link_sort
 import ./external_record_sort
-import ./following
 import ./index { Writer }
 import ./index_file
 import ./indexing
@@ -19,6 +18,7 @@ import ./output { Outbox }
 import ./pairs { Page }
 import ./scratch { Scratch }
 import ./search { Answer, Query, search }
+import ./search_sizes { SearchSizes }
 import ./sections { Scan }
 import ./title_indexing
 
@@ -71,7 +71,7 @@ table Way            | few_visits: Size | sends_list: Bool | scan: Scan   | cap:
 
 fn capped_search(way: Way, scratch_bytes: Size) -> Answer? {
   save_index()
-  sizes = following.Sizes {
+  sizes = SearchSizes {
     least_job: 1000,
     usual_job: 1 << 16,
     largest_job: 1 << 16,
@@ -185,7 +185,7 @@ test "a list needs far less memory than its titles, or than those of its vias" {
     _ = output.connect(send_titled_index, () => output.save("index"))
   }
 
-  sizes = following.Sizes {
+  sizes = SearchSizes {
     largest_job: 1 << 16,
     few_visits: 1 << 16,
     titled_lines: 100,

@@ -3,7 +3,6 @@ import crc
 import io
 import ./blocks { Block, Encoded, Shape }
 import ./external_record_sort
-import ./following { Sizes }
 import ./frontier { Frontier }
 import ./index
 import ./index_file { IndexFile }
@@ -14,6 +13,7 @@ import ./output { Outbox }
 import ./pairs { Duplicates, Page, Pair, key_of, pair, value_of }
 import ./records { Records }
 import ./scratch { Scratch }
+import ./search_sizes { SearchSizes }
 import ./sections { Range }
 import ./title_indexing
 
@@ -49,8 +49,8 @@ pub data SmallSizes {
   memory: Int where 0 <= it <= 500,
 }
 
-pub fn SmallSizes.sizes(self) -> Sizes {
-  Sizes {
+pub fn SmallSizes.sizes(self) -> SearchSizes {
+  SearchSizes {
     least_job: 1,
     usual_job: @job,
     largest_job: @job,

@@ -7,15 +7,16 @@
 part proofs/search
 
 import sorted/numbers
-import ./following { Batch, Plan, Reached, Sizes }
+import ./following { Batch, Plan, Reached }
 import ./frontier { Frontier }
-import ./jobs
 import ./index_file { IndexFile }
+import ./jobs
 import ./listing
 import ./output
 import ./pairs { Page, Pair, has_key, keep_lowest, key_of, keys_rise, pair, value_of }
 import ./records { Records }
 import ./scratch { Kept }
+import ./search_sizes { SearchSizes }
 import ./sections { Range, Scan }
 import ./segments { Layout }
 import ./title_list { Namespace }
@@ -47,7 +48,7 @@ pub data Answer {
 // A depth has a count even if the query's namespaces leave out all its pages.
 pub fn Answer.affects_no_pages(self) -> Bool { @counts.is_empty() }
 
-pub fn search(index: IndexFile, query: Query, sizes: Sizes) -> Answer {
+pub fn search(index: IndexFile, query: Query, sizes: SearchSizes) -> Answer {
   index.input.if_unchanged(() => {
     // A scan checks the whole index, and its levels would read only the index.
     if query.scan is :everything and index.titles() is some(titles) { titles.check() }
@@ -55,7 +56,7 @@ pub fn search(index: IndexFile, query: Query, sizes: Sizes) -> Answer {
   })
 }
 
-fn search_levels(index: IndexFile, query: Query, sizes: Sizes) -> Answer {
+fn search_levels(index: IndexFile, query: Query, sizes: SearchSizes) -> Answer {
   var answer = Answer {}, depth: Size = 0
   var reached = following.start(query.template, query.layout())
   var history = History { trail: Trail.new(sizes.least_job) }
@@ -70,7 +71,7 @@ fn search_levels(index: IndexFile, query: Query, sizes: Sizes) -> Answer {
   var vias = List<Page>()
   loop {
     level = Level { index, query, asked, reached, depth }
-    work = divide(reached, edit history.seen, Sizes { ..sizes, largest_job })
+    work = divide(reached, edit history.seen, SearchSizes { ..sizes, largest_job })
     var found = jobs.fold(
       work,
       if query.sends_list { 2 } else { 4 },  // A job's lines can take megabytes.
@@ -134,7 +135,7 @@ spec fn Job.has(self, window: Window) -> Bool {
 
 // Gives each window that was reached to a job, along with its earlier visits. The jobs' ranges
 // cover every page between them, so that a scan leaves out no block.
-fn divide(reached: Reached, edit seen: Map<Window, Kept>, sizes: Sizes) -> List<Job> {
+fn divide(reached: Reached, edit seen: Map<Window, Kept>, sizes: SearchSizes) -> List<Job> {
   claim reached.windows.is_empty() or cover_all_pages(result)
   claim every job in result { job.is_valid() }
 
@@ -267,7 +268,7 @@ type Level {
   depth: Size,
 }
 
-fn Level.sift(self, number: Size, take job: Job, sizes: Sizes) -> Sifted {
+fn Level.sift(self, number: Size, take job: Job, sizes: SearchSizes) -> Sifted {
   range = job.range
   var seen = List<(Window, Kept)>()
   frontier: Frontier = if job.uses_table {
