@@ -6,14 +6,12 @@ The room is greatest when the runs are too many to merge at once. In little memo
 """
 import os
 import pathlib
-import re
 import subprocess
 import time
 
 project = pathlib.Path(__file__).parent.parent
 readme = (project / "README.md").read_text(encoding="utf-8")
-stated = re.search(r"(\w+)( times)? its bytes and (\d+) more in `\$TMPDIR`", readme)
-times, more = {"twice": 2, "three": 3, "four": 4}[stated[1]], int(stated[3])
+assert "four times its bytes and 50 more in `$TMPDIR`" in readme
 
 os.mkdir("scratch")
 folder = os.path.realpath("scratch")
@@ -48,7 +46,7 @@ def check(count, title_bytes, *settings):
     with open("titles", "w") as file:
         subprocess.run(["awk", lines], stdout=file, check=True)
 
-    allowed = count * (times * title_bytes + more)
+    allowed = count * (4 * title_bytes + 50)
     for memory, source in settings:
         peak = peak_room(memory, source)
         case = f"{title_bytes} bytes each from a {source} at {memory}"
