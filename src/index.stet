@@ -17,15 +17,12 @@
 import crc
 import io
 import ./blocks { Block, Encoded, Shape }
+import ./formats { Format, trailer_bytes }
 import ./pairs { Page }
 import ./scratch { Damaged }
 import ./seals { Seals, SpanBits }
 import ./sections { Section }
 
-pub const titled_magic = "ripple/4"
-pub const magic = "ripple/3"
-pub const unsealed_magic = "ripple/2"
-pub const trailer_bytes = 24
 const outline_item_bytes = 12
 
 pub type SectionSize = Int where 1 <= it <= 1 << 16
@@ -175,7 +172,8 @@ pub fn Writer.finish(edit self, roots: Roots? = none) {
   bytes.put_le64(u64(@blocks))
   bytes.put_le32(u32(@section_size))
   bytes.put_le32(crc.crc32c(0, bytes))
-  bytes.extend(if roots is none { magic } else { titled_magic })
+  format: Format = if roots is none { :untitled } else { :titled }
+  bytes.extend(format.magic)
   @ready.extend(bytes)
   @file_size += bytes.size
 }
@@ -183,7 +181,7 @@ pub fn Writer.finish(edit self, roots: Roots? = none) {
 pub type Index {
   section_size: SectionSize,
   ends: List<Size>,
-  seals: Seals,
+  seals: Seals?,
   pub readonly last_keys: List<Page>,
   pub readonly blocks: Size,
   pub readonly roots: Roots?,
@@ -191,8 +189,8 @@ pub type Index {
 
 // Reads and checks just the outline. Each section's entries, each block and each node are checked
 // when they're read.
-pub fn open(file: io.File, file_size: Size, trailer: [u8]) -> Index {
-  require trailer.size == trailer_bytes
+pub fn open(file: io.File, file_size: Size, trailer: [u8], format: Format) -> Index {
+  require trailer.size == trailer_bytes, format is not :pairs
 
   // The counts have to fit the file's size before they're used to allocate anything.
   damaged = Damaged { name: file.name }
@@ -200,10 +198,8 @@ pub fn open(file: io.File, file_size: Size, trailer: [u8]) -> Index {
   section_size = SectionSize.of(trailer.load_le32(8)) else fail damaged
   item_bytes = outline_item_bytes * blocks.ceil_div(section_size)
   end = file_size - trailer_bytes
-  has_titles = trailer.ends_with(titled_magic)
-  seals_start = item_bytes + if has_titles { 3 * place_bytes } else { 0 }
-  is_sealed = has_titles or trailer.ends_with(magic)
-  seal_bytes = if is_sealed {
+  seals_start = item_bytes + if format.has_titles { 3 * place_bytes } else { 0 }
+  seal_bytes = if format.has_seals {
     seals.encoded_size(read_before(file, end, seals.footer_bytes))
   } else {
     0
@@ -214,16 +210,21 @@ pub fn open(file: io.File, file_size: Size, trailer: [u8]) -> Index {
 
   items = bytes[..item_bytes].chunks(outline_item_bytes).list()
   ends = items.map(item => Size.of(item.load_le64(0)) else fail damaged)
-  roots = if has_titles { some(decode_roots(bytes[item_bytes..]) else fail damaged) } else { none }
+  roots = if format.has_titles {
+    some(decode_roots(bytes[item_bytes..]) else fail damaged)
+  } else {
+    none
+  }
+
   pieces_end = roots.map(last => last.hashes.at + last.hashes.size) else ends.last() else 0
   if pieces_end != end - bytes.size { fail damaged }
   Index {
     section_size,
     ends,
-    seals: if is_sealed {
-      seals.decode(bytes[seals_start..]) else fail damaged
+    seals: if format.has_seals {
+      some(seals.decode(bytes[seals_start..]) else fail damaged)
     } else {
-      Seals.new(0)
+      none
     },
     last_keys: items.map(item => item.load_le32(8)),
     blocks,
@@ -236,10 +237,14 @@ fn read_before(file: io.File, end: Size, size: Int) -> List<u8> {
   file.read_exact(start, size) else fail Damaged { name: file.name }
 }
 
+inline fn Index.unseal(self, at: Size, edit piece: [u8]) {
+  if @seals is some(own) { own.unseal(at, edit piece) }
+}
+
 pub fn Index.section(self, file: io.File, number: Size) -> Section {
   count = min(@section_size, @blocks - number * @section_size)
   var entries = read_before(file, @ends[number], 8 * count + 4)
-  @seals.unseal(@ends[number] - entries.size, edit entries)
+  @unseal(@ends[number] - entries.size, edit entries)
   if entries.load_le32(8 * count) != crc.crc32c(u32.wrap(number), entries[..8 * count]) {
     fail Damaged { name: file.name }
   }
@@ -252,7 +257,7 @@ pub fn Index.section(self, file: io.File, number: Size) -> Section {
 pub fn Index.node(self, file: io.File, place: Place) -> List<u8> {
   end = Size.of(Int(place.size) - 4) else fail Damaged { name: file.name }
   var bytes = file.read_exact(place.at, place.size) else fail Damaged { name: file.name }
-  @seals.unseal(place.at, edit bytes)
+  @unseal(place.at, edit bytes)
   if bytes.load_le32(end) != crc.crc32c(u32.wrap(place.at), bytes[..end]) {
     fail Damaged { name: file.name }
   }
@@ -277,7 +282,7 @@ pub inline fn Index.read(self, file: io.File, blocks: [Block], use: fn(Size, [Pa
       block = blocks[position]
       pages.grow_to(block.links(), 0)
       edit own = bytes[block.at - start..][..block.size()]
-      @seals.unseal(block.at, edit own)
+      @unseal(block.at, edit own)
       if not block.decode(own, edit pages[..block.links()]) { fail Damaged { name: file.name } }
       use(position, pages[..block.links()])
     }

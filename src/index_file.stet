@@ -1,8 +1,9 @@
 // An open index in any format, with its links and any titles.
 import io
 import ./blocks { Block }
+import ./formats { trailer_bytes }
 import ./frontier { Frontier }
-import ./index { Index, trailer_bytes }
+import ./index { Index }
 import ./input { Input }
 import ./jobs
 import ./names { Name, TemplateName }
@@ -12,40 +13,34 @@ import ./scratch { Damaged }
 import ./sections { Range, Scan, Section, Step }
 import ./titles { Titles }
 
-pub type IndexFile { pub readonly input: Input, format: Format }
-type Format = blocks(Index) | pairs(PairIndex)
+pub type IndexFile { pub readonly input: Input, reader: Reader }
+
+// The first format has the links as pairs, and all the others have them in blocks.
+type Reader = blocks(Index) | pairs(PairIndex)
 
 pub data NotAnIndex { name: Text }
 pub data UnknownTitle { title: List<u8> }
 
-// An index ends with the name of its format.
-pub const magics: List<Text> = [
-  index.titled_magic,
-  index.magic,
-  index.unsealed_magic,
-  pair_index.magic,
-]
-
 pub fn open(path: Path) -> IndexFile {
   opened = Input.new(io.open(path))
-  format = opened.if_unchanged(() => read_format(opened.file, opened.size))
-  IndexFile { input: opened, format }
+  reader = opened.if_unchanged(() => read_outline(opened.file, opened.size))
+  IndexFile { input: opened, reader }
 }
 
-fn read_format(file: io.File, size: Size) -> Format {
+fn read_outline(file: io.File, size: Size) -> Reader {
   if size < trailer_bytes { fail NotAnIndex { name: file.name } }
   trailer = file.read_exact(size - trailer_bytes, trailer_bytes)
     else fail Damaged { name: file.name }
-  if not magics.any(magic => trailer.ends_with(magic)) { fail NotAnIndex { name: file.name } }
-  if trailer.ends_with(pair_index.magic) {
+  format = formats.named_by(trailer) else fail NotAnIndex { name: file.name }
+  if format is :pairs {
     :pairs(pair_index.open(file, size, trailer))
   } else {
-    :blocks(index.open(file, size, trailer))
+    :blocks(index.open(file, size, trailer, format))
   }
 }
 
 pub fn IndexFile.titles(self) -> Titles? {
-  :blocks(opened) = @format else return none
+  :blocks(opened) = @reader else return none
   Titles.new(opened, @input.file, try opened.roots)
 }
 
@@ -62,7 +57,7 @@ pub fn IndexFile.template_named(self, template: TemplateName) -> Page {
 }
 
 fn IndexFile.last_keys(self) -> [Page] {
-  match @format {
+  match @reader {
     :blocks(opened) => opened.last_keys
     :pairs(opened) => opened.last_keys
   }
@@ -70,14 +65,14 @@ fn IndexFile.last_keys(self) -> [Page] {
 
 // The number of blocks that a scan reads. An index of pairs is read and counted by whole sections.
 pub fn IndexFile.block_count(self) -> Size {
-  match @format {
+  match @reader {
     :blocks(opened) => opened.blocks
     :pairs(opened) => opened.last_keys.size
   }
 }
 
 fn IndexFile.section(self, number: Size) -> Section {
-  match @format {
+  match @reader {
     :blocks(opened) => opened.section(@input.file, number)
     :pairs(opened) => opened.section(@input.file, number)
   }
@@ -106,7 +101,7 @@ pub inline fn IndexFile.select<E>(
     },
   )
 
-  if @format is :blocks(_) { return blocks }
+  if @reader is :blocks(_) { return blocks }
 
   // A scan leaves a section that goes on past the range to be counted with the next range.
   numbers.count(number => scan is :skip_blocks or last_keys[number] <= range.last)
@@ -115,7 +110,7 @@ pub inline fn IndexFile.select<E>(
 // Reads and checks the blocks, and passes `use` each one's position in `blocks` and
 // the pages that include its template.
 pub inline fn IndexFile.read(self, blocks: [Block], use: fn(Size, [Page])) {
-  match @format {
+  match @reader {
     :blocks(opened) => opened.read(@input.file, blocks, use)
     :pairs(opened) => opened.read(@input.file, blocks, use)
   }

@@ -13,12 +13,11 @@
 import crc
 import io
 import ./blocks { Block, entry, link_limit }
-import ./index { SectionSize, trailer_bytes }
+import ./formats { trailer_bytes }
+import ./index { SectionSize }
 import ./pairs { Page, key_of }
 import ./scratch { Damaged }
 import ./sections { Section }
-
-pub const magic = "ripple/1"
 
 pub type PairIndex {
   section_size: SectionSize,

@@ -4,8 +4,8 @@
 //   2. the file that standard output is going to, in `check_path`
 //   3. a file that's neither empty nor of the output's kind, in `check_path`
 import io
+import ./formats { magic_bytes }
 import ./jobs { Canceled }
-import ./index_file
 import ./output
 import ./report
 
@@ -91,12 +91,12 @@ fn names_a_stream(path: Path) -> Bool {
 
 fn Kind.is_in(self, file: io.File) -> Bool {
   match self {
-    :index => index_file.magics.any(magic => has_at(file, file.size() - magic.size, magic))
-    :list =>
-      [report.list_heading, report.titled_list_heading].any(heading => has_at(file, 0, heading))
+    :index => {
+      start = Size.of(file.size() - magic_bytes) else return false
+      file.read_exact(start, magic_bytes) is some(ending) and formats.named_by(ending) is not none
+    }
+    :list => [report.list_heading, report.titled_list_heading].any(
+      heading => file.read_exact(0, heading.size) == heading.bytes
+    )
   }
-}
-
-fn has_at(file: io.File, at: Int, text: Str) -> Bool {
-  at >= 0 and file.read_exact(at, text.size) == text.bytes
 }

@@ -16,7 +16,6 @@ pub type SpanBits = Int where 0 <= it <= 32
 
 pub type Seals { span_bits: SpanBits, by_span: List<u32> = [] }
 
-// This has no seals, and so leaves every piece as it is.
 pub fn Seals.new(span_bits: SpanBits) -> Seals { Seals { span_bits } }
 
 pub fn Seals.span_of(self, position: Size) -> Size { position >> @span_bits }

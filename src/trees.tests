@@ -1,6 +1,8 @@
 import system { FakeDisk }
 import ./blocks { Shape }
-import ./index { Roots, trailer_bytes }
+import ./formats { magic_bytes, trailer_bytes }
+import ./index { Roots }
+import ./index_file { NotAnIndex }
 import ./samples { Few, as_list, page, small_writer }
 
 with Fs, Disk, FileInfo, FileControl = FakeDisk.new()
@@ -18,7 +20,7 @@ fn index_with(sorted: [(u32, List<u8>)], node_bytes: NodeBytes) -> List<u8> {
 fn with_tree<E>(bytes: [u8], use: fn(Tree) fails E | io.Error | Damaged) {
   Fs.files["index"] = copy bytes
   file = io.open("index")
-  opened = index.open(file, bytes.size, bytes.last_items(trailer_bytes))
+  opened = index.open(file, bytes.size, bytes.last_items(trailer_bytes), :titled)
   roots = opened.roots else panic("the index has trees")
   use(Tree.new(opened, file, roots.titles))
 }
@@ -60,7 +62,12 @@ test "a check notices damage to any byte of a tree" {
   for at in link_bytes..bytes.size {
     var damaged = copy bytes
     damaged[at] ^= 1
-    expect with_tree(damaged, tree => tree.check()) fails Damaged { .. }
+    if at < bytes.size - magic_bytes {
+      expect with_tree(damaged, tree => tree.check()) fails Damaged { .. }
+    } else {
+      io.save("index", damaged)
+      expect index_file.open("index") fails NotAnIndex { .. }
+    }
   }
 }
 
