@@ -241,29 +241,28 @@ inline fn Index.unseal(self, at: Size, edit piece: [u8]) {
   if @seals is some(own) { own.unseal(at, edit piece) }
 }
 
-pub fn Index.section(self, file: io.File, number: Size) -> Section {
-  count = min(@section_size, @blocks - number * @section_size)
-  var entries = read_before(file, @ends[number], 8 * count + 4)
-  @unseal(@ends[number] - entries.size, edit entries)
-  if entries.load_le32(8 * count) != crc.crc32c(u32.wrap(number), entries[..8 * count]) {
+// Reads and checks a piece that ends with a CRC-32C from this seed, and returns the rest of it.
+fn Index.read_piece(self, file: io.File, at: Int, size: Size, seed: Size) -> List<u8> {
+  start = Size.of(at) else fail Damaged { name: file.name }
+  checked = Size.of(size - 4) else fail Damaged { name: file.name }
+  var bytes = file.read_exact(start, size) else fail Damaged { name: file.name }
+  @unseal(start, edit bytes)
+  if bytes.load_le32(checked) != crc.crc32c(u32.wrap(seed), bytes[..checked]) {
     fail Damaged { name: file.name }
   }
 
-  entries.truncate(8 * count)
+  bytes.truncate(checked)
+  bytes
+}
+
+pub fn Index.section(self, file: io.File, number: Size) -> Section {
+  size = 8 * min(@section_size, @blocks - number * @section_size) + 4
+  entries = @read_piece(file, @ends[number] - size, size, seed: number)
   Section { entries, start: if number == 0 { 0 } else { @ends[number - 1] } }
 }
 
-// Reads and checks a node, and returns it without its checksum.
 pub fn Index.node(self, file: io.File, place: Place) -> List<u8> {
-  end = Size.of(Int(place.size) - 4) else fail Damaged { name: file.name }
-  var bytes = file.read_exact(place.at, place.size) else fail Damaged { name: file.name }
-  @unseal(place.at, edit bytes)
-  if bytes.load_le32(end) != crc.crc32c(u32.wrap(place.at), bytes[..end]) {
-    fail Damaged { name: file.name }
-  }
-
-  bytes.truncate(end)
-  bytes
+  @read_piece(file, place.at, place.size, seed: place.at)
 }
 
 // Copying this many bytes that aren't needed takes about as long as starting another read.
