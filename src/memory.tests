@@ -16,8 +16,9 @@ import ./indexing
 import ./list_reading { Source }
 import ./output { Outbox }
 import ./pairs { Page }
+import ./replies { reply_to }
 import ./scratch { Scratch }
-import ./search { Answer, Query, search }
+import ./search { Answer, Query }
 import ./search_sizes { SearchSizes }
 import ./sections { Scan }
 import ./title_indexing
@@ -83,7 +84,7 @@ fn capped_search(way: Way, scratch_bytes: Size) -> Answer? {
   capped(way.cap, () => {
     with Scratch = scratch.shelves("/tmp", scratch_bytes), Outbox = output.outbox() {
       output.connect(
-        () => search(index_file.open("index"), query, sizes),
+        () => reply_to(index_file.open("index"), query, sizes).answer,
         () => output.receive(_ => {}),
       )
     }
@@ -196,7 +197,7 @@ test "a list needs far less memory than its titles, or than those of its vias" {
   answer = capped(1792 << 10, () => {
     with Scratch = scratch.shelves("/tmp", little), Outbox = output.outbox() {
       output.connect(
-        () => search(index_file.open("index"), query, sizes),
+        () => reply_to(index_file.open("index"), query, sizes).answer,
         () => output.receive(_ => {}),
       )
     }

@@ -52,6 +52,21 @@ fn page_titled(title: Str, entries: [Titled]) -> u32? {
   entries.first_where(entry => entry.title.replace("_", " ") == title)?.page
 }
 
+// A page's title has a colon if, as TEMPLATE, it would be an option or wouldn't find that page.
+fn name_in_chain(page: u32, entries: [Titled]) -> Text {
+  title = title_of(page, entries) else return "{page}"
+  is_digits = title.bytes.all(byte => byte.is_digit())
+  is_plain = not is_digits and not title.starts_with("-") and template_named(title, entries) == page
+  if is_plain { title } else { ":{title}" }
+}
+
+// What a search prints for a page's chain, or its having none.
+pub fn chain_line(page: u32, chain: List<u32>?, entries: [Titled]) -> Text {
+  pages = chain else return "{name_in_chain(page, entries)} isn't affected\n"
+  names = pages.map(own => name_in_chain(own, entries)).join(" -> ")
+  if pages.size == 1 { "{names} is the template\n" } else { "{names}\n" }
+}
+
 pub fn in_namespaces(pages: [Affected], entries: [Titled], namespaces: [u16]) -> List<Affected> {
   pages.filter(
     listed => entries.any(own => own.page == listed.page and namespaces.has(own.namespace))

@@ -5,6 +5,7 @@ import ./names { Name }
 import ./pairs { Page, Pair, key_of, value_of }
 import ./records { Records }
 import ./title_list { is_title }
+import ./titles { Labels }
 
 // `counts` has the number of pages at depth 1, then at depth 2, and so on.
 pub fn counts_by_depth(counts: [Size]) -> Text {
@@ -160,9 +161,9 @@ pub fn titled_lines(visits: [Pair], depth: Size, titles: Records, via_titles: Re
   lines
 }
 
-fn name_of(page: Page, titles: Records, shadowed: Set<Page>) -> List<u8> {
+fn name_of(page: Page, labels: Labels) -> List<u8> {
   // The name reads back as the page's own title, or else as its number.
-  claim if titles.get(page) is some(title) {
+  claim if labels.titles.get(page) is some(title) {
     not is_title(title) or (names.parse(result) is some(:title(read_back)) and read_back == title)
   } else {
     names.parse(result) == :number(page)
@@ -172,27 +173,22 @@ fn name_of(page: Page, titles: Records, shadowed: Set<Page>) -> List<u8> {
 
   // As TEMPLATE, it's never short for a title, unless that was looked for and isn't in the index.
   claim if names.short_for(result) is not none {
-    titles.get(page) is some(title) and result == title and not shadowed.has(page)
+    labels.titles.get(page) is some(title) and result == title and not labels.shadowed.has(page)
   }
 
-  name: Name = if titles.get(page) is some(title) { :title(title) } else { :number(page) }
-  name.written(shadowed.has(page))
+  name: Name = if labels.titles.get(page) is some(title) { :title(title) } else { :number(page) }
+  name.written(labels.shadowed.has(page))
 }
 
 // Takes the pages from the one that was asked about to the template, or none if there's no chain.
-pub fn chain_line(
-  page: Page,
-  chain: List<Page>?,
-  titles: Records,
-  shadowed: Set<Page>,
-) -> List<u8> {
-  var line = name_of(page, titles, shadowed)
+pub fn chain_line(page: Page, chain: List<Page>?, labels: Labels) -> List<u8> {
+  var line = name_of(page, labels)
   match chain {
     none => line.extend(" isn't affected")
     some([_]) => line.extend(" is the template")
     some(pages) => for included in pages[1..] {
       line.extend(" -> ")
-      line.extend(name_of(included, titles, shadowed))
+      line.extend(name_of(included, labels))
     }
   }
 

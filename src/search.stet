@@ -14,7 +14,6 @@ import ./jobs
 import ./listing
 import ./output
 import ./pairs { Page, Pair, has_key, keep_lowest, key_of, keys_rise, pair, value_of }
-import ./records { Records }
 import ./scratch { Kept }
 import ./search_sizes { SearchSizes }
 import ./sections { Range, Scan }
@@ -39,9 +38,6 @@ fn Query.layout(self) -> Layout {
 pub data Answer {
   counts: List<Size> = [],  // At depth 1, then at depth 2, and so on.
   chains: List<List<Page>?> = [],
-  titles: Records = Records.new(),   // Of the pages in the chains, and any that had no chain.
-  shadowed: Set<Page> = Set(),       // Those whose titles are also the short names of other pages.
-  template_title: List<u8>? = none,  // It's looked up only if no page is affected.
   link_blocks_read: Size = 0,
 }
 
@@ -49,14 +45,6 @@ pub data Answer {
 pub fn Answer.affects_no_pages(self) -> Bool { @counts.is_empty() }
 
 pub fn search(index: IndexFile, query: Query, sizes: SearchSizes) -> Answer {
-  index.input.if_unchanged(() => {
-    // A scan checks the whole index, and its levels would read only the index.
-    if query.scan is :everything and index.titles() is some(titles) { titles.check() }
-    search_levels(index, query, sizes)
-  })
-}
-
-fn search_levels(index: IndexFile, query: Query, sizes: SearchSizes) -> Answer {
   var answer = Answer {}, depth: Size = 0
   var reached = following.start(query.template, query.layout())
   var history = History { trail: Trail.new(sizes.least_job) }
@@ -93,14 +81,6 @@ fn search_levels(index: IndexFile, query: Query, sizes: SearchSizes) -> Answer {
   }
 
   answer.chains = history.trail.chains(query.chains, query.template)
-  if index.titles() is some(titles) {
-    answer.titles = titles.of((asked + answer.chains.flat_map(chain => chain else [])).sorted())
-    answer.shadowed = titles.shadowed(answer.titles)
-    if answer.affects_no_pages() {
-      answer.template_title = titles.of([query.template]).get(query.template)
-    }
-  }
-
   answer
 }
 

@@ -3,6 +3,8 @@ import system { FakeDisk }
 import ./index_file { NotAnIndex }
 import ./model { Affected, Link, Titled }
 import ./output { Outbox }
+import ./replies { Reply, reply_to }
+import ./report
 import ./samples { Few, SmallBlock, SmallFormat, SmallSizes, page }
 import ./scratch { Damaged, Scratch }
 
@@ -23,22 +25,22 @@ fn as_links(numbers: [(Few, Few)]) -> List<Link> {
 
 fn number_in(field: Str) -> u32 { u32(field.to_int() else panic("{field} isn't a number")) }
 
-// Returns the answer, and the list that was sent.
-fn run_for_text(opened: IndexFile, query: Query, small: SmallSizes) -> (Answer, Text) {
+// Returns the reply, and the list that was sent.
+fn run_for_text(opened: IndexFile, query: Query, small: SmallSizes) -> (Reply, Text) {
   with Scratch = scratch.shelves("/tmp", small.memory), Outbox = output.outbox() {
-    (answer, text) = output.collect(() => search(opened, query, small.sizes()))
-    (answer, text.utf8_lossy())
+    (reply, text) = output.collect(() => reply_to(opened, query, small.sizes()))
+    (reply, text.utf8_lossy())
   }
 }
 
 fn run(opened: IndexFile, query: Query, small: SmallSizes) -> (Answer, List<Affected>) {
-  (answer, text) = run_for_text(opened, query, small)
+  (reply, text) = run_for_text(opened, query, small)
   listed = text.lines().map(line => {
     [first, second, third] = line.split('\t').list() else panic("{line} isn't three fields")
     Affected { page: number_in(first), depth: number_in(second), via: number_in(third) }
   })
 
-  (answer, listed)
+  (reply.answer, listed)
 }
 
 // Searches with both scans, and with and without a list, which all have to agree.
@@ -277,6 +279,13 @@ fn titled_index_of(wiki: [Link], entries: [Titled], size: SmallBlock) -> IndexFi
   index_file.open("titled")
 }
 
+// What a reply should print, with the model's name for each page.
+fn text_for(counts: [Size], asked: [Page], chains: [List<Page>?], entries: [Titled]) -> Text {
+  var text = report.counts_by_depth(counts)
+  for at, number in asked { text.add(model.chain_line(number, chains[at], entries)) }
+  text
+}
+
 test "titles change no depth or chain, and each page is shown under its own" (
   seed: u8,
   is_deep: Bool,
@@ -289,14 +298,11 @@ test "titles change no depth or chain, and each page is shown under its own" (
   opened = titled_index_of(wiki, entries, size)
   asked = List.filled_by(10, i => edge_page(u32(7 * i)))
   query = Query { template: 0, chains: asked, sends_list: true, scan }
-  (answer, text) = run_for_text(opened, query, small)
+  (reply, text) = run_for_text(opened, query, small)
   (plain, _) = run(index_of(wiki, small), query, small)
-  expect answer.counts == plain.counts and answer.chains == plain.chains
+  expect reply.answer.counts == plain.counts and reply.answer.chains == plain.chains
   expect text == model.titled_list(model.affected(wiki, 0), entries)
-  for shown in asked + answer.chains.flat_map(chain => chain else []) {
-    expect answer.titles.get(shown)?.utf8_lossy() == model.title_of(shown, entries)
-  }
-
+  expect reply.text == text_for(plain.counts, asked, plain.chains, entries).bytes
   for entry in entries {
     expect opened.page_named(:title(entry.title.bytes)) == entry.page
   }
@@ -321,12 +327,14 @@ test "a namespace's counts and list are exactly its pages among the full list" (
     counts: List<Size> =
       List.filled_by(depths, at => expected.count(listed => listed.depth == at + 1))
     query = Query { ..whole, sends_list: true, namespaces: Set.of(namespaces) }
-    (answer, text) = run_for_text(opened, query, small)
+    (reply, text) = run_for_text(opened, query, small)
     expect text == model.titled_list(expected, entries)
-    expect answer == Answer { ..unfiltered, counts }
+    expect reply.answer == Answer { ..unfiltered.answer, counts }
+    expect reply.text == text_for(counts, whole.chains, unfiltered.answer.chains, entries).bytes
+    expect reply.warning == unfiltered.warning
 
     counting = Query { template: 0, scan: :everything, namespaces: Set.of(namespaces) }
-    expect run_for_text(opened, counting, small).0.counts == counts
+    expect run_for_text(opened, counting, small).0.answer.counts == counts
   }
 }
 
@@ -362,7 +370,7 @@ test "parts of two indexes are refused whether they differ in links, titles or n
 }
 
 // Uses each of the trees, if there are any. Returns none if the file is refused.
-fn ask_by_title(bytes: [u8], scan: Scan) -> (Answer, Text)? {
+fn ask_by_title(bytes: [u8], scan: Scan) -> (Reply, Text)? {
   Fs.files["index"] = copy bytes
   opened = index_file.open("index") catch NotAnIndex(_) | Damaged(_) { return none }
   var query = Query { template: 0, sends_list: true, scan }

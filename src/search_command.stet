@@ -6,9 +6,10 @@ import ./index_file { IndexFile }
 import ./names { TemplateName }
 import ./output
 import ./replacing { Destination }
+import ./replies { reply_to }
 import ./report
 import ./scratch { Scratch }
-import ./search { Query, search }
+import ./search { Query }
 
 // Namespaces were asked for, but only titles have them.
 pub data Untitled { name: Text }
@@ -33,38 +34,23 @@ pub fn run(path: Path, template: TemplateName, options: SearchOptions, memory: S
   })
 
   Budget { sizes, scratch_bytes } = budget.for_search(memory)
-  answer = with Scratch = scratch.shelves(io.temp_folder(), scratch_bytes) {
-    if list_destination(path, options) is some(list) {
-      list.write(() => {
-        heading = if opened.titles() is none {
-          report.list_heading
-        } else {
-          report.titled_list_heading
-        }
-
-        output.send(copy heading.bytes)
-        search(opened, query, sizes)
+  reply = with Scratch = scratch.shelves(io.temp_folder(), scratch_bytes) {
+    match list_destination(path, options) {
+      none => reply_to(opened, query, sizes)
+      some(list) => list.write(() => {
+        output.send(copy list_heading(opened).bytes)
+        reply_to(opened, query, sizes)
       })
-    } else {
-      search(opened, query, sizes)
     }
   }
 
-  // The answer is printed only when it's whole, so a failure can't leave part of one.
-  var text = report.counts_by_depth(answer.counts).into_bytes()
-  for at, page in query.chains {
-    text.extend(report.chain_line(page, answer.chains[at], answer.titles, answer.shadowed))
-  }
+  io.with_stdout(add => add(reply.text))
 
-  io.with_stdout(add => add(text))
-  if answer.affects_no_pages() {
-    // A log would escape some titles. If this fails, there's nowhere left to say so.
-    _ = Stderr.write(report.unused_line(query.template, answer.template_title))
-  }
-
+  // A log would escape some titles. If this fails, there's nowhere left to say so.
+  if reply.warning is some(line) { _ = Stderr.write(line) }
   if options.stats {
-    full_scan = (answer.counts.size + 1) * opened.block_count()
-    io.print_error("link blocks read: {answer.link_blocks_read} of {full_scan}")
+    full_scan = (reply.answer.counts.size + 1) * opened.block_count()
+    io.print_error("link blocks read: {reply.answer.link_blocks_read} of {full_scan}")
   }
 }
 
@@ -85,4 +71,8 @@ fn query_for(opened: IndexFile, template: TemplateName, options: SearchOptions) 
 
 fn list_destination(index: Path, options: SearchOptions) -> Destination? {
   Destination.new((try options.list).path(), :list, [index])
+}
+
+fn list_heading(opened: IndexFile) -> Str {
+  if opened.titles() is none { report.list_heading } else { report.titled_list_heading }
 }

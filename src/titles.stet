@@ -60,8 +60,21 @@ pub fn Titles.page_titled(self, title: [u8]) -> Page? {
   none
 }
 
+// What a chain needs to name its pages.
+pub data Labels {
+  titles: Records = Records.new(),  // By page, for those that have one.
+  shadowed: Set<Page> = Set(),      // The pages whose titles are also the short names of others.
+}
+
+// The pages have to be in order.
+pub fn Titles.labels(self, pages: [Page]) -> Labels {
+  titles = @of(pages)
+  shadowed = @shadowed(titles)
+  Labels { titles, shadowed }
+}
+
 // Takes some titles by page, and returns the pages whose titles are short for one in the index.
-pub fn Titles.shadowed(self, shown: Records) -> Set<Page> {
+fn Titles.shadowed(self, shown: Records) -> Set<Page> {
   // One pass over the hashes rules out nearly all, so a long chain doesn't need a lookup for each.
   var hashes = List<u32>(), pages = Set<Page>()
   for at in 0..shown.size() {
