@@ -94,7 +94,7 @@ The index has the links in order of their templates, in blocks of gaps between p
 
 The frontier's blocks, the pages being sorted and the earlier visits all go to disk when memory is full (src/scratch.stet).
 
-Titles follow the links in the index, in three trees of sealed 4 KB nodes: titles by page, namespaces by page, and pages by the hash of their title (src/titles.stet, src/trees.stet). A plain count reads none of them. A level looks up its frontier's namespaces only after it has chosen the next level's blocks, and lists its titles in small jobs of their own (src/listing.stet).
+Titles follow the links in the index, in three trees of sealed 4 KB nodes: titles by page, namespaces by page, and pages by the hash of their title (src/titles.stet, src/trees.stet). A plain count reads none of them. A level looks up its frontier's namespaces only after it has chosen the next level's blocks, and lists its titles in small jobs of their own (src/titled_listing.stet).
 
 These times are from four cores, with the files in the system's cache, on a shared machine where they vary by a third or more. bench/time.py makes the first four rows. Its encyclopedia has 196 million links among 20 million pages, and its 38 templates affect from 33 pages to all of them.
 

@@ -16,9 +16,10 @@ import ./indexing
 import ./list_reading { Source }
 import ./output { Outbox }
 import ./pairs { Page }
+import ./queries { Query }
 import ./replies { reply_to }
 import ./scratch { Scratch }
-import ./search { Answer, Query }
+import ./search { Answer }
 import ./search_sizes { SearchSizes }
 import ./sections { Scan }
 import ./title_indexing

@@ -1,8 +1,9 @@
 // Puts a search's answer into words. The search gives numbers, and their titles are looked up here.
 import ./index_file { IndexFile }
 import ./pairs { Page }
+import ./queries { Query }
 import ./report
-import ./search { Answer, Query, search }
+import ./search { Answer, search }
 import ./search_sizes { SearchSizes }
 import ./titles { Labels }
 

@@ -11,29 +11,14 @@ import ./following { Batch, Plan, Reached }
 import ./frontier { Frontier }
 import ./index_file { IndexFile }
 import ./jobs
-import ./listing
-import ./output
 import ./pairs { Page, Pair, has_key, keep_lowest, key_of, keys_rise, pair, value_of }
+import ./queries { Query }
 import ./scratch { Kept }
 import ./search_sizes { SearchSizes }
-import ./sections { Range, Scan }
-import ./segments { Layout }
-import ./title_list { Namespace }
+import ./sections { Range }
+import ./tallies { Portion, Tally, View }
 import ./trail { Trail }
 import ./windows { Seen, Table, Window, are_in_window, first_page_of, last_page_of, window_of }
-
-pub data Query {
-  template: Page,
-  chains: List<Page> = [],
-  sends_list: Bool = false,  // To the output, a line for each affected page.
-  scan: Scan = :skip_blocks,
-  namespaces: Set<Namespace>? = none,  // Count and list only their pages. The index needs titles.
-}
-
-// Counts don't depend on which page each was reached through.
-fn Query.layout(self) -> Layout {
-  if @sends_list or not @chains.is_empty() { :pairs } else { :keys }
-}
 
 pub data Answer {
   counts: List<Size> = [],  // At depth 1, then at depth 2, and so on.
@@ -45,46 +30,40 @@ pub data Answer {
 pub fn Answer.affects_no_pages(self) -> Bool { @counts.is_empty() }
 
 pub fn search(index: IndexFile, query: Query, sizes: SearchSizes) -> Answer {
-  var answer = Answer {}, depth: Size = 0
+  var progress = Progress { trail: Trail.new(sizes.least_job), tally: Tally.new(sizes) }
   var reached = following.start(query.template, query.layout())
-  var history = History { trail: Trail.new(sizes.least_job) }
+  var depth: Size = 0, link_blocks_read: Size = 0
   asked = query.chains.sorted()
+  view = View.new(index, query, sizes)
   largest_job = if query.sends_list {
     min(sizes.largest_listing, sizes.largest_job)
   } else {
     sizes.largest_job
   }
 
-  // The lowest pages of the last frontier that others include, if the list has titles.
-  var vias = List<Page>()
   loop {
-    level = Level { index, query, asked, reached, depth }
-    work = divide(reached, edit history.seen, SearchSizes { ..sizes, largest_job })
-    var found = jobs.fold(
+    level = Level { index, query, asked, view, reached, depth }
+    work = divide(reached, edit progress.seen, SearchSizes { ..sizes, largest_job })
+    progress = jobs.fold(
       work,
       if query.sends_list { 2 } else { 4 },  // A job's lines can take megabytes.
-      Found { history, most_vias: sizes.known_vias },
+      progress,
       (number, take job) => level.sift(number, job, sizes),
-      Found.add,
+      Progress.add,
     )
     for segment in take reached.segments { segment.discard() }
-    history = take found.history
-    if found.pages == 0 { break }
+    next = replace(edit progress.next, Next {})
+    if next.frontier_size == 0 { break }
 
-    if index.titles() is some(titles) { listing.send(take found.unlisted, vias, depth, titles) }
-    vias = take found.vias
-    if query.sends_list { output.pause() }
-    if depth > 0 { answer.counts.push(found.counted) }
-    answer.link_blocks_read += found.blocks
-    reached = following.follow(index, take found.batches, query.layout(), sizes)
+    progress.tally.end_level(depth, view)
+    link_blocks_read += next.blocks
+    reached = following.follow(index, take next.batches, query.layout(), sizes)
     depth += 1
   }
 
-  answer.chains = history.trail.chains(query.chains, query.template)
-  answer
+  chains = progress.trail.chains(query.chains, query.template)
+  Answer { counts: progress.tally.counts, chains, link_blocks_read }
 }
-
-type History { seen: Map<Window, Kept> = Map(), trail: Trail }
 
 // A job either has one window, which it sorts in a table, or some that have few visits.
 type Job { range: Range, uses_table: Bool, seen: List<(Window, Kept?)> = [], visits: Size = 0 }
@@ -201,42 +180,26 @@ fn divide(reached: Reached, edit seen: Map<Window, Kept>, sizes: SearchSizes) ->
   work
 }
 
+// What the next level needs of a frontier, or of a job's part of one: the blocks to read.
+data Next { frontier_size: Size = 0, blocks: Size = 0, batches: List<Batch> = [] }
+
+fn Next.add(edit self, take more: Next) {
+  @frontier_size += more.frontier_size
+  @blocks += more.blocks
+  @batches.append(take more.batches)
+}
+
 // What a job has found.
-data Sifted {
-  pages: Size,
-  counted: Size,  // Those in the query's namespaces.
-  seen: List<(Window, Kept)>,
-  batches: List<Batch>,
-  blocks: Size,
-  trail: List<Pair>,
-  lines: List<u8>,
-  unlisted: List<Kept>,  // In place of lines, if they need titles.
-  vias: List<Page>,
-}
+data Sifted { seen: List<(Window, Kept)>, next: Next, trail: List<Pair>, portion: Portion }
 
-// What a level's jobs have found between them.
-type Found {
-  history: History,
-  pages: Size = 0,
-  counted: Size = 0,
-  batches: List<Batch> = [],
-  blocks: Size = 0,
-  unlisted: List<Kept> = [],
-  vias: List<Page> = [],
-  most_vias: Size,
-}
+// What the search keeps from one job to the next.
+type Progress { seen: Map<Window, Kept> = Map(), next: Next = Next {}, trail: Trail, tally: Tally }
 
-fn Found.add(edit self, take sifted: Sifted) {
-  Sifted { pages, counted, seen, batches, blocks, trail, lines, unlisted, vias } = take sifted
-  @pages += pages
-  @counted += counted
-  for (window, kept) in take seen { @history.seen[window] = kept }
-  @batches.append(batches)
-  @blocks += blocks
-  @history.trail.add(trail)
-  output.send(lines)
-  @unlisted.append(unlisted)
-  @vias.extend(vias.first_items(@most_vias - @vias.size))
+fn Progress.add(edit self, take sifted: Sifted) {
+  for (window, kept) in take sifted.seen { @seen[window] = kept }
+  @next.add(take sifted.next)
+  @trail.add(sifted.trail)
+  @tally.add(take sifted.portion)
 }
 
 // What a level's jobs share.
@@ -244,6 +207,7 @@ type Level {
   index: read IndexFile,
   query: read Query,
   asked: [Page],  // The pages whose chains are wanted, in order.
+  view: read View,
   reached: read Reached,
   depth: Size,
 }
@@ -270,11 +234,10 @@ fn Level.sift(self, number: Size, take job: Job, sizes: SearchSizes) -> Sifted {
     :sorted(fresh)
   }
 
-  lists_titles = @query.sends_list and @index.titles() is not none
   var plan = Plan.new(number, sizes), trail = List<Pair>(), vias = List<Page>()
   blocks = @index.select(range, @query.scan, frontier, step => {
     plan.add(step)
-    if step.is_wanted and lists_titles and vias.last() != step.block.template() {
+    if step.is_wanted and @query.sends_list and vias.last() != step.block.template() {
       vias.push(step.block.template())
     }
 
@@ -289,27 +252,9 @@ fn Level.sift(self, number: Size, take job: Job, sizes: SearchSizes) -> Sifted {
     if frontier.first_from(page) == page { trail.push(frontier.visit_to(page)) }
   }
 
-  // The next level's blocks and the trail are settled, so namespaces can't change them.
-  var counted = frontier.size(), lines = List<u8>(), unlisted = List<Kept>()
-  if @depth > 0 and (lists_titles or @query.namespaces is not none) {
-    pages = @pages_to_show(frontier)
-    counted = pages.size
-    if lists_titles {
-      visits = pages.map(page => frontier.visit_to(page))
-      unlisted = listing.set_aside(number, visits, sizes.titled_lines)
-    }
-  } else if @depth > 0 and @query.sends_list {
-    lines = frontier.lines(@depth)
-  }
-
-  batches = plan.finish()
-  Sifted { pages: frontier.size(), counted, seen, batches, blocks, trail, lines, unlisted, vias }
-}
-
-fn Level.pages_to_show(self, frontier: Frontier) -> List<Page> {
-  wanted = @query.namespaces else return frontier.page_list()
-  titles = @index.titles() else panic("namespaces are refused if there are no titles")
-  titles.in_namespaces(frontier.page_list(), wanted)
+  portion = @view.portion(number, @depth, frontier, vias)
+  next = Next { frontier_size: frontier.size(), blocks, batches: plan.finish() }
+  Sifted { seen, next, trail, portion }
 }
 
 fn load_seen(take earlier: Kept?) -> Seen {

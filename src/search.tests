@@ -7,6 +7,7 @@ import ./replies { Reply, reply_to }
 import ./report
 import ./samples { Few, SmallBlock, SmallFormat, SmallSizes, page }
 import ./scratch { Damaged, Scratch }
+import ./sections { Scan }
 
 with Fs, Disk, FileInfo, FileControl = FakeDisk.new()
 

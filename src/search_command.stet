@@ -5,11 +5,11 @@ import ./command_line { SearchOptions }
 import ./index_file { IndexFile }
 import ./names { TemplateName }
 import ./output
+import ./queries { Query }
 import ./replacing { Destination }
 import ./replies { reply_to }
 import ./report
 import ./scratch { Scratch }
-import ./search { Query }
 
 // Namespaces were asked for, but only titles have them.
 pub data Untitled { name: Text }

@@ -11,20 +11,50 @@ import ./report
 import ./scratch { Kept }
 import ./titles { Titles }
 
-// Returns a part for each job that will list them.
-pub fn set_aside(job: Size, visits: [Pair], part_size: Size) -> List<Kept> {
-  visits.chunks(part_size).map(part => {
+// A job's visits, in a part for each smaller job, and its pages that the next level has as vias.
+pub type Unlisted { parts: List<Kept>, next_vias: List<Page> }
+
+pub fn Unlisted.new(
+  job: Size,
+  visits: [Pair],
+  take next_vias: List<Page>,
+  part_size: Size,
+) -> Unlisted {
+  parts = visits.chunks(part_size).map(part => {
     var bytes = List<u8>()
     bytes.put_le64s(part, visit => visit)
     scratch.keep(job, bytes)
   })
+
+  Unlisted { parts, next_vias }
+}
+
+// Holds a level's visits until the level is done.
+pub type Lister {
+  most_vias: Size,
+  parts: List<Kept> = [],
+  vias: List<Page> = [],  // The lowest of this level's.
+  next_vias: List<Page> = [],
+}
+
+pub fn Lister.new(most_vias: Size) -> Lister { Lister { most_vias } }
+
+// A level's jobs have to be added in order.
+pub fn Lister.add(edit self, take unlisted: Unlisted) {
+  @next_vias.extend(unlisted.next_vias.first_items(@most_vias - @next_vias.size))
+  @parts.append(take unlisted.parts)
+}
+
+pub fn Lister.send_level(edit self, depth: Size, titles: Titles) {
+  send(@parts.take(), @vias, depth, titles)
+  @vias = @next_vias.take()
 }
 
 // Sends their lines to the output, in order.
 //
 // Most jobs need many of the same vias, whose titles are scattered over the index. So the titles of
 // `likely_vias`, which have to rise, are read just once.
-pub fn send(take parts: List<Kept>, likely_vias: [Page], depth: Size, titles: Titles) {
+fn send(take parts: List<Kept>, likely_vias: [Page], depth: Size, titles: Titles) {
   known = Known.new(if parts.size > 1 { likely_vias } else { [] }, titles)
   _ = jobs.fold(
     parts,
