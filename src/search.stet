@@ -1,9 +1,16 @@
 // A breadth-first search whose links, frontier and earlier visits are all sorted, and can all be on
 // disk.
 //
-// following.stet sorts what a level reaches as far as its windows. Here each job takes a range of
-// windows, finishes their sort, subtracts their earlier visits, and merges what's left with the
-// index to select the next level's blocks.
+// Each level takes three steps:
+//
+//   1. Merge the frontier with the links. `Level.choose_blocks` finds the frontier's blocks, and
+//      following.stet reads them.
+//   2. Sort the pages that those links come from. following.stet sorts them as far as their
+//      windows, and `Level.sort_in_table` or `Level.sort_by_comparing` finishes that.
+//   3. Subtract the earlier visits, in `Level.next_frontier`. What's left is the next frontier.
+//
+// A frontier is never whole in memory. So a job takes a range of windows, makes their part of it,
+// and goes straight on to choose the next level's blocks for that part.
 part proofs/search
 
 import sorted/numbers
@@ -212,49 +219,71 @@ type Level {
   depth: Size,
 }
 
+// Does one job.
 fn Level.sift(self, number: Size, take job: Job, sizes: SearchSizes) -> Sifted {
   range = job.range
-  var seen = List<(Window, Kept)>()
-  frontier: Frontier = if job.uses_table {
+  var seen = List<(Window, Kept)>(), plan = Plan.new(number, sizes)
+  frontier = @next_frontier(job, edit seen)
+  (blocks, vias) = @choose_blocks(range, frontier, edit plan)
+  trail = @trail_through(range, frontier, vias)
+  portion = @view.portion(number, @depth, frontier, vias)
+  next = Next { frontier_size: frontier.size(), blocks, batches: plan.finish() }
+  Sifted { seen, next, trail, portion }
+}
+
+// Sorts the job's visits and subtracts the earlier ones. Adds to `seen` all the pages that each of
+// its windows has now had.
+fn Level.next_frontier(self, take job: Job, edit seen: List<(Window, Kept)>) -> Frontier {
+  if job.uses_table {
     (window, earlier) = job.seen.pop() else panic("a job has a window")
     var table = @sort_in_table(window)
     seen.push((window, scratch.keep(window, table.subtract(load_seen(earlier)).into_bytes())))
-    :table(table)
-  } else {
-    visits = @sort_by_comparing(job)
-    var fresh = List<Pair>(), rest = visits[..]
-    for (window, earlier) in take job.seen {
-      own = rest.partition_point(visit => window_of(key_of(visit)) == window)
-      var pages = load_seen(earlier)
-      pages.merge(rest[..own], edit fresh)
-      seen.push((window, scratch.keep(window, pages.into_bytes())))
-      rest = rest[own..]
-    }
-
-    :sorted(fresh)
+    return :table(table)
   }
 
-  var plan = Plan.new(number, sizes), trail = List<Pair>(), vias = List<Page>()
+  visits = @sort_by_comparing(job)
+  var fresh = List<Pair>(), rest = visits[..]
+  for (window, earlier) in take job.seen {
+    own = rest.partition_point(visit => window_of(key_of(visit)) == window)
+    var pages = load_seen(earlier)
+    pages.merge(rest[..own], edit fresh)
+    seen.push((window, scratch.keep(window, pages.into_bytes())))
+    rest = rest[own..]
+  }
+
+  :sorted(fresh)
+}
+
+// Merges the frontier with the index, and adds the blocks to the plan. Returns their number, and
+// the frontier's pages that others include, which are the next level's vias. A count leaves those
+// out.
+fn Level.choose_blocks(
+  self,
+  range: Range,
+  frontier: Frontier,
+  edit plan: Plan,
+) -> (Size, List<Page>) {
+  needs_vias = @query.layout() is :pairs
+  var vias = List<Page>()
   blocks = @index.select(range, @query.scan, frontier, step => {
     plan.add(step)
-    if step.is_wanted and @query.sends_list and vias.last() != step.block.template() {
-      vias.push(step.block.template())
-    }
-
-    if step.is_wanted and not @asked.is_empty() {
-      visit = frontier.visit_to(step.block.template())
-      if trail.last() != visit { trail.push(visit) }
-    }
+    template = step.block.template()
+    if needs_vias and step.is_wanted and vias.last() != template { vias.push(template) }
   })
 
+  (blocks, vias)
+}
+
+// Returns the frontier's visits that a chain could go through or begin with.
+fn Level.trail_through(self, range: Range, frontier: Frontier, vias: [Page]) -> List<Pair> {
+  if @asked.is_empty() { return [] }
+  var trail = vias.map(via => frontier.visit_to(via))
   for page in @asked[@asked.partition_point(page => page < range.first)..] {
     if page > range.last { break }
     if frontier.first_from(page) == page { trail.push(frontier.visit_to(page)) }
   }
 
-  portion = @view.portion(number, @depth, frontier, vias)
-  next = Next { frontier_size: frontier.size(), blocks, batches: plan.finish() }
-  Sifted { seen, next, trail, portion }
+  trail
 }
 
 fn load_seen(take earlier: Kept?) -> Seen {

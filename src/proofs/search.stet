@@ -1,7 +1,7 @@
 part of search
 
-// `Level.sift` has two ways to turn a window's visits into its part of the next frontier. The two
-// functions here make its calls, without the files, and are proved to meet one description.
+// `Level.next_frontier` has two ways to turn a window's visits into its part of the frontier. The
+// two functions here make its calls, without the files, and are proved to meet one description.
 
 // `fresh` has one visit for each page that hasn't been seen, which is its lowest, in order.
 spec fn is_next_frontier(fresh: [Pair], visits: [Pair], seen: Seen) -> Bool {
