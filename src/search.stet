@@ -72,121 +72,6 @@ pub fn search(index: IndexFile, query: Query, sizes: SearchSizes) -> Answer {
   Answer { counts: progress.tally.counts, chains, link_blocks_read }
 }
 
-// A job either has one window, which it sorts in a table, or some that have few visits.
-type Job { range: Range, uses_table: Bool, seen: List<(Window, Kept?)> = [], visits: Size = 0 }
-
-// The ranges follow each other, from the first page to the last.
-spec fn cover_all_pages(work: [Job]) -> Bool {
-  work.size > 0
-    and work[0].range.first == 0
-    and work[work.size - 1].range.last == u32.max_value()
-    and (every job in work { job.range.first <= job.range.last })
-    and every at in 1..work.size { work[at].range.first == work[at - 1].range.last + 1 }
-}
-
-// Its windows rise and are in its range, and a table has just one.
-spec fn Job.is_valid(self) -> Bool {
-  (@seen.size == 1 or (@seen.size > 1 and not @uses_table))
-    and (every j in 0..@seen.size {
-      every i in 0..j { @seen[i].0 < @seen[j].0 }
-    })
-    and every own in @seen {
-      @range.first <= first_page_of(own.0) and last_page_of(own.0) <= @range.last
-    }
-}
-
-spec fn Job.has(self, window: Window) -> Bool {
-  any own in @seen { own.0 == window }
-}
-
-// Gives each window that was reached to a job, along with its earlier visits. The jobs' ranges
-// cover every page between them, so that a scan leaves out no block.
-fn divide(reached: Reached, edit seen: Map<Window, Kept>, sizes: SearchSizes) -> List<Job> {
-  claim reached.windows.is_empty() or cover_all_pages(result)
-  claim every job in result { job.is_valid() }
-
-  // No page is in two jobs' ranges, or in none.
-  claim every j in 0..result.size {
-    every i in 0..j { result[i].range.last < result[j].range.first }
-  }
-
-  claim reached.windows.is_empty() or every page: Page {
-    any job in result { job.range.first <= page <= job.range.last }
-  }
-
-  // No window is left out, and no earlier visits are lost or given to another window.
-  claim every window, _ in reached.windows {
-    any job in result { job.has(window) }
-  }
-
-  claim every job in result {
-    every own in job.seen {
-      reached.windows.has(own.0) and identical(own.1, (old seen).get(own.0))
-    }
-  }
-
-  claim every window: Window {
-    reached.windows.has(window) or identical(seen.get(window), (old seen).get(window))
-  }
-
-  // Each job reads a piece of every segment, which shouldn't be too small.
-  table_visits = min(sizes.few_visits * max(reached.segments.size / 16, 1), sizes.largest_job)
-  total = reached.windows.map((_, share) => share.visits).sum()
-  job_visits = min(max(total / 16, 64), min(4 * table_visits, sizes.largest_job))
-  var work = List<Job>()
-  in_order = reached.windows.keys().sorted()
-  prove every j in 0..in_order.size {
-    every i in 0..j { in_order[i] < in_order[j] }
-  }
-
-  prove every window in in_order { reached.windows.has(window) }
-  prove every window, _ in reached.windows { in_order.has(window) }
-  for at, window in in_order {
-    invariant (at == 0) == work.is_empty()
-    invariant at == 0 or cover_all_pages(work)
-    invariant every job in work { job.is_valid() }
-    invariant every j in 0..work.size {
-      every i in 0..j { work[i].range.last < work[j].range.first }
-    }
-
-    invariant at == 0 or every page: Page {
-      any job in work { job.range.first <= page <= job.range.last }
-    }
-
-    invariant every i in 0..at {
-      any job in work { job.has(in_order[i]) }
-    }
-
-    invariant every job in work {
-      every own in job.seen {
-        at > 0
-          and own.0 <= in_order[at - 1]
-          and reached.windows.has(own.0)
-          and identical(own.1, (old seen).get(own.0))
-      }
-    }
-
-    invariant every other: Window {
-      in_order[..at].has(other) or identical(seen.get(other), (old seen).get(other))
-    }
-
-    visits = reached.share_of(window).visits
-    uses_table = visits >= table_visits
-    if uses_table
-        or not (work.last() is some(last) and not last.uses_table and last.visits < job_visits) {
-      first = if work.is_empty() { 0 } else { first_page_of(window) }
-      if edit work.last() is some(previous) { previous.range.last = first - 1 }
-      work.push(Job { range: Range { first, last: u32.max_value() }, uses_table })
-    }
-
-    edit job = work[work.size - 1]
-    job.seen.push((window, seen.swap_remove(window)))
-    job.visits += visits
-  }
-
-  work
-}
-
 // What the next level needs of a frontier, or of a job's part of one: the blocks to read.
 data Next { frontier_size: Size = 0, blocks: Size = 0, batches: List<Batch> = [] }
 
@@ -348,4 +233,119 @@ fn lowest_visits(take visits: List<Pair>) -> List<Pair> {
   kept = keep_lowest(edit visits, :same_key)
   visits.truncate(kept)
   visits
+}
+
+// A job either has one window, which it sorts in a table, or some that have few visits.
+type Job { range: Range, uses_table: Bool, seen: List<(Window, Kept?)> = [], visits: Size = 0 }
+
+// The ranges follow each other, from the first page to the last.
+spec fn cover_all_pages(work: [Job]) -> Bool {
+  work.size > 0
+    and work[0].range.first == 0
+    and work[work.size - 1].range.last == u32.max_value()
+    and (every job in work { job.range.first <= job.range.last })
+    and every at in 1..work.size { work[at].range.first == work[at - 1].range.last + 1 }
+}
+
+// Its windows rise and are in its range, and a table has just one.
+spec fn Job.is_valid(self) -> Bool {
+  (@seen.size == 1 or (@seen.size > 1 and not @uses_table))
+    and (every j in 0..@seen.size {
+      every i in 0..j { @seen[i].0 < @seen[j].0 }
+    })
+    and every own in @seen {
+      @range.first <= first_page_of(own.0) and last_page_of(own.0) <= @range.last
+    }
+}
+
+spec fn Job.has(self, window: Window) -> Bool {
+  any own in @seen { own.0 == window }
+}
+
+// Gives each window that was reached to a job, along with its earlier visits. The jobs' ranges
+// cover every page between them, so that a scan leaves out no block.
+fn divide(reached: Reached, edit seen: Map<Window, Kept>, sizes: SearchSizes) -> List<Job> {
+  claim reached.windows.is_empty() or cover_all_pages(result)
+  claim every job in result { job.is_valid() }
+
+  // No page is in two jobs' ranges, or in none.
+  claim every j in 0..result.size {
+    every i in 0..j { result[i].range.last < result[j].range.first }
+  }
+
+  claim reached.windows.is_empty() or every page: Page {
+    any job in result { job.range.first <= page <= job.range.last }
+  }
+
+  // No window is left out, and no earlier visits are lost or given to another window.
+  claim every window, _ in reached.windows {
+    any job in result { job.has(window) }
+  }
+
+  claim every job in result {
+    every own in job.seen {
+      reached.windows.has(own.0) and identical(own.1, (old seen).get(own.0))
+    }
+  }
+
+  claim every window: Window {
+    reached.windows.has(window) or identical(seen.get(window), (old seen).get(window))
+  }
+
+  // Each job reads a piece of every segment, which shouldn't be too small.
+  table_visits = min(sizes.few_visits * max(reached.segments.size / 16, 1), sizes.largest_job)
+  total = reached.windows.map((_, share) => share.visits).sum()
+  job_visits = min(max(total / 16, 64), min(4 * table_visits, sizes.largest_job))
+  var work = List<Job>()
+  in_order = reached.windows.keys().sorted()
+  prove every j in 0..in_order.size {
+    every i in 0..j { in_order[i] < in_order[j] }
+  }
+
+  prove every window in in_order { reached.windows.has(window) }
+  prove every window, _ in reached.windows { in_order.has(window) }
+  for at, window in in_order {
+    invariant (at == 0) == work.is_empty()
+    invariant at == 0 or cover_all_pages(work)
+    invariant every job in work { job.is_valid() }
+    invariant every j in 0..work.size {
+      every i in 0..j { work[i].range.last < work[j].range.first }
+    }
+
+    invariant at == 0 or every page: Page {
+      any job in work { job.range.first <= page <= job.range.last }
+    }
+
+    invariant every i in 0..at {
+      any job in work { job.has(in_order[i]) }
+    }
+
+    invariant every job in work {
+      every own in job.seen {
+        at > 0
+          and own.0 <= in_order[at - 1]
+          and reached.windows.has(own.0)
+          and identical(own.1, (old seen).get(own.0))
+      }
+    }
+
+    invariant every other: Window {
+      in_order[..at].has(other) or identical(seen.get(other), (old seen).get(other))
+    }
+
+    visits = reached.share_of(window).visits
+    uses_table = visits >= table_visits
+    if uses_table
+        or not (work.last() is some(last) and not last.uses_table and last.visits < job_visits) {
+      first = if work.is_empty() { 0 } else { first_page_of(window) }
+      if edit work.last() is some(previous) { previous.range.last = first - 1 }
+      work.push(Job { range: Range { first, last: u32.max_value() }, uses_table })
+    }
+
+    edit job = work[work.size - 1]
+    job.seen.push((window, seen.swap_remove(window)))
+    job.visits += visits
+  }
+
+  work
 }
