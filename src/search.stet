@@ -9,7 +9,7 @@
 //      windows, and `Level.sort_in_table` or `Level.sort_by_comparing` finishes that.
 //   3. Subtract the earlier visits, in `Level.next_frontier`. What's left is the next frontier.
 //
-// A frontier is never whole in memory. So a job takes a range of windows, makes their part of it,
+// A frontier may not fit in memory. So a job takes a range of windows, makes their part of it,
 // and goes straight on to choose the next level's blocks for that part.
 part proofs/search
 

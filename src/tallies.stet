@@ -37,12 +37,12 @@ pub fn View.portion(
     Portion { count: pages.size, lines: :unlisted(Unlisted.new(job, visits, vias, @titled_lines)) }
   } else if depth == 0 {
     Portion { count: 0 }
+  } else if @query.namespaces is not none {
+    Portion { count: @pages_of(frontier).size }
   } else if @query.sends_list {
     Portion { count: frontier.size(), lines: :ready(frontier.lines(depth)) }
-  } else if @query.namespaces is none {
-    Portion { count: frontier.size() }
   } else {
-    Portion { count: @pages_of(frontier).size }
+    Portion { count: frontier.size() }
   }
 }
 
