@@ -140,15 +140,15 @@ fn Level.next_frontier(self, take job: Job, edit seen: List<(Window, Kept)>) -> 
 }
 
 // Merges the frontier with the index, and adds the blocks to the plan. Returns their number, and
-// the frontier's pages that others include, which are the next level's vias. A count leaves those
-// out.
+// the frontier's pages that others include, which are the next level's vias. Those are left out
+// unless the trail or the view needs them.
 fn Level.choose_blocks(
   self,
   range: Range,
   frontier: Frontier,
   edit plan: Plan,
 ) -> (Size, List<Page>) {
-  needs_vias = @query.layout() is :pairs
+  needs_vias = not @asked.is_empty() or @view.needs_vias()
   var vias = List<Page>()
   blocks = @index.select(range, @query.scan, frontier, step => {
     plan.add(step)

@@ -22,7 +22,12 @@ pub fn View.new(index: IndexFile, query: Query, sizes: SearchSizes) -> View {
 pub type Portion { count: Size, lines: Lines = :ready([]) }
 type Lines = ready(List<u8>) | unlisted(Unlisted)
 
-// `vias` has those of the frontier's pages that others include, if the query has a list.
+// A list with titles looks up those of a level's vias just once, so it has to be told them.
+pub fn View.needs_vias(self) -> Bool { @lists_titles() }
+
+fn View.lists_titles(self) -> Bool { @query.sends_list and @titles is not none }
+
+// `vias` has those of the frontier's pages that others include, if it needs them.
 pub fn View.portion(
   self,
   job: Size,
@@ -31,7 +36,7 @@ pub fn View.portion(
   take vias: List<Page>,
 ) -> Portion {
   // Depth 0 has only the template, which isn't counted or listed. It's still the next level's via.
-  if @query.sends_list and @titles is not none {
+  if @lists_titles() {
     pages = if depth == 0 { List<Page>() } else { @pages_of(frontier) }
     visits = pages.map(page => frontier.visit_to(page))
     Portion { count: pages.size, lines: :unlisted(Unlisted.new(job, visits, vias, @titled_lines)) }
